@@ -1,0 +1,15 @@
+// A satellite's path across the sky, and what the operator wants done about it.
+import ./angle { Direction }
+
+// A time, in whole seconds since the start of 1970 (UTC).
+pub type Second = Int
+
+// `path` has the satellite's direction at each second, from its rise to its set.
+pub data Pass { satellite: Text, rises: Second, path: List<Direction> } where path.size >= 2
+
+pub fn Pass.sets(self) -> Second { @rises + @path.size - 1 }
+
+// Returns whether the satellite is up for all of the second that begins at `time`.
+pub fn Pass.is_up(self, time: Second) -> Bool { @rises <= time < @sets() }
+
+pub fn Pass.direction_at(self, time: Second) -> Direction? { @path.get(time - @rises) }

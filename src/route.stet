@@ -1,0 +1,156 @@
+// The dish's planned movement, second by second.
+//
+// The planner only says where to head. This module makes each move and decides which seconds are
+// contact, so a mistake in the planner can cost contact but can't harm the dish or overstate it.
+import ./angle { short_turn }
+import ./dish { Dish, Pose, is_within_limits, is_within_speed, points_at }
+import ./pass { Pass, Second }
+
+// Why the dish is on its way to a satellite, and not following it.
+pub type Slew =
+  | turning      // to meet it
+  | unwinding    // more than half a turn, because the cables block the short way
+  | catching_up  // with a satellite that got ahead
+
+pub type Activity = contact | slew(Slew)
+
+// The second that begins at `time`, which is spent on the pass at position `pass`.
+pub data Step { time: Second, from: Pose, to: Pose, pass: Size, activity: Activity }
+
+// The dish starts at `origin`, and holds still in any second that has no step.
+pub type Route {
+  pub readonly dish: Dish,
+  pub readonly passes: Frozen<List<Pass>>,
+  pub readonly start: Second,
+  pub readonly origin: Pose,
+  pub readonly steps: List<Step> = [],
+}
+  // The dish stays within its limits and its speed.
+  claim is_within_limits(@dish, @origin)
+  claim every step in @steps {
+    is_within_limits(@dish, step.to) and is_within_speed(@dish, step.from, step.to, 1)
+  }
+
+  // It never jumps, and no second is spent twice.
+  claim if @steps.size > 0 { @steps[0].from == @origin and @steps[0].time >= @start }
+  claim every i in 1..@steps.size {
+    @steps[i].from == @steps[i - 1].to and @steps[i].time > @steps[i - 1].time
+  }
+
+  // Contact is only counted while the dish stays on the satellite.
+  claim every step in @steps {
+    step.pass < @passes.value.size
+      and (step.activity is not :contact or follows(step, @passes.value[step.pass]))
+  }
+
+// The dish is on the satellite at both ends of the second, and took the short way between them.
+spec fn follows(step: Step, pass: Pass) -> Bool {
+  at = step.time - pass.rises
+  0 <= at < pass.path.size - 1
+    and points_at(step.from, pass.path[at])
+    and points_at(step.to, pass.path[at + 1])
+    and step.to.rotation - step.from.rotation
+      == short_turn(pass.path[at].bearing, pass.path[at + 1].bearing)
+}
+
+pub fn Route.new(dish: Dish, take passes: Frozen<List<Pass>>, start: Second, from: Pose) -> Route {
+  Route { dish, passes, start, origin: dish.nearest_allowed(from) }
+}
+
+// Returns the first second after the last step.
+pub fn Route.end(self) -> Second {
+  if @steps.last() is some(step) { step.time + 1 } else { @start }
+}
+
+pub fn Route.final_pose(self) -> Pose { @steps.last()?.to else @origin }
+
+// Heads for `goal` at full speed until the dish is there. None of that is contact.
+pub fn Route.slew(edit self, goal: Pose, pass: Size, reason: Slew) {
+  require pass < @passes.value.size
+  claim @contact_steps() == (old self).contact_steps()
+
+  for _ in 0..@dish.seconds_between(@final_pose(), @dish.nearest_allowed(goal)) {
+    from = @final_pose()
+    to = @dish.step_toward(from, goal)
+    @steps.push(Step { time: @end(), from, to, pass, activity: :slew(reason) })
+  }
+}
+
+// Spends the second that begins at `time` heading for `goal`. It's contact if that keeps the dish
+// on the satellite throughout.
+pub fn Route.track(edit self, goal: Pose, pass: Size, time: Second) {
+  require pass < @passes.value.size and time >= @end()
+  claim @steps.size == (old @steps).size + 1
+  claim (@steps[@steps.size - 1].activity is :contact)
+    == follows(@steps[@steps.size - 1], @passes.value[pass])
+
+  from = @final_pose()
+  to = @dish.step_toward(from, goal)
+  target = @passes.value[pass]
+  stays_on = target.direction_at(time) == from.direction()
+    and target.direction_at(time + 1) == to.direction()
+  activity: Activity = if stays_on { :contact } else { :slew(:catching_up) }
+  @steps.push(Step { time, from, to, pass, activity })
+}
+
+spec fn Route.contact_steps(self) -> Int { @steps.count(step => step.activity is :contact) }
+
+// Returns how many steps begin before `time`.
+fn Route.steps_before(self, time: Second) -> Size {
+  claim result <= @steps.size
+  claim every i in 0..@steps.size { (i < result) == (@steps[i].time < time) }
+
+  @steps.partition_point(step => step.time < time)
+}
+
+// Returns the step for the second that begins at `time`, or else the first one after it.
+pub fn Route.next_step(self, time: Second) -> Step? { @steps.get(@steps_before(time)) }
+
+pub fn Route.pose_at(self, time: Second) -> Pose {
+  claim is_within_limits(@dish, result)
+
+  done = @steps_before(time)
+  if done == 0 { @origin } else { @steps[done - 1].to }
+}
+
+pub proof fn never_too_fast(route: Route, time: Second) {
+  require time < Int.max_value()
+  claim is_within_speed(route.dish, route.pose_at(time), route.pose_at(time + 1), 1)
+}
+
+// Returns the seconds of contact from `now` on, with all of the passes.
+pub fn Route.total_contact(self, now: Second) -> Size {
+  @steps.count(step => step.time >= now and step.activity is :contact)
+}
+
+// Returns the seconds of contact with one pass from `now` on.
+pub fn Route.contact_with(self, pass: Size, now: Second) -> Size {
+  require pass < @passes.value.size
+  claim result == @steps.count(step => is_contact_with(step, pass, now))
+
+  // Only the steps between the pass's rise and its set can count.
+  first = @steps_before(max(now, @passes.value[pass].rises))
+  end = max(first, @steps_before(@passes.value[pass].sets()))
+  prove every step in @steps[..first] { not is_contact_with(step, pass, now) }
+  prove every step in @steps[end..] { not is_contact_with(step, pass, now) }
+  proof count_window(@steps, first, end, step => is_contact_with(step, pass, now))
+  @steps[first..end].count(step => is_contact_with(step, pass, now))
+}
+
+fn is_contact_with(step: Step, pass: Size, now: Second) -> Bool {
+  step.time >= now and step.pass == pass and step.activity is :contact
+}
+
+proof fn count_window(steps: [Step], first: Int, end: Int, counts: fn(Step) -> Bool) {
+  require 0 <= first <= end <= steps.size
+  require every step in steps[..first] { not counts(step) }
+  require every step in steps[end..] { not counts(step) }
+  claim steps.count(counts) == steps[first..end].count(counts)
+
+  prove steps == steps[..first] + steps[first..end] + steps[end..]
+
+  count_range(steps[..first], counts)
+  count_range(steps[end..], counts)
+  count_join(steps[..first], steps[first..end], counts)
+  count_join(steps[..first] + steps[first..end], steps[end..], counts)
+}
