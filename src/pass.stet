@@ -13,3 +13,12 @@ pub fn Pass.sets(self) -> Second { @rises + @path.size - 1 }
 pub fn Pass.is_up(self, time: Second) -> Bool { @rises <= time < @sets() }
 
 pub fn Pass.direction_at(self, time: Second) -> Direction? { @path.get(time - @rises) }
+
+// The operator's wishes for one pass. A skipped pass keeps its priority for when it's restored.
+pub data Choice { priority: Priority = :normal, is_skipped: Bool = false }
+
+pub table Priority | raised: Priority | lowered: Priority {
+  normal           | :high            | :normal
+  high             | :urgent          | :normal
+  urgent           | :urgent          | :high
+}

@@ -1,0 +1,153 @@
+// Finds the route with the most contact.
+//
+// Working back from the end of the last pass, it notes for each second of each lane the best that
+// can be had from there on, and where to go next for that. Starting rotations, unwinding, overhead
+// passes and overlaps all fall out of that one search. The notes don't depend on where the dish is,
+// so planning again from a new report only has to follow them.
+import ./angle { half_turn }
+import ./dish { Dish, Pose }
+import ./lane { Lane, lanes_of }
+import ./pass { Choice, Pass, Priority, Second }
+import ./route { Route, Slew }
+
+// Seconds of contact at each priority. Scores compare field by field, so one urgent second is worth
+// more than any number of high ones. The last field, which is never positive, breaks ties in favor
+// of less turning between lanes.
+data Score { urgent: Int = 0, high: Int = 0, normal: Int = 0, turning: Int = 0 }
+
+Score is Ordered
+
+fn Score.plus_second(self, priority: Priority) -> Score {
+  match priority {
+    :urgent => Score { ..self, urgent: @urgent + 1 }
+    :high => Score { ..self, high: @high + 1 }
+    :normal => Score { ..self, normal: @normal + 1 }
+  }
+}
+
+// Be on the lane at this position at `time`, and follow it for a second.
+data Join { lane: Size, time: Second }
+
+// The best score that can still be had, and the first move toward it.
+data Prospect { score: Score = Score {}, next: Join? = none }
+
+pub type Planner {
+  dish: Dish,
+  passes: Frozen<List<Pass>>,
+  // These are in the order that they begin.
+  lanes: List<Lane>,
+  // For each second of each lane, the score with that second and the move that comes after it.
+  prospects: List<List<Prospect>>,
+  // For each lane, the highest score of that lane or any later one.
+  ceilings: List<Score>,
+}
+
+pub fn Planner.new(dish: Dish, take passes: Frozen<List<Pass>>, choices: [Choice]) -> Planner {
+  require choices.size == passes.value.size
+
+  var lanes = List<Lane>()
+  for position, pass in passes.value {
+    if not choices[position].is_skipped { lanes.append(lanes_of(dish, pass, position)) }
+  }
+
+  lanes.sort_by(lane => lane.first)
+  prospects = lanes.map(lane => List.filled(lane.poses.size - 1, Prospect {}))
+  ceilings = List.filled(lanes.size, Score {})
+  var planner = Planner { dish, passes, lanes, prospects, ceilings }
+  planner.work_backward(choices)
+  planner
+}
+
+// Fills in `prospects` and `ceilings`, skipping the times when no lane is under way.
+fn Planner.work_backward(edit self, choices: [Choice]) {
+  var unreached = List.filled_by(@lanes.size, index => Size(index))
+  unreached.sort_by(index => @lanes[index].end())
+
+  var under_way = List<Size>(), upcoming = @lanes.size
+  while unreached.last() is some(latest) {
+    var time = @lanes[latest].end()
+    loop {
+      while unreached.last() is some(index) and @lanes[index].end() == time {
+        under_way.push(index)
+        _ = unreached.pop()
+      }
+
+      if under_way.is_empty() { break }
+      for index in under_way {
+        after = @best_from(@lanes[index].pose_at(time), time, under_way, upcoming)
+        score = after.score.plus_second(choices[@lanes[index].pass].priority)
+        @prospects[index][time - 1 - @lanes[index].first] = Prospect { score, next: after.next }
+      }
+
+      time -= 1
+      under_way.retain(index => @lanes[index].first < time)
+      while upcoming > 0 and @lanes[upcoming - 1].first == time {
+        upcoming -= 1
+        later = @ceilings.get(upcoming + 1) else Score {}
+        @ceilings[upcoming] = max(@prospects[upcoming][0].score, later)
+      }
+    }
+  }
+}
+
+// Returns the best prospect for a dish that's at `from` at `time`. `under_way` has the lanes that
+// began earlier and haven't ended, and the lanes from position `upcoming` on begin then or later.
+fn Planner.best_from(
+  self,
+  from: Pose,
+  time: Second,
+  under_way: [Size],
+  upcoming: Size,
+) -> Prospect {
+  var best = Prospect {}
+  for index in under_way { @consider(index, from, time, edit best) }
+  for index in upcoming..@lanes.size {
+    if @ceilings[index] <= best.score { break }
+    @consider(index, from, time, edit best)
+  }
+
+  best
+}
+
+// Replaces `best` if heading for this lane beats it. Scores fall along a lane, so the earliest join
+// is the best, and none can beat the score of the lane's first remaining second.
+fn Planner.consider(self, index: Size, from: Pose, time: Second, edit best: Prospect) {
+  lane = @lanes[index]
+  soonest = @prospects[index].get(max(time - lane.first, 0)) else return
+  if soonest.score <= best.score { return }
+
+  joins = lane.earliest_join(@dish, from, time) else return
+  var score = @prospects[index][joins - lane.first].score
+  score.turning -= (lane.pose_at(joins).rotation - from.rotation).abs()
+  if score > best.score {
+    best = Prospect { score, next: Join { lane: index, time: joins } }
+  }
+}
+
+// Returns the best route for a dish that's at `from` at the time `start`. It leaves for each lane
+// as early as it can, and waits there.
+pub fn Planner.route(self, from: Pose, start: Second) -> Route {
+  claim result.dish == @dish and result.start == start
+  claim result.origin == @dish.nearest_allowed(from)
+
+  var route = Route.new(@dish, @passes, start, from)
+  upcoming = @lanes.partition_point(lane => lane.first < start)
+  under_way =
+    List.filled_by(upcoming, index => Size(index)).filter(index => @lanes[index].end() > start)
+
+  var next = @best_from(route.origin, start, under_way, upcoming).next
+  while next is some(join) {
+    lane = @lanes[join.lane]
+    meeting = lane.pose_at(join.time)
+    route.slew(meeting, lane.pass, reason_to_slew(route, meeting, @passes.value[lane.pass]))
+    route.track(lane.pose_at(join.time + 1), lane.pass, join.time)
+    next = @prospects[join.lane][join.time - lane.first].next
+  }
+
+  route
+}
+
+fn reason_to_slew(route: Route, goal: Pose, pass: Pass) -> Slew {
+  if (goal.rotation - route.final_pose().rotation).abs() > half_turn { return :unwinding }
+  if pass.is_up(route.end()) { :catching_up } else { :turning }
+}
