@@ -1,0 +1,129 @@
+// Sums up a route in stretches of time, to show where each pass's seconds go.
+import ./dish { Dish, Pose }
+import ./pass { Pass, Second }
+import ./route { Activity, Route }
+
+// What becomes of a second of a pass. If several share a cell on the screen, the last one listed is
+// shown, so that a short stretch of trouble isn't hidden.
+pub table Mark | label: Str {
+  contact      | "contact"
+  elsewhere    | "dish elsewhere"
+  out_of_reach | "out of reach"
+  catching_up  | "catching up"
+  unwinding    | "unwinding"
+  too_fast     | "too fast"
+}
+
+pub data Stretch { mark: Mark, start: Second, end: Second }
+
+// Consecutive steps that do the same thing for the same pass.
+pub data Leg { pass: Size, activity: Activity, start: Second, end: Second, from: Pose, to: Pose }
+
+pub fn legs_of(route: Route) -> List<Leg> {
+  var legs = List<Leg>()
+  for step in route.steps {
+    if legs.last() is some(leg)
+        and (leg.pass, leg.activity, leg.end) == (step.pass, step.activity, step.time) {
+      edit last = legs[legs.size - 1]
+      (last.end, last.to) = (step.time + 1, step.to)
+    } else {
+      legs.push(Leg {
+        pass: step.pass,
+        activity: step.activity,
+        start: step.time,
+        end: step.time + 1,
+        from: step.from,
+        to: step.to,
+      })
+    }
+  }
+
+  legs
+}
+
+// Returns the legs that aren't over by `time`.
+pub fn legs_from(legs: [Leg], time: Second) -> [Leg] {
+  legs[legs.partition_point(leg => leg.end <= time)..]
+}
+
+// Returns the stretches of the pass that the dish can't follow, whatever the plan is.
+pub fn obstacles_in(dish: Dish, pass: Pass) -> List<Stretch> {
+  var obstacles = List<Stretch>()
+  is_reachable = pass.path.map(direction => not dish.poses_for(direction).is_empty())
+  for at in 0..pass.path.size - 1 {
+    time = pass.rises + at
+    if not (is_reachable[at] and is_reachable[at + 1]) {
+      extend(edit obstacles, :out_of_reach, time, time + 1)
+    } else if dish.is_too_fast(pass.path[at], pass.path[at + 1]) {
+      extend(edit obstacles, :too_fast, time, time + 1)
+    }
+  }
+
+  obstacles
+}
+
+// Marks all that's left of the pass at this position, from `now` until it sets.
+pub fn timeline(
+  pass: Pass,
+  position: Size,
+  obstacles: [Stretch],
+  legs: [Leg],
+  now: Second,
+) -> List<Stretch> {
+  var stretches = List<Stretch>(), time = max(now, pass.rises)
+  while time < pass.sets() {
+    var (mark, end) =
+      planned_mark(legs_from(legs, time).first(), position, time) else (Mark.elsewhere, pass.sets())
+    if obstacles.get(obstacles.partition_point(each => each.end <= time)) is some(obstacle) {
+      (mark, end) = if obstacle.start <= time {
+        (obstacle.mark, obstacle.end)
+      } else {
+        (mark, min(end, obstacle.start))
+      }
+    }
+
+    end = min(end, pass.sets())
+    extend(edit stretches, mark, time, end)
+    time = end
+  }
+
+  stretches
+}
+
+// Returns what the next leg means for the pass at `time`, and until when.
+fn planned_mark(next: Leg?, position: Size, time: Second) -> (Mark, Second)? {
+  leg = try next
+
+  // A dish that has gone ahead to wait for this pass is still making up ground.
+  if time < leg.start {
+    return (if leg.pass == position { :catching_up } else { :elsewhere }, leg.start)
+  }
+
+  mark: Mark = match leg.activity {
+    :slew(:unwinding) => :unwinding
+    _ if leg.pass != position => :elsewhere
+    :contact => :contact
+    :slew(_) => :catching_up
+  }
+
+  (mark, leg.end)
+}
+
+fn extend(edit stretches: List<Stretch>, mark: Mark, start: Second, end: Second) {
+  if stretches.last() is some(last) and last.mark == mark and last.end == start {
+    stretches[stretches.size - 1].end = end
+  } else {
+    stretches.push(Stretch { mark, start, end })
+  }
+}
+
+pub fn seconds_marked(stretches: [Stretch], mark: Mark) -> Int {
+  stretches.sum(stretch => if stretch.mark == mark { stretch.end - stretch.start } else { 0 })
+}
+
+// Returns the mark that stands for the time from `start` to `end`, or none if that's all past.
+pub fn mark_between(stretches: [Stretch], start: Second, end: Second) -> Mark? {
+  later = stretches[stretches.partition_point(stretch => stretch.end <= start)..]
+  overlapping = later[..later.partition_point(stretch => stretch.start < end)]
+  overlapping.max_by(stretch => Int(stretch.mark))?.mark
+}
