@@ -1,0 +1,106 @@
+// The state of the board, and what the operator can do to it. There are no ports here, so the
+// caller says what time it is.
+import ./angle { Elevation }
+import ./dish { Dish, Pose }
+import ./outlook { Leg, Stretch }
+import ./pass { Choice, Pass, Second }
+import ./planner { Planner }
+import ./route { Route }
+
+// What's known about a pass before any planning.
+pub data Profile { peak: Elevation, obstacles: List<Stretch> }
+
+// The screen copies the board at each event, so its large parts are shared.
+pub type Board {
+  pub readonly now: Second,
+  // These have an item for each of the route's passes.
+  pub readonly choices: List<Choice>,
+  pub readonly profiles: Frozen<List<Profile>>,
+  planner: Frozen<Planner>,
+  pub readonly route: Frozen<Route>,
+  legs: Frozen<List<Leg>>,
+  // The position of the pass that the operator last moved to, which may have set since.
+  cursor: Size = 0,
+}
+
+// The passes have to be in the order that they rise.
+pub fn Board.new(dish: Dish, take passes: List<Pass>, from: Pose, now: Second) -> Board {
+  choices = passes.map(_ => Choice {})
+  profiles = passes.map(pass => Profile {
+    peak: pass.path.map(direction => direction.elevation).max() else panic("a path isn't empty"),
+    obstacles: outlook.obstacles_in(dish, pass),
+  })
+
+  planner = Planner.new(dish, Frozen.of(passes), choices)
+  route = planner.route(from, now)
+  legs = outlook.legs_of(route)
+  Board {
+    now,
+    choices,
+    profiles: Frozen.of(profiles),
+    planner: Frozen.of(planner),
+    route: Frozen.of(route),
+    legs: Frozen.of(legs),
+  }
+}
+
+pub fn Board.dish(self) -> Dish { @route.dish }
+
+pub fn Board.pass(self, position: Size) -> read Pass { @route.passes.value[position] }
+
+pub fn Board.planned_pose(self) -> Pose { @route.value.pose_at(@now) }
+
+// Returns what the dish is doing now, if anything, and all that it does later.
+pub fn Board.legs_ahead(self) -> [Leg] { outlook.legs_from(@legs.value, @now) }
+
+pub fn Board.timeline(self, position: Size) -> List<Stretch> {
+  obstacles = @profiles.value[position].obstacles
+  outlook.timeline(@pass(position), position, obstacles, @legs.value, @now)
+}
+
+// Returns the positions of the passes that haven't set.
+pub fn Board.listed(self) -> List<Size> {
+  List
+    .filled_by(@choices.size, position => Size(position))
+    .filter(position => @pass(position).sets() > @now)
+}
+
+// Once the selected pass has set, this is the next one that's listed, or else the last.
+pub fn Board.selected(self) -> Size? {
+  listed = @listed()
+  listed.first_where(position => position >= @cursor) else listed.last()
+}
+
+pub fn Board.select(edit self, position: Size) { @cursor = position }
+
+pub fn Board.advance_to(edit self, now: Second) {
+  // The route says nothing about the time before it starts, which a clock that's set back can
+  // reach.
+  if now < @route.start { @reroute(@planned_pose(), now) }
+  @now = now
+}
+
+pub fn Board.toggle_skip(edit self) {
+  @change_selected(choice => Choice { ..choice, is_skipped: not choice.is_skipped })
+}
+
+// An operator who raises a skipped pass wants it back.
+pub fn Board.raise(edit self) {
+  @change_selected(choice => Choice { priority: choice.priority.raised, is_skipped: false })
+}
+
+pub fn Board.lower(edit self) {
+  @change_selected(choice => Choice { ..choice, priority: choice.priority.lowered })
+}
+
+fn Board.change_selected(edit self, change: fn(Choice) -> Choice) {
+  position = @selected() else return
+  @choices[position] = change(@choices[position])
+  @planner = Frozen.of(Planner.new(@dish(), @route.passes, @choices))
+  @reroute(@planned_pose(), @now)
+}
+
+fn Board.reroute(edit self, from: Pose, start: Second) {
+  @route = Frozen.of(@planner.value.route(from, start))
+  @legs = Frozen.of(outlook.legs_of(@route.value))
+}

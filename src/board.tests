@@ -1,0 +1,91 @@
+import ./helpers { pose, steady_pass }
+
+// A and B overlap, and are ten seconds' turn apart.
+fn busy_board() -> Board {
+  passes = [
+    steady_pass("A", 100, 100, 100, 0),
+    steady_pass("B", 150, 100, 130, 0),
+    steady_pass("C", 900, 60, 350, 1),
+  ]
+  Board.new(Dish {}, copy passes[..], pose(0, 0), 0)
+}
+
+fn Board.contacts(self) -> List<Int> {
+  @listed().map(position => @route.value.contact_with(position, @now))
+}
+
+test "raising a pass gives it the overlap, and a later raise can take that back" {
+  var board = busy_board()
+  board.select(1)
+  board.raise()
+  expect board.contacts() == [40, 100, 60]
+
+  board.select(0)
+  for _ in 0..3 { board.raise() }
+  expect board.contacts() == [100, 40, 60] and board.choices[0].priority == :urgent
+
+  for _ in 0..3 { board.lower() }
+  expect board.contacts() == [40, 100, 60] and board.choices[0].priority == :normal
+}
+
+test "a skipped pass comes back if it's skipped again, or raised" {
+  var board = busy_board()
+  board.raise()
+  board.toggle_skip()
+  expect board.contacts() == [0, 100, 60]
+
+  if each(true, false) { board.toggle_skip() } else { board.raise() }
+  expect board.contacts() == [100, 40, 60]
+}
+
+test "skipping a pass that's under way leaves from where the dish is" {
+  var board = busy_board()
+  board.raise()
+  board.advance_to(160)
+  board.toggle_skip()
+  expect board.planned_pose() == pose(100, 10) and board.contacts() == [0, 80, 60]
+}
+
+test "a pass leaves the list when it sets, and the selection moves on" {
+  var board = busy_board()
+  board.advance_to(200)
+  expect board.listed() == [1, 2] and board.selected() == 1
+
+  board.advance_to(960)
+  board.raise()
+  expect board.selected() is none and board.choices.all(choice => choice == Choice {})
+}
+
+test "passes are planned again if the clock is set back" {
+  var board = busy_board()
+  board.advance_to(500)
+  board.raise()
+  board.advance_to(0)
+  expect board.route.value.total_contact(board.now) == 140 + 60
+}
+
+type Action = wait(u8) | select(u8) | skip | raise | lower
+
+test "whatever the operator does, the dish never jumps or outruns its limits" (
+  actions: List<Action>,
+) {
+  var board = busy_board(), last = board.planned_pose()
+  for action in actions.first_items(30) {
+    match action {
+      :wait(seconds) => for _ in 0..seconds {
+        board.advance_to(board.now + 1)
+        at = board.planned_pose()
+        expect (at.rotation - last.rotation).abs() <= 3000 and -90_000 <= at.rotation <= 450_000
+        expect (at.elevation - last.elevation).abs() <= 3000 and at.elevation >= 0
+        last = at
+      }
+      :select(position) => board.select(position % 3)
+      :skip => board.toggle_skip()
+      :raise => board.raise()
+      :lower => board.lower()
+    }
+
+    expect board.planned_pose() == last
+    expect board.legs_ahead().all(leg => not board.choices[leg.pass].is_skipped)
+  }
+}
