@@ -53,6 +53,12 @@ pub fn Board.planned_pose(self) -> Pose { @route.value.pose_at(@now) }
 // Returns what the dish is doing now, if anything, and all that it does later.
 pub fn Board.legs_ahead(self) -> [Leg] { outlook.legs_from(@legs.value, @now) }
 
+// Returns the legs that are still to be done for one pass.
+pub fn Board.legs_for(self, position: Size) -> List<Leg> {
+  (ahead, sets) = (@legs_ahead(), @pass(position).sets())
+  ahead[..ahead.partition_point(leg => leg.start < sets)].filter(leg => leg.pass == position)
+}
+
 pub fn Board.timeline(self, position: Size) -> List<Stretch> {
   obstacles = @profiles.value[position].obstacles
   outlook.timeline(@pass(position), position, obstacles, @legs.value, @now)

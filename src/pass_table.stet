@@ -1,0 +1,89 @@
+// The list of passes.
+import extra/term_ui as ui
+import extra/tui { Style }
+import ./angle
+import ./board { Board }
+import ./clock_text { span }
+import ./outlook { Leg, seconds_marked }
+
+table Column | title: Str  | width: ui.Length | align: ui.Align {
+  satellite  | "Satellite" | :fill            | :left
+  rises      | "Rises"     | :fixed(8)        | :left
+  countdown  | "In"        | :fixed(8)        | :right
+  peak       | "Peak"      | :fixed(5)        | :right
+  start      | "Start"     | :fixed(7)        | :right
+  contact    | "Contact"   | :fixed(8)        | :right
+  priority   | "Priority"  | :fixed(8)        | :left
+  notes      | "Notes"     | :fill            | :left
+}
+
+pub fn show(edit board: Board) {
+  listed = board.listed()
+  selected = board.selected() else {
+    ui.label(" No passes are left in the predictions.")
+    return ui.spacer()
+  }
+
+  row = listed.find(selected) else panic("the selected pass is listed")
+  columns = Column.all.map(each => ui.TableColumn {
+    title: each.title,
+    width: each.width,
+    align: each.align,
+  })
+
+  chosen = ui.table_list("passes", columns, listed.size, Size(row), (at, index) => {
+    column = Column.all[index]
+    ui.label(
+      cell(board, listed[at], column),
+      style: row_style(board, listed[at]),
+      align: column.align,
+    )
+  })
+
+  if chosen != row { board.select(listed[chosen]) }
+}
+
+fn row_style(board: Board, position: Size) -> Style {
+  if board.choices[position].is_skipped { return Style { dim: true } }
+  Style { bold: board.pass(position).is_up(board.now) }
+}
+
+fn cell(board: Board, position: Size, column: Column) -> Text {
+  (pass, choice) = (board.pass(position), board.choices[position])
+  match column {
+    :satellite => pass.satellite
+    :rises => clock_text.time_of_day(pass.rises)
+    :countdown => if pass.rises > board.now { span(pass.rises - board.now) } else { "up" }
+    :peak => angle.format(board.profiles.value[position].peak)
+    :start => if first_contact(board, position) is some(leg) {
+      angle.format(leg.from.rotation)
+    } else {
+      "-"
+    }
+    :contact => span(board.route.value.contact_with(position, board.now))
+    :priority => if choice.is_skipped {
+      "skipped"
+    } else if choice.priority is :normal {
+      ""
+    } else {
+      choice.priority.name
+    }
+    :notes => notes(board, position).join(", ")
+  }
+}
+
+fn first_contact(board: Board, position: Size) -> Leg? {
+  board.legs_for(position).first_where(leg => leg.activity is :contact)
+}
+
+fn notes(board: Board, position: Size) -> List<Text> {
+  var found = List<Text>()
+  if board.choices[position].is_skipped { return found }
+
+  timeline = board.timeline(position)
+  if seconds_marked(timeline, :too_fast) > 0 { found.push("too fast") }
+  if board.legs_for(position).any(leg => leg.activity is :slew(:unwinding)) { found.push("unwind") }
+  if seconds_marked(timeline, :elsewhere) > 0 { found.push("clash") }
+  if seconds_marked(timeline, :out_of_reach) > 0 { found.push("limit") }
+  found
+}
