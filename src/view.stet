@@ -4,10 +4,12 @@ import extra/tui { Style }
 import ./board { Board }
 import ./clock_text
 import ./pass_table
+import ./status_panel
 
 // This runs again after every key or timer, so it changes the board only inside a handler.
 pub fn show(edit board: Board) {
   header(board)
+  ui.row(height: :fixed(11), () => status_panel.show(board))
   pass_table.show(edit board)
 
   if ui.is_pressed(:char('s'), help: "skip") { board.toggle_skip() }

@@ -57,6 +57,31 @@ test "s skips the selected pass, and the totals follow" {
   expect shows(screen, "Expected contact 7:10")
 }
 
+test "the large countdown runs to the next contact, and then to its end" {
+  expect screen_at(835).has("┓ ┏━┓┏━╸ Gamma") and shows(screen_at(835), "contact begins at")
+  expect screen_at(960).has("╺━┓ ┏━┓┏━┓ Gamma") and shows(screen_at(960), "in contact until")
+  expect shows(screen_at(9000), "No contact is planned")
+}
+
+test "the plan says what the dish has to do now" {
+  (now, expected) = each(
+    (0, "Turn to 220.0°, 10.0° up, 0:14 to go"),
+    (260, "Unwind to -60.0°, 10.0° up, 1:34 to go"),
+    (800, "Hold still for 1:40"),
+    (900, "Track to 120.0°, 10.0° up, 3:00 to go"),
+    (7310, "Catch up to 250.0°, 89.0° up, 0:40 to go"),
+  )
+  expect shows(screen_at(now), "Plan {expected}")
+}
+
+test "the cable's mark moves with the dish" {
+  line = screen_at(800).first_where(each => each.contains("Cable")) else panic("no gauge")
+  (left, some(right)) = line.cut_text("●") else panic("no mark")
+
+  // At -60°, the dish has 30° of cable on one side and 510° on the other.
+  expect left.count("─") * 10 < right.count("─") and right.ends_with("┤ 450.0°")
+}
+
 test "it says so when no passes are left, and the keys do nothing" {
   expect shows(screen_at(9000, "s+-"), "No passes are left")
 }

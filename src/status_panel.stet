@@ -1,0 +1,111 @@
+// The large countdown, what the dish has to do now, and how much cable it has left.
+import extra/term_ui as ui
+import extra/tui { Frame, Style }
+import ./angle
+import ./board { Board }
+import ./clock_text { span, time_of_day }
+import ./dish { Dish, Rotation }
+
+const muted = Style { dim: true }
+
+table large_glyph(char: Char) -> [Str; 3] {
+  '0'  => ["┏━┓", "┃ ┃", "┗━┛"]
+  '1'  => [" ┓ ", " ┃ ", " ┻ "]
+  '2'  => ["╺━┓", "┏━┛", "┗━╸"]
+  '3'  => ["╺━┓", " ━┫", "╺━┛"]
+  '4'  => ["╻ ╻", "┗━┫", "  ╹"]
+  '5'  => ["┏━╸", "┗━┓", "╺━┛"]
+  '6'  => ["┏━╸", "┣━┓", "┗━┛"]
+  '7'  => ["╺━┓", "  ┃", "  ╹"]
+  '8'  => ["┏━┓", "┣━┫", "┗━┛"]
+  '9'  => ["┏━┓", "┗━┫", "╺━┛"]
+  ':'  => ["   ", " : ", "   "]
+  'd'  => [" ", " ", "d"]
+  else => [" ", " ", " "]
+}
+
+pub fn show(board: Board) {
+  ui.column(width: :fill, padding: (1, 0), () => {
+    ui.spacer()
+    countdown(board)
+    ui.spacer()
+    field("Plan", instruction(board))
+    pose = board.planned_pose()
+    field(
+      "Dish",
+      "{angle.format(pose.rotation)}, {angle.format(pose.elevation)} up, if it follows the plan",
+    )
+    ui.row(() => {
+      ui.label("Cable", style: muted, width: :fixed(7))
+      ui.canvas(
+        height: :fixed(1),
+        (edit frame) => draw_cable(edit frame, board.dish(), pose.rotation),
+      )
+    })
+
+    ui.spacer()
+  })
+}
+
+fn field(name: Str, value: Str, style: Style = Style {}) {
+  ui.row(() => {
+    ui.label(name, style: muted, width: :fixed(7))
+    ui.label(value, style: style, width: :fill)
+  })
+}
+
+// Counts down to the end of the contact that's under way, or else to the start of the next.
+fn countdown(board: Board) {
+  leg = board.legs_ahead().first_where(each => each.activity is :contact)
+    else return ui.label("No contact is planned.", style: Style { bold: true })
+
+  has_begun = leg.start <= board.now
+  (until, event) = if has_begun {
+    (leg.end, "in contact until")
+  } else {
+    (leg.start, "contact begins at")
+  }
+
+  style = Style { color: if has_begun { :green } else { :cyan }, bold: true }
+  digits = span(until - board.now)
+  ui.row(gap: 3, () => {
+    ui.column(width: :fit, () => {
+      for row in 0..3 {
+        ui.label(digits.char_list().map(char => large_glyph(char)[row]).join(""), style: style)
+      }
+    })
+
+    ui.column(width: :fill, () => {
+      ui.label(board.pass(leg.pass).satellite, style: style)
+      ui.label(event)
+      ui.label(time_of_day(until))
+    })
+  })
+}
+
+fn instruction(board: Board) -> Text {
+  leg = board.legs_ahead().first() else return "Hold still"
+  if leg.start > board.now { return "Hold still for {span(leg.start - board.now)}" }
+
+  verb = match leg.activity {
+    :contact => "Track"
+    :slew(:turning) => "Turn"
+    :slew(:unwinding) => "Unwind"
+    :slew(:catching_up) => "Catch up"
+  }
+
+  goal = "{angle.format(leg.to.rotation)}, {angle.format(leg.to.elevation)} up"
+  "{verb} to {goal}, {span(leg.end - board.now)} to go"
+}
+
+// Draws the range of rotation, with a mark for the dish.
+fn draw_cable(edit frame: Frame, dish: Dish, rotation: Rotation) {
+  (low, high) = ("{angle.format(dish.min_rotation)} ├", "┤ {angle.format(dish.max_rotation)}")
+  cells = frame.columns - low.char_count() - high.char_count()
+  if cells < 1 { return }
+
+  frame.put(0, 0, "{low}{"─".repeat(cells)}{high}", muted)
+  range = dish.max_rotation - dish.min_rotation
+  cell = if range == 0 { 0 } else { (rotation - dish.min_rotation) * cells / range }
+  frame.put(low.char_count() + cell.clamp(0, cells - 1), 0, "●", Style { color: :cyan, bold: true })
+}
