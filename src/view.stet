@@ -3,6 +3,7 @@ import extra/term_ui as ui
 import extra/tui { Style }
 import ./board { Board }
 import ./clock_text
+import ./pass_detail
 import ./pass_table
 import ./status_panel
 
@@ -11,6 +12,8 @@ pub fn show(edit board: Board) {
   header(board)
   ui.row(height: :fixed(11), () => status_panel.show(board))
   pass_table.show(edit board)
+  ui.separator()
+  if board.selected() is some(position) { pass_detail.show(board, position) }
 
   if ui.is_pressed(:char('s'), help: "skip") { board.toggle_skip() }
   if ui.is_pressed(:char('+'), help: "raise") or ui.is_pressed(:char('=')) { board.raise() }

@@ -82,6 +82,19 @@ test "the cable's mark moves with the dish" {
   expect left.count("─") * 10 < right.count("─") and right.ends_with("┤ 450.0°")
 }
 
+test "the selected pass's strip marks what is too fast, and the catching up after it" {
+  screen = screen_at(7220, down.repeat(3))
+  expect screen.has("Zenith too fast 02:01:40-02:01:45")
+  expect screen.has(
+    "02:00:00 {"─".repeat(6)}{"█".repeat(24)}!!{">".repeat(13)}{"█".repeat(15)} 02:03:20"
+  )
+  expect screen.has("█ contact 2:10 > catching up 0:45 ! too fast 0:05")
+}
+
+test "the selected pass says when to unwind for it" {
+  expect screen_at(0, down.repeat(2)).has("Gamma unwind 00:04:10-00:05:54")
+}
+
 test "it says so when no passes are left, and the keys do nothing" {
   expect shows(screen_at(9000, "s+-"), "No passes are left")
 }
