@@ -20,7 +20,7 @@ table Column | title: Str  | width: ui.Length | align: ui.Align {
 pub fn show(edit board: Board) {
   listed = board.listed()
   selected = board.selected() else {
-    ui.label(" No passes are left in the predictions.")
+    ui.label("No passes are left in the predictions.")
     return ui.spacer()
   }
 

@@ -25,7 +25,7 @@ table large_glyph(char: Char) -> [Str; 3] {
 }
 
 pub fn show(board: Board) {
-  ui.column(width: :fill, padding: (1, 0), () => {
+  ui.column(width: :fill, () => {
     ui.spacer()
     countdown(board)
     ui.spacer()

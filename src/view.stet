@@ -5,21 +5,33 @@ import ./board { Board }
 import ./clock_text
 import ./pass_detail
 import ./pass_table
+import ./sky_plot
 import ./status_panel
 
 // This runs again after every key or timer, so it changes the board only inside a handler.
 pub fn show(edit board: Board) {
   header(board)
-  ui.row(height: :fixed(11), () => status_panel.show(board))
-  pass_table.show(edit board)
-  ui.separator()
-  if board.selected() is some(position) { pass_detail.show(board, position) }
+  ui.with_size((columns, rows) => {
+    // An odd number of rows puts the zenith in the middle of one.
+    sky_rows = min(rows / 2, columns / 6).clamp(9, 19) | 1
+    ui.row(height: :fixed(sky_rows), gap: 1, padding: (1, 0), () => {
+      ui.canvas(
+        width: :fixed(sky_plot.columns_for(sky_rows)),
+        (edit frame) => sky_plot.draw(edit frame, board),
+      )
+      status_panel.show(board)
+    })
+
+    ui.column(height: :fill, padding: (1, 0), () => pass_table.show(edit board))
+    ui.separator()
+    if board.selected() is some(position) { pass_detail.show(board, position) }
+  })
 
   if ui.is_pressed(:char('s'), help: "skip") { board.toggle_skip() }
   if ui.is_pressed(:char('+'), help: "raise") or ui.is_pressed(:char('=')) { board.raise() }
   if ui.is_pressed(:char('-'), help: "lower") { board.lower() }
   if ui.is_pressed(:char('q'), help: "quit") { ui.quit() }
-  ui.key_help()
+  ui.row(padding: (1, 0), () => ui.key_help())
 }
 
 fn header(board: Board) {

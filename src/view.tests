@@ -58,8 +58,10 @@ test "s skips the selected pass, and the totals follow" {
 }
 
 test "the large countdown runs to the next contact, and then to its end" {
-  expect screen_at(835).has("┓ ┏━┓┏━╸ Gamma") and shows(screen_at(835), "contact begins at")
-  expect screen_at(960).has("╺━┓ ┏━┓┏━┓ Gamma") and shows(screen_at(960), "in contact until")
+  expect screen_at(835).any(line => line.ends_with("┓ ┏━┓┏━╸ Gamma"))
+    and shows(screen_at(835), "contact begins at")
+  expect screen_at(960).any(line => line.ends_with("╺━┓ ┏━┓┏━┓ Gamma"))
+    and shows(screen_at(960), "in contact until")
   expect shows(screen_at(9000), "No contact is planned")
 }
 
