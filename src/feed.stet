@@ -1,0 +1,97 @@
+// The dish's reports of its direction, and whether they can be trusted.
+import time
+import ./angle { Angle, bearing_of, degree, half_turn, right_angle, short_turn }
+import ./dish { Dish, Pose, Rotation }
+import ./pass { Second }
+
+// A report that's further than this from the clock doesn't say where the dish is now.
+const fresh_seconds = 5
+
+// How far a reported angle may be from the true one.
+pub const tolerance = 1 * degree
+
+// A sensor can read a little past the zenith, so this is wider than an Elevation.
+type Tilt = Angle where -half_turn <= it <= half_turn
+
+pub data Report { time: Second, rotation: Rotation, elevation: Tilt }
+
+pub fn Report.pose(self) -> Pose {
+  Pose { rotation: @rotation, elevation: @elevation.clamp(-right_angle, right_angle) }
+}
+
+// Returns whether the report is somewhere between two poses, give or take the tolerance.
+pub fn Report.is_between(self, a: Pose, b: Pose) -> Bool {
+  is_near(@rotation, a.rotation, b.rotation) and is_near(@elevation, a.elevation, b.elevation)
+}
+
+fn is_near(value: Angle, a: Angle, b: Angle) -> Bool {
+  min(a, b) - tolerance <= value <= max(a, b) + tolerance
+}
+
+pub fn Report.is_within_limits(self, dish: Dish) -> Bool {
+  is_near(@rotation, dish.min_rotation, dish.max_rotation)
+    and is_near(@elevation, dish.min_elevation, dish.max_elevation)
+}
+
+// Reads a line such as "2027-01-07T21:30:00Z 372.5 41.0". Commas may stand for the spaces.
+fn parse_report(line: [u8]) -> Report? {
+  spaced = (try line.utf8()).replace(",", " ")
+  [stamp, rotation, elevation] = spaced.words().list() else return none
+  Report {
+    time: (try time.parse(stamp)).seconds(),
+    rotation: try Rotation.of(try angle.parse(rotation)),
+    elevation: try Tilt.of(try angle.parse(elevation)),
+  }
+}
+
+pub type Health =
+  | live
+  | silent
+  | unreadable(Text)
+  | stale(seconds: Int)
+  | ahead_of_clock(seconds: Int)
+  | past_limits
+
+pub type Feed {
+  pub readonly latest: Report? = none,
+  trouble: Text? = none,
+  // Some controllers give a compass bearing, which jumps by a turn at north. Once this one has been
+  // seen to, we count its turns for it.
+  gives_bearings: Bool = false,
+}
+
+// Takes the end of the file of reports. A line that's still being written is left for next time,
+// since "37" may be the start of "372.5".
+pub fn Feed.receive(edit self, tail: [u8], dish: Dish) {
+  @trouble = none
+  end = tail.find_last('\n') else return
+  line = tail[..end].split('\n').filter(each => not each.trim().is_empty()).last() else return
+  var report =
+    parse_report(line) else return @note_trouble("the last line isn't TIME ROTATION ELEVATION")
+  if @latest is some(previous) {
+    report.rotation =
+      @count_turns(previous, report, dish) else return @note_trouble("it has gone round too often")
+  }
+
+  @latest = report
+}
+
+pub fn Feed.note_trouble(edit self, reason: Str) { @trouble = reason }
+
+fn Feed.count_turns(edit self, previous: Report, report: Report, dish: Dish) -> Rotation? {
+  turn = short_turn(bearing_of(previous.rotation), bearing_of(report.rotation))
+
+  // Times are cut to whole seconds, so nearly one more may have gone by.
+  reach = dish.turn_speed * ((report.time - previous.time).abs() + 1) + tolerance
+  if turn.abs() <= reach < (report.rotation - previous.rotation).abs() { @gives_bearings = true }
+  if @gives_bearings { Rotation.of(previous.rotation + turn) } else { report.rotation }
+}
+
+pub fn Feed.health(self, dish: Dish, now: Second) -> Health {
+  if @trouble is some(reason) { return :unreadable(reason) }
+  report = @latest else return :silent
+  if not report.is_within_limits(dish) { return :past_limits }
+  if now - report.time > fresh_seconds { return :stale(now - report.time) }
+  if report.time - now > fresh_seconds { return :ahead_of_clock(report.time - now) }
+  :live
+}

@@ -1,0 +1,59 @@
+import ./helpers { pose, report_line }
+
+fn feed_after(tails: [Text]) -> Feed {
+  var feed = Feed {}
+  for tail in tails { feed.receive(tail, Dish {}) }
+  feed
+}
+
+// Returns the rotation, in degrees, after these reports of a second and a rotation.
+fn rotation_after(reports: [(Int, F64)]) -> Int {
+  feed = feed_after(reports.map(((second, rotation)) => report_line(second, rotation, 10.0)))
+  (feed.latest else panic("there were reports")).rotation / degree
+}
+
+test "the last whole line is the report" {
+  tail = "00Z 1 1\n1970-01-01T00:00:09.7Z, 372.5, 41\r\n\n1970-01-01T00:00:10Z 373 4"
+  expect feed_after([tail]).latest == Report { time: 9, rotation: 372_500, elevation: 41_000 }
+}
+
+test "a file that's emptied to be written again leaves the last report standing" {
+  expect feed_after([report_line(9, 5.0, 5.0), ""]).health(Dish {}, 10) == :live
+}
+
+test "a bad line is flagged until a good one follows" {
+  bad: Text =
+    each("error 7\n", "noon 5 5\n", "1970-01-01T00:00:09Z NaN 5\n", "1970-01-01T00:00:09Z 5 500\n")
+  good = report_line(9, 5.0, 5.0)
+  expect feed_after([good, bad]).health(Dish {}, 10) is :unreadable(_)
+  expect feed_after([bad, good]).health(Dish {}, 10) == :live
+}
+
+test "a report is trusted for five seconds on either side of the clock" {
+  feed = feed_after([report_line(100, 5.0, 5.0)])
+  expect feed.health(Dish {}, each(95, 105)) == :live
+  expect feed.health(Dish {}, 106) == :stale(6) and feed.health(Dish {}, 94) == :ahead_of_clock(6)
+  expect Feed {}.health(Dish {}, 100) == :silent
+}
+
+test "a report is past the limits only if it's over a degree out" {
+  expect feed_after([report_line(0, 450.9, 90.2)]).health(Dish {}, 0) == :live
+  expect feed_after([report_line(0, 451.1, 10.0)]).health(Dish {}, 0) == :past_limits
+  expect feed_after([report_line(0, 10.0, each(-1.1, 91.1))]).health(Dish {}, 0) == :past_limits
+}
+
+test "a controller that gives bearings crosses north in a small turn" {
+  expect rotation_after([(0, 359.0), (1, 1.0)]) == 361
+  expect rotation_after([(0, 1.0), (1, 359.0)]) == -1
+  expect rotation_after([(0, 359.0), (1, 1.0), (1, 1.0), (3600, 40.0)]) == 400
+}
+
+test "a controller that counts turns is believed, even after a glitch or a long silence" {
+  expect rotation_after([(0, 359.0), (1, 361.0), (600, 1.0)]) == 1
+  expect rotation_after([(0, 300.0), (1, 0.0), (2, 300.0), (600, -60.0)]) == -60
+}
+
+test "any bytes can be received" (tails: List<List<u8>>) {
+  var feed = Feed {}
+  for tail in tails { feed.receive(tail, Dish {}) }
+}
