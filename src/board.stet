@@ -2,10 +2,14 @@
 // caller says what time it is.
 import ./angle { Elevation }
 import ./dish { Dish, Pose }
+import ./feed { Feed, Health, Report }
 import ./outlook { Leg, Stretch }
 import ./pass { Choice, Pass, Second }
 import ./planner { Planner }
 import ./route { Route }
+
+// How long the board goes on saying that the dish has left the plan.
+const stray_notice_seconds = 5
 
 // What's known about a pass before any planning.
 pub data Profile { peak: Elevation, obstacles: List<Stretch> }
@@ -21,6 +25,11 @@ pub type Board {
   legs: Frozen<List<Leg>>,
   // The position of the pass that the operator last moved to, which may have set since.
   cursor: Size = 0,
+  // This is none if the operator has no reports to give us.
+  feed: Feed? = none,
+  has_used_report: Bool = false,
+  // When a report last made us plan again.
+  strayed_at: Second? = none,
 }
 
 // The passes have to be in the order that they rise.
@@ -84,6 +93,51 @@ pub fn Board.advance_to(edit self, now: Second) {
   // reach.
   if now < @route.start { @reroute(@planned_pose(), now) }
   @now = now
+}
+
+pub fn Board.report(self) -> Report? { (try @feed).latest }
+
+pub fn Board.feed_health(self) -> Health? { (try @feed).health(@dish(), @now) }
+
+pub fn Board.is_off_plan(self) -> Bool {
+  @strayed_at is some(time) and 0 <= @now - time < stray_notice_seconds
+}
+
+pub fn Board.note_feed_trouble(edit self, reason: Str) {
+  var feed = @feed else Feed.new()
+  feed.note_trouble(reason)
+  @feed = feed
+}
+
+// Takes the end of the file of reports, and plans again if the dish isn't where it should be.
+pub fn Board.receive(edit self, tail: [u8]) {
+  var feed = @feed else Feed.new()
+  feed.receive(tail, @dish())
+  @feed = feed
+
+  report = feed.latest else return
+  match feed.health(@dish(), @now) {
+    // The new route starts when the report was made. If it started now, a dish whose reports arrive
+    // late would always seem to be behind.
+    :live => @check_against_plan(report, min(report.time, @now))
+    // A dish that has been parked for hours is still most likely where it last said.
+    :stale(_) | :ahead_of_clock(_) => if not @has_used_report { @check_against_plan(report, @now) }
+    :silent | :unreadable(_) | :past_limits => {}
+  }
+}
+
+fn Board.check_against_plan(edit self, report: Report, time: Second) {
+  if @has_used_report {
+    route = @route.value
+    if time < route.start or report.is_between(route.pose_at(time), route.pose_at(time + 1)) {
+      return
+    }
+
+    @strayed_at = @now
+  }
+
+  @has_used_report = true
+  @reroute(report.pose(), time)
 }
 
 pub fn Board.toggle_skip(edit self) {

@@ -1,4 +1,4 @@
-import ./helpers { pose, steady_pass }
+import ./helpers { pose, report_line, steady_pass }
 
 // A and B overlap, and are ten seconds' turn apart.
 fn busy_board() -> Board {
@@ -62,6 +62,46 @@ test "passes are planned again if the clock is set back" {
   board.raise()
   board.advance_to(0)
   expect board.route.value.total_contact(board.now) == 140 + 60
+}
+
+fn Board.report_at(edit self, now: Second, rotation: F64, delay: Int = 0) {
+  @advance_to(now)
+  @receive(report_line(now - delay, rotation, 10.0))
+}
+
+test "the plan starts from the first report, even an old one" {
+  var board = busy_board()
+  board.report_at(0, 400.0, delay: each(0, 3600))
+  expect board.planned_pose() == pose(400, 10) and not board.is_off_plan()
+}
+
+test "a dish that follows the plan doesn't change it, even if its reports are late or noisy" {
+  var board = busy_board()
+  board.report_at(0, 0.0)
+  (plan, delay, noise) = (copy board.route.value, each(0, 3), each(0.0, -0.9, 0.9))
+  for now in 3..1000 {
+    board.report_at(now, F64(plan.pose_at(now - delay).rotation) / 1000.0 + noise, delay)
+  }
+
+  expect board.route.steps == plan.steps and not board.is_off_plan()
+}
+
+test "a dish that's stuck loses contact time for as long as it would take to catch up" {
+  var board = busy_board()
+  board.raise()
+  for now in 0..=120 { board.report_at(now, 10.0) }
+  expect board.is_off_plan() and board.contacts() == [80 - 30, 40, 60]
+
+  board.advance_to(125)
+  expect not board.is_off_plan()
+}
+
+test "a report that can't be trusted doesn't move the plan" {
+  var board = busy_board()
+  board.report_at(0, 100.0)
+  (rotation, delay) = each((300.0, 6), (300.0, -6), (500.0, 0))
+  board.report_at(90, rotation, delay)
+  expect board.planned_pose() == pose(100, 10) and board.feed_health() != :live
 }
 
 type Action = wait(u8) | select(u8) | skip | raise | lower

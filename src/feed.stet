@@ -1,6 +1,6 @@
 // The dish's reports of its direction, and whether they can be trusted.
 import time
-import ./angle { Angle, bearing_of, degree, half_turn, right_angle, short_turn }
+import ./angle { Angle, bearing_of, degree, full_turn, half_turn, right_angle, short_turn }
 import ./dish { Dish, Pose, Rotation }
 import ./pass { Second }
 
@@ -60,14 +60,15 @@ pub type Feed {
   gives_bearings: Bool = false,
 }
 
+pub fn Feed.new() -> Feed { Feed {} }
+
 // Takes the end of the file of reports. A line that's still being written is left for next time,
 // since "37" may be the start of "372.5".
 pub fn Feed.receive(edit self, tail: [u8], dish: Dish) {
   @trouble = none
   end = tail.find_last('\n') else return
   line = tail[..end].split('\n').filter(each => not each.trim().is_empty()).last() else return
-  var report =
-    parse_report(line) else return @note_trouble("the last line isn't TIME ROTATION ELEVATION")
+  var report = parse_report(line) else return @note_trouble("expected TIME ROTATION ELEVATION")
   if @latest is some(previous) {
     report.rotation =
       @count_turns(previous, report, dish) else return @note_trouble("it has gone round too often")
@@ -79,13 +80,21 @@ pub fn Feed.receive(edit self, tail: [u8], dish: Dish) {
 pub fn Feed.note_trouble(edit self, reason: Str) { @trouble = reason }
 
 fn Feed.count_turns(edit self, previous: Report, report: Report, dish: Dish) -> Rotation? {
+  if not is_compass_reading(report.rotation) {
+    @gives_bearings = false
+    return report.rotation
+  }
+
   turn = short_turn(bearing_of(previous.rotation), bearing_of(report.rotation))
 
   // Times are cut to whole seconds, so nearly one more may have gone by.
   reach = dish.turn_speed * ((report.time - previous.time).abs() + 1) + tolerance
-  if turn.abs() <= reach < (report.rotation - previous.rotation).abs() { @gives_bearings = true }
+  has_wrapped = turn.abs() <= reach < (report.rotation - previous.rotation).abs()
+  if has_wrapped and is_compass_reading(previous.rotation) { @gives_bearings = true }
   if @gives_bearings { Rotation.of(previous.rotation + turn) } else { report.rotation }
 }
+
+fn is_compass_reading(rotation: Rotation) -> Bool { 0 <= rotation <= full_turn }
 
 pub fn Feed.health(self, dish: Dish, now: Second) -> Health {
   if @trouble is some(reason) { return :unreadable(reason) }

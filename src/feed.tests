@@ -53,6 +53,12 @@ test "a controller that counts turns is believed, even after a glitch or a long 
   expect rotation_after([(0, 300.0), (1, 0.0), (2, 300.0), (600, -60.0)]) == -60
 }
 
+test "a rotation that no compass shows is never taken for a bearing" {
+  expect rotation_after([(0, 100.0), (90, 500.0)]) == 500
+  expect rotation_after([(0, 300.0), (20, -70.0)]) == -70
+  expect rotation_after([(0, 359.0), (1, 0.0), (2, 361.0), (600, 1.0)]) == 1
+}
+
 test "any bytes can be received" (tails: List<List<u8>>) {
   var feed = Feed {}
   for tail in tails { feed.receive(tail, Dish {}) }

@@ -18,6 +18,9 @@ const time_to_stop = 5s
 
 const tick = 100ms
 
+// The file of reports may be a log that grows for ever, so only its end is read.
+const tail_bytes = 4096
+
 type LoadFailure { message: Text }
 
 fn load(files: [cli.File]) -> List<Pass> {
@@ -30,11 +33,26 @@ fn load(files: [cli.File]) -> List<Pass> {
   predictions.read(sources) catch problem { fail LoadFailure { message: problem.describe() } }
 }
 
+fn read_tail(path: Path) -> List<u8> {
+  file = io.open(path)
+  var tail = List.filled(tail_bytes, u8(0))
+  size = file.read_at(max(file.size() - tail_bytes, 0), edit tail)
+  tail.truncate(size)
+  tail
+}
+
+fn poll(edit board: Board, reports: cli.File?) {
+  board.advance_to(Clock.now().seconds())
+  file = reports else return
+  tail = read_tail(file.path()) catch e { return board.note_feed_trouble(e.unquoted()) }
+  board.receive(tail)
+}
+
 // Takes over the terminal, runs the view until it ends, and then puts the terminal back.
-fn run_on_screen(edit board: Board) -> ui.Ending {
+fn run_on_screen(edit board: Board, given: Options) -> ui.Ending {
   (ending, received) = terminal.full_screen(time_to_stop, screen => with ScreenIo = screen.io() {
     ui.run(edit board, (edit draft, edit provider) => with ui.View = edit provider {
-      if ui.every("tick", tick) { draft.advance_to(Clock.now().seconds()) }
+      if ui.every("tick", tick) { poll(edit draft, given.reports) }
       view.show(edit draft)
     })
   })
@@ -56,7 +74,8 @@ fn main() -> u8 {
   }
 
   var board = Board.new(dish, passes, from, Clock.now().seconds())
-  ending = run_on_screen(edit board) catch e {
+  poll(edit board, given.reports)
+  ending = run_on_screen(edit board, given) catch e {
     return io.report(1, "passboard: can't use the terminal: {e}")
   }
 

@@ -1,6 +1,7 @@
 // These tests run the real main on a fake terminal. Time is simulated, so waiting takes no time.
 import sockets { FakeSignals }
 import system { FakeDisk, FakeEnv, FakeLog, FakeStdin, FakeStdout }
+import tasks
 import time
 import unix { FakeTerminal }
 import extra/tui
@@ -48,6 +49,39 @@ test "the options describe the dish" {
   predict(rows("NOAA 19", 10m))
   Env.arguments.extend(["--min-rotation", "-180", "--max-rotation", "180", "--turn-speed", "0.5"])
   expect last_screen(500ms).contains("-20.0° 5:00")
+}
+
+fn report(rotation: Int) -> Text { "{time.format(Clock.now())} {rotation} 12.5\n" }
+
+test "the board follows the end of a long log of reports as it grows" {
+  predict(rows("NOAA 19", 10m))
+  Env.arguments.extend(["--reports", "dish.log"])
+  Fs.files["dish.log"] = concat([report(300).repeat(500)])
+  var screen = ""
+  _ = tasks.all(
+    () => { screen = last_screen(21s) },
+    () => {
+      _ = tasks.sleep(20s)
+      Fs.files["dish.log"] = concat([report(300).repeat(500), report(-70)])
+    },
+  )
+  expect screen.contains("Dish -70.0°, 12.5° up, reported at") and screen.contains("Off plan")
+  expect screen.contains("-20.0° 5:00")
+}
+
+test "the operator is told when the reports can't be trusted" {
+  predict("")
+  Env.arguments.extend(["--reports", "dish.log"])
+  (contents, alarm) = each<(Text?, Str)>(
+    (none, "Bad report: dish.log: no such file"),
+    ("", "The dish hasn't reported yet"),
+    ("hello\n", "Bad report: expected TIME ROTATION ELEVATION"),
+    (report(10), "No report for 0:30"),
+    (report(500), "past its limits"),
+    ("9999-01-01T00:00:00Z 0 0\n", "ahead of the clock"),
+  )
+  if contents is some(text) { Fs.files["dish.log"] = concat([text]) }
+  expect last_screen(30500ms).contains(alarm)
 }
 
 test "an impossible dish is refused" {

@@ -7,13 +7,14 @@ import ./dish { Dish, Pose, Rotation, Speed }
 // degrees, and rotations count whole turns clockwise from north.
 pub data Options {
   files: Files,               // CSV with the columns satellite, time, azimuth and elevation
+  reports: cli.File?,         // a file whose last line is the dish's TIME ROTATION ELEVATION
   min_rotation: F64 = -90.0,  // where the cables stop it, counterclockwise
   max_rotation: F64 = 450.0,  // where the cables stop it, clockwise
   min_elevation: F64 = 0.0,   // how low it tilts
   max_elevation: F64 = 90.0,  // how high it tilts
   turn_speed: F64 = 3.0,      // degrees of rotation a second
   tilt_speed: F64 = 3.0,      // degrees of elevation a second
-  start_rotation: F64?,       // where it is now (default: midway between its limits)
+  start_rotation: F64?,       // where it is until it reports (default: midway between its limits)
 }
 
 type Files = List<cli.File> where it.size > 0

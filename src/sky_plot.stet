@@ -37,6 +37,10 @@ pub fn draw(edit frame: Frame, board: Board) {
   }
 
   put(edit frame, board.planned_pose().direction(), "○", Style { color: :cyan, bold: true })
+  if board.report() is some(report) {
+    color: tui.Color = if board.feed_health() == :live { :cyan } else { :red }
+    put(edit frame, report.pose().direction(), "●", Style { color, bold: true })
+  }
 }
 
 fn draw_pass(edit frame: Frame, board: Board, position: Size) {

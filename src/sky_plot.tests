@@ -1,5 +1,5 @@
 import ./dish { Dish, Pose }
-import ./helpers { pose, sky, steady_pass }
+import ./helpers { pose, report_line, sky, steady_pass }
 import ./pass { Pass }
 
 fn plot(from: Pose, passes: [Pass]) -> Frame {
@@ -26,6 +26,15 @@ test "north is up, east is right, and overhead is in the middle" {
 test "the dish is drawn where it faces, however its cables are wound" {
   expect find(plot(pose(each(90, 450), 45), []), '○') == (16, 5)
   expect find(plot(pose(each(-90, 270), 45), []), '○') == (6, 5)
+}
+
+test "the reported direction is drawn, and the plan's too if they differ" {
+  var board = Board.new(Dish {}, [], pose(0, 0), 0), frame = Frame.new((columns_for(11), 11))
+  board.receive(report_line(0, 90.0, 45.0))
+  board.advance_to(600)
+  board.receive(report_line(500, 270.0, 45.0))
+  draw(edit frame, board)
+  expect find(frame, '●') == (6, 5) and find(frame, '○') == (16, 5)
 }
 
 test "the selected pass shows where it rises and where it's too fast" {

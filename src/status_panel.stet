@@ -1,7 +1,7 @@
 // The large countdown, what the dish has to do now, and how much cable it has left.
 import extra/term_ui as ui
 import extra/tui { Frame, Style }
-import ./angle
+import ./angle { Angle }
 import ./board { Board }
 import ./clock_text { span, time_of_day }
 import ./dish { Dish, Rotation }
@@ -30,27 +30,50 @@ pub fn show(board: Board) {
     countdown(board)
     ui.spacer()
     field("Plan", instruction(board))
-    pose = board.planned_pose()
-    field(
-      "Dish",
-      "{angle.format(pose.rotation)}, {angle.format(pose.elevation)} up, if it follows the plan",
-    )
+    field("Dish", whereabouts(board))
+    rotation = board.report()?.rotation else board.planned_pose().rotation
     ui.row(() => {
       ui.label("Cable", style: muted, width: :fixed(7))
-      ui.canvas(
-        height: :fixed(1),
-        (edit frame) => draw_cable(edit frame, board.dish(), pose.rotation),
-      )
+      ui.canvas(height: :fixed(1), (edit frame) => draw_cable(edit frame, board.dish(), rotation))
     })
 
+    ui.label(alarm(board) else "", style: Style { color: :red, bold: true })
     ui.spacer()
   })
 }
 
-fn field(name: Str, value: Str, style: Style = Style {}) {
+fn aim(rotation: Angle, elevation: Angle) -> Text {
+  "{angle.format(rotation)}, {angle.format(elevation)} up"
+}
+
+fn whereabouts(board: Board) -> Text {
+  if board.report() is some(report) {
+    return "{aim(report.rotation, report.elevation)}, reported at {time_of_day(report.time)}"
+  }
+
+  pose = board.planned_pose()
+  "{aim(pose.rotation, pose.elevation)}, if it follows the plan"
+}
+
+fn alarm(board: Board) -> Text? {
+  match try board.feed_health() {
+    :live => if board.is_off_plan() {
+      "Off plan: planned again from the dish's report"
+    } else {
+      none
+    }
+    :silent => "The dish hasn't reported yet"
+    :unreadable(reason) => "Bad report: {reason}"
+    :stale(seconds) => "No report for {span(seconds)}: the plan is unchecked"
+    :ahead_of_clock(seconds) => "Reports are {span(seconds)} ahead of the clock"
+    :past_limits => "The dish reports that it's past its limits"
+  }
+}
+
+fn field(name: Str, value: Str) {
   ui.row(() => {
     ui.label(name, style: muted, width: :fixed(7))
-    ui.label(value, style: style, width: :fill)
+    ui.label(value, width: :fill)
   })
 }
 
@@ -94,8 +117,7 @@ fn instruction(board: Board) -> Text {
     :slew(:catching_up) => "Catch up"
   }
 
-  goal = "{angle.format(leg.to.rotation)}, {angle.format(leg.to.elevation)} up"
-  "{verb} to {goal}, {span(leg.end - board.now)} to go"
+  "{verb} to {aim(leg.to.rotation, leg.to.elevation)}, {span(leg.end - board.now)} to go"
 }
 
 // Draws the range of rotation, with a mark for the dish.
