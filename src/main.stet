@@ -9,9 +9,10 @@ import terminal
 import extra/term_ui as ui
 import ./board { Board }
 import ./options { Options }
-import ./pass { Pass }
+import ./pass { Pass, Second }
 import ./predictions
-import ./view
+import ./rehearsal { Rehearsal }
+import ./view { App }
 
 // How long the program has to finish after a signal such as SIGTERM.
 const time_to_stop = 5s
@@ -41,18 +42,23 @@ fn read_tail(path: Path) -> List<u8> {
   tail
 }
 
-fn poll(edit board: Board, reports: cli.File?) {
-  board.advance_to(Clock.now().seconds())
+// Brings the board up to date with the clock and the dish.
+fn poll(edit app: App, reports: cli.File?, elapsed: Duration) {
+  if edit app.rehearsal is some(rehearsal) { rehearsal.run_until(elapsed) }
+  app.board.advance_to(current_second(app.rehearsal))
+
   file = reports else return
-  tail = read_tail(file.path()) catch e { return board.note_feed_trouble(e.unquoted()) }
-  board.receive(tail)
+  tail = read_tail(file.path()) catch e { return app.board.note_feed_trouble(e.unquoted()) }
+  app.board.receive(tail)
 }
 
+fn current_second(rehearsal: Rehearsal?) -> Second { (rehearsal?.now else Clock.now()).seconds() }
+
 // Takes over the terminal, runs the view until it ends, and then puts the terminal back.
-fn run_on_screen(edit board: Board, given: Options) -> ui.Ending {
+fn run_on_screen(edit app: App, given: Options) -> ui.Ending {
   (ending, received) = terminal.full_screen(time_to_stop, screen => with ScreenIo = screen.io() {
-    ui.run(edit board, (edit draft, edit provider) => with ui.View = edit provider {
-      if ui.every("tick", tick) { poll(edit draft, given.reports) }
+    ui.run(edit app, (edit draft, edit provider) => with ui.View = edit provider {
+      if ui.every("tick", tick) { poll(edit draft, given.reports, ui.elapsed()) }
       view.show(edit draft)
     })
   })
@@ -73,9 +79,16 @@ fn main() -> u8 {
     return io.report(1, "passboard: {system.unquoted_line(e.message)}")
   }
 
-  var board = Board.new(dish, passes, from, Clock.now().seconds())
-  poll(edit board, given.reports)
-  ending = run_on_screen(edit board, given) catch e {
+  first_rise = if passes.first() is some(first) {
+    Moment.from_seconds(first.rises)
+  } else {
+    Clock.now()
+  }
+
+  rehearsal: Rehearsal? = if given.rehearse { Rehearsal.new(first_rise) } else { none }
+  var app = App { board: Board.new(dish, passes, from, current_second(rehearsal)), rehearsal }
+  poll(edit app, given.reports, 0s)
+  ending = run_on_screen(edit app, given) catch e {
     return io.report(1, "passboard: can't use the terminal: {e}")
   }
 

@@ -84,6 +84,19 @@ test "the operator is told when the reports can't be trusted" {
   expect last_screen(30500ms).contains(alarm)
 }
 
+test "a rehearsal begins just before the first pass, and f speeds it up" {
+  predict(rows("NOAA 19", each(-48h, 48h)))
+  Env.arguments.push("--rehearse")
+  Stdin.after(10050ms, "f")
+  screen = last_screen(20050ms)
+  expect screen.contains("REHEARSAL at 10×") and screen.contains("Expected contact 4:40")
+}
+
+test "a rehearsal can't be mixed with the real dish" {
+  Env.arguments.extend(["--rehearse", "--reports", "dish.log"])
+  expect complains(2, "a rehearsal can't use")
+}
+
 test "an impossible dish is refused" {
   (option, value) = each(
     ("--min-rotation", "451"),

@@ -8,6 +8,7 @@ import ./dish { Dish, Pose, Rotation, Speed }
 pub data Options {
   files: Files,               // CSV with the columns satellite, time, azimuth and elevation
   reports: cli.File?,         // a file whose last line is the dish's TIME ROTATION ELEVATION
+  rehearse: Bool,             // start the clock just before the first pass
   min_rotation: F64 = -90.0,  // where the cables stop it, counterclockwise
   max_rotation: F64 = 450.0,  // where the cables stop it, clockwise
   min_elevation: F64 = 0.0,   // how low it tilts
@@ -15,7 +16,7 @@ pub data Options {
   turn_speed: F64 = 3.0,      // degrees of rotation a second
   tilt_speed: F64 = 3.0,      // degrees of elevation a second
   start_rotation: F64?,       // where it is until it reports (default: midway between its limits)
-}
+} where not (rehearse and reports is not none), "a rehearsal can't use the real dish's --reports"
 
 type Files = List<cli.File> where it.size > 0
 

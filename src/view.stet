@@ -5,12 +5,33 @@ import ./board { Board }
 import ./clock_text
 import ./pass_detail
 import ./pass_table
+import ./rehearsal { Rehearsal }
 import ./sky_plot
 import ./status_panel
 
+pub data App {
+  board: Board,
+  // This is none if the board runs on the real clock.
+  rehearsal: Rehearsal? = none,
+}
+
 // This runs again after every key or timer, so it changes the board only inside a handler.
-pub fn show(edit board: Board) {
-  header(board)
+pub fn show(edit app: App) {
+  header(app)
+  body(edit app.board)
+
+  if ui.is_pressed(:char('s'), help: "skip") { app.board.toggle_skip() }
+  if ui.is_pressed(:char('+'), help: "raise") or ui.is_pressed(:char('=')) { app.board.raise() }
+  if ui.is_pressed(:char('-'), help: "lower") { app.board.lower() }
+  if edit app.rehearsal is some(rehearsal) and ui.is_pressed(:char('f'), help: "fast-forward") {
+    rehearsal.change_pace()
+  }
+
+  if ui.is_pressed(:char('q'), help: "quit") { ui.quit() }
+  ui.row(padding: (1, 0), () => ui.key_help())
+}
+
+fn body(edit board: Board) {
   ui.with_size((columns, rows) => {
     // An odd number of rows puts the zenith in the middle of one.
     sky_rows = min(rows / 2, columns / 6).clamp(9, 19) | 1
@@ -26,19 +47,15 @@ pub fn show(edit board: Board) {
     ui.separator()
     if board.selected() is some(position) { pass_detail.show(board, position) }
   })
-
-  if ui.is_pressed(:char('s'), help: "skip") { board.toggle_skip() }
-  if ui.is_pressed(:char('+'), help: "raise") or ui.is_pressed(:char('=')) { board.raise() }
-  if ui.is_pressed(:char('-'), help: "lower") { board.lower() }
-  if ui.is_pressed(:char('q'), help: "quit") { ui.quit() }
-  ui.row(padding: (1, 0), () => ui.key_help())
 }
 
-fn header(board: Board) {
+fn header(app: App) {
+  board = app.board
   ui.row(gap: 2, padding: (1, 0), style: Style { reverse: true }, () => {
     contact = clock_text.span(board.route.value.total_contact(board.now))
     ui.label("Expected contact {contact}", style: Style { bold: true })
     ui.spacer()
+    if app.rehearsal is some(rehearsal) { ui.label("REHEARSAL at {rehearsal.pace.factor}×") }
     ui.label(clock_text.date_and_time(board.now))
   })
 }

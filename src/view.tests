@@ -18,7 +18,10 @@ fn sample_board() -> Board {
 }
 
 fn render(edit session: ui.Session, edit board: Board) -> tui.Frame {
-  session.render((edit provider) => with ui.View = edit provider { show(edit board) })
+  var app = App { board }
+  frame = session.render((edit provider) => with ui.View = edit provider { show(edit app) })
+  board = app.board
+  frame
 }
 
 // Returns the screen's lines, with single spaces between their words.
