@@ -7,7 +7,7 @@ import ./clock_text { span }
 import ./outlook { Leg, seconds_marked }
 
 table Column | title: Str  | width: ui.Length | align: ui.Align {
-  satellite  | "Satellite" | :fill            | :left
+  satellite  | "Satellite" | :at_most(20)     | :left
   rises      | "Rises"     | :fixed(8)        | :left
   countdown  | "In"        | :fixed(8)        | :right
   peak       | "Peak"      | :fixed(5)        | :right
@@ -17,7 +17,10 @@ table Column | title: Str  | width: ui.Length | align: ui.Align {
   notes      | "Notes"     | :fill            | :left
 }
 
-pub fn show(edit board: Board) {
+// A screen that's narrower than this leaves out the columns that matter least.
+const roomy_width = 80
+
+pub fn show(edit board: Board, width: Size) {
   listed = board.listed()
   selected = board.selected() else {
     ui.label("No passes are left in the predictions.")
@@ -25,14 +28,12 @@ pub fn show(edit board: Board) {
   }
 
   row = listed.find(selected) else panic("the selected pass is listed")
-  columns = Column.all.map(each => ui.TableColumn {
-    title: each.title,
-    width: each.width,
-    align: each.align,
-  })
+  shown = Column.all.filter(each => width >= roomy_width or each is not :rises | :peak)
+  columns =
+    shown.map(each => ui.TableColumn { title: each.title, width: each.width, align: each.align })
 
   chosen = ui.table_list("passes", columns, listed.size, Size(row), (at, index) => {
-    column = Column.all[index]
+    column = shown[index]
     ui.label(
       cell(board, listed[at], column),
       style: row_style(board, listed[at]),

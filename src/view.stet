@@ -43,7 +43,7 @@ fn body(edit board: Board) {
       status_panel.show(board)
     })
 
-    ui.column(height: :fill, padding: (1, 0), () => pass_table.show(edit board))
+    ui.column(height: :fill, padding: (1, 0), () => pass_table.show(edit board, columns))
     ui.separator()
     if board.selected() is some(position) { pass_detail.show(board, position) }
   })

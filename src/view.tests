@@ -100,6 +100,12 @@ test "the selected pass says when to unwind for it" {
   expect screen_at(0, down.repeat(2)).has("Gamma unwind 00:04:10-00:05:54")
 }
 
+test "a narrow screen keeps the names, the countdowns and the notes" {
+  var board = sample_board(), session = ui.Session.new((60, 24))
+  text = render(edit session, edit board).text().words().list().join(" ")
+  expect text.contains("Zenith 2:00:00 100.0° 2:30 too fast")
+}
+
 test "it says so when no passes are left, and the keys do nothing" {
   expect shows(screen_at(9000, "s+-"), "No passes are left")
 }
