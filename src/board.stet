@@ -35,6 +35,16 @@ pub type Board {
 // The passes have to be in the order that they rise.
 pub fn Board.new(dish: Dish, take passes: List<Pass>, from: Pose, now: Second) -> Board {
   choices = passes.map(_ => Choice {})
+  planned(dish, passes, choices, from, now)
+}
+
+fn planned(
+  dish: Dish,
+  take passes: List<Pass>,
+  take choices: List<Choice>,
+  from: Pose,
+  now: Second,
+) -> Board {
   profiles = passes.map(pass => Profile {
     peak: pass.path.map(direction => direction.elevation).max() else panic("a path isn't empty"),
     obstacles: outlook.obstacles_in(dish, pass),
@@ -50,6 +60,23 @@ pub fn Board.new(dish: Dish, take passes: List<Pass>, from: Pose, now: Second) -
     planner: Frozen.of(planner),
     route: Frozen.of(route),
     legs: Frozen.of(legs),
+  }
+}
+
+// Replaces the passes with newer predictions. Those shift a little, so a pass keeps the operator's
+// choices and the selection if it overlaps an old pass of the same satellite.
+pub fn Board.reload(edit self, take passes: List<Pass>) {
+  earlier = passes.map(pass => @route.passes.value.find_where(each => each.is_same_as(pass)))
+  choices =
+    earlier.map(found => if found is some(position) { @choices[position] } else { Choice {} })
+  selected = @selected()
+  cursor = earlier.find_where(position => position is not none and position == selected) else 0
+  self = Board {
+    ..planned(@dish(), passes, choices, @planned_pose(), @now),
+    cursor,
+    feed: @feed,
+    has_used_report: @has_used_report,
+    strayed_at: @strayed_at,
   }
 }
 

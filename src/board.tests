@@ -64,6 +64,23 @@ test "passes are planned again if the clock is set back" {
   expect board.route.value.total_contact(board.now) == 140 + 60
 }
 
+test "newer predictions keep the operator's choices, the selection and the dish's place" {
+  var board = busy_board()
+  board.toggle_skip()
+  board.select(1)
+  board.raise()
+  board.advance_to(20)
+  board.reload([
+    steady_pass("New", 90, 100, 0, 0),
+    steady_pass("A", 103, 100, 100, 0),
+    steady_pass("B", 148, 100, 130, 0),
+    steady_pass("A", 6000, 100, 100, 0),
+  ])
+  expect board.choices
+    == [Choice {}, Choice { is_skipped: true }, Choice { priority: :high }, Choice {}]
+  expect board.selected() == 2 and board.planned_pose() == pose(60, 10)
+}
+
 fn Board.report_at(edit self, now: Second, rotation: F64, delay: Int = 0) {
   @advance_to(now)
   @receive(report_line(now - delay, rotation, 10.0))

@@ -34,6 +34,17 @@ fn load(files: [cli.File]) -> List<Pass> {
   predictions.read(sources) catch problem { fail LoadFailure { message: problem.describe() } }
 }
 
+// If the files can't be read, the board carries on with the passes that it has.
+fn reload(edit app: App, files: [cli.File]) {
+  passes = load(files) catch e {
+    app.notice = "Not reloaded: {e.message}"
+    return
+  }
+
+  app.notice = "Loaded {passes.size.with_noun("pass", "passes")}"
+  app.board.reload(passes)
+}
+
 fn read_tail(path: Path) -> List<u8> {
   file = io.open(path)
   var tail = List.filled(tail_bytes, u8(0))
@@ -59,6 +70,7 @@ fn run_on_screen(edit app: App, given: Options) -> ui.Ending {
   (ending, received) = terminal.full_screen(time_to_stop, screen => with ScreenIo = screen.io() {
     ui.run(edit app, (edit draft, edit provider) => with ui.View = edit provider {
       if ui.every("tick", tick) { poll(edit draft, given.reports, ui.elapsed()) }
+      if ui.is_pressed(:char('r'), help: "reload") { reload(edit draft, given.files) }
       view.show(edit draft)
     })
   })

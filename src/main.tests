@@ -84,6 +84,35 @@ test "the operator is told when the reports can't be trusted" {
   expect last_screen(30500ms).contains(alarm)
 }
 
+// Skips the only pass, replaces the file's rows and presses r.
+fn screen_after_reloading(newer_rows: Str, wait: Duration) -> Text {
+  predict(rows("NOAA 19", 10m))
+  Stdin.after(1s, "s")
+  Stdin.after(3s, "r")
+  var screen = ""
+  _ = tasks.all(
+    () => { screen = last_screen(3s + wait) },
+    () => {
+      _ = tasks.sleep(2s)
+      predict(newer_rows)
+    },
+  )
+  screen
+}
+
+test "r loads newer predictions, and a skipped pass stays skipped" {
+  screen = screen_after_reloading(rows("NOAA 19", 11m) + rows("ISS", 30m), 1s)
+  expect screen.contains("Loaded 2 passes") and screen.contains("0:00 skipped")
+  expect screen.contains("Expected contact 5:00")
+}
+
+test "a reload that fails says why for a while, and keeps the passes" {
+  wait = each(1s, 10s)
+  screen = screen_after_reloading("A,noon,0,0\n", wait)
+  expect screen.contains("Not reloaded: sky.csv, line 2") == (wait == 1s)
+  expect screen.contains("NOAA 19")
+}
+
 test "a rehearsal begins just before the first pass, and f speeds it up" {
   predict(rows("NOAA 19", each(-48h, 48h)))
   Env.arguments.push("--rehearse")

@@ -12,6 +12,11 @@ pub fn Pass.sets(self) -> Second { @rises + @path.size - 1 }
 // Returns whether the satellite is up for all of the second that begins at `time`.
 pub fn Pass.is_up(self, time: Second) -> Bool { @rises <= time < @sets() }
 
+// Returns whether these are two predictions of one pass.
+pub fn Pass.is_same_as(self, other: Pass) -> Bool {
+  @rises < other.sets() and other.rises < @sets() and @satellite == other.satellite
+}
+
 pub fn Pass.direction_at(self, time: Second) -> Direction? { @path.get(time - @rises) }
 
 // The operator's wishes for one pass. A skipped pass keeps its priority for when it's restored.

@@ -9,10 +9,14 @@ import ./rehearsal { Rehearsal }
 import ./sky_plot
 import ./status_panel
 
+const notice_time = 6s
+
 pub data App {
   board: Board,
   // This is none if the board runs on the real clock.
   rehearsal: Rehearsal? = none,
+  // This takes the place of the help for a few seconds.
+  notice: Text = "",
 }
 
 // This runs again after every key or timer, so it changes the board only inside a handler.
@@ -28,7 +32,11 @@ pub fn show(edit app: App) {
   }
 
   if ui.is_pressed(:char('q'), help: "quit") { ui.quit() }
-  ui.row(padding: (1, 0), () => ui.key_help())
+  ui.row(padding: (1, 0), () => {
+    if app.notice.is_empty() { return ui.key_help() }
+    ui.text(app.notice, style: Style { color: :yellow, bold: true }, width: :fill)
+    if ui.after(app.notice, notice_time) { app.notice.clear() }
+  })
 }
 
 fn body(edit board: Board) {
