@@ -47,6 +47,10 @@ fn reload(edit app: App, files: [cli.File]) {
 
 fn read_tail(path: Path) -> List<u8> {
   file = io.open(path)
+
+  // Waiting on a pipe or a serial port would freeze the countdown.
+  if file.stat().kind is not :file { fail file.error(:not_file) }
+
   var tail = List.filled(tail_bytes, u8(0))
   size = file.read_at(max(file.size() - tail_bytes, 0), edit tail)
   tail.truncate(size)

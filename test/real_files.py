@@ -1,0 +1,74 @@
+#!/usr/bin/env python3
+"""Runs the built program, $PROGRAM, on a pseudo-terminal, for what the fake files can't show."""
+import fcntl
+import os
+import pty
+import select
+import struct
+import subprocess
+import termios
+import time
+
+
+class Board:
+    def __init__(self, *arguments):
+        self.keyboard, terminal = pty.openpty()
+        fcntl.ioctl(terminal, termios.TIOCSWINSZ, struct.pack("4H", 24, 100, 0, 0))
+        command = [os.environ["PROGRAM"], *arguments]
+        self.program = subprocess.Popen(command, stdin=terminal, stdout=terminal)
+        os.close(terminal)
+
+    def __enter__(self):
+        return self
+
+    def __exit__(self, *_):
+        self.program.kill()
+
+    def wait_for(self, text, keys="", meanwhile=lambda: None):
+        started, output = time.monotonic(), b""
+        os.write(self.keyboard, keys.encode())
+        while text.encode() not in output:
+            assert time.monotonic() - started < 30, f"it didn't show {text}"
+            meanwhile()
+            if select.select([self.keyboard], [], [], 0.2)[0]:
+                output += os.read(self.keyboard, 65536)
+        print(f"{text}: {time.monotonic() - started:.2f} s")
+
+    def quit(self):
+        self.wait_for("\x1b[?1049l", keys="q")
+        assert self.program.wait(30) == 0
+
+
+def stamp(seconds):
+    return time.strftime("%Y-%m-%dT%H:%M:%SZ", time.gmtime(seconds))
+
+
+def report_stuck_dish():
+    with open("dish.log", "a") as log:
+        log.write(f"{stamp(time.time())} 123.4 5\n")
+
+
+# A week of 50 satellites: 2,100 overlapping passes of 12 minutes, with a row every 30 seconds.
+with open("week.csv", "w") as file:
+    file.write("satellite,time,azimuth,elevation\n")
+    start = int(time.time()) + 600
+    for number in range(2100):
+        for row in range(25):
+            azimuth = (number * 67 + row * (7 if number % 2 else -7)) % 360
+            elevation = (10 + number % 80) * (12 - abs(row - 12)) / 12
+            at = stamp(start + number * 288 + row * 30)
+            file.write(f"SAT {number % 50},{at},{azimuth},{elevation:.2f}\n")
+
+report_stuck_dish()
+with Board("week.csv", "--reports", "dish.log") as board:
+    board.wait_for("123.4°, 5.0° up")
+    board.wait_for("Off plan", meanwhile=report_stuck_dish)
+    board.wait_for("skipped", keys="s", meanwhile=report_stuck_dish)
+    board.wait_for("Loaded 2,100 passes", keys="r")
+    board.quit()
+
+# Reading a pipe that nobody writes to would freeze the countdown.
+os.mkfifo("dish.pipe")
+with Board("week.csv", "--reports", "dish.pipe") as board:
+    board.wait_for("it's a pipe")
+    board.quit()
