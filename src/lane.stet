@@ -32,6 +32,15 @@ pub fn lanes_of(dish: Dish, pass: Pass, position: Size) -> List<Lane> {
   lanes
 }
 
+// Returns a time that `earliest_join` can't be before, with no search. At best, the lane comes
+// toward the dish at the dish's own top speed.
+pub fn Lane.join_not_before(self, dish: Dish, from: Pose, time: Second) -> Second {
+  require time < @end()
+
+  soonest = max(time, @first)
+  max(soonest, (time + soonest + dish.seconds_between(from, @pose_at(soonest))).floor_div(2))
+}
+
 // Returns the first time that a dish which leaves `from` at `time` can be on the lane, with at
 // least a second of it left to follow.
 pub fn Lane.earliest_join(self, dish: Dish, from: Pose, time: Second) -> Second? {

@@ -24,6 +24,15 @@ test "a stretch that's too fast splits a lane" {
     == ["0-1s: 100 to 102", "3-4s: 200 to 202"]
 }
 
+type Rate = Int where -3 <= it <= 3
+
+test "the quick bound is never later than the real join" (rotation: u8, rate: Rate, time: u8) {
+  for lane in lanes_of(Dish {}, steady_pass("A", 50, 220, 120, rate), 0) {
+    joins = lane.earliest_join(Dish {}, pose(rotation, 0), time) else continue
+    expect lane.join_not_before(Dish {}, pose(rotation, 0), time) <= joins
+  }
+}
+
 test "a lane is joined as soon as the dish can get there" {
   lane = lanes_of(Dish {}, steady_pass("A", 100, 20, 120, 1), 0)[0]
   expect lane.earliest_join(Dish {}, pose(0, 0), 0) == 100

@@ -74,7 +74,7 @@ fn Planner.work_backward(edit self, choices: [Choice]) {
 
       if under_way.is_empty() { break }
       for index in under_way {
-        after = @best_from(@lanes[index].pose_at(time), time, under_way, upcoming)
+        after = @best_from(@lanes[index].pose_at(time), time, under_way, upcoming, own: index)
         score = after.score.plus_second(choices[@lanes[index].pass].priority)
         @prospects[index][time - 1 - @lanes[index].first] = Prospect { score, next: after.next }
       }
@@ -92,14 +92,17 @@ fn Planner.work_backward(edit self, choices: [Choice]) {
 
 // Returns the best prospect for a dish that's at `from` at `time`. `under_way` has the lanes that
 // began earlier and haven't ended, and the lanes from position `upcoming` on begin then or later.
+// The dish's `own` lane is usually the best, so trying it first saves work on the others.
 fn Planner.best_from(
   self,
   from: Pose,
   time: Second,
   under_way: [Size],
   upcoming: Size,
+  own: Size? = none,
 ) -> Prospect {
   var best = Prospect {}
+  if own is some(index) { @consider(index, from, time, edit best) }
   for index in under_way { @consider(index, from, time, edit best) }
   for index in upcoming..@lanes.size {
     if @ceilings[index] <= best.score { break }
@@ -115,6 +118,10 @@ fn Planner.consider(self, index: Size, from: Pose, time: Second, edit best: Pros
   lane = @lanes[index]
   soonest = @prospects[index].get(max(time - lane.first, 0)) else return
   if soonest.score <= best.score { return }
+
+  // In a crowded sky, this rules out most lanes without a search.
+  hoped = @prospects[index].get(lane.join_not_before(@dish, from, time) - lane.first) else return
+  if hoped.score <= best.score { return }
 
   joins = lane.earliest_join(@dish, from, time) else return
   var score = @prospects[index][joins - lane.first].score
