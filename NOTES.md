@@ -2,6 +2,7 @@
 
 ## Open questions
 - **How does the dish report its direction?** The spec names no protocol. The board reads the last line of a file that the dish's controller writes. It only advises, and sends the dish no commands.
+- **Do reports count whole turns?** They should. If they stay within 0° to 360° and are seen to jump at north, the board counts the turns itself. It can't then know how the cables were wound when it started, or after a silence in which the dish turned over 180°.
 - **Is a near miss contact?** The spec gives no beam width. A second counts only if the plan has the dish exactly on the satellite at both of its ends, so a wide beam will hear a little more than the board expects.
 - **Can the dish tip over backward, or does it take time to speed up?** We assume neither. Elevation ends at 90°, and each axis has one top speed.
 
@@ -13,3 +14,14 @@
 5. A pass that I skip gets no time, and skipping it never makes the rest of the plan worse.
 6. A pass never loses contact to a pass of lower priority, and raising its priority never costs it contact.
 7. The plan starts from where the dish says it is, and I'm told when that report can't be trusted.
+
+## Other rules
+- Among passes of equal priority, the most contact in total wins, even if that leaves a pass early or drops it. Among equal plans, the one with the least turning between passes wins.
+- The dish leaves for its next contact as soon as it's free, and waits there. A move of more than half a turn is called unwinding.
+- Raising a skipped pass brings it back. Skips and priorities last through a reload, for a pass of the same satellite at an overlapping time, but not through a restart.
+- Contact times count only what's still to come, and a pass leaves the list when it sets.
+- Between two rows, a satellite is taken to follow the shortest arc across the sky. A pass ends at the horizon, or at a gap of over 10 minutes.
+- A file is refused whole for a bad row. That includes a row above the horizon with no neighbor, two directions for one time, and opposite directions in consecutive rows.
+- A report that's over 5 seconds from the clock, or over 1° past a limit, is shown but doesn't change the plan. The exception is the first report within the limits, which is used whatever its time.
+- Since its last trusted report, the dish is assumed to have followed the plan.
+- Rotation limits are within ten turns of north, and speeds are below 180° a second.
