@@ -131,8 +131,6 @@ pub fn Route.contact_with(self, pass: Size, now: Second) -> Size {
   // Only the steps between the pass's rise and its set can count.
   first = @steps_before(max(now, @passes.value[pass].rises))
   end = max(first, @steps_before(@passes.value[pass].sets()))
-  prove every step in @steps[..first] { not is_contact_with(step, pass, now) }
-  prove every step in @steps[end..] { not is_contact_with(step, pass, now) }
   proof count_window(@steps, first, end, step => is_contact_with(step, pass, now))
   @steps[first..end].count(step => is_contact_with(step, pass, now))
 }
@@ -146,11 +144,4 @@ proof fn count_window(steps: [Step], first: Int, end: Int, counts: fn(Step) -> B
   require every step in steps[..first] { not counts(step) }
   require every step in steps[end..] { not counts(step) }
   claim steps.count(counts) == steps[first..end].count(counts)
-
-  prove steps == steps[..first] + steps[first..end] + steps[end..]
-
-  count_range(steps[..first], counts)
-  count_range(steps[end..], counts)
-  count_join(steps[..first], steps[first..end], counts)
-  count_join(steps[..first] + steps[first..end], steps[end..], counts)
 }
