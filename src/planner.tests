@@ -90,3 +90,10 @@ test "a pass that's out of reach gets no contact, and the dish doesn't move for 
   dish = Dish { min_elevation: 20 * degree }
   expect plan_for(dish, pose(0, 20), [steady_pass("A", 9, 60, 0, 1)], [Choice {}]).steps.is_empty()
 }
+
+test "the dish waits at its upper limit for a satellite that climbs past it" {
+  dish = Dish { max_elevation: 60 * degree }
+  path = List.filled_by(61, at => sky(100, 70 - (at - 30).abs()))
+  route = plan_for(dish, pose(100, 40), [Pass { satellite: "A", rises: 0, path }], [Choice {}])
+  expect contacts(route) == [40] and route.pose_at(30) == pose(100, 60)
+}

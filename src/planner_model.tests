@@ -15,7 +15,13 @@ type Drift = Int where -2 <= it <= 2
 type Notches = Int where 0 <= it <= 20
 type Pace = Int where 1 <= it <= 3
 
-data Satellite { rises: Notches, bearing: Notches, moves: List<(Drift, Tilt)>, choice: Choice }
+data Satellite {
+  rises: Notches,
+  bearing: Notches,
+  tilt: Tilt,
+  moves: List<(Drift, Tilt)>,
+  choice: Choice,
+}
 
 data World {
   cable_behind: Notches,
@@ -23,13 +29,24 @@ data World {
   turn_speed: Pace,
   tilt_speed: Pace,
   min_tilt: Tilt,
+  // How far the dish stops short of the highest that a satellite goes.
+  tilt_short_by: Tilt,
   start: Notches,
+  parked: (Notches, Tilt),
   satellites: [Satellite; 4],
+}
+
+fn World.max_tilt(self) -> Int { max(2 - @tilt_short_by, @min_tilt) }
+
+// Returns the rotation and the tilt that the dish starts at, which are within its limits.
+fn World.origin(self) -> (Int, Int) {
+  rotation = (@parked.0 + @cable_behind) % (@cable_behind + @cable_ahead + 1) - @cable_behind
+  (rotation, Int(@parked.1).clamp(@min_tilt, @max_tilt()))
 }
 
 // Returns the bearing and the tilt at each second of the pass.
 fn Satellite.path(self) -> List<(Int, Int)> {
-  var path: List<(Int, Int)> = [(@bearing, 1), (@bearing, 1)]
+  var path: List<(Int, Int)> = [(@bearing, @tilt), (@bearing, @tilt)]
   for (drift, tilt) in @moves.first_items(10) { path.push((path[path.size - 1].0 + drift, tilt)) }
   path
 }
@@ -47,17 +64,23 @@ table worth(priority: Priority) -> Int {
   :urgent => 10_000
 }
 
-fn World.best_possible(self) -> Int {
+// Contact comes first, and then the least turning. `turning` is minus the notches that the dish
+// turns while it's out of contact.
+data Outcome { worth: Int, turning: Int }
+
+Outcome is Ordered
+
+fn World.best_possible(self) -> Outcome {
   paths = @satellites.map(satellite => satellite.path())
-  var reached = Map.of_pairs([((0, Int(@min_tilt)), 0)])
+  var reached = Map.of_pairs([(@origin(), Outcome { worth: 0, turning: 0 })])
   for time in Int(@start)..last_second {
-    var next = Map<(Int, Int), Int>()
+    var next = Map<(Int, Int), Outcome>()
     for from, earned in reached {
       for rotation in max(from.0 - @turn_speed, -@cable_behind)..=min(
         from.0 + @turn_speed,
         @cable_ahead,
       ) {
-        for tilt in max(from.1 - @tilt_speed, @min_tilt)..=min(from.1 + @tilt_speed, 2) {
+        for tilt in max(from.1 - @tilt_speed, @min_tilt)..=min(from.1 + @tilt_speed, @max_tilt()) {
           var gain = 0
           for index, satellite in @satellites {
             at = time - satellite.rises
@@ -67,8 +90,10 @@ fn World.best_possible(self) -> Int {
             }
           }
 
-          edit best = next.get_or_insert((rotation, tilt), 0)
-          best = max(best, earned + gain)
+          turn = if gain == 0 { (rotation - from.0).abs() } else { 0 }
+          outcome = Outcome { worth: earned.worth + gain, turning: earned.turning - turn }
+          edit best = next.get_or_insert((rotation, tilt), outcome)
+          best = max(best, outcome)
         }
       }
     }
@@ -84,6 +109,7 @@ fn World.planner(self) -> Planner {
     min_rotation: -@cable_behind * notch * 1000,
     max_rotation: @cable_ahead * notch * 1000,
     min_elevation: @min_tilt * notch * 1000,
+    max_elevation: @max_tilt() * notch * 1000,
     turn_speed: @turn_speed * notch * 1000,
     tilt_speed: @tilt_speed * notch * 1000,
   }
@@ -97,7 +123,10 @@ fn World.planner(self) -> Planner {
   Planner.new(dish, Frozen.of(passes), @satellites.map(satellite => satellite.choice))
 }
 
-fn World.plan(self) -> Route { @planner().route(pose(0, @min_tilt * notch), @start) }
+fn World.plan(self) -> Route {
+  (rotation, tilt) = @origin()
+  @planner().route(pose(rotation * notch, tilt * notch), @start)
+}
 
 fn World.value(self, route: Route, now: Int) -> Int {
   var total = 0
@@ -108,8 +137,22 @@ fn World.value(self, route: Route, now: Int) -> Int {
   total
 }
 
-test "no movement gets more contact than the plan, by priority" (world: World) {
-  expect world.value(world.plan(), 0) == world.best_possible()
+fn World.planned_outcome(self) -> Outcome {
+  route = @plan()
+  turned = route.steps
+    .filter(step => step.activity is not :contact)
+    .sum(step => (step.to.rotation - step.from.rotation).abs())
+  Outcome { worth: @value(route, 0), turning: -turned.ceil_div(notch * 1000) }
+}
+
+test "no movement gets more contact than the plan, or as much with less turning" (world: World) {
+  expect world.planned_outcome() == world.best_possible()
+}
+
+// Limits on the tilt put many passes out of reach, which leaves few plans to choose between.
+test "the plan is also the best for a dish that can tilt to every satellite" (world: World) {
+  free = World { ..world, min_tilt: 0, tilt_short_by: 0, start: 0 }
+  expect free.planned_outcome() == free.best_possible()
 }
 
 test "planning again from a point on the plan loses nothing" (world: World, later: Notches) {
