@@ -24,4 +24,5 @@
 - A file is refused whole for a bad row. That includes a row above the horizon with no neighbor, two directions for one time, and opposite directions in consecutive rows.
 - A report that's over 5 seconds from the clock, or over 1° past a limit, is shown but doesn't change the plan. The exception is the first report within the limits, which is used whatever its time.
 - Since its last trusted report, the dish is assumed to have followed the plan.
+- If the clock is set back, the board plans again from where the dish has got to.
 - Rotation limits are within ten turns of north, and speeds are below 180° a second.

@@ -116,9 +116,8 @@ pub fn Board.selected(self) -> Size? {
 pub fn Board.select(edit self, position: Size) { @cursor = position }
 
 pub fn Board.advance_to(edit self, now: Second) {
-  // The route says nothing about the time before it starts, which a clock that's set back can
-  // reach.
-  if now < @route.start { @reroute(@planned_pose(), now) }
+  // A clock that's set back doesn't take the dish back along its route.
+  if now < @now { @reroute(@planned_pose(), now) }
   @now = now
 }
 

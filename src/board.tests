@@ -64,6 +64,13 @@ test "passes are planned again if the clock is set back" {
   expect board.route.value.total_contact(board.now) == 140 + 60
 }
 
+test "a clock that's set back leaves the dish where it has got to" {
+  var board = busy_board()
+  board.advance_to(30)
+  board.advance_to(each(-5, 0, 29))
+  expect board.planned_pose() == pose(90, 10)
+}
+
 test "newer predictions keep the operator's choices, the selection and the dish's place" {
   var board = busy_board()
   board.toggle_skip()
