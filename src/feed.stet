@@ -1,14 +1,12 @@
 // The dish's reports of its direction, and whether they can be trusted.
 import time
-import ./angle { Angle, bearing_of, degree, full_turn, half_turn, right_angle, short_turn }
+import ./angle { Angle, half_turn, right_angle }
 import ./dish { Dish, Pose, Rotation }
 import ./pass { Second }
+import ./winding { Winding, tolerance }
 
 // A report that's further than this from the clock doesn't say where the dish is now.
 const fresh_seconds = 5
-
-// How far a reported angle may be from the true one.
-pub const tolerance = 1 * degree
 
 // A sensor can read a little past the zenith, so this is wider than an Elevation.
 type Tilt = Angle where -half_turn <= it <= half_turn
@@ -55,9 +53,7 @@ pub type Health =
 pub type Feed {
   pub readonly latest: Report? = none,
   trouble: Text? = none,
-  // Some controllers give a compass bearing, which jumps by a turn at north. Once this one has been
-  // seen to, we count its turns for it.
-  gives_bearings: Bool = false,
+  winding: Winding? = none,
 }
 
 pub fn Feed.new() -> Feed { Feed {} }
@@ -68,33 +64,15 @@ pub fn Feed.receive(edit self, tail: [u8], dish: Dish) {
   @trouble = none
   end = tail.find_last('\n') else return
   line = tail[..end].split('\n').filter(each => not each.trim().is_empty()).last() else return
-  var report = parse_report(line) else return @note_trouble("expected TIME ROTATION ELEVATION")
-  if @latest is some(previous) {
-    report.rotation =
-      @count_turns(previous, report, dish) else return @note_trouble("it has gone round too often")
-  }
-
-  @latest = report
+  report = parse_report(line) else return @note_trouble("expected TIME ROTATION ELEVATION")
+  so_far = @winding else Winding.new(report.time, report.rotation)
+  winding = so_far.after(report.time, report.rotation, dish)
+    else return @note_trouble("it has gone round too often")
+  @winding = winding
+  @latest = Report { ..report, rotation: winding.rotation() }
 }
 
 pub fn Feed.note_trouble(edit self, reason: Str) { @trouble = reason }
-
-fn Feed.count_turns(edit self, previous: Report, report: Report, dish: Dish) -> Rotation? {
-  if not is_compass_reading(report.rotation) {
-    @gives_bearings = false
-    return report.rotation
-  }
-
-  turn = short_turn(bearing_of(previous.rotation), bearing_of(report.rotation))
-
-  // Times are cut to whole seconds, so nearly one more may have gone by.
-  reach = dish.turn_speed * ((report.time - previous.time).abs() + 1) + tolerance
-  has_wrapped = turn.abs() <= reach < (report.rotation - previous.rotation).abs()
-  if has_wrapped and is_compass_reading(previous.rotation) { @gives_bearings = true }
-  if @gives_bearings { Rotation.of(previous.rotation + turn) } else { report.rotation }
-}
-
-fn is_compass_reading(rotation: Rotation) -> Bool { 0 <= rotation <= full_turn }
 
 pub fn Feed.health(self, dish: Dish, now: Second) -> Health {
   if @trouble is some(reason) { return :unreadable(reason) }

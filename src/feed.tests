@@ -1,3 +1,4 @@
+import ./angle { degree }
 import ./helpers { pose, report_line }
 
 fn feed_after(tails: [Text]) -> Feed {
@@ -51,6 +52,30 @@ test "a controller that gives bearings crosses north in a small turn" {
 test "a controller that counts turns is believed, even after a glitch or a long silence" {
   expect rotation_after([(0, 359.0), (1, 361.0), (600, 1.0)]) == 1
   expect rotation_after([(0, 300.0), (1, 0.0), (2, 300.0), (600, -60.0)]) == -60
+}
+
+test "one stray number across north doesn't make a controller one that gives bearings" {
+  expect rotation_after([(0, 358.0), (1, 0.0), (2, 358.0), (602, 10.0)]) == 10
+  expect rotation_after([(0, 358.0), (1, 0.0), (1, 0.0), (2, 358.0), (602, 10.0)]) == 10
+  expect rotation_after([(0, 361.0), (1, 0.0), (2, 359.0)]) == 359
+  expect rotation_after([(0, 0.0), (1, -1.0), (2, 359.0), (3, -1.0), (5, 2.0), (140, 190.0)]) == 190
+}
+
+test "one stray number doesn't lose the count of a controller that gives bearings" {
+  stray = each(999.0, -1.0, 181.0, 183.0, 349.0, 365.0)
+  expect rotation_after([(0, 359.0), (1, 1.0), (2, stray), (3, 7.0)]) == 367
+  expect rotation_after([(0, 359.0), (1, stray), (2, 5.0)]) == 365
+}
+
+test "a controller that has stayed across north still gives bearings when it comes back" {
+  expect rotation_after([(0, 358.0), (1, 0.0), (2, 1.0), (3, 358.0), (13, 10.0)]) == 370
+  expect rotation_after([(0, 358.0), (1, 0.0), (2, 1.0), (3, 358.0), (603, 10.0)]) == 370
+}
+
+test "bearings that go round for ever are flagged" {
+  feed =
+    feed_after(List.filled_by(1210, second => report_line(second, F64(second * 3 % 360), 10.0)))
+  expect feed.health(Dish {}, 1210) == :unreadable("it has gone round too often")
 }
 
 test "a rotation that no compass shows is never taken for a bearing" {

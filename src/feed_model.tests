@@ -1,0 +1,121 @@
+// Compares the rotation that the feed believes with that of a generated dish, whose controller
+// either counts turns or gives bearings, and sometimes goes silent or sends a stray number.
+import ./dish { Dish }
+import ./feed { Feed }
+import ./helpers { report_line }
+
+type Controller = counts_turns | gives_bearings
+type TopSpeed = Int where 1 <= it <= 15
+type Cable = Int where 0 <= it <= 400
+type Offset = Int where -180 <= it <= 180
+type Seconds = Int where 1 <= it <= 40
+type Gap = Int where 2 <= it <= 600
+
+// Thirds of the dish's top speed. Clockwise is positive.
+type Effort = Int where -3 <= it <= 3
+
+// The angles here are in degrees. Small ones are drawn most, which keeps the dish close to north.
+data Site { speed: TopSpeed, cable_behind: Cable, cable_ahead: Cable, from_north: Offset }
+
+type Stray = bearing(Offset) | rotation(Offset) | turn_ahead(Offset)
+type Event = turn(Effort, Seconds) | silence(Effort, Gap) | stray(Effort, Stray)
+type Events = List<Event> where it.size <= 20
+
+// `rotation` is where the dish really is.
+data Station { dish: Dish, controller: Controller, rotation: Int, now: Int = 0, feed: Feed }
+
+fn Station.new(site: Site, controller: Controller) -> Station {
+  dish = Dish {
+    min_rotation: -site.cable_behind * 1000,
+    max_rotation: (360 + site.cable_ahead) * 1000,
+    turn_speed: site.speed * 1000,
+  }
+
+  Station { dish, controller, rotation: site.from_north.floor_mod(360) * 1000, feed: Feed.new() }
+}
+
+fn Station.move(edit self, effort: Effort, seconds: Int) {
+  @rotation += @dish.turn_speed * effort * seconds / 3
+  @rotation = @rotation.clamp(@dish.min_rotation, @dish.max_rotation)
+  @now += seconds
+}
+
+// The board reads each line more than once.
+fn Station.send(edit self, rotation: Int) {
+  for _ in 0..2 {
+    @feed.receive(report_line(@now, F64(rotation) / 1000.0, 10.0), @dish)
+  }
+}
+
+fn Station.report(edit self, check: fn(Station)) {
+  @send(if @controller is :gives_bearings { @rotation.floor_mod(360_000) } else { @rotation })
+  check(self)
+}
+
+// Calls `check` after each true report. A stray number has true ones a second to either side, since
+// one that's beside a silence is just what an honest controller might have sent.
+fn Station.run(edit self, events: [Event], check: fn(Station)) {
+  @report(check)
+  for event in events {
+    match event {
+      :turn(effort, seconds) => for _ in 0..seconds {
+        @move(effort, 1)
+        @report(check)
+      }
+      :silence(effort, seconds) => {
+        @move(effort, seconds)
+        @report(check)
+      }
+      :stray(effort, stray) => {
+        @move(effort, 1)
+        @report(check)
+        @move(effort, 1)
+        @send(
+          1000 * match stray {
+            :bearing(offset) => offset.floor_mod(360)
+            :rotation(offset) => Int(offset)
+            :turn_ahead(offset) => 360 + offset
+          }
+        )
+        @move(effort, 1)
+        @report(check)
+      }
+    }
+  }
+}
+
+fn expect_true_rotation(station: Station) {
+  expect station.feed.latest?.rotation == station.rotation
+}
+
+test "a controller that counts turns is believed through any strays and silences" (
+  site: Site,
+  events: Events,
+) {
+  var station = Station.new(site, :counts_turns)
+  station.run(events, now => {
+    expect_true_rotation(now)
+    expect now.feed.health(now.dish, now.now) == :live
+  })
+}
+
+// Generated events seldom put a stray across north just before a silence, so this tries them all.
+test "a stray across north isn't taken to mean that the controller gives bearings" {
+  site = Site { speed: 3, cable_behind: 90, cable_ahead: 90, from_north: each(-9..9) }
+  for offset in -12..=12 {
+    for effort in [-3, 0, 3] {
+      for away in [-3, 3] {
+        var station = Station.new(site, :counts_turns)
+        station.run([:stray(effort, :bearing(offset)), :silence(away, 100)], expect_true_rotation)
+      }
+    }
+  }
+}
+
+test "turns are counted for a controller that gives bearings, through any strays" (
+  site: Site,
+  events: Events,
+) {
+  var station = Station.new(site, :gives_bearings)
+  station.run(events.filter(event => event is not :silence(_, _)), expect_true_rotation)
+}

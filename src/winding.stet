@@ -1,0 +1,78 @@
+// Works out how the cables are wound from the rotations that the dish reports.
+//
+// Most controllers count whole turns. Some give a compass bearing, which jumps by a turn at north,
+// and once one has been seen to, we count its turns for it. A stray number can look like such a
+// jump, so each reading is judged again when the next one comes.
+import ./angle { Angle, bearing_of, degree, full_turn, short_turn }
+import ./dish { Dish, Rotation }
+import ./pass { Second }
+
+// How far a reported angle may be from the true one.
+pub const tolerance = 1 * degree
+
+// What we made of one reading.
+data Fix {
+  time: Second,
+  reading: Rotation,
+  rotation: Rotation,
+  gives_bearings: Bool = false,
+  // Whether the dish had time to get here from the fix that this was counted from.
+  is_in_reach: Bool = true,
+}
+
+fn is_compass_reading(reading: Rotation) -> Bool { 0 <= reading <= full_turn }
+
+// Returns how far a true reading at `time` can be from this one. Times are cut to whole seconds, so
+// nearly one more may have gone by.
+fn Fix.reach(self, time: Second, dish: Dish) -> Angle {
+  dish.turn_speed * ((time - @time).abs() + 1) + tolerance
+}
+
+// Counts on from this fix to the next reading.
+fn Fix.next(self, time: Second, reading: Rotation, dish: Dish) -> Fix? {
+  reach = @reach(time, dish)
+  turn = short_turn(bearing_of(@rotation), bearing_of(reading))
+  has_wrapped = is_compass_reading(@reading) and turn.abs() <= reach < (reading - @reading).abs()
+  gives_bearings = is_compass_reading(reading) and (@gives_bearings or has_wrapped)
+  rotation = if gives_bearings { try Rotation.of(@rotation + turn) } else { reading }
+  Fix {
+    time,
+    reading,
+    rotation,
+    gives_bearings,
+    is_in_reach: (rotation - @rotation).abs() <= reach,
+  }
+}
+
+// Judges this fix by what the next reading comes to when it's `kept`, and when it's `dropped`. It's
+// a stray if dropping it does away with an impossible move, or gives the same rotation without
+// its idea of the kind of controller.
+fn Fix.is_stray(self, kept: Fix?, dropped: Fix) -> Bool {
+  if not dropped.is_in_reach { return false }
+  after = kept else return true
+  not (@is_in_reach and after.is_in_reach)
+    or (after.rotation == dropped.rotation and @gives_bearings != dropped.gives_bearings)
+}
+
+// `latest` was counted from `earlier`.
+pub type Winding { earlier: Fix, latest: Fix }
+
+pub fn Winding.new(time: Second, reading: Rotation) -> Winding {
+  first = Fix { time, reading, rotation: reading }
+  Winding { earlier: first, latest: first }
+}
+
+pub fn Winding.rotation(self) -> Rotation { @latest.rotation }
+
+// Returns the winding after another reading, or none if the count has run past any dish's limits.
+pub fn Winding.after(self, time: Second, reading: Rotation, dish: Dish) -> Winding? {
+  // A line is read many times, and mustn't vouch for itself.
+  if time == @latest.time and reading == @latest.reading { return self }
+
+  kept = @latest.next(time, reading, dish)
+  if @earlier.next(time, reading, dish) is some(dropped) and @latest.is_stray(kept, dropped) {
+    return Winding { earlier: @earlier, latest: dropped }
+  }
+
+  Winding { earlier: @latest, latest: try kept }
+}
