@@ -2,7 +2,7 @@
 
 ## Open questions
 - **How does the dish report its direction?** The spec names no protocol. The board reads the last line of a file that the dish's controller writes. It only advises, and sends the dish no commands.
-- **Do reports count whole turns?** They should. If they stay within 0° to 360° and are seen to jump at north, the board counts the turns itself. It can't then know how the cables were wound when it started, or after a silence in which the dish turned over 180°.
+- **Do reports count whole turns?** They should. If they stay within 0° to 360° and are seen to jump at north, the board counts the turns itself. It can't then know how the cables were wound when it started, or after a silence with time to go round the other way. It assumes the short way, and warns that the winding is a guess until two reports in a row face where the limits allow only one. Before it has seen a jump at north, it takes each report at its word, with no warning. An option that names the kind of controller would settle this.
 - **Is a near miss contact?** The spec gives no beam width. A second counts only if the plan has the dish exactly on the satellite at both of its ends, so a wide beam will hear a little more than the board expects.
 - **Can the dish tip over backward, or does it take time to speed up?** We assume neither. Elevation ends at 90°, and each axis has one top speed.
 

@@ -46,7 +46,7 @@ Angles are in degrees. A *rotation* counts whole turns clockwise from north, so 
 
     echo "$(date -u +%FT%TZ) 212.5 41.0" >> dish.log
 
-If the dish is more than 1° from the plan, the board plans again from there. It warns if reports stop, can't be read or are past the limits.
+If the dish is more than 1° from the plan, the board plans again from there. It warns if reports stop, can't be read or are past the limits. If the controller gives only compass bearings, the board counts the turns, and warns when it may have missed one.
 
 ## What's proved
 These hold for every plan, whatever the planner proposes:

@@ -145,7 +145,7 @@ pub fn Board.receive(edit self, tail: [u8]) {
   match feed.health(@dish(), @now) {
     // The new route starts when the report was made. If it started now, a dish whose reports arrive
     // late would always seem to be behind.
-    :live => @check_against_plan(report, min(report.time, @now))
+    :live | :turns_guessed => @check_against_plan(report, min(report.time, @now))
     // A dish that has been parked for hours is still most likely where it last said.
     :stale(_) | :ahead_of_clock(_) => if not @has_used_report { @check_against_plan(report, @now) }
     :silent | :unreadable(_) | :past_limits => {}

@@ -44,6 +44,7 @@ fn parse_report(line: [u8]) -> Report? {
 
 pub type Health =
   | live
+  | turns_guessed  // live, but it may be out by whole turns
   | silent
   | unreadable(Text)
   | stale(seconds: Int)
@@ -65,7 +66,7 @@ pub fn Feed.receive(edit self, tail: [u8], dish: Dish) {
   end = tail.find_last('\n') else return
   line = tail[..end].split('\n').filter(each => not each.trim().is_empty()).last() else return
   report = parse_report(line) else return @note_trouble("expected TIME ROTATION ELEVATION")
-  so_far = @winding else Winding.new(report.time, report.rotation)
+  so_far = @winding else Winding.new(report.time, report.rotation, dish)
   winding = so_far.after(report.time, report.rotation, dish)
     else return @note_trouble("it has gone round too often")
   @winding = winding
@@ -80,5 +81,5 @@ pub fn Feed.health(self, dish: Dish, now: Second) -> Health {
   if not report.is_within_limits(dish) { return :past_limits }
   if now - report.time > fresh_seconds { return :stale(now - report.time) }
   if report.time - now > fresh_seconds { return :ahead_of_clock(report.time - now) }
-  :live
+  if @winding is some(winding) and winding.is_guess() { :turns_guessed } else { :live }
 }

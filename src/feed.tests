@@ -7,9 +7,14 @@ fn feed_after(tails: [Text]) -> Feed {
   feed
 }
 
-// Returns the rotation, in degrees, after these reports of a second and a rotation.
+// Each report is a second and a rotation.
+fn feed_of(reports: [(Int, F64)]) -> Feed {
+  feed_after(reports.map(((second, rotation)) => report_line(second, rotation, 10.0)))
+}
+
+// Returns the rotation in degrees.
 fn rotation_after(reports: [(Int, F64)]) -> Int {
-  feed = feed_after(reports.map(((second, rotation)) => report_line(second, rotation, 10.0)))
+  feed = feed_of(reports)
   (feed.latest else panic("there were reports")).rotation / degree
 }
 
@@ -70,6 +75,47 @@ test "one stray number doesn't lose the count of a controller that gives bearing
 test "a controller that has stayed across north still gives bearings when it comes back" {
   expect rotation_after([(0, 358.0), (1, 0.0), (2, 1.0), (3, 358.0), (13, 10.0)]) == 370
   expect rotation_after([(0, 358.0), (1, 0.0), (2, 1.0), (3, 358.0), (603, 10.0)]) == 370
+}
+
+// These cross north from the south, where the cables can be wound only one way.
+fn bearings_up_to_370() -> List<Text> {
+  List.filled_by(96, second => report_line(second, F64((180 + second * 2) % 360), 10.0))
+}
+
+test "counted turns are a guess after a silence with time to unwind, until only one winding fits" {
+  crossed = bearings_up_to_370()
+  expect feed_after(crossed + [report_line(213, 10.0, 10.0)]).health(Dish {}, 213) == :live
+
+  doubtful = crossed + [report_line(214, 10.0, 10.0), report_line(215, 10.0, 10.0)]
+  expect feed_after(doubtful).health(Dish {}, 215) == :turns_guessed
+
+  settled = doubtful + [report_line(260, 260.0, 10.0), report_line(261, 260.0, 10.0)]
+  expect feed_after(settled).health(Dish {}, 261) == :live
+}
+
+test "a stray across north that's beside a silence is flagged, since it can't be told from a turn" {
+  reports = each<List<(Int, F64)>>(
+    [(0, 358.0), (1, 0.0), (601, 10.0)],
+    [(0, 180.0), (600, 0.0), (601, 358.0)],
+    [(600, 0.0), (601, 358.0)],
+  )
+  feed = feed_of(reports)
+  expect feed.health(Dish {}, 601) == :turns_guessed
+}
+
+test "one stray number doesn't settle a guess" {
+  reports: List<(Int, F64)> = [(0, 359.0), (1, 1.0), (31, 88.0), (32, 93.0), (33, 88.0)]
+  feed = feed_of(reports)
+  expect feed.health(Dish {}, 33) == :turns_guessed
+}
+
+test "one stray number doesn't unsettle a count" {
+  strayed = [
+    report_line(125, 88.0, 10.0),
+    report_line(126, 93.0, 10.0),
+    report_line(127, 88.0, 10.0),
+  ]
+  expect feed_after(bearings_up_to_370() + strayed).health(Dish {}, 127) == :live
 }
 
 test "bearings that go round for ever are flagged" {

@@ -119,3 +119,32 @@ test "turns are counted for a controller that gives bearings, through any strays
   var station = Station.new(site, :gives_bearings)
   station.run(events.filter(event => event is not :silence(_, _)), expect_true_rotation)
 }
+
+test "a count that began where only one winding fits is never doubted while reports keep coming" (
+  speed: TopSpeed,
+  events: Events,
+) {
+  site = Site { speed, cable_behind: 20, cable_ahead: 20, from_north: each(-22, 22) }
+  var station = Station.new(site, :gives_bearings)
+  station.run(events.filter(event => event is not :silence(_, _)), now => {
+    expect now.feed.health(now.dish, now.now) == :live
+  })
+}
+
+test "once bearings have crossed north, a count that's out by a turn always has a warning" (
+  site: Site,
+  events: Events,
+) {
+  roomy = Site {
+    ..site,
+    cable_behind: max(site.cable_behind, 30),
+    cable_ahead: max(site.cable_ahead, 30),
+  }
+
+  var station = Station.new(roomy, :gives_bearings)
+  station.rotation = each(-1000, 359_000)
+  station.run([:turn(3, 2)], _ => {})
+  station.run(events, now => {
+    if now.feed.health(now.dish, now.now) is :live { expect_true_rotation(now) }
+  })
+}

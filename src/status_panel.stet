@@ -62,6 +62,11 @@ fn alarm(board: Board) -> Text? {
     } else {
       none
     }
+    :turns_guessed => if board.is_off_plan() {
+      "Off plan, and the cables' winding is a guess"
+    } else {
+      "Check the cables: their winding is a guess"
+    }
     :silent => "The dish hasn't reported yet"
     :unreadable(reason) => "Bad report: {reason}"
     :stale(seconds) => "No report for {span(seconds)}: the plan is unchecked"

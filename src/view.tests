@@ -1,6 +1,6 @@
 // A Session runs the view with no terminal.
 import ./dish { Dish }
-import ./helpers { pose, sky, steady_pass }
+import ./helpers { pose, report_line, sky, steady_pass }
 import ./pass { Pass }
 
 const down = "\x1b[B"
@@ -98,6 +98,21 @@ test "the selected pass's strip marks what is too fast, and the catching up afte
 
 test "the selected pass says when to unwind for it" {
   expect screen_at(0, down.repeat(2)).has("Gamma unwind 00:04:10-00:05:54")
+}
+
+test "the operator is told if the count of turns is a guess, and the plan still follows it" {
+  var board = sample_board()
+  board.receive(report_line(0, 1.0, 0.0))
+  board.advance_to(1)
+  board.receive(report_line(1, 358.0, 3.0))
+  expect shows(screen_of(board), "Dish -2.0°") and board.planned_pose() == pose(-2, 3)
+  expect shows(screen_of(board), "Off plan, and the cables' winding is a guess")
+
+  board.advance_to(2)
+  board.receive(report_line(2, 358.0, 3.0))
+  board.advance_to(10)
+  board.receive(report_line(10, 22.0, 10.0))
+  expect shows(screen_of(board), "Check the cables: their winding is a guess")
 }
 
 test "a narrow screen keeps the names, the countdowns and the notes" {

@@ -18,9 +18,17 @@ data Fix {
   gives_bearings: Bool = false,
   // Whether the dish had time to get here from the fix that this was counted from.
   is_in_reach: Bool = true,
+  // Whether this is the only way that the cables can be wound, going by the bearings alone.
+  is_certain: Bool,
 }
 
 fn is_compass_reading(reading: Rotation) -> Bool { 0 <= reading <= full_turn }
+
+// Returns whether the limits allow this rotation, and no other that faces the same way.
+fn is_only_winding(rotation: Rotation, dish: Dish) -> Bool {
+  (low, high) = (dish.min_rotation - tolerance, dish.max_rotation + tolerance)
+  rotation - full_turn < low <= rotation <= high < rotation + full_turn
+}
 
 // Returns how far a true reading at `time` can be from this one. Times are cut to whole seconds, so
 // nearly one more may have gone by.
@@ -35,13 +43,16 @@ fn Fix.next(self, time: Second, reading: Rotation, dish: Dish) -> Fix? {
   has_wrapped = is_compass_reading(@reading) and turn.abs() <= reach < (reading - @reading).abs()
   gives_bearings = is_compass_reading(reading) and (@gives_bearings or has_wrapped)
   rotation = if gives_bearings { try Rotation.of(@rotation + turn) } else { reading }
-  Fix {
-    time,
-    reading,
-    rotation,
-    gives_bearings,
-    is_in_reach: (rotation - @rotation).abs() <= reach,
-  }
+  is_in_reach = (rotation - @rotation).abs() <= reach
+
+  // A count stays certain if there wasn't the time or the cable to get here another way. It takes
+  // two readings to settle a doubt, since one may be a stray.
+  lowest = max(@rotation - reach, dish.min_rotation - tolerance)
+  highest = min(@rotation + reach, dish.max_rotation + tolerance)
+  is_only_way = is_in_reach and rotation - full_turn < lowest and highest < rotation + full_turn
+  is_certain = (@is_certain and is_only_way)
+    or (is_only_winding(@rotation, dish) and is_only_winding(rotation, dish))
+  Fix { time, reading, rotation, gives_bearings, is_in_reach, is_certain }
 }
 
 // Judges this fix by what the next reading comes to when it's `kept`, and when it's `dropped`. It's
@@ -57,12 +68,15 @@ fn Fix.is_stray(self, kept: Fix?, dropped: Fix) -> Bool {
 // `latest` was counted from `earlier`.
 pub type Winding { earlier: Fix, latest: Fix }
 
-pub fn Winding.new(time: Second, reading: Rotation) -> Winding {
-  first = Fix { time, reading, rotation: reading }
+pub fn Winding.new(time: Second, reading: Rotation, dish: Dish) -> Winding {
+  first = Fix { time, reading, rotation: reading, is_certain: is_only_winding(reading, dish) }
   Winding { earlier: first, latest: first }
 }
 
 pub fn Winding.rotation(self) -> Rotation { @latest.rotation }
+
+// Returns whether we count the turns, and may have missed one before we began or during a silence.
+pub fn Winding.is_guess(self) -> Bool { @latest.gives_bearings and not @latest.is_certain }
 
 // Returns the winding after another reading, or none if the count has run past any dish's limits.
 pub fn Winding.after(self, time: Second, reading: Rotation, dish: Dish) -> Winding? {
