@@ -23,6 +23,7 @@
 - Between two rows, a satellite is taken to follow the shortest arc across the sky. A pass ends at the horizon, or at a gap of over 10 minutes.
 - A file is refused whole for a bad row. That includes a row above the horizon with no neighbor, two directions for one time, and opposite directions in consecutive rows.
 - A report that's over 5 seconds from the clock, or over 1° past a limit, is shown but doesn't change the plan. The exception is the first report within the limits, which is used whatever its time.
+- Each report is compared with the plan once. A late one, made before the plan last changed, is off plan if the dish couldn't have got from there to where that plan starts.
 - One stray rotation between two good reports is shown and planned from until the next report comes, and then forgotten. It doesn't change the count of turns.
 - Since its last trusted report, the dish is assumed to have followed the plan.
 - If the clock is set back, the board plans again from where the dish has got to.

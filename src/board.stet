@@ -27,7 +27,8 @@ pub type Board {
   cursor: Size = 0,
   // This is none if the operator has no reports to give us.
   feed: Feed? = none,
-  has_used_report: Bool = false,
+  // The last report that was compared with the plan.
+  used_report: Report? = none,
   // When a report last made us plan again.
   strayed_at: Second? = none,
 }
@@ -75,7 +76,7 @@ pub fn Board.reload(edit self, take passes: List<Pass>) {
     ..planned(@dish(), passes, choices, @planned_pose(), @now),
     cursor,
     feed: @feed,
-    has_used_report: @has_used_report,
+    used_report: @used_report,
     strayed_at: @strayed_at,
   }
 }
@@ -147,22 +148,22 @@ pub fn Board.receive(edit self, tail: [u8]) {
     // late would always seem to be behind.
     :live | :turns_guessed => @check_against_plan(report, min(report.time, @now))
     // A dish that has been parked for hours is still most likely where it last said.
-    :stale(_) | :ahead_of_clock(_) => if not @has_used_report { @check_against_plan(report, @now) }
+    :stale(_) | :ahead_of_clock(_) => if @used_report is none { @check_against_plan(report, @now) }
     :silent | :unreadable(_) | :past_limits => {}
   }
 }
 
 fn Board.check_against_plan(edit self, report: Report, time: Second) {
-  if @has_used_report {
-    route = @route.value
-    if time < route.start or report.is_between(route.pose_at(time), route.pose_at(time + 1)) {
-      return
-    }
+  // A line that's read again says nothing new, even if the clock has been set back to its time.
+  if @used_report == report { return }
 
+  is_first = @used_report is none
+  @used_report = report
+  if not is_first {
+    if report.agrees_with(@route.value, time) { return }
     @strayed_at = @now
   }
 
-  @has_used_report = true
   @reroute(report.pose(), time)
 }
 

@@ -128,6 +128,23 @@ test "a report that can't be trusted doesn't move the plan" {
   expect board.planned_pose() == pose(100, 10) and board.feed_health() != :live
 }
 
+test "a key doesn't hide a late report that puts the dish far from the plan" {
+  var board = busy_board()
+  board.report_at(0, 100.0)
+  board.advance_to(90)
+  board.raise()
+  board.report_at(90, 300.0, delay: 3)
+  expect board.is_off_plan() and board.route.value.pose_at(87) == pose(300, 10)
+}
+
+test "a clock that's set back doesn't take the dish back to its last report" {
+  var board = busy_board()
+  board.report_at(0, 0.0)
+  board.advance_to(60)
+  board.report_at(0, 0.0)
+  expect board.planned_pose() == pose(100, 10)
+}
+
 type Action = wait(u8) | select(u8) | skip | raise | lower
 
 test "whatever the operator does, the dish never jumps or outruns its limits" (

@@ -1,9 +1,11 @@
-// Follows the board through generated shifts, in which the operator presses keys and reloads, and
-// the clock is set back or forward. The checks use none of the program's own code.
+// Follows the board through generated shifts, in which the operator presses keys and reloads, the
+// dish reports, and the clock is set back or forward. The checks use none of the program's own
+// code.
 import ./board { Board }
 import ./dish { Dish, Pose }
-import ./helpers { pose, sky }
+import ./helpers { pose, report_line, sky }
 import ./pass { Choice, Pass }
+import ./route { Route }
 
 // It's quick, so that a short shift has time for unwinding, and each of its limits can bind.
 const quick_dish = Dish {
@@ -36,6 +38,9 @@ fn passes_of(predictions: [Prediction; 3]) -> List<Pass> {
   passes.sorted_by(pass => pass.rises)
 }
 
+type Delay = Int where -7 <= it <= 7
+type Slip = Int where -300 <= it <= 300
+
 type Event =
   | wait(Seconds)
   | set_clock_back(Seconds)
@@ -44,8 +49,12 @@ type Event =
   | raise(Which)
   | lower(Which)
   | reload([Prediction; 3])
+  | report(delay: Delay, turned: Slip, tilted: Rate)  // degrees from where the dish should be
+  | garble
 
 type Events = List<Event> where it.size <= 30
+
+data Sent { time: Int, pose: Pose }
 
 data Shift {
   board: Board,
@@ -54,6 +63,10 @@ data Shift {
   wishes: Map<Text, Choice> = Map(),
   // Where the operator was last told to have the dish.
   told: Pose = pose(180, 5),
+  // The last line of the file of reports, unless that's missing or garbled.
+  sent: Sent? = none,
+  // The last report that the board had to act on.
+  used: Sent? = none,
 }
 
 fn Shift.new(predictions: [Prediction; 3]) -> Shift {
@@ -65,7 +78,10 @@ fn Shift.wish_for(self, pass: Pass) -> Choice { @wishes.get(pass.satellite) else
 
 fn Shift.apply(edit self, event: Event) {
   match event {
-    :wait(seconds) => for _ in 0..seconds { @pass_time(1) }
+    :wait(seconds) => for _ in 0..seconds {
+      @pass_time(1)
+      @poll()
+    }
     :set_clock_back(seconds) => @board.advance_to(@board.now - seconds)
     :set_clock_forward(seconds) => @pass_time(seconds)
     :skip(which) => {
@@ -88,12 +104,74 @@ fn Shift.apply(edit self, event: Event) {
       @board.lower()
     }
     :reload(predictions) => @reload(passes_of(predictions))
+    :report(delay, turned, tilted) => {
+      rotation = (@told.rotation + turned * 1000).clamp(-95_000, 405_000)
+      @send(@board.now - delay, Pose { rotation, elevation: @told.elevation + tilted * 1000 })
+    }
+    :garble => {
+      @sent = none
+      @board.receive("error 7\n")
+      expect @board.feed_health() is some(:unreadable(_))
+    }
   }
 
   expect @board.planned_pose() == @told
   expect @board.choices == @passes.map(pass => @wish_for(pass))
   expect @board.legs_ahead().all(leg => not @wish_for(@passes[leg.pass]).is_skipped)
+  @poll()
 }
+
+fn Shift.send(edit self, time: Int, at: Pose) { @sent = Sent { time, pose: at } }
+
+// Has the board read the file of reports, and checks what that does to the plan.
+fn Shift.poll(edit self) {
+  sent = @sent else return
+  before = copy @board.route
+  @board.receive(
+    report_line(sent.time, F64(sent.pose.rotation) / 1000.0, F64(sent.pose.elevation) / 1000.0)
+  )
+
+  // A dish that leaps across north seems to give bearings. feed_model.tests checks the turns.
+  shown = @board.report() else panic("a report was sent")
+  expect (shown.rotation - sent.pose.rotation) % 360_000 == 0
+    and shown.elevation == sent.pose.elevation
+
+  at = Pose { ..sent.pose, rotation: shown.rotation }
+  is_possible = -91_000 <= at.rotation <= 401_000 and 4_000 <= at.elevation <= 51_000
+  is_trusted = is_possible and (@board.now - sent.time).abs() <= 5
+  expect (@board.feed_health() is some(:live | :turns_guessed)) == is_trusted
+
+  heard = Sent { ..sent, pose: at }
+  if @used != heard and (is_trusted or (is_possible and @used is none)) {
+    time = if is_trusted { min(sent.time, @board.now) } else { @board.now }
+    if @used is none or not agrees(before.value, at, time) {
+      origin = Pose {
+        rotation: at.rotation.clamp(-90_000, 400_000),
+        elevation: at.elevation.clamp(5_000, 50_000),
+      }
+
+      expect @board.route.start == time and @board.route.origin == origin
+      expect @board.is_off_plan() == (@used is not none)
+      (@used, @told) = (heard, @board.planned_pose())
+      return
+    }
+
+    @used = heard
+  }
+
+  expect @board.route.start == before.start and @board.planned_pose() == @told
+}
+
+// Returns whether a dish that was `at` this pose in that second is within 1° of the route. Before
+// the route starts, it only has to be near enough to get there.
+fn agrees(route: Route, at: Pose, time: Int) -> Bool {
+  (from, to) = (route.pose_at(time), route.pose_at(time + 1))
+  early = max(route.start - time, 0)
+  distance(at.rotation, from.rotation, to.rotation) <= 1000 + early * 12_000
+    and distance(at.elevation, from.elevation, to.elevation) <= 1000 + early * 4_000
+}
+
+fn distance(value: Int, a: Int, b: Int) -> Int { (value - value.clamp(min(a, b), max(a, b))).abs() }
 
 fn Shift.pass_time(edit self, seconds: Int) {
   @board.advance_to(@board.now + seconds)
@@ -147,4 +225,35 @@ test "a shift's plans join up, keep the operator's wishes and give the contact t
 
   promised = shift.board.route.value.total_contact(shift.board.now)
   expect shift.finish() == promised
+}
+
+type Lag = Int where 0 <= it <= 5
+
+test "a dish that does as it's told is never called off plan, however late its reports are" (
+  predictions: [Prediction; 3],
+  events: Events,
+  lag: Lag,
+) {
+  var shift = Shift.new(predictions), trail: List<Pose> = [shift.told]
+  gives_bearings = each(false, true)
+  for event in events {
+    if event is :skip(_) | :raise(_) | :lower(_) | :reload(_) { shift.apply(event) }
+    for _ in 0..3 {
+      time = max(shift.board.now - lag, 0)
+      real = trail[time]
+      shift.send(
+        time,
+        if gives_bearings {
+          Pose { ..real, rotation: real.rotation.floor_mod(360_000) }
+        } else {
+          real
+        },
+      )
+      shift.poll()
+      expect shift.board.report()?.rotation == real.rotation and not shift.board.is_off_plan()
+
+      shift.pass_time(1)
+      trail.push(shift.told)
+    }
+  }
 }

@@ -3,6 +3,7 @@ import time
 import ./angle { Angle, half_turn, right_angle }
 import ./dish { Dish, Pose, Rotation }
 import ./pass { Second }
+import ./route { Route }
 import ./winding { Winding, tolerance }
 
 // A report that's further than this from the clock doesn't say where the dish is now.
@@ -17,13 +18,17 @@ pub fn Report.pose(self) -> Pose {
   Pose { rotation: @rotation, elevation: @elevation.clamp(-right_angle, right_angle) }
 }
 
-// Returns whether the report is somewhere between two poses, give or take the tolerance.
-pub fn Report.is_between(self, a: Pose, b: Pose) -> Bool {
-  is_near(@rotation, a.rotation, b.rotation) and is_near(@elevation, a.elevation, b.elevation)
+// Returns whether the report is on the route during the second that begins at `time`. One that was
+// made before the route starts only has to leave the dish time to get to its origin.
+pub fn Report.agrees_with(self, route: Route, time: Second) -> Bool {
+  (from, to) = (route.pose_at(time), route.pose_at(time + 1))
+  early = max(route.start - time, 0)
+  is_near(@rotation, from.rotation, to.rotation, route.dish.turn_speed * early)
+    and is_near(@elevation, from.elevation, to.elevation, route.dish.tilt_speed * early)
 }
 
-fn is_near(value: Angle, a: Angle, b: Angle) -> Bool {
-  min(a, b) - tolerance <= value <= max(a, b) + tolerance
+fn is_near(value: Angle, a: Angle, b: Angle, slack: Angle = 0) -> Bool {
+  min(a, b) - tolerance - slack <= value <= max(a, b) + tolerance + slack
 }
 
 pub fn Report.is_within_limits(self, dish: Dish) -> Bool {
