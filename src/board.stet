@@ -4,7 +4,7 @@ import ./angle { Elevation }
 import ./dish { Dish, Pose }
 import ./feed { Feed, Health, Report }
 import ./outlook { Leg, Stretch }
-import ./pass { Choice, Pass, Second }
+import ./pass { Choice, Pass, Second, is_wanted }
 import ./planner { Planner }
 import ./route { Route }
 
@@ -32,6 +32,10 @@ pub type Board {
   // When a report last made us plan again.
   strayed_at: Second? = none,
 }
+  // The planner is never out of date, and a skipped pass gets no time.
+  claim @planner.value.choices == @choices
+  claim @planner.value.dish == @route.value.dish and @planner.value.passes == @route.value.passes
+  claim every step in @route.value.steps { is_wanted(@choices, step.pass) }
 
 // The passes have to be in the order that they rise.
 pub fn Board.new(dish: Dish, take passes: List<Pass>, from: Pose, now: Second) -> Board {
@@ -182,12 +186,16 @@ pub fn Board.lower(edit self) {
 
 fn Board.change_selected(edit self, change: fn(Choice) -> Choice) {
   position = @selected() else return
-  @choices[position] = change(@choices[position])
-  @planner = Frozen.of(Planner.new(@dish(), @route.passes, @choices))
-  @reroute(@planned_pose(), @now)
+  var choices = copy @choices
+  choices[position] = change(choices[position])
+  @plan_with(Frozen.of(Planner.new(@dish(), @route.passes, choices)), @planned_pose(), @now)
 }
 
-fn Board.reroute(edit self, from: Pose, start: Second) {
+fn Board.reroute(edit self, from: Pose, start: Second) { @plan_with(@planner, from, start) }
+
+fn Board.plan_with(edit self, take planner: Frozen<Planner>, from: Pose, start: Second) {
+  @planner = planner
+  @choices = @planner.value.choices
   @route = Frozen.of(@planner.value.route(from, start))
   @legs = Frozen.of(outlook.legs_of(@route.value))
 }

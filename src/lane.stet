@@ -14,6 +14,8 @@ pub fn Lane.pose_at(self, time: Second) -> Pose { @poses[time - @first] }
 
 // Returns all the lanes of the pass at this position, in the order that they begin.
 pub fn lanes_of(dish: Dish, pass: Pass, position: Size) -> List<Lane> {
+  claim every lane in result { lane.pass == position }
+
   var lanes = List<Lane>(), growing = List<Size>()
   for at in 0..pass.path.size - 1 {
     time = pass.rises + at

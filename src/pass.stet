@@ -22,6 +22,10 @@ pub fn Pass.direction_at(self, time: Second) -> Direction? { @path.get(time - @r
 // The operator's wishes for one pass. A skipped pass keeps its priority for when it's restored.
 pub data Choice { priority: Priority = :normal, is_skipped: Bool = false }
 
+pub spec fn is_wanted(choices: [Choice], position: Int) -> Bool {
+  0 <= position < choices.size and not choices[position].is_skipped
+}
+
 pub table Priority | raised: Priority | lowered: Priority {
   normal           | :high            | :normal
   high             | :urgent          | :normal

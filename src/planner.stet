@@ -7,7 +7,7 @@
 import ./angle { half_turn }
 import ./dish { Dish, Pose }
 import ./lane { Lane, lanes_of }
-import ./pass { Choice, Pass, Priority, Second }
+import ./pass { Choice, Pass, Priority, Second, is_wanted }
 import ./route { Route, Slew }
 
 // Seconds of contact at each priority. Scores compare field by field, so one urgent second is worth
@@ -32,8 +32,9 @@ data Join { lane: Size, time: Second }
 data Prospect { score: Score = Score {}, next: Join? = none }
 
 pub type Planner {
-  dish: Dish,
-  passes: Frozen<List<Pass>>,
+  pub readonly dish: Dish,
+  pub readonly passes: Frozen<List<Pass>>,
+  pub readonly choices: List<Choice>,
   // These are in the order that they begin.
   lanes: List<Lane>,
   // For each second of each lane, the score with that second and the move that comes after it.
@@ -41,9 +42,12 @@ pub type Planner {
   // For each lane, the highest score of that lane or any later one.
   ceilings: List<Score>,
 }
+  claim @choices.size == @passes.value.size
+  claim every lane in @lanes { is_wanted(@choices, lane.pass) }
 
 pub fn Planner.new(dish: Dish, take passes: Frozen<List<Pass>>, choices: [Choice]) -> Planner {
   require choices.size == passes.value.size
+  claim result.dish == dish and result.passes == old passes and result.choices == choices
 
   var lanes = List<Lane>()
   for position, pass in passes.value {
@@ -53,13 +57,13 @@ pub fn Planner.new(dish: Dish, take passes: Frozen<List<Pass>>, choices: [Choice
   lanes.sort_by(lane => lane.first)
   prospects = lanes.map(lane => List.filled(lane.poses.size - 1, Prospect {}))
   ceilings = List.filled(lanes.size, Score {})
-  var planner = Planner { dish, passes, lanes, prospects, ceilings }
-  planner.work_backward(choices)
+  var planner = Planner { dish, passes, choices, lanes, prospects, ceilings }
+  planner.work_backward()
   planner
 }
 
 // Fills in `prospects` and `ceilings`, skipping the times when no lane is under way.
-fn Planner.work_backward(edit self, choices: [Choice]) {
+fn Planner.work_backward(edit self) {
   var unreached = List.filled_by(@lanes.size, index => Size(index))
   unreached.sort_by(index => @lanes[index].end())
 
@@ -75,7 +79,7 @@ fn Planner.work_backward(edit self, choices: [Choice]) {
       if under_way.is_empty() { break }
       for index in under_way {
         after = @best_from(@lanes[index].pose_at(time), time, under_way, upcoming, own: index)
-        score = after.score.plus_second(choices[@lanes[index].pass].priority)
+        score = after.score.plus_second(@choices[@lanes[index].pass].priority)
         @prospects[index][time - 1 - @lanes[index].first] = Prospect { score, next: after.next }
       }
 
@@ -134,8 +138,11 @@ fn Planner.consider(self, index: Size, from: Pose, time: Second, edit best: Pros
 // Returns the best route for a dish that's at `from` at the time `start`. It leaves for each lane
 // as early as it can, and waits there.
 pub fn Planner.route(self, from: Pose, start: Second) -> Route {
-  claim result.dish == @dish and result.start == start
+  claim result.dish == @dish and result.passes == @passes and result.start == start
   claim result.origin == @dish.nearest_allowed(from)
+
+  // The dish doesn't follow a skipped pass, or even move for it.
+  claim every step in result.steps { is_wanted(@choices, step.pass) }
 
   var route = Route.new(@dish, @passes, start, from)
   upcoming = @lanes.partition_point(lane => lane.first < start)
@@ -144,6 +151,8 @@ pub fn Planner.route(self, from: Pose, start: Second) -> Route {
 
   var next = @best_from(route.origin, start, under_way, upcoming).next
   while next is some(join) {
+    invariant every step in route.steps { is_wanted(@choices, step.pass) }
+
     lane = @lanes[join.lane]
     meeting = lane.pose_at(join.time)
     route.slew(meeting, lane.pass, reason_to_slew(route, meeting, @passes.value[lane.pass]))

@@ -68,6 +68,7 @@ pub fn Route.final_pose(self) -> Pose { @steps.last()?.to else @origin }
 pub fn Route.slew(edit self, goal: Pose, pass: Size, reason: Slew) {
   require pass < @passes.value.size
   claim @contact_steps() == (old self).contact_steps()
+  claim only_adds(old @steps, @steps, pass)
 
   for _ in 0..@dish.seconds_between(@final_pose(), @dish.nearest_allowed(goal)) {
     from = @final_pose()
@@ -80,7 +81,7 @@ pub fn Route.slew(edit self, goal: Pose, pass: Size, reason: Slew) {
 // on the satellite throughout.
 pub fn Route.track(edit self, goal: Pose, pass: Size, time: Second) {
   require pass < @passes.value.size and time >= @end()
-  claim @steps.size == (old @steps).size + 1
+  claim @steps.size == (old @steps).size + 1 and only_adds(old @steps, @steps, pass)
   claim (@steps[@steps.size - 1].activity is :contact)
     == follows(@steps[@steps.size - 1], @passes.value[pass])
 
@@ -91,6 +92,13 @@ pub fn Route.track(edit self, goal: Pose, pass: Size, time: Second) {
     and target.direction_at(time + 1) == to.direction()
   activity: Activity = if stays_on { :contact } else { :slew(:catching_up) }
   @steps.push(Step { time, from, to, pass, activity })
+}
+
+// The earlier steps are as they were, and any new ones are for this pass.
+spec fn only_adds(before: [Step], after: [Step], pass: Size) -> Bool {
+  before.size <= after.size and every i in 0..after.size {
+    if i < before.size { after[i] == before[i] } else { after[i].pass == pass }
+  }
 }
 
 spec fn Route.contact_steps(self) -> Int { @steps.count(step => step.activity is :contact) }
