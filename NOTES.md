@@ -18,7 +18,7 @@
 ## Other rules
 - Among passes of equal priority, the most contact in total wins, even if that leaves a pass early or drops it. Among equal plans, the one with the least turning between passes wins.
 - The dish leaves for its next contact as soon as it's free, and waits there. A move of more than half a turn is called unwinding.
-- Raising a skipped pass brings it back. Skips and priorities last through a reload, for a pass of the same satellite at an overlapping time, but not through a restart.
+- Raising a skipped pass brings it back. Skips and priorities last through a reload, for a pass of the same satellite at an overlapping time, but not through a restart. A pass that overlaps several older ones is skipped if any was, and takes their highest priority.
 - Contact times count only what's still to come, and a pass leaves the list when it sets.
 - Between two rows, a satellite is taken to follow the shortest arc across the sky. A pass ends at the horizon, or at a gap of over 10 minutes.
 - A file is refused whole for a bad row. That includes a row above the horizon with no neighbor, two directions for one time, and opposite directions in consecutive rows.

@@ -37,6 +37,10 @@ pub type Board {
   claim @planner.value.dish == @route.value.dish and @planner.value.passes == @route.value.passes
   claim every step in @route.value.steps { is_wanted(@choices, step.pass) }
 
+  // Only the operator changes the choices.
+  claim every pub method except [toggle_skip, raise, lower, reload] { @choices == old @choices }
+  claim every pub method except [reload] { @route.passes == old @route.passes }
+
 // The passes have to be in the order that they rise.
 pub fn Board.new(dish: Dish, take passes: List<Pass>, from: Pose, now: Second) -> Board {
   choices = passes.map(_ => Choice {})
@@ -71,11 +75,16 @@ fn planned(
 // Replaces the passes with newer predictions. Those shift a little, so a pass keeps the operator's
 // choices and the selection if it overlaps an old pass of the same satellite.
 pub fn Board.reload(edit self, take passes: List<Pass>) {
-  earlier = passes.map(pass => @route.passes.value.find_where(each => each.is_same_as(pass)))
-  choices =
-    earlier.map(found => if found is some(position) { @choices[position] } else { Choice {} })
+  claim @route.passes.value == old passes
+  claim every at, pass in @route.passes.value {
+    @choices[at].is_skipped == any was, earlier in (old self).route.passes.value {
+      earlier.is_same_as(pass) and (old self).choices[was].is_skipped
+    }
+  }
+
+  choices = passes.map(pass => pass.inherited_choice(@route.passes.value, @choices))
   selected = @selected()
-  cursor = earlier.find_where(position => position is not none and position == selected) else 0
+  cursor = passes.find_where(pass => selected is some(at) and @pass(at).is_same_as(pass)) else 0
   self = Board {
     ..planned(@dish(), passes, choices, @planned_pose(), @now),
     cursor,
@@ -114,6 +123,8 @@ pub fn Board.listed(self) -> List<Size> {
 
 // Once the selected pass has set, this is the next one that's listed, or else the last.
 pub fn Board.selected(self) -> Size? {
+  claim if result is some(position) { position < @choices.size }
+
   listed = @listed()
   listed.first_where(position => position >= @cursor) else listed.last()
 }
@@ -172,16 +183,30 @@ fn Board.check_against_plan(edit self, report: Report, time: Second) {
 }
 
 pub fn Board.toggle_skip(edit self) {
+  claim @choices
+    == (old self).choices_after(was => Choice { ..was, is_skipped: not was.is_skipped })
+
   @change_selected(choice => Choice { ..choice, is_skipped: not choice.is_skipped })
 }
 
 // An operator who raises a skipped pass wants it back.
 pub fn Board.raise(edit self) {
+  claim @choices == (old self).choices_after(was => Choice { priority: was.priority.raised })
+
   @change_selected(choice => Choice { priority: choice.priority.raised, is_skipped: false })
 }
 
 pub fn Board.lower(edit self) {
+  claim @choices
+    == (old self).choices_after(was => Choice { ..was, priority: was.priority.lowered })
+
   @change_selected(choice => Choice { ..choice, priority: choice.priority.lowered })
+}
+
+// The choices, with a change to the selected pass and no other.
+spec fn Board.choices_after(self, change: fn(Choice) -> Choice) -> [Choice] {
+  position = @selected() else return @choices
+  @choices.with_item_at(position, change(@choices[position]))
 }
 
 fn Board.change_selected(edit self, change: fn(Choice) -> Choice) {

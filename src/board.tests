@@ -88,6 +88,17 @@ test "newer predictions keep the operator's choices, the selection and the dish'
   expect board.selected() == 2 and board.planned_pose() == pose(60, 10)
 }
 
+test "a pass that joins two older ones keeps a skip or a priority from either" {
+  halves = [steady_pass("A", 100, 50, 100, 0), steady_pass("A", 160, 50, 100, 0)]
+  var board = Board.new(Dish {}, copy halves[..], pose(0, 0), 0)
+  board.select(each(0, 1))
+  board.raise()
+  board.select(each(0, 1))
+  board.toggle_skip()
+  board.reload([steady_pass("A", 100, 110, 100, 0)])
+  expect board.choices == [Choice { priority: :high, is_skipped: true }]
+}
+
 fn Board.report_at(edit self, now: Second, rotation: F64, delay: Int = 0) {
   @advance_to(now)
   @receive(report_line(now - delay, rotation, 10.0))

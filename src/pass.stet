@@ -22,6 +22,23 @@ pub fn Pass.direction_at(self, time: Second) -> Direction? { @path.get(time - @r
 // The operator's wishes for one pass. A skipped pass keeps its priority for when it's restored.
 pub data Choice { priority: Priority = :normal, is_skipped: Bool = false }
 
+// Returns the choice that this pass takes over from older predictions of it. A newer prediction can
+// join two passes, and then neither a skip nor a raised priority is lost.
+pub fn Pass.inherited_choice(self, older: [Pass], choices: [Choice]) -> Choice {
+  require choices.size == older.size
+  claim result.is_skipped
+    == any at, pass in older { pass.is_same_as(self) and choices[at].is_skipped }
+
+  var choice = Choice {}
+  for at, pass in older {
+    if not pass.is_same_as(self) { continue }
+    if choices[at].is_skipped { choice.is_skipped = true }
+    if Int(choices[at].priority) > Int(choice.priority) { choice.priority = choices[at].priority }
+  }
+
+  choice
+}
+
 pub spec fn is_wanted(choices: [Choice], position: Int) -> Bool {
   0 <= position < choices.size and not choices[position].is_skipped
 }
