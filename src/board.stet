@@ -1,12 +1,12 @@
 // The state of the board, and what the operator can do to it. There are no ports here, so the
 // caller says what time it is.
 import ./angle { Elevation }
-import ./dish { Dish, Pose }
+import ./dish { Dish, Pose, is_within_limits, is_within_speed }
 import ./feed { Feed, Health, Report }
 import ./outlook { Leg, Stretch }
 import ./pass { Choice, Pass, Second, is_wanted }
 import ./planner { Planner }
-import ./route { Route }
+import ./route { Route, never_too_far }
 
 // How long the board goes on saying that the dish has left the plan.
 const stray_notice_seconds = 5
@@ -41,8 +41,17 @@ pub type Board {
   claim every pub method except [toggle_skip, raise, lower, reload] { @choices == old @choices }
   claim every pub method except [reload] { @route.passes == old @route.passes }
 
+  // Each plan takes over from the last: only time and the dish's own reports move the dish.
+  claim every pub method { @dish() == (old self).dish() }
+  claim every pub method except [advance_to] { @now == old @now }
+  claim every pub method except [advance_to, receive] {
+    @planned_pose() == (old self).planned_pose()
+  }
+
 // The passes have to be in the order that they rise.
 pub fn Board.new(dish: Dish, take passes: List<Pass>, from: Pose, now: Second) -> Board {
+  claim result.dish() == dish and result.planned_pose() == dish.nearest_allowed(from)
+
   choices = passes.map(_ => Choice {})
   planned(dish, passes, choices, from, now)
 }
@@ -98,7 +107,11 @@ pub fn Board.dish(self) -> Dish { @route.dish }
 
 pub fn Board.pass(self, position: Size) -> read Pass { @route.passes.value[position] }
 
-pub fn Board.planned_pose(self) -> Pose { @route.value.pose_at(@now) }
+pub fn Board.planned_pose(self) -> Pose {
+  claim is_within_limits(@dish(), result)
+
+  @route.value.pose_at(@now)
+}
 
 // Returns what the dish is doing now, if anything, and all that it does later.
 pub fn Board.legs_ahead(self) -> [Leg] { outlook.legs_from(@legs.value, @now) }
@@ -132,6 +145,11 @@ pub fn Board.selected(self) -> Size? {
 pub fn Board.select(edit self, position: Size) { @cursor = position }
 
 pub fn Board.advance_to(edit self, now: Second) {
+  claim @now == now
+  claim is_within_speed(@dish(), (old self).planned_pose(), @planned_pose(), max(now - old @now, 0))
+
+  proof never_too_far(@route.value, @now, max(now, @now))
+
   // A clock that's set back doesn't take the dish back along its route.
   if now < @now { @reroute(@planned_pose(), now) }
   @now = now

@@ -116,6 +116,7 @@ pub fn Route.next_step(self, time: Second) -> Step? { @steps.get(@steps_before(t
 
 pub fn Route.pose_at(self, time: Second) -> Pose {
   claim is_within_limits(@dish, result)
+  claim if time <= @start { result == @origin }
 
   done = @steps_before(time)
   if done == 0 { @origin } else { @steps[done - 1].to }
@@ -124,6 +125,17 @@ pub fn Route.pose_at(self, time: Second) -> Pose {
 pub proof fn never_too_fast(route: Route, time: Second) {
   require time < Int.max_value()
   claim is_within_speed(route.dish, route.pose_at(time), route.pose_at(time + 1), 1)
+}
+
+pub proof fn never_too_far(route: Route, from: Second, to: Second) {
+  require from <= to
+  decreases to - from
+  claim is_within_speed(route.dish, route.pose_at(from), route.pose_at(to), to - from)
+
+  if from < to {
+    never_too_far(route, from, to - 1)
+    never_too_fast(route, to - 1)
+  }
 }
 
 // Returns the seconds of contact from `now` on, with all of the passes.
