@@ -2,7 +2,7 @@
 // caller says what time it is.
 import ./angle { Elevation }
 import ./dish { Dish, Pose, is_within_limits, is_within_speed }
-import ./feed { Feed, Health, Report }
+import ./feed { Feed, Health, Report, is_on_route, is_possible }
 import ./outlook { Leg, Stretch }
 import ./pass { Choice, Pass, Second, is_wanted }
 import ./planner { Planner }
@@ -44,6 +44,7 @@ pub type Board {
   // Each plan takes over from the last: only time and the dish's own reports move the dish.
   claim every pub method { @dish() == (old self).dish() }
   claim every pub method except [advance_to] { @now == old @now }
+  claim every pub method except [receive] { @used_report == old @used_report }
   claim every pub method except [advance_to, receive] {
     @planned_pose() == (old self).planned_pose()
   }
@@ -171,6 +172,23 @@ pub fn Board.note_feed_trouble(edit self, reason: Str) {
 
 // Takes the end of the file of reports, and plans again if the dish isn't where it should be.
 pub fn Board.receive(edit self, tail: [u8]) {
+  // The plan agrees with each new report that can be trusted.
+  claim if @is_report_trusted() and @report() is some(latest) and old @used_report != latest {
+    is_on_route(latest, @route.value, min(latest.time, @now))
+  }
+
+  // It changes only to start from a report within the limits. After the first, that has to be a
+  // trusted one which is off the old plan, and the operator is told.
+  claim if @route != old @route {
+    @report() is some(latest)
+      and is_possible(latest, @dish())
+      and @route.origin == @dish().nearest_allowed(latest.pose())
+      and (old @used_report is none
+        or (@is_report_trusted()
+          and @is_off_plan()
+          and not is_on_route(latest, (old self).route.value, min(latest.time, @now))))
+  }
+
   var feed = @feed else Feed.new()
   feed.receive(tail, @dish())
   @feed = feed
@@ -185,6 +203,8 @@ pub fn Board.receive(edit self, tail: [u8]) {
     :silent | :unreadable(_) | :past_limits => {}
   }
 }
+
+fn Board.is_report_trusted(self) -> Bool { @feed_health() is some(:live | :turns_guessed) }
 
 fn Board.check_against_plan(edit self, report: Report, time: Second) {
   // A line that's read again says nothing new, even if the clock has been set back to its time.

@@ -1,6 +1,6 @@
 // The dish's reports of its direction, and whether they can be trusted.
 import time
-import ./angle { Angle, half_turn, right_angle }
+import ./angle { Angle, degree, half_turn, right_angle }
 import ./dish { Dish, Pose, Rotation }
 import ./pass { Second }
 import ./route { Route }
@@ -21,11 +21,29 @@ pub fn Report.pose(self) -> Pose {
 // Returns whether the report is on the route during the second that begins at `time`. One that was
 // made before the route starts only has to leave the dish time to get to its origin.
 pub fn Report.agrees_with(self, route: Route, time: Second) -> Bool {
+  claim result == is_on_route(self, route, time)
+
   (from, to) = (route.pose_at(time), route.pose_at(time + 1))
   early = max(route.start - time, 0)
   is_near(@rotation, from.rotation, to.rotation, route.dish.turn_speed * early)
     and is_near(@elevation, from.elevation, to.elevation, route.dish.tilt_speed * early)
 }
+
+pub spec fn is_on_route(report: Report, route: Route, time: Second) -> Bool {
+  from = route.pose_at(time)
+  to = route.pose_at(min(time + 1, Int.max_value()))
+  early = max(route.start - time, 0)
+  outside_by(report.rotation, from.rotation, to.rotation) <= degree + route.dish.turn_speed * early
+    and outside_by(report.elevation, from.elevation, to.elevation)
+      <= degree + route.dish.tilt_speed * early
+}
+
+pub spec fn is_possible(report: Report, dish: Dish) -> Bool {
+  outside_by(report.rotation, dish.min_rotation, dish.max_rotation) <= degree
+    and outside_by(report.elevation, dish.min_elevation, dish.max_elevation) <= degree
+}
+
+spec fn outside_by(value: Int, a: Int, b: Int) -> Int { max(min(a, b) - value, value - max(a, b)) }
 
 fn is_near(value: Angle, a: Angle, b: Angle, slack: Angle = 0) -> Bool {
   min(a, b) - tolerance - slack <= value <= max(a, b) + tolerance + slack
@@ -81,6 +99,13 @@ pub fn Feed.receive(edit self, tail: [u8], dish: Dish) {
 pub fn Feed.note_trouble(edit self, reason: Str) { @trouble = reason }
 
 pub fn Feed.health(self, dish: Dish, now: Second) -> Health {
+  claim (result is :live | :turns_guessed)
+    == (@trouble is none
+      and @latest is some(last)
+      and is_possible(last, dish)
+      and (now - last.time).abs() <= 5)
+  claim if result is :live and @winding is some(count) { not count.is_guess() }
+
   if @trouble is some(reason) { return :unreadable(reason) }
   report = @latest else return :silent
   if not report.is_within_limits(dish) { return :past_limits }

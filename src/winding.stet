@@ -11,7 +11,7 @@ import ./pass { Second }
 pub const tolerance = 1 * degree
 
 // What we made of one reading.
-data Fix {
+type Fix {
   time: Second,
   reading: Rotation,
   rotation: Rotation,
@@ -21,6 +21,8 @@ data Fix {
   // Whether this is the only way that the cables can be wound, going by the bearings alone.
   is_certain: Bool,
 }
+  claim (@rotation - @reading) % full_turn == 0
+  claim if @gives_bearings { 0 <= @reading <= full_turn } else { @rotation == @reading }
 
 fn is_compass_reading(reading: Rotation) -> Bool { 0 <= reading <= full_turn }
 
@@ -38,6 +40,18 @@ fn Fix.reach(self, time: Second, dish: Dish) -> Angle {
 
 // Counts on from this fix to the next reading.
 fn Fix.next(self, time: Second, reading: Rotation, dish: Dish) -> Fix? {
+  // If this fix is right whenever it's certain, so is the next, wherever the dish has really gone.
+  claim every real: Rotation {
+    if dish.min_rotation <= real <= dish.max_rotation
+        and (real - reading) % full_turn == 0
+        and (not @is_certain
+          or (real - @rotation).abs() <= dish.turn_speed * ((time - @time).abs() + 1))
+        and result is some(fix)
+        and fix.is_certain {
+      fix.rotation == real
+    }
+  }
+
   reach = @reach(time, dish)
   turn = short_turn(bearing_of(@rotation), bearing_of(reading))
   has_wrapped = is_compass_reading(@reading) and turn.abs() <= reach < (reading - @reading).abs()
@@ -80,6 +94,10 @@ pub fn Winding.is_guess(self) -> Bool { @latest.gives_bearings and not @latest.i
 
 // Returns the winding after another reading, or none if the count has run past any dish's limits.
 pub fn Winding.after(self, time: Second, reading: Rotation, dish: Dish) -> Winding? {
+  // Counting only adds whole turns, and only to a reading that a compass could give.
+  claim if result is some(next) { (next.rotation() - reading) % full_turn == 0 }
+  claim if not (0 <= reading <= full_turn) { result is some(next) and next.rotation() == reading }
+
   // A line is read many times, and mustn't vouch for itself.
   if time == @latest.time and reading == @latest.reading { return self }
 
