@@ -138,8 +138,51 @@ pub proof fn never_too_far(route: Route, from: Second, to: Second) {
   }
 }
 
+// The pass that has contact in the second that begins at `time`, if any does.
+pub spec fn Route.heard_at(self, time: Int) -> Size? { heard_in(@steps, time) }
+
+spec fn heard_in(steps: [Step], time: Int) -> Size? {
+  opaque
+
+  claim if result is some(pass) {
+    any step in steps {
+      step.time == time and step.activity is :contact and step.pass == pass
+    }
+  } else {
+    every step in steps { step.time != time or step.activity is not :contact }
+  }
+
+  at = steps.find_where(step => step.time == time and step.activity is :contact) else return none
+  steps[at].pass
+}
+
+// In such a second, the dish that the operator is shown really is on that satellite.
+pub proof fn is_heard_only_on_target(route: Route, time: Second, position: Size) {
+  require time < Int.max_value() and route.heard_at(time) == position
+  claim route.passes.value.get(position) is some(pass)
+    and 0 <= time - pass.rises < pass.path.size - 1
+    and points_at(route.pose_at(time), pass.path[time - pass.rises])
+    and points_at(route.pose_at(time + 1), pass.path[time - pass.rises + 1])
+}
+
 // Returns the seconds of contact from `now` on, with all of the passes.
 pub fn Route.total_contact(self, now: Second) -> Size {
+  // It's a count of the clock's seconds, so none is counted twice.
+  claim every end in max(now, @end())..Int.max_value() {
+    result == seconds_heard(@steps, now, end)
+  } by {
+    counts_seconds(@steps, now, end)
+  }
+
+  // The header's total is the sum of the list's column.
+  claim result == range_list(0, @passes.value.size).sum(
+    pass => @steps.count(
+      step => step.time >= now and step.pass == pass and step.activity is :contact
+    )
+  ) by {
+    counts_by_pass(@steps, now, @passes.value.size)
+  }
+
   @steps.count(step => step.time >= now and step.activity is :contact)
 }
 
@@ -164,4 +207,39 @@ proof fn count_window(steps: [Step], first: Int, end: Int, counts: fn(Step) -> B
   require every step in steps[..first] { not counts(step) }
   require every step in steps[end..] { not counts(step) }
   claim steps.count(counts) == steps[first..end].count(counts)
+}
+
+spec fn seconds_heard(steps: [Step], from: Int, to: Int) -> Int {
+  range_list(from, to).count(time => heard_in(steps, time) is not none)
+}
+
+proof fn counts_seconds(steps: [Step], from: Int, to: Int) {
+  require from <= to
+  require every i in 1..steps.size { steps[i].time > steps[i - 1].time }
+  decreases to - from
+  claim seconds_heard(steps, from, to)
+    == steps.count(step => from <= step.time < to and step.activity is :contact)
+
+  if from < to {
+    counts_seconds(steps, from, to - 1)
+    if steps.find_where(step => step.time == to - 1 and step.activity is :contact) is some(at) {
+      count_differs_at(
+        steps,
+        at,
+        step => from <= step.time < to and step.activity is :contact,
+        step => from <= step.time < to - 1 and step.activity is :contact,
+      )
+    }
+  }
+}
+
+proof fn counts_by_pass(steps: [Step], now: Int, passes: Int) {
+  require passes >= 0
+  claim range_list(0, passes).sum(
+    pass => steps.count(
+      step => step.time >= now and step.pass == pass and step.activity is :contact
+    )
+  ) == steps.count(step => step.time >= now and step.pass < passes and step.activity is :contact)
+
+  if passes > 0 { counts_by_pass(steps, now, passes - 1) }
 }
