@@ -3,7 +3,7 @@
 import ./angle { Elevation }
 import ./dish { Dish, Pose, is_within_limits, is_within_speed }
 import ./feed { Feed, Health, Report, is_on_route, is_possible }
-import ./outlook { Leg, Stretch }
+import ./outlook { Countdown, Leg, Stretch }
 import ./pass { Choice, Pass, Second, is_wanted }
 import ./planner { Planner }
 import ./route { Route, never_too_far }
@@ -36,6 +36,9 @@ pub type Board {
   claim @planner.value.choices == @choices
   claim @planner.value.dish == @route.value.dish and @planner.value.passes == @route.value.passes
   claim every step in @route.value.steps { is_wanted(@choices, step.pass) }
+
+  // The screen is drawn from the legs, so they mustn't be out of date either.
+  claim outlook.sum_up(@legs.value, @route.value)
 
   // Only the operator changes the choices.
   claim every pub method except [toggle_skip, raise, lower, reload] { @choices == old @choices }
@@ -116,6 +119,12 @@ pub fn Board.planned_pose(self) -> Pose {
 
 // Returns what the dish is doing now, if anything, and all that it does later.
 pub fn Board.legs_ahead(self) -> [Leg] { outlook.legs_from(@legs.value, @now) }
+
+pub fn Board.countdown(self) -> Countdown? {
+  claim outlook.is_true_countdown(result, @route.value, @now)
+
+  outlook.countdown(@legs.value, @now)
+}
 
 // Returns the legs that are still to be done for one pass.
 pub fn Board.legs_for(self, position: Size) -> List<Leg> {

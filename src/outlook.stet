@@ -19,9 +19,52 @@ pub data Stretch { mark: Mark, start: Second, end: Second }
 // Consecutive steps that do the same thing for the same pass.
 pub data Leg { pass: Size, activity: Activity, start: Second, end: Second, from: Pose, to: Pose }
 
+spec fn Leg.heard(self) -> Size? {
+  if @activity is :contact { @pass } else { none }
+}
+
+// The legs are in order, and no two could be joined.
+spec fn are_in_order(legs: [Leg]) -> Bool {
+  (every leg in legs { leg.start < leg.end })
+    and (every i in 0..legs.size {
+      every j in i + 1..legs.size { legs[i].end <= legs[j].start }
+    })
+    and every i in 1..legs.size {
+      legs[i - 1].end < legs[i].start
+        or legs[i - 1].pass != legs[i].pass
+        or legs[i - 1].activity != legs[i].activity
+    }
+}
+
+spec fn Leg.agrees_with(self, route: Route) -> Bool {
+  every time in @start..@end { route.heard_at(time) == @heard() }
+}
+
+spec fn cover(legs: [Leg], time: Int) -> Bool {
+  any i in 0..legs.size { legs[i].start <= time < legs[i].end }
+}
+
+// Each second of a leg is what the route makes of it, and no step is left out.
+pub spec fn sum_up(legs: [Leg], route: Route) -> Bool {
+  are_in_order(legs)
+    and (every leg in legs { leg.agrees_with(route) })
+    and every step in route.steps { cover(legs, step.time) }
+}
+
 pub fn legs_of(route: Route) -> List<Leg> {
+  claim sum_up(result, route)
+
   var legs = List<Leg>()
-  for step in route.steps {
+  for at, step in route.steps {
+    invariant are_in_order(legs)
+    invariant every leg in legs { leg.agrees_with(route) }
+    invariant every i in 0..at { cover(legs, route.steps[i].time) }
+    invariant if at == 0 {
+      legs.size == 0
+    } else {
+      legs.size > 0 and legs[legs.size - 1].end == route.steps[at - 1].time + 1
+    }
+
     if legs.last() is some(leg)
         and (leg.pass, leg.activity, leg.end) == (step.pass, step.activity, step.time) {
       edit last = legs[legs.size - 1]
@@ -44,6 +87,29 @@ pub fn legs_of(route: Route) -> List<Leg> {
 // Returns the legs that aren't over by `time`.
 pub fn legs_from(legs: [Leg], time: Second) -> [Leg] {
   legs[legs.partition_point(leg => leg.end <= time)..]
+}
+
+// The end of the contact that's under way, or else the start of the next.
+pub data Countdown { pass: Size, has_begun: Bool, until: Second }
+
+// It runs to the very second at which what's heard changes, and is none if nothing more will be.
+pub spec fn is_true_countdown(countdown: Countdown?, route: Route, now: Second) -> Bool {
+  shown = countdown else return every time: Second { time < now or route.heard_at(time) is none }
+  now < shown.until
+    and (route.heard_at(shown.until) == shown.pass) != shown.has_begun
+    and every time in now..shown.until {
+      route.heard_at(time) == if shown.has_begun { shown.pass } else { none }
+    }
+}
+
+pub fn countdown(legs: [Leg], now: Second) -> Countdown? {
+  claim every route: Route {
+    if sum_up(legs, route) { is_true_countdown(result, route, now) }
+  }
+
+  leg = try legs_from(legs, now).first_where(each => each.activity is :contact)
+  has_begun = leg.start <= now
+  Countdown { pass: leg.pass, has_begun, until: if has_begun { leg.end } else { leg.start } }
 }
 
 // Returns the stretches of the pass that the dish can't follow, whatever the plan is.

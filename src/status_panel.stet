@@ -5,6 +5,7 @@ import ./angle { Angle }
 import ./board { Board }
 import ./clock_text { span, time_of_day }
 import ./dish { Dish, Rotation }
+import ./outlook { Countdown }
 
 const muted = Style { dim: true }
 
@@ -84,16 +85,10 @@ fn field(name: Str, value: Str) {
 
 // Counts down to the end of the contact that's under way, or else to the start of the next.
 fn countdown(board: Board) {
-  leg = board.legs_ahead().first_where(each => each.activity is :contact)
-    else return ui.label("No contact is planned.", style: Style { bold: true })
+  Countdown { pass, has_begun, until } =
+    board.countdown() else return ui.label("No contact is planned.", style: Style { bold: true })
 
-  has_begun = leg.start <= board.now
-  (until, event) = if has_begun {
-    (leg.end, "in contact until")
-  } else {
-    (leg.start, "contact begins at")
-  }
-
+  event = if has_begun { "in contact until" } else { "contact begins at" }
   style = Style { color: if has_begun { :green } else { :cyan }, bold: true }
   digits = span(until - board.now)
   ui.row(gap: 3, () => {
@@ -104,7 +99,7 @@ fn countdown(board: Board) {
     })
 
     ui.column(width: :fill, () => {
-      ui.label(board.pass(leg.pass).satellite, style: style)
+      ui.label(board.pass(pass).satellite, style: style)
       ui.label(event)
       ui.label(time_of_day(until))
     })
