@@ -37,8 +37,12 @@ pub type Board {
   claim @planner.value.dish == @route.value.dish and @planner.value.passes == @route.value.passes
   claim every step in @route.value.steps { is_wanted(@choices, step.pass) }
 
-  // The screen is drawn from the legs, so they mustn't be out of date either.
+  // The screen is drawn from the legs and the obstacles, so they mustn't be out of date either.
   claim outlook.sum_up(@legs.value, @route.value)
+  claim @profiles.value.size == @route.passes.value.size
+  claim every at, profile in @profiles.value {
+    outlook.are_obstacles(profile.obstacles, @route.dish, @route.passes.value[at])
+  }
 
   // Only the operator changes the choices.
   claim every pub method except [toggle_skip, raise, lower, reload] { @choices == old @choices }
@@ -133,8 +137,10 @@ pub fn Board.legs_for(self, position: Size) -> List<Leg> {
 }
 
 pub fn Board.timeline(self, position: Size) -> List<Stretch> {
+  claim outlook.is_true_timeline(result, @route.value, position, @now)
+
   obstacles = @profiles.value[position].obstacles
-  outlook.timeline(@pass(position), position, obstacles, @legs.value, @now)
+  outlook.timeline(@route.value, position, obstacles, @legs.value, @now)
 }
 
 // Returns the positions of the passes that haven't set.
@@ -266,6 +272,8 @@ fn Board.change_selected(edit self, change: fn(Choice) -> Choice) {
 fn Board.reroute(edit self, from: Pose, start: Second) { @plan_with(@planner, from, start) }
 
 fn Board.plan_with(edit self, take planner: Frozen<Planner>, from: Pose, start: Second) {
+  proved require planner.value.dish == @route.dish and planner.value.passes == @route.passes
+
   @planner = planner
   @choices = @planner.value.choices
   @route = Frozen.of(@planner.value.route(from, start))

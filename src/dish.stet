@@ -76,6 +76,9 @@ pub fn Dish.seconds_between(self, from: Pose, to: Pose) -> Int {
 // Returns every pose that points at the target: one for each way that the cables can be wound.
 pub fn Dish.poses_for(self, target: Direction) -> List<Pose> {
   claim every pose in result { is_within_limits(self, pose) and points_at(pose, target) }
+  claim every pose: Pose {
+    if is_within_limits(self, pose) and points_at(pose, target) { not result.is_empty() }
+  }
 
   var poses = List<Pose>()
   if not (@min_elevation <= target.elevation <= @max_elevation) { return poses }

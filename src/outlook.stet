@@ -1,7 +1,7 @@
 // Sums up a route in stretches of time, to show where each pass's seconds go.
-import ./dish { Dish, Pose }
+import ./dish { Dish, Pose, is_within_limits, is_within_speed, points_at }
 import ./pass { Pass, Second }
-import ./route { Activity, Route }
+import ./route { Activity, Route, is_heard_only_on_target, never_too_fast }
 
 // What becomes of a second of a pass. If several share a cell on the screen, the last one listed is
 // shown, so that a short stretch of trouble isn't hidden.
@@ -112,8 +112,34 @@ pub fn countdown(legs: [Leg], now: Second) -> Countdown? {
   Countdown { pass: leg.pass, has_begun, until: if has_begun { leg.end } else { leg.start } }
 }
 
+spec fn is_obstacle(stretch: Stretch, dish: Dish, pass: Pass) -> Bool {
+  stretch.mark is not :contact
+    and every time in stretch.start..stretch.end { not can_follow(dish, pass, time) }
+}
+
+pub spec fn are_obstacles(stretches: [Stretch], dish: Dish, pass: Pass) -> Bool {
+  every stretch in stretches { is_obstacle(stretch, dish, pass) }
+}
+
+// Some allowed move keeps the dish on the satellite for the second that begins at `time`.
+spec fn can_follow(dish: Dish, pass: Pass, time: Int) -> Bool {
+  at = time - pass.rises
+  if not (0 <= at < pass.path.size - 1) { return false }
+  any from: Pose {
+    any to: Pose {
+      points_at(from, pass.path[at])
+        and points_at(to, pass.path[at + 1])
+        and is_within_limits(dish, from)
+        and is_within_limits(dish, to)
+        and is_within_speed(dish, from, to, 1)
+    }
+  }
+}
+
 // Returns the stretches of the pass that the dish can't follow, whatever the plan is.
 pub fn obstacles_in(dish: Dish, pass: Pass) -> List<Stretch> {
+  claim are_obstacles(result, dish, pass)
+
   var obstacles = List<Stretch>()
   is_reachable = pass.path.map(direction => not dish.poses_for(direction).is_empty())
   for at in 0..pass.path.size - 1 {
@@ -128,19 +154,58 @@ pub fn obstacles_in(dish: Dish, pass: Pass) -> List<Stretch> {
   obstacles
 }
 
+// The stretches run from `start` to `end`, with no gap or overlap.
+spec fn fill(stretches: [Stretch], start: Int, end: Int) -> Bool {
+  (every stretch in stretches { stretch.start < stretch.end })
+    and (every i in 1..stretches.size { stretches[i - 1].end == stretches[i].start })
+    and if stretches.size == 0 {
+      end <= start
+    } else {
+      stretches[0].start == start and stretches[stretches.size - 1].end == end
+    }
+}
+
+spec fn Stretch.agrees_with(self, route: Route, position: Size) -> Bool {
+  every time in @start..@end { (@mark is :contact) == (route.heard_at(time) == position) }
+}
+
+// Each second that's left of the pass has one mark, which is contact just if the route says so.
+pub spec fn is_true_timeline(
+  stretches: [Stretch],
+  route: Route,
+  position: Size,
+  now: Second,
+) -> Bool {
+  route.passes.value.get(position) is some(pass)
+    and fill(stretches, max(now, pass.rises), pass.rises + pass.path.size - 1)
+    and every stretch in stretches { stretch.agrees_with(route, position) }
+}
+
 // Marks all that's left of the pass at this position, from `now` until it sets.
 pub fn timeline(
-  pass: Pass,
+  route: Route,
   position: Size,
   obstacles: [Stretch],
   legs: [Leg],
   now: Second,
 ) -> List<Stretch> {
+  require position < route.passes.value.size
+  proved require sum_up(legs, route)
+  proved require are_obstacles(obstacles, route.dish, route.passes.value[position])
+  claim is_true_timeline(result, route, position, now)
+
+  pass = route.passes.value[position]
   var stretches = List<Stretch>(), time = max(now, pass.rises)
   while time < pass.sets() {
+    invariant fill(stretches, max(now, pass.rises), time) and time >= max(now, pass.rises)
+    invariant stretches.size == 0 or time <= pass.rises + pass.path.size - 1
+    invariant every stretch in stretches { stretch.agrees_with(route, position) }
+
     var (mark, end) =
       planned_mark(legs_from(legs, time).first(), position, time) else (Mark.elsewhere, pass.sets())
+    prove time < end and Stretch { mark, start: time, end }.agrees_with(route, position)
     if obstacles.get(obstacles.partition_point(each => each.end <= time)) is some(obstacle) {
+      proof is_never_heard(obstacle, route, position)
       (mark, end) = if obstacle.start <= time {
         (obstacle.mark, obstacle.end)
       } else {
@@ -149,11 +214,24 @@ pub fn timeline(
     }
 
     end = min(end, pass.sets())
+    prove time < end and Stretch { mark, start: time, end }.agrees_with(route, position)
     extend(edit stretches, mark, time, end)
     time = end
   }
 
   stretches
+}
+
+proof fn is_never_heard(obstacle: Stretch, route: Route, position: Size) {
+  require position < route.passes.value.size
+  require is_obstacle(obstacle, route.dish, route.passes.value[position])
+  claim every time in obstacle.start..obstacle.end { route.heard_at(time) != position } by {
+    if route.heard_at(time) == position {
+      is_heard_only_on_target(route, time, position)
+      never_too_fast(route, time)
+      prove can_follow(route.dish, route.passes.value[position], time)
+    }
+  }
 }
 
 // Returns what the next leg means for the pass at `time`, and until when.
@@ -189,6 +267,14 @@ pub fn seconds_marked(stretches: [Stretch], mark: Mark) -> Int {
 
 // Returns the mark that stands for the time from `start` to `end`, or none if that's all past.
 pub fn mark_between(stretches: [Stretch], start: Second, end: Second) -> Mark? {
+  // A cell that's shown as contact hides no second that isn't.
+  claim if result == :contact
+      and fill(stretches, stretches[0].start, stretches[stretches.size - 1].end) {
+    every stretch in stretches {
+      stretch.end <= start or end <= stretch.start or stretch.mark is :contact
+    }
+  }
+
   later = stretches[stretches.partition_point(stretch => stretch.end <= start)..]
   overlapping = later[..later.partition_point(stretch => stretch.start < end)]
   overlapping.max_by(stretch => Int(stretch.mark))?.mark

@@ -9,7 +9,7 @@ fn plan(dish: Dish, from: Pose, passes: [Pass]) -> Route {
 
 fn timeline_of(route: Route, position: Size, now: Second) -> List<Stretch> {
   pass = route.passes.value[position]
-  timeline(pass, position, obstacles_in(route.dish, pass), legs_of(route), now)
+  timeline(route, position, obstacles_in(route.dish, pass), legs_of(route), now)
 }
 
 fn describe(stretches: [Stretch]) -> Text {
