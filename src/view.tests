@@ -68,6 +68,10 @@ test "the large countdown runs to the next contact, and then to its end" {
   expect shows(screen_at(9000), "No contact is planned")
 }
 
+test "the large countdown shows days" {
+  expect shows(screen_at(100 - 2 * 86_400), "┗━╸d ┗━┛┗━┛ ┗━┛┗━┛")
+}
+
 test "the plan says what the dish has to do now" {
   (now, expected) = each(
     (0, "Turn to 220.0°, 10.0° up, 0:14 to go"),
@@ -138,4 +142,102 @@ test "any keys work at any time on a screen of any size" (
     session.send_event(events[choice % events.size])
     _ = render(edit session, edit board)
   }
+}
+
+type Rate = Int where -5 <= it <= 5
+type Which = Int where 0 <= it <= 2
+type Soon = Int where 0 <= it <= 150
+
+// Each pass has a second for each of the strip's 60 cells, and changes its rate halfway.
+fn generated_board(starts: [(Soon, u8, Rate, Rate); 3], now: Soon) -> Board {
+  var passes = List<Pass>()
+  for number, (rises, bearing, early, late) in starts.sorted() {
+    path = List.filled_by(
+      61,
+      at => sky(Int(bearing) * 7 + early * min(at, 30) + late * max(at - 30, 0), 10),
+    )
+    passes.push(Pass { satellite: "Sat{number}", rises, path })
+  }
+
+  var board = Board.new(
+    Dish { min_rotation: 0, max_rotation: 350_000, turn_speed: 4000 },
+    passes,
+    pose(0, 10),
+    0,
+  )
+  board.advance_to(now)
+  board
+}
+
+fn heard(board: Board, time: Int) -> Size? {
+  board.route.steps.first_where(step => step.time == time and step.activity is :contact)?.pass
+}
+
+fn minutes_and_seconds(seconds: Int) -> Text { "{seconds / 60}:{(seconds % 60).zero_pad(2)}" }
+
+const large_type = [
+  "┏━┓ ┓ ╺━┓╺━┓╻ ╻┏━╸┏━╸╺━┓┏━┓┏━┓   ",
+  "┃ ┃ ┃ ┏━┛ ━┫┗━┫┗━┓┣━┓  ┃┣━┫┗━┫ : ",
+  "┗━┛ ┻ ┗━╸╺━┛  ╹╺━┛┗━┛  ╹┗━┛╺━┛   ",
+]
+
+fn shows_large(screen: [Text], digits: Str) -> Bool {
+  places = digits.char_list().map(char => 3 * (Int(char) - Int('0')))
+  large_type.all(row => {
+    var line = ""
+    for at in places {
+      for char in row.char_list()[at..at + 3] { line.push_char(char) }
+    }
+
+    shows(screen, line.words().list().join(" "))
+  })
+}
+
+test "the header and the large countdown show what the route has in each second" (
+  starts: [(Soon, u8, Rate, Rate); 3],
+  now: Soon,
+) {
+  board = generated_board(starts, now)
+  screen = screen_of(board)
+  ahead = List.filled_by(211, wait => heard(board, now + wait))
+  expect screen[0].starts_with(
+    "Expected contact {minutes_and_seconds(ahead.count(pass => pass is not none))} "
+  )
+
+  if ahead.find_where(pass => pass != ahead[0]) is some(wait) {
+    event = if ahead[0] is none { "contact begins at" } else { "in contact until" }
+    row = screen.find_where(line => line.ends_with(event)) else panic("it doesn't say {event}")
+    number = ahead[0] else ahead[wait] else panic("one of them is heard")
+    expect screen[row - 1].ends_with("Sat{number}")
+    expect screen[row + 1].ends_with("00:0{minutes_and_seconds(now + wait)}")
+    expect shows_large(screen[row - 1..=row + 1], minutes_and_seconds(wait))
+  } else {
+    expect shows(screen, "No contact is planned")
+  }
+}
+
+// Works out one cell of the strip from the route's steps.
+fn symbol_at(board: Board, position: Size, at: Int) -> Str {
+  pass = board.pass(position)
+  (time, from, to) = (pass.rises + at, pass.path[at].bearing, pass.path[at + 1].bearing)
+  if time < board.now { return "─" }
+  if max(from, to) > 350_000 { return "x" }
+  if 4000 < (to - from).abs() < 356_000 { return "!" }
+
+  step = board.route.steps.first_where(each => each.time >= time) else return "·"
+  if step.time == time and step.activity is :slew(:unwinding) { return "~" }
+  if step.pass != position { return "·" }
+  if heard(board, time) == position { "█" } else { ">" }
+}
+
+test "the strip shows what the route has in each second" (
+  starts: [(Soon, u8, Rate, Rate); 3],
+  now: Soon,
+  which: Which,
+) {
+  var board = generated_board(starts, now)
+  board.select(which)
+  position = board.selected() else return
+  strip = List.filled_by(60, at => Text(symbol_at(board, position, at))).join("")
+  expect shows(screen_of(board), " {strip} ")
 }
