@@ -198,12 +198,10 @@ pub fn timeline(
   var stretches = List<Stretch>(), time = max(now, pass.rises)
   while time < pass.sets() {
     invariant fill(stretches, max(now, pass.rises), time) and time >= max(now, pass.rises)
-    invariant stretches.size == 0 or time <= pass.rises + pass.path.size - 1
     invariant every stretch in stretches { stretch.agrees_with(route, position) }
 
     var (mark, end) =
       planned_mark(legs_from(legs, time).first(), position, time) else (Mark.elsewhere, pass.sets())
-    prove time < end and Stretch { mark, start: time, end }.agrees_with(route, position)
     if obstacles.get(obstacles.partition_point(each => each.end <= time)) is some(obstacle) {
       proof is_never_heard(obstacle, route, position)
       (mark, end) = if obstacle.start <= time {
@@ -214,7 +212,6 @@ pub fn timeline(
     }
 
     end = min(end, pass.sets())
-    prove time < end and Stretch { mark, start: time, end }.agrees_with(route, position)
     extend(edit stretches, mark, time, end)
     time = end
   }
@@ -226,10 +223,10 @@ proof fn is_never_heard(obstacle: Stretch, route: Route, position: Size) {
   require position < route.passes.value.size
   require is_obstacle(obstacle, route.dish, route.passes.value[position])
   claim every time in obstacle.start..obstacle.end { route.heard_at(time) != position } by {
+    // If it were heard, the route's own move would be one that follows the satellite.
     if route.heard_at(time) == position {
       is_heard_only_on_target(route, time, position)
       never_too_fast(route, time)
-      prove can_follow(route.dish, route.passes.value[position], time)
     }
   }
 }

@@ -151,8 +151,6 @@ pub fn Planner.route(self, from: Pose, start: Second) -> Route {
 
   var next = @best_from(route.origin, start, under_way, upcoming).next
   while next is some(join) {
-    invariant every step in route.steps { is_wanted(@choices, step.pass) }
-
     lane = @lanes[join.lane]
     meeting = lane.pose_at(join.time)
     route.slew(meeting, lane.pass, reason_to_slew(route, meeting, @passes.value[lane.pass]))

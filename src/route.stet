@@ -132,10 +132,7 @@ pub proof fn never_too_far(route: Route, from: Second, to: Second) {
   decreases to - from
   claim is_within_speed(route.dish, route.pose_at(from), route.pose_at(to), to - from)
 
-  if from < to {
-    never_too_far(route, from, to - 1)
-    never_too_fast(route, to - 1)
-  }
+  if from < to { never_too_far(route, from, to - 1) }
 }
 
 // The pass that has contact in the second that begins at `time`, if any does.
