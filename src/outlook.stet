@@ -1,4 +1,6 @@
 // Sums up a route in stretches of time, to show where each pass's seconds go.
+part proofs/outlook
+
 import ./dish { Dish, Pose, is_within_limits, is_within_speed, points_at }
 import ./pass { Pass, Second }
 import ./route { Activity, Route, is_heard_only_on_target, never_too_fast }
@@ -18,31 +20,6 @@ pub data Stretch { mark: Mark, start: Second, end: Second }
 
 // Consecutive steps that do the same thing for the same pass.
 pub data Leg { pass: Size, activity: Activity, start: Second, end: Second, from: Pose, to: Pose }
-
-spec fn Leg.heard(self) -> Size? {
-  if @activity is :contact { @pass } else { none }
-}
-
-// The legs are in order, and no two could be joined.
-spec fn are_in_order(legs: [Leg]) -> Bool {
-  (every leg in legs { leg.start < leg.end })
-    and (every i in 0..legs.size {
-      every j in i + 1..legs.size { legs[i].end <= legs[j].start }
-    })
-    and every i in 1..legs.size {
-      legs[i - 1].end < legs[i].start
-        or legs[i - 1].pass != legs[i].pass
-        or legs[i - 1].activity != legs[i].activity
-    }
-}
-
-spec fn Leg.agrees_with(self, route: Route) -> Bool {
-  every time in @start..@end { route.heard_at(time) == @heard() }
-}
-
-spec fn cover(legs: [Leg], time: Int) -> Bool {
-  any i in 0..legs.size { legs[i].start <= time < legs[i].end }
-}
 
 // Each second of a leg is what the route makes of it, and no step is left out.
 pub spec fn sum_up(legs: [Leg], route: Route) -> Bool {
@@ -112,28 +89,9 @@ pub fn countdown(legs: [Leg], now: Second) -> Countdown? {
   Countdown { pass: leg.pass, has_begun, until: if has_begun { leg.end } else { leg.start } }
 }
 
-spec fn is_obstacle(stretch: Stretch, dish: Dish, pass: Pass) -> Bool {
-  stretch.mark is not :contact
-    and every time in stretch.start..stretch.end { not can_follow(dish, pass, time) }
-}
-
+// No plan could have contact in any second of these.
 pub spec fn are_obstacles(stretches: [Stretch], dish: Dish, pass: Pass) -> Bool {
   every stretch in stretches { is_obstacle(stretch, dish, pass) }
-}
-
-// Some allowed move keeps the dish on the satellite for the second that begins at `time`.
-spec fn can_follow(dish: Dish, pass: Pass, time: Int) -> Bool {
-  at = time - pass.rises
-  if not (0 <= at < pass.path.size - 1) { return false }
-  any from: Pose {
-    any to: Pose {
-      points_at(from, pass.path[at])
-        and points_at(to, pass.path[at + 1])
-        and is_within_limits(dish, from)
-        and is_within_limits(dish, to)
-        and is_within_speed(dish, from, to, 1)
-    }
-  }
 }
 
 // Returns the stretches of the pass that the dish can't follow, whatever the plan is.
@@ -152,21 +110,6 @@ pub fn obstacles_in(dish: Dish, pass: Pass) -> List<Stretch> {
   }
 
   obstacles
-}
-
-// The stretches run from `start` to `end`, with no gap or overlap.
-spec fn fill(stretches: [Stretch], start: Int, end: Int) -> Bool {
-  (every stretch in stretches { stretch.start < stretch.end })
-    and (every i in 1..stretches.size { stretches[i - 1].end == stretches[i].start })
-    and if stretches.size == 0 {
-      end <= start
-    } else {
-      stretches[0].start == start and stretches[stretches.size - 1].end == end
-    }
-}
-
-spec fn Stretch.agrees_with(self, route: Route, position: Size) -> Bool {
-  every time in @start..@end { (@mark is :contact) == (route.heard_at(time) == position) }
 }
 
 // Each second that's left of the pass has one mark, which is contact just if the route says so.
@@ -217,18 +160,6 @@ pub fn timeline(
   }
 
   stretches
-}
-
-proof fn is_never_heard(obstacle: Stretch, route: Route, position: Size) {
-  require position < route.passes.value.size
-  require is_obstacle(obstacle, route.dish, route.passes.value[position])
-  claim every time in obstacle.start..obstacle.end { route.heard_at(time) != position } by {
-    // If it were heard, the route's own move would be one that follows the satellite.
-    if route.heard_at(time) == position {
-      is_heard_only_on_target(route, time, position)
-      never_too_fast(route, time)
-    }
-  }
 }
 
 // Returns what the next leg means for the pass at `time`, and until when.
