@@ -204,6 +204,11 @@ pub fn Board.receive(edit self, tail: [u8]) {
           and not is_on_route(latest, (old self).route.value, min(latest.time, @now))))
   }
 
+  // A report isn't put down as used while it's being ignored, since it may be trusted later.
+  claim if @used_report != old @used_report {
+    @used_report == @report() and (@is_report_trusted() or old @used_report is none)
+  }
+
   var feed = @feed else Feed.new()
   feed.receive(tail, @dish())
   @feed = feed
