@@ -156,6 +156,17 @@ test "a clock that's set back doesn't take the dish back to its last report" {
   expect board.planned_pose() == pose(100, 10)
 }
 
+test "a reload doesn't clear a warning" {
+  var board = busy_board()
+  for now in 0..=2 { board.report_at(now, 10.0) }
+  board.reload([])
+  expect board.is_off_plan()
+
+  board.advance_to(60)
+  board.reload([])
+  expect board.feed_health() == :stale(58)
+}
+
 type Action = wait(u8) | select(u8) | skip | raise | lower
 
 test "whatever the operator does, the dish never jumps or outruns its limits" (
