@@ -8,7 +8,7 @@
 
 ## Rules that must always hold
 1. The plan never turns or tilts my dish past its limits.
-2. The plan never asks my dish to move faster than it can, during a pass or between two.
+2. The plan never asks my dish to move faster than it can, during a pass, between two, or when one plan takes over from another.
 3. When a satellite crosses north, the dish makes a small turn and carries on. It doesn't swing round.
 4. A second spent unwinding or catching up is never counted as contact, and no second is counted for two passes.
 5. A pass that I skip gets no time, and skipping it never makes the rest of the plan worse.
