@@ -56,7 +56,7 @@ These hold whatever the planner proposes, after any run of keys, reloads, report
 - **Contact.** A second is contact only if the plan has the dish on the satellite at both of its ends, having taken the short way between them, across north too. A move to unwind or catch up adds no contact, and no second goes to two passes.
 - **The figures.** A pass's contact time is the number of such seconds that are left, and the header's is their sum. The large countdown runs to the second at which the contact under way ends, or the next begins. Each second that's left of a pass is marked as contact just if it is, and a cell of the strip is contact only if all that's left of it is.
 - **Skips.** The dish doesn't follow a skipped pass, or move for it. A key changes only the selected pass's choice. After a reload, a pass is skipped just if it's matched with one that was.
-- **Reports.** A report is trusted just if it was readable, is within 5 seconds of the clock and is at most 1° past a limit. After a new trusted report, the plan is within 1° of it in that second. If it was made before the plan starts, the dish only has to have had time to get there. A report changes the plan only by making it start from there. Apart from the first, only a trusted one that's off the plan does so, and that sets the warning.
+- **Reports.** A report is trusted just if it was readable, is within 5 seconds of the clock and is at most 1° past a limit. After a new trusted report, the plan is within 1° of it in its second, or now if that's earlier. If it was made before the plan starts, the dish only has to have had time to get there. A report changes the plan only by making it start from there. Apart from the first, only a trusted one that's off the plan does so, and that sets the warning.
 - **Counting turns.** It only adds whole turns, and never to a rotation outside 0° to 360°. One step of the count is right if it's called certain, provided that the step before was too, the bearing is true, and the dish kept to its limits and speed.
 
 The proofs begin with passes and reports that have been read, and end with the numbers that are handed to the screen. They're about the plan, and not what a real dish does, and they don't rule out a panic.
