@@ -72,3 +72,12 @@ os.mkfifo("dish.pipe")
 with Board("week.csv", "--reports", "dish.pipe") as board:
     board.wait_for("it's a pipe")
     board.quit()
+
+# Predictions can come through a pipe at the start, but a reload mustn't wait on it.
+os.mkfifo("sky.pipe")
+with Board("sky.pipe") as board:
+    with open("sky.pipe", "w") as pipe:
+        pipe.write("satellite,time,azimuth,elevation\n")
+    board.wait_for("Expected contact")
+    board.wait_for("Not reloaded: sky.pipe", keys="r")
+    board.quit()
