@@ -45,12 +45,15 @@ fn reload(edit app: App, files: [cli.File]) {
   app.board.reload(passes)
 }
 
-fn read_tail(path: Path) -> List<u8> {
+// Refuses a pipe or a serial port, since waiting on one would freeze the countdown.
+fn open_plain_file(path: Path) -> io.File {
   file = io.open(path)
-
-  // Waiting on a pipe or a serial port would freeze the countdown.
   if file.stat().kind is not :file { fail file.error(:not_file) }
+  file
+}
 
+fn read_tail(path: Path) -> List<u8> {
+  file = open_plain_file(path)
   var tail = List.filled(tail_bytes, u8(0))
   size = file.read_at(max(file.size() - tail_bytes, 0), edit tail)
   tail.truncate(size)
@@ -71,6 +74,9 @@ fn current_second(rehearsal: Rehearsal?) -> Second { (rehearsal?.now else Clock.
 
 // Takes over the terminal, runs the view until it ends, and then puts the terminal back.
 fn run_on_screen(edit app: App, given: Options) -> ui.Ending {
+  // While the board is up, it only reads files that won't keep it waiting.
+  claim never uses files except [open_plain_file, io.File.size, io.File.read_at]
+
   (ending, received) = terminal.full_screen(time_to_stop, screen => with ScreenIo = screen.io() {
     ui.run(edit app, (edit draft, edit provider) => with ui.View = edit provider {
       if ui.every("tick", tick) { poll(edit draft, given.reports, ui.elapsed()) }
