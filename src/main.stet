@@ -24,10 +24,10 @@ const tail_bytes = 4096
 
 type LoadFailure { message: Text }
 
-fn load(files: [cli.File]) -> List<Pass> {
+fn load(files: [cli.File], read_text: fn(Path) -> Text fails io.Error) -> List<Pass> {
   var sources = List<predictions.Source>()
   for file in files {
-    text = io.read_text(file.path()) catch e { fail LoadFailure { message: e.unquoted() } }
+    text = read_text(file.path()) catch e { fail LoadFailure { message: e.unquoted() } }
     sources.push(predictions.Source { name: file.text(), text })
   }
 
@@ -36,7 +36,7 @@ fn load(files: [cli.File]) -> List<Pass> {
 
 // If the files can't be read, the board carries on with the passes that it has.
 fn reload(edit app: App, files: [cli.File]) {
-  passes = load(files) catch e {
+  passes = load(files, path => read_plain_text(path)) catch e {
     app.notice = "Not reloaded: {e.message}"
     return
   }
@@ -50,6 +50,10 @@ fn open_plain_file(path: Path) -> io.File {
   file = io.open(path)
   if file.stat().kind is not :file { fail file.error(:not_file) }
   file
+}
+
+fn read_plain_text(path: Path) -> Text {
+  open_plain_file(path).read_all().into_text() else fail io.error(path, :not_utf8)
 }
 
 fn read_tail(path: Path) -> List<u8> {
@@ -75,7 +79,7 @@ fn current_second(rehearsal: Rehearsal?) -> Second { (rehearsal?.now else Clock.
 // Takes over the terminal, runs the view until it ends, and then puts the terminal back.
 fn run_on_screen(edit app: App, given: Options) -> ui.Ending {
   // While the board is up, it only reads files that won't keep it waiting.
-  claim never uses files except [open_plain_file, io.File.size, io.File.read_at]
+  claim never uses files except [open_plain_file, io.File.size, io.File.read_at, io.File.read_all]
 
   (ending, received) = terminal.full_screen(time_to_stop, screen => with ScreenIo = screen.io() {
     ui.run(edit app, (edit draft, edit provider) => with ui.View = edit provider {
@@ -97,7 +101,7 @@ fn main() -> u8 {
     return cli.report(cli.invalid("passboard", e.message))
   }
 
-  passes = load(given.files) catch e {
+  passes = load(given.files, path => io.read_text(path)) catch e {
     return io.report(1, "passboard: {system.unquoted_line(e.message)}")
   }
 
