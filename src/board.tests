@@ -46,6 +46,13 @@ test "skipping a pass that's under way leaves from where the dish is" {
   expect board.planned_pose() == pose(100, 10) and board.contacts() == [0, 80, 60]
 }
 
+test "a key that changes no choice doesn't plan again" {
+  var board = busy_board()
+  board.advance_to(10)
+  board.lower()
+  expect board.route.start == 0
+}
+
 test "a pass leaves the list when it sets, and the selection moves on" {
   var board = busy_board()
   board.advance_to(200)
