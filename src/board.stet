@@ -48,6 +48,11 @@ pub type Board {
   claim every pub method except [toggle_skip, raise, lower, reload] { @choices == old @choices }
   claim every pub method except [reload] { @route.passes == old @route.passes }
 
+  // Planning holds up the screen, so a key that changes no choice leaves the plan alone.
+  claim every pub method except [advance_to, receive, reload] {
+    @choices != old @choices or @route == old @route
+  }
+
   // Each plan takes over from the last: only time and the dish's own reports move the dish.
   claim every pub method { @dish() == (old self).dish() }
   claim every pub method except [advance_to] { @now == old @now }
