@@ -276,6 +276,7 @@ fn Board.change_selected(edit self, change: fn(Choice) -> Choice) {
   position = @selected() else return
   var choices = copy @choices
   choices[position] = change(choices[position])
+  if choices == @choices { return }
   @plan_with(Frozen.of(Planner.new(@dish(), @route.passes, choices)), @planned_pose(), @now)
 }
 
