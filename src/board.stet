@@ -37,6 +37,9 @@ pub type Board {
   claim @planner.value.dish == @route.value.dish and @planner.value.passes == @route.value.passes
   claim every step in @route.value.steps { is_wanted(@choices, step.pass) }
 
+  // The plan has begun, so only a report from the past is allowed time to get to its start.
+  claim @route.start <= @now
+
   // The screen is drawn from the legs and the obstacles, so they mustn't be out of date either.
   claim outlook.sum_up(@legs.value, @route.value)
   claim @profiles.value.size == @route.passes.value.size
@@ -209,6 +212,11 @@ pub fn Board.receive(edit self, tail: [u8]) {
           and not is_on_route(latest, (old self).route.value, min(latest.time, @now))))
   }
 
+  // The new plan credits the dish with no more time to move than has passed since the report.
+  claim if @route != old @route and @report() is some(latest) {
+    @route.start == if @is_report_trusted() { min(latest.time, @now) } else { @now }
+  }
+
   // A report isn't put down as used while it's being ignored, since it may be trusted later.
   claim if @used_report != old @used_report {
     @used_report == @report() and (@is_report_trusted() or old @used_report is none)
@@ -232,6 +240,8 @@ pub fn Board.receive(edit self, tail: [u8]) {
 fn Board.is_report_trusted(self) -> Bool { @feed_health() is some(:live | :turns_guessed) }
 
 fn Board.check_against_plan(edit self, report: Report, time: Second) {
+  proved require time <= @now
+
   // A line that's read again says nothing new, even if the clock has been set back to its time.
   if @used_report == report { return }
 
@@ -280,10 +290,15 @@ fn Board.change_selected(edit self, change: fn(Choice) -> Choice) {
   @plan_with(Frozen.of(Planner.new(@dish(), @route.passes, choices)), @planned_pose(), @now)
 }
 
-fn Board.reroute(edit self, from: Pose, start: Second) { @plan_with(@planner, from, start) }
+fn Board.reroute(edit self, from: Pose, start: Second) {
+  proved require start <= @now
+
+  @plan_with(@planner, from, start)
+}
 
 fn Board.plan_with(edit self, take planner: Frozen<Planner>, from: Pose, start: Second) {
   proved require planner.value.dish == @route.dish and planner.value.passes == @route.passes
+  proved require start <= @now
 
   @planner = planner
   @choices = @planner.value.choices

@@ -103,6 +103,12 @@ pub fn Dish.is_too_fast(self, from: Direction, to: Direction) -> Bool {
     }
   }
 
+  // Otherwise, both axes can keep up, going across north if that's shorter.
+  spec apart = (to.bearing - from.bearing).abs()
+  claim result
+    or (min(apart, full_turn - apart) <= @turn_speed
+      and (to.elevation - from.elevation).abs() <= @tilt_speed)
+
   short_turn(from.bearing, to.bearing).abs() > @turn_speed
     or (to.elevation - from.elevation).abs() > @tilt_speed
 }

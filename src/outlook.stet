@@ -98,9 +98,20 @@ pub spec fn are_obstacles(stretches: [Stretch], dish: Dish, pass: Pass) -> Bool 
 pub fn obstacles_in(dish: Dish, pass: Pass) -> List<Stretch> {
   claim are_obstacles(result, dish, pass)
 
+  // Just those seconds are marked too fast in which a satellite within reach outruns the dish.
+  claim every stretch in result { stretch.is_fair_on_speed(dish, pass) }
+  claim every time in pass.rises..pass.rises + pass.path.size - 1 {
+    if outruns(dish, pass, time) { has_second(result, time) }
+  }
+
   var obstacles = List<Stretch>()
   is_reachable = pass.path.map(direction => not dish.poses_for(direction).is_empty())
   for at in 0..pass.path.size - 1 {
+    invariant every stretch in obstacles { stretch.is_fair_on_speed(dish, pass) }
+    invariant every done in pass.rises..pass.rises + at {
+      if outruns(dish, pass, done) { has_second(obstacles, done) }
+    }
+
     time = pass.rises + at
     if not (is_reachable[at] and is_reachable[at + 1]) {
       extend(edit obstacles, :out_of_reach, time, time + 1)
@@ -182,6 +193,10 @@ fn planned_mark(next: Leg?, position: Size, time: Second) -> (Mark, Second)? {
 }
 
 fn extend(edit stretches: List<Stretch>, mark: Mark, start: Second, end: Second) {
+  claim every time: Second {
+    if start <= end and has_second(old stretches, time) { has_second(stretches, time) }
+  }
+
   if stretches.last() is some(last) and last.mark == mark and last.end == start {
     stretches[stretches.size - 1].end = end
   } else {

@@ -46,6 +46,22 @@ spec fn can_follow(dish: Dish, pass: Pass, time: Int) -> Bool {
   }
 }
 
+spec fn outruns(dish: Dish, pass: Pass, time: Int) -> Bool {
+  at = time - pass.rises
+  0 <= at < pass.path.size - 1
+    and not dish.poses_for(pass.path[at]).is_empty()
+    and not dish.poses_for(pass.path[at + 1]).is_empty()
+    and dish.is_too_fast(pass.path[at], pass.path[at + 1])
+}
+
+spec fn Stretch.is_fair_on_speed(self, dish: Dish, pass: Pass) -> Bool {
+  @start < @end and every time in @start..@end { (@mark is :too_fast) == outruns(dish, pass, time) }
+}
+
+spec fn has_second(stretches: [Stretch], time: Int) -> Bool {
+  any i in 0..stretches.size { stretches[i].start <= time < stretches[i].end }
+}
+
 proof fn is_never_heard(obstacle: Stretch, route: Route, position: Size) {
   require position < route.passes.value.size
   require is_obstacle(obstacle, route.dish, route.passes.value[position])
