@@ -118,6 +118,23 @@ test "one stray number doesn't unsettle a count" {
   expect feed_after(bearings_up_to_370() + strayed).health(Dish {}, 127) == :live
 }
 
+test "a guess that the limits rule out is put right" {
+  // The dish began at -1°, and not at 359°.
+  began_wrong = feed_of([(0, 359.0), (1, 1.0), (31, 89.0), (32, 92.0), (33, 95.0)])
+  expect began_wrong.latest?.rotation == 95 * degree and began_wrong.health(Dish {}, 33) == :live
+
+  // It was unwound from 370° during a silence.
+  unwound =
+    feed_after(bearings_up_to_370() + [600, 601].map(second => report_line(second, 150.0, 10.0)))
+  expect unwound.latest?.rotation == 150 * degree and unwound.health(Dish {}, 601) == :live
+}
+
+test "a dish whose turns are certain is seen to run past its limits" {
+  onward = List.filled_by(45, at => report_line(96 + at, F64(12 + at * 2), 10.0))
+  feed = feed_after(bearings_up_to_370() + onward)
+  expect feed.latest?.rotation == 460 * degree and feed.health(Dish {}, 140) == :past_limits
+}
+
 test "bearings that go round for ever are flagged" {
   feed =
     feed_after(List.filled_by(1210, second => report_line(second, F64(second * 3 % 360), 10.0)))
