@@ -131,10 +131,8 @@ test "a count that began where only one winding fits is never doubted while repo
   })
 }
 
-test "once bearings have crossed north, a count that's out by a turn always has a warning" (
-  site: Site,
-  events: Events,
-) {
+// Returns a station whose bearings have just crossed north, with the cables wound either way.
+fn Station.across_north(site: Site) -> Station {
   roomy = Site {
     ..site,
     cable_behind: max(site.cable_behind, 30),
@@ -144,7 +142,20 @@ test "once bearings have crossed north, a count that's out by a turn always has 
   var station = Station.new(roomy, :gives_bearings)
   station.rotation = each(-1000, 359_000)
   station.run([:turn(3, 2)], _ => {})
-  station.run(events, now => {
-    if now.feed.health(now.dish, now.now) is :live { expect_true_rotation(now) }
-  })
+  station
+}
+
+// The dish is within its limits, so its report has to be used, with a warning if it's a turn out.
+fn expect_true_or_guessed(station: Station) {
+  health = station.feed.health(station.dish, station.now)
+  expect health is :live | :turns_guessed
+  if health is :live { expect_true_rotation(station) }
+}
+
+test "once bearings have crossed north, each is used, with a warning if it's out by a turn" (
+  site: Site,
+  events: Events,
+) {
+  var station = Station.across_north(site)
+  station.run(events, expect_true_or_guessed)
 }

@@ -52,6 +52,17 @@ fn Fix.next(self, time: Second, reading: Rotation, dish: Dish) -> Fix? {
     }
   }
 
+  // A guess never puts the dish past its limits, if it could be within them.
+  claim every real: Rotation {
+    if dish.min_rotation <= real <= dish.max_rotation
+        and (real - reading) % full_turn == 0
+        and result is some(fix)
+        and fix.gives_bearings
+        and not fix.is_certain {
+      dish.min_rotation - degree <= fix.rotation <= dish.max_rotation + degree
+    }
+  }
+
   reach = @reach(time, dish)
   turn = short_turn(bearing_of(@rotation), bearing_of(reading))
   has_wrapped = is_compass_reading(@reading) and turn.abs() <= reach < (reading - @reading).abs()
