@@ -32,10 +32,32 @@ fn is_only_winding(rotation: Rotation, dish: Dish) -> Bool {
   rotation - full_turn < low <= rotation <= high < rotation + full_turn
 }
 
+// Returns the nearest rotation that faces the same way and that the limits allow, if any does.
+fn nearest_winding(rotation: Angle, dish: Dish) -> Angle? {
+  (low, high) = (dish.min_rotation - tolerance, dish.max_rotation + tolerance)
+  (first, last) = (low + bearing_of(rotation - low), high - bearing_of(high - rotation))
+  if first <= last { rotation.clamp(first, last) } else { none }
+}
+
 // Returns how far a true reading at `time` can be from this one. Times are cut to whole seconds, so
 // nearly one more may have gone by.
 fn Fix.reach(self, time: Second, dish: Dish) -> Angle {
   dish.turn_speed * ((time - @time).abs() + 1) + tolerance
+}
+
+// Returns whether the dish had time to get from here to this rotation, and not the time or the
+// cable to face that way by any other.
+fn Fix.is_only_way(self, time: Second, rotation: Angle, dish: Dish) -> Bool {
+  reach = @reach(time, dish)
+  lowest = max(@rotation - reach, dish.min_rotation - tolerance)
+  highest = min(@rotation + reach, dish.max_rotation + tolerance)
+  (rotation - @rotation).abs() <= reach
+    and rotation - full_turn < lowest
+    and highest < rotation + full_turn
+}
+
+fn Fix.vouches_for(self, time: Second, rotation: Angle, dish: Dish) -> Bool {
+  @is_certain and @is_only_way(time, rotation, dish)
 }
 
 // Counts on from this fix to the next reading.
@@ -67,15 +89,18 @@ fn Fix.next(self, time: Second, reading: Rotation, dish: Dish) -> Fix? {
   turn = short_turn(bearing_of(@rotation), bearing_of(reading))
   has_wrapped = is_compass_reading(@reading) and turn.abs() <= reach < (reading - @reading).abs()
   gives_bearings = is_compass_reading(reading) and (@gives_bearings or has_wrapped)
-  rotation = if gives_bearings { try Rotation.of(@rotation + turn) } else { reading }
+  var rotation = reading
+  if gives_bearings {
+    // Only a certain count can put the dish past a limit. A guess that does so is a wrong guess.
+    counted = @rotation + turn
+    guess = nearest_winding(counted, dish) else counted
+    rotation = try Rotation.of(if @vouches_for(time, counted, dish) { counted } else { guess })
+  }
+
   is_in_reach = (rotation - @rotation).abs() <= reach
 
-  // A count stays certain if there wasn't the time or the cable to get here another way. It takes
-  // two readings to settle a doubt, since one may be a stray.
-  lowest = max(@rotation - reach, dish.min_rotation - tolerance)
-  highest = min(@rotation + reach, dish.max_rotation + tolerance)
-  is_only_way = is_in_reach and rotation - full_turn < lowest and highest < rotation + full_turn
-  is_certain = (@is_certain and is_only_way)
+  // It takes two readings to settle a doubt, since one may be a stray.
+  is_certain = @vouches_for(time, rotation, dish)
     or (is_only_winding(@rotation, dish) and is_only_winding(rotation, dish))
   Fix { time, reading, rotation, gives_bearings, is_in_reach, is_certain }
 }
