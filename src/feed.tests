@@ -135,6 +135,12 @@ test "a dish whose turns are certain is seen to run past its limits" {
   expect feed.latest?.rotation == 460 * degree and feed.health(Dish {}, 140) == :past_limits
 }
 
+test "an error code that's sent twice doesn't lose a turn without a warning" {
+  code = each(999.0, -1.0)
+  outage = [report_line(96, code, 10.0), report_line(97, code, 10.0), report_line(98, 10.0, 10.0)]
+  expect feed_after(bearings_up_to_370() + outage).health(Dish {}, 98) == :turns_guessed
+}
+
 test "bearings that go round for ever are flagged" {
   feed =
     feed_after(List.filled_by(1210, second => report_line(second, F64(second * 3 % 360), 10.0)))
