@@ -159,3 +159,28 @@ test "once bearings have crossed north, each is used, with a warning if it's out
   var station = Station.across_north(site)
   station.run(events, expect_true_or_guessed)
 }
+
+// A number that no compass shows, which a controller may send while its sensor is out.
+type ErrorCode = Int where -999 <= it <= 999, not (0 <= it <= 360)
+type Outage = List<(Effort, ErrorCode)> where it.size <= 5
+
+fn Station.suffer(edit self, outage: [(Effort, ErrorCode)]) {
+  for (effort, code) in outage {
+    @move(effort, 1)
+    @send(code * 1000)
+  }
+
+  @move(0, 1)
+}
+
+test "no run of error codes makes the feed forget that it has seen bearings" (
+  site: Site,
+  before: Events,
+  outage: Outage,
+  after: Events,
+) {
+  var station = Station.across_north(site)
+  station.run(before, expect_true_or_guessed)
+  station.suffer(outage)
+  station.run(after, expect_true_or_guessed)
+}
