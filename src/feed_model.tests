@@ -184,3 +184,11 @@ test "no run of error codes makes the feed forget that it has seen bearings" (
   station.suffer(outage)
   station.run(after, expect_true_or_guessed)
 }
+
+test "error codes that the dish had time to reach don't make the count certain" {
+  var station =
+    Station.across_north(Site { speed: 6, cable_behind: 0, cable_ahead: 0, from_north: 0 })
+  station.run([:turn(-3, 36), :silence(1, 24)], expect_true_or_guessed)
+  station.suffer([(0, -1), (0, -1)])
+  station.run([:silence(3, 27)], expect_true_or_guessed)
+}

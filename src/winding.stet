@@ -16,6 +16,9 @@ type Fix {
   reading: Rotation,
   rotation: Rotation,
   gives_bearings: Bool = false,
+  // Whether the readings have ever jumped at north. A number that no compass shows ends
+  // `gives_bearings` but not this, since it may be an error code.
+  has_ever_wrapped: Bool = false,
   // Whether the dish had time to get here from the fix that this was counted from.
   is_in_reach: Bool = true,
   // Whether this is the only way that the cables can be wound, going by the bearings alone.
@@ -23,6 +26,7 @@ type Fix {
 }
   claim (@rotation - @reading) % full_turn == 0
   claim if @gives_bearings { 0 <= @reading <= full_turn } else { @rotation == @reading }
+  claim if @gives_bearings { @has_ever_wrapped }
 
 fn is_compass_reading(reading: Rotation) -> Bool { 0 <= reading <= full_turn }
 
@@ -99,10 +103,12 @@ fn Fix.next(self, time: Second, reading: Rotation, dish: Dish) -> Fix? {
 
   is_in_reach = (rotation - @rotation).abs() <= reach
 
-  // It takes two readings to settle a doubt, since one may be a stray.
-  is_certain = @vouches_for(time, rotation, dish)
+  // It takes two readings to settle a doubt, since one may be a stray. Error codes settle nothing.
+  is_settled = @vouches_for(time, rotation, dish)
     or (is_only_winding(@rotation, dish) and is_only_winding(rotation, dish))
-  Fix { time, reading, rotation, gives_bearings, is_in_reach, is_certain }
+  is_certain = is_settled and (is_compass_reading(reading) or not @has_ever_wrapped)
+  has_ever_wrapped = @has_ever_wrapped or gives_bearings
+  Fix { time, reading, rotation, gives_bearings, has_ever_wrapped, is_in_reach, is_certain }
 }
 
 // Judges this fix by what the next reading comes to when it's `kept`, and when it's `dropped`. It's
@@ -125,8 +131,10 @@ pub fn Winding.new(time: Second, reading: Rotation, dish: Dish) -> Winding {
 
 pub fn Winding.rotation(self) -> Rotation { @latest.rotation }
 
-// Returns whether we count the turns, and may have missed one before we began or during a silence.
-pub fn Winding.is_guess(self) -> Bool { @latest.gives_bearings and not @latest.is_certain }
+// Returns whether the reading seems to be a bearing, and we may have missed a turn.
+pub fn Winding.is_guess(self) -> Bool {
+  @latest.has_ever_wrapped and is_compass_reading(@latest.reading) and not @latest.is_certain
+}
 
 // Returns the winding after another reading, or none if the count has run past any dish's limits.
 pub fn Winding.after(self, time: Second, reading: Rotation, dish: Dish) -> Winding? {
