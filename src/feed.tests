@@ -141,6 +141,12 @@ test "an error code that's sent twice doesn't lose a turn without a warning" {
   expect feed_after(bearings_up_to_370() + outage).health(Dish {}, 98) == :turns_guessed
 }
 
+test "a stray between two short silences doesn't put the count out without a warning" {
+  // The dish goes back from 350° to 40°, but by way of the stray it seems to have gone on to 400°.
+  feed = feed_of([(0, 180.0), (30, 260.0), (64, 350.0), (84, 50.0), (190, 40.0)])
+  expect feed.health(Dish {}, 190) == :turns_guessed
+}
+
 test "bearings that go round for ever are flagged" {
   feed =
     feed_after(List.filled_by(1210, second => report_line(second, F64(second * 3 % 360), 10.0)))
