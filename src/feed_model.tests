@@ -21,6 +21,14 @@ type Stray = bearing(Offset) | rotation(Offset) | turn_ahead(Offset)
 type Event = turn(Effort, Seconds) | silence(Effort, Gap) | stray(Effort, Stray)
 type Events = List<Event> where it.size <= 20
 
+fn Stray.reading(self) -> Int {
+  1000 * match self {
+    :bearing(offset) => offset.floor_mod(360)
+    :rotation(offset) => Int(offset)
+    :turn_ahead(offset) => 360 + offset
+  }
+}
+
 // `rotation` is where the dish really is.
 data Station { dish: Dish, controller: Controller, rotation: Int, now: Int = 0, feed: Feed }
 
@@ -70,13 +78,7 @@ fn Station.run(edit self, events: [Event], check: fn(Station)) {
         @move(effort, 1)
         @report(check)
         @move(effort, 1)
-        @send(
-          1000 * match stray {
-            :bearing(offset) => offset.floor_mod(360)
-            :rotation(offset) => Int(offset)
-            :turn_ahead(offset) => 360 + offset
-          }
-        )
+        @send(stray.reading())
         @move(effort, 1)
         @report(check)
       }
@@ -191,4 +193,49 @@ test "error codes that the dish had time to reach don't make the count certain" 
   station.run([:turn(-3, 36), :silence(1, 24)], expect_true_or_guessed)
   station.suffer([(0, -1), (0, -1)])
   station.run([:silence(3, 27)], expect_true_or_guessed)
+}
+
+// A silence, as the degrees that the dish has time to turn in it.
+type Sweep = Int where 0 <= it <= 400
+
+fn Station.stray_between(edit self, effort: Effort, first: Sweep, stray: Stray, second: Sweep) {
+  @move(effort, 1 + first * 1000 / @dish.turn_speed)
+  @send(stray.reading())
+  @move(effort, 1 + second * 1000 / @dish.turn_speed)
+}
+
+test "a stray beside silences of any length leaves the count right, or with a warning" (
+  site: Site,
+  before: Events,
+  effort: Effort,
+  first: Sweep,
+  stray: Stray,
+  second: Sweep,
+  after: Events,
+) {
+  var station = if each(true, false) {
+    Station.across_north(site)
+  } else {
+    Station.new(site, :counts_turns)
+  }
+
+  station.run(before, expect_true_or_guessed)
+  station.stray_between(effort, first, stray, second)
+  station.run(after, expect_true_or_guessed)
+}
+
+// Generated silences seldom add up to about a turn, so this tries a grid of them.
+test "a stray doesn't make two short silences out of a long one" {
+  site = Site { speed: 3, cable_behind: 90, cable_ahead: 90, from_north: 180 }
+  var start = Station.new(site, each(Controller.all))
+  start.run([:turn(3, 35), :turn(3, 35), :turn(-3, each(1, 9, 11, 20))], expect_true_rotation)
+  for first in 0..=360 by 60 {
+    for second in 0..=360 by 30 {
+      for offset in -85..90 by 10 {
+        var station = copy start
+        station.stray_between(-3, first, :bearing(offset), second)
+        station.run([:turn(0, 2)], expect_true_or_guessed)
+      }
+    }
+  }
 }

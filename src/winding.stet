@@ -64,16 +64,26 @@ fn Fix.vouches_for(self, time: Second, rotation: Angle, dish: Dish) -> Bool {
   @is_certain and @is_only_way(time, rotation, dish)
 }
 
+// A dish that's really at `real` gives this reading, and has kept to its limits. If this fix is
+// certain, the dish was there, and has kept to its speed since.
+spec fn Fix.could_lead_to(
+  self,
+  real: Rotation,
+  time: Second,
+  reading: Rotation,
+  dish: Dish,
+) -> Bool {
+  dish.min_rotation <= real <= dish.max_rotation
+    and (real - reading) % full_turn == 0
+    and (not @is_certain
+      or (real - @rotation).abs() <= dish.turn_speed * ((time - @time).abs() + 1))
+}
+
 // Counts on from this fix to the next reading.
 fn Fix.next(self, time: Second, reading: Rotation, dish: Dish) -> Fix? {
   // If this fix is right whenever it's certain, so is the next, wherever the dish has really gone.
   claim every real: Rotation {
-    if dish.min_rotation <= real <= dish.max_rotation
-        and (real - reading) % full_turn == 0
-        and (not @is_certain
-          or (real - @rotation).abs() <= dish.turn_speed * ((time - @time).abs() + 1))
-        and result is some(fix)
-        and fix.is_certain {
+    if @could_lead_to(real, time, reading, dish) and result is some(fix) and fix.is_certain {
       fix.rotation == real
     }
   }
@@ -141,6 +151,16 @@ pub fn Winding.after(self, time: Second, reading: Rotation, dish: Dish) -> Windi
   // Counting only adds whole turns, and only to a reading that a compass could give.
   claim if result is some(next) { (next.rotation() - reading) % full_turn == 0 }
   claim if not (0 <= reading <= full_turn) { result is some(next) and next.rotation() == reading }
+
+  // Whatever the last reading was, a certain count is right if the one before that reading was.
+  claim every real: Rotation {
+    if @earlier.could_lead_to(real, time, reading, dish)
+        and result is some(next)
+        and next.latest != @latest
+        and next.latest.is_certain {
+      next.rotation() == real
+    }
+  }
 
   // A line is read many times, and mustn't vouch for itself.
   if time == @latest.time and reading == @latest.reading { return self }
