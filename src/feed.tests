@@ -84,10 +84,10 @@ fn bearings_up_to_370() -> List<Text> {
 
 test "counted turns are a guess after a silence with time to unwind, until only one winding fits" {
   crossed = bearings_up_to_370()
-  expect feed_after(crossed + [report_line(213, 10.0, 10.0)]).health(Dish {}, 213) == :live
+  expect feed_after(crossed + [report_line(211, 10.0, 10.0)]).health(Dish {}, 211) == :live
 
-  doubtful = crossed + [report_line(214, 10.0, 10.0), report_line(215, 10.0, 10.0)]
-  expect feed_after(doubtful).health(Dish {}, 215) == :turns_guessed
+  doubtful = crossed + [report_line(212, 10.0, 10.0), report_line(213, 10.0, 10.0)]
+  expect feed_after(doubtful).health(Dish {}, 213) == :turns_guessed
 
   settled = doubtful + [report_line(260, 260.0, 10.0), report_line(261, 260.0, 10.0)]
   expect feed_after(settled).health(Dish {}, 261) == :live
@@ -145,6 +145,16 @@ test "a stray between two short silences doesn't put the count out without a war
   // The dish goes back from 350° to 40°, but by way of the stray it seems to have gone on to 400°.
   feed = feed_of([(0, 180.0), (30, 260.0), (64, 350.0), (84, 50.0), (190, 40.0)])
   expect feed.health(Dish {}, 190) == :turns_guessed
+}
+
+test "a reading that left the count in doubt can't later put the dish past a limit" {
+  dish = Dish { min_rotation: 0, max_rotation: 360 * degree, turn_speed: 11 * degree }
+  var feed = Feed {}
+  for (second, rotation) in [(0, 0.0), (9, 66.0), (35, 2.0), (36, 360.0), (37, 356.0)] {
+    feed.receive(report_line(second, rotation, 10.0), dish)
+  }
+
+  expect feed.latest?.rotation == 356 * degree
 }
 
 test "bearings that go round for ever are flagged" {

@@ -239,3 +239,11 @@ test "a stray doesn't make two short silences out of a long one" {
     }
   }
 }
+
+test "a stray that was once in doubt can't make the count certain later" {
+  var station =
+    Station.across_north(Site { speed: 12, cable_behind: 0, cable_ahead: 0, from_north: 0 })
+  station.run([:turn(3, 30)], expect_true_or_guessed)
+  station.stray_between(-2, 240, :bearing(0), 264)
+  station.run([:turn(1, 1)], expect_true_or_guessed)
+}

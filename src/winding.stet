@@ -28,6 +28,8 @@ type Fix {
   claim if @gives_bearings { 0 <= @reading <= full_turn } else { @rotation == @reading }
   claim if @gives_bearings { @has_ever_wrapped }
 
+fn Fix.doubted(self) -> Fix { Fix { ..self, is_certain: false } }
+
 fn is_compass_reading(reading: Rotation) -> Bool { 0 <= reading <= full_turn }
 
 // Returns whether the limits allow this rotation, and no other that faces the same way.
@@ -165,10 +167,22 @@ pub fn Winding.after(self, time: Second, reading: Rotation, dish: Dish) -> Windi
   // A line is read many times, and mustn't vouch for itself.
   if time == @latest.time and reading == @latest.reading { return self }
 
-  kept = @latest.next(time, reading, dish)
-  if @earlier.next(time, reading, dish) is some(dropped) and @latest.is_stray(kept, dropped) {
-    return Winding { earlier: @earlier, latest: dropped }
+  (kept, dropped) = (@count_on(time, reading, dish), @earlier.next(time, reading, dish))
+  if dropped is some(fix) and @latest.is_stray(kept, fix) {
+    return Winding { earlier: @earlier, latest: fix }
   }
 
-  Winding { earlier: @latest, latest: try kept }
+  // If the dish could as well be wound another way without the last reading, that's in doubt too.
+  latest = try kept
+  is_disputed = dropped is some(fix)
+    and fix.is_in_reach
+    and not @earlier.is_only_way(time, latest.rotation, dish)
+  Winding { earlier: if is_disputed { @latest.doubted() } else { @latest }, latest }
+}
+
+// Counts on from the latest fix. That may be a stray, so it can't vouch for the count by itself.
+fn Winding.count_on(self, time: Second, reading: Rotation, dish: Dish) -> Fix? {
+  alone = try @latest.next(time, reading, dish)
+  if @earlier.vouches_for(time, alone.rotation, dish) { return alone }
+  @latest.doubted().next(time, reading, dish)
 }
