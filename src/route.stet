@@ -113,9 +113,6 @@ fn Route.steps_before(self, time: Second) -> Size {
   @steps.partition_point(step => step.time < time)
 }
 
-// Returns the step for the second that begins at `time`, or else the first one after it.
-pub fn Route.next_step(self, time: Second) -> Step? { @steps.get(@steps_before(time)) }
-
 pub fn Route.pose_at(self, time: Second) -> Pose {
   claim is_within_limits(@dish, result)
   claim if time <= @start { result == @origin }
