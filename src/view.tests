@@ -72,6 +72,10 @@ test "the large countdown shows days" {
   expect shows(screen_at(100 - 2 * 86_400), "┗━╸d ┗━┛┗━┛ ┗━┛┗━┛")
 }
 
+test "the list shows all of a countdown of ten days or more" {
+  expect shows(screen_at(100 - 12 * 86_400), "Alpha 00:01:40 12d 00:00 10.0°")
+}
+
 test "the plan says what the dish has to do now" {
   (now, expected) = each(
     (0, "Turn to 220.0°, 10.0° up, 0:14 to go"),
