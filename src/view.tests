@@ -76,6 +76,16 @@ test "the list shows all of a countdown of ten days or more" {
   expect shows(screen_at(100 - 12 * 86_400), "Alpha 00:01:40 12d 00:00 10.0°")
 }
 
+type Days = Int where 1 <= it <= 9999
+type Turns = Int where -9 <= it <= 9
+
+test "no figure in the list is cut short" (days: Days, turns: Turns) {
+  north = turns * 360
+  dish = Dish { min_rotation: north * 1000, max_rotation: (north + 180) * 1000 }
+  board = Board.new(dish, [steady_pass("A", days * 86_400, 60, 100, 0)], pose(north, 0), 0)
+  expect screen_of(board).has("A 00:00:00 {days}d 00:00 10.0° {north + 100}.0° 1:00")
+}
+
 test "the plan says what the dish has to do now" {
   (now, expected) = each(
     (0, "Turn to 220.0°, 10.0° up, 0:14 to go"),
