@@ -9,9 +9,9 @@ import ./outlook { Leg, seconds_marked }
 table Column | title: Str  | width: ui.Length | align: ui.Align {
   satellite  | "Satellite" | :at_most(20)     | :left
   rises      | "Rises"     | :fixed(8)        | :left
-  countdown  | "In"        | :fixed(8)        | :right
+  countdown  | "In"        | :fit             | :right
   peak       | "Peak"      | :fixed(5)        | :right
-  start      | "Start"     | :fixed(7)        | :right
+  start      | "Start"     | :fit             | :right
   contact    | "Contact"   | :fixed(8)        | :right
   priority   | "Priority"  | :fixed(8)        | :left
   notes      | "Notes"     | :fill            | :left
