@@ -36,7 +36,7 @@ On the sky plot, `●` is the dish's reported direction, `○` is where the plan
 
 Angles are in degrees. A *rotation* counts whole turns clockwise from north, so 10° and 370° face the same way with the cables wound differently. By default the dish turns from -90° to 450° and tilts from 0° to 90°, each at 3° a second. `--help` lists the options.
 
-**Predictions** are one or more CSV files with these columns. Rows may be in any order. Within a pass they can be up to 10 minutes apart, though every 30 seconds or less is more exact.
+**Predictions** are one or more CSV files with these columns. Rows may be in any order. Within a pass they can be up to 10 minutes apart, though every 30 seconds or less is more exact. A pipe can be read at the start, but not by `r`.
 
     satellite,time,azimuth,elevation
     NOAA 19,2027-01-07T21:30:00Z,350.2,12.5
@@ -46,24 +46,25 @@ Angles are in degrees. A *rotation* counts whole turns clockwise from north, so 
 
     echo "$(date -u +%FT%TZ) 212.5 41.0" >> dish.log
 
-If the dish is more than 1° from the plan, the board plans again from there. It warns if reports stop, can't be read or are past the limits. If the controller gives only compass bearings, the board counts the turns, and warns when it may have missed one.
+If the dish is more than 1° from the plan, the board plans again from there. It warns if reports stop, can't be read or are past the limits. If the controller gives only compass bearings, the board counts the turns once it has seen them jump at north, and from then on warns when it may have missed one. **Before that it can be a turn out with no warning,** so check the Cable gauge against the dish.
 
 ## What's proved
 These hold whatever the planner proposes, after any run of keys, reloads, reports and changes to the clock.
 
 - **Limits and speed.** A plan stays within the dish's limits, and neither axis moves faster than its speed.
-- **One plan to the next.** A key, a reload or a clock that's set back leaves the dish where the last plan had it. Only a report can move it faster than the dish could go.
+- **One plan to the next.** A key, a reload or a clock that's set back leaves the dish where the last plan had it. Only a report can move it faster than the dish could go. A skip or priority key that changes no choice leaves the plan alone.
 - **Contact.** A second is contact only if the plan has the dish on the satellite at both of its ends, having taken the short way between them, across north too. A move to unwind or catch up adds no contact, and no second goes to two passes.
 - **The figures.** A pass's contact time is the number of such seconds that are left, and the header's is their sum. The large countdown runs to the second at which the contact under way ends, or the next begins. Each second that's left of a pass is marked as contact just if it is, and a cell of the strip is contact only if all that's left of it is.
+- **Too fast.** The stretches that are found to be too fast are just the seconds in which a satellite within reach outruns either axis. Showing them is only tested.
 - **Skips.** The dish doesn't follow a skipped pass, or move for it. A key changes only the selected pass's choice. After a reload, a pass is skipped just if it's matched with one that was.
-- **Reports.** A report is trusted just if it was readable, is within 5 seconds of the clock and is at most 1° past a limit. After a new trusted report, the plan is within 1° of it in its second, or now if that's earlier. If it was made before the plan starts, the dish only has to have had time to get there. A report changes the plan only by making it start from there. Apart from the first, only a trusted one that's off the plan does so, and that sets the warning.
-- **Counting turns.** It only adds whole turns, and never to a rotation outside 0° to 360°. One step of the count is right if it's called certain, provided that the step before was too, the bearing is true, and the dish kept to its limits and speed.
+- **Reports.** A report is trusted just if it was readable, is within 5 seconds of the clock and is at most 1° past a limit. After a new trusted report, the plan is within 1° of it in its second, or now if that's earlier. If it was made before the plan starts, the dish only has to have had time to get there. A report changes the plan only by making it start from there, in that second if it's trusted, and otherwise now. Apart from the first, only a trusted one that's off the plan does so, and that sets the warning.
+- **Counting turns.** It only adds whole turns, and never to a rotation outside 0° to 360°. One step of the count is right if it's called certain, whatever the reading before it was, provided that the step before that one was right too, the bearing is true, and the dish kept to its limits and speed. A count that's a guess is never over 1° past a limit, if the dish can face that way within them.
 
 The proofs begin with passes and reports that have been read, and end with the numbers that are handed to the screen. They're about the plan, and not what a real dish does, and they don't rule out a panic.
 
 ## What's only tested
 - That the plan gets the most contact possible, by priority, and then turns least, and so that a skip or a raise does no harm. It's compared with a search of every possible movement in small generated skies.
-- Telling which kind of controller it is, and spotting a stray number. The rotation is compared with a generated dish's, at up to 15° a second, through silences and single strays that have good reports on both sides. Once bearings have been seen to cross north, a count that's wrong has to come with a warning.
+- Telling which kind of controller it is, and spotting a stray number. The rotation is compared with a generated dish's, at up to 15° a second, through silences, single strays and runs of up to five error codes. Once bearings have been seen to cross north, each true one has to be used, and a count that's wrong has to come with a warning. Two strays that are close together and agree with each other can still put it out without one.
 - Which passes a reload matches up, that it keeps priorities and warnings, which pass is selected, that an old first report is used, and that a dish which follows the plan isn't called off plan.
 - Which mark a second gets if it isn't contact, and turning the figures into characters. The header, the large countdown and the strip are read off generated screens.
 - Reading options, predictions and reports, filling in a path between its rows, and the rest of the screen.
