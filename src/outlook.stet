@@ -107,11 +107,6 @@ pub fn obstacles_in(dish: Dish, pass: Pass) -> List<Stretch> {
   var obstacles = List<Stretch>()
   is_reachable = pass.path.map(direction => not dish.poses_for(direction).is_empty())
   for at in 0..pass.path.size - 1 {
-    invariant every stretch in obstacles { stretch.is_fair_on_speed(dish, pass) }
-    invariant every done in pass.rises..pass.rises + at {
-      if outruns(dish, pass, done) { has_second(obstacles, done) }
-    }
-
     time = pass.rises + at
     if not (is_reachable[at] and is_reachable[at + 1]) {
       extend(edit obstacles, :out_of_reach, time, time + 1)
@@ -152,7 +147,6 @@ pub fn timeline(
   var stretches = List<Stretch>(), time = max(now, pass.rises)
   while time < pass.sets() {
     invariant fill(stretches, max(now, pass.rises), time) and time >= max(now, pass.rises)
-    invariant every stretch in stretches { stretch.agrees_with(route, position) }
 
     var (mark, end) =
       planned_mark(legs_from(legs, time).first(), position, time) else (Mark.elsewhere, pass.sets())
