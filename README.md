@@ -58,7 +58,7 @@ These hold whatever the planner proposes, after any run of keys, reloads, report
 - **Too fast.** The stretches that are found to be too fast are just the seconds in which a satellite within reach outruns either axis. Showing them is only tested.
 - **Skips.** The dish doesn't follow a skipped pass, or move for it. A key changes only the selected pass's choice. After a reload, a pass is skipped just if it's matched with one that was.
 - **Reports.** A report is trusted just if it was readable, is within 5 seconds of the clock and is at most 1° past a limit. After a new trusted report, the plan is within 1° of it in its second, or now if that's earlier. If it was made before the plan starts, the dish only has to have had time to get there. A report changes the plan only by making it start from there, in that second if it's trusted, and otherwise now. Apart from the first, only a trusted one that's off the plan does so, and that sets the warning.
-- **Counting turns.** It only adds whole turns, and never to a rotation outside 0° to 360°. One step of the count is right if it's called certain, whatever the reading before it was, provided that the step before that one was right too, the bearing is true, and the dish kept to its limits and speed. A count that's a guess is never over 1° past a limit, if the dish can face that way within them.
+- **Counting turns.** It only adds whole turns, and never to a rotation outside 0° to 360°. One step of the count is right if it's called certain, whatever the reading before it was, provided that the step before that one was right too, the bearing is true, and the dish kept to its limits and speed. While turns are being counted, a guess is never over 1° past a limit, if the dish can face that way within them.
 
 The proofs begin with passes and reports that have been read, and end with the numbers that are handed to the screen. They're about the plan, and not what a real dish does, and they don't rule out a panic.
 
