@@ -48,6 +48,10 @@ test "a report is past the limits only if it's over a degree out" {
   expect feed_after([report_line(0, 10.0, each(-1.1, 91.1))]).health(Dish {}, 0) == :past_limits
 }
 
+test "without --bearings, reports that jump at north are taken at their word" {
+  expect rotation_after([(0, 358.0), (1, 1.0), (2, 3.0)]) == 3
+}
+
 test "a controller that gives bearings crosses north in a small turn" {
   expect rotation_after([(0, 359.0), (1, 1.0)]) == 361
   expect rotation_after([(0, 1.0), (1, 359.0)]) == -1

@@ -84,6 +84,14 @@ test "the operator is told when the reports can't be trusted" {
   expect last_screen(30500ms).contains(alarm)
 }
 
+test "with --bearings, the first report takes the winding nearest --start-rotation, as a guess" {
+  predict(rows("NOAA 19", 10m))
+  Env.arguments.extend(["--reports", "dish.log", "--bearings", "--start-rotation", "400"])
+  Fs.files["dish.log"] = concat([report(40)])
+  screen = last_screen(500ms)
+  expect screen.contains("Dish 400.0°") and screen.contains("their winding is a guess")
+}
+
 // Skips the only pass, replaces the file's rows and presses r.
 fn screen_after_reloading(newer_rows: Str, wait: Duration) -> Text {
   predict(rows("NOAA 19", 10m))
