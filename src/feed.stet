@@ -82,12 +82,21 @@ pub type Feed {
 
 pub fn Feed.new() -> Feed { Feed {} }
 
-// Takes the end of the file of reports. A line that's still being written is left for next time,
-// since "37" may be the start of "372.5".
+// A line that's still being written is left for next time, since "37" may be the start of "372.5".
+fn last_whole_line(tail: [u8]) -> [u8]? {
+  end = try tail.find_last('\n')
+  tail[..end].split('\n').filter(each => not each.trim().is_empty()).last()
+}
+
+// Takes the end of the file of reports.
 pub fn Feed.receive(edit self, tail: [u8], dish: Dish) {
+  // No turn is added or removed unless the operator has asked for that.
+  claim if last_whole_line(tail) is some(text) and parse_report(text) is some(sent) {
+    @latest == sent
+  }
+
   @trouble = none
-  end = tail.find_last('\n') else return
-  line = tail[..end].split('\n').filter(each => not each.trim().is_empty()).last() else return
+  line = last_whole_line(tail) else return
   report = parse_report(line) else return @note_trouble("expected TIME ROTATION ELEVATION")
   so_far = @winding else Winding.new(report.time, report.rotation, dish)
   winding = so_far.after(report.time, report.rotation, dish)

@@ -162,6 +162,19 @@ test "once bearings have crossed north, each is used, with a warning if it's out
   station.run(events, expect_true_or_guessed)
 }
 
+type Turns = Int where -1 <= it <= 1
+
+test "from the first bearing on, each is used, with a warning if it's out by a turn" (
+  site: Site,
+  turns: Turns,
+  events: Events,
+) {
+  var station = Station.new(site, :gives_bearings)
+  station.rotation += turns * 360_000
+  station.move(0, 0)
+  station.run(events, expect_true_or_guessed)
+}
+
 // A number that no compass shows, which a controller may send while its sensor is out.
 type ErrorCode = Int where -999 <= it <= 999, not (0 <= it <= 360)
 type Outage = List<(Effort, ErrorCode)> where it.size <= 5
