@@ -2,7 +2,6 @@
 
 ## Open questions
 - **How does the dish report its direction?** The spec names no protocol. The board reads the last line of a file that the dish's controller writes. It only advises, and sends the dish no commands.
-- **Should an option name the kind of controller?** Reports should count whole turns. If they stay within 0° to 360° and are seen to jump at north, the board counts the turns itself. Until then it takes each report at its word, so a dish at 400° that says 40° is planned a turn out, with no warning. A jump can be missed in a silence, or on a very fast dish. With such an option, the board could warn from the first report.
 - **Should the operator be able to confirm the winding?** There's no key for it, and the first report overrides `--start-rotation`. With two or more turns of cable, the warning that the winding is a guess never clears.
 - **Should a late report cost contact?** A new plan starts when its report was made, up to 5 seconds ago, as if the dish had been catching up since. So a dish that's stuck 8° off and reports 3 seconds late shows as "in contact", beside the "Off plan" warning. Starting the plan now would be more cautious, but would hold back a dish that's only reporting late.
 - **Should running out of cable have a mark of its own?** If a pass ends before the dish could unwind for it, the rest is shown as "dish elsewhere" and `clash`, even with no other pass in the sky.
@@ -17,6 +16,8 @@
 5. A pass that I skip gets no time, and skipping it never makes the rest of the plan worse.
 6. A pass never loses contact to a pass of lower priority, and raising its priority never costs it contact.
 7. The plan starts from where the dish says it is, and I'm told when that report can't be trusted.
+8. Without `--bearings`, the board never adds or removes a turn.
+9. With it, from the first report on, true bearings and true confirmations never leave me a turn out without a warning, if the dish keeps to its limits and speed.
 
 ## Other rules
 - Among passes of equal priority, the most contact in total wins, even if that leaves a pass early or drops it. Among equal plans, the one with the least turning between passes wins.
@@ -28,8 +29,8 @@
 - A report that's over 5 seconds from the clock, or over 1° past a limit, is shown but doesn't change the plan. The exception is the first report within the limits, which is used whatever its time.
 - Each report is compared with the plan once. A late one, made before the plan last changed, is off plan if the dish couldn't have got from there to where that plan starts.
 - One stray rotation between two good reports is shown and planned from until the next report comes, and then forgotten. It doesn't change the count of turns.
-- Bearings don't say how the cables were wound at the start, or after a silence with time to go round the other way. The board assumes the short way, or the nearest winding within the limits if that's past one. It warns that this is a guess until the dish has been seen to stay where the limits allow only one winding. A count that isn't a guess can go past a limit, and raises that alarm.
-- After two numbers in a row outside 0° to 360°, reports are taken at their word again. If they've ever jumped at north, the warning still comes whenever a bearing would be in doubt.
+- A winding fits if it's at most 1° past a limit, as for any report. So with a limit of 450°, a first bearing of 91° is still a guess.
+- With `--bearings`, after a silence with time to go round the other way, the board assumes the short way, or the nearest winding within the limits if that's past one. It warns that this is a guess until the dish has been seen to stay where the limits allow only one winding. A count that isn't a guess can go past a limit, and raises that alarm.
 - Since its last trusted report, the dish is assumed to have followed the plan.
 - If the clock is set back, the board plans again from where the dish has got to.
 - Rotation limits are within ten turns of north, and speeds are below 180° a second.

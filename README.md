@@ -46,7 +46,9 @@ Angles are in degrees. A *rotation* counts whole turns clockwise from north, so 
 
     echo "$(date -u +%FT%TZ) 212.5 41.0" >> dish.log
 
-If the dish is more than 1° from the plan, the board plans again from there. It warns if reports stop, can't be read or are past the limits. If the controller gives only compass bearings, the board counts the turns once it has seen them jump at north, and from then on warns when it may have missed one. **Before that it can be a turn out with no warning,** so check the Cable gauge against the dish.
+If the dish is more than 1° from the plan, the board plans again from there. It warns if reports stop, can't be read or are past the limits. It takes every rotation at its word.
+
+**If the controller gives only compass bearings,** add `--bearings`, and the board counts the turns. A number outside 0° to 360° is then a bad report. The first bearing takes the winding within the limits that's nearest `--start-rotation`, or the lower on a tie. The board warns that the winding is a guess unless only one fits, and again whenever it may have missed a turn.
 
 ## What's proved
 These hold whatever the planner proposes, after any run of keys, reloads, reports and changes to the clock.

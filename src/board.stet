@@ -2,7 +2,7 @@
 // caller says what time it is.
 import ./angle { Elevation }
 import ./dish { Dish, Pose, is_within_limits, is_within_speed }
-import ./feed { Feed, Health, Report, is_on_route, is_possible }
+import ./feed { Controller, Feed, Health, Report, is_on_route, is_possible }
 import ./outlook { Countdown, Leg, Stretch }
 import ./pass { Choice, Pass, Second, is_wanted }
 import ./planner { Planner }
@@ -25,6 +25,7 @@ pub type Board {
   legs: Frozen<List<Leg>>,
   // The position of the pass that the operator last moved to, which may have set since.
   cursor: Size = 0,
+  pub readonly controller: Controller = :counts_turns,
   // This is none if the operator has no reports to give us.
   feed: Feed? = none,
   // The last report that was compared with the plan.
@@ -47,6 +48,10 @@ pub type Board {
     outlook.are_obstacles(profile.obstacles, @route.dish, @route.passes.value[at])
   }
 
+  // Only the command line says what kind of controller it is.
+  claim if @feed is some(feed) { feed.controller == @controller }
+  claim every pub method { @controller == old @controller }
+
   // Only the operator changes the choices.
   claim every pub method except [toggle_skip, raise, lower, reload] { @choices == old @choices }
   claim every pub method except [reload] { @route.passes == old @route.passes }
@@ -65,11 +70,18 @@ pub type Board {
   }
 
 // The passes have to be in the order that they rise.
-pub fn Board.new(dish: Dish, take passes: List<Pass>, from: Pose, now: Second) -> Board {
+pub fn Board.new(
+  dish: Dish,
+  take passes: List<Pass>,
+  from: Pose,
+  now: Second,
+  controller: Controller = :counts_turns,
+) -> Board {
   claim result.dish() == dish and result.planned_pose() == dish.nearest_allowed(from)
+  claim result.controller == controller
 
   choices = passes.map(_ => Choice {})
-  planned(dish, passes, choices, from, now)
+  Board { ..planned(dish, passes, choices, from, now), controller }
 }
 
 fn planned(
@@ -113,6 +125,7 @@ pub fn Board.reload(edit self, take passes: List<Pass>) {
   self = Board {
     ..planned(@dish(), passes, choices, @planned_pose(), @now),
     cursor,
+    controller: @controller,
     feed: @feed,
     used_report: @used_report,
     strayed_at: @strayed_at,
@@ -188,7 +201,7 @@ pub fn Board.is_off_plan(self) -> Bool {
 }
 
 pub fn Board.note_feed_trouble(edit self, reason: Str) {
-  var feed = @feed else Feed.new()
+  var feed = @feed else Feed.new(@controller)
   feed.note_trouble(reason)
   @feed = feed
 }
@@ -222,7 +235,7 @@ pub fn Board.receive(edit self, tail: [u8]) {
     @used_report == @report() and (@is_report_trusted() or old @used_report is none)
   }
 
-  var feed = @feed else Feed.new()
+  var feed = @feed else Feed.new(@controller)
   feed.receive(tail, @dish())
   @feed = feed
 

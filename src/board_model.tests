@@ -3,6 +3,7 @@
 // code.
 import ./board { Board }
 import ./dish { Dish, Pose }
+import ./feed { Controller }
 import ./helpers { pose, report_line, sky }
 import ./pass { Choice, Pass }
 import ./route { Route }
@@ -59,6 +60,7 @@ data Sent { time: Int, pose: Pose }
 data Shift {
   board: Board,
   passes: List<Pass>,
+  gives_bearings: Bool,
   // What the operator has asked for, by satellite.
   wishes: Map<Text, Choice> = Map(),
   // Where the operator was last told to have the dish.
@@ -69,9 +71,14 @@ data Shift {
   used: Sent? = none,
 }
 
-fn Shift.new(predictions: [Prediction; 3]) -> Shift {
+fn Shift.new(predictions: [Prediction; 3], gives_bearings: Bool) -> Shift {
   passes = passes_of(predictions)
-  Shift { board: Board.new(quick_dish, passes, pose(180, 5), 0), passes }
+  controller: Controller = if gives_bearings { :gives_bearings(180_000) } else { :counts_turns }
+  Shift {
+    board: Board.new(quick_dish, passes, pose(180, 5), 0, controller),
+    passes,
+    gives_bearings,
+  }
 }
 
 fn Shift.wish_for(self, pass: Pass) -> Choice { @wishes.get(pass.satellite) else Choice {} }
@@ -121,7 +128,10 @@ fn Shift.apply(edit self, event: Event) {
   @poll()
 }
 
-fn Shift.send(edit self, time: Int, at: Pose) { @sent = Sent { time, pose: at } }
+fn Shift.send(edit self, time: Int, at: Pose) {
+  rotation = if @gives_bearings { at.rotation.floor_mod(360_000) } else { at.rotation }
+  @sent = Sent { time, pose: Pose { ..at, rotation } }
+}
 
 // Has the board read the file of reports, and checks what that does to the plan.
 fn Shift.poll(edit self) {
@@ -131,8 +141,9 @@ fn Shift.poll(edit self) {
     report_line(sent.time, F64(sent.pose.rotation) / 1000.0, F64(sent.pose.elevation) / 1000.0)
   )
 
-  // A dish that leaps across north seems to give bearings. feed_model.tests checks the turns.
+  // feed_model.tests checks the turns that are added to a bearing.
   shown = @board.report() else panic("a report was sent")
+  expect @gives_bearings or shown.rotation == sent.pose.rotation
   expect (shown.rotation - sent.pose.rotation) % 360_000 == 0
     and shown.elevation == sent.pose.elevation
 
@@ -220,7 +231,7 @@ test "a shift's plans join up, keep the operator's wishes and give the contact t
   predictions: [Prediction; 3],
   events: Events,
 ) {
-  var shift = Shift.new(predictions)
+  var shift = Shift.new(predictions, each(false, true))
   for event in events { shift.apply(event) }
 
   promised = shift.board.route.value.total_contact(shift.board.now)
@@ -234,21 +245,13 @@ test "a dish that does as it's told is never called off plan, however late its r
   events: Events,
   lag: Lag,
 ) {
-  var shift = Shift.new(predictions), trail: List<Pose> = [shift.told]
-  gives_bearings = each(false, true)
+  var shift = Shift.new(predictions, each(false, true)), trail: List<Pose> = [shift.told]
   for event in events {
     if event is :skip(_) | :raise(_) | :lower(_) | :reload(_) { shift.apply(event) }
     for _ in 0..3 {
       time = max(shift.board.now - lag, 0)
       real = trail[time]
-      shift.send(
-        time,
-        if gives_bearings {
-          Pose { ..real, rotation: real.rotation.floor_mod(360_000) }
-        } else {
-          real
-        },
-      )
+      shift.send(time, real)
       shift.poll()
       expect shift.board.report()?.rotation == real.rotation and not shift.board.is_off_plan()
 

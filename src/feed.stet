@@ -4,7 +4,7 @@ import ./angle { Angle, degree, half_turn, right_angle }
 import ./dish { Dish, Pose, Rotation }
 import ./pass { Second }
 import ./route { Route }
-import ./winding { Winding, tolerance }
+import ./winding { Reading, Winding, tolerance }
 
 // A report that's further than this from the clock doesn't say where the dish is now.
 const fresh_seconds = 5
@@ -74,13 +74,22 @@ pub type Health =
   | ahead_of_clock(seconds: Int)
   | past_limits
 
+// What the rotation in a report is.
+pub type Controller =
+  | counts_turns
+  | gives_bearings(start: Rotation)  // with about where the dish is at first
+
 pub type Feed {
+  pub readonly controller: Controller = :counts_turns,
   pub readonly latest: Report? = none,
   trouble: Text? = none,
   winding: Winding? = none,
 }
+  // Turns are counted just for bearings, and the report that's shown has that count.
+  claim @winding.map(count => count.rotation())
+    == if @controller is :counts_turns { none } else { @latest?.rotation }
 
-pub fn Feed.new() -> Feed { Feed {} }
+pub fn Feed.new(controller: Controller) -> Feed { Feed { controller } }
 
 // A line that's still being written is left for next time, since "37" may be the start of "372.5".
 fn last_whole_line(tail: [u8]) -> [u8]? {
@@ -91,16 +100,37 @@ fn last_whole_line(tail: [u8]) -> [u8]? {
 // Takes the end of the file of reports.
 pub fn Feed.receive(edit self, tail: [u8], dish: Dish) {
   // No turn is added or removed unless the operator has asked for that.
-  claim if last_whole_line(tail) is some(text) and parse_report(text) is some(sent) {
+  claim if @controller is :counts_turns
+      and last_whole_line(tail) is some(text)
+      and parse_report(text) is some(sent) {
     @latest == sent
   }
 
   @trouble = none
   line = last_whole_line(tail) else return
   report = parse_report(line) else return @note_trouble("expected TIME ROTATION ELEVATION")
-  so_far = @winding else Winding.new(report.time, report.rotation, dish)
-  winding = so_far.after(report.time, report.rotation, dish)
-    else return @note_trouble("it has gone round too often")
+  match @controller {
+    :counts_turns => @latest = report
+    :gives_bearings(start) => @count_turns(report, start, dish)
+  }
+}
+
+fn Feed.count_turns(edit self, report: Report, start: Rotation, dish: Dish) {
+  proved require @controller is :gives_bearings(_)
+
+  // A number that no compass shows is a bad report, and leaves the count alone.
+  claim if not (0 <= report.rotation <= 360 * degree) {
+    @trouble is not none and @winding == old @winding and @latest == old @latest
+  }
+
+  reading = Reading.of(report.rotation) else return @note_trouble("a bearing is from 0° to 360°")
+  counted = if @winding is some(so_far) {
+    so_far.after(report.time, reading, dish)
+  } else {
+    Winding.new(report.time, reading, start, dish)
+  }
+
+  winding = counted else return @note_trouble("it has gone round too often")
   @winding = winding
   @latest = Report { ..report, rotation: winding.rotation() }
 }

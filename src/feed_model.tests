@@ -4,7 +4,7 @@ import ./dish { Dish }
 import ./feed { Feed }
 import ./helpers { report_line }
 
-type Controller = counts_turns | gives_bearings
+type Kind = counts_turns | gives_bearings
 type TopSpeed = Int where 1 <= it <= 15
 type Cable = Int where 0 <= it <= 400
 type Offset = Int where -180 <= it <= 180
@@ -30,16 +30,19 @@ fn Stray.reading(self) -> Int {
 }
 
 // `rotation` is where the dish really is.
-data Station { dish: Dish, controller: Controller, rotation: Int, now: Int = 0, feed: Feed }
+data Station { dish: Dish, controller: Kind, rotation: Int, now: Int = 0, feed: Feed }
 
-fn Station.new(site: Site, controller: Controller) -> Station {
+fn Station.new(site: Site, controller: Kind) -> Station {
   dish = Dish {
     min_rotation: -site.cable_behind * 1000,
     max_rotation: (360 + site.cable_ahead) * 1000,
     turn_speed: site.speed * 1000,
   }
 
-  Station { dish, controller, rotation: site.from_north.floor_mod(360) * 1000, feed: Feed.new() }
+  rotation = site.from_north.floor_mod(360) * 1000
+  feed =
+    Feed.new(if controller is :gives_bearings { :gives_bearings(rotation) } else { :counts_turns })
+  Station { dish, controller, rotation, feed }
 }
 
 fn Station.move(edit self, effort: Effort, seconds: Int) {
@@ -188,7 +191,7 @@ fn Station.suffer(edit self, outage: [(Effort, ErrorCode)]) {
   @move(0, 1)
 }
 
-test "no run of error codes makes the feed forget that it has seen bearings" (
+test "no run of error codes puts the count out without a warning" (
   site: Site,
   before: Events,
   outage: Outage,
@@ -240,7 +243,7 @@ test "a stray beside silences of any length leaves the count right, or with a wa
 // Generated silences seldom add up to about a turn, so this tries a grid of them.
 test "a stray doesn't make two short silences out of a long one" {
   site = Site { speed: 3, cable_behind: 90, cable_ahead: 90, from_north: 180 }
-  var start = Station.new(site, each(Controller.all))
+  var start = Station.new(site, each(Kind.all))
   start.run([:turn(3, 35), :turn(3, 35), :turn(-3, each(1, 9, 11, 20))], expect_true_rotation)
   for first in 0..=360 by 60 {
     for second in 0..=360 by 30 {

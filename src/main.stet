@@ -8,6 +8,7 @@ import system
 import terminal
 import extra/term_ui as ui
 import ./board { Board }
+import ./feed { Controller }
 import ./options { Options }
 import ./pass { Pass, Second }
 import ./predictions
@@ -112,7 +113,14 @@ fn main() -> u8 {
   }
 
   rehearsal: Rehearsal? = if given.rehearse { Rehearsal.new(first_rise) } else { none }
-  var app = App { board: Board.new(dish, passes, from, current_second(rehearsal)), rehearsal }
+  controller: Controller = if given.bearings {
+    :gives_bearings(from.rotation)
+  } else {
+    :counts_turns
+  }
+
+  board = Board.new(dish, passes, from, current_second(rehearsal), controller)
+  var app = App { board, rehearsal }
   poll(edit app, given.reports, 0s)
   ending = run_on_screen(edit app, given) catch e {
     return io.report(1, "passboard: can't use the terminal: {e}")

@@ -8,6 +8,7 @@ import ./dish { Dish, Pose, Rotation, Speed }
 pub data Options {
   files: Files,               // CSV with the columns satellite, time, azimuth and elevation
   reports: cli.File?,         // a file whose last line is the dish's TIME ROTATION ELEVATION
+  bearings: Bool,             // the reports give compass bearings, so count the turns here
   rehearse: Bool,             // start the clock just before the first pass
   min_rotation: F64 = -90.0,  // where the cables stop it, counterclockwise
   max_rotation: F64 = 450.0,  // where the cables stop it, clockwise

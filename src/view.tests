@@ -1,12 +1,13 @@
 // A Session runs the view with no terminal.
 import ./dish { Dish }
+import ./feed { Controller }
 import ./helpers { pose, report_line, sky, steady_pass }
 import ./pass { Pass }
 
 const down = "\x1b[B"
 
 // Alpha and Beta overlap. Gamma needs the cables unwound first, and Zenith is too fast midway.
-fn sample_board() -> Board {
+fn sample_board(controller: Controller = :counts_turns) -> Board {
   overhead = List.filled_by(201, at => sky(100 + 30 * (at - 100).clamp(0, 5), 89))
   passes: List<Pass> = [
     steady_pass("Alpha", 100, 100, 220, 0),
@@ -14,7 +15,7 @@ fn sample_board() -> Board {
     steady_pass("Gamma", 900, 180, 300, 1),
     Pass { satellite: "Zenith", rises: 7200, path: overhead },
   ]
-  Board.new(Dish {}, passes, pose(180, 0), 0)
+  Board.new(Dish {}, passes, pose(180, 0), 0, controller)
 }
 
 fn render(edit session: ui.Session, edit board: Board) -> tui.Frame {
@@ -119,7 +120,7 @@ test "the selected pass says when to unwind for it" {
 }
 
 test "the operator is told if the count of turns is a guess, and the plan still follows it" {
-  var board = sample_board()
+  var board = sample_board(:gives_bearings(0))
   board.receive(report_line(0, 1.0, 0.0))
   board.advance_to(1)
   board.receive(report_line(1, 358.0, 3.0))

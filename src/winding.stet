@@ -1,36 +1,34 @@
-// Works out how the cables are wound from the rotations that the dish reports.
+// Works out how the cables are wound, for a controller that gives only compass bearings.
 //
-// Most controllers count whole turns. Some give a compass bearing, which jumps by a turn at north,
-// and once one has been seen to, we count its turns for it. A stray number can look like such a
-// jump, so each reading is judged again when the next one comes.
+// A stray number can look like a move, so each reading is judged again when the next one comes.
 import ./angle { Angle, bearing_of, degree, full_turn, short_turn }
-import ./dish { Dish, Rotation }
+import ./dish { Dish, Rotation, rotation_bound }
 import ./pass { Second }
 
 // How far a reported angle may be from the true one.
 pub const tolerance = 1 * degree
 
+// A compass may show north as either 0° or 360°.
+pub type Reading = Angle where 0 <= it <= full_turn
+
 // What we made of one reading.
 type Fix {
   time: Second,
-  reading: Rotation,
+  reading: Reading,
   rotation: Rotation,
-  gives_bearings: Bool = false,
-  // Whether the readings have ever jumped at north. A number that no compass shows ends
-  // `gives_bearings` but not this, since it may be an error code.
-  has_ever_wrapped: Bool = false,
   // Whether the dish had time to get here from the fix that this was counted from.
   is_in_reach: Bool = true,
   // Whether this is the only way that the cables can be wound, going by the bearings alone.
   is_certain: Bool,
 }
   claim (@rotation - @reading) % full_turn == 0
-  claim if @gives_bearings { 0 <= @reading <= full_turn } else { @rotation == @reading }
-  claim if @gives_bearings { @has_ever_wrapped }
 
 fn Fix.doubted(self) -> Fix { Fix { ..self, is_certain: false } }
 
-fn is_compass_reading(reading: Rotation) -> Bool { 0 <= reading <= full_turn }
+// Returns where the dish ends up if it takes the short way to face as the reading says.
+fn short_way(from: Rotation, reading: Reading) -> Angle {
+  from + short_turn(bearing_of(from), bearing_of(reading))
+}
 
 // Returns whether the limits allow this rotation, and no other that faces the same way.
 fn is_only_winding(rotation: Rotation, dish: Dish) -> Bool {
@@ -40,7 +38,8 @@ fn is_only_winding(rotation: Rotation, dish: Dish) -> Bool {
 
 // Returns the nearest rotation that faces the same way and that the limits allow, if any does.
 fn nearest_winding(rotation: Angle, dish: Dish) -> Angle? {
-  (low, high) = (dish.min_rotation - tolerance, dish.max_rotation + tolerance)
+  low = max(dish.min_rotation - tolerance, -rotation_bound)
+  high = min(dish.max_rotation + tolerance, rotation_bound)
   (first, last) = (low + bearing_of(rotation - low), high - bearing_of(high - rotation))
   if first <= last { rotation.clamp(first, last) } else { none }
 }
@@ -72,7 +71,7 @@ spec fn Fix.could_lead_to(
   self,
   real: Rotation,
   time: Second,
-  reading: Rotation,
+  reading: Reading,
   dish: Dish,
 ) -> Bool {
   dish.min_rotation <= real <= dish.max_rotation
@@ -82,7 +81,7 @@ spec fn Fix.could_lead_to(
 }
 
 // Counts on from this fix to the next reading.
-fn Fix.next(self, time: Second, reading: Rotation, dish: Dish) -> Fix? {
+fn Fix.next(self, time: Second, reading: Reading, dish: Dish) -> Fix? {
   // If this fix is right whenever it's certain, so is the next, wherever the dish has really gone.
   claim every real: Rotation {
     if @could_lead_to(real, time, reading, dish) and result is some(fix) and fix.is_certain {
@@ -95,64 +94,63 @@ fn Fix.next(self, time: Second, reading: Rotation, dish: Dish) -> Fix? {
     if dish.min_rotation <= real <= dish.max_rotation
         and (real - reading) % full_turn == 0
         and result is some(fix)
-        and fix.gives_bearings
         and not fix.is_certain {
       dish.min_rotation - degree <= fix.rotation <= dish.max_rotation + degree
     }
   }
 
-  reach = @reach(time, dish)
-  turn = short_turn(bearing_of(@rotation), bearing_of(reading))
-  has_wrapped = is_compass_reading(@reading) and turn.abs() <= reach < (reading - @reading).abs()
-  gives_bearings = is_compass_reading(reading) and (@gives_bearings or has_wrapped)
-  var rotation = reading
-  if gives_bearings {
-    // Only a certain count can put the dish past a limit. A guess that does so is a wrong guess.
-    counted = @rotation + turn
-    guess = nearest_winding(counted, dish) else counted
-    rotation = try Rotation.of(if @vouches_for(time, counted, dish) { counted } else { guess })
-  }
+  // Only a certain count can put the dish past a limit. A guess that does so is a wrong guess.
+  counted = short_way(@rotation, reading)
+  guess = nearest_winding(counted, dish) else counted
+  rotation = try Rotation.of(if @vouches_for(time, counted, dish) { counted } else { guess })
+  is_in_reach = (rotation - @rotation).abs() <= @reach(time, dish)
 
-  is_in_reach = (rotation - @rotation).abs() <= reach
-
-  // It takes two readings to settle a doubt, since one may be a stray. Error codes settle nothing.
-  is_settled = @vouches_for(time, rotation, dish)
+  // It takes two readings to settle a doubt, since one may be a stray.
+  is_certain = @vouches_for(time, rotation, dish)
     or (is_only_winding(@rotation, dish) and is_only_winding(rotation, dish))
-  is_certain = is_settled and (is_compass_reading(reading) or not @has_ever_wrapped)
-  has_ever_wrapped = @has_ever_wrapped or gives_bearings
-  Fix { time, reading, rotation, gives_bearings, has_ever_wrapped, is_in_reach, is_certain }
+  Fix { time, reading, rotation, is_in_reach, is_certain }
 }
 
 // Judges this fix by what the next reading comes to when it's `kept`, and when it's `dropped`. It's
-// a stray if dropping it does away with an impossible move, or gives the same rotation without
-// its idea of the kind of controller.
+// a stray if dropping it does away with an impossible move.
 fn Fix.is_stray(self, kept: Fix?, dropped: Fix) -> Bool {
   if not dropped.is_in_reach { return false }
   after = kept else return true
   not (@is_in_reach and after.is_in_reach)
-    or (after.rotation == dropped.rotation and @gives_bearings != dropped.gives_bearings)
 }
 
 // `latest` was counted from `earlier`.
 pub type Winding { earlier: Fix, latest: Fix }
 
-pub fn Winding.new(time: Second, reading: Rotation, dish: Dish) -> Winding {
-  first = Fix { time, reading, rotation: reading, is_certain: is_only_winding(reading, dish) }
-  Winding { earlier: first, latest: first }
+// Takes the winding that's nearest `start`. Returns none if that's past any dish's limits.
+pub fn Winding.new(time: Second, reading: Reading, start: Rotation, dish: Dish) -> Winding? {
+  claim if result is some(first) { (first.rotation() - reading) % full_turn == 0 }
+
+  // No winding within the limits is nearer, or as near and lower. If there's another, it's a guess.
+  claim every real: Rotation {
+    if dish.min_rotation <= real <= dish.max_rotation and (real - reading) % full_turn == 0 {
+      result is some(first)
+        and dish.min_rotation - degree <= first.rotation() <= dish.max_rotation + degree
+        and ((first.rotation() - start).abs(), first.rotation()) <= ((real - start).abs(), real)
+        and (first.is_guess() or first.rotation() == real)
+    }
+  }
+
+  nearest = short_way(start, reading)
+  rotation = try Rotation.of(nearest_winding(nearest, dish) else nearest)
+  fix = Fix { time, reading, rotation, is_certain: is_only_winding(rotation, dish) }
+  Winding { earlier: fix, latest: fix }
 }
 
 pub fn Winding.rotation(self) -> Rotation { @latest.rotation }
 
-// Returns whether the reading seems to be a bearing, and we may have missed a turn.
-pub fn Winding.is_guess(self) -> Bool {
-  @latest.has_ever_wrapped and is_compass_reading(@latest.reading) and not @latest.is_certain
-}
+// Returns whether we may be a turn out.
+pub fn Winding.is_guess(self) -> Bool { not @latest.is_certain }
 
 // Returns the winding after another reading, or none if the count has run past any dish's limits.
-pub fn Winding.after(self, time: Second, reading: Rotation, dish: Dish) -> Winding? {
-  // Counting only adds whole turns, and only to a reading that a compass could give.
+pub fn Winding.after(self, time: Second, reading: Reading, dish: Dish) -> Winding? {
+  // Counting only adds whole turns.
   claim if result is some(next) { (next.rotation() - reading) % full_turn == 0 }
-  claim if not (0 <= reading <= full_turn) { result is some(next) and next.rotation() == reading }
 
   // Whatever the last reading was, a certain count is right if the one before that reading was.
   claim every real: Rotation {
@@ -181,7 +179,7 @@ pub fn Winding.after(self, time: Second, reading: Rotation, dish: Dish) -> Windi
 }
 
 // Counts on from the latest fix. That may be a stray, so it can't vouch for the count by itself.
-fn Winding.count_on(self, time: Second, reading: Rotation, dish: Dish) -> Fix? {
+fn Winding.count_on(self, time: Second, reading: Reading, dish: Dish) -> Fix? {
   alone = try @latest.next(time, reading, dish)
   if @earlier.vouches_for(time, alone.rotation, dish) { return alone }
   @latest.doubted().next(time, reading, dish)
