@@ -29,6 +29,7 @@
 - A report that's over 5 seconds from the clock, or over 1° past a limit, is shown but doesn't change the plan. The exception is the first report within the limits, which is used whatever its time.
 - Each report is compared with the plan once. A late one, made before the plan last changed, is off plan if the dish couldn't have got from there to where that plan starts.
 - One stray rotation between two good reports is shown and planned from until the next report comes, and then forgotten. It doesn't change the count of turns.
+- The warning that reports jump at north shows beside any other, and `c` clears it even with no fresh report. A rotation outside 0° to 360° between two others keeps them from counting as a jump.
 - A winding fits if it's at most 1° past a limit, as for any report. So with a limit of 450°, a first bearing of 91° is still a guess.
 - With `--bearings`, after a silence with time to go round the other way, the board assumes the short way, or the nearest winding within the limits if that's past one. It warns that this is a guess until the dish has been seen to stay where the limits allow only one winding. A count that isn't a guess can go past a limit, and raises that alarm.
 - Since its last trusted report, the dish is assumed to have followed the plan.

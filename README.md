@@ -25,6 +25,7 @@ That plays six made-up passes on a pretend clock. Press `f` to speed it up.
 | `s` | Skips it, or brings it back |
 | `+`, `-` | Raises or lowers its priority: normal, high or urgent |
 | `r` | Reads the predictions again |
+| `c` | Clears the warning that reports jump at north |
 | `f` | In a rehearsal, runs at 1×, 10× or 60× |
 | `q` | Quits |
 
@@ -46,7 +47,7 @@ Angles are in degrees. A *rotation* counts whole turns clockwise from north, so 
 
     echo "$(date -u +%FT%TZ) 212.5 41.0" >> dish.log
 
-If the dish is more than 1° from the plan, the board plans again from there. It warns if reports stop, can't be read or are past the limits. It takes every rotation at its word.
+If the dish is more than 1° from the plan, the board plans again from there. It warns if reports stop, can't be read or are past the limits. It takes every rotation at its word. If two in a row look like bearings that jump at north, it says so until you press `c`.
 
 **If the controller gives only compass bearings,** add `--bearings`, and the board counts the turns. A number outside 0° to 360° is then a bad report. The first bearing takes the winding within the limits that's nearest `--start-rotation`, or the lower on a tie. The board warns that the winding is a guess unless only one fits, and again whenever it may have missed a turn.
 

@@ -200,6 +200,12 @@ pub fn Board.is_off_plan(self) -> Bool {
   @strayed_at is some(time) and 0 <= @now - time < stray_notice_seconds
 }
 
+pub fn Board.have_reports_jumped(self) -> Bool { @feed is some(feed) and feed.has_jumped }
+
+pub fn Board.dismiss_jump(edit self) {
+  if edit @feed is some(feed) { feed.dismiss_jump() }
+}
+
 pub fn Board.note_feed_trouble(edit self, reason: Str) {
   var feed = @feed else Feed.new(@controller)
   feed.note_trouble(reason)

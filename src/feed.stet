@@ -1,10 +1,10 @@
 // The dish's reports of its direction, and whether they can be trusted.
 import time
-import ./angle { Angle, degree, half_turn, right_angle }
+import ./angle { Angle, degree, full_turn, half_turn, right_angle }
 import ./dish { Dish, Pose, Rotation }
 import ./pass { Second }
 import ./route { Route }
-import ./winding { Reading, Winding, tolerance }
+import ./winding { Reading, Winding, reach_between, tolerance }
 
 // A report that's further than this from the clock doesn't say where the dish is now.
 const fresh_seconds = 5
@@ -54,6 +54,13 @@ pub fn Report.is_within_limits(self, dish: Dish) -> Bool {
     and is_near(@elevation, dish.min_elevation, dish.max_elevation)
 }
 
+// Returns whether both reports could be bearings, and are in reach of each other only across north.
+fn jumps_at_north(from: Report, to: Report, dish: Dish) -> Bool {
+  if Reading.of(from.rotation) is none or Reading.of(to.rotation) is none { return false }
+  apart = (to.rotation - from.rotation).abs()
+  full_turn - apart <= reach_between(from.time, to.time, dish) < apart
+}
+
 // Reads a line such as "2027-01-07T21:30:00Z 372.5 41.0". Commas may stand for the spaces.
 fn parse_report(line: [u8]) -> Report? {
   spaced = (try line.utf8()).replace(",", " ")
@@ -84,10 +91,15 @@ pub type Feed {
   pub readonly latest: Report? = none,
   trouble: Text? = none,
   winding: Winding? = none,
+  // Whether rotations that should count turns have looked like bearings.
+  pub readonly has_jumped: Bool = false,
 }
   // Turns are counted just for bearings, and the report that's shown has that count.
   claim @winding.map(count => count.rotation())
     == if @controller is :counts_turns { none } else { @latest?.rotation }
+
+  // Only the operator clears the warning.
+  claim every pub method except [dismiss_jump] { @has_jumped or not old @has_jumped }
 
 pub fn Feed.new(controller: Controller) -> Feed { Feed { controller } }
 
@@ -110,7 +122,10 @@ pub fn Feed.receive(edit self, tail: [u8], dish: Dish) {
   line = last_whole_line(tail) else return
   report = parse_report(line) else return @note_trouble("expected TIME ROTATION ELEVATION")
   match @controller {
-    :counts_turns => @latest = report
+    :counts_turns => {
+      if @latest is some(last) and jumps_at_north(last, report, dish) { @has_jumped = true }
+      @latest = report
+    }
     :gives_bearings(start) => @count_turns(report, start, dish)
   }
 }
@@ -136,6 +151,8 @@ fn Feed.count_turns(edit self, report: Report, start: Rotation, dish: Dish) {
 }
 
 pub fn Feed.note_trouble(edit self, reason: Str) { @trouble = reason }
+
+pub fn Feed.dismiss_jump(edit self) { @has_jumped = false }
 
 pub fn Feed.health(self, dish: Dish, now: Second) -> Health {
   claim (result is :live | :turns_guessed)

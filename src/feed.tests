@@ -61,6 +61,21 @@ test "without --bearings, reports that jump at north are taken at their word" {
   expect rotation_after([(0, 358.0), (1, 1.0), (2, 3.0)]) == 3
 }
 
+test "reports jump at north just if they could be bearings, and that's the only way in reach" {
+  (from, seconds, to, is_jump) = each(
+    (358.0, 1, 5.0, true),
+    (5.0, 1, 358.0, true),
+    (360.0, 0, 0.0, true),
+    (358.0, 117, 1.0, true),
+    (358.0, 118, 1.0, false),
+    (358.0, 1, 5.1, false),
+    (361.0, 1, 1.0, false),
+    (359.0, 1, -1.0, false),
+  )
+  expect feed_of([(0, from), (seconds, to)]).has_jumped == is_jump
+  expect not feed_of_bearings([(0, from), (seconds, to)]).has_jumped
+}
+
 test "the first bearing takes the nearest winding that fits, and is a guess if another does" {
   (start, bearing, rotation, health) = each<(Int, F64, Int, Health)>(
     (400, 40.0, 400, :turns_guessed),

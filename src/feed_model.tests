@@ -104,6 +104,12 @@ test "a controller that counts turns is believed through any strays and silences
   })
 }
 
+test "true reports that count turns never seem to jump at north" (site: Site, events: Events) {
+  var station = Station.new(site, :counts_turns)
+  station.run(events.filter(event => event is not :stray(_, _)), expect_true_rotation)
+  expect not station.feed.has_jumped
+}
+
 // Generated events seldom put a stray across north just before a silence, so this tries them all.
 test "a stray across north isn't taken to mean that the controller gives bearings" {
   site = Site { speed: 3, cable_behind: 90, cable_ahead: 90, from_north: each(-9..9) }

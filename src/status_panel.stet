@@ -38,7 +38,7 @@ pub fn show(board: Board) {
       ui.canvas(height: :fixed(1), (edit frame) => draw_cable(edit frame, board.dish(), rotation))
     })
 
-    ui.label(alarm(board) else "", style: Style { color: :red, bold: true })
+    ui.text(warnings(board).join("\n"), style: Style { color: :red, bold: true })
     ui.spacer()
   })
 }
@@ -54,6 +54,13 @@ fn whereabouts(board: Board) -> Text {
 
   pose = board.planned_pose()
   "{aim(pose.rotation, pose.elevation)}, if it follows the plan"
+}
+
+fn warnings(board: Board) -> List<Text> {
+  var found = List<Text>()
+  if alarm(board) is some(text) { found.push(text) }
+  if board.have_reports_jumped() { found.push("Reports jump at north: try --bearings") }
+  found
 }
 
 fn alarm(board: Board) -> Text? {

@@ -31,6 +31,10 @@ pub fn show(edit app: App) {
     rehearsal.change_pace()
   }
 
+  if app.board.have_reports_jumped() and ui.is_pressed(:char('c'), help: "clear") {
+    app.board.dismiss_jump()
+  }
+
   if ui.is_pressed(:char('q'), help: "quit") { ui.quit() }
   ui.row(padding: (1, 0), () => {
     if app.notice.is_empty() { return ui.key_help() }

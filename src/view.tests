@@ -26,10 +26,36 @@ fn render(edit session: ui.Session, edit board: Board) -> tui.Frame {
 }
 
 // Returns the screen's lines, with single spaces between their words.
+fn lines_of(frame: tui.Frame) -> List<Text> {
+  frame.text().lines().map(line => line.words().list().join(" "))
+}
+
+// A board that stays on the screen through a run of keys and reports.
+type Desk { app: App, session: ui.Session }
+
+fn Desk.new(take board: Board, size: (Int, Int) = (80, 24)) -> Desk {
+  Desk { app: App { board }, session: ui.Session.new(size) }
+}
+
+fn Desk.screen(edit self) -> List<Text> {
+  lines_of(@session.render((edit provider) => with ui.View = edit provider { show(edit @app) }))
+}
+
+fn Desk.press(edit self, keys: Str) -> List<Text> {
+  @session.send_keys(keys)
+  @screen()
+}
+
+// Sends a fresh report, this many seconds from now.
+fn Desk.report(edit self, rotation: Int, wait: Int = 1) -> List<Text> {
+  @app.board.advance_to(@app.board.now + wait)
+  @app.board.receive(report_line(@app.board.now, F64(rotation), 10.0))
+  @screen()
+}
+
 fn screen_of(take board: Board, keys: Str = "") -> List<Text> {
-  var session = ui.Session.new((80, 24))
-  session.send_keys(keys)
-  render(edit session, edit board).text().lines().map(line => line.words().list().join(" "))
+  var desk = Desk.new(board)
+  desk.press(keys)
 }
 
 fn screen_at(now: Int, keys: Str = "") -> List<Text> {
@@ -132,6 +158,28 @@ test "the operator is told if the count of turns is a guess, and the plan still 
   board.advance_to(10)
   board.receive(report_line(10, 22.0, 10.0))
   expect shows(screen_of(board), "Check the cables: their winding is a guess")
+}
+
+const jump_warning = "Reports jump at north: try --bearings"
+
+test "reports that jump at north are believed, with a warning that stays until c" {
+  var desk = Desk.new(sample_board())
+  for rotation in [358, 1] { _ = desk.report(rotation) }
+  screen = desk.report(3)
+  expect shows(screen, "Dish 3.0°") and shows(screen, jump_warning) and shows(screen, "Off plan")
+  expect shows(screen, "c clear") and desk.press("w") == screen
+
+  desk.app.board.advance_to(each(3, 600))
+  desk.app.board.reload([])
+  expect shows(desk.screen(), jump_warning)
+  expect not shows(desk.press("c"), jump_warning) and not shows(desk.report(3, wait: 0), "c clear")
+}
+
+test "reports that count on past north get no such warning" {
+  var desk = Desk.new(sample_board())
+  for rotation in [358, 361] { _ = desk.report(rotation) }
+  screen = desk.report(363)
+  expect shows(screen, "Dish 363.0°") and not shows(screen, jump_warning)
 }
 
 test "a narrow screen keeps the names, the countdowns and the notes" {

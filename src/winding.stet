@@ -44,16 +44,16 @@ fn nearest_winding(rotation: Angle, dish: Dish) -> Angle? {
   if first <= last { rotation.clamp(first, last) } else { none }
 }
 
-// Returns how far a true reading at `time` can be from this one. Times are cut to whole seconds, so
+// Returns how far apart true readings at these times can be. Times are cut to whole seconds, so
 // nearly one more may have gone by.
-fn Fix.reach(self, time: Second, dish: Dish) -> Angle {
-  dish.turn_speed * ((time - @time).abs() + 1) + tolerance
+pub fn reach_between(from: Second, to: Second, dish: Dish) -> Angle {
+  dish.turn_speed * ((to - from).abs() + 1) + tolerance
 }
 
 // Returns whether the dish had time to get from here to this rotation, and not the time or the
 // cable to face that way by any other.
 fn Fix.is_only_way(self, time: Second, rotation: Angle, dish: Dish) -> Bool {
-  reach = @reach(time, dish)
+  reach = reach_between(@time, time, dish)
   lowest = max(@rotation - reach, dish.min_rotation - tolerance)
   highest = min(@rotation + reach, dish.max_rotation + tolerance)
   (rotation - @rotation).abs() <= reach
@@ -103,7 +103,7 @@ fn Fix.next(self, time: Second, reading: Reading, dish: Dish) -> Fix? {
   counted = short_way(@rotation, reading)
   guess = nearest_winding(counted, dish) else counted
   rotation = try Rotation.of(if @vouches_for(time, counted, dish) { counted } else { guess })
-  is_in_reach = (rotation - @rotation).abs() <= @reach(time, dish)
+  is_in_reach = (rotation - @rotation).abs() <= reach_between(@time, time, dish)
 
   // It takes two readings to settle a doubt, since one may be a stray.
   is_certain = @vouches_for(time, rotation, dish)
