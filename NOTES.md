@@ -2,7 +2,6 @@
 
 ## Open questions
 - **How does the dish report its direction?** The spec names no protocol. The board reads the last line of a file that the dish's controller writes. It only advises, and sends the dish no commands.
-- **Should the operator be able to confirm the winding?** There's no key for it, and the first report overrides `--start-rotation`. With two or more turns of cable, the warning that the winding is a guess never clears.
 - **Should a late report cost contact?** A new plan starts when its report was made, up to 5 seconds ago, as if the dish had been catching up since. So a dish that's stuck 8° off and reports 3 seconds late shows as "in contact", beside the "Off plan" warning. Starting the plan now would be more cautious, but would hold back a dish that's only reporting late.
 - **Should running out of cable have a mark of its own?** If a pass ends before the dish could unwind for it, the rest is shown as "dish elsewhere" and `clash`, even with no other pass in the sky.
 - **Is a near miss contact?** The spec gives no beam width. A second counts only if the plan has the dish exactly on the satellite at both of its ends, so a wide beam will hear a little more than the board expects.
@@ -32,6 +31,7 @@
 - The warning that reports jump at north shows beside any other, and `c` clears it even with no fresh report. A rotation outside 0° to 360° between two others keeps them from counting as a jump.
 - A winding fits if it's at most 1° past a limit, as for any report. So with a limit of 450°, a first bearing of 91° is still a guess.
 - With `--bearings`, after a silence with time to go round the other way, the board assumes the short way, or the nearest winding within the limits if that's past one. It warns that this is a guess until the dish has been seen to stay where the limits allow only one winding. A count that isn't a guess can go past a limit, and raises that alarm.
+- `w` and `c` are refused while the last report is a bad one, however recent the one before it. They do work on a fresh report that's past a limit, and `w` doesn't raise "Off plan".
 - Since its last trusted report, the dish is assumed to have followed the plan.
 - If the clock is set back, the board plans again from where the dish has got to.
 - Rotation limits are within ten turns of north, and speeds are below 180° a second.

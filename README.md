@@ -25,7 +25,8 @@ That plays six made-up passes on a pretend clock. Press `f` to speed it up.
 | `s` | Skips it, or brings it back |
 | `+`, `-` | Raises or lowers its priority: normal, high or urgent |
 | `r` | Reads the predictions again |
-| `c` | Clears the warning that reports jump at north |
+| `w` | With `--bearings`, tries the next winding of the cables |
+| `c` | With `--bearings`, confirms the winding. Without, clears the warning that reports jump at north |
 | `f` | In a rehearsal, runs at 1×, 10× or 60× |
 | `q` | Quits |
 
@@ -49,7 +50,7 @@ Angles are in degrees. A *rotation* counts whole turns clockwise from north, so 
 
 If the dish is more than 1° from the plan, the board plans again from there. It warns if reports stop, can't be read or are past the limits. It takes every rotation at its word. If two in a row look like bearings that jump at north, it says so until you press `c`.
 
-**If the controller gives only compass bearings,** add `--bearings`, and the board counts the turns. A number outside 0° to 360° is then a bad report. The first bearing takes the winding within the limits that's nearest `--start-rotation`, or the lower on a tie. The board warns that the winding is a guess unless only one fits, and again whenever it may have missed a turn.
+**If the controller gives only compass bearings,** add `--bearings`, and the board counts the turns. A number outside 0° to 360° is then a bad report. The first bearing takes the winding within the limits that's nearest `--start-rotation`, or the lower on a tie. The board warns that the winding is a guess unless only one fits, and again whenever it may have missed a turn. Check the cables, press `w` until the Dish line is right, and then press `c`, which clears the warning until the count is next in doubt. `w` goes to the next higher winding that fits, or round to the lowest, and plans again. Both keys need a readable report within 5 seconds of the clock.
 
 ## What's proved
 These hold whatever the planner proposes, after any run of keys, reloads, reports and changes to the clock.

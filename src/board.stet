@@ -57,15 +57,15 @@ pub type Board {
   claim every pub method except [reload] { @route.passes == old @route.passes }
 
   // Planning holds up the screen, so a key that changes no choice leaves the plan alone.
-  claim every pub method except [advance_to, receive, reload] {
+  claim every pub method except [advance_to, receive, reload, next_winding] {
     @choices != old @choices or @route == old @route
   }
 
-  // Each plan takes over from the last: only time and the dish's own reports move the dish.
+  // Each plan takes over from the last: only time, reports and a new winding move the dish.
   claim every pub method { @dish() == (old self).dish() }
   claim every pub method except [advance_to] { @now == old @now }
-  claim every pub method except [receive] { @used_report == old @used_report }
-  claim every pub method except [advance_to, receive] {
+  claim every pub method except [receive, next_winding] { @used_report == old @used_report }
+  claim every pub method except [advance_to, receive, next_winding] {
     @planned_pose() == (old self).planned_pose()
   }
 
@@ -204,6 +204,40 @@ pub fn Board.have_reports_jumped(self) -> Bool { @feed is some(feed) and feed.ha
 
 pub fn Board.dismiss_jump(edit self) {
   if edit @feed is some(feed) { feed.dismiss_jump() }
+}
+
+pub fn Board.has_fresh_report(self) -> Bool { @feed is some(feed) and feed.is_fresh(@now) }
+
+pub fn Board.confirm_winding(edit self) {
+  claim @report() == (old self).report()
+  claim if (old self).has_fresh_report() {
+    @feed_health() != :turns_guessed
+  } else {
+    @feed == old @feed
+  }
+
+  if @has_fresh_report() and edit @feed is some(feed) { feed.confirm_winding() }
+}
+
+// Tries the next winding that fits, and plans again from there. The dish itself hasn't strayed.
+pub fn Board.next_winding(edit self) {
+  // The plan and the count change together, or not at all.
+  claim if @report() == (old self).report() {
+    @feed == old @feed and @route == old @route and @used_report == old @used_report
+  } else {
+    (old self).has_fresh_report()
+      and @feed_health() != :live
+      and @report() is some(latest)
+      and @used_report == latest
+      and @route.origin == @dish().nearest_allowed(latest.pose())
+      and @route.start == min(latest.time, @now)
+  }
+
+  if not @has_fresh_report() { return }
+  feed = @feed?.on_next_winding(@dish()) else return
+  report = feed.latest else panic("a count comes from a report")
+  (@feed, @used_report) = (feed, report)
+  @reroute(report.pose(), min(report.time, @now))
 }
 
 pub fn Board.note_feed_trouble(edit self, reason: Str) {

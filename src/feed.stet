@@ -154,6 +154,19 @@ pub fn Feed.note_trouble(edit self, reason: Str) { @trouble = reason }
 
 pub fn Feed.dismiss_jump(edit self) { @has_jumped = false }
 
+pub fn Feed.confirm_winding(edit self) { @winding = @winding.map(count => count.confirmed()) }
+
+// Returns none if there's no count, or no other winding fits.
+pub fn Feed.on_next_winding(self, dish: Dish) -> Feed? {
+  winding = try (try @winding).moved(dish)
+  Feed { ..self, winding, latest: Report { ..(try @latest), rotation: winding.rotation() } }
+}
+
+// Returns whether the last report was readable, and is close to the clock.
+pub fn Feed.is_fresh(self, now: Second) -> Bool {
+  @trouble is none and @latest is some(report) and (now - report.time).abs() <= fresh_seconds
+}
+
 pub fn Feed.health(self, dish: Dish, now: Second) -> Health {
   claim (result is :live | :turns_guessed)
     == (@trouble is none

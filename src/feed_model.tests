@@ -173,15 +173,54 @@ test "once bearings have crossed north, each is used, with a warning if it's out
 
 type Turns = Int where -1 <= it <= 1
 
+// The dish is this many turns from where the operator said, or as near that as its limits allow.
+fn Station.wound(site: Site, turns: Turns) -> Station {
+  var station = Station.new(site, :gives_bearings)
+  station.rotation += turns * 360_000
+  station.move(0, 0)
+  station
+}
+
 test "from the first bearing on, each is used, with a warning if it's out by a turn" (
   site: Site,
   turns: Turns,
   events: Events,
 ) {
-  var station = Station.new(site, :gives_bearings)
-  station.rotation += turns * 360_000
-  station.move(0, 0)
+  var station = Station.wound(site, turns)
   station.run(events, expect_true_or_guessed)
+}
+
+type Operator = idle | try_next_winding | check_cables
+type Watch = List<(Event, Operator)> where it.size <= 20
+
+fn Station.press_w(edit self) {
+  if @feed.on_next_winding(@dish) is some(moved) { @feed = moved }
+}
+
+test "w gets to the true winding, and neither it nor a true c hides a count that's out" (
+  site: Site,
+  turns: Turns,
+  watch: Watch,
+) {
+  var station = Station.wound(site, turns)
+  for (event, operator) in watch {
+    station.run([event], expect_true_or_guessed)
+    match operator {
+      :idle => {}
+      :try_next_winding => station.press_w()
+      :check_cables => {
+        // No site has more than four windings.
+        for _ in 0..3 {
+          if station.feed.latest?.rotation != station.rotation { station.press_w() }
+        }
+
+        station.feed.confirm_winding()
+        station.run([:turn(3, 2)], now => { expect now.feed.health(now.dish, now.now) == :live })
+      }
+    }
+
+    expect_true_or_guessed(station)
+  }
 }
 
 // A number that no compass shows, which a controller may send while its sensor is out.

@@ -31,16 +31,34 @@ pub fn show(edit app: App) {
     rehearsal.change_pace()
   }
 
-  if app.board.have_reports_jumped() and ui.is_pressed(:char('c'), help: "clear") {
-    app.board.dismiss_jump()
-  }
-
+  winding_keys(edit app)
   if ui.is_pressed(:char('q'), help: "quit") { ui.quit() }
   ui.row(padding: (1, 0), () => {
     if app.notice.is_empty() { return ui.key_help() }
     ui.text(app.notice, style: Style { color: :yellow, bold: true }, width: :fill)
     if ui.after(app.notice, notice_time) { app.notice.clear() }
   })
+}
+
+fn winding_keys(edit app: App) {
+  if app.board.controller is :gives_bearings(_) {
+    if ui.is_pressed(:char('w'), help: "winding") and check_report(edit app) {
+      app.board.next_winding()
+    }
+
+    if ui.is_pressed(:char('c'), help: "confirm") and check_report(edit app) {
+      app.board.confirm_winding()
+    }
+  } else if app.board.have_reports_jumped() and ui.is_pressed(:char('c'), help: "clear") {
+    app.board.dismiss_jump()
+  }
+}
+
+// Returns whether there's a report to go by, and tells the operator if there isn't.
+fn check_report(edit app: App) -> Bool {
+  is_fresh = app.board.has_fresh_report()
+  app.notice = if is_fresh { "" } else { "Nothing changed: no readable report within 5 seconds" }
+  is_fresh
 }
 
 fn body(edit board: Board) {

@@ -3,6 +3,7 @@ import ./dish { Dish }
 import ./feed { Controller }
 import ./helpers { pose, report_line, sky, steady_pass }
 import ./pass { Pass }
+import ./predictions
 
 const down = "\x1b[B"
 
@@ -158,6 +159,90 @@ test "the operator is told if the count of turns is a guess, and the plan still 
   board.advance_to(10)
   board.receive(report_line(10, 22.0, 10.0))
   expect shows(screen_of(board), "Check the cables: their winding is a guess")
+}
+
+// Its rows are 30 seconds apart, and each is an azimuth and an elevation.
+fn pass_through(satellite: Str, rises: Int, rows: [(Int, Int)]) -> Pass {
+  var text = "satellite,time,azimuth,elevation\n"
+  for at, (azimuth, elevation) in rows {
+    text.add("{satellite},{Moment.from_seconds(rises + 30 * at)},{azimuth},{elevation}\n")
+  }
+
+  passes = predictions.read([predictions.Source { name: "", text }]) catch _ { panic("bad rows") }
+  passes[0]
+}
+
+fn level_pass(satellite: Str, rises: Int, azimuths: [Int], elevation: Int = 10) -> Pass {
+  pass_through(satellite, rises, azimuths.map(azimuth => (azimuth, elevation)))
+}
+
+fn bearings_desk(start: Int, dish: Dish = Dish {}) -> Desk {
+  passes: List<Pass> = [level_pass("A", 300, [40, 70, 100, 130])]
+  Desk.new(Board.new(dish, passes, pose(start, 0), 0, :gives_bearings(start * 1000)))
+}
+
+const guess_warning = "winding is a guess"
+
+test "w tries each winding in turn and plans from it, and c confirms it" {
+  var desk = bearings_desk(400), screen = desk.report(40)
+  expect shows(screen, "Dish 400.0°") and shows(screen, guess_warning)
+  expect shows(screen, "Plan Unwind to 40.0°")
+    and shows(screen, "w winding")
+    and shows(screen, "c confirm")
+
+  _ = desk.press("w")
+  screen = desk.report(40, wait: each(0, 1))
+  expect shows(screen, "Dish 40.0°") and shows(screen, guess_warning)
+  expect shows(screen, "Plan Hold still") and not shows(screen, "Off plan")
+
+  expect shows(desk.press("w"), "Dish 400.0°") and not shows(desk.press("c"), guess_warning)
+  screen = desk.report(40)
+  expect shows(screen, "Dish 400.0°") and not shows(screen, guess_warning)
+}
+
+test "w and c say so and change nothing, without a readable report that's close to the clock" {
+  var desk = bearings_desk(400)
+  tails = each<List<Text>>(
+    [],
+    [""],
+    [report_line(-6, 40.0, 10.0)],
+    [report_line(6, 40.0, 10.0)],
+    [report_line(-6, 40.0, 99.0)],
+    [report_line(0, 40.0, 10.0), report_line(0, 999.0, 10.0)],
+  )
+  for tail in tails { desk.app.board.receive(tail) }
+
+  before = copy desk.app.board
+  expect shows(desk.press(each("w", "c")), "no readable report within 5 seconds")
+  expect desk.app.board == before
+}
+
+test "w changes nothing if no other winding fits" {
+  var desk = bearings_desk(400)
+  screen = desk.report(180)
+  expect shows(screen, "Dish 180.0°") and not shows(screen, guess_warning)
+  expect desk.press("w") == screen
+}
+
+test "w and c aren't offered for a controller that counts turns" {
+  expect not shows(screen_at(0), each("w winding", "c confirm", "c clear"))
+}
+
+test "a confirmed count lasts through bad reports, but not through a long silence" {
+  var desk = bearings_desk(0, Dish { min_rotation: -360_000, max_rotation: 360_000 })
+  for (bearing, shown) in [(358, -2), (1, 1), (3, 3)] {
+    screen = desk.report(bearing)
+    expect shows(screen, "Dish {shown}.0°") and shows(screen, guess_warning)
+  }
+
+  _ = desk.press("c")
+  for (bearing, shown) in [(5, 5), (999, 5), (999, 5), (7, 7)] {
+    screen = desk.report(bearing)
+    expect shows(screen, "Dish {shown}.0°") and not shows(screen, guess_warning)
+    expect shows(screen, "Bad report") == (bearing == 999)
+  }
+
+  expect shows(desk.report(7, wait: 600), guess_warning)
 }
 
 const jump_warning = "Reports jump at north: try --bearings"

@@ -36,12 +36,17 @@ fn is_only_winding(rotation: Rotation, dish: Dish) -> Bool {
   rotation - full_turn < low <= rotation <= high < rotation + full_turn
 }
 
-// Returns the nearest rotation that faces the same way and that the limits allow, if any does.
-fn nearest_winding(rotation: Angle, dish: Dish) -> Angle? {
+// Returns the lowest and the highest rotation that face the same way and that the limits allow.
+fn windings_that_fit(rotation: Angle, dish: Dish) -> (Angle, Angle)? {
   low = max(dish.min_rotation - tolerance, -rotation_bound)
   high = min(dish.max_rotation + tolerance, rotation_bound)
-  (first, last) = (low + bearing_of(rotation - low), high - bearing_of(high - rotation))
-  if first <= last { rotation.clamp(first, last) } else { none }
+  (lowest, highest) = (low + bearing_of(rotation - low), high - bearing_of(high - rotation))
+  if lowest <= highest { (lowest, highest) } else { none }
+}
+
+fn nearest_winding(rotation: Angle, dish: Dish) -> Angle? {
+  (lowest, highest) = try windings_that_fit(rotation, dish)
+  rotation.clamp(lowest, highest)
 }
 
 // Returns how far apart true readings at these times can be. Times are cut to whole seconds, so
@@ -122,6 +127,11 @@ fn Fix.is_stray(self, kept: Fix?, dropped: Fix) -> Bool {
 // `latest` was counted from `earlier`.
 pub type Winding { earlier: Fix, latest: Fix }
 
+fn starting_at(fix: Fix) -> Winding {
+  first = Fix { ..fix, is_in_reach: true }
+  Winding { earlier: first, latest: first }
+}
+
 // Takes the winding that's nearest `start`. Returns none if that's past any dish's limits.
 pub fn Winding.new(time: Second, reading: Reading, start: Rotation, dish: Dish) -> Winding? {
   claim if result is some(first) { (first.rotation() - reading) % full_turn == 0 }
@@ -138,14 +148,50 @@ pub fn Winding.new(time: Second, reading: Reading, start: Rotation, dish: Dish) 
 
   nearest = short_way(start, reading)
   rotation = try Rotation.of(nearest_winding(nearest, dish) else nearest)
-  fix = Fix { time, reading, rotation, is_certain: is_only_winding(rotation, dish) }
-  Winding { earlier: fix, latest: fix }
+  starting_at(Fix { time, reading, rotation, is_certain: is_only_winding(rotation, dish) })
 }
 
 pub fn Winding.rotation(self) -> Rotation { @latest.rotation }
 
 // Returns whether we may be a turn out.
 pub fn Winding.is_guess(self) -> Bool { not @latest.is_certain }
+
+// The operator has checked the cables. What came before is dropped, so that it can't undo that.
+pub fn Winding.confirmed(self) -> Winding {
+  claim result.rotation() == @rotation() and not result.is_guess()
+
+  starting_at(Fix { ..@latest, is_certain: true })
+}
+
+// Moves the count to the next higher winding that fits, or round to the lowest, as a guess. Returns
+// none if no other fits.
+pub fn Winding.moved(self, dish: Dish) -> Winding? {
+  claim if result is some(next) {
+    next.is_guess()
+      and next.rotation() != @rotation()
+      and (next.rotation() - @rotation()) % full_turn == 0
+      and dish.min_rotation - degree <= next.rotation() <= dish.max_rotation + degree
+  }
+
+  // No winding within the limits is passed over, so the operator can always get to the true one.
+  claim every real: Rotation {
+    if dish.min_rotation <= real <= dish.max_rotation
+        and (real - @rotation()) % full_turn == 0
+        and real != @rotation() {
+      result is some(next)
+        and if real > @rotation() {
+          @rotation() < next.rotation() <= real
+        } else {
+          @rotation() < next.rotation() or next.rotation() <= real
+        }
+    }
+  }
+
+  (lowest, highest) = try windings_that_fit(@rotation(), dish)
+  rotation = if @rotation() < highest { max(@rotation() + full_turn, lowest) } else { lowest }
+  if rotation == @rotation() { return none }
+  starting_at(Fix { ..@latest, rotation, is_certain: false })
+}
 
 // Returns the winding after another reading, or none if the count has run past any dish's limits.
 pub fn Winding.after(self, time: Second, reading: Reading, dish: Dish) -> Winding? {
