@@ -267,6 +267,33 @@ test "reports that count on past north get no such warning" {
   expect shows(screen, "Dish 363.0°") and not shows(screen, jump_warning)
 }
 
+fn board_in_contact() -> Board {
+  passes: List<Pass> = [level_pass("A", -30, [340, 343, 346, 349, 352, 355], 20)]
+  Board.new(Dish {}, passes, pose(343, 20), 0)
+}
+
+test "a stuck dish whose reports are late isn't shown as in contact" {
+  var board = board_in_contact()
+  for now in 0..=each(1..9) {
+    board.advance_to(now)
+    board.receive(report_line(now - 4, 333.0, 20.0))
+  }
+
+  screen = screen_of(board)
+  expect shows(screen, "Off plan") and shows(screen, "unconfirmed until")
+  expect not shows(screen, "in contact") and shows(screen, "Expected contact 1:{60 - board.now}")
+}
+
+test "a dish that follows the plan is in contact, though its reports are late" {
+  var board = board_in_contact()
+  for now in 0..9 {
+    board.advance_to(now)
+    was = board.pass(0).path[30 + now - 4]
+    board.receive(report_line(now - 4, F64(was.bearing) / 1000.0, F64(was.elevation) / 1000.0))
+    expect shows(screen_of(board), "in contact until")
+  }
+}
+
 test "a narrow screen keeps the names, the countdowns and the notes" {
   var board = sample_board(), session = ui.Session.new((60, 24))
   text = render(edit session, edit board).text().words().list().join(" ")
