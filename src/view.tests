@@ -267,9 +267,9 @@ test "reports that count on past north get no such warning" {
   expect shows(screen, "Dish 363.0°") and not shows(screen, jump_warning)
 }
 
-fn board_in_contact() -> Board {
+fn board_in_contact(controller: Controller = :counts_turns) -> Board {
   passes: List<Pass> = [level_pass("A", -30, [340, 343, 346, 349, 352, 355], 20)]
-  Board.new(Dish {}, passes, pose(343, 20), 0)
+  Board.new(Dish {}, passes, pose(343, 20), 0, controller)
 }
 
 test "a stuck dish whose reports are late isn't shown as in contact" {
@@ -291,6 +291,36 @@ test "a dish that follows the plan is in contact, though its reports are late" {
     was = board.pass(0).path[30 + now - 4]
     board.receive(report_line(now - 4, F64(was.bearing) / 1000.0, F64(was.elevation) / 1000.0))
     expect shows(screen_of(board), "in contact until")
+  }
+}
+
+type Slip = Int where -8 <= it <= 8
+type News = silence | empty | garbled | past_limits | report(delay: Slip, off: Slip)
+type Bulletin = List<News> where it.size <= 8
+
+const doubts: List<Text> = [
+  "Off plan", "past its limits", "hasn't reported", "No report", "Bad report", "ahead of the clock",
+]
+
+test "contact is unconfirmed just while a warning doubts where the dish points" (
+  bulletin: Bulletin,
+) {
+  var board = board_in_contact(each<Controller>(:counts_turns, :gives_bearings(343_000)))
+  for news in bulletin {
+    board.advance_to(board.now + 3)
+    match news {
+      :silence => {}
+      :empty => board.receive("")
+      :garbled => board.receive("error 7\n")
+      :past_limits => board.receive(report_line(board.now, 343.0, 99.0))
+      :report(delay, off) => board.receive(report_line(board.now - delay, F64(344 + off), 20.0))
+    }
+
+    if board.countdown()?.has_begun != true { continue }
+    screen = screen_of(board)
+    is_doubted = doubts.any(doubt => shows(screen, doubt))
+    expect shows(screen, "unconfirmed until") == is_doubted
+    expect shows(screen, "in contact until") != is_doubted
   }
 }
 
