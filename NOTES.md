@@ -2,7 +2,6 @@
 
 ## Open questions
 - **How does the dish report its direction?** The spec names no protocol. The board reads the last line of a file that the dish's controller writes. It only advises, and sends the dish no commands.
-- **Should a late report cost contact?** A new plan starts when its report was made, up to 5 seconds ago, as if the dish had been catching up since. So a dish that's stuck 8° off and reports 3 seconds late shows as "in contact", beside the "Off plan" warning. Starting the plan now would be more cautious, but would hold back a dish that's only reporting late.
 - **Should running out of cable have a mark of its own?** If a pass ends before the dish could unwind for it, the rest is shown as "dish elsewhere" and `clash`, even with no other pass in the sky.
 - **Is a near miss contact?** The spec gives no beam width. A second counts only if the plan has the dish exactly on the satellite at both of its ends, so a wide beam will hear a little more than the board expects.
 - **Can the dish tip over backward, or does it take time to speed up?** We assume neither. Elevation ends at 90°, and each axis has one top speed.

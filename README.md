@@ -48,7 +48,7 @@ Angles are in degrees. A *rotation* counts whole turns clockwise from north, so 
 
     echo "$(date -u +%FT%TZ) 212.5 41.0" >> dish.log
 
-If the dish is more than 1° from the plan, the board plans again from there. It warns if reports stop, can't be read or are past the limits. It takes every rotation at its word. If two in a row look like bearings that jump at north, it says so until you press `c`.
+If the dish is more than 1° from the plan, the board plans again from there. It warns if reports stop, can't be read, are mistimed or are past the limits. While it shows one of those warnings, or "Off plan", the countdown says "unconfirmed until" in place of "in contact until", with the same figures. It takes every rotation at its word. If two in a row look like bearings that jump at north, it says so until you press `c`.
 
 **If the controller gives only compass bearings,** add `--bearings`, and the board counts the turns. A number outside 0° to 360° is then a bad report. The first bearing takes the winding within the limits that's nearest `--start-rotation`, or the lower on a tie. The board warns that the winding is a guess unless only one fits, and again whenever it may have missed a turn. Check the cables, press `w` until the Dish line is right, and then press `c`, which clears the warning until the count is next in doubt. `w` goes to the next higher winding that fits, or round to the lowest, and plans again. Both keys need a readable report within 5 seconds of the clock.
 

@@ -200,6 +200,12 @@ pub fn Board.is_off_plan(self) -> Bool {
   @strayed_at is some(time) and 0 <= @now - time < stray_notice_seconds
 }
 
+// Returns whether the reports leave it in doubt that the dish points where the plan has it. A wrong
+// winding doesn't, since the dish faces the same way on each.
+pub fn Board.is_unconfirmed(self) -> Bool {
+  @feed is not none and (@is_off_plan() or not @is_report_trusted())
+}
+
 pub fn Board.have_reports_jumped(self) -> Bool { @feed is some(feed) and feed.has_jumped }
 
 pub fn Board.dismiss_jump(edit self) {

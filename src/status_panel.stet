@@ -90,13 +90,19 @@ fn field(name: Str, value: Str) {
   })
 }
 
+table heading(has_begun: Bool, is_unconfirmed: Bool) -> (Str, tui.Color) {
+  false | _     => ("contact begins at", :cyan)
+  true  | false => ("in contact until", :green)
+  true  | true  => ("unconfirmed until", :yellow)
+}
+
 // Counts down to the end of the contact that's under way, or else to the start of the next.
 fn countdown(board: Board) {
   Countdown { pass, has_begun, until } =
     board.countdown() else return ui.label("No contact is planned.", style: Style { bold: true })
 
-  event = if has_begun { "in contact until" } else { "contact begins at" }
-  style = Style { color: if has_begun { :green } else { :cyan }, bold: true }
+  (event, color) = heading(has_begun, board.is_unconfirmed())
+  style = Style { color, bold: true }
   digits = span(until - board.now)
   ui.row(gap: 3, () => {
     ui.column(width: :fit, () => {
