@@ -324,6 +324,32 @@ test "contact is unconfirmed just while a warning doubts where the dish points" 
   }
 }
 
+test "a lone pass that runs out of cable isn't a clash, until another pass takes its time" {
+  dish = Dish { min_rotation: 0, max_rotation: 360_000 }
+  (a, b) = (level_pass("A", 90, [320, 340, 0, 20]), level_pass("B", 90, [180, 185, 190, 195]))
+  alone = screen_of(Board.new(dish, [a], pose(180, 0), 0))
+  expect shows(alone, "320.0° 1:00") and not shows(alone, "clash")
+  expect alone.has("█ contact 1:00 < can't catch up 0:30")
+
+  both = screen_of(Board.new(dish, [a, b], pose(180, 0), 0))
+  expect shows(both, "- 0:00 clash") and both.has("B 00:01:30 1:30 10.0° 180.0° 1:30")
+  expect both.has("· dish elsewhere 1:30")
+}
+
+test "an overhead pass that sets before the dish catches up isn't a clash" {
+  var passes: List<Pass> = [pass_through("A", 90, [(90, 60), (90, 75), (0, 89), (270, 75)])]
+  if each(false, true) { passes.push(level_pass("B", 3690, [100, 110])) }
+
+  screen = screen_of(Board.new(Dish {}, passes, pose(180, 0), 0))
+  expect screen.has("A 00:01:30 1:30 89.0° 90.0° 0:54 too fast")
+  expect screen.has("█ contact 0:54 < can't catch up 0:24 ! too fast 0:12")
+}
+
+test "the dish is elsewhere for a skipped pass, even one that it couldn't have caught" {
+  board = Board.new(Dish {}, [steady_pass("A", each(0, 500), 10, 0, 0)], pose(180, 0), 0)
+  expect screen_of(board, "s").has("· dish elsewhere 0:10")
+}
+
 test "a narrow screen keeps the names, the countdowns and the notes" {
   var board = sample_board(), session = ui.Session.new((60, 24))
   text = render(edit session, edit board).text().words().list().join(" ")
