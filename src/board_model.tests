@@ -238,6 +238,23 @@ test "a shift's plans join up, keep the operator's wishes and give the contact t
   expect shift.finish() == promised
 }
 
+test "the dish is only said to be elsewhere if skipping the other passes would have helped" (
+  predictions: [Prediction; 3],
+  events: Events,
+) {
+  var shift = Shift.new(predictions, false)
+  for event in events {
+    shift.apply(event)
+    route = shift.board.route.value
+    for position, pass in shift.passes {
+      if shift.wish_for(pass).is_skipped { continue }
+      if not shift.board.timeline(position).any(stretch => stretch.mark is :elsewhere) { continue }
+      alone = Board.new(quick_dish, [pass], route.origin, route.start).route.value
+      expect alone.total_contact(route.start) > route.contact_with(position, route.start)
+    }
+  }
+}
+
 type Lag = Int where 0 <= it <= 5
 
 test "a dish that does as it's told is never called off plan, however late its reports are" (
