@@ -2,7 +2,6 @@
 
 ## Open questions
 - **How does the dish report its direction?** The spec names no protocol. The board reads the last line of a file that the dish's controller writes. It only advises, and sends the dish no commands.
-- **Should running out of cable have a mark of its own?** If a pass ends before the dish could unwind for it, the rest is shown as "dish elsewhere" and `clash`, even with no other pass in the sky.
 - **Is a near miss contact?** The spec gives no beam width. A second counts only if the plan has the dish exactly on the satellite at both of its ends, so a wide beam will hear a little more than the board expects.
 - **Can the dish tip over backward, or does it take time to speed up?** We assume neither. Elevation ends at 90°, and each axis has one top speed.
 
@@ -16,12 +15,14 @@
 7. The plan starts from where the dish says it is, and I'm told when that report can't be trusted.
 8. Without `--bearings`, the board never adds or removes a turn.
 9. With it, from the first report on, true bearings and true confirmations never leave me a turn out without a warning, if the dish keeps to its limits and speed.
+10. A pass never shows `clash` unless other passes cost it contact.
 
 ## Other rules
 - Among passes of equal priority, the most contact in total wins, even if that leaves a pass early or drops it. Among equal plans, the one with the least turning between passes wins.
 - The dish leaves for its next contact as soon as it's free, and waits there. A move of more than half a turn is called unwinding.
 - Raising a skipped pass brings it back. Skips and priorities last through a reload, for a pass of the same satellite at an overlapping time, but not through a restart. A pass that overlaps several older ones is skipped if any was, and takes their highest priority.
 - Contact times count only what's still to come, and a pass leaves the list when it sets.
+- `clash` shows only while some of the pass's "dish elsewhere" seconds are still to come. So a pass that loses time to another only by unwinding or catching up doesn't show it.
 - Between two rows, a satellite is taken to follow the shortest arc across the sky. A pass ends at the horizon, or at a gap of over 10 minutes.
 - A file is refused whole for a bad row. That includes a row above the horizon with no neighbor, two directions for one time, and opposite directions in consecutive rows.
 - A report that's over 5 seconds from the clock, or over 1° past a limit, is shown but doesn't change the plan. The exception is the first report within the limits, which is used whatever its time.

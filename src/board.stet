@@ -23,6 +23,8 @@ pub type Board {
   planner: Frozen<Planner>,
   pub readonly route: Frozen<Route>,
   legs: Frozen<List<Leg>>,
+  // What each pass would have got from the route's start, if every other had been skipped.
+  contact_alone: Frozen<List<Int>>,
   // The position of the pass that the operator last moved to, which may have set since.
   cursor: Size = 0,
   pub readonly controller: Controller = :counts_turns,
@@ -41,8 +43,9 @@ pub type Board {
   // The plan has begun, so only a report from the past is allowed time to get to its start.
   claim @route.start <= @now
 
-  // The screen is drawn from the legs and the obstacles, so they mustn't be out of date either.
+  // The screen is drawn from these summaries, so they mustn't be out of date either.
   claim outlook.sum_up(@legs.value, @route.value)
+  claim @contact_alone.value == @planner.value.contact_alone(@route.origin, @route.start)
   claim @profiles.value.size == @route.passes.value.size
   claim every at, profile in @profiles.value {
     outlook.are_obstacles(profile.obstacles, @route.dish, @route.passes.value[at])
@@ -99,6 +102,7 @@ fn planned(
   planner = Planner.new(dish, Frozen.of(passes), choices)
   route = planner.route(from, now)
   legs = outlook.legs_of(route)
+  contact_alone = planner.contact_alone(route.origin, route.start)
   Board {
     now,
     choices,
@@ -106,6 +110,7 @@ fn planned(
     planner: Frozen.of(planner),
     route: Frozen.of(route),
     legs: Frozen.of(legs),
+    contact_alone: Frozen.of(contact_alone),
   }
 }
 
@@ -161,7 +166,13 @@ pub fn Board.timeline(self, position: Size) -> List<Stretch> {
   claim outlook.is_true_timeline(result, @route.value, position, @now)
 
   obstacles = @profiles.value[position].obstacles
-  outlook.timeline(@route.value, position, obstacles, @legs.value, @now)
+  outlook.timeline(@route.value, position, obstacles, @legs.value, @now, @has_all_it_can(position))
+}
+
+// Returns whether the pass is wanted, and the plan gave it as much as skipping the others would.
+fn Board.has_all_it_can(self, position: Size) -> Bool {
+  not @choices[position].is_skipped
+    and @route.value.contact_with(position, @route.start) >= @contact_alone.value[position]
 }
 
 // Returns the positions of the passes that haven't set.
@@ -363,4 +374,5 @@ fn Board.plan_with(edit self, take planner: Frozen<Planner>, from: Pose, start: 
   @choices = @planner.value.choices
   @route = Frozen.of(@planner.value.route(from, start))
   @legs = Frozen.of(outlook.legs_of(@route.value))
+  @contact_alone = Frozen.of(@planner.value.contact_alone(@route.origin, @route.start))
 }

@@ -10,6 +10,7 @@ import ./route { Activity, Route, is_heard_only_on_target, never_too_fast }
 pub table Mark | label: Str {
   contact      | "contact"
   elsewhere    | "dish elsewhere"
+  left_behind  | "can't catch up"
   out_of_reach | "out of reach"
   catching_up  | "catching up"
   unwinding    | "unwinding"
@@ -130,18 +131,23 @@ pub spec fn is_true_timeline(
     and every stretch in stretches { stretch.agrees_with(route, position) }
 }
 
-// Marks all that's left of the pass at this position, from `now` until it sets.
+// Marks all that's left of the pass at this position, from `now` until it sets. If it
+// `has_all_it_can`, then no other pass is to blame for what it misses.
 pub fn timeline(
   route: Route,
   position: Size,
   obstacles: [Stretch],
   legs: [Leg],
   now: Second,
+  has_all_it_can: Bool,
 ) -> List<Stretch> {
   require position < route.passes.value.size
   proved require sum_up(legs, route)
   proved require are_obstacles(obstacles, route.dish, route.passes.value[position])
   claim is_true_timeline(result, route, position, now)
+  claim if has_all_it_can {
+    every stretch in result { stretch.mark is not :elsewhere }
+  }
 
   pass = route.passes.value[position]
   var stretches = List<Stretch>(), time = max(now, pass.rises)
@@ -159,6 +165,7 @@ pub fn timeline(
       }
     }
 
+    if mark is :elsewhere and has_all_it_can { mark = :left_behind }
     end = min(end, pass.sets())
     extend(edit stretches, mark, time, end)
     time = end

@@ -9,7 +9,14 @@ fn plan(dish: Dish, from: Pose, passes: [Pass]) -> Route {
 
 fn timeline_of(route: Route, position: Size, now: Second) -> List<Stretch> {
   pass = route.passes.value[position]
-  timeline(route, position, obstacles_in(route.dish, pass), legs_of(route), now)
+  timeline(
+    route,
+    position,
+    obstacles_in(route.dish, pass),
+    legs_of(route),
+    now,
+    has_all_it_can: false,
+  )
 }
 
 fn describe(stretches: [Stretch]) -> Text {

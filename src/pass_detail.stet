@@ -10,6 +10,7 @@ import ./pass { Pass }
 pub table symbol(mark: Mark) -> Str {
   :contact      => "█"
   :elsewhere    => "·"
+  :left_behind  => "<"
   :out_of_reach => "x"
   :catching_up  => ">"
   :unwinding    => "~"
@@ -19,6 +20,7 @@ pub table symbol(mark: Mark) -> Str {
 pub table style_of(mark: Mark) -> Style {
   :contact      => Style { color: :green }
   :elsewhere    => Style {}
+  :left_behind  => Style { color: :yellow }
   :out_of_reach => Style { color: :blue }
   :catching_up  => Style { color: :yellow }
   :unwinding    => Style { color: :magenta }

@@ -17,6 +17,8 @@ data Score { urgent: Int = 0, high: Int = 0, normal: Int = 0, turning: Int = 0 }
 
 Score is Ordered
 
+fn Score.seconds(self) -> Int { @urgent + @high + @normal }
+
 fn Score.plus_second(self, priority: Priority) -> Score {
   match priority {
     :urgent => Score { ..self, urgent: @urgent + 1 }
@@ -31,10 +33,9 @@ data Join { lane: Size, time: Second }
 // The best score that can still be had, and the first move toward it.
 data Prospect { score: Score = Score {}, next: Join? = none }
 
-pub type Planner {
-  pub readonly dish: Dish,
-  pub readonly passes: Frozen<List<Pass>>,
-  pub readonly choices: List<Choice>,
+// The notes for a set of lanes.
+type Search {
+  dish: Dish,
   // These are in the order that they begin.
   lanes: List<Lane>,
   // For each second of each lane, the score with that second and the move that comes after it.
@@ -42,8 +43,17 @@ pub type Planner {
   // For each lane, the highest score of that lane or any later one.
   ceilings: List<Score>,
 }
+
+pub type Planner {
+  pub readonly dish: Dish,
+  pub readonly passes: Frozen<List<Pass>>,
+  pub readonly choices: List<Choice>,
+  search: Search,
+  // For each second of each lane, the contact that its pass could get from there if it were alone.
+  lone_seconds: List<List<u32>>,
+}
   claim @choices.size == @passes.value.size
-  claim every lane in @lanes { is_wanted(@choices, lane.pass) }
+  claim every lane in @search.lanes { is_wanted(@choices, lane.pass) }
 
 pub fn Planner.new(dish: Dish, take passes: Frozen<List<Pass>>, choices: [Choice]) -> Planner {
   require choices.size == passes.value.size
@@ -55,15 +65,32 @@ pub fn Planner.new(dish: Dish, take passes: Frozen<List<Pass>>, choices: [Choice
   }
 
   lanes.sort_by(lane => lane.first)
+  lone_seconds = search_each_pass(dish, lanes, choices)
+  Planner { dish, passes, choices, search: Search.new(dish, lanes, choices), lone_seconds }
+}
+
+fn search_each_pass(dish: Dish, lanes: [Lane], choices: [Choice]) -> List<List<u32>> {
+  var seconds = List.filled(lanes.size, List<u32>())
+  for _, own in List.filled_by(lanes.size, index => index).group_by(index => lanes[index].pass) {
+    alone = Search.new(dish, own.map(index => copy lanes[index]), choices)
+    for at, index in own {
+      seconds[index] = alone.prospects[at].map(prospect => u32(prospect.score.seconds()))
+    }
+  }
+
+  seconds
+}
+
+fn Search.new(dish: Dish, take lanes: List<Lane>, choices: [Choice]) -> Search {
   prospects = lanes.map(lane => List.filled(lane.poses.size - 1, Prospect {}))
   ceilings = List.filled(lanes.size, Score {})
-  var planner = Planner { dish, passes, choices, lanes, prospects, ceilings }
-  planner.work_backward()
-  planner
+  var search = Search { dish, lanes, prospects, ceilings }
+  search.work_backward(choices)
+  search
 }
 
 // Fills in `prospects` and `ceilings`, skipping the times when no lane is under way.
-fn Planner.work_backward(edit self) {
+fn Search.work_backward(edit self, choices: [Choice]) {
   var unreached = List.filled_by(@lanes.size, index => Size(index))
   unreached.sort_by(index => @lanes[index].end())
 
@@ -79,7 +106,7 @@ fn Planner.work_backward(edit self) {
       if under_way.is_empty() { break }
       for index in under_way {
         after = @best_from(@lanes[index].pose_at(time), time, under_way, upcoming, own: index)
-        score = after.score.plus_second(@choices[@lanes[index].pass].priority)
+        score = after.score.plus_second(choices[@lanes[index].pass].priority)
         @prospects[index][time - 1 - @lanes[index].first] = Prospect { score, next: after.next }
       }
 
@@ -96,8 +123,8 @@ fn Planner.work_backward(edit self) {
 
 // Returns the best prospect for a dish that's at `from` at `time`. `under_way` has the lanes that
 // began earlier and haven't ended, and the lanes from position `upcoming` on begin then or later.
-// The dish's `own` lane is usually the best, so trying it first saves work on the others.
-fn Planner.best_from(
+// The dish's `own` lane needs no search and is usually the best, which saves work on the others.
+fn Search.best_from(
   self,
   from: Pose,
   time: Second,
@@ -106,7 +133,10 @@ fn Planner.best_from(
   own: Size? = none,
 ) -> Prospect {
   var best = Prospect {}
-  if own is some(index) { @consider(index, from, time, edit best) }
+  if own is some(index) and @prospects[index].get(time - @lanes[index].first) is some(staying) {
+    best = Prospect { score: staying.score, next: Join { lane: index, time } }
+  }
+
   for index in under_way { @consider(index, from, time, edit best) }
   for index in upcoming..@lanes.size {
     if @ceilings[index] <= best.score { break }
@@ -118,7 +148,7 @@ fn Planner.best_from(
 
 // Replaces `best` if heading for this lane beats it. Scores fall along a lane, so the earliest join
 // is the best, and none can beat the score of the lane's first remaining second.
-fn Planner.consider(self, index: Size, from: Pose, time: Second, edit best: Prospect) {
+fn Search.consider(self, index: Size, from: Pose, time: Second, edit best: Prospect) {
   lane = @lanes[index]
   soonest = @prospects[index].get(max(time - lane.first, 0)) else return
   if soonest.score <= best.score { return }
@@ -145,20 +175,33 @@ pub fn Planner.route(self, from: Pose, start: Second) -> Route {
   claim every step in result.steps { is_wanted(@choices, step.pass) }
 
   var route = Route.new(@dish, @passes, start, from)
-  upcoming = @lanes.partition_point(lane => lane.first < start)
-  under_way =
-    List.filled_by(upcoming, index => Size(index)).filter(index => @lanes[index].end() > start)
+  upcoming = @search.lanes.partition_point(lane => lane.first < start)
+  under_way = List
+    .filled_by(upcoming, index => Size(index))
+    .filter(index => @search.lanes[index].end() > start)
 
-  var next = @best_from(route.origin, start, under_way, upcoming).next
+  var next = @search.best_from(route.origin, start, under_way, upcoming).next
   while next is some(join) {
-    lane = @lanes[join.lane]
+    lane = @search.lanes[join.lane]
     meeting = lane.pose_at(join.time)
     route.slew(meeting, lane.pass, reason_to_slew(route, meeting, @passes.value[lane.pass]))
     route.track(lane.pose_at(join.time + 1), lane.pass, join.time)
-    next = @prospects[join.lane][join.time - lane.first].next
+    next = @search.prospects[join.lane][join.time - lane.first].next
   }
 
   route
+}
+
+// Returns the contact that each pass would get if every other were skipped, for a dish that's
+// within its limits at `from` at the time `start`.
+pub fn Planner.contact_alone(self, from: Pose, start: Second) -> List<Int> {
+  var best = List.filled(@choices.size, 0)
+  for index, lane in @search.lanes {
+    joins = lane.earliest_join(@dish, from, start) else continue
+    best[lane.pass] = max(best[lane.pass], @lone_seconds[index][joins - lane.first])
+  }
+
+  best
 }
 
 fn reason_to_slew(route: Route, goal: Pose, pass: Pass) -> Slew {

@@ -186,3 +186,18 @@ test "the only urgent pass gets as much as if it were alone" (world: World) {
   for index in 1..4 { alone.satellites[index].choice.is_skipped = true }
   expect crowded.plan().contact_with(0, 0) == alone.plan().contact_with(0, 0)
 }
+
+test "what a pass would get alone is the most that any movement gets with the others skipped" (
+  world: World,
+) {
+  (rotation, tilt) = world.origin()
+  found = world.planner().contact_alone(pose(rotation * notch, tilt * notch), world.start)
+  for kept, satellite in world.satellites {
+    var alone = copy world
+    for index in 0..4 {
+      if index != kept { alone.satellites[index].choice.is_skipped = true }
+    }
+
+    expect found[kept] * worth(satellite.choice.priority) == alone.best_possible().worth
+  }
+}

@@ -448,16 +448,16 @@ test "the header and the large countdown show what the route has in each second"
 }
 
 // Works out one cell of the strip from the route's steps.
-fn symbol_at(board: Board, position: Size, at: Int) -> Str {
+fn symbol_at(board: Board, position: Size, at: Int, missed: Str) -> Str {
   pass = board.pass(position)
   (time, from, to) = (pass.rises + at, pass.path[at].bearing, pass.path[at + 1].bearing)
   if time < board.now { return "─" }
   if max(from, to) > 350_000 { return "x" }
   if 4000 < (to - from).abs() < 356_000 { return "!" }
 
-  step = board.route.steps.first_where(each => each.time >= time) else return "·"
+  step = board.route.steps.first_where(each => each.time >= time) else return missed
   if step.time == time and step.activity is :slew(:unwinding) { return "~" }
-  if step.pass != position { return "·" }
+  if step.pass != position { return missed }
   if heard(board, time) == position { "█" } else { ">" }
 }
 
@@ -469,6 +469,13 @@ test "the strip shows what the route has in each second" (
   var board = generated_board(starts, now)
   board.select(which)
   position = board.selected() else return
-  strip = List.filled_by(60, at => Text(symbol_at(board, position, at))).join("")
+  alone = Board.new(board.dish(), [board.pass(position)], pose(0, 10), 0).route.value
+  missed = if alone.total_contact(0) > board.route.value.contact_with(position, 0) {
+    "·"
+  } else {
+    "<"
+  }
+
+  strip = List.filled_by(60, at => Text(symbol_at(board, position, at, missed))).join("")
   expect shows(screen_of(board), " {strip} ")
 }
