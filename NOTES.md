@@ -23,6 +23,7 @@
 - Raising a skipped pass brings it back. Skips and priorities last through a reload, for a pass of the same satellite at an overlapping time, but not through a restart. A pass that overlaps several older ones is skipped if any was, and takes their highest priority.
 - Contact times count only what's still to come, and a pass leaves the list when it sets.
 - `clash` shows only while some of the pass's "dish elsewhere" seconds are still to come. So a pass that loses time to another only by unwinding or catching up doesn't show it.
+- For the note `cable`, a flip of exactly half a turn at the zenith may go either way, and parts of the pass that the dish can't tilt to still count.
 - Between two rows, a satellite is taken to follow the shortest arc across the sky. A pass ends at the horizon, or at a gap of over 10 minutes.
 - A file is refused whole for a bad row. That includes a row above the horizon with no neighbor, two directions for one time, and opposite directions in consecutive rows.
 - A report that's over 5 seconds from the clock, or over 1° past a limit, is shown but doesn't change the plan. The exception is the first report within the limits, which is used whatever its time.

@@ -12,7 +12,7 @@ import ./route { Route, never_too_far }
 const stray_notice_seconds = 5
 
 // What's known about a pass before any planning.
-pub data Profile { peak: Elevation, obstacles: List<Stretch> }
+pub data Profile { peak: Elevation, obstacles: List<Stretch>, seconds_short_of_cable: Size }
 
 // The screen copies the board at each event, so its large parts are shared.
 pub type Board {
@@ -97,6 +97,7 @@ fn planned(
   profiles = passes.map(pass => Profile {
     peak: pass.path.map(direction => direction.elevation).max() else panic("a path isn't empty"),
     obstacles: outlook.obstacles_in(dish, pass),
+    seconds_short_of_cable: dish.seconds_short_of_cable(pass.path),
   })
 
   planner = Planner.new(dish, Frozen.of(passes), choices)
@@ -173,6 +174,11 @@ pub fn Board.timeline(self, position: Size) -> List<Stretch> {
 fn Board.has_all_it_can(self, position: Size) -> Bool {
   not @choices[position].is_skipped
     and @route.value.contact_with(position, @route.start) >= @contact_alone.value[position]
+}
+
+// Returns whether the rest of the pass fits the rotation limits on no winding.
+pub fn Board.is_short_of_cable(self, position: Size) -> Bool {
+  max(@now - @pass(position).rises, 0) < @profiles.value[position].seconds_short_of_cable
 }
 
 // Returns the positions of the passes that haven't set.

@@ -128,3 +128,25 @@ pub fn Dish.follow(self, from: Pose, target: Direction) -> Pose? {
   to = Pose { rotation: try Rotation.of(from.rotation + turn), elevation: target.elevation }
   if @nearest_allowed(to) == to { to } else { none }
 }
+
+// Returns how much of the path has to go by before the rest, as one continuous turn, fits the
+// rotation limits on some winding.
+pub fn Dish.seconds_short_of_cable(self, path: [Direction]) -> Size {
+  require not path.is_empty()
+
+  // Working back, these bound the windings from which the rest fits.
+  var later = path[path.size - 1].bearing
+  var lowest = @min_rotation + bearing_of(later - @min_rotation)
+  var highest = @max_rotation - bearing_of(@max_rotation - later)
+  for at, direction in reverse path {
+    // These differ for exactly half a turn, as at the zenith, which can go either way.
+    lowest += short_turn(later, direction.bearing)
+    highest -= short_turn(direction.bearing, later)
+    if lowest < @min_rotation { lowest += full_turn }
+    if highest > @max_rotation { highest -= full_turn }
+    if lowest > highest { return at + 1 }
+    later = direction.bearing
+  }
+
+  0
+}

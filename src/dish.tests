@@ -38,3 +38,32 @@ test "a move takes as long as its slower axis, rounded up" {
 test "a step stops at the limit" {
   expect usual.step_toward(pose(449, 10), pose(500, 0)) == pose(450, 7)
 }
+
+// These angles are in notches of 30°, so that paths often just touch a limit.
+type Limit = Int where 0 <= it <= 20
+type Swing = Int where -6 <= it <= 6
+type Swings = List<Swing> where it.size <= 8
+
+fn can_swing(rotation: Int, swings: [Swing], low: Int, high: Int) -> Bool {
+  if not (low <= rotation <= high) { return false }
+  swing = swings.first() else return true
+  can_swing(rotation + swing, swings[1..], low, high)
+    or (swing.abs() == 6 and can_swing(rotation - swing, swings[1..], low, high))
+}
+
+test "a path is short of cable just while no winding can follow the rest of it" (
+  behind: Limit,
+  ahead: Limit,
+  first: Swing,
+  swings: Swings,
+) {
+  dish = Dish { min_rotation: -behind * 30 * degree, max_rotation: ahead * 30 * degree }
+  bearings = List.filled_by(swings.size + 1, at => first + swings[..at].sum(swing => Int(swing)))
+  short = dish.seconds_short_of_cable(bearings.map(bearing => sky(bearing * 30, 10)))
+  for at, bearing in bearings {
+    fits = List
+      .filled_by(behind + ahead + 1, notch => notch - behind)
+      .any(start => (start - bearing) % 12 == 0 and can_swing(start, swings[at..], -behind, ahead))
+    expect fits == (at >= short)
+  }
+}

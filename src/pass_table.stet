@@ -85,6 +85,7 @@ fn notes(board: Board, position: Size) -> List<Text> {
   if seconds_marked(timeline, :too_fast) > 0 { found.push("too fast") }
   if board.legs_for(position).any(leg => leg.activity is :slew(:unwinding)) { found.push("unwind") }
   if seconds_marked(timeline, :elsewhere) > 0 { found.push("clash") }
+  if board.is_short_of_cable(position) { found.push("cable") }
   if seconds_marked(timeline, :out_of_reach) > 0 { found.push("limit") }
   found
 }

@@ -328,12 +328,23 @@ test "a lone pass that runs out of cable isn't a clash, until another pass takes
   dish = Dish { min_rotation: 0, max_rotation: 360_000 }
   (a, b) = (level_pass("A", 90, [320, 340, 0, 20]), level_pass("B", 90, [180, 185, 190, 195]))
   alone = screen_of(Board.new(dish, [a], pose(180, 0), 0))
-  expect shows(alone, "320.0° 1:00") and not shows(alone, "clash")
+  expect alone.has("A 00:01:30 1:30 10.2° 320.0° 1:00 cable")
   expect alone.has("█ contact 1:00 < can't catch up 0:30")
 
   both = screen_of(Board.new(dish, [a, b], pose(180, 0), 0))
-  expect shows(both, "- 0:00 clash") and both.has("B 00:01:30 1:30 10.0° 180.0° 1:30")
+  expect both.has("A 00:01:30 1:30 10.2° - 0:00 clash, cable")
+  expect both.has("B 00:01:30 1:30 10.0° 180.0° 1:30")
   expect both.has("· dish elsewhere 1:30")
+}
+
+test "the note about cable goes once the rest of the pass fits, or if it's skipped" {
+  dish = Dish { min_rotation: 0, max_rotation: 360_000 }
+  var board = Board.new(dish, [steady_pass("A", 100, 60, 320, 1)], pose(180, 0), 0)
+  board.advance_to(139)
+  expect shows(screen_of(board), "cable") and not shows(screen_of(board, "s"), "cable")
+
+  board.advance_to(140)
+  expect not shows(screen_of(board), "cable")
 }
 
 test "an overhead pass that sets before the dish catches up isn't a clash" {
