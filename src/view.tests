@@ -367,6 +367,34 @@ test "a narrow screen keeps the names, the countdowns and the notes" {
   expect text.contains("Zenith 2:00:00 100.0° 2:30 too fast")
 }
 
+const stale_warning = "No report for 1:00: the plan is unchecked"
+
+fn unchecked_board() -> Board {
+  passes: List<Pass> = [steady_pass("Alpha", 100, 60, 220, 0), steady_pass("Beta", 300, 90, 250, 0)]
+  var board = Board.new(Dish {}, passes, pose(180, 0), 0)
+  board.receive(report_line(-60, 180.0, 10.0))
+  board
+}
+
+test "a small terminal keeps the countdown, the selected pass and the whole warning" {
+  var desk = Desk.new(unchecked_board(), each((60, 14), (80, 16)))
+  screen = desk.screen()
+  expect shows_large(screen, "1:40") and shows(screen, "contact begins at")
+  expect shows(screen, "220.0° 1:00") and shows(screen, stale_warning)
+  expect shows(desk.press(down), "250.0° 1:30")
+}
+
+test "a terminal that's too small says so after the warning, and the keys still work" {
+  var desk = Desk.new(unchecked_board(), each((40, 10), (59, 14), (60, 13)))
+  expect desk.screen().join(" ").contains("{stale_warning} The terminal is too small")
+
+  _ = desk.press(down + "s")
+  expect desk.app.board.choices.map(choice => choice.is_skipped) == [false, true]
+
+  _ = desk.press("q")
+  expect desk.session.has_quit()
+}
+
 test "it says so when no passes are left, and the keys do nothing" {
   expect shows(screen_at(9000, "s+-"), "No passes are left")
 }
