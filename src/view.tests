@@ -395,6 +395,59 @@ test "a terminal that's too small says so after the warning, and the keys still 
   expect desk.session.has_quit()
 }
 
+type Columns = Int where 60 <= it <= 130
+type Rows = Int where 14 <= it <= 40
+type Letters = Int where 0 <= it <= 250
+type Place = Int where 0 <= it <= 3
+
+// Puts the board in each kind of trouble, and returns the warnings that it has to show.
+fn cause_trouble(edit board: Board, path: Str) -> List<Text> {
+  (rotations, delay, warnings) = each<(List<F64>, Int, List<Text>)>(
+    ([], 0, ["Bad report: {path}: no such file"]),
+    ([180.0], 0, []),
+    ([180.0], 60, [stale_warning]),
+    ([180.0], -60, ["Reports are 1:00 ahead of the clock"]),
+    ([500.0], 0, ["The dish reports that it's past its limits"]),
+    ([359.0, 1.0], 0, ["Off plan: planned again from the dish's report", jump_warning]),
+  )
+
+  board.note_feed_trouble("{path}: no such file")
+  for rotation in rotations {
+    board.receive(report_line(board.now - delay, rotation, 10.0))
+  }
+
+  warnings
+}
+
+test "from 60×14 up, nothing crowds out the countdown, the selected pass or a warning" (
+  sizes: [(Columns, Rows); 2],
+  days: Days?,
+  selected: Place,
+  path: Letters,
+  notice: Letters,
+) {
+  var board = sample_board()
+  if days is some(early) { board.advance_to(100 - early * 86_400) }
+  warnings = cause_trouble(edit board, "p".repeat(path))
+  board.select(selected)
+  digits = clock_text.span((board.countdown() else panic("passes are left")).until - board.now)
+
+  var desk = Desk.new(board)
+  desk.app.notice = "no ".repeat(notice)
+  for (columns, rows) in sizes {
+    desk.session.resize((columns, rows))
+    screen = desk.screen()
+    expect shows(screen, "contact begins at")
+    expect digits.split_text("d ").all(part => shows_large(screen, part))
+    expect screen.any(
+      line => line.starts_with(board.pass(selected).satellite) and line.contains("°")
+    )
+
+    unwrapped = screen.join("").replace(" ", "")
+    for warning in warnings { expect unwrapped.contains(warning.replace(" ", "")) }
+  }
+}
+
 test "it says so when no passes are left, and the keys do nothing" {
   expect shows(screen_at(9000, "s+-"), "No passes are left")
 }
