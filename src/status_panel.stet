@@ -8,6 +8,13 @@ import ./dish { Dish, Rotation }
 import ./outlook { Countdown }
 
 const muted = Style { dim: true }
+const warning_style = Style { color: :red, bold: true }
+
+const countdown_rows = 3
+const countdown_gap = 3
+
+// Plan, Dish and Cable.
+pub const field_rows = 3
 
 table large_glyph(char: Char) -> [Str; 3] {
   '0'  => ["┏━┓", "┃ ┃", "┗━┛"]
@@ -25,21 +32,50 @@ table large_glyph(char: Char) -> [Str; 3] {
   else => [" ", " ", " "]
 }
 
-pub fn show(board: Board) {
+fn large_row(digits: Str, row: Size) -> Text {
+  digits.char_list().map(char => large_glyph(char)[row]).join("")
+}
+
+// Returns the width at which the countdown and each warning fit without wrapping.
+pub fn columns_for(board: Board) -> Int {
+  var columns = 0
+  if board.countdown() is some(next) {
+    (event, _) = heading(next.has_begun, board.is_unconfirmed())
+    columns = large_row(span(next.until - board.now), 0).char_count() + countdown_gap + event.size
+  }
+
+  for warning in warnings(board) { columns = max(columns, tui.display_width(warning)) }
+  columns
+}
+
+// Returns the height of the countdown and the warnings. A row is kept for a warning, so that the
+// list doesn't move when one comes.
+pub fn least_rows(board: Board, columns: Size) -> Int {
+  countdown_rows + max(warnings(board).sum(text => tui.wrap([tui.Run { text }], columns).size), 1)
+}
+
+pub fn show(board: Board, has_fields: Bool) {
   ui.column(width: :fill, () => {
     ui.spacer()
     countdown(board)
     ui.spacer()
-    field("Plan", instruction(board))
-    field("Dish", whereabouts(board))
-    rotation = board.report()?.rotation else board.planned_pose().rotation
-    ui.row(() => {
-      ui.label("Cable", style: muted, width: :fixed(7))
-      ui.canvas(height: :fixed(1), (edit frame) => draw_cable(edit frame, board.dish(), rotation))
-    })
-
-    ui.text(warnings(board).join("\n"), style: Style { color: :red, bold: true })
+    if has_fields { fields(board) }
+    ui.text(warnings(board).join("\n"), style: warning_style)
     ui.spacer()
+  })
+}
+
+pub fn show_warnings(board: Board) {
+  for warning in warnings(board) { ui.text(warning, style: warning_style) }
+}
+
+fn fields(board: Board) {
+  field("Plan", instruction(board))
+  field("Dish", whereabouts(board))
+  rotation = board.report()?.rotation else board.planned_pose().rotation
+  ui.row(() => {
+    ui.label("Cable", style: muted, width: :fixed(7))
+    ui.canvas(height: :fixed(1), (edit frame) => draw_cable(edit frame, board.dish(), rotation))
   })
 }
 
@@ -104,11 +140,9 @@ fn countdown(board: Board) {
   (event, color) = heading(has_begun, board.is_unconfirmed())
   style = Style { color, bold: true }
   digits = span(until - board.now)
-  ui.row(gap: 3, () => {
+  ui.row(gap: countdown_gap, () => {
     ui.column(width: :fit, () => {
-      for row in 0..3 {
-        ui.label(digits.char_list().map(char => large_glyph(char)[row]).join(""), style: style)
-      }
+      for row in 0..countdown_rows { ui.label(large_row(digits, row), style: style) }
     })
 
     ui.column(width: :fill, () => {

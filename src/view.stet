@@ -11,6 +11,20 @@ import ./status_panel
 
 const notice_time = 6s
 
+const min_columns = 60
+const min_rows = 14
+
+// The blank columns at each side of the screen, and beside the sky plot.
+const margin = 1
+
+const header_rows = 1
+
+// The list's headings, and the selected pass.
+const least_list_rows = 2
+
+// The selected pass's strip, with its separator, title and legend.
+const detail_rows = 4
+
 pub data App {
   board: Board,
   // This is none if the board runs on the real clock.
@@ -21,9 +35,21 @@ pub data App {
 
 // This runs again after every key or timer, so it changes the board only inside a handler.
 pub fn show(edit app: App) {
-  header(app)
-  body(edit app.board)
+  keys(edit app)
+  ui.with_size((columns, rows) => {
+    if columns < min_columns or rows < min_rows { return too_small(edit app) }
 
+    header(app)
+    status_rows = status_panel.least_rows(app.board, columns - 2 * margin)
+    body(edit app.board, status_rows)
+
+    // A long notice mustn't crowd out the countdown, the warnings or the selected pass.
+    spare_rows = rows - header_rows - status_rows - least_list_rows
+    ui.row(height: :at_most(max(spare_rows, 0)), padding: (margin, 0), () => footer(edit app))
+  })
+}
+
+fn keys(edit app: App) {
   if ui.is_pressed(:char('s'), help: "skip") { app.board.toggle_skip() }
   if ui.is_pressed(:char('+'), help: "raise") or ui.is_pressed(:char('=')) { app.board.raise() }
   if ui.is_pressed(:char('-'), help: "lower") { app.board.lower() }
@@ -33,11 +59,6 @@ pub fn show(edit app: App) {
 
   winding_keys(edit app)
   if ui.is_pressed(:char('q'), help: "quit") { ui.quit() }
-  ui.row(padding: (1, 0), () => {
-    if app.notice.is_empty() { return ui.key_help() }
-    ui.text(app.notice, style: Style { color: :yellow, bold: true }, width: :fill)
-    if ui.after(app.notice, notice_time) { app.notice.clear() }
-  })
 }
 
 fn winding_keys(edit app: App) {
@@ -61,27 +82,56 @@ fn check_report(edit app: App) -> Bool {
   is_fresh
 }
 
-fn body(edit board: Board) {
+fn too_small(edit app: App) {
+  status_panel.show_warnings(app.board)
+  ui.column(height: :fill, () => {
+    ui.text("The terminal is too small (under {min_columns}×{min_rows})")
+    ui.row(height: :fill, () => footer(edit app))
+  })
+
+  // The list takes no room, but it still takes the keys that select a pass.
+  ui.column(height: :fixed(0), () => pass_table.show(edit app.board, 0))
+}
+
+// The sky plot is the first to give way, then the strip, and then the panel's fields.
+fn body(edit board: Board, status_rows: Int) {
   ui.with_size((columns, rows) => {
+    spare_rows = rows - status_rows - least_list_rows
+    has_fields = spare_rows >= status_panel.field_rows
+
     // An odd number of rows puts the zenith in the middle of one.
     sky_rows = min(rows / 2, columns / 6).clamp(9, 19) | 1
-    ui.row(height: :fixed(sky_rows), gap: 1, padding: (1, 0), () => {
-      ui.canvas(
-        width: :fixed(sky_plot.columns_for(sky_rows)),
-        (edit frame) => sky_plot.draw(edit frame, board),
-      )
-      status_panel.show(board)
+    sky_columns = sky_plot.columns_for(sky_rows)
+    has_sky = rows >= sky_rows + least_list_rows + detail_rows
+      and columns >= sky_columns + status_panel.columns_for(board) + 3 * margin
+
+    panel_rows = status_rows + if has_fields { status_panel.field_rows } else { 0 }
+    top_rows = if has_sky { sky_rows } else { panel_rows }
+    ui.row(height: :fixed(top_rows), gap: margin, padding: (margin, 0), () => {
+      if has_sky {
+        ui.canvas(width: :fixed(sky_columns), (edit frame) => sky_plot.draw(edit frame, board))
+      }
+
+      status_panel.show(board, has_fields)
     })
 
-    ui.column(height: :fill, padding: (1, 0), () => pass_table.show(edit board, columns))
-    ui.separator()
-    if board.selected() is some(position) { pass_detail.show(board, position) }
+    ui.column(height: :fill, padding: (margin, 0), () => pass_table.show(edit board, columns))
+    if spare_rows >= status_panel.field_rows + detail_rows {
+      ui.separator()
+      if board.selected() is some(position) { pass_detail.show(board, position) }
+    }
   })
+}
+
+fn footer(edit app: App) {
+  if app.notice.is_empty() { return ui.key_help() }
+  ui.text(app.notice, style: Style { color: :yellow, bold: true }, width: :fill)
+  if ui.after(app.notice, notice_time) { app.notice.clear() }
 }
 
 fn header(app: App) {
   board = app.board
-  ui.row(gap: 2, padding: (1, 0), style: Style { reverse: true }, () => {
+  ui.row(gap: 2, padding: (margin, 0), style: Style { reverse: true }, () => {
     contact = clock_text.span(board.route.value.total_contact(board.now))
     ui.label("Expected contact {contact}", style: Style { bold: true })
     ui.spacer()

@@ -385,7 +385,7 @@ test "a small terminal keeps the countdown, the selected pass and the whole warn
 }
 
 test "a terminal that's too small says so after the warning, and the keys still work" {
-  var desk = Desk.new(unchecked_board(), each((40, 10), (59, 14), (60, 13)))
+  var desk = Desk.new(unchecked_board(), each((40, 10), (59, 14), (60, 13), (30, 3)))
   expect desk.screen().join(" ").contains("{stale_warning} The terminal is too small")
 
   _ = desk.press(down + "s")
