@@ -121,6 +121,14 @@ test "a reload that fails says why for a while, and keeps the passes" {
   expect screen.contains("NOAA 19")
 }
 
+test "s shows Planning… first, and that's gone once the pass shows as skipped" {
+  predict(rows("NOAA 19", 10m))
+  Stdin.after(1s, "s")
+  screen = last_screen(1100ms)
+  expect screen.contains("skipped") and not screen.contains("Planning…")
+  expect Stdout.out.cut_bytes("skipped").0.contains("Planning…")
+}
+
 test "a rehearsal begins just before the first pass, and f speeds it up" {
   predict(rows("NOAA 19", each(-48h, 48h)))
   Env.arguments.push("--rehearse")
