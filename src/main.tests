@@ -129,6 +129,22 @@ test "s shows Planning… first, and that's gone once the pass shows as skipped"
   expect Stdout.out.cut_bytes("skipped").0.contains("Planning…")
 }
 
+test "of all the keys, just those that plan again show Planning…" {
+  key = Char(u8(each(32..127)))
+  predict(rows("NOAA 19", 10m))
+  Env.arguments.extend(["--reports", "dish.log", "--bearings"])
+
+  // The first has room to lower the priority, and another winding.
+  (bearing, first_keys, planning_keys) = each((40, "+", "s+=-rw"), (180, " ", "s+=r"))
+  Fs.files["dish.log"] = concat([report(bearing)])
+  Stdin.after(10ms, first_keys)
+  Stdin.after(40ms, "{key}")
+  expect not last_screen(90ms).contains("Planning…")
+
+  shown = Stdout.out.utf8_lossy().count("Planning…") - first_keys.count("+")
+  expect shown == planning_keys.count("{key}")
+}
+
 test "a rehearsal begins just before the first pass, and f speeds it up" {
   predict(rows("NOAA 19", each(-48h, 48h)))
   Env.arguments.push("--rehearse")
