@@ -37,3 +37,4 @@
 - If the clock is set back, the board plans again from where the dish has got to.
 - Rotation limits are within ten turns of north, and speeds are below 180° a second.
 - When room is short, the sky plot gives way first, also to a warning or a countdown that's too wide to fit beside it. The strip is next, then the Plan, Dish and Cable lines, and then the bottom line.
+- Keys that are typed during "Planning…" are carried out afterward, in order, except that a reload goes last. Each acts on the pass that was selected when it was typed.

@@ -30,6 +30,8 @@ That plays six made-up passes on a pretend clock. Press `f` to speed it up.
 | `f` | In a rehearsal, runs at 1×, 10× or 60× |
 | `q` | Quits |
 
+When a key or a reload plans again, the bottom line says "Planning…", and the clock stands still until it's done.
+
 On the sky plot, `●` is the dish's reported direction, `○` is where the plan has it, `*` is a satellite, `^` is where the selected pass rises, and `!` is where it's too fast to follow. In the list, **Start** is the rotation at which a pass's next contact begins. Its notes say if some of it is `too fast`, if the dish has to `unwind` for it, if the dish is elsewhere for some of it and skipping every other pass would have given it more (`clash`), if the rest of it, as one continuous turn, fits the rotation limits on no winding (`cable`), or if some is out of reach (`limit`). The strip at the bottom shows where each of the selected pass's seconds goes. If no other pass is to blame, the seconds that the dish gives up on read "can't catch up" (`<`).
 
 From 60×14 up, the countdown, the selected pass's row and the whole warning always show. Below that, the board shows any warning and says that the terminal is too small, and the keys still work.

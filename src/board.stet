@@ -242,6 +242,11 @@ pub fn Board.confirm_winding(edit self) {
   if @has_fresh_report() and edit @feed is some(feed) { feed.confirm_winding() }
 }
 
+// Returns none if there's no fresh bearing, or no other winding fits.
+pub fn Board.feed_on_next_winding(self) -> Feed? {
+  if @has_fresh_report() { @feed?.on_next_winding(@dish()) } else { none }
+}
+
 // Tries the next winding that fits, and plans again from there. The dish itself hasn't strayed.
 pub fn Board.next_winding(edit self) {
   // The plan and the count change together, or not at all.
@@ -256,8 +261,7 @@ pub fn Board.next_winding(edit self) {
       and @route.start == min(latest.time, @now)
   }
 
-  if not @has_fresh_report() { return }
-  feed = @feed?.on_next_winding(@dish()) else return
+  feed = @feed_on_next_winding() else return
   report = feed.latest else panic("a count comes from a report")
   (@feed, @used_report) = (feed, report)
   @reroute(report.pose(), min(report.time, @now))

@@ -37,6 +37,7 @@ fn load(files: [cli.File], read_text: fn(Path) -> Text fails io.Error) -> List<P
 
 // If the files can't be read, the board carries on with the passes that it has.
 fn reload(edit app: App, files: [cli.File]) {
+  app.wants_reload = false
   passes = load(files, path => read_plain_text(path)) catch e {
     app.notice = "Not reloaded: {e.message}"
     return
@@ -85,8 +86,13 @@ fn run_on_screen(edit app: App, given: Options) -> ui.Ending {
   (ending, received) = terminal.full_screen(time_to_stop, screen => with ScreenIo = screen.io() {
     ui.run(edit app, (edit draft, edit provider) => with ui.View = edit provider {
       if ui.every("tick", tick) { poll(edit draft, given.reports, ui.elapsed()) }
-      if ui.is_pressed(:char('r'), help: "reload") { reload(edit draft, given.files) }
+      if ui.is_pressed(:char('r'), help: "reload") { draft.wants_reload = true }
       view.show(edit draft)
+
+      // Jobs go first, since they name passes by their place in the old list.
+      if draft.wants_reload and draft.jobs.is_empty() and view.is_drawn("reload") {
+        reload(edit draft, given.files)
+      }
     })
   })
 

@@ -3,6 +3,7 @@ import extra/term_ui as ui
 import extra/tui { Style }
 import ./board { Board }
 import ./clock_text
+import ./job { Job }
 import ./pass_detail
 import ./pass_table
 import ./rehearsal { Rehearsal }
@@ -10,6 +11,8 @@ import ./sky_plot
 import ./status_panel
 
 const notice_time = 6s
+const notice_style = Style { color: :yellow, bold: true }
+const no_report_notice = "Nothing changed: no readable report within 5 seconds"
 
 const min_columns = 60
 const min_rows = 14
@@ -31,10 +34,17 @@ pub data App {
   rehearsal: Rehearsal? = none,
   // This takes the place of the help for a few seconds.
   notice: Text = "",
+  // Planning holds up the screen, so these wait until "Planning…" has been drawn.
+  jobs: List<Job> = [],
+  wants_reload: Bool = false,
 }
 
 // This runs again after every key or timer, so it changes the board only inside a handler.
 pub fn show(edit app: App) {
+  if not app.jobs.is_empty() and is_drawn("jobs") {
+    for job in replace(edit app.jobs, []) { carry_out(edit app, job) }
+  }
+
   keys(edit app)
   ui.with_size((columns, rows) => {
     if columns < min_columns or rows < min_rows { return too_small(edit app) }
@@ -49,10 +59,38 @@ pub fn show(edit app: App) {
   })
 }
 
+// Returns true once the frame that first calls this has been drawn. It isn't `ui.after`, which
+// wouldn't fire again for a key that came before the next frame.
+pub fn is_drawn(name: Str) -> Bool { ui.every(name, 1ms) }
+
+// Keys that are typed ahead arrive with no frame between them, and have to keep their order.
+fn request(edit app: App, job: Job) {
+  if app.jobs.is_empty() and not job.plans_again(app.board) { return carry_out(edit app, job) }
+  app.jobs.push(job)
+}
+
+fn carry_out(edit app: App, job: Job) {
+  if job.needs_report() {
+    app.notice = if app.board.has_fresh_report() { "" } else { no_report_notice }
+  }
+
+  job.run(edit app.board)
+}
+
+fn request_for_selected(edit app: App, job_for: fn(Size) -> Job) {
+  if app.board.selected() is some(position) { request(edit app, job_for(position)) }
+}
+
 fn keys(edit app: App) {
-  if ui.is_pressed(:char('s'), help: "skip") { app.board.toggle_skip() }
-  if ui.is_pressed(:char('+'), help: "raise") or ui.is_pressed(:char('=')) { app.board.raise() }
-  if ui.is_pressed(:char('-'), help: "lower") { app.board.lower() }
+  if ui.is_pressed(:char('s'), help: "skip") {
+    request_for_selected(edit app, at => :toggle_skip(at))
+  }
+
+  if ui.is_pressed(:char('+'), help: "raise") or ui.is_pressed(:char('=')) {
+    request_for_selected(edit app, at => :raise(at))
+  }
+
+  if ui.is_pressed(:char('-'), help: "lower") { request_for_selected(edit app, at => :lower(at)) }
   if edit app.rehearsal is some(rehearsal) and ui.is_pressed(:char('f'), help: "fast-forward") {
     rehearsal.change_pace()
   }
@@ -63,23 +101,11 @@ fn keys(edit app: App) {
 
 fn winding_keys(edit app: App) {
   if app.board.controller is :gives_bearings(_) {
-    if ui.is_pressed(:char('w'), help: "winding") and check_report(edit app) {
-      app.board.next_winding()
-    }
-
-    if ui.is_pressed(:char('c'), help: "confirm") and check_report(edit app) {
-      app.board.confirm_winding()
-    }
+    if ui.is_pressed(:char('w'), help: "winding") { request(edit app, :next_winding) }
+    if ui.is_pressed(:char('c'), help: "confirm") { request(edit app, :confirm_winding) }
   } else if app.board.have_reports_jumped() and ui.is_pressed(:char('c'), help: "clear") {
     app.board.dismiss_jump()
   }
-}
-
-// Returns whether there's a report to go by, and tells the operator if there isn't.
-fn check_report(edit app: App) -> Bool {
-  is_fresh = app.board.has_fresh_report()
-  app.notice = if is_fresh { "" } else { "Nothing changed: no readable report within 5 seconds" }
-  is_fresh
 }
 
 fn too_small(edit app: App) {
@@ -124,8 +150,12 @@ fn body(edit board: Board, status_rows: Int) {
 }
 
 fn footer(edit app: App) {
+  if app.wants_reload or not app.jobs.is_empty() {
+    return ui.label("Planning…", style: notice_style)
+  }
+
   if app.notice.is_empty() { return ui.key_help() }
-  ui.text(app.notice, style: Style { color: :yellow, bold: true }, width: :fill)
+  ui.text(app.notice, style: notice_style, width: :fill)
   if ui.after(app.notice, notice_time) { app.notice.clear() }
 }
 

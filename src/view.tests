@@ -19,13 +19,6 @@ fn sample_board(controller: Controller = :counts_turns) -> Board {
   Board.new(Dish {}, passes, pose(180, 0), 0, controller)
 }
 
-fn render(edit session: ui.Session, edit board: Board) -> tui.Frame {
-  var app = App { board }
-  frame = session.render((edit provider) => with ui.View = edit provider { show(edit app) })
-  board = app.board
-  frame
-}
-
 // Returns the screen's lines, with single spaces between their words.
 fn lines_of(frame: tui.Frame) -> List<Text> {
   frame.text().lines().map(line => line.words().list().join(" "))
@@ -44,6 +37,13 @@ fn Desk.screen(edit self) -> List<Text> {
 
 fn Desk.press(edit self, keys: Str) -> List<Text> {
   @session.send_keys(keys)
+  @settle()
+}
+
+// Returns the screen once any planning is done.
+fn Desk.settle(edit self) -> List<Text> {
+  _ = @screen()
+  @session.advance(1ms)
   @screen()
 }
 
@@ -362,9 +362,8 @@ test "the dish is elsewhere for a skipped pass, even one that it couldn't have c
 }
 
 test "a narrow screen keeps the names, the countdowns and the notes" {
-  var board = sample_board(), session = ui.Session.new((60, 24))
-  text = render(edit session, edit board).text().words().list().join(" ")
-  expect text.contains("Zenith 2:00:00 100.0° 2:30 too fast")
+  var desk = Desk.new(sample_board(), (60, 24))
+  expect shows(desk.screen(), "Zenith 2:00:00 100.0° 2:30 too fast")
 }
 
 const stale_warning = "No report for 1:00: the plan is unchecked"
@@ -448,6 +447,33 @@ test "from 60×14 up, nothing crowds out the countdown, the selected pass or a w
   }
 }
 
+type Key = Int where 0 <= it <= 6
+type Keys = List<Key> where it.size <= 8
+
+test "keys that are typed ahead wait behind Planning…, and do just what they would one by one" (
+  typed: Keys,
+) {
+  pressed = typed.map(key => Text(["s", down, "+", "-", "w", "c", "\x1b[A"][key]))
+  var board = sample_board(:gives_bearings(0))
+  board.receive(report_line(0, 40.0, 10.0))
+
+  var slow = Desk.new(board), quick = Desk.new(board, each((80, 24), (40, 10)))
+  for key in pressed { _ = slow.press(key) }
+
+  quick.session.send_keys(pressed.join(""))
+  expect shows(quick.screen(), "Planning…") or slow.app.board.route == board.route
+  expect quick.app.board.route == board.route
+  expect not shows(quick.settle(), "Planning…") and quick.app.board == slow.app.board
+}
+
+test "a key for a pass that sets before it's carried out doesn't go to the next pass" {
+  var desk = Desk.new(sample_board())
+  desk.session.send_keys("s")
+  _ = desk.screen()
+  desk.app.board.advance_to(200)
+  expect not shows(desk.settle(), "skipped")
+}
+
 test "it says so when no passes are left, and the keys do nothing" {
   expect shows(screen_at(9000, "s+-"), "No passes are left")
 }
@@ -457,13 +483,13 @@ test "any keys work at any time on a screen of any size" (
   rows: u8,
   steps: List<(u8, u8)>,
 ) {
-  var board = sample_board(), session = ui.Session.new((Int(columns), Int(rows)))
-  _ = render(edit session, edit board)
+  var desk = Desk.new(sample_board(), (Int(columns), Int(rows)))
+  _ = desk.screen()
   for (wait, choice) in steps.first_items(8) {
-    board.advance_to(board.now + Int(wait) * 8)
-    events = session.active_events()
-    session.send_event(events[choice % events.size])
-    _ = render(edit session, edit board)
+    desk.app.board.advance_to(desk.app.board.now + Int(wait) * 8)
+    events = desk.session.active_events()
+    desk.session.send_event(events[choice % events.size])
+    _ = desk.settle()
   }
 }
 

@@ -25,6 +25,7 @@ class Board:
         self.program.kill()
 
     def wait_for(self, text, keys="", meanwhile=lambda: None):
+        """Returns what was drawn before the text."""
         started, output = time.monotonic(), b""
         os.write(self.keyboard, keys.encode())
         while text.encode() not in output:
@@ -33,6 +34,7 @@ class Board:
             if select.select([self.keyboard], [], [], 0.2)[0]:
                 output += os.read(self.keyboard, 65536)
         print(f"{text}: {time.monotonic() - started:.2f} s")
+        return output[:output.index(text.encode())].decode()
 
     def quit(self):
         self.wait_for("\x1b[?1049l", keys="q")
@@ -63,8 +65,8 @@ report_stuck_dish()
 with Board("week.csv", "--reports", "dish.log") as board:
     board.wait_for("123.4°, 5.0° up")
     board.wait_for("Off plan", meanwhile=report_stuck_dish)
-    board.wait_for("skipped", keys="s", meanwhile=report_stuck_dish)
-    board.wait_for("Loaded 2,100 passes", keys="r")
+    assert "Planning…" in board.wait_for("skipped", keys="s", meanwhile=report_stuck_dish)
+    assert "Planning…" in board.wait_for("Loaded 2,100 passes", keys="r")
     board.quit()
 
 # Reading a pipe that nobody writes to would freeze the countdown.
