@@ -70,6 +70,15 @@ test "a bad row is refused, with its file and line" {
   expect complaint([source(["A,00:00,0,0", row])]).starts_with("sky.csv, line 3: {expected}")
 }
 
+const good_rows: List<Text> = ["A,1970-01-01T00:00:00Z,0,5", "A,1970-01-01T00:00:30Z,9,5"]
+
+test "a line of only spaces is ignored, but still counted" {
+  text = "{header}   \n{good_rows.join("\n")}\n"
+  expect read([Source { name: "", text }]).size == 1
+  expect complaint([Source { name: "b.csv", text: text + "A,soon,0,5\n" }])
+    .starts_with("b.csv, line 5:")
+}
+
 test "a row that is alone is refused, and not silently dropped" {
   expect complaint([source(["A,00:00,0,5", "A,15:00,0,5"])])
     == "sky.csv, line 2: this satellite has no other row within 10 minutes, so it has no path"
