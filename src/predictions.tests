@@ -79,6 +79,39 @@ test "a line of only spaces is ignored, but still counted" {
     .starts_with("b.csv, line 5:")
 }
 
+// Each Bool is a tab or a space.
+type Blank = List<Bool>
+type Line = Int where 0 <= it <= 2
+
+test "blank lines anywhere change nothing but an error's line number" (
+  blanks: [List<Blank>; 4],
+  spoiled: Line?,
+) {
+  var lines = List<Text>(), bad_line = 0
+  content = [Text(header.trim())] + good_rows
+  for at, gap in blanks {
+    for blank in gap {
+      lines.push(blank.map(is_tab => if is_tab { "\t" } else { " " }).join(""))
+    }
+
+    line = content.get(at) else break
+    lines.push(if spoiled == at { "a,b,c,d" } else { line })
+    if spoiled == at { bad_line = lines.size }
+  }
+
+  file = Source { name: "b.csv", text: each("", "\u{feff}") + lines.join(each("\n", "\r\n")) }
+  if spoiled is none {
+    expect read([file]) == read([Source { name: "", text: content.join("\n") }])
+  } else {
+    expect complaint([file]).starts_with("b.csv, line {bad_line}:")
+  }
+}
+
+test "a line of spaces between quotes is part of its cell" {
+  text = header + good_rows.join("\n").replace("A,", "\"A\n \nB\",")
+  expect read([Source { name: "", text }]).map(pass => pass.satellite) == ["A\n \nB"]
+}
+
 test "a row that is alone is refused, and not silently dropped" {
   expect complaint([source(["A,00:00,0,5", "A,15:00,0,5"])])
     == "sky.csv, line 2: this satellite has no other row within 10 minutes, so it has no path"
