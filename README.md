@@ -42,7 +42,7 @@ From 60×14 up, the countdown, the selected pass's row and the whole warning alw
 
 Angles are in degrees. A *rotation* counts whole turns clockwise from north, so 10° and 370° face the same way with the cables wound differently. By default the dish turns from -90° to 450° and tilts from 0° to 90°, each at 3° a second. `--help` lists the options.
 
-**Predictions** are one or more CSV files with these columns. Rows may be in any order. Within a pass they can be up to 10 minutes apart, though every 30 seconds or less is more exact. A pipe can be read at the start, but not by `r`.
+**Predictions** are one or more CSV files with these columns. Rows may be in any order, and lines of only spaces or tabs are ignored. Within a pass they can be up to 10 minutes apart, though every 30 seconds or less is more exact. A pipe can be read at the start, but not by `r`.
 
     satellite,time,azimuth,elevation
     NOAA 19,2027-01-07T21:30:00Z,350.2,12.5

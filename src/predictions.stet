@@ -10,6 +10,9 @@ const longest_gap = 10m
 
 const columns: List<Text> = ["satellite", "time", "azimuth", "elevation"]
 
+const spaces = ascii_set(" \t")
+const byte_order_mark = "\u{feff}"
+
 pub data Source { name: Text, text: Text }
 
 pub data Problem { source: Text, line: Int, message: Text }
@@ -47,11 +50,24 @@ fn find_passes(sources: [Source]) -> List<Pass> {
   passes
 }
 
+// The CSV reader skips a line only if it's empty. Each stays in place, to keep the line numbers.
+fn with_blank_lines_emptied(text: Str) -> Text {
+  var lines = List<Str>(), is_in_quotes = false
+  for line in text.trim_prefix(byte_order_mark).split('\n') {
+    is_blank = not is_in_quotes and line.trim_suffix("\r").trim_chars(spaces).is_empty()
+    lines.push(if is_blank { "" } else { line })
+    if line.count("\"") % 2 == 1 { is_in_quotes = not is_in_quotes }
+  }
+
+  lines.join("\n")
+}
+
 fn read_rows(text: Str, source: Size, edit by_satellite: Map<Text, List<Sample>>) {
-  var rows = csv.named_reader(text, ',')
+  tidied = with_blank_lines_emptied(text)
+  var rows = csv.named_reader(tidied, ',')
   rows.rename_columns(name => name.trim().lower_ascii())
   if columns.first_where(name => not rows.names.has(name)) is some(missing) {
-    fail BadRow { source, line: 1, message: "there's no column named {missing}" }
+    fail BadRow { source, line: rows.line, message: "there's no column named {missing}" }
   }
 
   while rows.next() {

@@ -95,7 +95,7 @@ test "blank lines anywhere change nothing but an error's line number" (
     }
 
     line = content.get(at) else break
-    lines.push(if spoiled == at { "a,b,c,d" } else { line })
+    lines.push(if spoiled == at { each<Text>("a,b,c,d", "a,A,c,d") } else { line })
     if spoiled == at { bad_line = lines.size }
   }
 
