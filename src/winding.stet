@@ -159,6 +159,7 @@ pub fn Winding.is_guess(self) -> Bool { not @latest.is_certain }
 // The operator has checked the cables. What came before is dropped, so that it can't undo that.
 pub fn Winding.confirmed(self) -> Winding {
   claim result.rotation() == @rotation() and not result.is_guess()
+  claim result.earlier == result.latest
 
   starting_at(Fix { ..@latest, is_certain: true })
 }
@@ -206,6 +207,11 @@ pub fn Winding.after(self, time: Second, reading: Reading, dish: Dish) -> Windin
         and next.latest.is_certain {
       next.rotation() == real
     }
+  }
+
+  // The next step rests on nothing that wasn't certain already.
+  claim if result is some(next) and next.earlier.is_certain {
+    next.earlier == @earlier or next.earlier == @latest
   }
 
   // A line is read many times, and mustn't vouch for itself.
