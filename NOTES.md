@@ -1,9 +1,7 @@
 # Notes
 
 ## Open questions
-- **How does the dish report its direction?** The spec names no protocol. The board reads the last line of a file that the dish's controller writes. It only advises, and sends the dish no commands.
-- **Is a near miss contact?** The spec gives no beam width. A second counts only if the plan has the dish exactly on the satellite at both of its ends, so a wide beam will hear a little more than the board expects.
-- **Can the dish tip over backward, or does it take time to speed up?** We assume neither. Elevation ends at 90°, and each axis has one top speed.
+None.
 
 ## Rules that must always hold
 1. The plan never turns or tilts my dish past its limits.
@@ -28,7 +26,7 @@
 - A file is refused whole for a bad row. That includes a row above the horizon with no neighbor, two directions for one time, and opposite directions in consecutive rows.
 - A report that's over 5 seconds from the clock, or over 1° past a limit, is shown but doesn't change the plan. The exception is the first report within the limits, which is used whatever its time.
 - Each report is compared with the plan once. A late one, made before the plan last changed, is off plan if the dish couldn't have got from there to where that plan starts.
-- One stray rotation between two good reports is shown and planned from until the next report comes, and then forgotten. It doesn't change the count of turns.
+- With `--bearings`, one stray bearing between two good ones doesn't change the count of turns.
 - The warning that reports jump at north shows beside any other, and `c` clears it even with no fresh report. A rotation outside 0° to 360° between two others keeps them from counting as a jump.
 - A winding fits if it's at most 1° past a limit, as for any report. So with a limit of 450°, a first bearing of 91° is still a guess.
 - With `--bearings`, after a silence with time to go round the other way, the board assumes the short way, or the nearest winding within the limits if that's past one. It warns that this is a guess until the dish has been seen to stay where the limits allow only one winding. A count that isn't a guess can go past a limit, and raises that alarm.

@@ -56,23 +56,35 @@ If the dish is more than 1° from the plan, the board plans again from there. It
 
 **If the controller gives only compass bearings,** add `--bearings`, and the board counts the turns. A number outside 0° to 360° is then a bad report. The first bearing takes the winding within the limits that's nearest `--start-rotation`, or the lower on a tie. The board warns that the winding is a guess unless only one fits, and again whenever it may have missed a turn. Check the cables, press `w` until the Dish line is right, and then press `c`, which clears the warning until the count is next in doubt. `w` goes to the next higher winding that fits, or round to the lowest, and plans again. Both keys need a readable report within 5 seconds of the clock.
 
+## Limits
+- Reports come from a file, and the board only advises.
+- A plan starts when its report was made, so a late report can overstate contact by up to 5 seconds.
+- One stray report is planned from until the next. With `--bearings`, two that agree can put the count out.
+- There's no beam width, tipping over or acceleration. A near miss isn't contact, elevation ends at 90°, and each axis has one top speed.
+- 23:59:60 is the same second as the next.
+- At 60×14 a warning has eight rows. One that names a path of several hundred characters can push the list off the screen.
+
 ## What's proved
 These hold whatever the planner proposes, after any run of keys, reloads, reports and changes to the clock.
 
 - **Limits and speed.** A plan stays within the dish's limits, and neither axis moves faster than its speed.
-- **One plan to the next.** A key, a reload or a clock that's set back leaves the dish where the last plan had it. Only a report can move it faster than the dish could go. A skip or priority key that changes no choice leaves the plan alone.
+- **One plan to the next.** A key other than `w`, a reload or a clock that's set back leaves the dish where the last plan had it. Only a report or `w` can move it faster than the dish could go. A skip or priority key that changes no choice leaves the plan alone.
 - **Contact.** A second is contact only if the plan has the dish on the satellite at both of its ends, having taken the short way between them, across north too. A move to unwind or catch up adds no contact, and no second goes to two passes.
 - **The figures.** A pass's contact time is the number of such seconds that are left, and the header's is their sum. The large countdown runs to the second at which the contact under way ends, or the next begins. Each second that's left of a pass is marked as contact just if it is, and a cell of the strip is contact only if all that's left of it is.
 - **Too fast.** The stretches that are found to be too fast are just the seconds in which a satellite within reach outruns either axis. Showing them is only tested.
 - **Skips.** The dish doesn't follow a skipped pass, or move for it. A key changes only the selected pass's choice. After a reload, a pass is skipped just if it's matched with one that was.
 - **Reports.** A report is trusted just if it was readable, is within 5 seconds of the clock and is at most 1° past a limit. After a new trusted report, the plan is within 1° of it in its second, or now if that's earlier. If it was made before the plan starts, the dish only has to have had time to get there. A report changes the plan only by making it start from there, in that second if it's trusted, and otherwise now. Apart from the first, only a trusted one that's off the plan does so, and that sets the warning.
-- **Counting turns.** It only adds whole turns, and never to a rotation outside 0° to 360°. One step of the count is right if it's called certain, whatever the reading before it was, provided that the step before that one was right too, the bearing is true, and the dish kept to its limits and speed. While turns are being counted, a guess is never over 1° past a limit, if the dish can face that way within them.
+- **Without `--bearings`,** each readable report is kept just as it was read, and no turns are counted.
+- **With `--bearings`,** counting only adds whole turns, and a number outside 0° to 360° is a bad report that leaves the count alone. No winding within the limits is nearer the starting rotation than the first bearing's, which is a guess if there's another. One step of the count is right if it's called certain, whatever the reading before it was, provided that the step before that one was right too if it was certain, the bearing is true, and the dish kept to its limits and speed. A guess is never over 1° past a limit, if the dish can face that way within them.
+- **`w` and `c`.** `w` passes over no winding within the limits, and makes the count a guess. It changes the plan only with the count, and then starts it from there. `c` ends the guess and leaves the count as it is. Without a fresh report, neither changes the count or the plan. What counts as fresh for them is only tested.
 
 The proofs begin with passes and reports that have been read, and end with the numbers that are handed to the screen. They're about the plan, and not what a real dish does, and they don't rule out a panic.
 
 ## What's only tested
 - That the plan gets the most contact possible, by priority, and then turns least, and so that a skip or a raise does no harm. It's compared with a search of every possible movement in small generated skies.
-- Telling which kind of controller it is, and spotting a stray number. The rotation is compared with a generated dish's, at up to 15° a second, through silences, single strays and runs of up to five error codes. Once bearings have been seen to cross north, each true one has to be used, and a count that's wrong has to come with a warning. Two strays that are close together and agree with each other can still put it out without one.
+- Whole runs of bearings, and spotting a stray number or a jump at north. The rotation is compared with a generated dish's, at up to 15° a second, through silences, single strays, runs of up to five error codes, `w` and true confirmations. From the first bearing on, each true one has to be used, and a count that's wrong has to come with a warning.
+- That `clash` means other passes cost this one contact. What a pass would get alone is compared with that search of every movement, and each clash in generated shifts with a plan for that pass alone. The note `cable` is compared with a try of every winding.
+- When the board says "unconfirmed until" or "Planning…", that keys typed ahead go to the right pass, and what shows on a small terminal.
 - Which passes a reload matches up, that it keeps priorities and warnings, which pass is selected, that an old first report is used, and that a dish which follows the plan isn't called off plan.
 - Which mark a second gets if it isn't contact, and turning the figures into characters. The header, the large countdown and the strip are read off generated screens.
 - Reading options, predictions and reports, filling in a path between its rows, and the rest of the screen.
