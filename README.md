@@ -91,4 +91,4 @@ The proofs begin with passes and reports that have been read, and end with the n
 
 Indexes, overflow and the ranges of angles are checked as it runs, where the compiler hasn't proved them. So is the rule that the planner proposes its moves in order of time.
 
-A week of 50 satellites (2,100 passes) takes about a second to load, and as long after a key that changes the plan. It uses 240 MB, and up to 650 MB while it reloads.
+A week of 50 satellites (2,100 passes) takes about a second to load, and as long after a key that changes the plan. It uses 250 MB, and up to 700 MB while it reloads.

@@ -23,8 +23,8 @@ pub type Board {
   planner: Frozen<Planner>,
   pub readonly route: Frozen<Route>,
   legs: Frozen<List<Leg>>,
-  // What each pass would have got from the route's start, if every other had been skipped.
-  contact_alone: Frozen<List<Int>>,
+  // For each pass, whether it's wanted and skipping the others wouldn't have given it more.
+  has_all_it_can: Frozen<List<Bool>>,
   // The position of the pass that the operator last moved to, which may have set since.
   cursor: Size = 0,
   pub readonly controller: Controller = :counts_turns,
@@ -45,7 +45,7 @@ pub type Board {
 
   // The screen is drawn from these summaries, so they mustn't be out of date either.
   claim outlook.sum_up(@legs.value, @route.value)
-  claim @contact_alone.value == @planner.value.contact_alone(@route.origin, @route.start)
+  claim @has_all_it_can.value == @planner.value.have_all_they_can(@route.value)
   claim @profiles.value.size == @route.passes.value.size
   claim every at, profile in @profiles.value {
     outlook.are_obstacles(profile.obstacles, @route.dish, @route.passes.value[at])
@@ -103,7 +103,7 @@ fn planned(
   planner = Planner.new(dish, Frozen.of(passes), choices)
   route = planner.route(from, now)
   legs = outlook.legs_of(route)
-  contact_alone = planner.contact_alone(route.origin, route.start)
+  has_all_it_can = planner.have_all_they_can(route)
   Board {
     now,
     choices,
@@ -111,7 +111,7 @@ fn planned(
     planner: Frozen.of(planner),
     route: Frozen.of(route),
     legs: Frozen.of(legs),
-    contact_alone: Frozen.of(contact_alone),
+    has_all_it_can: Frozen.of(has_all_it_can),
   }
 }
 
@@ -167,13 +167,8 @@ pub fn Board.timeline(self, position: Size) -> List<Stretch> {
   claim outlook.is_true_timeline(result, @route.value, position, @now)
 
   obstacles = @profiles.value[position].obstacles
-  outlook.timeline(@route.value, position, obstacles, @legs.value, @now, @has_all_it_can(position))
-}
-
-// Returns whether the pass is wanted, and the plan gave it as much as skipping the others would.
-fn Board.has_all_it_can(self, position: Size) -> Bool {
-  not @choices[position].is_skipped
-    and @route.value.contact_with(position, @route.start) >= @contact_alone.value[position]
+  has_all_it_can = @has_all_it_can.value[position]
+  outlook.timeline(@route.value, position, obstacles, @legs.value, @now, has_all_it_can)
 }
 
 // Returns whether the rest of the pass fits the rotation limits on no winding.
@@ -384,5 +379,5 @@ fn Board.plan_with(edit self, take planner: Frozen<Planner>, from: Pose, start: 
   @choices = @planner.value.choices
   @route = Frozen.of(@planner.value.route(from, start))
   @legs = Frozen.of(outlook.legs_of(@route.value))
-  @contact_alone = Frozen.of(@planner.value.contact_alone(@route.origin, @route.start))
+  @has_all_it_can = Frozen.of(@planner.value.have_all_they_can(@route.value))
 }

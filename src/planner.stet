@@ -204,6 +204,15 @@ pub fn Planner.contact_alone(self, from: Pose, start: Second) -> List<Int> {
   best
 }
 
+// Returns for each pass whether it's wanted, and the route gives it as much as it would get alone.
+pub fn Planner.have_all_they_can(self, route: Route) -> List<Bool> {
+  alone = @contact_alone(route.origin, route.start)
+  List.filled_by(
+    @choices.size,
+    pass => not @choices[pass].is_skipped and route.contact_with(pass, route.start) >= alone[pass],
+  )
+}
+
 fn reason_to_slew(route: Route, goal: Pose, pass: Pass) -> Slew {
   if (goal.rotation - route.final_pose().rotation).abs() > half_turn { return :unwinding }
   if pass.is_up(route.end()) { :catching_up } else { :turning }
