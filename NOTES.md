@@ -14,6 +14,9 @@ None.
 8. Without `--bearings`, the board never adds or removes a turn.
 9. With it, from the first report on, true bearings and true confirmations never leave me a turn out without a warning, if the dish keeps to its limits and speed.
 10. A pass never shows `clash` unless other passes cost it contact.
+11. No table takes my dish past its limits or speed, from row to row or, reports and `w` apart, from one table to the next.
+12. While the dish should be stopped, no row is written.
+13. A row says `track` just if the board counts that second as contact.
 
 ## Other rules
 - Among passes of equal priority, the most contact in total wins, even if that leaves a pass early or drops it. Among equal plans, the one with the least turning between passes wins.
@@ -31,8 +34,14 @@ None.
 - A winding fits if it's at most 1° past a limit, as for any report. So with a limit of 450°, a first bearing of 91° is still a guess.
 - With `--bearings`, after a silence with time to go round the other way, the board assumes the short way, or the nearest winding within the limits if that's past one. It warns that this is a guess until the dish has been seen to stay where the limits allow only one winding. A count that isn't a guess can go past a limit, and raises that alarm.
 - `w` and `c` are refused while the last report is a bad one, however recent the one before it. They do work on a fresh report that's past a limit, and `w` doesn't raise "Off plan".
-- Since its last trusted report, the dish is assumed to have followed the plan.
-- If the clock is set back, the board plans again from where the dish has got to.
+- Since its last trusted report, the dish is assumed to have followed the plan. With `--pointing`, it's assumed to have followed the last table that was written, and to stand at its last row once that runs out.
+- If the clock is set back, the board plans again from where the dish has got to. The next table starts there too, by rule 2, whatever the last had for that second. The last trusted report keeps its age.
 - Rotation limits are within ten turns of north, and speeds are below 180° a second.
 - When room is short, the sky plot gives way first, also to a warning or a countdown that's too wide to fit beside it. The strip is next, then the Plan, Dish and Cable lines, and then the bottom line.
 - Keys that are typed during "Planning…" are carried out afterward, in order, except that a reload goes last. Each acts on the pass that was selected when it was typed.
+- While writes fail, the plan keeps starting from where the last table has the dish, and a dish that follows that table isn't off plan. One that reports from elsewhere is taken to stay there until its next report.
+- Once the header alone has been written, no report raises "Off plan", even if the dish has moved. A late one, made before the stop, leaves the dish where it stopped if it could have got there.
+- A report stops the dish as past the limits if it's over 1° past one, whatever its time. With `--pointing`, the last readable report counts even if a bad line came before the board could read it.
+- The header alone is written again as often as a table is. Lines end in LF.
+- An earlier table is the header and any number of well-formed rows. The header is first written once the predictions have loaded.
+- If the header can't be written on the way out, the board tries for two more seconds, and then says that the dish wasn't stopped and exits with a failure.
