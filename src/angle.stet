@@ -41,6 +41,12 @@ pub fn format(angle: Angle) -> Text {
   "{sign}{tenths / 10}.{tenths % 10}°"
 }
 
+// Shows an angle to three decimals, with no degree sign.
+pub fn format_exactly(angle: Angle) -> Text {
+  sign = if angle < 0 { "-" } else { "" }
+  "{sign}{angle.abs() / degree}.{(angle.abs() % degree).zero_pad(3)}"
+}
+
 test "crossing north is a small turn in either direction" {
   expect short_turn(359 * degree, 1 * degree) == 2 * degree
   expect short_turn(1 * degree, 359 * degree) == -2 * degree
@@ -57,4 +63,9 @@ test "degrees are read to the nearest thousandth" {
 
 test "degrees are shown to the nearest tenth" {
   expect format(372_450) == "372.5°" and format(-500) == "-0.5°" and format(-20) == "0.0°"
+}
+
+test "three decimals lose nothing" (thousandths: i32) {
+  expect parse(format_exactly(thousandths)) == Int(thousandths)
+  expect format_exactly(-50) == "-0.050" and format_exactly(359_999) == "359.999"
 }

@@ -27,6 +27,8 @@ pub fn date_and_time(at: Second) -> Text {
   "{time.date(Moment.from_seconds(at))} {time_of_day(at)} UTC"
 }
 
+pub fn timestamp(at: Second) -> Text { "{time.date(Moment.from_seconds(at))}T{time_of_day(at)}Z" }
+
 expect [0, 67, 3723, 176_520].map(seconds => span(seconds))
   == ["0:00", "1:07", "1:02:03", "2d 01:02"]
 

@@ -3,6 +3,7 @@ import time
 import ./angle { Direction, bearing_of, degree }
 import ./dish { Pose }
 import ./pass { Pass }
+import ./predictions
 
 pub fn pose(rotation: Int, elevation: Int) -> Pose {
   Pose { rotation: rotation * degree, elevation: elevation * degree }
@@ -17,7 +18,27 @@ pub fn steady_pass(satellite: Str, rises: Int, seconds: Int, bearing: Int, rate:
   Pass { satellite, rises, path: List.filled_by(seconds + 1, at => sky(bearing + rate * at, 10)) }
 }
 
+// Its rows are 30 seconds apart, and each is an azimuth and an elevation.
+pub fn pass_through(satellite: Str, rises: Int, rows: [(Int, Int)]) -> Pass {
+  var text = "satellite,time,azimuth,elevation\n"
+  for at, (azimuth, elevation) in rows {
+    text.add("\"{satellite}\",{Moment.from_seconds(rises + 30 * at)},{azimuth},{elevation}\n")
+  }
+
+  passes = predictions.read([predictions.Source { name: "", text }]) catch _ { panic("bad rows") }
+  passes[0]
+}
+
+pub fn level_pass(satellite: Str, rises: Int, azimuths: [Int], elevation: Int = 10) -> Pass {
+  pass_through(satellite, rises, azimuths.map(azimuth => (azimuth, elevation)))
+}
+
 // A line of the file of reports.
 pub fn report_line(second: Int, rotation: F64, elevation: F64) -> Text {
   "{time.format(Moment.from_seconds(second))} {rotation} {elevation}\n"
+}
+
+// Returns the rows of the controller's table, each without its time.
+pub fn untimed_rows(text: Str) -> List<Text> {
+  text.lines()[1..].map(line => Text(line.cut(',').1 else panic("a row has several cells")))
 }

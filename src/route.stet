@@ -121,6 +121,12 @@ pub fn Route.pose_at(self, time: Second) -> Pose {
   if done == 0 { @origin } else { @steps[done - 1].to }
 }
 
+// Returns none if the dish holds still in the second that begins at `time`.
+pub fn Route.step_at(self, time: Second) -> Step? {
+  step = try @steps.get(@steps_before(time))
+  if step.time == time { step } else { none }
+}
+
 pub proof fn never_too_fast(route: Route, time: Second) {
   require time < Int.max_value()
   claim is_within_speed(route.dish, route.pose_at(time), route.pose_at(time + 1), 1)

@@ -1,9 +1,8 @@
 // A Session runs the view with no terminal.
 import ./dish { Dish }
 import ./feed { Controller }
-import ./helpers { pose, report_line, sky, steady_pass }
+import ./helpers { level_pass, pass_through, pose, report_line, sky, steady_pass }
 import ./pass { Pass }
-import ./predictions
 
 const down = "\x1b[B"
 
@@ -159,21 +158,6 @@ test "the operator is told if the count of turns is a guess, and the plan still 
   board.advance_to(10)
   board.receive(report_line(10, 22.0, 10.0))
   expect shows(screen_of(board), "Check the cables: their winding is a guess")
-}
-
-// Its rows are 30 seconds apart, and each is an azimuth and an elevation.
-fn pass_through(satellite: Str, rises: Int, rows: [(Int, Int)]) -> Pass {
-  var text = "satellite,time,azimuth,elevation\n"
-  for at, (azimuth, elevation) in rows {
-    text.add("{satellite},{Moment.from_seconds(rises + 30 * at)},{azimuth},{elevation}\n")
-  }
-
-  passes = predictions.read([predictions.Source { name: "", text }]) catch _ { panic("bad rows") }
-  passes[0]
-}
-
-fn level_pass(satellite: Str, rises: Int, azimuths: [Int], elevation: Int = 10) -> Pass {
-  pass_through(satellite, rises, azimuths.map(azimuth => (azimuth, elevation)))
 }
 
 fn bearings_desk(start: Int, dish: Dish = Dish {}) -> Desk {

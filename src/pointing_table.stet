@@ -1,0 +1,63 @@
+// The table of directions that the dish's controller follows: ten minutes of the plan, as CSV.
+import csv
+import ./angle { bearing_of }
+import ./clock_text
+import ./dish { Pose }
+import ./feed { Controller }
+import ./pass { Pass, Second }
+import ./route { Activity, Route, Step }
+
+// The last row is this long after the first.
+pub const seconds_ahead = 600
+
+pub const header = "time,rotation,elevation,action,satellite\n"
+
+// `step` is for the second that follows, and is none if the dish waits.
+pub data Row { time: Second, pose: Pose, step: Step? }
+
+pub fn rows_of(route: Route, start: Second) -> List<Row> {
+  List.filled_by(seconds_ahead + 1, at => Row {
+    time: start + at,
+    pose: route.pose_at(start + at),
+    step: route.step_at(start + at),
+  })
+}
+
+table Action | label: Str {
+  track      | "track"
+  turn       | "turn"
+  unwind     | "unwind"
+  catch_up   | "catch up"
+  wait       | "wait"
+}
+
+fn Row.action(self) -> Action {
+  step = @step else return :wait
+  match step.activity {
+    :contact => :track
+    :slew(:turning) => :turn
+    :slew(:unwinding) => :unwind
+    :slew(:catching_up) => :catch_up
+  }
+}
+
+pub fn to_csv(rows: [Row], passes: [Pass], controller: Controller) -> Text {
+  var text = Text(header)
+  for row in rows {
+    rotation = match controller {
+      :counts_turns => row.pose.rotation
+      :gives_bearings(_) => bearing_of(row.pose.rotation)
+    }
+
+    cells: [Text; 5] = [
+      clock_text.timestamp(row.time),
+      angle.format_exactly(rotation),
+      angle.format_exactly(row.pose.elevation),
+      row.action().label,
+      if row.step is some(step) { passes[step.pass].satellite } else { "" },
+    ]
+    csv.add_exact_row(edit text, cells, ',', line_ending: :lf)
+  }
+
+  text
+}
