@@ -6,6 +6,8 @@ import ./feed { Controller, Feed, Health, Report, is_on_route, is_possible }
 import ./outlook { Countdown, Leg, Stretch }
 import ./pass { Choice, Pass, Second, is_wanted }
 import ./planner { Planner }
+import ./pointing { Pointing }
+import ./pointing_table { Row }
 import ./route { Route, never_too_far }
 
 // How long the board goes on saying that the dish has left the plan.
@@ -34,6 +36,8 @@ pub type Board {
   used_report: Report? = none,
   // When a report last made us plan again.
   strayed_at: Second? = none,
+  // This is none unless the plan is handed to the dish's controller.
+  pub readonly pointing: Pointing? = none,
 }
   // The planner is never out of date, and a skipped pass gets no time.
   claim @planner.value.choices == @choices
@@ -135,7 +139,10 @@ pub fn Board.reload(edit self, take passes: List<Pass>) {
     feed: @feed,
     used_report: @used_report,
     strayed_at: @strayed_at,
+    pointing: @pointing,
   }
+
+  if edit @pointing is some(pointing) { pointing.note_new_plan() }
 }
 
 pub fn Board.dish(self) -> Dish { @route.dish }
@@ -200,8 +207,42 @@ pub fn Board.advance_to(edit self, now: Second) {
   proof never_too_far(@route.value, @now, max(now, @now))
 
   // A clock that's set back doesn't take the dish back along its route.
-  if now < @now { @reroute(@planned_pose(), now) }
+  if now < @now {
+    from = @planned_pose()
+    @reroute(from, now)
+    if edit @pointing is some(pointing) { pointing.place_dish(from) }
+  }
+
   @now = now
+  @take_over()
+}
+
+// Plans again if the controller hasn't been following this plan, and so has the dish elsewhere.
+fn Board.take_over(edit self) {
+  from = @pointing?.pose_at(@now) else return
+  if from != @planned_pose() { @reroute(from, @now) }
+}
+
+// From now on, the plan is handed to the controller, whose table is the header alone so far.
+pub fn Board.start_pointing(edit self) { @pointing = Pointing.new(@planned_pose(), @now) }
+
+pub fn Board.is_table_due(self) -> Bool {
+  @pointing is some(pointing) and pointing.is_write_due(@now)
+}
+
+fn Board.table_rows(self) -> List<Row> { pointing_table.rows_of(@route.value, @now) }
+
+// Returns what the controller's table should hold now.
+pub fn Board.table_text(self) -> Text {
+  pointing_table.to_csv(@table_rows(), @route.passes.value, @controller)
+}
+
+pub fn Board.note_table_written(edit self) {
+  if edit @pointing is some(pointing) { pointing.note_written(@route, @now) }
+}
+
+pub fn Board.note_table_trouble(edit self, reason: Str) {
+  if edit @pointing is some(pointing) { pointing.note_failure(reason, @now) }
 }
 
 pub fn Board.report(self) -> Report? { (try @feed).latest }
@@ -259,7 +300,7 @@ pub fn Board.next_winding(edit self) {
   feed = @feed_on_next_winding() else return
   report = feed.latest else panic("a count comes from a report")
   (@feed, @used_report) = (feed, report)
-  @reroute(report.pose(), min(report.time, @now))
+  @start_from(report, min(report.time, @now))
 }
 
 pub fn Board.note_feed_trouble(edit self, reason: Str) {
@@ -322,12 +363,25 @@ fn Board.check_against_plan(edit self, report: Report, time: Second) {
 
   is_first = @used_report is none
   @used_report = report
+  if edit @pointing is some(pointing) and pointing.is_borne_out_by(report, time) {
+    pointing.rejoin_table()
+    return @take_over()
+  }
+
   if not is_first {
     if report.agrees_with(@route.value, time) { return }
     @strayed_at = @now
   }
 
+  @start_from(report, time)
+}
+
+fn Board.start_from(edit self, report: Report, time: Second) {
+  proved require time <= @now
+
   @reroute(report.pose(), time)
+  pose = @planned_pose()
+  if edit @pointing is some(pointing) { pointing.place_dish(pose) }
 }
 
 pub fn Board.toggle_skip(edit self) {
@@ -380,4 +434,5 @@ fn Board.plan_with(edit self, take planner: Frozen<Planner>, from: Pose, start: 
   @route = Frozen.of(@planner.value.route(from, start))
   @legs = Frozen.of(outlook.legs_of(@route.value))
   @has_all_it_can = Frozen.of(@planner.value.have_all_they_can(@route.value))
+  if edit @pointing is some(pointing) { pointing.note_new_plan() }
 }

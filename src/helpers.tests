@@ -42,3 +42,10 @@ pub fn report_line(second: Int, rotation: F64, elevation: F64) -> Text {
 pub fn untimed_rows(text: Str) -> List<Text> {
   text.lines()[1..].map(line => Text(line.cut(',').1 else panic("a row has several cells")))
 }
+
+// Returns the rotation and the elevation that the controller's table has for this second.
+pub fn row_for(text: Str, second: Int) -> (F64, F64)? {
+  stamp = time.format(Moment.from_seconds(second)).replace(".000", "")
+  (rotation, rest) = (try text.cut_text("\n{stamp},").1).cut(',')
+  (try rotation.to_float(), try (try rest).cut(',').0.to_float())
+}

@@ -1,0 +1,141 @@
+// These tests hand a board's tables to a dish that follows them. The first report is at second 0.
+import ./board { Board }
+import ./dish { Dish }
+import ./feed { Controller }
+import ./helpers { level_pass, pose, report_line, row_for, untimed_rows }
+import ./pointing_table { header }
+
+data Station {
+  board: Board,
+  file: Text = header,
+  can_write: Bool = true,
+  // The rotation and the elevation that the dish is at.
+  aim: (F64, F64) = (180.0, 0.0),
+}
+
+fn Station.new(controller: Controller = :counts_turns, rises: Int = 120) -> Station {
+  var board =
+    Board.new(Dish {}, [level_pass("A", rises, [350, 10, 30])], pose(180, 0), -3, controller)
+  board.start_pointing()
+  Station { board }
+}
+
+// Returns a station whose dish has followed the tables and reported each second until `now`.
+fn running_until(now: Int, controller: Controller = :counts_turns) -> Station {
+  var station = Station.new(controller)
+  station.board.advance_to(-1)
+  station.run_to(now)
+  station
+}
+
+fn Station.write(edit self) {
+  if not @board.is_table_due() { return }
+  if not @can_write { return @board.note_table_trouble("the disk is full") }
+  @file = @board.table_text()
+  @board.note_table_written()
+}
+
+fn Station.hear(edit self, line: Str) {
+  @board.receive(line)
+  @write()
+}
+
+fn Station.jump_to(edit self, now: Int) {
+  @board.advance_to(now)
+  @aim = row_for(@file, now) else @aim
+}
+
+fn Station.run_to(edit self, end: Int) {
+  for now in @board.now + 1..=end {
+    @jump_to(now)
+    @hear(report_line(now, @aim.0, @aim.1))
+    expect not @board.is_off_plan()
+  }
+}
+
+fn Station.rows(self) -> List<Text> { untimed_rows(@file) }
+
+fn Station.begins_at(self, time: Int) -> Bool {
+  row_for(@file, time) is not none and row_for(@file, time - 1) is none
+}
+
+fn Station.waits_at(self, aim: Str) -> Bool { @rows() == List.filled(601, "{aim},wait,") }
+
+test "with nothing pressed, the table is never 10 seconds old, and is the same plan" {
+  var station = running_until(0)
+  first = copy station.file
+  expect station.begins_at(0) and station.rows()[0] == "180.000,0.000,turn,A"
+  for now in 1..=200 {
+    station.run_to(now)
+    expect row_for(station.file, now - 10) is none and not station.board.is_table_due()
+    expect row_for(station.file, now) == row_for(first, now)
+  }
+}
+
+test "skipping the pass that's under way holds the dish where it is" {
+  var station = running_until(150)
+  if each(true, false) { station.board.toggle_skip() } else { station.board.reload([]) }
+  station.write()
+  expect station.waits_at("370.000,10.000")
+}
+
+test "the dish keeps moving while the board plans, and the next table starts from there" {
+  var station = running_until(10)
+  if each(true, false) { station.board.toggle_skip() } else { station.board.reload([]) }
+  station.jump_to(13)
+  made = each(10..=13)
+  station.hear(report_line(made, F64(180 + 3 * made), 10.0))
+  expect station.begins_at(13) and station.waits_at("219.000,10.000")
+  station.run_to(20)
+}
+
+test "a report that's off the plan starts a table from there" {
+  var station = running_until(11)
+  station.hear(report_line(11, 100.0, 10.0))
+  expect station.begins_at(11) and station.rows()[0] == "100.000,10.000,turn,A"
+  expect station.board.is_off_plan()
+}
+
+test "a plan that can't be written takes over from the old table once it can be" {
+  var station = running_until(10)
+  station.can_write = false
+  station.board.toggle_skip()
+  station.run_to(19)
+
+  // The dish is partway through a second that the new plan would have it wait in.
+  station.hear(report_line(19, 239.5, 10.0))
+  station.can_write = true
+  station.run_to(20)
+  expect station.begins_at(20) and station.waits_at("240.000,10.000")
+}
+
+test "while writes fail, a stray report is planned from only until the next" {
+  var station = running_until(10)
+  station.can_write = false
+  station.hear(report_line(10, 100.0, 10.0))
+  station.jump_to(11)
+  expect station.board.planned_pose() == pose(100, 10)
+
+  station.hear(report_line(11, 213.0, 10.0))
+  station.can_write = true
+  station.jump_to(12)
+  station.write()
+  expect station.begins_at(12) and station.rows()[0] == "216.000,10.000,turn,A"
+}
+
+test "the dish stands still once its table has run out" {
+  var station = Station.new(rises: 570)
+  station.board.advance_to(-1)
+  station.run_to(0)
+  station.can_write = false
+  station.run_to(620)
+  expect station.board.planned_pose() == pose(370, 10)
+}
+
+test "if the clock is set back, the next table starts where the dish has got to" {
+  var station = running_until(14)
+  now = each(-100, 0, 12)
+  station.board.advance_to(now)
+  station.write()
+  expect station.begins_at(now) and station.rows()[0] == "222.000,10.000,turn,A"
+}
