@@ -6,7 +6,7 @@ import ./feed { Controller, Feed, Health, Report, is_on_route, is_possible }
 import ./outlook { Countdown, Leg, Stretch }
 import ./pass { Choice, Pass, Second, is_wanted }
 import ./planner { Planner }
-import ./pointing { Pointing }
+import ./pointing { Pointing, Stop, Write }
 import ./pointing_table { Row }
 import ./route { Route, never_too_far }
 
@@ -208,9 +208,8 @@ pub fn Board.advance_to(edit self, now: Second) {
 
   // A clock that's set back doesn't take the dish back along its route.
   if now < @now {
-    from = @planned_pose()
-    @reroute(from, now)
-    if edit @pointing is some(pointing) { pointing.place_dish(from) }
+    @reroute(@planned_pose(), now)
+    if edit @pointing is some(pointing) { pointing.set_clock_back(@now, now) }
   }
 
   @now = now
@@ -226,23 +225,38 @@ fn Board.take_over(edit self) {
 // From now on, the plan is handed to the controller, whose table is the header alone so far.
 pub fn Board.start_pointing(edit self) { @pointing = Pointing.new(@planned_pose(), @now) }
 
-pub fn Board.is_table_due(self) -> Bool {
-  @pointing is some(pointing) and pointing.is_write_due(@now)
+// Stops the dish for the operator, or ends that stop.
+pub fn Board.set_held(edit self, is_held: Bool) {
+  if edit @pointing is some(pointing) { pointing.set_held(is_held) }
 }
 
-fn Board.table_rows(self) -> List<Row> { pointing_table.rows_of(@route.value, @now) }
+// Returns why the dish should be stopped, whether or not the controller has been told yet.
+pub fn Board.reason_to_stop(self) -> Stop? {
+  pointing = try @pointing
+  if pointing.is_held { return :by_operator }
+
+  feed = @feed else return :by_reports
+  if feed.is_unsafe_to_move(@dish()) or not pointing.has_recent_report(@now) { return :by_reports }
+  none
+}
+
+pub fn Board.is_table_due(self) -> Bool {
+  @pointing is some(pointing) and pointing.is_write_due(@now, has_rows: @reason_to_stop() is none)
+}
+
+fn Board.table_rows(self) -> List<Row> {
+  if @reason_to_stop() is none { pointing_table.rows_of(@route.value, @now) } else { [] }
+}
 
 // Returns what the controller's table should hold now.
 pub fn Board.table_text(self) -> Text {
   pointing_table.to_csv(@table_rows(), @route.passes.value, @controller)
 }
 
-pub fn Board.note_table_written(edit self) {
-  if edit @pointing is some(pointing) { pointing.note_written(@route, @now) }
-}
-
-pub fn Board.note_table_trouble(edit self, reason: Str) {
-  if edit @pointing is some(pointing) { pointing.note_failure(reason, @now) }
+// The caller has just written `table_text`, or failed to.
+pub fn Board.note_write(edit self, take failure: Text?) {
+  write = Write { time: @now, had_rows: @reason_to_stop() is none, failure }
+  if edit @pointing is some(pointing) { pointing.note_write(write, @route) }
 }
 
 pub fn Board.report(self) -> Report? { (try @feed).latest }
@@ -343,6 +357,7 @@ pub fn Board.receive(edit self, tail: [u8]) {
   @feed = feed
 
   report = feed.latest else return
+  if @is_report_trusted() and edit @pointing is some(pointing) { pointing.note_trusted(report) }
   match feed.health(@dish(), @now) {
     // The new route starts when the report was made. If it started now, a dish whose reports arrive
     // late would always seem to be behind.
@@ -363,23 +378,31 @@ fn Board.check_against_plan(edit self, report: Report, time: Second) {
 
   is_first = @used_report is none
   @used_report = report
+  agrees = not is_first and report.agrees_with(@route.value, time)
+  if edit @pointing is some(pointing) and pointing.is_header_alone() {
+    // A late report may be from a dish that was still on its way to where it stopped.
+    if pointing.was_stopped_by(time) or not agrees {
+      pointing.place_dish(@route.dish.nearest_allowed(report.pose()))
+    }
+
+    return @take_over()
+  }
+
   if edit @pointing is some(pointing) and pointing.is_borne_out_by(report, time) {
     pointing.rejoin_table()
     return @take_over()
   }
 
-  if not is_first {
-    if report.agrees_with(@route.value, time) { return }
-    @strayed_at = @now
-  }
-
+  if agrees { return }
+  if not is_first { @strayed_at = @now }
   @start_from(report, time)
 }
 
 fn Board.start_from(edit self, report: Report, time: Second) {
   proved require time <= @now
 
-  @reroute(report.pose(), time)
+  // A dish that's about to be stopped won't set out on the new plan.
+  @reroute(report.pose(), if @reason_to_stop() is none { time } else { @now })
   pose = @planned_pose()
   if edit @pointing is some(pointing) { pointing.place_dish(pose) }
 }

@@ -167,6 +167,13 @@ pub fn Feed.is_fresh(self, now: Second) -> Bool {
   @trouble is none and @latest is some(report) and (now - report.time).abs() <= fresh_seconds
 }
 
+// Returns whether the last readable report leaves the dish past a limit, or its winding in doubt.
+pub fn Feed.is_unsafe_to_move(self, dish: Dish) -> Bool {
+  @has_jumped
+    or (@winding is some(count) and count.is_guess())
+    or (@latest is some(report) and not report.is_within_limits(dish))
+}
+
 pub fn Feed.health(self, dish: Dish, now: Second) -> Health {
   claim (result is :live | :turns_guessed)
     == (@trouble is none

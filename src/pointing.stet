@@ -13,42 +13,56 @@ const rewrite_seconds = 5
 
 const retry_seconds = 1
 
+// The dish is stopped once its last trusted report is older than this many seconds.
+const longest_silence = 30
+
+// Why the dish should stand still.
+pub type Stop = by_operator | by_reports
+
 // A table that was written. It has this route's rows from `start` on.
 data Sent { route: Frozen<Route>, start: Second }
 
 fn Sent.end(self) -> Second { @start + seconds_ahead }
 
 type Course =
-  | stopped(pose: Pose)  // the table is the header alone
+  | stopped(since: Second, pose: Pose)  // the table is the header alone
   | following(sent: Sent)
   | diverted(sent: Sent, pose: Pose)  // the dish isn't where the table has it
 
+// A try at writing the table, and why it failed if it did.
+pub data Write { time: Second, had_rows: Bool, failure: Text? }
+
 pub type Pointing {
   course: Course,
-  // When a write was last tried, and whether there's been anything new to write since.
-  tried_at: Second,
-  has_news: Bool = true,
-  // Why that write failed, if it did.
-  pub readonly failure: Text? = none,
+  last_write: Write,
+  // Whether the plan has changed since then.
+  has_new_plan: Bool = false,
+  // Whether the operator has stopped the dish.
+  pub readonly is_held: Bool = false,
+  // When the last trusted report was made.
+  pub readonly trusted_at: Second? = none,
 }
 
 // The header alone has just been written.
 pub fn Pointing.new(pose: Pose, now: Second) -> Pointing {
-  Pointing { course: :stopped(pose), tried_at: now }
+  Pointing {
+    course: :stopped(now, pose),
+    last_write: Write { time: now, had_rows: false, failure: none },
+  }
 }
 
 // Returns where the dish is taken to be. It stands still once its table has run out.
 pub fn Pointing.pose_at(self, time: Second) -> Pose {
   match @course {
     :following(sent) => sent.route.value.pose_at(min(time, sent.end()))
-    :stopped(pose) | :diverted(_, pose) => pose
+    :stopped(_, pose) | :diverted(_, pose) => pose
   }
 }
 
 fn Pointing.sent(self) -> Sent? {
   match @course {
     :following(sent) | :diverted(sent, _) => sent
-    :stopped(_) => none
+    :stopped(_, _) => none
   }
 }
 
@@ -56,7 +70,7 @@ fn Pointing.sent(self) -> Sent? {
 pub fn Pointing.place_dish(edit self, pose: Pose) {
   @course = match @course {
     :following(sent) | :diverted(sent, _) => :diverted(sent, pose)
-    :stopped(_) => :stopped(pose)
+    :stopped(since, _) => :stopped(since, pose)
   }
 }
 
@@ -70,18 +84,49 @@ pub fn Pointing.rejoin_table(edit self) {
   if @sent() is some(sent) { @course = :following(sent) }
 }
 
-pub fn Pointing.note_new_plan(edit self) { @has_news = true }
+pub fn Pointing.is_header_alone(self) -> Bool { @course is :stopped(_, _) }
 
-pub fn Pointing.is_write_due(self, now: Second) -> Bool {
-  wait = if @failure is none { rewrite_seconds } else { retry_seconds }
-  @has_news or not (0 <= now - @tried_at < wait)
+pub fn Pointing.was_stopped_by(self, time: Second) -> Bool {
+  @course is :stopped(since, _) and since <= time
 }
 
-pub fn Pointing.note_written(edit self, take route: Frozen<Route>, now: Second) {
-  @course = :following(Sent { route, start: now })
-  (@tried_at, @has_news, @failure) = (now, false, none)
+pub fn Pointing.set_held(edit self, is_held: Bool) { @is_held = is_held }
+
+pub fn Pointing.note_trusted(edit self, report: Report) { @trusted_at = report.time }
+
+pub fn Pointing.has_recent_report(self, now: Second) -> Bool {
+  @trusted_at is some(time) and now - time <= longest_silence
 }
 
-pub fn Pointing.note_failure(edit self, reason: Str, now: Second) {
-  (@tried_at, @has_news, @failure) = (now, false, reason)
+// The dish stays where it has got to, and a silence isn't made to look shorter.
+pub fn Pointing.set_clock_back(edit self, from: Second, to: Second) {
+  @place_dish(@pose_at(from))
+  if @course is :stopped(since, pose) { @course = :stopped(min(since, to), pose) }
+  @trusted_at = @trusted_at.map(time => time - (from - to))
+}
+
+pub fn Pointing.note_new_plan(edit self) { @has_new_plan = true }
+
+pub fn Pointing.failure(self) -> Text? { @last_write.failure }
+
+pub fn Pointing.is_write_due(self, now: Second, has_rows: Bool) -> Bool {
+  wait = if @last_write.failure is none { rewrite_seconds } else { retry_seconds }
+  has_rows != @last_write.had_rows
+    or (has_rows and @has_new_plan)
+    or not (0 <= now - @last_write.time < wait)
+}
+
+// If the write worked, the dish now follows this route, or stands where it had got to.
+pub fn Pointing.note_write(edit self, take write: Write, take route: Frozen<Route>) {
+  if write.failure is none {
+    @course = if write.had_rows {
+      :following(Sent { route, start: write.time })
+    } else if @course is :stopped(_, _) {
+      @course
+    } else {
+      :stopped(write.time, @pose_at(write.time))
+    }
+  }
+
+  (@last_write, @has_new_plan) = (write, false)
 }

@@ -30,9 +30,9 @@ fn running_until(now: Int, controller: Controller = :counts_turns) -> Station {
 
 fn Station.write(edit self) {
   if not @board.is_table_due() { return }
-  if not @can_write { return @board.note_table_trouble("the disk is full") }
+  if not @can_write { return @board.note_write("the disk is full") }
   @file = @board.table_text()
-  @board.note_table_written()
+  @board.note_write(none)
 }
 
 fn Station.hear(edit self, line: Str) {
@@ -138,4 +138,136 @@ test "if the clock is set back, the next table starts where the dish has got to"
   station.board.advance_to(now)
   station.write()
   expect station.begins_at(now) and station.rows()[0] == "222.000,10.000,turn,A"
+}
+
+fn Station.is_stopped(self, reason: Stop) -> Bool {
+  @file == header and @board.reason_to_stop() == reason
+}
+
+fn Station.set_held(edit self, is_held: Bool) {
+  @board.set_held(is_held)
+  @write()
+}
+
+fn Station.report(edit self, now: Int, rotation: F64, delay: Int = 0) {
+  @jump_to(now)
+  @hear(report_line(now - delay, rotation, 10.0))
+}
+
+test "there are no rows until the first trusted report, and the dish stood until it was read" {
+  var station = Station.new()
+  station.hear(each<Text>("", "error 7\n", report_line(-9, 10.0, 0.0), report_line(3, 10.0, 0.0)))
+  expect station.is_stopped(:by_reports)
+
+  station.report(0, 100.0, delay: each(-5, 0, 5))
+  expect station.begins_at(0) and station.rows()[0].starts_with("100.000,10.000")
+  expect not station.board.is_off_plan()
+}
+
+test "the operator's stop lasts until it's ended, and the pass gets away meanwhile" {
+  var station = running_until(10)
+  station.set_held(true)
+  expect station.is_stopped(:by_operator)
+
+  station.set_held(true)
+  station.board.reload([level_pass("A", 120, [350, 10, 30])])
+  station.board.raise()
+  for (now, contact) in [(73, 60), (74, 59), (90, 38)] {
+    station.run_to(now)
+    expect station.is_stopped(:by_operator) and station.aim == (210.0, 10.0)
+    expect station.board.route.value.contact_with(0, now) == contact
+  }
+
+  station.set_held(false)
+  expect station.begins_at(90) and station.rows()[0] == "210.000,10.000,turn,A"
+  for at, row in station.rows() { expect row.contains("track") == (142 <= 90 + at < 180) }
+}
+
+test "a stopped dish stands where it reports, unless the report is from on its way there" {
+  var station = running_until(7)
+  station.jump_to(10)
+  station.set_held(true)
+  (rotation, delay, stands) = each((204.0, 3, 210), (100.0, 3, 100), (211.0, 0, 211), (5.0, 0, 5))
+  station.report(11, rotation, delay)
+  expect station.board.planned_pose() == pose(stands, 10) and not station.board.is_off_plan()
+}
+
+test "the dish is stopped after 30 seconds of silence, and only a report sets it going" {
+  var station = running_until(10)
+  for now in 11..=41 {
+    expect station.file != header
+    station.report(now, 210.0, delay: now - 10)
+  }
+
+  station.set_held(false)
+  expect station.is_stopped(:by_reports) and station.board.planned_pose() == pose(303, 10)
+
+  station.report(50, 303.0)
+  expect station.begins_at(50) and station.rows()[0] == "303.000,10.000,turn,A"
+  expect not station.board.is_off_plan()
+}
+
+test "setting the clock back doesn't put off the stop for silence" {
+  var station = running_until(10)
+  for now in -1000..=-969 {
+    station.report(now, 210.0, delay: now - 10)
+    expect station.is_stopped(:by_reports) == (now == -969)
+  }
+}
+
+test "a report past the limits stops the dish, and a garbled line neither stops nor frees it" {
+  var station = running_until(10)
+  station.hear("error 7\n")
+  expect station.rows().size == 601
+
+  station.report(11, 460.0, delay: each(0, 100))
+  expect station.is_stopped(:by_reports)
+
+  station.hear("error 7\n")
+  expect station.is_stopped(:by_reports)
+
+  station.report(12, 213.0)
+  expect station.rows()[0] == "213.000,10.000,turn,A"
+}
+
+test "there are no rows while the winding is a guess, even behind a bad report" {
+  var station = Station.new(:gives_bearings(180_000))
+  delay = each(0, 3)
+  for now, bearing in [40.0, 999.0, 40.0] {
+    station.report(now, bearing, delay)
+    expect station.is_stopped(:by_reports)
+  }
+
+  station.board.confirm_winding()
+  station.write()
+  expect station.rows()[0].starts_with("40.000,")
+
+  station.board.next_winding()
+  station.write()
+  expect station.is_stopped(:by_reports) and station.board.planned_pose() == pose(400, 10)
+}
+
+test "there are no rows while reports jump at north, even behind a bad report" {
+  var station = Station.new()
+  station.report(0, 358.0)
+  station.report(1, 1.0, delay: each(0, 1))
+  if each(false, true) { station.hear("error 7\n") }
+  expect station.is_stopped(:by_reports)
+
+  station.board.dismiss_jump()
+  station.write()
+  expect station.rows()[0].starts_with("1.000,")
+}
+
+test "a write that fails is tried each second, and the dish moves on until the stop is written" {
+  var station = running_until(4)
+  station.can_write = false
+  station.run_to(10)
+  station.set_held(true)
+  station.run_to(19)
+  expect station.begins_at(0) and not station.board.is_table_due()
+
+  station.can_write = true
+  station.run_to(20)
+  expect station.is_stopped(:by_operator) and station.board.planned_pose() == pose(240, 10)
 }
