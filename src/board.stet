@@ -267,9 +267,10 @@ pub fn Board.is_off_plan(self) -> Bool {
   @strayed_at is some(time) and 0 <= @now - time < stray_notice_seconds
 }
 
-// Returns whether the reports leave it in doubt that the dish points where the plan has it. A wrong
-// winding doesn't, since the dish faces the same way on each.
+// Returns whether it's in doubt that the dish points where the plan has it. A wrong winding matters
+// only if it stops the dish, which faces the same way on each.
 pub fn Board.is_unconfirmed(self) -> Bool {
+  if @reason_to_stop() is not none or @pointing?.failure() is not none { return true }
   @feed is not none and (@is_off_plan() or not @is_report_trusted())
 }
 

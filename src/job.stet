@@ -3,7 +3,15 @@ import ./board { Board }
 import ./pass { Choice }
 
 // Each number is the position of the pass that was selected when the key was pressed.
-pub type Job = toggle_skip(Size) | raise(Size) | lower(Size) | next_winding | confirm_winding
+pub type Job =
+  | toggle_skip(Size)
+  | raise(Size)
+  | lower(Size)
+  | next_winding
+  | confirm_winding
+  | dismiss_jump
+  | stop
+  | go
 
 pub fn Job.plans_again(self, board: Board) -> Bool {
   match self {
@@ -11,7 +19,7 @@ pub fn Job.plans_again(self, board: Board) -> Bool {
     :raise(at) => board.choices.get(at) != Choice { priority: :urgent, is_skipped: false }
     :lower(at) => board.choices.get(at)?.priority != :normal
     :next_winding => board.feed_on_next_winding() is not none
-    :confirm_winding => false
+    :confirm_winding | :dismiss_jump | :stop | :go => false
   }
 }
 
@@ -27,6 +35,9 @@ pub fn Job.run(self, edit board: Board) {
     :lower(at) => with_selected(edit board, at, (edit chosen) => chosen.lower())
     :next_winding => board.next_winding()
     :confirm_winding => board.confirm_winding()
+    :dismiss_jump => board.dismiss_jump()
+    :stop => board.set_held(true)
+    :go => board.set_held(false)
   }
 }
 

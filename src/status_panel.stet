@@ -6,6 +6,7 @@ import ./board { Board }
 import ./clock_text { span, time_of_day }
 import ./dish { Dish, Rotation }
 import ./outlook { Countdown }
+import ./pointing { Stop }
 
 const muted = Style { dim: true }
 const warning_style = Style { color: :red, bold: true }
@@ -96,7 +97,19 @@ fn warnings(board: Board) -> List<Text> {
   var found = List<Text>()
   if alarm(board) is some(text) { found.push(text) }
   if board.have_reports_jumped() { found.push("Reports jump at north: try --bearings") }
+
+  pointing = board.pointing else return found
+  if pointing.is_header_alone() and board.reason_to_stop() is some(reason) {
+    found.push(stop_warning(reason))
+  }
+
+  if pointing.failure() is some(reason) { found.push("Can't write the table: {reason}") }
   found
+}
+
+table stop_warning(reason: Stop) -> Str {
+  :by_operator => "Stopped: press g to go"
+  :by_reports  => "Stopped until the reports can be trusted"
 }
 
 fn alarm(board: Board) -> Text? {

@@ -95,6 +95,11 @@ fn keys(edit app: App) {
     rehearsal.change_pace()
   }
 
+  if app.board.pointing is not none {
+    if ui.is_pressed(:char('x'), help: "stop") { request(edit app, :stop) }
+    if ui.is_pressed(:char('g'), help: "go") { request(edit app, :go) }
+  }
+
   winding_keys(edit app)
   if ui.is_pressed(:char('q'), help: "quit") { ui.quit() }
 }
@@ -104,7 +109,7 @@ fn winding_keys(edit app: App) {
     if ui.is_pressed(:char('w'), help: "winding") { request(edit app, :next_winding) }
     if ui.is_pressed(:char('c'), help: "confirm") { request(edit app, :confirm_winding) }
   } else if app.board.have_reports_jumped() and ui.is_pressed(:char('c'), help: "clear") {
-    app.board.dismiss_jump()
+    request(edit app, :dismiss_jump)
   }
 }
 
@@ -124,15 +129,15 @@ fn body(edit board: Board, status_rows: Int) {
   ui.with_size((columns, rows) => {
     spare_rows = rows - status_rows - least_list_rows
     has_fields = spare_rows >= status_panel.field_rows
+    panel_rows = status_rows + if has_fields { status_panel.field_rows } else { 0 }
 
     // An odd number of rows puts the zenith in the middle of one.
     sky_rows = min(rows / 2, columns / 6).clamp(9, 19) | 1
     sky_columns = sky_plot.columns_for(sky_rows)
-    has_sky = rows >= sky_rows + least_list_rows + detail_rows
+    has_sky = rows >= max(sky_rows, panel_rows) + least_list_rows + detail_rows
       and columns >= sky_columns + status_panel.columns_for(board) + 3 * margin
 
-    panel_rows = status_rows + if has_fields { status_panel.field_rows } else { 0 }
-    top_rows = if has_sky { sky_rows } else { panel_rows }
+    top_rows = if has_sky { max(sky_rows, panel_rows) } else { panel_rows }
     ui.row(height: :fixed(top_rows), gap: margin, padding: (margin, 0), () => {
       if has_sky {
         ui.canvas(width: :fixed(sky_columns), (edit frame) => sky_plot.draw(edit frame, board))

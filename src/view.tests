@@ -581,3 +581,83 @@ test "the strip shows what the route has in each second" (
   strip = List.filled_by(60, at => Text(symbol_at(board, position, at, missed))).join("")
   expect shows(screen_of(board), " {strip} ")
 }
+
+const held_warning = "Stopped: press g to go"
+const untrusted_warning = "Stopped until the reports can be trusted"
+
+// The dish is in contact, and following a table.
+fn pointing_desk(size: (Int, Int) = (80, 24), controller: Controller = :counts_turns) -> Desk {
+  var board = board_in_contact(controller)
+  board.start_pointing()
+  board.receive(report_line(0, 343.0, 20.0))
+  board.note_write(none)
+  Desk.new(board, size)
+}
+
+fn Desk.write(edit self, take failure: Text? = none) -> List<Text> {
+  @app.board.note_write(failure)
+  @screen()
+}
+
+test "x and g are listed with the other keys, but only if there's a table" {
+  var desk = pointing_desk(each((60, 14), (80, 24)), :gives_bearings(0))
+  expect desk.screen().join(" ").contains(each("x stop", "g go", "c confirm", "q quit"))
+  expect not shows(screen_at(0), "x stop") and screen_at(0, each("x", "g")) == screen_at(0)
+}
+
+test "the board says that the dish is stopped only once the header has been written" {
+  var desk = pointing_desk()
+  expect shows(desk.screen(), "in contact until") and not shows(desk.press("x"), "Stopped")
+
+  var screen = desk.write("the disk is full")
+  expect shows(screen, "Can't write the table: the disk is full") and not shows(screen, "Stopped")
+
+  screen = desk.write()
+  expect shows(screen, held_warning) and shows(screen, "unconfirmed until")
+  expect not shows(screen, "Can't write") and shows(desk.press("x+ss-cw"), held_warning)
+
+  _ = desk.press("g")
+  screen = desk.write()
+  expect shows(screen, "in contact until") and not shows(screen, "Stopped")
+}
+
+test "contact is unconfirmed while the table can't be written" {
+  var desk = pointing_desk()
+  expect shows(desk.write("the disk is full"), "unconfirmed until")
+  expect shows(desk.write(), "in contact until")
+}
+
+test "a small terminal shows a silence and its stop, which g doesn't end" {
+  var desk = pointing_desk((60, 14))
+  desk.app.board.advance_to(31)
+  screen = desk.write()
+  expect screen.has("No report for 0:31: the plan is unchecked") and screen.has(untrusted_warning)
+  expect shows_large(screen, "1:29") and shows(screen, "A up")
+  expect shows(desk.press("x"), held_warning) and desk.press("g") == screen
+}
+
+test "from 60×14 up, four warnings at once show whole, with the countdown and the pass" (
+  columns: Columns,
+  rows: Rows,
+) {
+  var desk = pointing_desk(each((Int(columns), Int(rows)), (80, 18)))
+  for rotation in [359, 1] { _ = desk.report(rotation) }
+  _ = desk.write()
+  screen = desk.write("the disk is full")
+  expect shows(screen, "Off plan: planned again from the dish's report")
+  expect shows(screen, jump_warning) and shows(screen, untrusted_warning)
+  expect shows(screen, "Can't write the table: the disk is full")
+  expect shows(screen, "contact begins at") and shows_large(screen, "0:06")
+  expect screen.any(line => line.starts_with("A ") and line.contains("°"))
+}
+
+test "x, g and c keep their order behind Planning…" {
+  var desk = pointing_desk()
+  for rotation in [359, 1] { _ = desk.report(rotation) }
+  (typed, is_stopped) = each(("+xc", true), ("+cgx", true), ("+xcg", false))
+  desk.session.send_keys(typed)
+  expect shows(desk.screen(), "Planning…") and desk.app.board.reason_to_stop() is not none
+
+  _ = desk.settle()
+  expect (desk.app.board.reason_to_stop() is not none) == is_stopped
+}
