@@ -5,12 +5,14 @@ import cli
 import io
 import screen_io { ScreenIo }
 import system
+import tasks
 import terminal
 import extra/term_ui as ui
 import ./board { Board }
 import ./feed { Controller }
 import ./options { Options }
 import ./pass { Pass, Second }
+import ./pointing_table
 import ./predictions
 import ./rehearsal { Rehearsal }
 import ./view { App }
@@ -22,6 +24,12 @@ const tick = 100ms
 
 // The file of reports may be a log that grows for ever, so only its end is read.
 const tail_bytes = 4096
+
+// How often to try for a table that starts in the second in which it's written.
+const tries_to_keep_up = 3
+
+// How often to try stopping the dish on the way out, a second apart.
+const tries_to_stop = 3
 
 type LoadFailure { message: Text }
 
@@ -78,14 +86,91 @@ fn poll(edit app: App, reports: cli.File?, elapsed: Duration) {
 
 fn current_second(rehearsal: Rehearsal?) -> Second { (rehearsal?.now else Clock.now()).seconds() }
 
-// Takes over the terminal, runs the view until it ends, and then puts the terminal back.
-fn run_on_screen(edit app: App, given: Options) -> ui.Ending {
-  // While the board is up, it only reads files that won't keep it waiting.
-  claim never uses files except [open_plain_file, io.File.size, io.File.read_at, io.File.read_all]
+// Readers get the old table or the new. It isn't synced, since a slow disk would then hold up the
+// clock, and make the table take over late.
+fn save_table(path: Path, text: Str) { io.save(path, text, durable: false) }
 
+type Refusal { message: Text }
+
+// Writes the header alone, unless that would overwrite something else.
+fn begin_table(table_file: cli.File, reports: cli.File) {
+  path = table_file.path()
+
+  // The first finds a hard link, and the second works even if neither file exists yet.
+  if io.is_same_file(path, reports.path()) or io.is_within(path, reports.path()) {
+    fail Refusal { message: "{table_file.text()} is the file of reports" }
+  }
+
+  if not is_table_or_nothing(path) {
+    fail Refusal { message: "{table_file.text()} holds something other than an earlier table" }
+  }
+
+  save_table(path, pointing_table.header)
+}
+
+fn is_table_or_nothing(path: Path) -> Bool {
+  file = open_plain_file(path) catch io.Error { reason: :missing, .. } { return true }
+  if file.size() == 0 { return true }
+
+  // A file that was named by mistake may be huge.
+  start = file.read_exact(0, pointing_table.header.size) else return false
+  start == pointing_table.header.bytes
+    and file.read_all().into_text() is some(text)
+    and pointing_table.is_table(text)
+}
+
+fn write_table(edit board: Board, path: Path) {
+  // Planning takes time, and a table that began in an earlier second would make the dish jump.
+  for _ in 0..tries_to_keep_up {
+    board.advance_to(Clock.now().seconds())
+    text = board.table_text()
+    if board.reason_to_stop() is none and Clock.now().seconds() != board.now { continue }
+
+    save_table(path, text) catch e { return board.note_write("{e.reason}") }
+    return board.note_write(none)
+  }
+
+  board.note_write("planning can't keep up with the clock")
+}
+
+// Returns why the dish couldn't be stopped, if it couldn't.
+fn end_table(path: Path) -> Text? {
+  var failure: Text? = none
+  for _ in 0..tries_to_stop {
+    if failure is not none { _ = tasks.sleep(1s) }
+    save_table(path, pointing_table.header) catch e {
+      failure = e.unquoted()
+      continue
+    }
+
+    return none
+  }
+
+  failure
+}
+
+// Takes over the terminal, runs the view until it ends, and then puts the terminal back.
+fn run_on_screen(edit app: App, given: Options) -> u8 {
+  // While the board is up, it only writes the table, and reads files that won't keep it waiting.
+  claim never uses files except [
+    open_plain_file,
+    io.File.size,
+    io.File.read_at,
+    io.File.read_all,
+    save_table,
+  ]
+
+  var failure: Text? = none
   (ending, received) = terminal.full_screen(time_to_stop, screen => with ScreenIo = screen.io() {
-    ui.run(edit app, (edit draft, edit provider) => with ui.View = edit provider {
-      if ui.every("tick", tick) { poll(edit draft, given.reports, ui.elapsed()) }
+    ended = ui.run(edit app, (edit draft, edit provider) => with ui.View = edit provider {
+      // A table doesn't wait for the next tick, but it does need the time and the latest report.
+      if ui.every("tick", tick) or (draft.board.is_table_due() and view.is_drawn("table")) {
+        poll(edit draft, given.reports, ui.elapsed())
+        if given.pointing is some(file) and draft.board.is_table_due() {
+          write_table(edit draft.board, file.path())
+        }
+      }
+
       if ui.is_pressed(:char('r'), help: "reload") { draft.wants_reload = true }
       view.show(edit draft)
 
@@ -94,11 +179,22 @@ fn run_on_screen(edit app: App, given: Options) -> ui.Ending {
         reload(edit draft, given.files)
       }
     })
+
+    // This comes first, since putting the terminal back can wait or fail.
+    if given.pointing is some(file) { failure = as_cleanup(() => end_table(file.path())) }
+    ended
   })
 
   // If a signal stopped the program, it exits by that signal once main has returned.
   if received is some(signal) { Signals.exit_with_signal(signal) }
-  ending
+  if failure is some(reason) {
+    return io.report(1, "passboard: the dish wasn't stopped: {system.unquoted_line(reason)}")
+  }
+
+  match ending {
+    :quit => 0
+    :interrupted => 130  // as a shell reports Ctrl-C
+  }
 }
 
 fn main() -> u8 {
@@ -127,13 +223,19 @@ fn main() -> u8 {
 
   board = Board.new(dish, passes, from, current_second(rehearsal), controller)
   var app = App { board, rehearsal }
-  poll(edit app, given.reports, 0s)
-  ending = run_on_screen(edit app, given) catch e {
-    return io.report(1, "passboard: can't use the terminal: {e}")
+  if given.pointing is some(table_file) and given.reports is some(reports) {
+    begin_table(table_file, reports) catch e {
+      reason = match e {
+        Refusal(refusal) => refusal.message
+        io.Error(error) => error.unquoted()
+      }
+
+      return io.report(1, "passboard: can't write the table: {system.unquoted_line(reason)}")
+    }
+
+    app.board.start_pointing()
   }
 
-  match ending {
-    :quit => 0
-    :interrupted => 130  // as a shell reports Ctrl-C
-  }
+  poll(edit app, given.reports, 0s)
+  run_on_screen(edit app, given) catch e { io.report(1, "passboard: can't use the terminal: {e}") }
 }

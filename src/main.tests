@@ -5,9 +5,10 @@ import tasks
 import time
 import unix { FakeTerminal }
 import extra/tui
+import ./helpers { report_line, row_for, untimed_rows }
 
 with Env = FakeEnv { vars: Map(), arguments: ["sky.csv"] },
-  Fs, Disk = FakeDisk.new(),
+  Fs, Disk, FileInfo, FileControl = FakeDisk.new(),
   Log = FakeLog.new(),
   Signals = FakeSignals.new(),
   Stdin = FakeStdin { input: [], stays_open: true },
@@ -29,7 +30,10 @@ fn last_screen(after: Duration) -> Text {
   run_as_written()  // If the q were lost, the program would rightly keep running.
   Stdin.after(after, "q")
   expect main() == 0 and Terminal.mode is :normal
+  screen_now()
+}
 
+fn screen_now() -> Text {
   var pane = tui.Pane.new(80, 24, 0)
   _ = pane.push(Stdout.out.cut_bytes("\x1b[?1049l").0)
   pane.frame(0).text().lines().map(line => line.words().list().join(" ")).join("\n")
@@ -198,4 +202,152 @@ test "it says so if there's no terminal" {
   predict("")
   Terminal.attached = false
   expect complains(1, "can't use the terminal")
+}
+
+const header_alone = "time,rotation,elevation,action,satellite\n"
+const earlier_table = "{header_alone}2027-01-15T08:00:00Z,350.000,10.000,track,\"B, 2\"\n"
+
+fn table_now() -> Text { Fs.files["dish.csv"].utf8_lossy() }
+
+// Runs the board with a table while `meanwhile` runs, which has to end it.
+fn run_pointing(meanwhile: concurrent fn()) -> u8 {
+  run_as_written()
+  predict(rows("A", 2m))
+  Env.arguments.extend(["--reports", "dish.log", "--pointing", "dish.csv"])
+  var exit_code = u8(0)
+  _ = tasks.all(
+    () => { exit_code = main() },
+    () => {
+      _ = tasks.sleep(1050ms)
+      meanwhile()
+    },
+  )
+  exit_code
+}
+
+// Returns just after the board has read the keys, which the fake doesn't deliver at once.
+fn press(keys: Str) {
+  Stdin.after(0s, keys)
+  while not Stdin.scheduled.is_empty() { _ = tasks.sleep(1ms) }
+  _ = tasks.sleep(50ms)
+}
+
+// Reports from where the table has the dish, or else from 180°, and waits for the board to read it.
+fn report_from_table() {
+  now = Clock.now().seconds()
+  (rotation, elevation) = row_for(table_now(), now) else (180.0, 0.0)
+  Fs.files["dish.log"] = concat([report_line(now, rotation, elevation)])
+  _ = tasks.sleep(100ms)
+}
+
+fn follow_table(seconds: Int) {
+  for _ in 0..seconds {
+    _ = tasks.sleep(900ms)
+    report_from_table()
+  }
+}
+
+test "the table is the header alone until the first report, and again once the board has ended" {
+  if each<Str?>(none, "", header_alone, earlier_table) is some(earlier) {
+    Fs.files["dish.csv"] = concat([earlier])
+  }
+
+  key = each<Str?>("q", "\x03", none)
+  _ = run_pointing(() => {
+    expect table_now() == header_alone
+    expect screen_now().contains("Stopped until the reports can be trusted")
+
+    report_from_table()
+    expect untimed_rows(table_now())[0] == "180.000,0.000,turn,A"
+    expect row_for(table_now(), Clock.now().seconds() + 600) is not none
+
+    follow_table(25)
+    expect row_for(table_now(), Clock.now().seconds() + 590) is not none
+    if key is some(pressed) { press(pressed) } else { Signals.after(0s, :term) }
+  })
+
+  expect table_now() == header_alone
+}
+
+test "keys reach the table without waiting for a tick, and a reload doesn't end a stop" {
+  expect 0 == run_pointing(() => {
+    follow_table(3)
+    press("x")
+    expect table_now() == header_alone and screen_now().contains("Stopped: press g to go")
+    press("xr")
+    expect table_now() == header_alone and screen_now().contains("Loaded 1 pass")
+    press("g")
+    expect untimed_rows(table_now())[0] == "186.000,0.000,turn,A"
+    press("s")
+    expect untimed_rows(table_now()) == List.filled(601, Text("186.000,0.000,wait,"))
+    press("q")
+  })
+}
+
+test "a write that fails is shown with its reason, and tried again within a second" {
+  expect 0 == run_pointing(() => {
+    follow_table(6)
+    Fs.denied = ["dish.csv"]
+    follow_table(5)
+    press("x")
+    follow_table(10)
+    expect screen_now().contains("Can't write the table: access is denied")
+    expect not screen_now().contains(each("Stopped", "Off plan"))
+
+    Fs.denied = []
+    follow_table(1)
+    expect table_now() == header_alone and screen_now().contains("Stopped: press g to go")
+    expect not screen_now().contains("Can't write")
+    press("q")
+  })
+}
+
+test "a board that can't stop the dish on its way out tries again, and then says so" {
+  recovers = each(false, true)
+  exit_code = run_pointing(() => {
+    follow_table(1)
+    Fs.denied = ["dish.csv"]
+    press("q")
+    if recovers { Fs.denied = [] }
+  })
+
+  expect exit_code == if recovers { 0 } else { 1 }
+  expect (table_now() == header_alone) == recovers
+  expect Log.lines.any(line => line.contains("the dish wasn't stopped: dish.csv")) != recovers
+}
+
+test "a table that can't be kept is refused, with every file as it was" {
+  predict(rows("A", 2m))
+  for (name, text) in [
+    ("dish.log", Text()),
+    ("notes.txt", Text("notes")),
+    ("mixed.csv", earlier_table + "notes\n"),
+    ("dish.csv", Text(earlier_table)),
+  ] {
+    Fs.files[name] = concat([text])
+  }
+
+  (arguments, exit_code, message) = each<(Str, u8, Str)>(
+    ("--pointing dish.csv", 2, "--pointing needs --reports"),
+    ("--pointing dish.csv --rehearse", 2, "--pointing needs --reports"),
+    ("--pointing dish.csv --reports dish.log --rehearse", 2, "a rehearsal can't use"),
+    ("--pointing dish.csv --reports dish.log missing.csv", 1, "no such file"),
+    ("--pointing sky.csv --reports dish.log", 1, "other than an earlier table"),
+    ("--pointing notes.txt --reports dish.log", 1, "other than an earlier table"),
+    ("--pointing mixed.csv --reports dish.log", 1, "other than an earlier table"),
+    ("--pointing ./dish.log --reports dish.log", 1, "is the file of reports"),
+    ("--pointing ./new.log --reports new.log", 1, "is the file of reports"),
+    ("--pointing nowhere/dish.csv --reports dish.log", 1, "no such file or folder"),
+  )
+  for word in arguments.words() { Env.arguments.push(word) }
+
+  before = copy Fs.files
+  expect complains(exit_code, message) and Fs.files == before
+}
+
+test "without --pointing, nothing is written" {
+  predict(rows("A", 2m))
+  Env.arguments.extend(["--reports", "dish.log"])
+  Fs.files["dish.log"] = concat([report(180)])
+  expect not last_screen(40s).contains("Stopped") and Fs.changes_tried == 0
 }

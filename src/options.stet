@@ -8,6 +8,7 @@ import ./dish { Dish, Pose, Rotation, Speed }
 pub data Options {
   files: Files,               // CSV with the columns satellite, time, azimuth and elevation
   reports: cli.File?,         // a file whose last line is the dish's TIME ROTATION ELEVATION
+  pointing: cli.File?,        // keep a table of directions here, for the dish's controller
   bearings: Bool,             // the reports give compass bearings, so count the turns here
   rehearse: Bool,             // start the clock just before the first pass
   min_rotation: F64 = -90.0,  // where the cables stop it, counterclockwise
@@ -17,7 +18,9 @@ pub data Options {
   turn_speed: F64 = 3.0,      // degrees of rotation a second
   tilt_speed: F64 = 3.0,      // degrees of elevation a second
   start_rotation: F64?,       // where it is until it reports (default: midway between its limits)
-} where not (rehearse and reports is not none), "a rehearsal can't use the real dish's --reports"
+}
+  where not (rehearse and reports is not none), "a rehearsal can't use the real dish's --reports",
+    pointing is none or reports is not none, "--pointing needs --reports"
 
 type Files = List<cli.File> where it.size > 0
 

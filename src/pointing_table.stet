@@ -1,5 +1,6 @@
 // The table of directions that the dish's controller follows: ten minutes of the plan, as CSV.
 import csv
+import time
 import ./angle { bearing_of }
 import ./clock_text
 import ./dish { Pose }
@@ -60,4 +61,19 @@ pub fn to_csv(rows: [Row], passes: [Pass], controller: Controller) -> Text {
   }
 
   text
+}
+
+// Returns whether the text is the header and any number of rows, and nothing else.
+pub fn is_table(text: Str) -> Bool {
+  body = text.strip_prefix(header) else return false
+  rows = csv.rows(body, ',') catch csv.ParseError(_) { return false }
+  rows.all(cells => is_row(cells))
+}
+
+fn is_row(cells: [Text]) -> Bool {
+  [stamp, rotation, elevation, label, _] = cells else return false
+  time.parse(stamp) is not none
+    and angle.parse(rotation) is not none
+    and angle.parse(elevation) is not none
+    and Action.all.any(action => action.label == label)
 }
