@@ -2,6 +2,7 @@
 //
 // Shows a board that counts down to the satellite passes in the files, until the operator quits.
 import cli
+import file_details
 import io
 import screen_io { ScreenIo }
 import system
@@ -96,8 +97,9 @@ type Refusal { message: Text }
 fn begin_table(table_file: cli.File, reports: cli.File) {
   path = table_file.path()
 
-  // The first finds a hard link, and the second works even if neither file exists yet.
-  if io.is_same_file(path, reports.path()) or io.is_within(path, reports.path()) {
+  // A path that can't be followed is reported later, when it's used.
+  is_reports = are_one_file(path, reports.path()) catch _ { false }
+  if is_reports {
     fail Refusal { message: "{table_file.text()} is the file of reports" }
   }
 
@@ -108,7 +110,17 @@ fn begin_table(table_file: cli.File, reports: cli.File) {
   save_table(path, pointing_table.header)
 }
 
+// Neither has to exist yet, and either may be a link to where the other will be.
+fn are_one_file(first: Path, second: Path) -> Bool {
+  if io.stat(first) is not none or io.stat(second) is not none {
+    return io.is_same_file(first, second)
+  }
+
+  io.is_within(file_details.resolve_link(first), file_details.resolve_link(second))
+}
+
 fn is_table_or_nothing(path: Path) -> Bool {
+  if io.stat(path)?.kind == :folder { fail io.error(path, :is_folder) }
   file = open_plain_file(path) catch io.Error { reason: :missing, .. } { return true }
   if file.size() == 0 { return true }
 

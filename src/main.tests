@@ -1,4 +1,5 @@
 // These tests run the real main on a fake terminal. Time is simulated, so waiting takes no time.
+import file_details
 import sockets { FakeSignals }
 import system { FakeDisk, FakeEnv, FakeLog, FakeStdin, FakeStdout }
 import tasks
@@ -327,6 +328,8 @@ test "a table that can't be kept is refused, with every file as it was" {
     Fs.files[name] = concat([text])
   }
 
+  file_details.make_hard_link("dish.log", "hard.log")
+  file_details.make_symlink("new.log", "link.log")
   (arguments, exit_code, message) = each<(Str, u8, Str)>(
     ("--pointing dish.csv", 2, "--pointing needs --reports"),
     ("--pointing dish.csv --rehearse", 2, "--pointing needs --reports"),
@@ -337,12 +340,22 @@ test "a table that can't be kept is refused, with every file as it was" {
     ("--pointing mixed.csv --reports dish.log", 1, "other than an earlier table"),
     ("--pointing ./dish.log --reports dish.log", 1, "is the file of reports"),
     ("--pointing ./new.log --reports new.log", 1, "is the file of reports"),
+    ("--pointing hard.log --reports dish.log", 1, "is the file of reports"),
+    ("--pointing link.log --reports new.log", 1, "is the file of reports"),
+    ("--pointing new.log --reports link.log", 1, "is the file of reports"),
+    ("--pointing . --reports dish.log", 1, "folder"),
     ("--pointing nowhere/dish.csv --reports dish.log", 1, "no such file or folder"),
   )
   for word in arguments.words() { Env.arguments.push(word) }
 
   before = copy Fs.files
   expect complains(exit_code, message) and Fs.files == before
+}
+
+test "reports in a folder that doesn't exist yet only keep the dish stopped" {
+  predict(rows("A", 2m))
+  Env.arguments.extend(["--reports", "later/dish.log", "--pointing", "dish.csv"])
+  expect last_screen(1s).contains("Stopped until") and table_now() == header_alone
 }
 
 test "without --pointing, nothing is written" {
