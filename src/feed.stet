@@ -109,6 +109,21 @@ fn last_whole_line(tail: [u8]) -> [u8]? {
   tail[..end].split('\n').filter(each => not each.trim().is_empty()).last()
 }
 
+// Returns the tail up to its last readable report, or none if it has none, or that's its last line.
+pub fn before_bad_lines(tail: [u8], controller: Controller) -> [u8]? {
+  var end = tail.size
+  while not is_readable(try last_whole_line(tail[..end]), controller) {
+    end = try tail[..end].find_last('\n')
+  }
+
+  if end < tail.size { tail[..end] } else { none }
+}
+
+fn is_readable(line: [u8], controller: Controller) -> Bool {
+  parse_report(line) is some(report)
+    and (controller is :counts_turns or Reading.of(report.rotation) is not none)
+}
+
 // Takes the end of the file of reports.
 pub fn Feed.receive(edit self, tail: [u8], dish: Dish) {
   // No turn is added or removed unless the operator has asked for that.

@@ -226,3 +226,11 @@ test "any bytes can be received" (tails: List<List<u8>>) {
   var feed = Feed {}
   for tail in tails { feed.receive(tail, Dish {}) }
 }
+
+test "the last readable report is found behind bad lines" {
+  (good, code) = (report_line(0, 10.0, 5.0), report_line(1, 999.0, 5.0))
+  tail = good + code + each("error 7\n", "error 7\n\nerror 8\n19")
+  expect last_whole_line(before_bad_lines(tail, :counts_turns) else []) == code.trim().bytes
+  expect last_whole_line(before_bad_lines(tail, :gives_bearings(0)) else []) == good.trim().bytes
+  expect before_bad_lines(each<Text>("", "error 7\n", good, good + "19"), :counts_turns) is none
+}

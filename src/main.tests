@@ -285,6 +285,18 @@ test "keys reach the table without waiting for a tick, and a reload doesn't end 
   })
 }
 
+test "a report past the limits stops the dish, though a garbled line arrives with it" {
+  expect 0 == run_pointing(() => {
+    follow_table(1)
+    expect table_now() != header_alone
+
+    Fs.files["dish.log"] = concat([report(460), "error 7\n"])
+    _ = tasks.sleep(100ms)
+    expect table_now() == header_alone and screen_now().contains("Bad report")
+    press("q")
+  })
+}
+
 test "a write that fails is shown with its reason, and tried again within a second" {
   expect 0 == run_pointing(() => {
     follow_table(6)
