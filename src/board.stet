@@ -212,14 +212,20 @@ pub fn Board.advance_to(edit self, now: Second) {
     if edit @pointing is some(pointing) { pointing.set_clock_back(@now, now) }
   }
 
+  // Late reports are compared with the plan, so it has to be right about the last few seconds too.
+  since = min(max(@now, now - feed.fresh_seconds), now)
   @now = now
-  @take_over()
+  @take_over(since)
 }
 
-// Plans again if the controller hasn't been following this plan, and so has the dish elsewhere.
-fn Board.take_over(edit self) {
-  from = @pointing?.pose_at(@now) else return
-  if from != @planned_pose() { @reroute(from, @now) }
+// Plans again from where the controller has the dish, unless it has kept to this plan since then.
+fn Board.take_over(edit self, since: Second) {
+  pointing = @pointing else return
+  for time in since..=@now {
+    if pointing.pose_at(time) != @route.value.pose_at(time) {
+      return @reroute(pointing.pose_at(@now), @now)
+    }
+  }
 }
 
 // From now on, the plan is handed to the controller, whose table is the header alone so far.
@@ -386,12 +392,12 @@ fn Board.check_against_plan(edit self, report: Report, time: Second) {
       pointing.place_dish(@route.dish.nearest_allowed(report.pose()))
     }
 
-    return @take_over()
+    return @take_over(@now)
   }
 
   if edit @pointing is some(pointing) and pointing.is_borne_out_by(report, time) {
     pointing.rejoin_table()
-    return @take_over()
+    return @take_over(@now)
   }
 
   if agrees { return }

@@ -7,7 +7,7 @@ import ./route { Route }
 import ./winding { Reading, Winding, reach_between, tolerance }
 
 // A report that's further than this from the clock doesn't say where the dish is now.
-const fresh_seconds = 5
+pub const fresh_seconds = 5
 
 // A sensor can read a little past the zenith, so this is wider than an Elevation.
 type Tilt = Angle where -half_turn <= it <= half_turn

@@ -1,0 +1,213 @@
+// Hands the tables of generated shifts to a dish that does just what they say. Planning takes time,
+// writes fail and reports go wrong. The checks read the table's text, and go by the ticket's words.
+import ./board { Board }
+import ./dish { Dish }
+import ./feed { Controller }
+import ./helpers { pose, report_line, steady_pass, untimed_rows }
+import ./pass { Pass }
+
+const quick_dish = Dish { max_rotation: 400_000, turn_speed: 12_000, tilt_speed: 4_000 }
+
+type Which = Int where 0 <= it <= 2
+type Seconds = Int where 0 <= it <= 35
+type Delay = Int where 0 <= it <= 4
+type Rate = Int where -14 <= it <= 14
+
+data Prediction { rises: Seconds, bearing: u8, rate: Rate }
+
+type Event =
+  | wait(Seconds)
+  | silence(Seconds)
+  | skip(Which, planning: Delay)
+  | raise(Which, planning: Delay)
+  | reload(planning: Delay)
+  | stop
+  | go
+  | confirm
+  | break_disk
+  | mend_disk
+  | garble
+  | past_limits
+
+type Events = List<Event> where it.size <= 12
+
+// These are in thousandths of a degree.
+data Aim { rotation: Int, elevation: Int }
+
+data Line { aim: Aim, action: Text, satellite: Text }
+
+fn read_line(row: Str) -> Line {
+  [rotation, elevation, action, satellite] = row.split(',').list() else panic("four cells are left")
+  Line {
+    aim: Aim { rotation: thousandths(rotation), elevation: thousandths(elevation) },
+    action,
+    satellite,
+  }
+}
+
+fn thousandths(cell: Str) -> Int { cell.replace(".", "").to_int() else panic("it's a number") }
+
+data Shift {
+  board: Board,
+  gives_bearings: Bool,
+  // How late the reports are.
+  lag: Delay,
+  // Where the dish really was in each second so far.
+  trail: List<Aim> = [Aim { rotation: 180_000, elevation: 0 }],
+  // The last table that was written, and when.
+  lines: List<Line> = [],
+  written_at: Int = 0,
+  can_write: Bool = true,
+  is_held: Bool = false,
+  trusted_at: Int? = none,
+  is_past_limits: Bool = false,
+  is_guess: Bool = false,
+}
+
+fn Shift.new(predictions: [Prediction; 3], gives_bearings: Bool, lag: Delay) -> Shift {
+  var passes = List<Pass>()
+  for number, each in predictions.sorted_by(each => each.rises) {
+    passes.push(steady_pass("Sat {number}", each.rises * 3, 30, Int(each.bearing) * 7, each.rate))
+  }
+
+  controller: Controller = if gives_bearings { :gives_bearings(180_000) } else { :counts_turns }
+  var board = Board.new(quick_dish, passes, pose(180, 0), 0, controller)
+  board.start_pointing()
+  Shift { board, gives_bearings, lag }
+}
+
+fn Shift.now(self) -> Int { @trail.size - 1 }
+
+// Returns where a row takes the dish in one second, which has to be within its limits and speed.
+fn Shift.obey(self, from: Aim, line: Line) -> Aim {
+  var turn = line.aim.rotation - from.rotation
+  if @gives_bearings {
+    expect 0 <= line.aim.rotation < 360_000
+    turn = (turn + 180_000).floor_mod(360_000) - 180_000
+  }
+
+  to = Aim { ..line.aim, rotation: from.rotation + turn }
+  expect turn.abs() <= 12_000 and (to.elevation - from.elevation).abs() <= 4_000
+  expect -90_000 <= to.rotation <= 400_000 and 0 <= to.elevation <= 90_000
+  to
+}
+
+// The board isn't told.
+fn Shift.pass_time(edit self, seconds: Int) {
+  for _ in 0..seconds {
+    from = @trail[@now()]
+    to = @lines.get(@now() + 1 - @written_at).map(line => @obey(from, line)) else from
+    @trail.push(to)
+  }
+}
+
+fn Shift.report(edit self, is_past_limits: Bool = false) {
+  time = max(@now() - @lag, 0)
+  real = @trail[time]
+  rotation = if @gives_bearings { real.rotation.floor_mod(360_000) } else { real.rotation }
+  elevation = if is_past_limits { 99_000 } else { real.elevation }
+  @board.advance_to(@now())
+  @board.receive(report_line(time, F64(rotation) / 1000.0, F64(elevation) / 1000.0))
+  @is_past_limits = is_past_limits
+  if not is_past_limits {
+    // feed_model.tests checks when the winding is called a guess.
+    (@trusted_at, @is_guess) = (time, @board.feed_health() == :turns_guessed)
+  }
+}
+
+fn Shift.should_be_stopped(self) -> Bool {
+  is_silent = @trusted_at.map(time => @now() - time > 30) else true
+  @is_held or is_silent or @is_past_limits or @is_guess or @board.have_reports_jumped()
+}
+
+fn Shift.tick(edit self) {
+  @board.advance_to(@now())
+  if @board.is_table_due() {
+    if @can_write { @write() } else { @board.note_write("the disk is full") }
+  }
+
+  if @board.pointing?.failure() is not none { return }
+  expect @lines.is_empty() == @should_be_stopped() and @now() - @written_at < 10
+  if @lines.get(@now() - @written_at) is some(line) {
+    expect (line.action == "track") == (@board.countdown()?.has_begun == true)
+  }
+}
+
+fn Shift.write(edit self) {
+  (@lines, @written_at) = (untimed_rows(@board.table_text()).map(row => read_line(row)), @now())
+  @board.note_write(none)
+  expect @lines.size == if @should_be_stopped() { 0 } else { 601 }
+  first = @lines.first() else return
+
+  var aim = @trail[@now()]
+  expect @obey(aim, first) == aim
+  for line in @lines { aim = @obey(aim, line) }
+  for position, pass in @board.route.passes.value {
+    tracked = @lines.count(line => line.action == "track" and line.satellite == pass.satellite)
+    expect tracked == @board.route.value.contact_with(position, @now())
+  }
+}
+
+fn Shift.apply(edit self, event: Event) {
+  match event {
+    :wait(seconds) | :silence(seconds) => for _ in 0..seconds {
+      @pass_time(1)
+      if event is :wait(_) { @report() }
+      @tick()
+    }
+    :skip(which, planning) | :raise(which, planning) => {
+      @board.select(which)
+      if event is :skip(_, _) { @board.toggle_skip() } else { @board.raise() }
+      @pass_time(planning)
+    }
+    :reload(planning) => {
+      @board.reload(@board.route.passes.value.last_items(2))
+      @pass_time(planning)
+    }
+    :stop | :go => {
+      @is_held = event is :stop
+      @board.set_held(@is_held)
+    }
+    :confirm => {
+      @report()
+      if @board.report()?.rotation == @trail[max(@now() - @lag, 0)].rotation {
+        @board.confirm_winding()
+        @is_guess = false
+      }
+    }
+    :break_disk | :mend_disk => @can_write = event is :mend_disk
+    :garble => @board.receive("error 7\n")
+    :past_limits => @report(is_past_limits: true)
+  }
+
+  @tick()
+}
+
+test "a shift's tables join up, stop the dish just when they should, and track just in contact" (
+  predictions: [Prediction; 3],
+  gives_bearings: Bool,
+  lag: Delay,
+  events: Events,
+) {
+  var shift = Shift.new(predictions, gives_bearings, lag)
+  shift.apply(:wait(1))
+  for event in events {
+    shift.apply(event)
+
+    // After a silence, a bearing can be put on the wrong winding, which is off the plan.
+    expect gives_bearings or not shift.board.is_off_plan()
+  }
+}
+
+test "a plan that would have got to the same place another way doesn't put a late report off plan" {
+  predictions = [
+    Prediction { rises: 3, bearing: 15, rate: 9 },
+    Prediction { rises: 1, bearing: 0, rate: 0 },
+    Prediction { rises: 0, bearing: 26, rate: 1 },
+  ]
+  var shift = Shift.new(predictions, false, 2)
+  for event in [Event.wait(16), :reload(4), each<Event>(:past_limits, :go), :confirm] {
+    shift.apply(event)
+    expect not shift.board.is_off_plan()
+  }
+}
