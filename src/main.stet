@@ -21,6 +21,9 @@ import ./view { App }
 // How long the program has to finish after a signal such as SIGTERM.
 const time_to_stop = 5s
 
+// The dish can't be stopped until "Planning…" ends, which is worth waiting for while it has rows.
+const time_to_stop_dish = 1s * pointing_table.seconds_ahead
+
 const tick = 100ms
 
 // The file of reports may be a log that grows for ever, so only its end is read.
@@ -180,7 +183,8 @@ fn run_on_screen(edit app: App, given: Options) -> u8 {
   ]
 
   var failure: Text? = none
-  (ending, received) = terminal.full_screen(time_to_stop, screen => with ScreenIo = screen.io() {
+  grace = if given.pointing is none { time_to_stop } else { time_to_stop_dish }
+  (ending, received) = terminal.full_screen(grace, screen => with ScreenIo = screen.io() {
     ended = ui.run(edit app, (edit draft, edit provider) => with ui.View = edit provider {
       // A table doesn't wait for the next tick, but it does need the time and the latest report.
       if ui.every("tick", tick) or (draft.board.is_table_due() and view.is_drawn("table")) {
@@ -200,7 +204,10 @@ fn run_on_screen(edit app: App, given: Options) -> u8 {
     })
 
     // This comes first, since putting the terminal back can wait or fail.
-    if given.pointing is some(file) { failure = as_cleanup(() => end_table(file.path())) }
+    if given.pointing is some(file) {
+      failure = tasks.uncanceled(time_to_stop, () => end_table(file.path()))
+    }
+
     ended
   })
 
