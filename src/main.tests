@@ -6,7 +6,8 @@ import tasks
 import time
 import unix { FakeTerminal }
 import extra/tui
-import ./helpers { report_line, row_for, untimed_rows }
+import ./dish { Dish }
+import ./helpers { level_pass, pose, report_line, row_for, untimed_rows }
 
 with Env = FakeEnv { vars: Map(), arguments: ["sky.csv"] },
   Fs, Disk, FileInfo, FileControl = FakeDisk.new(),
@@ -375,4 +376,23 @@ test "without --pointing, nothing is written" {
   Env.arguments.extend(["--reports", "dish.log"])
   Fs.files["dish.log"] = concat([report(180)])
   expect not last_screen(40s).contains("Stopped") and Fs.changes_tried == 0
+}
+
+test "a table isn't written once the second that it starts in is over" {
+  start = Clock.now().seconds()
+  var board = Board.new(Dish {}, [level_pass("A", start + 120, [350, 10])], pose(180, 0), start)
+  board.start_pointing()
+  board.receive(report_line(start, 180.0, 0.0))
+  write_table(edit board, "dish.csv")
+  board.toggle_skip()
+
+  keeps_up = each(true, false)
+  for late in 1..=6 {
+    Clock.now.answer_next(Moment.from_seconds(start + if keeps_up { min(late, 2) } else { late }))
+  }
+
+  write_table(edit board, "dish.csv")
+  expect (board.pointing?.failure() is none) == keeps_up
+  expect untimed_rows(table_now())[0]
+    == if keeps_up { "186.000,6.000,wait," } else { "180.000,0.000,turn,A" }
 }

@@ -47,3 +47,9 @@ test "unwinding is for the next satellite, whose name is quoted if it has to be"
 test "heading for a satellite that's already up is catching up" {
   expect untimed_rows(table_for([steady_pass("A", 0, 60, 210, 0)]))[0] == "180.000,0.000,catch up,A"
 }
+
+test "any satellite's name reads back, and its table is known for one" (satellite: Text) {
+  text = table_for([steady_pass(satellite, 0, 60, 210, 0)])
+  expect csv.rows(text, ',')[1][4] == satellite
+  expect is_table(text) and not is_table(text + each("notes", "a,b,c,d,e\n", "\""))
+}
