@@ -6,7 +6,7 @@ import ./feed { Controller, Feed, Health, Report, is_on_route, is_possible }
 import ./outlook { Countdown, Leg, Stretch }
 import ./pass { Choice, Pass, Second, is_wanted }
 import ./planner { Planner }
-import ./pointing { Pointing, Stop, Write }
+import ./pointing { Pointing, Stop, Write, keeps_to_speed }
 import ./pointing_table { Row }
 import ./route { Route, never_too_far }
 
@@ -74,6 +74,22 @@ pub type Board {
   claim every pub method except [receive, next_winding] { @used_report == old @used_report }
   claim every pub method except [advance_to, receive, next_winding] {
     @planned_pose() == (old self).planned_pose()
+  }
+
+  // The plan always has the dish where the controller does, and no change to it goes unnoticed.
+  claim if @pointing is some(pointing) {
+    pointing.suits(@route.dish)
+      and pointing.pose_at(@now) == @route.value.pose_at(@now)
+      and pointing.knows_of(@route)
+  }
+
+  // Planning doesn't change what the dish is following, and only `g` ends the operator's stop.
+  claim every pub method except [start_pointing, advance_to, receive, next_winding, note_write] {
+    @pointing?.course == (old self).pointing?.course
+  }
+
+  claim every pub method except [start_pointing, set_held] {
+    @pointing?.is_held == (old self).pointing?.is_held
   }
 
 // The passes have to be in the order that they rise.
@@ -203,29 +219,37 @@ pub fn Board.select(edit self, position: Size) { @cursor = position }
 pub fn Board.advance_to(edit self, now: Second) {
   claim @now == now
   claim is_within_speed(@dish(), (old self).planned_pose(), @planned_pose(), max(now - old @now, 0))
+  claim if now >= old @now { @pointing?.course == (old self).pointing?.course }
 
   proof never_too_far(@route.value, @now, max(now, @now))
+  if @pointing is some(before) {
+    proof keeps_to_speed(before, @dish(), @now, max(now, @now))
+  }
 
   // A clock that's set back doesn't take the dish back along its route.
+  var handed = @pointing.take()
   if now < @now {
     @reroute(@planned_pose(), now)
-    if edit @pointing is some(pointing) { pointing.set_clock_back(@now, now) }
+    if edit handed is some(pointing) { pointing.set_clock_back(@now, now) }
   }
 
   // Late reports are compared with the plan, so it has to be right about the last few seconds too.
   since = min(max(@now, now - feed.fresh_seconds), now)
   @now = now
-  @take_over(since)
+  if handed is some(pointing) { @take_over(pointing, since) }
 }
 
 // Plans again from where the controller has the dish, unless it has kept to this plan since then.
-fn Board.take_over(edit self, since: Second) {
-  pointing = @pointing else return
-  for time in since..=@now {
-    if pointing.pose_at(time) != @route.value.pose_at(time) {
-      return @reroute(pointing.pose_at(@now), @now)
-    }
+fn Board.take_over(edit self, take pointing: Pointing, since: Second) {
+  proved require since <= @now and pointing.suits(@route.dish) and pointing.knows_of(@route)
+
+  @pointing = none
+  if any time in since..=@now { pointing.pose_at(time) != @route.value.pose_at(time) } {
+    @reroute(pointing.pose_at(@now), @now)
+    pointing.note_new_plan()
   }
+
+  @pointing = pointing
 }
 
 // From now on, the plan is handed to the controller, whose table is the header alone so far.
@@ -233,11 +257,16 @@ pub fn Board.start_pointing(edit self) { @pointing = Pointing.new(@planned_pose(
 
 // Stops the dish for the operator, or ends that stop.
 pub fn Board.set_held(edit self, is_held: Bool) {
+  claim @pointing?.is_held == (old self).pointing.map(_ => is_held)
+
   if edit @pointing is some(pointing) { pointing.set_held(is_held) }
 }
 
 // Returns why the dish should be stopped, whether or not the controller has been told yet.
 pub fn Board.reason_to_stop(self) -> Stop? {
+  claim (result == :by_operator) == (@pointing?.is_held == true)
+  claim (result is none) == (@pointing is none or @may_go())
+
   pointing = try @pointing
   if pointing.is_held { return :by_operator }
 
@@ -246,11 +275,38 @@ pub fn Board.reason_to_stop(self) -> Stop? {
   none
 }
 
+spec fn Board.may_go(self) -> Bool {
+  @pointing is some(pointing)
+    and not pointing.is_held
+    and pointing.trusted_at is some(made)
+    and @now - made <= 30
+    and @feed is some(feed)
+    and feed.allows_moving(@route.dish)
+}
+
 pub fn Board.is_table_due(self) -> Bool {
+  // Otherwise the controller has the stop or this very plan, unless there's a failure to warn of.
+  claim if not result and @pointing is some(handed) and handed.failure() is none {
+    if handed.sent() is some(sent) {
+      @may_go() and sent.route == @route and 590 < sent.end - @now <= 600
+    } else {
+      not @may_go()
+    }
+  }
+
   @pointing is some(pointing) and pointing.is_write_due(@now, has_rows: @reason_to_stop() is none)
 }
 
 fn Board.table_rows(self) -> List<Row> {
+  claim if @pointing is some(pointing) {
+    if @may_go() {
+      pointing_table.are_rows_of(result, @route.value, @now)
+        and result[0].pose == pointing.pose_at(@now)
+    } else {
+      result.is_empty()
+    }
+  }
+
   if @reason_to_stop() is none { pointing_table.rows_of(@route.value, @now) } else { [] }
 }
 
@@ -261,6 +317,15 @@ pub fn Board.table_text(self) -> Text {
 
 // The caller has just written `table_text`, or failed to.
 pub fn Board.note_write(edit self, take failure: Text?) {
+  // The dish is taken to do just what the last table that was written says.
+  claim if old failure is not none { @pointing?.course == (old self).pointing?.course }
+  claim if old failure is none and @pointing is some(handed) {
+    every time in @now..Int.max_value() {
+      handed.pose_at(time)
+        == @route.value.pose_at(if @may_go() { min(time, @now + 600) } else { @now })
+    }
+  }
+
   write = Write { time: @now, had_rows: @reason_to_stop() is none, failure }
   if edit @pointing is some(pointing) { pointing.note_write(write, @route) }
 }
@@ -315,7 +380,7 @@ pub fn Board.next_winding(edit self) {
       and @report() is some(latest)
       and @used_report == latest
       and @route.origin == @dish().nearest_allowed(latest.pose())
-      and @route.start == min(latest.time, @now)
+      and @route.start == if @pointing is none { min(latest.time, @now) } else { @now }
   }
 
   feed = @feed_on_next_winding() else return
@@ -332,26 +397,45 @@ pub fn Board.note_feed_trouble(edit self, reason: Str) {
 
 // Takes the end of the file of reports, and plans again if the dish isn't where it should be.
 pub fn Board.receive(edit self, tail: [u8]) {
-  // The plan agrees with each new report that can be trusted.
+  // Each new report that can be trusted agrees with the plan, or with the table that the dish has.
   claim if @is_report_trusted() and @report() is some(latest) and old @used_report != latest {
     is_on_route(latest, @route.value, min(latest.time, @now))
+      or (old self).is_on_table(latest)
+      or (@is_standing() and @planned_pose() == @dish().nearest_allowed(latest.pose()))
   }
 
-  // It changes only to start from a report within the limits. After the first, that has to be a
-  // trusted one which is off the old plan, and the operator is told.
+  // The plan changes only for a report within the limits. After the first, that has to be a trusted
+  // one. Unless it's on the table, the plan starts from it, and unless the dish is standing, it's
+  // off the old plan and the operator is told.
   claim if @route != old @route {
     @report() is some(latest)
       and is_possible(latest, @dish())
-      and @route.origin == @dish().nearest_allowed(latest.pose())
-      and (old @used_report is none
-        or (@is_report_trusted()
-          and @is_off_plan()
-          and not is_on_route(latest, (old self).route.value, min(latest.time, @now))))
+      and (old @used_report is none or @is_report_trusted())
+      and ((old self).is_on_table(latest)
+        or (@route.origin == @dish().nearest_allowed(latest.pose())
+          and (old @used_report is none
+            or @is_standing()
+            or (@is_off_plan()
+              and not is_on_route(latest, (old self).route.value, min(latest.time, @now))))))
   }
 
-  // The new plan credits the dish with no more time to move than has passed since the report.
+  // The new plan credits the dish with no more time to move than has passed since the report, and
+  // with none if it's stopped.
   claim if @route != old @route and @report() is some(latest) {
-    @route.start == if @is_report_trusted() { min(latest.time, @now) } else { @now }
+    @route.start
+      == if @is_report_trusted()
+          and @reason_to_stop() is none
+          and not (@is_standing() or (old self).is_on_table(latest)) {
+            min(latest.time, @now)
+          } else {
+            @now
+          }
+  }
+
+  // A silence is counted from when the last trusted report was made.
+  claim if @pointing is some(handed) {
+    handed.trusted_at
+      == if @is_report_trusted() { @report()?.time } else { (old self).pointing?.trusted_at }
   }
 
   // A report isn't put down as used while it's being ignored, since it may be trusted later.
@@ -375,10 +459,48 @@ pub fn Board.receive(edit self, tail: [u8]) {
   }
 }
 
+spec fn Board.is_standing(self) -> Bool { @pointing?.is_header_alone() == true }
+
+spec fn Board.is_on_table(self, report: Report) -> Bool {
+  time = min(report.time, @now)
+  @used_report is not none
+    and @pointing?.sent() is some(sent)
+    and time <= sent.end
+    and is_on_route(report, sent.route.value, time)
+}
+
 fn Board.is_report_trusted(self) -> Bool { @feed_health() is some(:live | :turns_guessed) }
 
 fn Board.check_against_plan(edit self, report: Report, time: Second) {
-  proved require time <= @now
+  proved require time <= @now and is_possible(report, @route.dish)
+
+  spec before = old self
+  spec is_on_table =
+    before.used_report is not none and before.pointing?.is_borne_out_by(report, time) == true
+  spec pose = before.dish().nearest_allowed(report.pose())
+  claim @used_report == report and @now == before.now and @feed == before.feed
+  claim @controller == before.controller and @planner == before.planner
+  claim @pointing?.is_held == before.pointing?.is_held
+    and @pointing?.trusted_at == before.pointing?.trusted_at
+    and @is_standing() == before.is_standing()
+
+  claim before.used_report == report
+    or is_on_route(report, @route.value, time)
+    or is_on_table
+    or (@is_standing() and @planned_pose() == pose)
+
+  claim if @route != before.route {
+    if @is_standing() {
+      @route.origin == pose and @route.start == @now
+    } else if is_on_table {
+      @route.start == @now
+    } else {
+      @route.origin == pose
+        and @route.start == (if @reason_to_stop() is none { time } else { @now })
+        and (before.used_report is none
+          or (@strayed_at == @now and not is_on_route(report, before.route.value, time)))
+    }
+  }
 
   // A line that's read again says nothing new, even if the clock has been set back to its time.
   if @used_report == report { return }
@@ -386,18 +508,14 @@ fn Board.check_against_plan(edit self, report: Report, time: Second) {
   is_first = @used_report is none
   @used_report = report
   agrees = not is_first and report.agrees_with(@route.value, time)
-  if edit @pointing is some(pointing) and pointing.is_header_alone() {
+  if @pointing is some(pointing) and pointing.is_header_alone() {
     // A late report may be from a dish that was still on its way to where it stopped.
-    if pointing.was_stopped_by(time) or not agrees {
-      pointing.place_dish(@route.dish.nearest_allowed(report.pose()))
-    }
-
-    return @take_over(@now)
+    if agrees and not pointing.was_stopped_by(time) { return }
+    return @take_over(pointing.with_dish_at(@dish().nearest_allowed(report.pose())), @now)
   }
 
-  if edit @pointing is some(pointing) and pointing.is_borne_out_by(report, time) {
-    pointing.rejoin_table()
-    return @take_over(@now)
+  if not is_first and @pointing is some(pointing) and pointing.is_borne_out_by(report, time) {
+    return @take_over(pointing.back_on_table(), @now)
   }
 
   if agrees { return }
@@ -409,9 +527,13 @@ fn Board.start_from(edit self, report: Report, time: Second) {
   proved require time <= @now
 
   // A dish that's about to be stopped won't set out on the new plan.
-  @reroute(report.pose(), if @reason_to_stop() is none { time } else { @now })
-  pose = @planned_pose()
-  if edit @pointing is some(pointing) { pointing.place_dish(pose) }
+  start = if @reason_to_stop() is none { time } else { @now }
+  handed = @pointing.take()
+  @reroute(report.pose(), start)
+
+  var pointing = handed?.with_dish_at(@planned_pose()) else return
+  pointing.note_new_plan()
+  @pointing = pointing
 }
 
 pub fn Board.toggle_skip(edit self) {
@@ -451,6 +573,7 @@ fn Board.change_selected(edit self, change: fn(Choice) -> Choice) {
 
 fn Board.reroute(edit self, from: Pose, start: Second) {
   proved require start <= @now
+  proved require @pointing is none or (from == @planned_pose() and start == @now)
 
   @plan_with(@planner, from, start)
 }
@@ -458,6 +581,7 @@ fn Board.reroute(edit self, from: Pose, start: Second) {
 fn Board.plan_with(edit self, take planner: Frozen<Planner>, from: Pose, start: Second) {
   proved require planner.value.dish == @route.dish and planner.value.passes == @route.passes
   proved require start <= @now
+  proved require @pointing is none or (from == @planned_pose() and start == @now)
 
   @planner = planner
   @choices = @planner.value.choices

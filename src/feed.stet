@@ -184,9 +184,16 @@ pub fn Feed.is_fresh(self, now: Second) -> Bool {
 
 // Returns whether the last readable report leaves the dish past a limit, or its winding in doubt.
 pub fn Feed.is_unsafe_to_move(self, dish: Dish) -> Bool {
+  claim result != @allows_moving(dish)
+
   @has_jumped
     or (@winding is some(count) and count.is_guess())
     or (@latest is some(report) and not report.is_within_limits(dish))
+}
+
+pub spec fn Feed.allows_moving(self, dish: Dish) -> Bool {
+  if @latest is some(report) and not is_possible(report, dish) { return false }
+  @winding?.is_guess() != true and not @has_jumped
 }
 
 pub fn Feed.health(self, dish: Dish, now: Second) -> Health {
@@ -195,6 +202,10 @@ pub fn Feed.health(self, dish: Dish, now: Second) -> Health {
       and @latest is some(last)
       and is_possible(last, dish)
       and (now - last.time).abs() <= 5)
+  claim if result is :stale(_) | :ahead_of_clock(_) {
+    @latest is some(last) and is_possible(last, dish)
+  }
+
   claim if result is :live and @winding is some(count) { not count.is_guess() }
 
   if @trouble is some(reason) { return :unreadable(reason) }

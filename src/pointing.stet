@@ -2,11 +2,11 @@
 //
 // The plan can get ahead of the controller, while the board is planning or can't write the table.
 // The dish goes by the last table that was written, so each new plan has to start from that.
-import ./dish { Pose }
+import ./dish { Dish, Pose, is_within_limits, is_within_speed }
 import ./feed { Report }
 import ./pass { Second }
 import ./pointing_table { seconds_ahead }
-import ./route { Route }
+import ./route { Route, never_too_far }
 
 // The table may be at most 10 seconds old. This leaves room for a late tick.
 const rewrite_seconds = 5
@@ -19,12 +19,10 @@ const longest_silence = 30
 // Why the dish should stand still.
 pub type Stop = by_operator | by_reports
 
-// A table that was written. It has this route's rows from `start` on.
-data Sent { route: Frozen<Route>, start: Second }
+// A table that was written. Its rows are from this route, and the last is for `end`.
+pub data Sent { route: Frozen<Route>, end: Second }
 
-fn Sent.end(self) -> Second { @start + seconds_ahead }
-
-type Course =
+pub type Course =
   | stopped(since: Second, pose: Pose)  // the table is the header alone
   | following(sent: Sent)
   | diverted(sent: Sent, pose: Pose)  // the dish isn't where the table has it
@@ -33,7 +31,7 @@ type Course =
 pub data Write { time: Second, had_rows: Bool, failure: Text? }
 
 pub type Pointing {
-  course: Course,
+  pub readonly course: Course,
   last_write: Write,
   // Whether the plan has changed since then.
   has_new_plan: Bool = false,
@@ -41,6 +39,28 @@ pub type Pointing {
   pub readonly is_held: Bool = false,
   // When the last trusted report was made.
   pub readonly trusted_at: Second? = none,
+}
+  // After a write that worked, the controller has just what was written.
+  claim if @last_write.failure is none {
+    match @course {
+      :following(sent) | :diverted(sent, _) =>
+        @last_write.had_rows and sent.end == @last_write.time + seconds_ahead
+      :stopped(_, _) => not @last_write.had_rows
+    }
+  }
+
+pub spec fn Pointing.suits(self, dish: Dish) -> Bool {
+  match @course {
+    :stopped(_, pose) => is_within_limits(dish, pose)
+    :following(sent) => sent.route.dish == dish
+    :diverted(sent, pose) => sent.route.dish == dish and is_within_limits(dish, pose)
+  }
+}
+
+// The last table isn't from another route, or else that's known.
+pub spec fn Pointing.knows_of(self, route: Frozen<Route>) -> Bool {
+  sent = @sent() else return true
+  sent.route == route or @has_new_plan or @last_write.failure is not none
 }
 
 // The header alone has just been written.
@@ -54,12 +74,21 @@ pub fn Pointing.new(pose: Pose, now: Second) -> Pointing {
 // Returns where the dish is taken to be. It stands still once its table has run out.
 pub fn Pointing.pose_at(self, time: Second) -> Pose {
   match @course {
-    :following(sent) => sent.route.value.pose_at(min(time, sent.end()))
+    :following(sent) => sent.route.value.pose_at(min(time, sent.end))
     :stopped(_, pose) | :diverted(_, pose) => pose
   }
 }
 
-fn Pointing.sent(self) -> Sent? {
+pub proof fn keeps_to_speed(pointing: Pointing, dish: Dish, from: Second, to: Second) {
+  require pointing.suits(dish) and from <= to
+  claim is_within_speed(dish, pointing.pose_at(from), pointing.pose_at(to), to - from)
+
+  if pointing.course is :following(sent) {
+    never_too_far(sent.route.value, min(from, sent.end), min(to, sent.end))
+  }
+}
+
+pub fn Pointing.sent(self) -> Sent? {
   match @course {
     :following(sent) | :diverted(sent, _) => sent
     :stopped(_, _) => none
@@ -67,21 +96,23 @@ fn Pointing.sent(self) -> Sent? {
 }
 
 // Takes the dish to be here until the next table, whatever the last one says.
-pub fn Pointing.place_dish(edit self, pose: Pose) {
-  @course = match @course {
+pub fn Pointing.with_dish_at(self, pose: Pose) -> Pointing {
+  course: Course = match @course {
     :following(sent) | :diverted(sent, _) => :diverted(sent, pose)
     :stopped(since, _) => :stopped(since, pose)
   }
+
+  Pointing { ..self, course }
 }
 
 // Returns whether the dish was following the last table in the second that begins at `time`.
 pub fn Pointing.is_borne_out_by(self, report: Report, time: Second) -> Bool {
-  @sent() is some(sent) and time <= sent.end() and report.agrees_with(sent.route.value, time)
+  @sent() is some(sent) and time <= sent.end and report.agrees_with(sent.route.value, time)
 }
 
-// Undoes `place_dish`.
-pub fn Pointing.rejoin_table(edit self) {
-  if @sent() is some(sent) { @course = :following(sent) }
+// Undoes `with_dish_at`.
+pub fn Pointing.back_on_table(self) -> Pointing {
+  if @sent() is some(sent) { Pointing { ..self, course: :following(sent) } } else { self }
 }
 
 pub fn Pointing.is_header_alone(self) -> Bool { @course is :stopped(_, _) }
@@ -98,11 +129,12 @@ pub fn Pointing.has_recent_report(self, now: Second) -> Bool {
   @trusted_at is some(time) and now - time <= longest_silence
 }
 
-// The dish stays where it has got to, and a silence isn't made to look shorter.
+// The plan starts again from where the dish has got to, and a silence isn't made to look shorter.
 pub fn Pointing.set_clock_back(edit self, from: Second, to: Second) {
-  @place_dish(@pose_at(from))
+  self = @with_dish_at(@pose_at(from))
   if @course is :stopped(since, pose) { @course = :stopped(min(since, to), pose) }
   @trusted_at = @trusted_at.map(time => time - (from - to))
+  @has_new_plan = true
 }
 
 pub fn Pointing.note_new_plan(edit self) { @has_new_plan = true }
@@ -120,7 +152,7 @@ pub fn Pointing.is_write_due(self, now: Second, has_rows: Bool) -> Bool {
 pub fn Pointing.note_write(edit self, take write: Write, take route: Frozen<Route>) {
   if write.failure is none {
     @course = if write.had_rows {
-      :following(Sent { route, start: write.time })
+      :following(Sent { route, end: write.time + seconds_ahead })
     } else if @course is :stopped(_, _) {
       @course
     } else {

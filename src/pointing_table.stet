@@ -3,10 +3,10 @@ import csv
 import time
 import ./angle { bearing_of }
 import ./clock_text
-import ./dish { Pose }
+import ./dish { Pose, is_within_limits, is_within_speed }
 import ./feed { Controller }
 import ./pass { Pass, Second }
-import ./route { Activity, Route, Step }
+import ./route { Activity, Route, Step, never_too_fast }
 
 // The last row is this long after the first.
 pub const seconds_ahead = 600
@@ -16,7 +16,31 @@ pub const header = "time,rotation,elevation,action,satellite\n"
 // `step` is for the second that follows, and is none if the dish waits.
 pub data Row { time: Second, pose: Pose, step: Step? }
 
+pub spec fn are_rows_of(rows: [Row], route: Route, start: Second) -> Bool {
+  rows.size == 601
+    and (every at, row in rows { row.time == start + at and row.is_true_to(route) })
+    and every at in 1..rows.size {
+      is_within_speed(route.dish, rows[at - 1].pose, rows[at].pose, 1)
+    }
+}
+
+// It says `track` just if its second is contact, and then it's for the pass that's heard.
+spec fn Row.is_true_to(self, route: Route) -> Bool {
+  @pose == route.pose_at(@time)
+    and is_within_limits(route.dish, @pose)
+    and route.heard_at(@time) == if @action() is :track { @step?.pass } else { none }
+    and (@action() is not :track or @step is not none)
+}
+
 pub fn rows_of(route: Route, start: Second) -> List<Row> {
+  claim are_rows_of(result, route, start)
+
+  prove every time in start..Int.max_value() {
+    is_within_speed(route.dish, route.pose_at(time), route.pose_at(time + 1), 1)
+  } by {
+    never_too_fast(route, time)
+  }
+
   List.filled_by(seconds_ahead + 1, at => Row {
     time: start + at,
     pose: route.pose_at(start + at),

@@ -123,6 +123,8 @@ pub fn Route.pose_at(self, time: Second) -> Pose {
 
 // Returns none if the dish holds still in the second that begins at `time`.
 pub fn Route.step_at(self, time: Second) -> Step? {
+  claim @heard_at(time) == if result?.activity == :contact { result?.pass } else { none }
+
   step = try @steps.get(@steps_before(time))
   if step.time == time { step } else { none }
 }
