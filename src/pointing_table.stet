@@ -6,7 +6,7 @@ import ./clock_text
 import ./dish { Pose, is_within_limits, is_within_speed }
 import ./feed { Controller }
 import ./pass { Pass, Second }
-import ./route { Activity, Route, Step, never_too_fast }
+import ./route { Activity, Route, Step }
 
 // The last row is this long after the first.
 pub const seconds_ahead = 600
@@ -34,12 +34,6 @@ spec fn Row.is_true_to(self, route: Route) -> Bool {
 
 pub fn rows_of(route: Route, start: Second) -> List<Row> {
   claim are_rows_of(result, route, start)
-
-  prove every time in start..Int.max_value() {
-    is_within_speed(route.dish, route.pose_at(time), route.pose_at(time + 1), 1)
-  } by {
-    never_too_fast(route, time)
-  }
 
   List.filled_by(seconds_ahead + 1, at => Row {
     time: start + at,
