@@ -42,6 +42,7 @@ None.
 - While writes fail, the plan keeps starting from where the last table has the dish, and a dish that follows that table isn't off plan. One that reports from elsewhere is taken to stay there until its next report.
 - Once the header alone has been written, no report raises "Off plan", even if the dish has moved. A late one, made before the stop, leaves the dish where it stopped if it could have got there.
 - A report stops the dish as past the limits if it's over 1° past one, whatever its time. With `--pointing`, the last readable report counts even if a bad line came before the board could read it.
+- A table is written only in the second that it starts in. If planning overruns that three times running, it counts as a failed write.
 - The header alone is written again as often as a table is. Lines end in LF.
 - An earlier table is the header and any number of well-formed rows. The header is first written once the predictions have loaded.
 - If the header can't be written on the way out, the board tries for two more seconds, and then says that the dish wasn't stopped and exits with a failure.

@@ -1,6 +1,6 @@
 # Antenna Pass Countdown
 
-A ground station board for the terminal. It counts down to satellite passes, and works out how the dish must turn to get the most contact without running out of cable. It advises the operator, and doesn't drive the dish.
+A ground station board for the terminal. It counts down to satellite passes, and works out how the dish must turn to get the most contact without running out of cable. With `--pointing`, it hands that plan to the dish's controller.
 
     stet build
     tmp/main examples/passes.csv --rehearse
@@ -27,6 +27,7 @@ That plays six made-up passes on a pretend clock. Press `f` to speed it up.
 | `r` | Reads the predictions again |
 | `w` | With `--bearings`, tries the next winding of the cables |
 | `c` | With `--bearings`, confirms the winding. Without, clears the warning that reports jump at north |
+| `x`, `g` | With `--pointing`, stops the dish, and lets it go again |
 | `f` | In a rehearsal, runs at 1×, 10× or 60× |
 | `q` | Quits |
 
@@ -56,8 +57,35 @@ If the dish is more than 1° from the plan, the board plans again from there. It
 
 **If the controller gives only compass bearings,** add `--bearings`, and the board counts the turns. A number outside 0° to 360° is then a bad report. The first bearing takes the winding within the limits that's nearest `--start-rotation`, or the lower on a tie. The board warns that the winding is a guess unless only one fits, and again whenever it may have missed a turn. Check the cables, press `w` until the Dish line is right, and then press `c`, which clears the warning until the count is next in doubt. `w` goes to the next higher winding that fits, or round to the lowest, and plans again. Both keys need a readable report within 5 seconds of the clock.
 
+## Driving the dish
+
+    tmp/main examples/passes.csv --reports dish.log --pointing dish.csv
+
+That keeps a table in dish.csv, for a controller that follows it and stands still when it has no row for the time:
+
+    time,rotation,elevation,action,satellite
+    2027-01-15T08:00:00Z,350.000,10.000,track,NOAA 19
+
+It has 601 rows, a second apart, from the second in which it's written. The action is for the second that follows: `track`, `turn`, `unwind`, `catch up` or `wait`. With `--bearings`, the rotations are bearings. The table is replaced whole whenever the plan changes, and every 5 seconds, so the controller has to open it afresh, and its folder has to be writable. Each starts where the last has the dish, unless a report or `w` says otherwise.
+
+**To stop the dish,** the board writes the header alone. It does that:
+- from `x` until `g`;
+- until the first trusted report, and whenever the last was made over 30 seconds ago;
+- while the last readable report is past the limits;
+- while the winding is a guess, or the warning that reports jump at north stands;
+- on `q`, Ctrl-C or SIGTERM.
+
+It says "Stopped" once the header is written. The dish is taken to stand where it stopped or where it reports, the figures are what you'd get if it went now, and contact is "unconfirmed".
+
+The board won't start if the table's path can't be written, is the file of reports, or holds anything but an earlier table. An empty file will do. If a later write fails, it warns "Can't write the table" and tries again each second. **Until one works, the dish follows the old table, even after `x`.**
+
 ## Limits
-- Reports come from a file, and the board only advises.
+- Reports come from a file.
+- Tables take over by whole seconds. A dish that's partway through a second's move can be that far from the new table, and be called off plan.
+- A stray report reaches the table until the next.
+- `x` waits for "Planning…", so it's no emergency stop. So do the other stops.
+- A board that's killed, or suspended by Ctrl-Z, leaves up to ten minutes of rows.
+- Tables aren't synced to the disk, so a power cut can leave an older one, or part of one.
 - A plan starts when its report was made, so a late report can overstate contact by up to 5 seconds.
 - One stray report is planned from until the next. With `--bearings`, two that agree can put the count out.
 - There's no beam width, tipping over or acceleration. A near miss isn't contact, elevation ends at 90°, and each axis has one top speed.
@@ -73,22 +101,25 @@ These hold whatever the planner proposes, after any run of keys, reloads, report
 - **The figures.** A pass's contact time is the number of such seconds that are left, and the header's is their sum. The large countdown runs to the second at which the contact under way ends, or the next begins. Each second that's left of a pass is marked as contact just if it is, and a cell of the strip is contact only if all that's left of it is.
 - **Too fast.** The stretches that are found to be too fast are just the seconds in which a satellite within reach outruns either axis. Showing them is only tested.
 - **Skips.** The dish doesn't follow a skipped pass, or move for it. A key changes only the selected pass's choice. After a reload, a pass is skipped just if it's matched with one that was.
-- **Reports.** A report is trusted just if it was readable, is within 5 seconds of the clock and is at most 1° past a limit. After a new trusted report, the plan is within 1° of it in its second, or now if that's earlier. If it was made before the plan starts, the dish only has to have had time to get there. A report changes the plan only by making it start from there, in that second if it's trusted, and otherwise now. Apart from the first, only a trusted one that's off the plan does so, and that sets the warning.
+- **Tables.** The rows that the board gives out are the plan's next 601 seconds, and keep to the dish's limits and speed. A row is `track` just if its second is contact, and is then for that pass. The first row is where the last table written has the dish, or where it stopped, however long planning took or writes failed, unless a report, `w` or a clock that was set back has placed it since. If no write is due and the last one worked, the controller has the stop that it should, or else this very plan, written less than 10 seconds ago.
+- **Stops.** The board gives out no rows just while `x` stands, no trusted report is known from the last 30 seconds, the last one read is over 1° past a limit, the winding is a guess or the jump warning stands. Only `g` ends `x`.
+- **Reports.** A report is trusted just if it was readable, is within 5 seconds of the clock and is at most 1° past a limit. After a new trusted report, the plan is within 1° of it in its second, or now if that's earlier. If it was made before the plan starts, the dish only has to have had time to get there. A report changes the plan only by making it start from there, in that second if it's trusted, and otherwise now. Apart from the first, only a trusted one that's off the plan does so, and that sets the warning. With `--pointing` there are two exceptions. A report may agree with the last table written in place of the plan, and a dish that's stopped, or about to be, is planned for from now. Once it has stopped, a report needn't be off the plan to change it, or set the warning.
 - **Without `--bearings`,** each readable report is kept just as it was read, and no turns are counted.
 - **With `--bearings`,** counting only adds whole turns, and a number outside 0° to 360° is a bad report that leaves the count alone. No winding within the limits is nearer the starting rotation than the first bearing's, which is a guess if there's another. One step of the count is right if it's called certain, whatever the reading before it was, provided that the step before that one was right too if it was certain, the bearing is true, and the dish kept to its limits and speed. A guess is never over 1° past a limit, if the dish can face that way within them.
 - **`w` and `c`.** `w` passes over no winding within the limits, and makes the count a guess. It changes the plan only with the count, and then starts it from there. `c` ends the guess and leaves the count as it is. Without a fresh report, neither changes the count or the plan. What counts as fresh for them is only tested.
 
-The proofs begin with passes and reports that have been read, and end with the numbers that are handed to the screen. They're about the plan, and not what a real dish does, and they don't rule out a panic.
+The proofs begin with passes and reports that have been read, and end with the numbers that are handed to the screen or the table. They're about the plan, and not what a real dish does, and they don't rule out a panic.
 
 ## What's only tested
 - That the plan gets the most contact possible, by priority, and then turns least, and so that a skip or a raise does no harm. It's compared with a search of every possible movement in small generated skies.
 - Whole runs of bearings, and spotting a stray number or a jump at north. The rotation is compared with a generated dish's, at up to 15° a second, through silences, single strays, runs of up to five error codes, `w` and true confirmations. From the first bearing on, each true one has to be used, and a count that's wrong has to come with a warning.
 - That `clash` means other passes cost this one contact. What a pass would get alone is compared with that search of every movement, and each clash in generated shifts with a plan for that pass alone. The note `cable` is compared with a try of every winding.
-- When the board says "unconfirmed until" or "Planning…", that keys typed ahead go to the right pass, and what shows on a small terminal.
+- When the board says "unconfirmed until", "Stopped" or "Planning…", that keys typed ahead go to the right pass, and what shows on a small terminal.
+- The table's text, its bearings and the actions other than `track`; that it's written when it's due and in its first second; refusing a path; and stopping on the way out. In generated shifts with slow planning, failed writes and late or bad reports, a dish obeys the text of each table, and has to keep to its limits and speed.
 - Which passes a reload matches up, that it keeps priorities and warnings, which pass is selected, that an old first report is used, and that a dish which follows the plan isn't called off plan.
 - Which mark a second gets if it isn't contact, and turning the figures into characters. The header, the large countdown and the strip are read off generated screens.
 - Reading options, predictions and reports, filling in a path between its rows, and the rest of the screen.
 
 Indexes, overflow and the ranges of angles are checked as it runs, where the compiler hasn't proved them. So is the rule that the planner proposes its moves in order of time.
 
-A week of 50 satellites (2,100 passes) takes about a second to load, and as long after a key that changes the plan. It uses 250 MB, and up to 700 MB while it reloads.
+A week of 50 satellites (2,100 passes) takes about a second to load, and as long after a key that changes the plan. It uses 250 MB, and up to 700 MB while it reloads. With `--pointing`, a stopped dish is planned for again each second, which takes under a tenth of a second and up to 100 MB more.
