@@ -9,8 +9,10 @@ data Station {
   board: Board,
   file: Text = header,
   can_write: Bool = true,
-  // The rotation and the elevation that the dish is at.
+  // The rotation and the elevation that the dish is at, if it's on time.
   aim: (F64, F64) = (180.0, 0.0),
+  // What that was in each second so far.
+  aims: Map<Int, (F64, F64)> = Map(),
 }
 
 fn Station.new(controller: Controller = :counts_turns, rises: Int = 120) -> Station {
@@ -43,12 +45,16 @@ fn Station.hear(edit self, line: Str) {
 fn Station.jump_to(edit self, now: Int) {
   @board.advance_to(now)
   @aim = row_for(@file, now) else @aim
+  @aims[now] = @aim
 }
 
-fn Station.run_to(edit self, end: Int) {
+// The dish is `behind` seconds behind the tables, and its reports are read `delay` seconds late.
+fn Station.run_to(edit self, end: Int, behind: Int = 0, delay: Int = 0) {
   for now in @board.now + 1..=end {
     @jump_to(now)
-    @hear(report_line(now, @aim.0, @aim.1))
+    made = max(now - delay, 0)
+    (rotation, elevation) = @aims.get(max(made - behind, 0)) else panic("no second was left out")
+    @hear(report_line(made, rotation, elevation))
     expect not @board.is_off_plan()
   }
 }
@@ -270,4 +276,22 @@ test "a write that fails is tried each second, and the dish moves on until the s
   station.can_write = true
   station.run_to(20)
   expect station.is_stopped(:by_operator) and station.board.planned_pose() == pose(240, 10)
+}
+
+test "a dish that's up to two seconds behind is left to get on with it" {
+  controller = each<Controller>(:counts_turns, :gives_bearings(180_000))
+  (behind, delay) = each((1, 0), (2, 0), (2, 3), (2, 5))
+  var station = Station.new(controller, rises: 70)
+  station.board.advance_to(-1)
+  station.run_to(0)
+
+  (first, rows) = (copy station.file, station.rows())
+  expect rows[20] == "240.000,10.000,turn,A" and rows[57] == "350.000,10.000,wait,"
+  for at, row in rows { expect row.contains("track") == (70 <= at < 130) }
+
+  for now in 1..=135 {
+    station.run_to(now, behind, delay)
+    expect row_for(station.file, now) == row_for(first, now)
+    if station.begins_at(now) { expect station.rows()[..601 - now] == rows[now..] }
+  }
 }
