@@ -11,6 +11,8 @@ const quick_dish = Dish { max_rotation: 400_000, turn_speed: 12_000, tilt_speed:
 type Which = Int where 0 <= it <= 2
 type Seconds = Int where 0 <= it <= 35
 type Delay = Int where 0 <= it <= 4
+type Behind = Int where 0 <= it <= 2
+type Age = Int where -5 <= it <= 5
 type Rate = Int where -14 <= it <= 14
 
 data Prediction { rises: Seconds, bearing: u8, rate: Rate }
@@ -52,7 +54,10 @@ data Shift {
   gives_bearings: Bool,
   // How late the reports are.
   lag: Delay,
-  // Where the dish really was in each second so far.
+  // How many seconds the reports have the dish behind its tables, from when it last set out.
+  behind: Behind = 0,
+  set_out_at: Int = 0,
+  // Where the tables had the dish in each second so far.
   trail: List<Aim> = [Aim { rotation: 180_000, elevation: 0 }],
   // The last table that was written, and when.
   lines: List<Line> = [],
@@ -101,9 +106,14 @@ fn Shift.pass_time(edit self, seconds: Int) {
   }
 }
 
+fn Shift.aim_at(self, time: Int) -> Aim {
+  if @lines.is_empty() or time < @set_out_at { return @trail[time] }
+  @trail[max(time - @behind, @set_out_at)]
+}
+
 fn Shift.report(edit self, is_past_limits: Bool = false) {
   time = max(@now() - @lag, 0)
-  real = @trail[time]
+  real = @aim_at(time)
   rotation = if @gives_bearings { real.rotation.floor_mod(360_000) } else { real.rotation }
   elevation = if is_past_limits { 99_000 } else { real.elevation }
   @board.advance_to(@now())
@@ -134,6 +144,7 @@ fn Shift.tick(edit self) {
 }
 
 fn Shift.write(edit self) {
+  if @lines.is_empty() { @set_out_at = @now() }
   (@lines, @written_at) = (untimed_rows(@board.table_text()).map(row => read_line(row)), @now())
   @board.note_write(none)
   expect @lines.size == if @should_be_stopped() { 0 } else { 601 }
@@ -170,7 +181,7 @@ fn Shift.apply(edit self, event: Event) {
     }
     :confirm => {
       @report()
-      if @board.report()?.rotation == @trail[max(@now() - @lag, 0)].rotation {
+      if @board.report()?.rotation == @aim_at(max(@now() - @lag, 0)).rotation {
         @board.confirm_winding()
         @is_guess = false
       }
@@ -209,5 +220,68 @@ test "a plan that would have got to the same place another way doesn't put a lat
   for event in [Event.wait(16), :reload(4), each<Event>(:past_limits, :go), :confirm] {
     shift.apply(event)
     expect not shift.board.is_off_plan()
+  }
+}
+
+// Each table has to start where the last had the dish, so one that held it back would fail.
+test "a dish that's up to two seconds behind is never called off plan or held back" (
+  predictions: [Prediction; 3],
+  gives_bearings: Bool,
+  lag: Delay,
+  events: Events,
+) {
+  var shift = Shift { ..Shift.new(predictions, gives_bearings, lag), behind: each<Behind>(1, 2) }
+  for event in [Event.wait(4)] + events {
+    shift.apply(event)
+    expect shift.is_guess or not shift.board.is_off_plan()
+  }
+}
+
+// Returns the angles on either side of 1° from the range, and whether each is within it.
+fn edges_of(angles: [Int]) -> [(Int, Bool); 4] {
+  sorted = angles.sorted()
+  (low, high) = (sorted[0] - 1000, sorted[sorted.size - 1] + 1000)
+  [(low - 1, false), (low, true), (high, true), (high + 1, false)]
+}
+
+// Gives copies of the board a report from each edge of where a dish may be at this time.
+fn Shift.try_edges(self, time: Int) {
+  var later = copy self
+  later.pass_time(6)
+  aims = later.trail[max(time - 2, @set_out_at)..time + 2]
+  for (rotation, turned_near) in edges_of(aims.map(aim => aim.rotation)) {
+    for (elevation, tilted_near) in edges_of(aims.map(aim => aim.elevation)) {
+      line = report_line(time, F64(rotation) / 1000.0, F64(elevation) / 1000.0)
+      @try_report(line, is_in_range: turned_near and tilted_near)
+    }
+  }
+}
+
+fn Shift.try_report(self, line: Str, is_in_range: Bool) {
+  var board = copy @board
+  board.receive(line)
+  if board.feed_health() == :past_limits { return }
+
+  report = board.report() else panic("the line is readable")
+  second = min(report.time, @now())
+  is_on_plan = report.agrees_with(@board.route.value, second)
+    or @board.pointing?.is_borne_out_by(report, second) == true
+  if is_on_plan or is_in_range {
+    expect board.route == @board.route and not board.is_off_plan()
+  } else {
+    expect board.route.origin == quick_dish.nearest_allowed(report.pose()) and board.is_off_plan()
+  }
+}
+
+test "a report that's off the plan is let be just if it's within 1° of where the tables were" (
+  predictions: [Prediction; 3],
+  age: Age,
+  events: Events,
+) {
+  var shift = Shift.new(predictions, false, 0)
+  for event in [Event.wait(4)] + events {
+    shift.apply(event)
+    time = shift.now() - age
+    if not shift.lines.is_empty() and time + 1 >= shift.set_out_at { shift.try_edges(time) }
   }
 }
