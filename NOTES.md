@@ -10,13 +10,15 @@ None.
 4. A second spent unwinding or catching up is never counted as contact, and no second is counted for two passes.
 5. A pass that I skip gets no time, and skipping it never makes the rest of the plan worse.
 6. A pass never loses contact to a pass of lower priority, and raising its priority never costs it contact.
-7. The plan starts from where the dish says it is, and I'm told when that report can't be trusted.
+7. The plan starts from where the dish says it is, unless it's only trailing its tables, and I'm told when that report can't be trusted.
 8. Without `--bearings`, the board never adds or removes a turn.
 9. With it, from the first report on, true bearings and true confirmations never leave me a turn out without a warning, if the dish keeps to its limits and speed.
 10. A pass never shows `clash` unless other passes cost it contact.
 11. No table takes my dish past its limits or speed, from row to row or, reports and `w` apart, from one table to the next.
 12. While the dish should be stopped, no row is written.
 13. A row says `track` just if the board counts that second as contact.
+14. A dish that follows the tables up to two seconds behind is never called off plan or held back by its reports.
+15. Any other trusted report that's off plan still warns me, and the plan starts from it.
 
 ## Other rules
 - Among passes of equal priority, the most contact in total wins, even if that leaves a pass early or drops it. Among equal plans, the one with the least turning between passes wins.
@@ -40,6 +42,9 @@ None.
 - When room is short, the sky plot gives way first, also to a warning or a countdown that's too wide to fit beside it. The strip is next, then the Plan, Dish and Cable lines, and then the bottom line.
 - Keys that are typed during "Planning…" are carried out afterward, in order, except that a reload goes last. Each acts on the pass that was selected when it was typed.
 - While writes fail, the plan keeps starting from where the last table has the dish, and a dish that follows that table isn't off plan. One that reports from elsewhere is taken to stay there until its next report.
+- The range that a report may trail goes by its own time, even if that's ahead of the clock. If the clock is set back, the last few seconds of the range move back with it.
+- A late report places the dish when it was made. From then until it was read, the new plan stands in for the tables in that range.
+- While writes fail, a report that trails the old table ends the plan from a stray one, just as a report that's on that table does. Otherwise the next table would start from the stray, against rule 2.
 - Once the header alone has been written, no report raises "Off plan", even if the dish has moved. A late one, made before the stop, leaves the dish where it stopped if it could have got there.
 - A report stops the dish as past the limits if it's over 1° past one, whatever its time. With `--pointing`, the last readable report counts even if a bad line came before the board could read it.
 - A table is written only in the second that it starts in. If planning overruns that three times running, it counts as a failed write.

@@ -231,6 +231,8 @@ pub fn Board.advance_to(edit self, now: Second) {
   if now < @now {
     @reroute(@planned_pose(), now)
     if edit handed is some(pointing) { pointing.set_clock_back(@now, now) }
+  } else if edit handed is some(pointing) {
+    pointing.advance(@now, now)
   }
 
   // Late reports are compared with the plan, so it has to be right about the last few seconds too.
@@ -515,10 +517,18 @@ fn Board.check_against_plan(edit self, report: Report, time: Second) {
   }
 
   if not is_first and @pointing is some(pointing) and pointing.is_borne_out_by(report, time) {
-    return @take_over(pointing.back_on_table(), @now)
+    return @take_over(pointing.back_on_table(@now), @now)
   }
 
   if agrees { return }
+  if not is_first and @pointing is some(pointing) {
+    if pointing.is_trailed_by(report, @now) { return }
+
+    // A stray report that no table was written for mustn't outlast a dish that's still following.
+    back = pointing.back_on_table(@now)
+    if back.is_trailed_by(report, @now) { return @take_over(back, @now) }
+  }
+
   if not is_first { @strayed_at = @now }
   @start_from(report, time)
 }
@@ -531,7 +541,10 @@ fn Board.start_from(edit self, report: Report, time: Second) {
   handed = @pointing.take()
   @reroute(report.pose(), start)
 
-  var pointing = handed?.with_dish_at(@planned_pose()) else return
+  // The new plan stands in for the tables since a late report was made. Otherwise the reports that
+  // are on their way would have nothing to trail, and each could put the next off plan.
+  past = List.filled_by(@now - start, ago => @route.value.pose_at(@now - 1 - ago))
+  var pointing = handed?.with_dish_at(@planned_pose(), past) else return
   pointing.note_new_plan()
   @pointing = pointing
 }

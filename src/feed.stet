@@ -49,6 +49,12 @@ fn is_near(value: Angle, a: Angle, b: Angle, slack: Angle = 0) -> Bool {
   min(a, b) - tolerance - slack <= value <= max(a, b) + tolerance + slack
 }
 
+// Returns whether each axis is within 1° of the range that these poses cover.
+pub fn Report.is_in_range_of(self, poses: [Pose]) -> Bool {
+  poses.any(a => poses.any(b => is_near(@rotation, a.rotation, b.rotation)))
+    and poses.any(a => poses.any(b => is_near(@elevation, a.elevation, b.elevation)))
+}
+
 pub fn Report.is_within_limits(self, dish: Dish) -> Bool {
   is_near(@rotation, dish.min_rotation, dish.max_rotation)
     and is_near(@elevation, dish.min_elevation, dish.max_elevation)

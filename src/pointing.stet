@@ -3,7 +3,7 @@
 // The plan can get ahead of the controller, while the board is planning or can't write the table.
 // The dish goes by the last table that was written, so each new plan has to start from that.
 import ./dish { Dish, Pose, is_within_limits, is_within_speed }
-import ./feed { Report }
+import ./feed { Report, fresh_seconds }
 import ./pass { Second }
 import ./pointing_table { seconds_ahead }
 import ./route { Route, never_too_far }
@@ -15,6 +15,12 @@ const retry_seconds = 1
 
 // The dish is stopped once its last trusted report is older than this many seconds.
 const longest_silence = 30
+
+// A dish may run this many seconds behind its tables.
+const longest_lag = 2
+
+// The oldest report that's trusted may be from a dish that's as far behind as it may be.
+const seconds_remembered = fresh_seconds + longest_lag
 
 // Why the dish should stand still.
 pub type Stop = by_operator | by_reports
@@ -32,6 +38,9 @@ pub data Write { time: Second, had_rows: Bool, failure: Text? }
 
 pub type Pointing {
   pub readonly course: Course,
+  // Where the tables had the dish one second ago, two seconds ago and so on. It never goes back
+  // before the dish was last stopped or placed.
+  pub readonly past: List<Pose> = [],
   last_write: Write,
   // Whether the plan has changed since then.
   has_new_plan: Bool = false,
@@ -79,6 +88,20 @@ pub fn Pointing.pose_at(self, time: Second) -> Pose {
   }
 }
 
+// Returns where the tables had the dish, or will have it, or none if that's too long ago.
+pub fn Pointing.recall(self, time: Second, now: Second) -> Pose? {
+  if time < now { @past.get(now - 1 - time) } else { @pose_at(time) }
+}
+
+pub fn Pointing.advance(edit self, from: Second, to: Second) {
+  require from <= to
+
+  @past = List.filled_by(
+    min(@past.size + to - from, seconds_remembered),
+    ago => @recall(to - 1 - ago, from) else panic("the past goes back no further than it did"),
+  )
+}
+
 pub proof fn keeps_to_speed(pointing: Pointing, dish: Dish, from: Second, to: Second) {
   require pointing.suits(dish) and from <= to
   claim is_within_speed(dish, pointing.pose_at(from), pointing.pose_at(to), to - from)
@@ -96,13 +119,13 @@ pub fn Pointing.sent(self) -> Sent? {
 }
 
 // Takes the dish to be here until the next table, whatever the last one says.
-pub fn Pointing.with_dish_at(self, pose: Pose) -> Pointing {
+pub fn Pointing.with_dish_at(self, pose: Pose, take past: List<Pose> = []) -> Pointing {
   course: Course = match @course {
     :following(sent) | :diverted(sent, _) => :diverted(sent, pose)
     :stopped(since, _) => :stopped(since, pose)
   }
 
-  Pointing { ..self, course }
+  Pointing { ..self, course, past }
 }
 
 // Returns whether the dish was following the last table in the second that begins at `time`.
@@ -110,9 +133,17 @@ pub fn Pointing.is_borne_out_by(self, report: Report, time: Second) -> Bool {
   @sent() is some(sent) and time <= sent.end and report.agrees_with(sent.route.value, time)
 }
 
-// Undoes `with_dish_at`.
-pub fn Pointing.back_on_table(self) -> Pointing {
-  if @sent() is some(sent) { Pointing { ..self, course: :following(sent) } } else { self }
+// Returns whether the report could be from a dish that's a little behind its tables.
+pub fn Pointing.is_trailed_by(self, report: Report, now: Second) -> Bool {
+  times = List.filled_by(longest_lag + 2, at => report.time - longest_lag + at)
+  report.is_in_range_of(times.filter_map(time => @recall(time, now)))
+}
+
+// Undoes `with_dish_at`, though what came before that stays forgotten.
+pub fn Pointing.back_on_table(self, now: Second) -> Pointing {
+  :diverted(sent, _) = @course else return self
+  back = Pointing { ..self, course: :following(sent) }
+  Pointing { ..back, past: List.filled_by(@past.size, ago => back.pose_at(now - 1 - ago)) }
 }
 
 pub fn Pointing.is_header_alone(self) -> Bool { @course is :stopped(_, _) }
@@ -131,7 +162,7 @@ pub fn Pointing.has_recent_report(self, now: Second) -> Bool {
 
 // The plan starts again from where the dish has got to, and a silence isn't made to look shorter.
 pub fn Pointing.set_clock_back(edit self, from: Second, to: Second) {
-  self = @with_dish_at(@pose_at(from))
+  self = @with_dish_at(@pose_at(from), copy @past)
   if @course is :stopped(since, pose) { @course = :stopped(min(since, to), pose) }
   @trusted_at = @trusted_at.map(time => time - (from - to))
   @has_new_plan = true
@@ -151,6 +182,7 @@ pub fn Pointing.is_write_due(self, now: Second, has_rows: Bool) -> Bool {
 // If the write worked, the dish now follows this route, or stands where it had got to.
 pub fn Pointing.note_write(edit self, take write: Write, take route: Frozen<Route>) {
   if write.failure is none {
+    if not write.had_rows { @past.clear() }
     @course = if write.had_rows {
       :following(Sent { route, end: write.time + seconds_ahead })
     } else if @course is :stopped(_, _) {

@@ -2,7 +2,7 @@
 import ./board { Board }
 import ./dish { Dish }
 import ./feed { Controller }
-import ./helpers { level_pass, pose, report_line, row_for, untimed_rows }
+import ./helpers { level_pass, pose, report_line, row_for, steady_pass, untimed_rows }
 import ./pointing_table { header }
 
 data Station {
@@ -293,5 +293,135 @@ test "a dish that's up to two seconds behind is left to get on with it" {
     station.run_to(now, behind, delay)
     expect row_for(station.file, now) == row_for(first, now)
     if station.begins_at(now) { expect station.rows()[..601 - now] == rows[now..] }
+  }
+}
+
+// Returns whether a report that's made now changes the plan. If it does, it has to raise the
+// warning and begin the table.
+fn Station.is_moved_by(edit self, now: Int, rotation: F64, elevation: F64 = 10.0) -> Bool {
+  @jump_to(now)
+  @write()
+  (route, file, had_warning) = (copy @board.route, copy @file, @board.is_off_plan())
+  @hear(report_line(now, rotation, elevation))
+  if @board.route == route {
+    expect @file == file and @board.is_off_plan() == had_warning
+    return false
+  }
+
+  expect @board.is_off_plan() and @begins_at(now) and row_for(@file, now) == (rotation, elevation)
+  true
+}
+
+test "a dish that's stuck is planned for again every three seconds" {
+  var station = running_until(0)
+  for now in 1..=9 {
+    expect station.is_moved_by(now, 180.0, 0.0) == (now % 3 == 0)
+    expect station.board.is_off_plan() == (now >= 3)
+    expect station.rows()[0] == "180.000,0.000,turn,A"
+  }
+}
+
+test "a report may be 1° from where the table is, from two seconds before it to one after" {
+  var station = running_until(9)
+  (rotation, elevation, is_off_plan) = each(
+    (203.0, 10.0, false),
+    (214.0, 10.0, false),
+    (202.9, 10.0, true),
+    (214.1, 10.0, true),
+    (207.0, 8.9, true),
+  )
+  expect station.is_moved_by(10, rotation, elevation) == is_off_plan
+}
+
+test "a dish may still be on the rows of a table that has been replaced" {
+  var station = running_until(0)
+  station.run_to(10, behind: 2)
+  if each(true, false) { station.board.toggle_skip() } else { station.board.reload([]) }
+  station.write()
+  expect station.waits_at("210.000,10.000") and not station.is_moved_by(11, 207.0)
+
+  rotation = each(210.0, 207.0)
+  expect station.is_moved_by(12, rotation) == (rotation == 207.0)
+}
+
+test "a report can't trail the tables from before a report placed the dish" {
+  var station = running_until(9)
+  expect station.is_moved_by(10, 300.0) and station.is_moved_by(11, 213.0)
+  expect station.rows()[0] == "213.000,10.000,turn,A"
+}
+
+test "a report can't trail the tables from before a stop" {
+  var station = running_until(10)
+  for is_held in [true, false] { station.set_held(is_held) }
+  expect station.is_moved_by(11, 207.0)
+}
+
+test "a report can't trail the tables from before a new winding, even if no stop was written" {
+  var station = Station.new(:gives_bearings(180_000))
+  station.board.reload([])
+  station.report(0, 40.0)
+  station.board.confirm_winding()
+  for now in 1..=3 { station.report(now, 40.0) }
+  station.board.next_winding()
+  station.board.confirm_winding()
+  station.write()
+
+  station.report(4, 37.0)
+  expect station.board.is_off_plan() and station.board.planned_pose() == pose(397, 10)
+}
+
+test "a dish that trails is left alone when the clock is set back" {
+  var station = running_until(0)
+  station.run_to(14, behind: 2)
+  now = each(-100, 0, 12)
+  station.board.advance_to(now)
+  station.write()
+  for at, rotation in [219.0, 222.0, 225.0] {
+    expect not station.is_moved_by(now + 1 + at, rotation)
+  }
+}
+
+test "one late report that's too far behind doesn't put the rest off plan" {
+  var station = Station { ..Station.new(), aim: (180.0, 10.0) }
+  station.board.reload([steady_pass("B", 0, 60, 180, 2)])
+  station.board.advance_to(-1)
+  station.run_to(12, behind: 2, delay: 3)
+  station.report(13, 194.9, delay: 3)
+  expect station.board.is_off_plan()
+
+  for now in 14..=50 {
+    (rotation, _) = station.aims.get(now - 5) else panic("no second was left out")
+    station.report(now, rotation, delay: 3)
+    expect station.board.route.start == 10
+  }
+}
+
+test "while writes fail, a stray report is planned from only until one that trails" {
+  var station = running_until(10)
+  station.can_write = false
+  station.report(10, 100.0)
+  station.report(11, 210.0)
+  expect station.board.planned_pose() == pose(213, 10)
+
+  // The stray's warning ends on time.
+  for now in 12..=14 { station.jump_to(now) }
+  station.can_write = true
+  station.run_to(15, behind: 1)
+  expect station.begins_at(15) and station.rows()[0] == "225.000,10.000,turn,A"
+}
+
+test "a stray report that reached no table isn't part of the range" {
+  var station = running_until(10)
+  station.can_write = false
+  for at, rotation in [100.0, 213.0, 150.0] { station.report(10 + at, rotation) }
+  expect station.board.planned_pose() == pose(150, 10)
+}
+
+test "without a table, a dish that's a second behind is off plan" {
+  var board = Board.new(Dish {}, [level_pass("A", 70, [350, 10, 30])], pose(180, 0), 0)
+  for now in 0..=1 {
+    board.advance_to(now)
+    board.receive(report_line(now, 180.0, 0.0))
+    expect board.is_off_plan() == (now == 1) and board.planned_pose() == pose(180, 0)
   }
 }
