@@ -36,6 +36,8 @@ pub type Board {
   used_report: Report? = none,
   // When a report last made us plan again.
   strayed_at: Second? = none,
+  // Whether `used_report` was off the plan, but only trailed the tables.
+  is_trailing: Bool = false,
   // This is none unless the plan is handed to the dish's controller.
   pub readonly pointing: Pointing? = none,
 }
@@ -155,6 +157,7 @@ pub fn Board.reload(edit self, take passes: List<Pass>) {
     feed: @feed,
     used_report: @used_report,
     strayed_at: @strayed_at,
+    is_trailing: @is_trailing,
     pointing: @pointing,
   }
 
@@ -344,7 +347,7 @@ pub fn Board.is_off_plan(self) -> Bool {
 // only if it stops the dish, which faces the same way on each.
 pub fn Board.is_unconfirmed(self) -> Bool {
   if @reason_to_stop() is not none or @pointing?.failure() is not none { return true }
-  @feed is not none and (@is_off_plan() or not @is_report_trusted())
+  @feed is not none and (@is_off_plan() or @is_trailing or not @is_report_trusted())
 }
 
 pub fn Board.have_reports_jumped(self) -> Bool { @feed is some(feed) and feed.has_jumped }
@@ -387,7 +390,7 @@ pub fn Board.next_winding(edit self) {
 
   feed = @feed_on_next_winding() else return
   report = feed.latest else panic("a count comes from a report")
-  (@feed, @used_report) = (feed, report)
+  (@feed, @used_report, @is_trailing) = (feed, report, false)
   @start_from(report, min(report.time, @now))
 }
 
@@ -508,7 +511,7 @@ fn Board.check_against_plan(edit self, report: Report, time: Second) {
   if @used_report == report { return }
 
   is_first = @used_report is none
-  @used_report = report
+  (@used_report, @is_trailing) = (report, false)
   agrees = not is_first and report.agrees_with(@route.value, time)
   if @pointing is some(pointing) and pointing.is_header_alone() {
     // A late report may be from a dish that was still on its way to where it stopped.
@@ -522,11 +525,13 @@ fn Board.check_against_plan(edit self, report: Report, time: Second) {
 
   if agrees { return }
   if not is_first and @pointing is some(pointing) {
-    if pointing.is_trailed_by(report, @now) { return }
+    @is_trailing = pointing.is_trailed_by(report, @now)
+    if @is_trailing { return }
 
     // A stray report that no table was written for mustn't outlast a dish that's still following.
     back = pointing.back_on_table(@now)
-    if back.is_trailed_by(report, @now) { return @take_over(back, @now) }
+    @is_trailing = back.is_trailed_by(report, @now)
+    if @is_trailing { return @take_over(back, @now) }
   }
 
   if not is_first { @strayed_at = @now }

@@ -286,6 +286,24 @@ test "keys reach the table without waiting for a tick, and a reload doesn't end 
   })
 }
 
+test "a controller that's a second behind its table isn't held back" {
+  expect 0 == run_pointing(() => {
+    report_from_table()
+    first = table_now()
+    for _ in 0..12 {
+      _ = tasks.sleep(900ms)
+      now = Clock.now().seconds()
+      (rotation, elevation) = row_for(first, now - 1) else panic("a table lasts ten minutes")
+      Fs.files["dish.log"] = concat([report_line(now, rotation, elevation)])
+      _ = tasks.sleep(100ms)
+      expect row_for(table_now(), now) == row_for(first, now)
+      expect not screen_now().contains("Off plan")
+    }
+
+    press("q")
+  })
+}
+
 test "a report past the limits stops the dish, though a garbled line arrives with it" {
   expect 0 == run_pointing(() => {
     follow_table(1)

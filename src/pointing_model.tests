@@ -268,6 +268,7 @@ fn Shift.try_report(self, line: Str, is_in_range: Bool) {
     or @board.pointing?.is_borne_out_by(report, second) == true
   if is_on_plan or is_in_range {
     expect board.route == @board.route and not board.is_off_plan()
+    expect is_on_plan or board.is_unconfirmed()
   } else {
     expect board.route.origin == quick_dish.nearest_allowed(report.pose()) and board.is_off_plan()
   }

@@ -661,3 +661,24 @@ test "x, g and c keep their order behind Planning…" {
   _ = desk.settle()
   expect (desk.app.board.reason_to_stop() is not none) == is_stopped
 }
+
+test "contact is unconfirmed while the last report trails, with the same figures and no warning" {
+  passes: List<Pass> = [steady_pass("B", 0, 60, 180, 2)]
+  var desk = Desk.new(Board.new(Dish {}, passes, pose(180, 10), 0))
+  desk.app.board.start_pointing()
+  for now in 0..=10 {
+    _ = desk.report(180 + 2 * max(now - 1, 0), wait: min(now, 1))
+    if desk.app.board.is_table_due() { _ = desk.write() }
+  }
+
+  if each(false, true) { desk.app.board.reload(passes) }
+  screen = desk.press(each("", "+"))
+  expect shows(screen, "unconfirmed until") and not shows(screen, each("Off plan", "Stopped"))
+  expect screen.any(line => line.starts_with("B ") and line.contains("0:50"))
+  expect shows(screen, "Expected contact 0:50") and shows_large(screen, "0:50")
+  expect desk.app.board.table_text().contains("00:00:10Z,200.000,10.000,track,B")
+
+  // The same line is read again at each tick.
+  expect shows(desk.report(198, wait: 0), "unconfirmed until")
+  expect shows(desk.report(202), "in contact until")
+}
