@@ -425,3 +425,9 @@ test "without a table, a dish that's a second behind is off plan" {
     expect board.is_off_plan() == (now == 1) and board.planned_pose() == pose(180, 0)
   }
 }
+
+test "a report that comes just as the clock is set back doesn't take the table to its beginning" {
+  var station = running_until(14)
+  station.report(-100, 222.0)
+  expect station.begins_at(-100) and station.rows()[0] == "222.000,10.000,turn,A"
+}
