@@ -431,3 +431,24 @@ test "a report that comes just as the clock is set back doesn't take the table t
   station.report(-100, 222.0)
   expect station.begins_at(-100) and station.rows()[0] == "222.000,10.000,turn,A"
 }
+
+type Soon = Int where 1 <= it <= 60
+type SetBack = Int where 1 <= it <= 200
+type Offset = Int where -40 <= it <= 40
+
+test "however far the clock is set back, the table starts from the report or one that it trails" (
+  then: Soon,
+  set_back: SetBack,
+  offset: Offset,
+) {
+  var station = running_until(then)
+  (now, reported) = (then - set_back, station.aim.0 + F64(offset))
+  station.board.advance_to(now)
+  station.hear(report_line(now, reported, station.aim.1))
+
+  start = row_for(station.file, now) else panic("a table has just been written")
+  expect (start.0 - reported).abs() <= if station.board.is_off_plan() { 0.0 } else { 7.0 }
+
+  // No table is that old, so the controller has no row to go back to.
+  if set_back >= 10 and not station.board.is_off_plan() { expect start == station.aim }
+}
