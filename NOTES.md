@@ -37,7 +37,7 @@ None.
 - With `--bearings`, after a silence with time to go round the other way, the board assumes the short way, or the nearest winding within the limits if that's past one. It warns that this is a guess until the dish has been seen to stay where the limits allow only one winding. A count that isn't a guess can go past a limit, and raises that alarm.
 - `w` and `c` are refused while the last report is a bad one, however recent the one before it. They do work on a fresh report that's past a limit, and `w` doesn't raise "Off plan".
 - Since its last trusted report, the dish is assumed to have followed the plan. With `--pointing`, it's assumed to have followed the last table that was written, and to stand at its last row once that runs out.
-- If the clock is set back, the board plans again from where the dish has got to. The next table starts there too, by rule 2, whatever the last had for that second. The last trusted report keeps its age.
+- If the clock is set back, the board plans again from where the dish has got to. The next table starts there too, by rule 2, whatever the last had for that second, unless a report has the dish back on one of its rows. The last trusted report keeps its age.
 - Rotation limits are within ten turns of north, and speeds are below 180° a second.
 - When room is short, the sky plot gives way first, also to a warning or a countdown that's too wide to fit beside it. The strip is next, then the Plan, Dish and Cable lines, and then the bottom line.
 - Keys that are typed during "Planning…" are carried out afterward, in order, except that a reload goes last. Each acts on the pass that was selected when it was typed.

@@ -470,6 +470,7 @@ spec fn Board.is_on_table(self, report: Report) -> Bool {
   time = min(report.time, @now)
   @used_report is not none
     and @pointing?.sent() is some(sent)
+    and sent.end - 600 <= @now
     and time <= sent.end
     and is_on_route(report, sent.route.value, time)
 }
@@ -480,8 +481,8 @@ fn Board.check_against_plan(edit self, report: Report, time: Second) {
   proved require time <= @now and is_possible(report, @route.dish)
 
   spec before = old self
-  spec is_on_table =
-    before.used_report is not none and before.pointing?.is_borne_out_by(report, time) == true
+  spec is_on_table = before.used_report is not none
+    and before.pointing?.is_borne_out_by(report, time, before.now) == true
   spec pose = before.dish().nearest_allowed(report.pose())
   claim @used_report == report and @now == before.now and @feed == before.feed
   claim @controller == before.controller and @planner == before.planner
@@ -519,7 +520,7 @@ fn Board.check_against_plan(edit self, report: Report, time: Second) {
     return @take_over(pointing.with_dish_at(@dish().nearest_allowed(report.pose())), @now)
   }
 
-  if not is_first and @pointing is some(pointing) and pointing.is_borne_out_by(report, time) {
+  if not is_first and @pointing is some(pointing) and pointing.is_borne_out_by(report, time, @now) {
     return @take_over(pointing.back_on_table(@now), @now)
   }
 

@@ -28,6 +28,9 @@ pub type Stop = by_operator | by_reports
 // A table that was written. Its rows are from this route, and the last is for `end`.
 pub data Sent { route: Frozen<Route>, end: Second }
 
+// This is false only if the clock has been set back to before the first row.
+fn Sent.has_begun(self, now: Second) -> Bool { @end - seconds_ahead <= now }
+
 pub type Course =
   | stopped(since: Second, pose: Pose)  // the table is the header alone
   | following(sent: Sent)
@@ -129,8 +132,11 @@ pub fn Pointing.with_dish_at(self, pose: Pose, take past: List<Pose> = []) -> Po
 }
 
 // Returns whether the dish was following the last table in the second that begins at `time`.
-pub fn Pointing.is_borne_out_by(self, report: Report, time: Second) -> Bool {
-  @sent() is some(sent) and time <= sent.end and report.agrees_with(sent.route.value, time)
+pub fn Pointing.is_borne_out_by(self, report: Report, time: Second, now: Second) -> Bool {
+  @sent() is some(sent)
+    and sent.has_begun(now)
+    and time <= sent.end
+    and report.agrees_with(sent.route.value, time)
 }
 
 // Returns whether the report could be from a dish that's a little behind its tables.
@@ -142,6 +148,8 @@ pub fn Pointing.is_trailed_by(self, report: Report, now: Second) -> Bool {
 // Undoes `with_dish_at`, though what came before that stays forgotten.
 pub fn Pointing.back_on_table(self, now: Second) -> Pointing {
   :diverted(sent, _) = @course else return self
+  if not sent.has_begun(now) { return self }
+
   back = Pointing { ..self, course: :following(sent) }
   Pointing { ..back, past: List.filled_by(@past.size, ago => back.pose_at(now - 1 - ago)) }
 }

@@ -265,7 +265,7 @@ fn Shift.try_report(self, line: Str, is_in_range: Bool) {
   report = board.report() else panic("the line is readable")
   second = min(report.time, @now())
   is_on_plan = report.agrees_with(@board.route.value, second)
-    or @board.pointing?.is_borne_out_by(report, second) == true
+    or @board.pointing?.is_borne_out_by(report, second, @now()) == true
   if is_on_plan or is_in_range {
     expect board.route == @board.route and not board.is_off_plan()
     expect is_on_plan or board.is_unconfirmed()
