@@ -74,6 +74,7 @@ pub type Board {
   claim every pub method { @dish() == (old self).dish() }
   claim every pub method except [advance_to] { @now == old @now }
   claim every pub method except [receive, next_winding] { @used_report == old @used_report }
+  claim every pub method except [receive, next_winding] { @is_trailing == old @is_trailing }
   claim every pub method except [advance_to, receive, next_winding] {
     @planned_pose() == (old self).planned_pose()
   }
@@ -88,6 +89,7 @@ pub type Board {
   // Planning doesn't change what the dish is following, and only `g` ends the operator's stop.
   claim every pub method except [start_pointing, advance_to, receive, next_winding, note_write] {
     @pointing?.course == (old self).pointing?.course
+      and @pointing?.past == (old self).pointing?.past
   }
 
   claim every pub method except [start_pointing, set_held] {
@@ -224,6 +226,13 @@ pub fn Board.advance_to(edit self, now: Second) {
   claim is_within_speed(@dish(), (old self).planned_pose(), @planned_pose(), max(now - old @now, 0))
   claim if now >= old @now { @pointing?.course == (old self).pointing?.course }
 
+  // The last seven seconds of the tables are kept, and nothing that was forgotten comes back.
+  claim if now >= old @now and @pointing is some(after) and (old self).pointing is some(earlier) {
+    every time: Second {
+      if time >= now - 7 { after.recall(time, now) == earlier.recall(time, old @now) }
+    }
+  }
+
   proof never_too_far(@route.value, @now, max(now, @now))
   if @pointing is some(before) {
     proof keeps_to_speed(before, @dish(), @now, max(now, @now))
@@ -331,6 +340,15 @@ pub fn Board.note_write(edit self, take failure: Text?) {
     }
   }
 
+  // The range that a report may trail runs across tables, but not across a stop.
+  claim if @pointing is some(handed) {
+    if old failure is none and not @may_go() {
+      handed.past.is_empty()
+    } else {
+      handed.past == (old self).pointing?.past
+    }
+  }
+
   write = Write { time: @now, had_rows: @reason_to_stop() is none, failure }
   if edit @pointing is some(pointing) { pointing.note_write(write, @route) }
 }
@@ -385,7 +403,8 @@ pub fn Board.next_winding(edit self) {
       and @report() is some(latest)
       and @used_report == latest
       and @route.origin == @dish().nearest_allowed(latest.pose())
-      and @route.start == if @pointing is none { min(latest.time, @now) } else { @now }
+      and @route.start == (if @pointing is none { min(latest.time, @now) } else { @now })
+      and @remembers_only_this_plan()
   }
 
   feed = @feed_on_next_winding() else return
@@ -402,21 +421,46 @@ pub fn Board.note_feed_trouble(edit self, reason: Str) {
 
 // Takes the end of the file of reports, and plans again if the dish isn't where it should be.
 pub fn Board.receive(edit self, tail: [u8]) {
-  // Each new report that can be trusted agrees with the plan, or with the table that the dish has.
+  // Each new report that can be trusted agrees with the plan, or with the table that the dish has,
+  // or trails it.
   claim if @is_report_trusted() and @report() is some(latest) and old @used_report != latest {
     is_on_route(latest, @route.value, min(latest.time, @now))
-      or (old self).is_on_table(latest)
+      or (old self).follows_table(latest)
       or (@is_standing() and @planned_pose() == @dish().nearest_allowed(latest.pose()))
   }
 
+  // If it's off the plan, either it trails, or the operator is told and the plan starts from it.
+  claim if @is_report_trusted() and @report() is some(latest) and old @used_report != latest {
+    @is_trailing == (old self).is_trailed_by(latest)
+      and if (old self).is_left_by(latest) and not @is_trailing {
+        @is_off_plan()
+          and @route.origin == @dish().nearest_allowed(latest.pose())
+          and @remembers_only_this_plan()
+      } else {
+        @strayed_at == old @strayed_at
+      }
+  }
+
+  // A dish that follows its tables up to two seconds behind is never called off plan or held back.
+  claim if old @used_report is not none
+      and (old self).pointing is some(handed)
+      and handed.course is :following(_)
+      and @report() is some(latest)
+      and handed.has_in_range(latest, @now) {
+    @route == old @route
+      and @strayed_at == old @strayed_at
+      and @pointing?.course == handed.course
+      and @pointing?.past == handed.past
+  }
+
   // The plan changes only for a report within the limits. After the first, that has to be a trusted
-  // one. Unless it's on the table, the plan starts from it, and unless the dish is standing, it's
-  // off the old plan and the operator is told.
+  // one. Unless it follows the table, the plan starts from it, and unless the dish is standing,
+  // it's off the old plan and the operator is told.
   claim if @route != old @route {
     @report() is some(latest)
       and is_possible(latest, @dish())
       and (old @used_report is none or @is_report_trusted())
-      and ((old self).is_on_table(latest)
+      and ((old self).follows_table(latest)
         or (@route.origin == @dish().nearest_allowed(latest.pose())
           and (old @used_report is none
             or @is_standing()
@@ -430,7 +474,7 @@ pub fn Board.receive(edit self, tail: [u8]) {
     @route.start
       == if @is_report_trusted()
           and @reason_to_stop() is none
-          and not (@is_standing() or (old self).is_on_table(latest)) {
+          and not (@is_standing() or (old self).follows_table(latest)) {
             min(latest.time, @now)
           } else {
             @now
@@ -454,6 +498,11 @@ pub fn Board.receive(edit self, tail: [u8]) {
 
   report = feed.latest else return
   if @is_report_trusted() and edit @pointing is some(pointing) { pointing.note_trusted(report) }
+  prove @has_in_range(report) == (old self).has_in_range(report) by {
+    unfold @has_in_range(report)
+    unfold (old self).has_in_range(report)
+  }
+
   match feed.health(@dish(), @now) {
     // The new route starts when the report was made. If it started now, a dish whose reports arrive
     // late would always seem to be behind.
@@ -475,6 +524,35 @@ spec fn Board.is_on_table(self, report: Report) -> Bool {
     and is_on_route(report, sent.route.value, time)
 }
 
+// The report is on neither the plan nor the table, and isn't the first or from a stopped dish.
+spec fn Board.is_left_by(self, report: Report) -> Bool {
+  @used_report is not none
+    and not @is_standing()
+    and not is_on_route(report, @route.value, min(report.time, @now))
+    and not @is_on_table(report)
+}
+
+spec fn Board.is_trailed_by(self, report: Report) -> Bool {
+  @is_left_by(report) and @has_in_range(report)
+}
+
+spec fn Board.has_in_range(self, report: Report) -> Bool {
+  opaque
+
+  @pointing is some(handed)
+    and (handed.has_in_range(report, @now) or handed.has_in_range_of_table(report, @now))
+}
+
+spec fn Board.follows_table(self, report: Report) -> Bool {
+  @is_on_table(report) or @is_trailed_by(report)
+}
+
+spec fn Board.remembers_only_this_plan(self) -> Bool {
+  handed = @pointing else return true
+  handed.past.size == @now - @route.start
+    and every ago, pose in handed.past { pose == @route.value.pose_at(@now - 1 - ago) }
+}
+
 fn Board.is_report_trusted(self) -> Bool { @feed_health() is some(:live | :turns_guessed) }
 
 fn Board.check_against_plan(edit self, report: Report, time: Second) {
@@ -483,6 +561,9 @@ fn Board.check_against_plan(edit self, report: Report, time: Second) {
   spec before = old self
   spec is_on_table = before.used_report is not none
     and before.pointing?.is_borne_out_by(report, time, before.now) == true
+  spec has_left = before.used_report is not none
+    and not (before.is_standing() or is_on_table or is_on_route(report, before.route.value, time))
+  spec trails = has_left and before.has_in_range(report)
   spec pose = before.dish().nearest_allowed(report.pose())
   claim @used_report == report and @now == before.now and @feed == before.feed
   claim @controller == before.controller and @planner == before.planner
@@ -493,12 +574,13 @@ fn Board.check_against_plan(edit self, report: Report, time: Second) {
   claim before.used_report == report
     or is_on_route(report, @route.value, time)
     or is_on_table
+    or trails
     or (@is_standing() and @planned_pose() == pose)
 
   claim if @route != before.route {
     if @is_standing() {
       @route.origin == pose and @route.start == @now
-    } else if is_on_table {
+    } else if is_on_table or trails {
       @route.start == @now
     } else {
       @route.origin == pose
@@ -506,6 +588,24 @@ fn Board.check_against_plan(edit self, report: Report, time: Second) {
         and (before.used_report is none
           or (@strayed_at == @now and not is_on_route(report, before.route.value, time)))
     }
+  }
+
+  claim if before.used_report == report {
+    @strayed_at == before.strayed_at
+  } else if has_left and not trails {
+    not @is_trailing
+      and @strayed_at == @now
+      and @route.origin == pose
+      and @remembers_only_this_plan()
+  } else {
+    @is_trailing == trails and @strayed_at == before.strayed_at
+  }
+
+  claim if before.used_report is not none
+      and before.pointing is some(handed)
+      and handed.course is :following(_)
+      and handed.has_in_range(report, @now) {
+    @route == before.route and @pointing == handed
   }
 
   // A line that's read again says nothing new, even if the clock has been set back to its time.
@@ -525,14 +625,9 @@ fn Board.check_against_plan(edit self, report: Report, time: Second) {
   }
 
   if agrees { return }
-  if not is_first and @pointing is some(pointing) {
-    @is_trailing = pointing.is_trailed_by(report, @now)
-    if @is_trailing { return }
-
-    // A stray report that no table was written for mustn't outlast a dish that's still following.
-    back = pointing.back_on_table(@now)
-    @is_trailing = back.is_trailed_by(report, @now)
-    if @is_trailing { return @take_over(back, @now) }
+  if not is_first and @pointing?.trailed_by(report, @now) is some(pointing) {
+    @is_trailing = true
+    return @take_over(pointing, @now)
   }
 
   if not is_first { @strayed_at = @now }

@@ -2,6 +2,7 @@
 //
 // The plan can get ahead of the controller, while the board is planning or can't write the table.
 // The dish goes by the last table that was written, so each new plan has to start from that.
+import ./angle { degree }
 import ./dish { Dish, Pose, is_within_limits, is_within_speed }
 import ./feed { Report, fresh_seconds }
 import ./pass { Second }
@@ -93,7 +94,7 @@ pub fn Pointing.pose_at(self, time: Second) -> Pose {
 
 // Returns where the tables had the dish, or will have it, or none if that's too long ago.
 pub fn Pointing.recall(self, time: Second, now: Second) -> Pose? {
-  if time < now { @past.get(now - 1 - time) } else { @pose_at(time) }
+  if time < now { @past.get((try now.checked_sub(time)) - 1) } else { @pose_at(time) }
 }
 
 pub fn Pointing.advance(edit self, from: Second, to: Second) {
@@ -139,10 +140,47 @@ pub fn Pointing.is_borne_out_by(self, report: Report, time: Second, now: Second)
     and report.agrees_with(sent.route.value, time)
 }
 
-// Returns whether the report could be from a dish that's a little behind its tables.
-pub fn Pointing.is_trailed_by(self, report: Report, now: Second) -> Bool {
+// Returns none unless the report could be from a dish that's a little behind its tables. That
+// changes nothing, except that it undoes a stray report that no table was written from.
+pub fn Pointing.trailed_by(self, report: Report, now: Second) -> Pointing? {
+  claim (result is not none) == (@has_in_range(report, now) or @has_in_range_of_table(report, now))
+
+  if @covers(report, now) { return self }
+  back = @back_on_table(now)
+  if back.covers(report, now) { back } else { none }
+}
+
+fn Pointing.covers(self, report: Report, now: Second) -> Bool {
+  claim result == @has_in_range(report, now)
+
   times = List.filled_by(longest_lag + 2, at => report.time - longest_lag + at)
   report.is_in_range_of(times.filter_map(time => @recall(time, now)))
+}
+
+pub spec fn Pointing.has_in_range(self, report: Report, now: Second) -> Bool {
+  is_in_range(report, time => @recall(time, now))
+}
+
+// The same for the last table, which a dish that was placed elsewhere may be following after all.
+pub spec fn Pointing.has_in_range_of_table(self, report: Report, now: Second) -> Bool {
+  :diverted(sent, _) = @course else return false
+  sent.end - seconds_ahead <= now and is_in_range(report, time => {
+    if time < now - @past.size { none } else { sent.route.value.pose_at(min(time, sent.end)) }
+  })
+}
+
+spec fn is_in_range(report: Report, path: fn(Second) -> Pose?) -> Bool {
+  visits(path, report.time, pose => pose.rotation <= report.rotation + degree)
+    and visits(path, report.time, pose => pose.rotation >= report.rotation - degree)
+    and visits(path, report.time, pose => pose.elevation <= report.elevation + degree)
+    and visits(path, report.time, pose => pose.elevation >= report.elevation - degree)
+}
+
+// The path has such a pose at some time from two seconds before `made` to one after.
+spec fn visits(path: fn(Second) -> Pose?, made: Second, is_such: fn(Pose) -> Bool) -> Bool {
+  any time: Second {
+    made - 2 <= time <= made + 1 and path(time) is some(pose) and is_such(pose)
+  }
 }
 
 // Undoes `with_dish_at`, though what came before that stays forgotten.
