@@ -498,10 +498,7 @@ pub fn Board.receive(edit self, tail: [u8]) {
 
   report = feed.latest else return
   if @is_report_trusted() and edit @pointing is some(pointing) { pointing.note_trusted(report) }
-  prove @has_in_range(report) == (old self).has_in_range(report) by {
-    unfold @has_in_range(report)
-    unfold (old self).has_in_range(report)
-  }
+  prove @has_in_range(report) == (old self).has_in_range(report)
 
   match feed.health(@dish(), @now) {
     // The new route starts when the report was made. If it started now, a dish whose reports arrive
