@@ -1,7 +1,7 @@
 # Notes
 
 ## Open questions
-None.
+- Should the range that a report may trail reach back past a very short stop, or past a stray report that reached no table? Today it never does, as the ticket on trailing says, so rule 14 gives way there. A dish that's behind can be off plan after `x` and `g` with no report between them. While writes fail, one stray report can keep a dish that's two seconds behind off plan until a write works, if the new plan doesn't go the old table's way.
 
 ## Rules that must always hold
 1. The plan never turns or tilts my dish past its limits.

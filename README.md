@@ -53,7 +53,7 @@ Angles are in degrees. A *rotation* counts whole turns clockwise from north, so 
 
     echo "$(date -u +%FT%TZ) 212.5 41.0" >> dish.log
 
-If the dish is more than 1° from the plan, the board plans again from there. It warns if reports stop, can't be read, are mistimed or are past the limits. While it shows one of those warnings, or "Off plan", the countdown says "unconfirmed until" in place of "in contact until", with the same figures. It takes every rotation at its word. If two in a row look like bearings that jump at north, it says so until you press `c`.
+If the dish is more than 1° from the plan, the board plans again from there, unless the dish only trails its table (see below). It warns if reports stop, can't be read, are mistimed or are past the limits. While it shows one of those warnings, or "Off plan", the countdown says "unconfirmed until" in place of "in contact until", with the same figures. It takes every rotation at its word. If two in a row look like bearings that jump at north, it says so until you press `c`.
 
 **If the controller gives only compass bearings,** add `--bearings`, and the board counts the turns. A number outside 0° to 360° is then a bad report. The first bearing takes the winding within the limits that's nearest `--start-rotation`, or the lower on a tie. The board warns that the winding is a guess unless only one fits, and again whenever it may have missed a turn. Check the cables, press `w` until the Dish line is right, and then press `c`, which clears the warning until the count is next in doubt. `w` goes to the next higher winding that fits, or round to the lowest, and plans again. Both keys need a readable report within 5 seconds of the clock.
 
@@ -67,6 +67,10 @@ That keeps a table in dish.csv, for a controller that follows it and stands stil
     2027-01-15T08:00:00Z,350.000,10.000,track,NOAA 19
 
 It has 601 rows, a second apart, from the second in which it's written. The action is for the second that follows: `track`, `turn`, `unwind`, `catch up` or `wait`. With `--bearings`, the rotations are bearings. The table is replaced whole whenever the plan changes, and every 5 seconds, so the controller has to open it afresh, and its folder has to be writable. Each starts where the last has the dish, unless a report or `w` says otherwise.
+
+A row is where the dish should be at its time, so a controller does best to head for the next row.
+
+**A dish that's up to two seconds behind** is left to get on with it. A trusted report *trails* if it's off the plan, but each axis is within 1° of the range over which the tables had the dish, from two seconds before the report's time to one second after. That range runs across tables, but never back before the dish was last stopped, or placed by a report or `w`. A report that trails changes neither plan nor table, and raises no warning. While it's the last report, the countdown says "unconfirmed until", with the same figures and `track` rows.
 
 **To stop the dish,** the board writes the header alone. It does that:
 - from `x` until `g`;
@@ -82,6 +86,9 @@ The board won't start if the table's path can't be written, is the file of repor
 ## Limits
 - Reports come from a file.
 - Tables take over by whole seconds. A dish that's partway through a second's move can be that far from the new table, and be called off plan.
+- Trailing can overstate contact, since the figures are for a dish that's on time.
+- A dish that's more than two seconds behind is planned for again, and may crawl or stall.
+- A dish that trails can be called off plan just after a stray report, or after a stop that ends before it has reported where it stands. After a stray report while writes fail, that can last until one works.
 - A stray report reaches the table until the next.
 - `x` waits for "Planning…", so it's no emergency stop. So do the other stops.
 - A board that's killed, or suspended by Ctrl-Z, leaves up to ten minutes of rows.
@@ -103,7 +110,8 @@ These hold whatever the planner proposes, after any run of keys, reloads, report
 - **Skips.** The dish doesn't follow a skipped pass, or move for it. A key changes only the selected pass's choice. After a reload, a pass is skipped just if it's matched with one that was.
 - **Tables.** The rows that the board gives out are the plan's next 601 seconds, and keep to the dish's limits and speed. A row is `track` just if its second is contact, and is then for that pass. The first row is where the last table written has the dish, or where it stopped, however long planning took or writes failed, unless a report, `w` or a clock that was set back has placed it since. If no write is due and the last one worked, the controller has the stop that it should, or else this very plan, written less than 10 seconds ago.
 - **Stops.** The board gives out no rows just while `x` stands, no trusted report is known from the last 30 seconds, the last one read is over 1° past a limit, the winding is a guess or the jump warning stands. Only `g` ends `x`.
-- **Reports.** A report is trusted just if it was readable, is within 5 seconds of the clock and is at most 1° past a limit. After a new trusted report, the plan is within 1° of it in its second, or now if that's earlier. If it was made before the plan starts, the dish only has to have had time to get there. A report changes the plan only by making it start from there, in that second if it's trusted, and otherwise now. Apart from the first, only a trusted one that's off the plan does so, and that sets the warning. With `--pointing` there are two exceptions. A report may agree with the last table written in place of the plan, and a dish that's stopped, or about to be, is planned for from now. Once it has stopped, a report needn't be off the plan to change it, or set the warning.
+- **Reports.** A report is trusted just if it was readable, is within 5 seconds of the clock and is at most 1° past a limit. After a new trusted report, the plan is within 1° of it in its second, or now if that's earlier. If it was made before the plan starts, the dish only has to have had time to get there. A report changes the plan only by making it start from there, in that second if it's trusted, and otherwise now. Apart from the first, only a trusted one that's off the plan does so, and that sets the warning. With `--pointing` there are three exceptions. A report may agree with the last table written in place of the plan, it may trail, and a dish that's stopped, or about to be, is planned for from now. Once it has stopped, a report needn't be off the plan to change it, or set the warning.
+- **Trailing.** A new trusted report that's off the plan and the table trails just if it's within 1° of the range that the board remembers. Any other sets the warning, and the plan starts from it, unless it's the first or the dish has stopped. A report that trails never sets the warning, and leaves the plan alone unless the dish has been placed since the last table was written. The board remembers the last seven seconds through keys, reloads and new tables. It forgets them when the header is written, and keeps only the new plan's when an off-plan report or `w` places the dish. What it remembers after the clock is set back, or after a report that's on the plan, is only tested.
 - **Without `--bearings`,** each readable report is kept just as it was read, and no turns are counted.
 - **With `--bearings`,** counting only adds whole turns, and a number outside 0° to 360° is a bad report that leaves the count alone. No winding within the limits is nearer the starting rotation than the first bearing's, which is a guess if there's another. One step of the count is right if it's called certain, whatever the reading before it was, provided that the step before that one was right too if it was certain, the bearing is true, and the dish kept to its limits and speed. A guess is never over 1° past a limit, if the dish can face that way within them.
 - **`w` and `c`.** `w` passes over no winding within the limits, and makes the count a guess. It changes the plan only with the count, and then starts it from there. `c` ends the guess and leaves the count as it is. Without a fresh report, neither changes the count or the plan. What counts as fresh for them is only tested.
@@ -116,6 +124,7 @@ The proofs begin with passes and reports that have been read, and end with the n
 - That `clash` means other passes cost this one contact. What a pass would get alone is compared with that search of every movement, and each clash in generated shifts with a plan for that pass alone. The note `cable` is compared with a try of every winding.
 - When the board says "unconfirmed until", "Stopped" or "Planning…", that keys typed ahead go to the right pass, and what shows on a small terminal.
 - The table's text, its bearings and the actions other than `track`; that it's written when it's due and in its first second; refusing a path; and stopping on the way out. In generated shifts with slow planning, failed writes and late or bad reports, a dish obeys the text of each table, and has to keep to its limits and speed.
+- Whole runs of a dish that trails. In those same shifts, a dish that's one or two seconds behind must never be called off plan or held back, though with `--bearings` it may be called off plan while its winding is a guess. Reports on either side of each edge of the range are judged by the tables' text.
 - Which passes a reload matches up, that it keeps priorities and warnings, which pass is selected, that an old first report is used, and that a dish which follows the plan isn't called off plan.
 - Which mark a second gets if it isn't contact, and turning the figures into characters. The header, the large countdown and the strip are read off generated screens.
 - Reading options, predictions and reports, filling in a path between its rows, and the rest of the screen.

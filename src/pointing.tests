@@ -452,3 +452,17 @@ test "however far the clock is set back, the table starts from the report or one
   // No table is that old, so the controller has no row to go back to.
   if set_back >= 10 and not station.board.is_off_plan() { expect start == station.aim }
 }
+
+test "while writes fail, the range still doesn't reach back before a stray report" {
+  var station = running_until(10)
+  station.can_write = false
+  is_skipped = each(false, true)
+  if is_skipped { station.board.toggle_skip() }
+
+  // If the new plan goes the same way, the third report is on it, and so the fourth can trail.
+  planned = if is_skipped { [100, 207, 210, 213] } else { [100, 207, 207, 219] }
+  for at, rotation in [100.0, 207.0, 210.0, 213.0] {
+    station.report(10 + at, rotation)
+    expect station.board.planned_pose() == pose(planned[at], 10)
+  }
+}
