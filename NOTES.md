@@ -1,7 +1,8 @@
 # Notes
 
 ## Open questions
-- Should the range that a report may trail reach back past a very short stop, or past a stray report that reached no table? Today it never does, as the ticket on trailing says, so rule 14 gives way there. A dish that's behind can be off plan after `x` and `g` with no report between them. While writes fail, one stray report can keep a dish that's two seconds behind off plan until a write works, if the new plan doesn't go the old table's way.
+- May a rounded row pass a limit by up to half its last place? Today it never does: rule 11 outranks the ticket on decimals, so such a row takes the nearest number within the limits. With `--min-elevation 5.4 --decimals 0`, a plan at 5.4° is written as 6, which is more than half a degree off.
+- May rounded rows step faster than the dish's speed, if they keep to it on average? Today they never do, by rule 11. At 2.5° a second, whole degrees would step by 3, so the plan uses 2° a second, which can cost contact. A speed below 1° a second allows no step at all, and is refused with `--decimals 0`.
 
 ## Rules that must always hold
 1. The plan never turns or tilts my dish past its limits.
@@ -17,8 +18,10 @@
 11. No table takes my dish past its limits or speed, from row to row or, reports and `w` apart, from one table to the next.
 12. While the dish should be stopped, no row is written.
 13. A row says `track` just if the board counts that second as contact.
-14. A dish that follows the tables up to two seconds behind is never called off plan or held back by its reports.
+14. A dish that follows the tables up to two seconds behind is never called off plan or held back by its reports. There are two limits, since the range that it may trail never reaches back past a stop or a stray report. It can be off plan after a stop so short that it hasn't reported where it stands. It can also be off plan after a stray report, and while writes fail, that can last until one works.
 15. Any other trusted report that's off plan still warns me, and the plan starts from it.
+16. Rounding never builds up. In every table, each angle is within half of its last place of the plan's, or of its bearing. Only where that would pass a limit, against rule 11, is it further off, and then by less than one place.
+17. Rounding alone never gets a dish that follows its tables called off plan, or held back.
 
 ## Other rules
 - Among passes of equal priority, the most contact in total wins, even if that leaves a pass early or drops it. Among equal plans, the one with the least turning between passes wins.
@@ -30,7 +33,7 @@
 - Between two rows, a satellite is taken to follow the shortest arc across the sky. A pass ends at the horizon, or at a gap of over 10 minutes.
 - A file is refused whole for a bad row. That includes a row above the horizon with no neighbor, two directions for one time, and opposite directions in consecutive rows.
 - A report that's over 5 seconds from the clock, or over 1° past a limit, is shown but doesn't change the plan. The exception is the first report within the limits, which is used whatever its time.
-- Each report is compared with the plan once. A late one, made before the plan last changed, is off plan if the dish couldn't have got from there to where that plan starts.
+- Each report is compared with the plan once. A late one, made before the plan last changed, is off plan if the dish couldn't have got from there to where that plan starts, at the plan's speeds.
 - With `--bearings`, one stray bearing between two good ones doesn't change the count of turns.
 - The warning that reports jump at north shows beside any other, and `c` clears it even with no fresh report. A rotation outside 0° to 360° between two others keeps them from counting as a jump.
 - A winding fits if it's at most 1° past a limit, as for any report. So with a limit of 450°, a first bearing of 91° is still a guess.
@@ -48,6 +51,7 @@
 - Once the header alone has been written, no report raises "Off plan", even if the dish has moved. A late one, made before the stop, leaves the dish where it stopped if it could have got there.
 - A report stops the dish as past the limits if it's over 1° past one, whatever its time. With `--pointing`, the last readable report counts even if a bad line came before the board could read it.
 - A table is written only in the second that it starts in. If planning overruns that three times running, it counts as a failed write.
+- Where `--decimals` slows the plan, the contact times and `too fast` go by the slower speeds. Counting turns and spotting a jump at north still go by `--turn-speed` as it was given.
 - The header alone is written again as often as a table is. Lines end in LF.
 - An earlier table is the header and any number of well-formed rows. The header is first written once the predictions have loaded.
 - If the header can't be written on the way out, the board tries for two more seconds, and then says that the dish wasn't stopped and exits with a failure.
