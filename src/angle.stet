@@ -41,10 +41,35 @@ pub fn format(angle: Angle) -> Text {
   "{sign}{tenths / 10}.{tenths % 10}°"
 }
 
-// Shows an angle to three decimals, with no degree sign.
-pub fn format_exactly(angle: Angle) -> Text {
+// How many digits an angle has after the point.
+pub type Decimals = Int where 0 <= it <= 3
+
+// With this many, rounding changes nothing.
+pub const all_decimals: Decimals = 3
+
+pub table last_place(decimals: Decimals) -> Angle {
+  0 => 1000
+  1 => 100
+  2 => 10
+  3 => 1
+}
+
+pub fn round_down(angle: Angle, decimals: Decimals) -> Angle {
+  angle - angle.floor_mod(last_place(decimals))
+}
+
+// A tie goes to the higher angle, below zero too.
+pub fn round(angle: Angle, decimals: Decimals) -> Angle {
+  round_down(angle + last_place(decimals) / 2, decimals)
+}
+
+// Shows an angle that has been rounded to this many decimals, with no degree sign.
+pub fn format_exactly(angle: Angle, decimals: Decimals = all_decimals) -> Text {
+  require angle % last_place(decimals) == 0
+
   sign = if angle < 0 { "-" } else { "" }
-  "{sign}{angle.abs() / degree}.{(angle.abs() % degree).zero_pad(3)}"
+  (whole, fraction) = (angle.abs() / degree, angle.abs() % degree / last_place(decimals))
+  if decimals == 0 { "{sign}{whole}" } else { "{sign}{whole}.{fraction.zero_pad(decimals)}" }
 }
 
 test "crossing north is a small turn in either direction" {
@@ -68,4 +93,15 @@ test "degrees are shown to the nearest tenth" {
 test "three decimals lose nothing" (thousandths: i32) {
   expect parse(format_exactly(thousandths)) == Int(thousandths)
   expect format_exactly(-50) == "-0.050" and format_exactly(359_999) == "359.999"
+}
+
+test "a tie rounds to the higher angle, and zero has no minus sign" {
+  (angle, shown) = each<(Angle, Str)>(
+    (-5, "0 0.0 0.00 -0.005"),
+    (-50, "0 0.0 -0.05 -0.050"),
+    (-500, "0 -0.5 -0.50 -0.500"),
+    (-556, "-1 -0.6 -0.56 -0.556"),
+    (9_995, "10 10.0 10.00 9.995"),
+  )
+  expect List.filled_by(4, n => format_exactly(round(angle, n), n)).join(" ") == shown
 }

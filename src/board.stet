@@ -1,6 +1,6 @@
 // The state of the board, and what the operator can do to it. There are no ports here, so the
 // caller says what time it is.
-import ./angle { Elevation }
+import ./angle { Decimals, Elevation, all_decimals }
 import ./dish { Dish, Pose, is_within_limits, is_within_speed }
 import ./feed { Controller, Feed, Health, Report, is_on_route, is_possible }
 import ./outlook { Countdown, Leg, Stretch }
@@ -8,6 +8,7 @@ import ./pass { Choice, Pass, Second, is_wanted }
 import ./planner { Planner }
 import ./pointing { Pointing, Stop, Write, keeps_to_speed }
 import ./pointing_table { Row }
+import ./rounding
 import ./route { Route, never_too_far }
 
 // How long the board goes on saying that the dish has left the plan.
@@ -30,6 +31,8 @@ pub type Board {
   // The position of the pass that the operator last moved to, which may have set since.
   cursor: Size = 0,
   pub readonly controller: Controller = :counts_turns,
+  // How many the controller takes in its table.
+  decimals: Decimals,
   // This is none if the operator has no reports to give us.
   feed: Feed? = none,
   // The last report that was compared with the plan.
@@ -60,6 +63,7 @@ pub type Board {
   // Only the command line says what kind of controller it is.
   claim if @feed is some(feed) { feed.controller == @controller }
   claim every pub method { @controller == old @controller }
+  claim every pub method { @decimals == old @decimals }
 
   // Only the operator changes the choices.
   claim every pub method except [toggle_skip, raise, lower, reload] { @choices == old @choices }
@@ -103,16 +107,18 @@ pub fn Board.new(
   from: Pose,
   now: Second,
   controller: Controller = :counts_turns,
+  decimals: Decimals = all_decimals,
 ) -> Board {
   claim result.dish() == dish and result.planned_pose() == dish.nearest_allowed(from)
-  claim result.controller == controller
+  claim result.controller == controller and result.decimals == decimals
 
   choices = passes.map(_ => Choice {})
-  Board { ..planned(dish, passes, choices, from, now), controller }
+  Board { ..planned(dish, decimals, passes, choices, from, now), controller }
 }
 
 fn planned(
   dish: Dish,
+  decimals: Decimals,
   take passes: List<Pass>,
   take choices: List<Choice>,
   from: Pose,
@@ -136,6 +142,7 @@ fn planned(
     route: Frozen.of(route),
     legs: Frozen.of(legs),
     has_all_it_can: Frozen.of(has_all_it_can),
+    decimals,
   }
 }
 
@@ -153,7 +160,7 @@ pub fn Board.reload(edit self, take passes: List<Pass>) {
   selected = @selected()
   cursor = passes.find_where(pass => selected is some(at) and @pass(at).is_same_as(pass)) else 0
   self = Board {
-    ..planned(@dish(), passes, choices, @planned_pose(), @now),
+    ..planned(@dish(), @decimals, passes, choices, @planned_pose(), @now),
     cursor,
     controller: @controller,
     feed: @feed,
@@ -314,19 +321,19 @@ pub fn Board.is_table_due(self) -> Bool {
 fn Board.table_rows(self) -> List<Row> {
   claim if @pointing is some(pointing) {
     if @may_go() {
-      pointing_table.are_rows_of(result, @route.value, @now)
-        and result[0].pose == pointing.pose_at(@now)
+      pointing_table.are_rows_of(result, @route.value, @now, @decimals)
+        and result[0].pose == rounding.rounded(pointing.pose_at(@now), @decimals)
     } else {
       result.is_empty()
     }
   }
 
-  if @reason_to_stop() is none { pointing_table.rows_of(@route.value, @now) } else { [] }
+  if @reason_to_stop() is none { pointing_table.rows_of(@route.value, @now, @decimals) } else { [] }
 }
 
 // Returns what the controller's table should hold now.
 pub fn Board.table_text(self) -> Text {
-  pointing_table.to_csv(@table_rows(), @route.passes.value, @controller)
+  pointing_table.to_csv(@table_rows(), @route.passes.value, @controller, @decimals)
 }
 
 // The caller has just written `table_text`, or failed to.

@@ -1,9 +1,12 @@
 // These tests hand a board's tables to a dish that follows them. The first report is at second 0.
+import ./angle { Decimals }
 import ./board { Board }
 import ./dish { Dish }
 import ./feed { Controller }
 import ./helpers { level_pass, pose, report_line, row_for, steady_pass, untimed_rows }
+import ./pass { Pass }
 import ./pointing_table { header }
+import ./predictions
 
 data Station {
   board: Board,
@@ -465,4 +468,104 @@ test "while writes fail, the range still doesn't reach back before a stray repor
     station.report(10 + at, rotation)
     expect station.board.planned_pose() == pose(planned[at], 10)
   }
+}
+
+// Returns a station that has just had its first report, from `aim`, and has the winding confirmed.
+fn rounding_to(
+  decimals: Decimals,
+  take pass: Pass,
+  aim: (F64, F64),
+  controller: Controller = :counts_turns,
+) -> Station {
+  var board = Board.new(Dish {}, [pass], pose(180, 0), 0, controller, decimals)
+  board.start_pointing()
+  board.receive(report_line(0, aim.0, aim.1))
+  board.confirm_winding()
+
+  var station = Station { board }
+  station.write()
+  station.jump_to(0)
+  station
+}
+
+fn pass_a() -> Pass { level_pass("A", 70, [350, 10, 30]) }
+
+// It rises at second 0, and has an azimuth and an elevation for each second.
+fn pass_by_seconds(satellite: Str, rows: [(F64, F64)]) -> Pass {
+  var text = "satellite,time,azimuth,elevation\n"
+  for at, (azimuth, elevation) in rows {
+    text.add("{satellite},{Moment.from_seconds(at)},{azimuth},{elevation}\n")
+  }
+
+  passes = predictions.read([predictions.Source { name: "", text }]) catch _ { panic("bad rows") }
+  passes[0]
+}
+
+// Returns the angles of the first few rows, as they're written.
+fn Station.first_angles(self, count: Size) -> Text {
+  @rows()[..count].map(row => row.split(',').list()[..2].join(",")).join(" ")
+}
+
+test "each angle has just the decimals that were asked for, and the other columns don't change" {
+  (decimals, zeros) = each<(Decimals, Str)>((0, ""), (1, ".0"), (2, ".00"), (3, ".000"))
+  rows = rounding_to(decimals, pass_a(), (180.0, 0.0)).rows()
+  expect rows[0] == "180{zeros},0{zeros},turn,A" and rows[20] == "240{zeros},10{zeros},turn,A"
+  expect rows[57] == "350{zeros},10{zeros},wait,"
+  for at, row in rows { expect row.contains("track") == (70 <= at < 130) }
+}
+
+test "each row is rounded once, to the nearest, and still counts as contact" {
+  path = [(180.0, 10.0), (180.449, 10.049), (180.45, 10.05), (180.5, 10.5), (181.995, 11.994)]
+  (decimals, angles) = each<(Decimals, Str)>(
+    (0, "180,10 180,10 180,10 181,11 182,12"),
+    (1, "180.0,10.0 180.4,10.0 180.5,10.1 180.5,10.5 182.0,12.0"),
+    (2, "180.00,10.00 180.45,10.05 180.45,10.05 180.50,10.50 182.00,11.99"),
+  )
+  station = rounding_to(decimals, pass_by_seconds("B", path), (180.0, 10.0))
+  expect station.first_angles(5) == angles
+  expect station.rows()[..4].all(row => row.ends_with("track,B"))
+}
+
+test "across north, a tie goes to the higher number, and a bearing of 360 is written as zero" {
+  path = [1.0, 0.4, 359.6, 359.5, 358.5, 358.4].map(azimuth => (azimuth, 10.0))
+  (controller, decimals, angles) = each<(Controller, Decimals, Str)>(
+    (:counts_turns, 0, "1,10 0,10 0,10 0,10 -1,10 -2,10"),
+    (:counts_turns, 1, "1.0,10.0 0.4,10.0 -0.4,10.0 -0.5,10.0 -1.5,10.0 -1.6,10.0"),
+    (:gives_bearings(0), 0, "1,10 0,10 0,10 0,10 359,10 358,10"),
+    (:gives_bearings(0), 1, "1.0,10.0 0.4,10.0 359.6,10.0 359.5,10.0 358.5,10.0 358.4,10.0"),
+  )
+  station = rounding_to(decimals, pass_by_seconds("C", path), (1.0, 10.0), controller)
+  expect station.first_angles(6) == angles
+}
+
+test "whole degrees keep up with a slow pass, through every table" {
+  path = List.filled_by(61, at => (180.0 + 0.2 * F64(at), 10.0))
+  var station = rounding_to(0, pass_by_seconds("D", path), (180.0, 10.0))
+  behind = each(0..=2)
+  for now in 0..60 {
+    station.run_to(now, behind)
+    for (time, rotation) in [
+      (2, 180.0),
+      (3, 181.0),
+      (5, 181.0),
+      (7, 181.0),
+      (8, 182.0),
+      (60, 192.0),
+    ] {
+      if time >= now { expect row_for(station.file, time) == (rotation, 10.0) }
+    }
+
+    expect station.board.countdown()?.has_begun == true and not station.board.is_unconfirmed()
+  }
+}
+
+test "a report is judged against the angles before rounding" {
+  var station = rounding_to(0, pass_a(), (180.4, 0.0))
+  expect station.rows()[..2] == ["180,0,turn,A", "183,3,turn,A"]
+
+  station.run_to(9)
+  expect not station.is_moved_by(10, 214.4)
+
+  station.report(10, 214.5)
+  expect station.board.is_off_plan() and station.rows()[0] == "215,10,turn,A"
 }

@@ -1,11 +1,12 @@
 // The table of directions that the dish's controller follows: ten minutes of the plan, as CSV.
 import csv
 import time
-import ./angle { bearing_of }
+import ./angle { Decimals, bearing_of }
 import ./clock_text
 import ./dish { Pose, is_within_limits, is_within_speed }
 import ./feed { Controller }
 import ./pass { Pass, Second }
+import ./rounding { rounded }
 import ./route { Activity, Route, Step }
 
 // The last row is this long after the first.
@@ -16,28 +17,28 @@ pub const header = "time,rotation,elevation,action,satellite\n"
 // `step` is for the second that follows, and is none if the dish waits.
 pub data Row { time: Second, pose: Pose, step: Step? }
 
-pub spec fn are_rows_of(rows: [Row], route: Route, start: Second) -> Bool {
+pub spec fn are_rows_of(rows: [Row], route: Route, start: Second, decimals: Decimals) -> Bool {
   rows.size == 601
-    and (every at, row in rows { row.time == start + at and row.is_true_to(route) })
+    and (every at, row in rows { row.time == start + at and row.is_true_to(route, decimals) })
     and every at in 1..rows.size {
       is_within_speed(route.dish, rows[at - 1].pose, rows[at].pose, 1)
     }
 }
 
 // It says `track` just if its second is contact, and then it's for the pass that's heard.
-spec fn Row.is_true_to(self, route: Route) -> Bool {
-  @pose == route.pose_at(@time)
+spec fn Row.is_true_to(self, route: Route, decimals: Decimals) -> Bool {
+  @pose == rounded(route.pose_at(@time), decimals)
     and is_within_limits(route.dish, @pose)
     and route.heard_at(@time) == if @action() is :track { @step?.pass } else { none }
     and (@action() is not :track or @step is not none)
 }
 
-pub fn rows_of(route: Route, start: Second) -> List<Row> {
-  claim are_rows_of(result, route, start)
+pub fn rows_of(route: Route, start: Second, decimals: Decimals) -> List<Row> {
+  claim are_rows_of(result, route, start, decimals)
 
   List.filled_by(seconds_ahead + 1, at => Row {
     time: start + at,
-    pose: route.pose_at(start + at),
+    pose: rounded(route.pose_at(start + at), decimals),
     step: route.step_at(start + at),
   })
 }
@@ -60,7 +61,7 @@ fn Row.action(self) -> Action {
   }
 }
 
-pub fn to_csv(rows: [Row], passes: [Pass], controller: Controller) -> Text {
+pub fn to_csv(rows: [Row], passes: [Pass], controller: Controller, decimals: Decimals) -> Text {
   var text = Text(header)
   for row in rows {
     rotation = match controller {
@@ -70,8 +71,8 @@ pub fn to_csv(rows: [Row], passes: [Pass], controller: Controller) -> Text {
 
     cells: [Text; 5] = [
       clock_text.timestamp(row.time),
-      angle.format_exactly(rotation),
-      angle.format_exactly(row.pose.elevation),
+      angle.format_exactly(rotation, decimals),
+      angle.format_exactly(row.pose.elevation, decimals),
       row.action().label,
       if row.step is some(step) { passes[step.pass].satellite } else { "" },
     ]

@@ -7,8 +7,7 @@ fn table_for(
   dish: Dish = Dish {},
   controller: Controller = :counts_turns,
 ) -> Text {
-  route = Board.new(dish, passes, pose(180, 0), 0).route.value
-  to_csv(rows_of(route, 0), route.passes.value, controller)
+  Board.new(dish, passes, pose(180, 0), 0, controller).table_text()
 }
 
 test "a table has a row for each second of the next ten minutes" {
