@@ -322,7 +322,7 @@ fn Board.table_rows(self) -> List<Row> {
   claim if @pointing is some(pointing) {
     if @may_go() {
       pointing_table.are_rows_of(result, @route.value, @now, @decimals)
-        and result[0].pose == rounding.rounded(pointing.pose_at(@now), @decimals)
+        and result[0].pose == rounding.rounded(pointing.pose_at(@now), @dish(), @decimals)
     } else {
       result.is_empty()
     }

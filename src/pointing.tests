@@ -476,8 +476,9 @@ fn rounding_to(
   take pass: Pass,
   aim: (F64, F64),
   controller: Controller = :counts_turns,
+  dish: Dish = Dish {},
 ) -> Station {
-  var board = Board.new(Dish {}, [pass], pose(180, 0), 0, controller, decimals)
+  var board = Board.new(dish, [pass], pose(180, 0), 0, controller, decimals)
   board.start_pointing()
   board.receive(report_line(0, aim.0, aim.1))
   board.confirm_winding()
@@ -568,4 +569,23 @@ test "a report is judged against the angles before rounding" {
 
   station.report(10, 214.5)
   expect station.board.is_off_plan() and station.rows()[0] == "215,10,turn,A"
+}
+
+test "a row is never rounded past a limit, and a dish that stops short for that isn't off plan" {
+  dish = Dish {
+    min_rotation: 170_001,
+    max_rotation: 174_999,
+    min_elevation: 5_440,
+    max_elevation: 9_560,
+  }
+
+  path = [(170.001, 5.44), (172.5, 7.5), (174.999, 9.56), (174.999, 9.56)]
+  (decimals, angles) =
+    each<(Decimals, Str)>((0, "171,6 173,8 174,9"), (1, "170.1,5.5 172.5,7.5 174.9,9.5"))
+  var station = rounding_to(decimals, pass_by_seconds("E", path), path[0], dish: dish)
+  expect station.first_angles(3) == angles
+  expect station.rows()[..3].all(row => row.ends_with("track,E"))
+
+  station.run_to(20, behind: each(0..=2))
+  expect station.board.route.start == 0 and not station.board.is_unconfirmed()
 }

@@ -27,7 +27,7 @@ pub spec fn are_rows_of(rows: [Row], route: Route, start: Second, decimals: Deci
 
 // It says `track` just if its second is contact, and then it's for the pass that's heard.
 spec fn Row.is_true_to(self, route: Route, decimals: Decimals) -> Bool {
-  @pose == rounded(route.pose_at(@time), decimals)
+  @pose == rounded(route.pose_at(@time), route.dish, decimals)
     and is_within_limits(route.dish, @pose)
     and route.heard_at(@time) == if @action() is :track { @step?.pass } else { none }
     and (@action() is not :track or @step is not none)
@@ -38,7 +38,7 @@ pub fn rows_of(route: Route, start: Second, decimals: Decimals) -> List<Row> {
 
   List.filled_by(seconds_ahead + 1, at => Row {
     time: start + at,
-    pose: rounded(route.pose_at(start + at), decimals),
+    pose: rounded(route.pose_at(start + at), route.dish, decimals),
     step: route.step_at(start + at),
   })
 }

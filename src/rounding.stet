@@ -2,9 +2,24 @@
 //
 // Only the table's rows are rounded. Each plan starts from the last one's exact angles, and reports
 // are judged against those, so rounding can't build up.
-import ./angle { Decimals, round }
-import ./dish { Pose }
+import ./angle { Angle, Decimals, round, round_down }
+import ./dish { Dish, Pose }
 
-pub fn rounded(pose: Pose, decimals: Decimals) -> Pose {
-  Pose { rotation: round(pose.rotation, decimals), elevation: round(pose.elevation, decimals) }
+// Returns whether any angle from `low` to `high` can be written with this many decimals.
+pub fn has_angle_within(low: Angle, high: Angle, decimals: Decimals) -> Bool {
+  low <= round_down(high, decimals)
+}
+
+// Returns the nearest angle that has this many decimals and isn't past a limit.
+fn round_within(angle: Angle, low: Angle, high: Angle, decimals: Decimals) -> Angle {
+  require has_angle_within(low, high, decimals)
+
+  round(angle, decimals).clamp(-round_down(-low, decimals), round_down(high, decimals))
+}
+
+pub fn rounded(pose: Pose, dish: Dish, decimals: Decimals) -> Pose {
+  Pose {
+    rotation: round_within(pose.rotation, dish.min_rotation, dish.max_rotation, decimals),
+    elevation: round_within(pose.elevation, dish.min_elevation, dish.max_elevation, decimals),
+  }
 }
