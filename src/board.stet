@@ -33,6 +33,8 @@ pub type Board {
   pub readonly controller: Controller = :counts_turns,
   // How many the controller takes in its table.
   decimals: Decimals,
+  // The dish as the operator described it, which may be faster than its table lets it go.
+  real_dish: Dish,
   // This is none if the operator has no reports to give us.
   feed: Feed? = none,
   // The last report that was compared with the plan.
@@ -63,7 +65,10 @@ pub type Board {
   // Only the command line says what kind of controller it is.
   claim if @feed is some(feed) { feed.controller == @controller }
   claim every pub method { @controller == old @controller }
-  claim every pub method { @decimals == old @decimals }
+  claim every pub method { @decimals == old @decimals and @real_dish == old @real_dish }
+
+  // Every plan is slow enough to be rounded.
+  claim @route.dish == rounding.slowed(@real_dish, @decimals)
 
   // Only the operator changes the choices.
   claim every pub method except [toggle_skip, raise, lower, reload] { @choices == old @choices }
@@ -109,7 +114,7 @@ pub fn Board.new(
   controller: Controller = :counts_turns,
   decimals: Decimals = all_decimals,
 ) -> Board {
-  claim result.dish() == dish and result.planned_pose() == dish.nearest_allowed(from)
+  claim result.real_dish == dish and result.planned_pose() == dish.nearest_allowed(from)
   claim result.controller == controller and result.decimals == decimals
 
   choices = passes.map(_ => Choice {})
@@ -117,13 +122,14 @@ pub fn Board.new(
 }
 
 fn planned(
-  dish: Dish,
+  real_dish: Dish,
   decimals: Decimals,
   take passes: List<Pass>,
   take choices: List<Choice>,
   from: Pose,
   now: Second,
 ) -> Board {
+  dish = rounding.slowed(real_dish, decimals)
   profiles = passes.map(pass => Profile {
     peak: pass.path.map(direction => direction.elevation).max() else panic("a path isn't empty"),
     obstacles: outlook.obstacles_in(dish, pass),
@@ -143,6 +149,7 @@ fn planned(
     legs: Frozen.of(legs),
     has_all_it_can: Frozen.of(has_all_it_can),
     decimals,
+    real_dish,
   }
 }
 
@@ -160,7 +167,7 @@ pub fn Board.reload(edit self, take passes: List<Pass>) {
   selected = @selected()
   cursor = passes.find_where(pass => selected is some(at) and @pass(at).is_same_as(pass)) else 0
   self = Board {
-    ..planned(@dish(), @decimals, passes, choices, @planned_pose(), @now),
+    ..planned(@real_dish, @decimals, passes, choices, @planned_pose(), @now),
     cursor,
     controller: @controller,
     feed: @feed,
@@ -173,6 +180,7 @@ pub fn Board.reload(edit self, take passes: List<Pass>) {
   if edit @pointing is some(pointing) { pointing.note_new_plan() }
 }
 
+// Returns the dish that's planned for. Its limits are the real ones.
 pub fn Board.dish(self) -> Dish { @route.dish }
 
 pub fn Board.pass(self, position: Size) -> read Pass { @route.passes.value[position] }
@@ -500,7 +508,7 @@ pub fn Board.receive(edit self, tail: [u8]) {
   }
 
   var feed = @feed else Feed.new(@controller)
-  feed.receive(tail, @dish())
+  feed.receive(tail, @real_dish)
   @feed = feed
 
   report = feed.latest else return

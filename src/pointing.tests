@@ -589,3 +589,28 @@ test "a row is never rounded past a limit, and a dish that stops short for that 
   station.run_to(20, behind: each(0..=2))
   expect station.board.route.start == 0 and not station.board.is_unconfirmed()
 }
+
+test "the plan slows down just if rounded rows would step faster than the dish can" {
+  dish = Dish { turn_speed: 2_500, tilt_speed: 1_250 }
+  (decimals, angles) = each<(Decimals, Str)>(
+    (0, "180,0 182,1 184,2"),
+    (1, "180.0,0.0 182.5,1.2 185.0,2.4"),
+    (2, "180.00,0.00 182.50,1.25 185.00,2.50"),
+  )
+  pass = level_pass("A", 120, [350, 10, 30])
+  var station = rounding_to(decimals, pass, (180.0, 0.0), dish: dish)
+  if each(false, true) { station.board.reload([pass]) }
+  station.write()
+  expect station.first_angles(3) == angles
+}
+
+test "turns are counted by the dish's real speed, though its plan is slower" {
+  dish = Dish { turn_speed: 1_900 }
+  var station = rounding_to(0, pass_a(), (40.0, 0.0), :gives_bearings(40_000), dish)
+  if each(false, true) { station.board.reload([pass_a()]) }
+  station.set_held(true)
+
+  // At 1° a second, it couldn't have been taken the long way round to 380°.
+  station.report(200, 20.0)
+  expect station.board.feed_health() == :turns_guessed
+}
