@@ -247,7 +247,8 @@ fn main() -> u8 {
     :counts_turns
   }
 
-  board = Board.new(dish, passes, from, current_second(rehearsal), controller)
+  board =
+    Board.new(dish, passes, from, current_second(rehearsal), controller, given.table_decimals())
   var app = App { board, rehearsal }
   if given.pointing is some(table_file) and given.reports is some(reports) {
     begin_table(table_file, reports) catch e {

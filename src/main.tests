@@ -414,3 +414,44 @@ test "a table isn't written once the second that it starts in is over" {
   expect untimed_rows(table_now())[0]
     == if keeps_up { "186.000,6.000,wait," } else { "180.000,0.000,turn,A" }
 }
+
+test "--decimals rounds the table and not the Dish line, whatever table was left there" {
+  zeros = each("", ".0", ".00", ".000")
+  Fs.files["dish.csv"] =
+    concat([header_alone, "2027-01-15T08:00:00Z,240{zeros},10{zeros},turn,A\n"])
+  (arguments, row) = each(
+    ("--decimals 0", "180,0,turn,A"),
+    ("--decimals 1", "180.4,0.0,turn,A"),
+    ("--decimals 2", "180.40,0.00,turn,A"),
+    ("--decimals 3", "180.400,0.000,turn,A"),
+    ("", "180.400,0.000,turn,A"),
+    ("--decimals 0 --turn-speed 1 --tilt-speed 1 --max-elevation 0", "180,0,turn,A"),
+  )
+  for word in arguments.words() { Env.arguments.push(word) }
+
+  Fs.files["dish.log"] = concat([report_line(Clock.now().seconds(), 180.4, 0.0)])
+  expect 0 == run_pointing(() => {
+    expect untimed_rows(table_now())[0] == row and screen_now().contains("Dish 180.4°, 0.0° up")
+    press("q")
+  })
+}
+
+test "decimals that can't be used are refused before anything is written" {
+  predict(rows("A", 2m))
+  if each(false, true) { Fs.files["dish.csv"] = concat([earlier_table]) }
+  arguments = each(
+    "--decimals 3",
+    "--pointing dish.csv --decimals 4",
+    "--pointing dish.csv --decimals -1",
+    "--pointing dish.csv --decimals 1.5",
+    "--pointing dish.csv --decimals two",
+    "--pointing dish.csv --decimals 0 --turn-speed 0.999",
+    "--pointing dish.csv --decimals 1 --tilt-speed 0.099",
+    "--pointing dish.csv --decimals 0 --min-rotation -0.9 --max-rotation -0.1",
+    "--pointing dish.csv --decimals 0 --min-elevation 35.5 --max-elevation 35.5",
+  )
+  for word in "--reports dish.log {arguments}".words() { Env.arguments.push(word) }
+
+  before = copy Fs.files
+  expect complains(2, "--decimals") and Fs.files == before and Fs.changes_tried == 0
+}

@@ -1,7 +1,8 @@
 // The command line.
 import cli
-import ./angle { Elevation }
+import ./angle { Decimals, Elevation }
 import ./dish { Dish, Pose, Rotation, Speed }
+import ./rounding { has_angle_within }
 
 // Counts down to satellite passes, and plans how the dish must turn to follow them. Angles are in
 // degrees, and rotations count whole turns clockwise from north.
@@ -9,6 +10,7 @@ pub data Options {
   files: Files,               // CSV with the columns satellite, time, azimuth and elevation
   reports: cli.File?,         // a file whose last line is the dish's TIME ROTATION ELEVATION
   pointing: cli.File?,        // keep a table of directions here, for the dish's controller
+  decimals: Decimals?,        // round that table's angles to N decimals, 3 by default
   bearings: Bool,             // the reports give compass bearings, so count the turns here
   rehearse: Bool,             // start the clock just before the first pass
   min_rotation: F64 = -90.0,  // where the cables stop it, counterclockwise
@@ -20,7 +22,8 @@ pub data Options {
   start_rotation: F64?,       // where it is until it reports (default: midway between its limits)
 }
   where not (rehearse and reports is not none), "a rehearsal can't use the real dish's --reports",
-    pointing is none or reports is not none, "--pointing needs --reports"
+    pointing is none or reports is not none, "--pointing needs --reports",
+    decimals is none or pointing is not none, "--decimals needs --pointing"
 
 type Files = List<cli.File> where it.size > 0
 
@@ -43,7 +46,30 @@ pub fn Options.dish(self) -> Dish {
 
   turn_speed = speed("--turn-speed", @turn_speed)
   tilt_speed = speed("--tilt-speed", @tilt_speed)
-  Dish { min_rotation, max_rotation, min_elevation, max_elevation, turn_speed, tilt_speed }
+  dish = Dish { min_rotation, max_rotation, min_elevation, max_elevation, turn_speed, tilt_speed }
+  check_decimals(dish, @table_decimals())
+  dish
+}
+
+pub fn Options.table_decimals(self) -> Decimals { @decimals else angle.all_decimals }
+
+// Fails if every row would be past a limit, or every step of an axis too fast.
+fn check_decimals(dish: Dish, decimals: Decimals) {
+  if not has_angle_within(dish.min_rotation, dish.max_rotation, decimals) {
+    fail BadOption { message: "--decimals leaves no angle from --min-rotation to --max-rotation" }
+  }
+
+  if not has_angle_within(dish.min_elevation, dish.max_elevation, decimals) {
+    fail BadOption { message: "--decimals leaves no angle from --min-elevation to --max-elevation" }
+  }
+
+  if dish.turn_speed < angle.last_place(decimals) {
+    fail BadOption { message: "--decimals leaves no step that's small enough for --turn-speed" }
+  }
+
+  if dish.tilt_speed < angle.last_place(decimals) {
+    fail BadOption { message: "--decimals leaves no step that's small enough for --tilt-speed" }
+  }
 }
 
 pub fn Options.starting_pose(self, dish: Dish) -> Pose {
