@@ -1,5 +1,6 @@
 // Hands the tables of generated shifts to a dish that does just what they say. Planning takes time,
 // writes fail and reports go wrong. The checks read the table's text, and go by the ticket's words.
+import ./angle { Decimals, Direction, bearing_of }
 import ./board { Board }
 import ./dish { Dish }
 import ./feed { Controller }
@@ -38,19 +39,29 @@ data Aim { rotation: Int, elevation: Int }
 
 data Line { aim: Aim, action: Text, satellite: Text }
 
-fn read_line(row: Str) -> Line {
+fn read_line(row: Str, decimals: Decimals) -> Line {
   [rotation, elevation, action, satellite] = row.split(',').list() else panic("four cells are left")
   Line {
-    aim: Aim { rotation: thousandths(rotation), elevation: thousandths(elevation) },
+    aim: Aim {
+      rotation: thousandths(rotation, decimals),
+      elevation: thousandths(elevation, decimals),
+    },
     action,
     satellite,
   }
 }
 
-fn thousandths(cell: Str) -> Int { cell.replace(".", "").to_int() else panic("it's a number") }
+fn thousandths(cell: Str, decimals: Decimals) -> Int {
+  places = cell.replace(".", "").to_int() else panic("it's a number")
+  expect cell.cut('.').1?.size == if decimals == 0 { none } else { decimals }
+  expect cell.starts_with("-") == (places < 0)
+  places * 10.pow(3 - decimals)
+}
 
 data Shift {
   board: Board,
+  dish: Dish = quick_dish,
+  decimals: Decimals = 3,
   gives_bearings: Bool,
   // How late the reports are.
   lag: Delay,
@@ -92,8 +103,10 @@ fn Shift.obey(self, from: Aim, line: Line) -> Aim {
   }
 
   to = Aim { ..line.aim, rotation: from.rotation + turn }
-  expect turn.abs() <= 12_000 and (to.elevation - from.elevation).abs() <= 4_000
-  expect -90_000 <= to.rotation <= 400_000 and 0 <= to.elevation <= 90_000
+  expect turn.abs() <= @dish.turn_speed
+  expect (to.elevation - from.elevation).abs() <= @dish.tilt_speed
+  expect @dish.min_rotation <= to.rotation <= @dish.max_rotation
+  expect @dish.min_elevation <= to.elevation <= @dish.max_elevation
   to
 }
 
@@ -145,7 +158,8 @@ fn Shift.tick(edit self) {
 
 fn Shift.write(edit self) {
   if @lines.is_empty() { @set_out_at = @now() }
-  (@lines, @written_at) = (untimed_rows(@board.table_text()).map(row => read_line(row)), @now())
+  @lines = untimed_rows(@board.table_text()).map(row => read_line(row, @decimals))
+  @written_at = @now()
   @board.note_write(none)
   expect @lines.size == if @should_be_stopped() { 0 } else { 601 }
   first = @lines.first() else return
@@ -284,5 +298,77 @@ test "a report that's off the plan is let be just if it's within 1° of where th
     shift.apply(event)
     time = shift.now() - age
     if not shift.lines.is_empty() and time + 1 >= shift.set_out_at { shift.try_edges(time) }
+  }
+}
+
+// Thousandths of a degree, at and beside the ties for each number of decimals.
+const fractions = [0, 500, 999, 1, 499, 450, 449, 995, 994, 50, 5, 333]
+
+type Fraction = Int where 0 <= it < fractions.size
+
+// What keeps a shift's angles from being whole degrees.
+data Fractions { limits: Fraction, speeds: Fraction, path: Fraction }
+
+// The passes drift up through the top limit, and the cables allow only a little over one turn.
+fn Shift.rounding_to(self, decimals: Decimals, odd: Fractions) -> Shift {
+  (limit, speed, drift) = (fractions[odd.limits], fractions[odd.speeds], fractions[odd.path])
+  dish = Dish {
+    min_rotation: -20_000 - limit,
+    max_rotation: 380_000 + limit,
+    max_elevation: 14_000 + limit,
+    turn_speed: 12_000 + speed,
+    tilt_speed: 1_000 + speed,
+  }
+
+  passes = @board.route.passes.value.map(pass => Pass {
+    ..pass,
+    path: List.filled_by(pass.path.size, at => Direction {
+      bearing: bearing_of(pass.path[at].bearing + drift * (at + 1)),
+      elevation: pass.path[at].elevation + drift * (at + 1),
+    }),
+  })
+
+  var board = Board.new(dish, passes, pose(180, 0), 0, @board.controller, decimals)
+  board.start_pointing()
+  Shift { ..self, board, dish, decimals }
+}
+
+// It may be over half a place off only if the next number toward the plan is past a limit.
+fn Shift.is_rounded_from(self, written: Int, planned: Int, low: Int, high: Int) -> Bool {
+  place = 10.pow(3 - @decimals)
+  var error = written - planned
+  if @gives_bearings { error = (error + 180_000).floor_mod(360_000) - 180_000 }
+  next = planned + error - error.sign() * place
+  -place < 2 * error <= place or (error.abs() < place and not (low <= next <= high))
+}
+
+fn Shift.check_rounding(self) {
+  for time in @now()..@written_at + @lines.size {
+    (aim, plan) = (@lines[time - @written_at].aim, @board.route.value.pose_at(time))
+    expect @is_rounded_from(aim.rotation, plan.rotation, @dish.min_rotation, @dish.max_rotation)
+    expect @is_rounded_from(aim.elevation, plan.elevation, @dish.min_elevation, @dish.max_elevation)
+  }
+}
+
+test "rounded tables keep to the plan, the limits and the speed, and their dish is left alone" (
+  predictions: [Prediction; 3],
+  odd: Fractions,
+  gives_bearings: Bool,
+  lag: Delay,
+  behind: Behind,
+  events: Events,
+) {
+  var shift = Shift.new(predictions, gives_bearings, lag).rounding_to(each<Decimals>(0, 1, 2), odd)
+  shift.behind = behind
+  for event in [Event.wait(4)] + events {
+    shift.apply(event)
+    expect shift.is_guess or not shift.board.is_off_plan()
+    if shift.lines.is_empty() or shift.board.pointing?.failure() is not none { continue }
+    shift.check_rounding()
+
+    // A plan that started again from a rounded report would hold a slow dish back.
+    var heard = copy shift
+    heard.report()
+    expect heard.is_guess or heard.board.route == shift.board.route
   }
 }
