@@ -68,7 +68,7 @@ pub type Board {
   claim every pub method { @decimals == old @decimals and @real_dish == old @real_dish }
 
   // Every plan is slow enough to be rounded.
-  claim @route.dish == rounding.slowed(@real_dish, @decimals)
+  claim rounding.is_slowed_from(@route.dish, @real_dish, @decimals)
 
   // Only the operator changes the choices.
   claim every pub method except [toggle_skip, raise, lower, reload] { @choices == old @choices }
@@ -330,7 +330,7 @@ fn Board.table_rows(self) -> List<Row> {
   claim if @pointing is some(pointing) {
     if @may_go() {
       pointing_table.are_rows_of(result, @route.value, @now, @decimals)
-        and result[0].pose == rounding.rounded(pointing.pose_at(@now), @dish(), @decimals)
+        and rounding.is_rounded_from(result[0].pose, pointing.pose_at(@now), @dish(), @decimals)
     } else {
       result.is_empty()
     }

@@ -2,11 +2,12 @@
 //
 // The plan can get ahead of the controller, while the board is planning or can't write the table.
 // The dish goes by the last table that was written, so each new plan has to start from that.
-import ./angle { degree }
+import ./angle { Decimals, degree }
 import ./dish { Dish, Pose, is_within_limits, is_within_speed }
-import ./feed { Report, fresh_seconds }
+import ./feed { Report, fresh_seconds, is_possible }
 import ./pass { Second }
 import ./pointing_table { seconds_ahead }
+import ./rounding { is_rounded_from }
 import ./route { Route, never_too_far }
 
 // The table may be at most 10 seconds old. This leaves room for a late tick.
@@ -181,6 +182,23 @@ spec fn visits(path: fn(Second) -> Pose?, made: Second, is_such: fn(Pose) -> Boo
   any time: Second {
     made - 2 <= time <= made + 1 and path(time) is some(pose) and is_such(pose)
   }
+}
+
+// A dish that reports a rounded row up to two seconds late is in range, so it's left alone.
+pub proof fn rounded_rows_are_in_range(
+  pointing: Pointing,
+  report: Report,
+  now: Second,
+  dish: Dish,
+  decimals: Decimals,
+  row_time: Second,
+  row: Pose,
+) {
+  require report.time - 2 <= row_time <= report.time
+  require pointing.recall(row_time, now) is some(pose)
+    and is_rounded_from(row, pose, dish, decimals)
+  require report.rotation == row.rotation and report.elevation == row.elevation
+  claim pointing.has_in_range(report, now) and is_possible(report, dish)
 }
 
 // Undoes `with_dish_at`, though what came before that stays forgotten.

@@ -6,8 +6,8 @@ import ./clock_text
 import ./dish { Pose, is_within_limits, is_within_speed }
 import ./feed { Controller }
 import ./pass { Pass, Second }
-import ./rounding { rounded }
-import ./route { Activity, Route, Step }
+import ./rounding { is_rounded_from, moves_by_whole_places, rounded, rounding_keeps_speed }
+import ./route { Activity, Route, Step, never_too_fast }
 
 // The last row is this long after the first.
 pub const seconds_ahead = 600
@@ -27,20 +27,35 @@ pub spec fn are_rows_of(rows: [Row], route: Route, start: Second, decimals: Deci
 
 // It says `track` just if its second is contact, and then it's for the pass that's heard.
 spec fn Row.is_true_to(self, route: Route, decimals: Decimals) -> Bool {
-  @pose == rounded(route.pose_at(@time), route.dish, decimals)
+  is_rounded_from(@pose, route.pose_at(@time), route.dish, decimals)
     and is_within_limits(route.dish, @pose)
     and route.heard_at(@time) == if @action() is :track { @step?.pass } else { none }
     and (@action() is not :track or @step is not none)
 }
 
 pub fn rows_of(route: Route, start: Second, decimals: Decimals) -> List<Row> {
+  proved require moves_by_whole_places(route.dish, decimals)
   claim are_rows_of(result, route, start, decimals)
 
-  List.filled_by(seconds_ahead + 1, at => Row {
+  rows = List.filled_by(seconds_ahead + 1, at => Row {
     time: start + at,
     pose: rounded(route.pose_at(start + at), route.dish, decimals),
     step: route.step_at(start + at),
   })
+
+  prove every at in 1..rows.size {
+    is_within_speed(route.dish, rows[at - 1].pose, rows[at].pose, 1)
+  } by {
+    never_too_fast(route, start + at - 1)
+    rounding_keeps_speed(
+      route.dish,
+      decimals,
+      (route.pose_at(start + at - 1), route.pose_at(start + at)),
+      (rows[at - 1].pose, rows[at].pose),
+    )
+  }
+
+  rows
 }
 
 table Action | label: Str {
