@@ -45,9 +45,7 @@ pub fn has_angle_within(low: Angle, high: Angle, decimals: Decimals) -> Bool {
 // Returns the nearest angle that has this many decimals and isn't past a limit.
 fn round_within(angle: Angle, low: Angle, high: Angle, decimals: Decimals) -> Angle {
   require has_angle_within(low, high, decimals)
-  claim if low <= angle <= high { is_nearest(result, angle, low, high, decimals) } by {
-    cases decimals
-  }
+  claim if low <= angle <= high { is_nearest(result, angle, low, high, decimals) }
 
   round(angle, decimals).clamp(-round_down(-low, decimals), round_down(high, decimals))
 }
