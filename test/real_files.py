@@ -118,6 +118,19 @@ with Board("week.csv", *options) as board:
     controller.follow()
     assert not controller.rows
 
+# This controller takes only whole degrees, which mustn't step by 2.
+os.remove("dish.log")
+controller = Controller()
+options = ["--reports", "dish.log", "--pointing", "dish.csv", "--turn-speed", "1.5"]
+with Board("week.csv", *options, "--decimals", "0") as board:
+    shown = board.wait_for("reported at", meanwhile=controller.follow)
+    shown += board.wait_for("skipped", keys="s", meanwhile=controller.follow)
+    shown += board.wait_for("Loaded 2,100 passes", keys="r", meanwhile=controller.follow)
+    rotations = [int(rotation) for rotation, _ in controller.rows.values()]
+    assert max(abs(after - before) for before, after in zip(rotations, rotations[1:])) == 1
+    assert "Off plan" not in shown
+    board.quit()
+
 # Reading a pipe that nobody writes to would freeze the countdown.
 os.mkfifo("dish.pipe")
 with Board("week.csv", "--reports", "dish.pipe") as board:
