@@ -70,6 +70,13 @@ It has 601 rows, a second apart, from the second in which it's written. The acti
 
 A row is where the dish should be at its time, so a controller does best to head for the next row.
 
+**If the controller takes fewer decimals,** add `--decimals` with 0, 1 or 2. The default is 3. With 0, that row has `350,10`, and with 1, `350.0,10.0`. Each angle is the plan's, rounded to the nearest, and a tie goes to the higher number, below zero too. A bearing that rounds to 360 is written as zero. A rounded `track` row still counts as contact, reports are still judged against the angles before rounding, and an earlier table may have any of these numbers of decimals.
+
+Rounding never takes the dish past its limits or speed, which matters if those have more decimals than the table:
+- A row that would round past a limit takes the nearest number within it. With `--min-elevation 5.4 --decimals 0`, the lowest row is 6.
+- The plan's speeds are rounded down. With `--turn-speed 2.5 --decimals 0`, it turns at 2° a second, since rows would otherwise step by 3. That can cost contact.
+- The board won't start if a speed rounds down to 0, or if no number that it could write is within an axis's limits.
+
 **A dish that's up to two seconds behind** is left to get on with it. A trusted report *trails* if it's off the plan, but each axis is within 1° of the range over which the tables had the dish, from two seconds before the report's time to one second after. That range runs across tables, but never back before the dish was last stopped, or placed by a report or `w`. A report that trails changes neither plan nor table, and raises no warning. While it's the last report, the countdown says "unconfirmed until", with the same figures and `track` rows.
 
 **To stop the dish,** the board writes the header alone. It does that:
@@ -86,6 +93,7 @@ The board won't start if the table's path can't be written, is the file of repor
 ## Limits
 - Reports come from a file.
 - Tables take over by whole seconds. A dish that's partway through a second's move can be that far from the new table, and be called off plan.
+- Rounding uses up some of the 1° that a report may be off. Whole degrees take up to half of it, or nearly all of it beside a limit that isn't a whole degree.
 - Trailing can overstate contact, since the figures are for a dish that's on time.
 - A dish that's more than two seconds behind is planned for again, and may crawl or stall.
 - A dish that trails can be called off plan just after a stray report, or after a stop that ends before it has reported where it stands. After a stray report while writes fail, that can last until one works.
@@ -106,9 +114,10 @@ These hold whatever the planner proposes, after any run of keys, reloads, report
 - **One plan to the next.** A key other than `w`, a reload or a clock that's set back leaves the dish where the last plan had it. Only a report or `w` can move it faster than the dish could go. A skip or priority key that changes no choice leaves the plan alone.
 - **Contact.** A second is contact only if the plan has the dish on the satellite at both of its ends, having taken the short way between them, across north too. A move to unwind or catch up adds no contact, and no second goes to two passes.
 - **The figures.** A pass's contact time is the number of such seconds that are left, and the header's is their sum. The large countdown runs to the second at which the contact under way ends, or the next begins. Each second that's left of a pass is marked as contact just if it is, and a cell of the strip is contact only if all that's left of it is.
-- **Too fast.** The stretches that are found to be too fast are just the seconds in which a satellite within reach outruns either axis. Showing them is only tested.
+- **Too fast.** The stretches that are found to be too fast are just the seconds in which a satellite within reach outruns either axis, at the plan's speeds. Showing them is only tested.
 - **Skips.** The dish doesn't follow a skipped pass, or move for it. A key changes only the selected pass's choice. After a reload, a pass is skipped just if it's matched with one that was.
-- **Tables.** The rows that the board gives out are the plan's next 601 seconds, and keep to the dish's limits and speed. A row is `track` just if its second is contact, and is then for that pass. The first row is where the last table written has the dish, or where it stopped, however long planning took or writes failed, unless a report, `w` or a clock that was set back has placed it since. If no write is due and the last one worked, the controller has the stop that it should, or else this very plan, written less than 10 seconds ago.
+- **Tables.** The rows that the board gives out are the plan's next 601 seconds, rounded, and keep to the dish's limits and speed. A row is `track` just if its second is contact, and is then for that pass. Before rounding, the first row is where the last table written has the dish, or where it stopped, however long planning took or writes failed, unless a report, `w` or a clock that was set back has placed it since. If no write is due and the last one worked, the controller has the stop that it should, or else this very plan, written less than 10 seconds ago.
+- **Rounding.** Each angle of a row is the number with that many decimals that's nearest the plan's, or the higher on a tie. If that's past a limit, it's the nearest within it, which is less than one place off. The plan has the dish's own limits, and its speeds rounded down to that many decimals. A report that gives a row's angles up to two seconds late is within the range that it may trail, if the board remembers that row's second.
 - **Stops.** The board gives out no rows just while `x` stands, no trusted report is known from the last 30 seconds, the last one read is over 1° past a limit, the winding is a guess or the jump warning stands. Only `g` ends `x`.
 - **Reports.** A report is trusted just if it was readable, is within 5 seconds of the clock and is at most 1° past a limit. After a new trusted report, the plan is within 1° of it in its second, or now if that's earlier. If it was made before the plan starts, the dish only has to have had time to get there. A report changes the plan only by making it start from there, in that second if it's trusted, and otherwise now. Apart from the first, only a trusted one that's off the plan does so, and that sets the warning. With `--pointing` there are three exceptions. A report may agree with the last table written in place of the plan, it may trail, and a dish that's stopped, or about to be, is planned for from now. Once it has stopped, a report needn't be off the plan to change it, or set the warning.
 - **Trailing.** A new trusted report that's off the plan and the table trails just if it's within 1° of the range that the board remembers. Any other sets the warning, and the plan starts from it, unless it's the first or the dish has stopped. A report that trails never sets the warning, and leaves the plan alone unless the dish has been placed since the last table was written. The board remembers the last seven seconds through keys, reloads and new tables. It forgets them when the header is written, and keeps only the new plan's when an off-plan report or `w` places the dish. What it remembers after the clock is set back, or after a report that's on the plan, is only tested.
@@ -125,6 +134,7 @@ The proofs begin with passes and reports that have been read, and end with the n
 - When the board says "unconfirmed until", "Stopped" or "Planning…", that keys typed ahead go to the right pass, and what shows on a small terminal.
 - The table's text, its bearings and the actions other than `track`; that it's written when it's due and in its first second; refusing a path; and stopping on the way out. In generated shifts with slow planning, failed writes and late or bad reports, a dish obeys the text of each table, and has to keep to its limits and speed.
 - Whole runs of a dish that trails. In those same shifts, a dish that's one or two seconds behind must never be called off plan or held back, though with `--bearings` it may be called off plan while its winding is a guess. Reports on either side of each edge of the range are judged by the tables' text.
+- Whole runs with `--decimals`. In those shifts, with limits, speeds and passes that aren't whole degrees, the text has to have just that many decimals and be rounded from the plan. A dish that obeys it, on time or behind, has to pass the same checks.
 - Which passes a reload matches up, that it keeps priorities and warnings, which pass is selected, that an old first report is used, and that a dish which follows the plan isn't called off plan.
 - Which mark a second gets if it isn't contact, and turning the figures into characters. The header, the large countdown and the strip are read off generated screens.
 - Reading options, predictions and reports, filling in a path between its rows, and the rest of the screen.
