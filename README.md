@@ -108,29 +108,43 @@ The board won't start if the table's path can't be written, is the file of repor
 - At 60×14 a warning has eight rows. One that names a path of several hundred characters can push the list off the screen.
 
 ## What's proved
-These hold whatever the planner proposes, after any run of keys, reloads, reports and changes to the clock.
+The proofs hold whatever the planner proposes. They begin once a pass or a report has been read, or a key has been matched with its action, and end with the numbers that are handed to the screen or the table. They're about the plan, and not what a real dish does. They don't rule out a panic, or say how soon a key or a stop takes effect.
 
+**The plan**
 - **Limits and speed.** A plan stays within the dish's limits, and neither axis moves faster than its speed.
-- **One plan to the next.** A key other than `w`, a reload or a clock that's set back leaves the dish where the last plan had it. Only a report or `w` can move it faster than the dish could go. A skip or priority key that changes no choice leaves the plan alone.
+- **One plan to the next.** Each plan starts where the last had the dish, even after a reload or a clock that's set back. Only a report or `w` can start it elsewhere. A skip or priority key that changes no choice leaves the plan alone.
 - **Contact.** A second is contact only if the plan has the dish on the satellite at both of its ends, having taken the short way between them, across north too. A move to unwind or catch up adds no contact, and no second goes to two passes.
-- **The figures.** A pass's contact time is the number of such seconds that are left, and the header's is their sum. The large countdown runs to the second at which the contact under way ends, or the next begins. Each second that's left of a pass is marked as contact just if it is, and a cell of the strip is contact only if all that's left of it is.
-- **Too fast.** The stretches that are found to be too fast are just the seconds in which a satellite within reach outruns either axis, at the plan's speeds. Showing them is only tested.
-- **Skips.** The dish doesn't follow a skipped pass, or move for it. A key changes only the selected pass's choice. After a reload, a pass is skipped just if it's matched with one that was.
-- **Tables.** The rows that the board gives out are the plan's next 601 seconds, rounded, and keep to the dish's limits and speed. A row is `track` just if its second is contact, and is then for that pass. Before rounding, the first row is where the last table written has the dish, or where it stopped, however long planning took or writes failed, unless a report, `w` or a clock that was set back has placed it since. If no write is due and the last one worked, the controller has the stop that it should, or else this very plan, written less than 10 seconds ago.
-- **Rounding.** Each angle of a row is the number with that many decimals that's nearest the plan's, or the higher on a tie. If that's past a limit, it's the nearest within it, which is less than one place off. The plan has the dish's own limits, and its speeds rounded down to that many decimals. A report that gives a row's angles up to two seconds late is within the range that it may trail, if the board remembers that row's second.
-- **Stops.** The board gives out no rows just while `x` stands, no trusted report is known from the last 30 seconds, the last one read is over 1° past a limit, the winding is a guess or the jump warning stands. Only `g` ends `x`.
-- **Reports.** A report is trusted just if it was readable, is within 5 seconds of the clock and is at most 1° past a limit. After a new trusted report, the plan is within 1° of it in its second, or now if that's earlier. If it was made before the plan starts, the dish only has to have had time to get there. A report changes the plan only by making it start from there, in that second if it's trusted, and otherwise now. Apart from the first, only a trusted one that's off the plan does so, and that sets the warning. With `--pointing` there are three exceptions. A report may agree with the last table written in place of the plan, it may trail, and a dish that's stopped, or about to be, is planned for from now. Once it has stopped, a report needn't be off the plan to change it, or set the warning.
-- **Trailing.** A new trusted report that's off the plan and the table trails just if it's within 1° of the range that the board remembers. Any other sets the warning, and the plan starts from it, unless it's the first or the dish has stopped. A report that trails never sets the warning, and leaves the plan alone unless the dish has been placed since the last table was written. The board remembers the last seven seconds through keys, reloads and new tables. It forgets them when the header is written, and keeps only the new plan's when an off-plan report or `w` places the dish. What it remembers after the clock is set back, or after a report that's on the plan, is only tested.
-- **Without `--bearings`,** each readable report is kept just as it was read, and no turns are counted.
-- **With `--bearings`,** counting only adds whole turns, and a number outside 0° to 360° is a bad report that leaves the count alone. No winding within the limits is nearer the starting rotation than the first bearing's, which is a guess if there's another. One step of the count is right if it's called certain, whatever the reading before it was, provided that the step before that one was right too if it was certain, the bearing is true, and the dish kept to its limits and speed. A guess is never over 1° past a limit, if the dish can face that way within them.
-- **`w` and `c`.** `w` passes over no winding within the limits, and makes the count a guess. It changes the plan only with the count, and then starts it from there. `c` ends the guess and leaves the count as it is. Without a fresh report, neither changes the count or the plan. What counts as fresh for them is only tested.
+- **The figures.** A pass's contact time is the number of such seconds that are left, and "Expected contact" is their sum. The large countdown runs to the second at which the contact under way ends, or the next begins. Each second that's left of a pass is marked as contact just if it is, and a cell of the strip is contact only if all that's left of it is.
+- **Too fast.** A second is found to be too fast just if a satellite within reach outruns either axis, at the plan's speeds. Showing that is only tested.
+- **Skips.** The plan doesn't follow a skipped pass, or move for it. A skip or a change of priority applies to the selected pass alone. After a reload, a pass is skipped just if it's matched with one that was.
 
-The proofs begin with passes and reports that have been read, and end with the numbers that are handed to the screen or the table. They're about the plan, and not what a real dish does, and they don't rule out a panic.
+**The table**
+- **Rows.** They're the plan's next 601 seconds, rounded. They keep to the dish's limits, and to its speed from row to row. A row is `track` just if its second is contact, and is then for that pass.
+- **One table to the next.** Before rounding, the first row is where the last table written has the dish, or where it stopped, however long planning took or writes failed. The exceptions are a report, `w` and a clock that's set back.
+- **When a write is due.** After a write that worked, the next is due once the dish should stop or go, or its rows are from an older plan, and before those rows are 10 seconds old.
+- **Rounding.** Each angle is the nearest to the plan's with that many decimals, or the higher on a tie. If that's past a limit, it's the nearest within it, which is less than one place off. The plan has the dish's own limits, and its speeds rounded down to that many decimals.
+- **Stops.** The table has no rows in these cases, and no others: from `x` until `g`; while the board has no record of a trusted report from the last 30 seconds; while the last readable report is over 1° past a limit; while the winding is a guess; and while the warning of a jump at north stands. That the board keeps track of a silence correctly, and that a reload keeps those warnings, is only tested.
+
+**Reports**
+- **Trust.** A report is trusted just if it's within 5 seconds of the clock, it's at most 1° past a limit, and "Bad report" doesn't stand. That an unreadable line raises that warning, and a good one clears it, is only tested.
+- **On plan.** A report is on plan if each axis is within 1° of the plan during the report's second, or now if that's earlier. If it was made before the plan starts, the dish only has to have had time to get there. With `--pointing`, it may agree with the last table written instead.
+- **Off plan.** Any other new trusted report sets the warning, and the plan starts from it, unless it trails. Neither the first report nor one from a stopped dish sets the warning. After the first, a report that isn't trusted never changes the plan.
+- **Time to move.** A plan from a trusted report starts when that was made, or now if that's earlier. It starts now if the report isn't trusted, or the dish is stopped or about to be.
+- **Trailing.** A report that would be off plan trails just if it's within 1° of the range that the board remembers of its tables. That includes a report of any rounded row that it remembers, up to two seconds late. It never sets the warning. It leaves the plan alone too, unless a stray report, `w` or a clock that was set back has come since the last table was written.
+- **What's remembered.** The board keeps the last seven seconds of its tables through reloads, new tables and keys other than `w`. It forgets them when it stops the dish, and keeps only the new plan's after an off-plan report or `w`. What it keeps after the clock is set back, or after a report that's on plan, is only tested.
+
+**Counting turns**
+- **Without `--bearings`,** a report is kept just as it was read, and no turns are counted.
+- **With `--bearings`,** counting only adds whole turns. A number outside 0° to 360° is a bad report that leaves the count alone.
+- **The first bearing.** No winding within the limits is nearer the starting rotation than the one that it takes. That's a guess if there's another.
+- **Each later bearing.** One step of the count is right if it's called certain, even just after a stray. That assumes that the bearing is true, the dish kept to its limits and speed, and the count two bearings ago was right or a guess. A guess is never over 1° past a limit, if the dish can face that way within them. That these steps add up to a right count over a whole run is only tested.
+- **`w` and `c`.** `w` passes over no winding within the limits, and makes the count a guess. It changes the plan only if it changes the count, and then starts it from there. `c` ends the guess and leaves the count as it is. Without a fresh report, neither changes the count or the plan. What counts as fresh is only tested.
 
 ## What's only tested
 - That the plan gets the most contact possible, by priority, and then turns least, and so that a skip or a raise does no harm. It's compared with a search of every possible movement in small generated skies.
 - Whole runs of bearings, and spotting a stray number or a jump at north. The rotation is compared with a generated dish's, at up to 15° a second, through silences, single strays, runs of up to five error codes, `w` and true confirmations. From the first bearing on, each true one has to be used, and a count that's wrong has to come with a warning.
 - That `clash` means other passes cost this one contact. What a pass would get alone is compared with that search of every movement, and each clash in generated shifts with a plan for that pass alone. The note `cable` is compared with a try of every winding.
+- That each key carries out its own action and no other, and so that only `g` ends `x`.
 - When the board says "unconfirmed until", "Stopped" or "Planning…", that keys typed ahead go to the right pass, and what shows on a small terminal.
 - The table's text, its bearings and the actions other than `track`; that it's written when it's due and in its first second; refusing a path; and stopping on the way out. In generated shifts with slow planning, failed writes and late or bad reports, a dish obeys the text of each table, and has to keep to its limits and speed.
 - Whole runs of a dish that trails. In those same shifts, a dish that's one or two seconds behind must never be called off plan or held back, though with `--bearings` it may be called off plan while its winding is a guess. Reports on either side of each edge of the range are judged by the tables' text.
