@@ -4,8 +4,9 @@ import sockets { FakeSignals }
 import system { FakeDisk, FakeEnv, FakeLog, FakeStdin, FakeStdout }
 import tasks
 import time
-import unix { FakeTerminal }
+import unix { FakeTerminal, SignalKind }
 import extra/tui
+import ./clock_text
 import ./dish { Dish }
 import ./helpers { level_pass, pose, report_line, row_for, untimed_rows }
 
@@ -15,7 +16,8 @@ with Env = FakeEnv { vars: Map(), arguments: ["sky.csv"] },
   Signals = FakeSignals.new(),
   Stdin = FakeStdin { input: [], stays_open: true },
   Stdout, Console = FakeStdout.new(),
-  Terminal = FakeTerminal.new()
+  Terminal = FakeTerminal.new(),
+  Valve = Flow {}
 
 // Returns a five-minute pass that rises this long from now, and crosses north.
 fn rows(satellite: Str, delay: Duration) -> Text {
@@ -211,14 +213,64 @@ const earlier_table = "{header_alone}2027-01-15T08:00:00Z,350.000,10.000,track,\
 
 fn table_now() -> Text { Fs.files["dish.csv"].utf8_lossy() }
 
+shared port Valve = Flow { set_room, admit }
+
+// How many more bytes the terminal will take, if it's stalled.
+type Flow { room: Size? = none }
+
+fn Flow.set_room(edit self, room: Size?) { @room = room }
+
+fn Flow.admit(edit self, offered: Size) -> Size {
+  room = @room else return offered
+  @room = room - min(room, offered)
+  min(room, offered)
+}
+
+// Passes on as much output as the valve lets through.
+type StallingStdout {}
+
+StallingStdout is Stdout {
+  // On a real terminal this would block the whole program, so the dish has to be stopped by then.
+  fn write(self, data: [u8]) {
+    expect Valve.admit(data.size) == data.size or table_now() == header_alone
+    Stdout.write(data)
+  }
+
+  fn flush(self) -> Stdout.flush { Stdout.flush() }
+
+  fn write_unbuffered(self, data: [u8], more_ms: Int) -> Stdout.write_unbuffered {
+    var sent = trickle(data)
+    if 0 < sent < data.size {
+      sent += tasks.uncanceled(Duration.from_ms(more_ms), () => trickle(data[sent..]))
+    }
+
+    if sent == data.size { :done } else if sent == 0 { :canceled } else { :torn(sent) }
+  }
+}
+
+// Writes until it's done or canceled, and returns how much it wrote.
+fn trickle(data: [u8]) -> Int {
+  var sent = 0
+  while sent < data.size and not tasks.is_canceled() {
+    size = Valve.admit(data.size - sent)
+    Stdout.write(data[sent..sent + size])
+    sent += size
+    if sent < data.size { _ = tasks.sleep(20ms) }
+  }
+
+  sent
+}
+
 // Runs the board with a table while `meanwhile` runs, which has to end it.
 fn run_pointing(meanwhile: concurrent fn()) -> u8 {
   run_as_written()
-  predict(rows("A", 2m))
+  if not Fs.files.has("sky.csv") { predict(rows("A", 2m)) }
   Env.arguments.extend(["--reports", "dish.log", "--pointing", "dish.csv"])
   var exit_code = u8(0)
   _ = tasks.all(
-    () => { exit_code = main() },
+    () => {
+      with Stdout = StallingStdout {} { exit_code = main() }
+    },
     () => {
       _ = tasks.sleep(1050ms)
       meanwhile()
@@ -454,4 +506,81 @@ test "decimals that can't be used are refused before anything is written" {
 
   before = copy Fs.files
   expect complains(2, "--decimals") and Fs.files == before and Fs.changes_tried == 0
+}
+
+// Pass A is rising now, and turns from 100° to 220° in ten minutes. The dish is on it.
+fn begin_slow_pass() {
+  rises = Clock.now().round_down(1s)
+  predict(List.filled_by(21, at => "A,{rises + 30s * at},{100 + 6 * at},10\n").join(""))
+  Fs.files["dish.log"] = concat([report_line(rises.seconds(), 100.0, 10.0)])
+}
+
+table WayToStop | key: Str? | signal: SignalKind? {
+  stop          | "x"       | none
+  quit          | "q"       | none
+  control_c     | "\x03"    | none
+  terminate     | none      | :term
+  interrupt     | none      | :int
+  hang_up       | none      | :hup
+  abort         | none      | :quit
+}
+
+// What else can happen during a stall.
+type Fidget = wait | skip | reload | redraw | suspend | resume | resize | take_more(u8)
+type Fidgets = List<Fidget> where it.size <= 4
+type Room = Size where it <= 3000
+
+fn Fidget.carry_out(self) {
+  match self {
+    :wait => {}
+    :skip => Stdin.after(0s, "s")
+    :reload => Stdin.after(0s, "r")
+    :redraw => Stdin.after(0s, "\x0c")
+    :suspend => {
+      Valve.set_room(0)
+      Stdin.after(0s, "\x1a")
+    }
+    :resume => Signals.after(0s, :cont)
+    :resize => Signals.after(0s, :winch)
+    :take_more(room) => Valve.set_room(room)
+  }
+
+  follow_table(1)
+}
+
+test "wherever the terminal stalls, any stop is written within a second, and the screen recovers" (
+  room: Room,
+  fidgets: Fidgets,
+  way: WayToStop,
+) {
+  begin_slow_pass()
+  exit_code = run_pointing(() => {
+    Valve.set_room(room)
+    for fidget in fidgets { fidget.carry_out() }
+    expect table_now() != header_alone
+
+    if way.key is some(key) { Stdin.after(0s, key) }
+    if way.signal is some(signal) { Signals.after(0s, signal) }
+    for _ in 0..6 {
+      follow_table(1)
+      expect table_now() == header_alone
+    }
+
+    Valve.set_room(none)
+    if way is not :stop { return }
+
+    _ = tasks.sleep(200ms)
+    recovered = screen_now()
+    expect recovered.contains("Stopped: press g to go")
+    expect recovered.contains(clock_text.date_and_time(Clock.now().seconds()))
+
+    // Ctrl-L draws the whole screen afresh.
+    Stdout.out.clear()
+    press("\x0c")
+    expect screen_now() == recovered
+    press("q")
+  })
+
+  expect Terminal.mode is :normal and Signals.exit_signal == way.signal
+  expect exit_code == if way is :stop | :quit { 0 } else { 130 }
 }
