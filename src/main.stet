@@ -16,6 +16,7 @@ import ./pass { Pass, Second }
 import ./pointing_table
 import ./predictions
 import ./rehearsal { Rehearsal }
+import ./terminal_link { Backlog, Link, Traffic }
 import ./view { App }
 
 // How long the program has to finish after a signal such as SIGTERM.
@@ -171,6 +172,25 @@ fn end_table(path: Path) -> Text? {
   failure
 }
 
+// The view, with the handlers that need the clock or the files.
+fn run_view(edit app: App, given: Options) {
+  // A table doesn't wait for the next tick, but it does need the time and the latest report.
+  if ui.every("tick", tick) or (app.board.is_table_due() and view.is_drawn("table")) {
+    poll(edit app, given.reports, ui.elapsed())
+    if given.pointing is some(file) and app.board.is_table_due() {
+      write_table(edit app.board, file.path())
+    }
+  }
+
+  if ui.is_pressed(:char('r'), help: "reload") { app.wants_reload = true }
+  view.show(edit app)
+
+  // Jobs go first, since they name passes by their place in the old list.
+  if app.wants_reload and app.jobs.is_empty() and view.is_drawn("reload") {
+    reload(edit app, given.files)
+  }
+}
+
 // Takes over the terminal, runs the view until it ends, and then puts the terminal back.
 fn run_on_screen(edit app: App, given: Options) -> u8 {
   // While the board is up, it only writes the table, and reads files that won't keep it waiting.
@@ -184,30 +204,21 @@ fn run_on_screen(edit app: App, given: Options) -> u8 {
 
   var failure: Text? = none
   grace = if given.pointing is none { time_to_stop } else { time_to_stop_dish }
-  (ending, received) = terminal.full_screen(grace, screen => with ScreenIo = screen.io() {
-    ended = ui.run(edit app, (edit draft, edit provider) => with ui.View = edit provider {
-      // A table doesn't wait for the next tick, but it does need the time and the latest report.
-      if ui.every("tick", tick) or (draft.board.is_table_due() and view.is_drawn("table")) {
-        poll(edit draft, given.reports, ui.elapsed())
-        if given.pointing is some(file) and draft.board.is_table_due() {
-          write_table(edit draft.board, file.path())
-        }
+  (ending, received) = terminal.full_screen(grace, screen => with Backlog = Traffic.new() {
+    ended = with ScreenIo = screen.io() {
+      with ScreenIo = Link { screen } {
+        ui.run(edit app, (edit draft, edit provider) => with ui.View = edit provider {
+          run_view(edit draft, given)
+        })
       }
-
-      if ui.is_pressed(:char('r'), help: "reload") { draft.wants_reload = true }
-      view.show(edit draft)
-
-      // Jobs go first, since they name passes by their place in the old list.
-      if draft.wants_reload and draft.jobs.is_empty() and view.is_drawn("reload") {
-        reload(edit draft, given.files)
-      }
-    })
+    }
 
     // This comes first, since putting the terminal back can wait or fail.
     if given.pointing is some(file) {
       failure = tasks.uncanceled(time_to_stop, () => end_table(file.path()))
     }
 
+    terminal_link.finish()
     ended
   })
 

@@ -554,13 +554,15 @@ test "wherever the terminal stalls, any stop is written within a second, and the
   way: WayToStop,
 ) {
   begin_slow_pass()
+
+  // It comes after the fidgets. The fake wouldn't wake a task that was already waiting for it.
+  if way.signal is some(signal) { Signals.after(1051ms + 1s * fidgets.size, signal) }
   exit_code = run_pointing(() => {
     Valve.set_room(room)
     for fidget in fidgets { fidget.carry_out() }
     expect table_now() != header_alone
 
     if way.key is some(key) { Stdin.after(0s, key) }
-    if way.signal is some(signal) { Signals.after(0s, signal) }
     for _ in 0..6 {
       follow_table(1)
       expect table_now() == header_alone
