@@ -234,7 +234,7 @@ fn run_on_screen(edit app: App, given: Options) -> u8 {
   }
 }
 
-fn main() -> u8 {
+pub fn main() -> u8 {
   given = cli.read<Options>("passboard") catch e { return cli.report(e) }
   dish = given.dish() catch e { return cli.report(cli.invalid("passboard", e.message)) }
   from = given.starting_pose(dish) catch e {
