@@ -22,7 +22,7 @@
 15. Any other trusted report that's off plan still warns me, and the plan starts from it.
 16. Rounding never builds up. In every table, each angle is within half of its last place of the plan's, or of its bearing. Only where that would pass a limit, against rule 11, is it further off, and then by less than one place.
 17. Rounding alone never gets a dish that follows its tables called off plan, or held back.
-18. A stop never waits for the terminal.
+18. A stop never waits for the terminal, and no second board undoes it.
 
 ## Other rules
 - Among passes of equal priority, the most contact in total wins, even if that leaves a pass early or drops it. Among equal plans, the one with the least turning between passes wins.

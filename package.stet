@@ -3,4 +3,6 @@ stet 55 sha384:26ddffcae810c9e652173bd82c143449b901fbec22662ef3d37be99e9c436ea6b
 // All that this program may access. If its code needs more, stet check says what to add.
 limits src/main.stet
   may read args
-  may edit $--pointing
+  // The table's lock file is beside it, wherever that is, and this line has no way to name that.
+  may edit anything
+  only src/table_file, test/run may use files except files.read

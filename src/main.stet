@@ -16,6 +16,7 @@ import ./pass { Pass, Second }
 import ./pointing_table
 import ./predictions
 import ./rehearsal { Rehearsal }
+import ./table_file { InUse, TableFile }
 import ./terminal_link { Backlog, Link, Traffic }
 import ./view { App }
 
@@ -98,27 +99,28 @@ fn poll(edit app: App, reports: cli.File?, elapsed: Duration) {
 
 fn current_second(rehearsal: Rehearsal?) -> Second { (rehearsal?.now else Clock.now()).seconds() }
 
-// Readers get the old table or the new. It isn't synced, since a slow disk would then hold up the
-// clock, and make the table take over late.
-fn save_table(path: Path, text: Str) { io.save(path, text, durable: false) }
-
 type Refusal { message: Text }
 
-// Writes the header alone, unless that would overwrite something else.
-fn begin_table(table_file: cli.File, reports: cli.File) {
-  path = table_file.path()
+// Writes the header alone, unless that would overwrite something else, or another board's table.
+fn begin_table(named: cli.File, reports: cli.File) -> TableFile {
+  path = named.path()
 
   // A path that can't be followed is reported later, when it's used.
   is_reports = are_one_file(path, reports.path()) catch _ { false }
   if is_reports {
-    fail Refusal { message: "{table_file.text()} is the file of reports" }
+    fail Refusal { message: "{named.text()} is the file of reports" }
   }
 
   if not is_table_or_nothing(path) {
-    fail Refusal { message: "{table_file.text()} holds something other than an earlier table" }
+    fail Refusal { message: "{named.text()} holds something other than an earlier table" }
   }
 
-  save_table(path, pointing_table.header)
+  file = TableFile.acquire(path) catch InUse(_) {
+    fail Refusal { message: "{named.text()}: another board is using it" }
+  }
+
+  file.save(pointing_table.header)
+  file
 }
 
 // Neither has to exist yet, and either may be a link to where the other will be.
@@ -142,26 +144,27 @@ fn is_table_or_nothing(path: Path) -> Bool {
     and pointing_table.is_table(text)
 }
 
-fn write_table(edit board: Board, path: Path) {
+fn write_table(edit board: Board, file: TableFile) {
   // Planning takes time, and a table that began in an earlier second would make the dish jump.
   for _ in 0..tries_to_keep_up {
     board.advance_to(Clock.now().seconds())
     text = board.table_text()
     if board.reason_to_stop() is none and Clock.now().seconds() != board.now { continue }
 
-    save_table(path, text) catch e { return board.note_write("{e.reason}") }
+    file.save(text) catch e { return board.note_write("{e.reason}") }
     return board.note_write(none)
   }
 
   board.note_write("planning can't keep up with the clock")
 }
 
-// Returns why the dish couldn't be stopped, if it couldn't.
-fn end_table(path: Path) -> Text? {
+// Stops the dish, and frees the table for the next board. Returns why the dish couldn't be stopped,
+// if it couldn't.
+fn end_table(take file: TableFile) -> Text? {
   var failure: Text? = none
   for _ in 0..tries_to_stop {
     if failure is not none { _ = tasks.sleep(1s) }
-    save_table(path, pointing_table.header) catch e {
+    file.save(pointing_table.header) catch e {
       failure = e.unquoted()
       continue
     }
@@ -173,13 +176,11 @@ fn end_table(path: Path) -> Text? {
 }
 
 // The view, with the handlers that need the clock or the files.
-fn run_view(edit app: App, given: Options) {
+fn run_view(edit app: App, given: Options, held_table: TableFile?) {
   // A table doesn't wait for the next tick, but it does need the time and the latest report.
   if ui.every("tick", tick) or (app.board.is_table_due() and view.is_drawn("table")) {
     poll(edit app, given.reports, ui.elapsed())
-    if given.pointing is some(file) and app.board.is_table_due() {
-      write_table(edit app.board, file.path())
-    }
+    if held_table is some(file) and app.board.is_table_due() { write_table(edit app.board, file) }
   }
 
   if ui.is_pressed(:char('r'), help: "reload") { app.wants_reload = true }
@@ -192,14 +193,14 @@ fn run_view(edit app: App, given: Options) {
 }
 
 // Takes over the terminal, runs the view until it ends, and then puts the terminal back.
-fn run_on_screen(edit app: App, given: Options) -> u8 {
+fn run_on_screen(edit app: App, given: Options, take held_table: TableFile?) -> u8 {
   // While the board is up, it only writes the table, and reads files that won't keep it waiting.
   claim never uses files except [
     open_plain_file,
     io.File.size,
     io.File.read_at,
     io.File.read_all,
-    save_table,
+    TableFile.save,
   ]
 
   var failure: Text? = none
@@ -208,16 +209,13 @@ fn run_on_screen(edit app: App, given: Options) -> u8 {
     ended = with ScreenIo = screen.io() {
       with ScreenIo = Link { screen } {
         ui.run(edit app, (edit draft, edit provider) => with ui.View = edit provider {
-          run_view(edit draft, given)
+          run_view(edit draft, given, held_table)
         })
       }
     }
 
     // This comes first, since putting the terminal back can wait or fail.
-    if given.pointing is some(file) {
-      failure = tasks.uncanceled(time_to_stop, () => end_table(file.path()))
-    }
-
+    failure = tasks.uncanceled(time_to_stop, () => end_table(try held_table.take()))
     terminal_link.finish()
     ended
   })
@@ -260,9 +258,9 @@ pub fn main() -> u8 {
 
   board =
     Board.new(dish, passes, from, current_second(rehearsal), controller, given.table_decimals())
-  var app = App { board, rehearsal }
-  if given.pointing is some(table_file) and given.reports is some(reports) {
-    begin_table(table_file, reports) catch e {
+  var app = App { board, rehearsal }, held_table: TableFile? = none
+  if given.pointing is some(named) and given.reports is some(reports) {
+    held_table = begin_table(named, reports) catch e {
       reason = match e {
         Refusal(refusal) => refusal.message
         io.Error(error) => error.unquoted()
@@ -275,5 +273,7 @@ pub fn main() -> u8 {
   }
 
   poll(edit app, given.reports, 0s)
-  run_on_screen(edit app, given) catch e { io.report(1, "passboard: can't use the terminal: {e}") }
+  run_on_screen(edit app, given, held_table) catch e {
+    io.report(1, "passboard: can't use the terminal: {e}")
+  }
 }

@@ -435,6 +435,20 @@ test "a table that can't be kept is refused, with every file as it was" {
   expect complains(exit_code, message) and Fs.files == before
 }
 
+test "a board leaves nothing that would keep another user's out" {
+  expect 0 == run_pointing(() => press("q"))
+  expect file_details.metadata("dish.csv.lock", follow: true)?.mode == 0o666
+}
+
+test "a disk that has no locks or modes can still hold the table" {
+  (Fs.has_flock, Fs.fixed_mode) = (false, 0o755)
+  expect 0 == run_pointing(() => {
+    follow_table(1)
+    expect table_now() != header_alone
+    press("q")
+  })
+}
+
 test "reports in a folder that doesn't exist yet only keep the dish stopped" {
   predict(rows("A", 2m))
   Env.arguments.extend(["--reports", "later/dish.log", "--pointing", "dish.csv"])
@@ -453,7 +467,8 @@ test "a table isn't written once the second that it starts in is over" {
   var board = Board.new(Dish {}, [level_pass("A", start + 120, [350, 10])], pose(180, 0), start)
   board.start_pointing()
   board.receive(report_line(start, 180.0, 0.0))
-  write_table(edit board, "dish.csv")
+  file = TableFile.acquire("dish.csv")
+  write_table(edit board, file)
   board.toggle_skip()
 
   keeps_up = each(true, false)
@@ -461,7 +476,7 @@ test "a table isn't written once the second that it starts in is over" {
     Clock.now.answer_next(Moment.from_seconds(start + if keeps_up { min(late, 2) } else { late }))
   }
 
-  write_table(edit board, "dish.csv")
+  write_table(edit board, file)
   expect (board.pointing?.failure() is none) == keeps_up
   expect untimed_rows(table_now())[0]
     == if keeps_up { "186.000,6.000,wait," } else { "180.000,0.000,turn,A" }
