@@ -29,6 +29,11 @@ fn predict(rows_text: Str) {
   Fs.files["sky.csv"] = concat(["satellite,time,azimuth,elevation\n", rows_text])
 }
 
+fn predict_after(wait: Duration, rows_text: Str) {
+  _ = tasks.sleep(wait)
+  predict(rows_text)
+}
+
 // Presses q after this long, and returns what the screen showed just before.
 fn last_screen(after: Duration) -> Text {
   run_as_written()  // If the q were lost, the program would rightly keep running.
@@ -105,15 +110,7 @@ fn screen_after_reloading(newer_rows: Str, wait: Duration) -> Text {
   predict(rows("NOAA 19", 10m))
   Stdin.after(1s, "s")
   Stdin.after(3s, "r")
-  var screen = ""
-  _ = tasks.all(
-    () => { screen = last_screen(3s + wait) },
-    () => {
-      _ = tasks.sleep(2s)
-      predict(newer_rows)
-    },
-  )
-  screen
+  tasks.all(() => last_screen(3s + wait), () => predict_after(2s, newer_rows)).0
 }
 
 test "r loads newer predictions, and a skipped pass stays skipped" {
@@ -600,4 +597,42 @@ test "wherever the terminal stalls, any stop is written within a second, and the
 
   expect Terminal.mode is :normal and Signals.exit_signal == way.signal
   expect exit_code == if way is :stop | :quit { 0 } else { 130 }
+}
+
+const down = "\x1b[B"
+
+// Returns what the list has under Priority for this satellite, or none if it isn't listed.
+fn priority_shown(screen: Str, satellite: Str) -> Text? {
+  row = try screen.lines()
+    .first_where(line => line.starts_with("{satellite} ") and line.contains("°"))
+  ["skipped", "high", "urgent"].first_where(word => row.contains(word)) else ""
+}
+
+// Planning takes no time here, so a key that's typed during it is one that comes as it ends.
+test "a key that's typed during a reload goes to the pass that was selected, if that's kept" {
+  (a, c) = (rows("A", 0s), rows("C", 30m))
+  (key, is_kept) = (each("s", "+"), each(false, true))
+  newer = a + c + if is_kept { rows("D", 15m) + rows("B", 20m + 10s) } else { "" }
+  predict(a + rows("B", 20m) + c)
+  Stdin.after(1s, down)
+  Stdin.after(3010ms, "r")
+  Stdin.after(3011ms, key)
+  (screen, _) = tasks.all(() => last_screen(4s), () => predict_after(2s, newer))
+
+  for other in ["A", "C"] { expect priority_shown(screen, other) == "" }
+  if is_kept {
+    expect priority_shown(screen, "B") == if key == "s" { "skipped" } else { "high" }
+    expect priority_shown(screen, "D") == ""
+  }
+}
+
+test "a key that's typed while the selected pass sets during Planning… does nothing" {
+  predict(rows("A", 3s - 5m) + rows("B", 20m))
+  if each(false, true) {
+    Env.arguments.extend(["--reports", "dish.log", "--pointing", "dish.csv"])
+  }
+
+  Stdin.after(2999ms, "+")
+  Stdin.after(3s, "s")
+  expect priority_shown(last_screen(4s), "B") == ""
 }

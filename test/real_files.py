@@ -11,6 +11,8 @@ import subprocess
 import termios
 import time
 
+from station import stamp, week_of_passes
+
 
 class Board:
     def __init__(self, *arguments):
@@ -43,25 +45,14 @@ class Board:
         assert self.program.wait(30) == 0
 
 
-def stamp(seconds):
-    return time.strftime("%Y-%m-%dT%H:%M:%SZ", time.gmtime(seconds))
-
-
 def report_stuck_dish():
     with open("dish.log", "a") as log:
         log.write(f"{stamp(time.time())} 123.4 5\n")
 
 
-# A week of 50 satellites: 2,100 overlapping passes of 12 minutes, with a row every 30 seconds.
 with open("week.csv", "w") as file:
     file.write("satellite,time,azimuth,elevation\n")
-    start = int(time.time()) + 600
-    for number in range(2100):
-        for row in range(25):
-            azimuth = (number * 67 + row * (7 if number % 2 else -7)) % 360
-            elevation = (10 + number % 80) * (12 - abs(row - 12)) / 12
-            at = stamp(start + number * 288 + row * 30)
-            file.write(f"SAT {number % 50},{at},{azimuth},{elevation:.2f}\n")
+    file.writelines(week_of_passes(time.time() + 600))
 
 report_stuck_dish()
 with Board("week.csv", "--reports", "dish.log") as board:

@@ -18,6 +18,16 @@ def stamp(seconds):
     return time.strftime("%Y-%m-%dT%H:%M:%SZ", time.gmtime(seconds))
 
 
+def week_of_passes(start):
+    """Yields the rows of 50 satellites: 2,100 overlapping passes of 12 minutes."""
+    for number in range(2100):
+        for row in range(25):
+            azimuth = (number * 67 + row * (7 if number % 2 else -7)) % 360
+            elevation = (10 + number % 80) * (12 - abs(row - 12)) / 12
+            at = stamp(start + number * 288 + row * 30)
+            yield f"SAT {number % 50},{at},{azimuth},{elevation:.2f}\n"
+
+
 class Board:
     """The built program, $PROGRAM, on a pseudo-terminal of its own."""
 
