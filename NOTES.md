@@ -23,6 +23,7 @@
 16. Rounding never builds up. In every table, each angle is within half of its last place of the plan's, or of its bearing. Only where that would pass a limit, against rule 11, is it further off, and then by less than one place.
 17. Rounding alone never gets a dish that follows its tables called off plan, or held back.
 18. A stop never waits for the terminal, and no second board undoes it.
+19. A key never skips, raises or lowers a pass other than the one that was selected when I typed it.
 
 ## Other rules
 - Among passes of equal priority, the most contact in total wins, even if that leaves a pass early or drops it. Among equal plans, the one with the least turning between passes wins.
@@ -44,7 +45,7 @@
 - If the clock is set back, the board plans again from where the dish has got to. The next table starts there too, by rule 2, whatever the last had for that second, unless a report has the dish back on one of its rows. The last trusted report keeps its age.
 - Rotation limits are within ten turns of north, and speeds are below 180° a second.
 - When room is short, the sky plot gives way first, also to a warning or a countdown that's too wide to fit beside it. The strip is next, then the Plan, Dish and Cable lines, and then the bottom line.
-- Keys that are typed during "Planning…" are carried out afterward, in order, except that a reload goes last. Each acts on the pass that was selected when it was typed.
+- Keys that are typed during "Planning…" are carried out afterward, in order, except that a reload goes last. Arrows among them move through the list that was showing, as they do while the terminal takes no output. If a reload has split the selected pass, a key acts on each part, and if it has joined it to another, on the whole, with the skip and priority that it took over.
 - While writes fail, the plan keeps starting from where the last table has the dish, and a dish that follows that table isn't off plan. One that reports from elsewhere is taken to stay there until its next report.
 - The range that a report may trail goes by its own time, even if that's ahead of the clock. If the clock is set back, the last few seconds of the range move back with it.
 - A late report places the dish when it was made. From then until it was read, the new plan stands in for the tables in that range.

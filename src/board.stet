@@ -164,11 +164,9 @@ pub fn Board.reload(edit self, take passes: List<Pass>) {
   }
 
   choices = passes.map(pass => pass.inherited_choice(@route.passes.value, @choices))
-  selected = @selected()
-  cursor = passes.find_where(pass => selected is some(at) and @pass(at).is_same_as(pass)) else 0
+  selected = @selected().map(position => copy @pass(position))
   self = Board {
     ..planned(@real_dish, @decimals, passes, choices, @planned_pose(), @now),
-    cursor,
     controller: @controller,
     feed: @feed,
     used_report: @used_report,
@@ -177,6 +175,7 @@ pub fn Board.reload(edit self, take passes: List<Pass>) {
     pointing: @pointing,
   }
 
+  if selected is some(pass) { @select_same_as(pass) }
   if edit @pointing is some(pointing) { pointing.note_new_plan() }
 }
 
@@ -226,6 +225,11 @@ pub fn Board.listed(self) -> List<Size> {
     .filter(position => @pass(position).sets() > @now)
 }
 
+// Returns whether the pass at this position is a prediction of that one, and hasn't set.
+pub fn Board.lists_at(self, position: Size, pass: Pass) -> Bool {
+  @pass(position).is_same_as(pass) and @pass(position).sets() > @now
+}
+
 // Once the selected pass has set, this is the next one that's listed, or else the last.
 pub fn Board.selected(self) -> Size? {
   claim if result is some(position) { position < @choices.size }
@@ -235,6 +239,11 @@ pub fn Board.selected(self) -> Size? {
 }
 
 pub fn Board.select(edit self, position: Size) { @cursor = position }
+
+// Selects our prediction of this pass, or the first pass if we have none.
+pub fn Board.select_same_as(edit self, pass: Pass) {
+  @cursor = @route.passes.value.find_where(each => each.is_same_as(pass)) else 0
+}
 
 pub fn Board.advance_to(edit self, now: Second) {
   claim @now == now

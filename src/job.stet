@@ -1,12 +1,13 @@
 // What a key asks of the board. It's kept as data, so that it can wait for the screen to be drawn.
 import ./board { Board }
-import ./pass { Choice }
+import ./pass { Choice, Pass }
 
-// Each number is the position of the pass that was selected when the key was pressed.
+// Each pass is the one that was selected when the key was typed. It may have set since, and a
+// reload may have dropped it, shifted it or split it.
 pub type Job =
-  | toggle_skip(Size)
-  | raise(Size)
-  | lower(Size)
+  | toggle_skip(Frozen<Pass>)
+  | raise(Frozen<Pass>)
+  | lower(Frozen<Pass>)
   | next_winding
   | confirm_winding
   | dismiss_jump
@@ -15,12 +16,16 @@ pub type Job =
 
 pub fn Job.plans_again(self, board: Board) -> Bool {
   match self {
-    :toggle_skip(_) => true
-    :raise(at) => board.choices.get(at) != Choice { priority: :urgent, is_skipped: false }
-    :lower(at) => board.choices.get(at)?.priority != :normal
+    :toggle_skip(pass) => has_choice(board, pass.value, _ => true)
+    :raise(pass) => has_choice(board, pass.value, choice => choice != Choice { priority: :urgent })
+    :lower(pass) => has_choice(board, pass.value, choice => choice.priority != :normal)
     :next_winding => board.feed_on_next_winding() is not none
     :confirm_winding | :dismiss_jump | :stop | :go => false
   }
+}
+
+fn has_choice(board: Board, pass: Pass, is_such: fn(Choice) -> Bool) -> Bool {
+  any at, choice in board.choices { board.lists_at(at, pass) and is_such(choice) }
 }
 
 pub fn Job.needs_report(self) -> Bool { self is :next_winding | :confirm_winding }
@@ -29,10 +34,19 @@ pub fn Job.run(self, edit board: Board) {
   // Nothing plans again unless the operator has been told.
   claim if not @plans_again(old board) { board.route == (old board).route }
 
+  // No other pass is skipped, raised or lowered.
+  claim board.choices.size == (old board).choices.size
+  claim every at, choice in (old board).choices {
+    board.choices[at] == choice
+      or (self is :toggle_skip(pass) | :raise(pass) | :lower(pass)
+        and (old board).lists_at(at, pass.value))
+  }
+
   match self {
-    :toggle_skip(at) => with_selected(edit board, at, (edit chosen) => chosen.toggle_skip())
-    :raise(at) => with_selected(edit board, at, (edit chosen) => chosen.raise())
-    :lower(at) => with_selected(edit board, at, (edit chosen) => chosen.lower())
+    :toggle_skip(pass) =>
+      with_selected(edit board, pass.value, (edit chosen) => chosen.toggle_skip())
+    :raise(pass) => with_selected(edit board, pass.value, (edit chosen) => chosen.raise())
+    :lower(pass) => with_selected(edit board, pass.value, (edit chosen) => chosen.lower())
     :next_winding => board.next_winding()
     :confirm_winding => board.confirm_winding()
     :dismiss_jump => board.dismiss_jump()
@@ -41,10 +55,14 @@ pub fn Job.run(self, edit board: Board) {
   }
 }
 
-// The selection may have moved on since the key, and the pass may even have set.
-fn with_selected(edit board: Board, position: Size, change: fn(edit Board)) {
+// The selection may have moved on since the key.
+fn with_selected(edit board: Board, pass: Pass, change: fn(edit Board)) {
   selected = board.selected() else return
-  board.select(position)
-  if board.selected() == position { change(edit board) }
+  for position in 0..board.choices.size {
+    if not board.lists_at(position, pass) { continue }
+    board.select(position)
+    change(edit board)
+  }
+
   board.select(selected)
 }

@@ -18,7 +18,7 @@ import ./predictions
 import ./rehearsal { Rehearsal }
 import ./table_file { InUse, TableFile }
 import ./terminal_link { Backlog, Link, Traffic }
-import ./view { App }
+import ./view { App, Earlier }
 
 // How long the program has to finish after a signal such as SIGTERM.
 const time_to_stop = 5s
@@ -177,8 +177,12 @@ fn end_table(take file: TableFile) -> Text? {
 
 // The view, with the handlers that need the clock or the files.
 fn run_view(edit app: App, given: Options, held_table: TableFile?) {
+  app.note_terminal(Backlog.frames_shown(), Backlog.is_stalled())
+  before = copy app.board
+
   // A table doesn't wait for the next tick, but it does need the time and the latest report.
-  if ui.every("tick", tick) or (app.board.is_table_due() and view.is_drawn("table")) {
+  is_poll_due = ui.every("tick", tick) or (app.board.is_table_due() and view.is_drawn("table"))
+  if is_poll_due {
     poll(edit app, given.reports, ui.elapsed())
     if held_table is some(file) and app.board.is_table_due() { write_table(edit app.board, file) }
   }
@@ -186,9 +190,17 @@ fn run_view(edit app: App, given: Options, held_table: TableFile?) {
   if ui.is_pressed(:char('r'), help: "reload") { app.wants_reload = true }
   view.show(edit app)
 
-  // Jobs go first, since they name passes by their place in the old list.
-  if app.wants_reload and app.jobs.is_empty() and view.is_drawn("reload") {
-    reload(edit app, given.files)
+  // Jobs go first, so that the reload carries their choices over.
+  is_reload_due = app.wants_reload and app.jobs.is_empty() and view.is_drawn("reload")
+  if is_reload_due { reload(edit app, given.files) }
+
+  // This comes after all that plans, since keys may have been typed meanwhile.
+  if is_reload_due
+      or (is_poll_due and (app.has_keys_ahead() or before.listed() != app.board.listed())) {
+    app.earlier = Earlier {
+      board: app.earlier?.board else before,
+      replaced_by: if terminal_link.has_keys_waiting() { none } else { Backlog.next_frame() },
+    }
   }
 }
 

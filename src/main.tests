@@ -709,3 +709,28 @@ test "however the list changes, keys that were typed before that showed go by th
     expect priority_shown(screen, "N{at}") is none | some("")
   }
 }
+
+test "once the new list shows, keys go by that" {
+  predict(rows("A", 3s - 5m) + rows("B", 20m))
+  (typed_ahead, shown_by) = each((false, 3020ms), (true, 3120ms))
+  if typed_ahead { Stdin.after(3s, "+") }
+  Stdin.after(shown_by, "s")
+  expect priority_shown(last_screen(4s), "B") == "skipped"
+}
+
+test "a terminal that's too slow ever to catch up still gets the new list" {
+  predict(rows("A", 3s - 5m) + rows("B", 20m))
+  Stdin.after(20s, "s")
+  (screen, _) = tasks.all(
+    () => last_screen(22s),
+    () => {
+      for _ in 0..210 {
+        Valve.set_room(100)
+        _ = tasks.sleep(100ms)
+      }
+
+      Valve.set_room(none)
+    },
+  )
+  expect priority_shown(screen, "B") == "skipped"
+}

@@ -20,11 +20,13 @@ table Column | title: Str  | width: ui.Length | align: ui.Align {
 // A screen that's narrower than this leaves out the columns that matter least.
 const roomy_width = 80
 
-pub fn show(edit board: Board, width: Size) {
+// Returns the position of the pass that the operator has just moved to, if any.
+pub fn show(board: Board, width: Size) -> Size? {
   listed = board.listed()
   selected = board.selected() else {
     ui.label("No passes are left in the predictions.")
-    return ui.spacer()
+    ui.spacer()
+    return none
   }
 
   row = listed.find(selected) else panic("the selected pass is listed")
@@ -41,7 +43,7 @@ pub fn show(edit board: Board, width: Size) {
     )
   })
 
-  if chosen != row { board.select(listed[chosen]) }
+  if chosen != row { listed[chosen] } else { none }
 }
 
 fn row_style(board: Board, position: Size) -> Style {

@@ -1,10 +1,15 @@
 // Stands between the widgets and the terminal, so that a terminal which takes no output can't hold
 // up the keys, the signals or the table. Frames are dropped meanwhile, and when it comes back the
-// screen is drawn afresh.
+// screen is drawn afresh. It can also tell whether keys have been typed ahead.
 import colors
 import screen_io { ScreenIo }
 import tasks
 import terminal { Screen }
+
+// This is time enough for a read or a write that doesn't have to wait for the terminal.
+const moment = 5ms
+
+const read_ahead_bytes = 4096
 
 pub shared port Backlog = Traffic {
   add_output,
@@ -13,12 +18,21 @@ pub shared port Backlog = Traffic {
   note_sent,
   is_stalled,
   end_stall,
+  next_frame,
+  frames_shown,
+  add_keys,
+  hand_over_keys,
+  has_keys,
 }
 
 pub type Traffic {
   // This has at most one frame, which has to be finished since it may end inside an escape.
   unsent: List<u8> = [],
+  frames_kept: Int = 0,
   has_dropped_frame: Bool = false,
+  unread: List<u8> = [],
+  // The widgets run their timers before the keys that they last read, and then read again.
+  are_keys_in_hand: Bool = false,
 }
 
 pub fn Traffic.new() -> Traffic { Traffic {} }
@@ -27,7 +41,12 @@ fn Traffic.add_output(edit self, data: [u8]) { @unsent.extend(data) }
 
 // A frame has only what changed since the last, so once one is dropped the rest are no use.
 fn Traffic.add_frame(edit self, frame: Str) {
-  if @is_stalled() { @has_dropped_frame = true } else { @add_output(frame) }
+  if @is_stalled() {
+    @has_dropped_frame = true
+  } else {
+    @add_output(frame)
+    @frames_kept += 1
+  }
 }
 
 fn Traffic.unsent_output(self) -> List<u8> { @unsent }
@@ -38,6 +57,30 @@ fn Traffic.is_stalled(self) -> Bool { @has_dropped_frame or not @unsent.is_empty
 
 // Returns whether the screen has to be drawn afresh.
 fn Traffic.end_stall(edit self) -> Bool { replace(edit @has_dropped_frame, false) }
+
+// Frames are numbered from 1, without those that are dropped.
+fn Traffic.next_frame(self) -> Int { @frames_kept + 1 }
+
+fn Traffic.frames_shown(self) -> Int {
+  if @unsent.is_empty() { @frames_kept } else { @frames_kept - 1 }
+}
+
+fn Traffic.add_keys(edit self, keys: [u8]) { @unread.extend(keys) }
+
+fn Traffic.hand_over_keys(edit self, max_bytes: Size) -> List<u8> {
+  keys = copy @unread.first_items(max_bytes)
+  @unread.remove_range(0, keys.size)
+  @are_keys_in_hand = not keys.is_empty()
+  keys
+}
+
+fn Traffic.has_keys(self) -> Bool { @are_keys_in_hand or not @unread.is_empty() }
+
+// Returns whether any key has been typed that the view hasn't had. Call it from a timer's handler.
+pub fn has_keys_waiting() -> Bool {
+  if briefly(() => Stdin.read(read_ahead_bytes)) is :ok(keys) { Backlog.add_keys(keys) }
+  Backlog.has_keys()
+}
 
 // Waits for the terminal to take the backlog. Returns false if that's canceled first.
 fn send_backlog() -> Bool {
@@ -55,9 +98,9 @@ fn send_backlog() -> Bool {
   sent == unsent.size
 }
 
-// The empty side cancels the other as soon as that would wait.
-fn send_without_waiting() -> Bool {
-  tasks.race(() => {}, () => send_backlog()).1
+// Cancels the attempt unless it's done in a moment. Unlike a time limit, a race lets it begin.
+fn briefly<R>(attempt: concurrent fn() -> R) -> R {
+  tasks.race(() => tasks.sleep(moment), attempt).1
 }
 
 // This blocks the whole program until the terminal has taken the backlog.
@@ -79,13 +122,22 @@ pub Link is ScreenIo {
 
   fn draw(self, text: Str) -> ScreenIo.draw {
     Backlog.add_frame(text)
-    _ = send_without_waiting()
+    _ = briefly(send_backlog)
     :done
   }
 
   fn write(self, text: Str) { Backlog.add_output(text) }
 
-  fn read(self, max_bytes: Size) -> ScreenIo.read { ScreenIo.read(max_bytes) }
+  fn read(self, max_bytes: Size) -> ScreenIo.read {
+    loop {
+      keys = Backlog.hand_over_keys(max_bytes)
+      if not keys.is_empty() { return :bytes(keys) }
+
+      answer = ScreenIo.read(max_bytes)
+      :bytes(typed) = answer else return answer
+      Backlog.add_keys(typed)
+    }
+  }
 
   // The widgets call this whenever they're idle, and cancel it at the next key or timer.
   fn wait_for_resize(self) -> ScreenIo.wait_for_resize {
@@ -100,7 +152,7 @@ pub Link is ScreenIo {
 
   // Ctrl-Z does nothing in a stall, since it has to put the terminal back first.
   fn suspend(self) -> ScreenIo.suspend {
-    if send_without_waiting() { ScreenIo.suspend() } else { :unavailable }
+    if briefly(send_backlog) { ScreenIo.suspend() } else { :unavailable }
   }
 }
 

@@ -9,6 +9,7 @@ import ./pass_table
 import ./rehearsal { Rehearsal }
 import ./sky_plot
 import ./status_panel
+import ./pass { Pass }
 
 const notice_time = 6s
 const notice_style = Style { color: :yellow, bold: true }
@@ -37,6 +38,41 @@ pub data App {
   // Planning holds up the screen, so these wait until "Planning…" has been drawn.
   jobs: List<Job> = [],
   wants_reload: Bool = false,
+  earlier: Earlier? = none,
+  is_terminal_stalled: Bool = false,
+}
+
+// The board from before a reload or the clock changed its list. It stays on the screen for as long
+// as keys may have been typed at it.
+pub data Earlier {
+  board: Board,
+  // The number of the first frame that has the new list, or none while such keys are still waiting.
+  replaced_by: Int?,
+}
+
+pub fn App.has_keys_ahead(self) -> Bool {
+  @earlier is some(earlier) and earlier.replaced_by is none
+}
+
+pub fn App.note_terminal(edit self, frames_shown: Int, is_stalled: Bool) {
+  if @earlier?.replaced_by is some(frame) and frame <= frames_shown { @earlier = none }
+  @is_terminal_stalled = is_stalled
+}
+
+fn App.is_behind(self) -> Bool { @has_keys_ahead() or @is_terminal_stalled }
+
+fn App.on_screen(self) -> read Board {
+  if @is_behind() and @earlier is some(earlier) { earlier.board } else { @board }
+}
+
+// The position is in the list that's on the screen.
+fn App.select(edit self, position: Size) {
+  if @is_behind() and edit @earlier is some(earlier) {
+    earlier.board.select(position)
+    @board.select_same_as(earlier.board.pass(position))
+  } else {
+    @board.select(position)
+  }
 }
 
 // This runs again after every key or timer, so it changes the board only inside a handler.
@@ -50,8 +86,8 @@ pub fn show(edit app: App) {
     if columns < min_columns or rows < min_rows { return too_small(edit app) }
 
     header(app)
-    status_rows = status_panel.least_rows(app.board, columns - 2 * margin)
-    body(edit app.board, status_rows)
+    status_rows = status_panel.least_rows(app.on_screen(), columns - 2 * margin)
+    body(edit app, status_rows)
 
     // A long notice mustn't crowd out the countdown, the warnings or the selected pass.
     spare_rows = rows - header_rows - status_rows - least_list_rows
@@ -77,20 +113,24 @@ fn carry_out(edit app: App, job: Job) {
   job.run(edit app.board)
 }
 
-fn request_for_selected(edit app: App, job_for: fn(Size) -> Job) {
-  if app.board.selected() is some(position) { request(edit app, job_for(position)) }
+fn request_for_selected(edit app: App, job_for: fn(Frozen<Pass>) -> Job) {
+  position = app.on_screen().selected() else return
+  request(edit app, job_for(Frozen.of(app.on_screen().pass(position))))
 }
 
 fn keys(edit app: App) {
   if ui.is_pressed(:char('s'), help: "skip") {
-    request_for_selected(edit app, at => :toggle_skip(at))
+    request_for_selected(edit app, pass => :toggle_skip(pass))
   }
 
   if ui.is_pressed(:char('+'), help: "raise") or ui.is_pressed(:char('=')) {
-    request_for_selected(edit app, at => :raise(at))
+    request_for_selected(edit app, pass => :raise(pass))
   }
 
-  if ui.is_pressed(:char('-'), help: "lower") { request_for_selected(edit app, at => :lower(at)) }
+  if ui.is_pressed(:char('-'), help: "lower") {
+    request_for_selected(edit app, pass => :lower(pass))
+  }
+
   if edit app.rehearsal is some(rehearsal) and ui.is_pressed(:char('f'), help: "fast-forward") {
     rehearsal.change_pace()
   }
@@ -114,18 +154,23 @@ fn winding_keys(edit app: App) {
 }
 
 fn too_small(edit app: App) {
-  status_panel.show_warnings(app.board)
+  status_panel.show_warnings(app.on_screen())
   ui.column(height: :fill, () => {
     ui.text("The terminal is too small (under {min_columns}×{min_rows})")
     ui.row(height: :fill, () => footer(edit app))
   })
 
   // The list takes no room, but it still takes the keys that select a pass.
-  ui.column(height: :fixed(0), () => pass_table.show(edit app.board, 0))
+  ui.column(height: :fixed(0), () => pass_list(edit app, 0))
+}
+
+fn pass_list(edit app: App, width: Size) {
+  if pass_table.show(app.on_screen(), width) is some(position) { app.select(position) }
 }
 
 // The sky plot is the first to give way, then the strip, and then the panel's fields.
-fn body(edit board: Board, status_rows: Int) {
+fn body(edit app: App, status_rows: Int) {
+  board = copy app.on_screen()
   ui.with_size((columns, rows) => {
     spare_rows = rows - status_rows - least_list_rows
     has_fields = spare_rows >= status_panel.field_rows
@@ -146,7 +191,7 @@ fn body(edit board: Board, status_rows: Int) {
       status_panel.show(board, has_fields)
     })
 
-    ui.column(height: :fill, padding: (margin, 0), () => pass_table.show(edit board, columns))
+    ui.column(height: :fill, padding: (margin, 0), () => pass_list(edit app, columns))
     if spare_rows >= status_panel.field_rows + detail_rows {
       ui.separator()
       if board.selected() is some(position) { pass_detail.show(board, position) }
@@ -155,7 +200,7 @@ fn body(edit board: Board, status_rows: Int) {
 }
 
 fn footer(edit app: App) {
-  if app.wants_reload or not app.jobs.is_empty() {
+  if app.wants_reload or not app.jobs.is_empty() or app.has_keys_ahead() {
     return ui.label("Planning…", style: notice_style)
   }
 
@@ -165,7 +210,7 @@ fn footer(edit app: App) {
 }
 
 fn header(app: App) {
-  board = app.board
+  board = app.on_screen()
   ui.row(gap: 2, padding: (margin, 0), style: Style { reverse: true }, () => {
     contact = clock_text.span(board.route.value.total_contact(board.now))
     ui.label("Expected contact {contact}", style: Style { bold: true })

@@ -458,6 +458,15 @@ test "a key for a pass that sets before it's carried out doesn't go to the next 
   expect not shows(desk.settle(), "skipped")
 }
 
+test "a key for a pass that a reload has split goes to each part, as a skip would" {
+  var desk = Desk.new(sample_board())
+  desk.session.send_keys("s")
+  _ = desk.screen()
+  desk.app.board.reload([100, 160, 200].map(rises => steady_pass("Alpha", rises, 30, 220, 0)))
+  _ = desk.settle()
+  expect desk.app.board.choices.map(choice => choice.is_skipped) == [true, true, false]
+}
+
 test "it says so when no passes are left, and the keys do nothing" {
   expect shows(screen_at(9000, "s+-"), "No passes are left")
 }
