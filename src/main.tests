@@ -1,4 +1,5 @@
 // These tests run the real main on a fake terminal. Time is simulated, so waiting takes no time.
+import clock { FakeClock }
 import file_details
 import sockets { FakeSignals }
 import system { FakeDisk, FakeEnv, FakeLog, FakeStdin, FakeStdout }
@@ -733,4 +734,49 @@ test "a terminal that's too slow ever to catch up still gets the new list" {
     },
   )
   expect priority_shown(screen, "B") == "skipped"
+}
+
+const alarms: List<Text> = ["No report for", "ahead of the clock"]
+
+fn is_doubted(screen: Str) -> Bool {
+  alarms.any(alarm => screen.contains(alarm)) and not screen.contains("in contact until")
+}
+
+test "a silent dish is stopped on time and stays so, though the clock is set back"
+    with Clock = FakeClock.new() {
+  set_back = each(3s, 20s, 60s)
+  begin_slow_pass()
+  expect 0 == run_pointing(() => {
+    follow_table(4)
+    Clock.jump_after(2s, 0s - set_back)
+    for silence in 1..=152 {
+      _ = tasks.sleep(1s)
+      if silence <= 29 { expect table_now() != header_alone }
+      if silence >= 32 {
+        expect table_now() == header_alone and is_doubted(screen_now())
+      }
+    }
+
+    report_from_table()
+    expect untimed_rows(table_now()).size == 601
+    press("q")
+  })
+}
+
+test "a report that's stamped a minute ahead doesn't start the dish when its time comes" {
+  start = Clock.now().seconds()
+  begin_slow_pass()
+  expect 0 == run_pointing(() => {
+    follow_table(3)
+    Fs.files["dish.log"].extend(report_line(start + 63, 100.6, 10.0))
+    _ = tasks.sleep(100ms)
+    for now in 4..120 {
+      expect is_doubted(screen_now()) and (table_now() == header_alone) == (now >= 34)
+      _ = tasks.sleep(1s)
+    }
+
+    report_from_table()
+    expect untimed_rows(table_now()).size == 601
+    press("q")
+  })
 }
