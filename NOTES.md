@@ -24,6 +24,8 @@
 17. Rounding alone never gets a dish that follows its tables called off plan, or held back.
 18. A stop never waits for the terminal, and no second board undoes it.
 19. A key never skips, raises or lowers a pass other than the one that was selected when I typed it.
+20. Once over 30 seconds have really passed since the last trusted report was made, the dish is stopped until a new one comes, whatever the clock does.
+21. Setting the clock back never makes a report younger, and one that has been mistimed is never trusted later.
 
 ## Other rules
 - Among passes of equal priority, the most contact in total wins, even if that leaves a pass early or drops it. Among equal plans, the one with the least turning between passes wins.
@@ -42,7 +44,11 @@
 - With `--bearings`, after a silence with time to go round the other way, the board assumes the short way, or the nearest winding within the limits if that's past one. It warns that this is a guess until the dish has been seen to stay where the limits allow only one winding. A count that isn't a guess can go past a limit, and raises that alarm.
 - `w` and `c` are refused while the last report is a bad one, however recent the one before it. They do work on a fresh report that's past a limit, and `w` doesn't raise "Off plan".
 - Since its last trusted report, the dish is assumed to have followed the plan. With `--pointing`, it's assumed to have followed the last table that was written, and to stand at its last row once that runs out.
-- If the clock is set back, the board plans again from where the dish has got to. The next table starts there too, by rule 2, whatever the last had for that second, unless a report has the dish back on one of its rows. The last trusted report keeps its age.
+- If the clock is set back, the board plans again from where the dish has got to. The next table starts there too, by rule 2, whatever the last had for that second, unless a report has the dish back on one of its rows.
+- A report is new if it differs from the last readable one. Rule 21 holds without `--pointing` too, and for `w` and `c`.
+- A silence is counted in whole seconds from the report's time, or from when it was read if that's earlier. Setting the clock forward adds to it.
+- A report that was over 5 seconds ahead keeps that warning until it no longer is and 5 seconds have passed since it was read. "No report for" then counts from when it was read.
+- If the clock has been set back since the reports could last be read, a new one is taken to have been made before that, if it could have been.
 - Rotation limits are within ten turns of north, and speeds are below 180° a second.
 - When room is short, the sky plot gives way first, also to a warning or a countdown that's too wide to fit beside it. The strip is next, then the Plan, Dish and Cable lines, and then the bottom line.
 - Keys that are typed during "Planning…" are carried out afterward, in order, except that a reload goes last. Arrows among them move through the list that was showing, as they do while the terminal takes no output. If a reload has split the selected pass, a key acts on each part, and if it has joined it to another, on the whole, with the skip and priority that it took over.

@@ -10,9 +10,13 @@ import ./pointing { Pointing, Stop, Write, keeps_to_speed }
 import ./pointing_table { Row }
 import ./rounding
 import ./route { Route, never_too_far }
+import ./timing { FineTime, Timing }
 
 // How long the board goes on saying that the dish has left the plan.
 const stray_notice_seconds = 5
+
+// The dish is stopped once its last trusted report is older than this many seconds.
+const longest_silence = 30
 
 // What's known about a pass before any planning.
 pub data Profile { peak: Elevation, obstacles: List<Stretch>, seconds_short_of_cable: Size }
@@ -37,6 +41,7 @@ pub type Board {
   real_dish: Dish,
   // This is none if the operator has no reports to give us.
   feed: Feed? = none,
+  timing: Timing,
   // The last report that was compared with the plan.
   used_report: Report? = none,
   // When a report last made us plan again.
@@ -150,6 +155,7 @@ fn planned(
     has_all_it_can: Frozen.of(has_all_it_can),
     decimals,
     real_dish,
+    timing: Timing.new(now),
   }
 }
 
@@ -169,6 +175,7 @@ pub fn Board.reload(edit self, take passes: List<Pass>) {
     ..planned(@real_dish, @decimals, passes, choices, @planned_pose(), @now),
     controller: @controller,
     feed: @feed,
+    timing: @timing,
     used_report: @used_report,
     strayed_at: @strayed_at,
     is_trailing: @is_trailing,
@@ -245,7 +252,7 @@ pub fn Board.select_same_as(edit self, pass: Pass) {
   @cursor = @route.passes.value.find_where(each => each.is_same_as(pass)) else 0
 }
 
-pub fn Board.advance_to(edit self, now: Second) {
+pub fn Board.advance_to(edit self, now: Second, fine: FineTime = FineTime {}) {
   claim @now == now
   claim is_within_speed(@dish(), (old self).planned_pose(), @planned_pose(), max(now - old @now, 0))
   claim if now >= old @now { @pointing?.course == (old self).pointing?.course }
@@ -274,6 +281,13 @@ pub fn Board.advance_to(edit self, now: Second) {
   // Late reports are compared with the plan, so it has to be right about the last few seconds too.
   since = min(max(@now, now - feed.fresh_seconds), now)
   @now = now
+  @timing.advance_to(now, fine)
+
+  // A warning that has ended doesn't come back with the clock.
+  if @strayed_at is some(time) and not (0 <= now - time < stray_notice_seconds) {
+    @strayed_at = none
+  }
+
   if handed is some(pointing) { @take_over(pointing, since) }
 }
 
@@ -309,15 +323,16 @@ pub fn Board.reason_to_stop(self) -> Stop? {
   if pointing.is_held { return :by_operator }
 
   feed = @feed else return :by_reports
-  if feed.is_unsafe_to_move(@dish()) or not pointing.has_recent_report(@now) { return :by_reports }
+  silence = @timing.silence() else return :by_reports
+  if feed.is_unsafe_to_move(@dish()) or silence > longest_silence { return :by_reports }
   none
 }
 
 spec fn Board.may_go(self) -> Bool {
   @pointing is some(pointing)
     and not pointing.is_held
-    and pointing.trusted_at is some(made)
-    and @now - made <= 30
+    and @timing.silence() is some(seconds)
+    and seconds <= 30
     and @feed is some(feed)
     and feed.allows_moving(@route.dish)
 }
@@ -379,7 +394,7 @@ pub fn Board.note_write(edit self, take failure: Text?) {
 
 pub fn Board.report(self) -> Report? { (try @feed).latest }
 
-pub fn Board.feed_health(self) -> Health? { (try @feed).health(@dish(), @now) }
+pub fn Board.feed_health(self) -> Health? { (try @feed).health(@dish(), @timing.report_age()) }
 
 pub fn Board.is_off_plan(self) -> Bool {
   @strayed_at is some(time) and 0 <= @now - time < stray_notice_seconds
@@ -398,7 +413,9 @@ pub fn Board.dismiss_jump(edit self) {
   if edit @feed is some(feed) { feed.dismiss_jump() }
 }
 
-pub fn Board.has_fresh_report(self) -> Bool { @feed is some(feed) and feed.is_fresh(@now) }
+pub fn Board.has_fresh_report(self) -> Bool {
+  @feed is some(feed) and feed.is_fresh(@timing.report_age())
+}
 
 pub fn Board.confirm_winding(edit self) {
   claim @report() == (old self).report()
@@ -505,12 +522,6 @@ pub fn Board.receive(edit self, tail: [u8]) {
           }
   }
 
-  // A silence is counted from when the last trusted report was made.
-  claim if @pointing is some(handed) {
-    handed.trusted_at
-      == if @is_report_trusted() { @report()?.time } else { (old self).pointing?.trusted_at }
-  }
-
   // A report isn't put down as used while it's being ignored, since it may be trusted later.
   claim if @used_report != old @used_report {
     @used_report == @report() and (@is_report_trusted() or old @used_report is none)
@@ -518,13 +529,14 @@ pub fn Board.receive(edit self, tail: [u8]) {
 
   var feed = @feed else Feed.new(@controller)
   feed.receive(tail, @real_dish)
+  @timing.note_look(if feed.latest == @report() { none } else { feed.latest?.time })
   @feed = feed
 
   report = feed.latest else return
-  if @is_report_trusted() and edit @pointing is some(pointing) { pointing.note_trusted(report) }
+  if @is_report_trusted() { @timing.trust_latest() }
   prove @has_in_range(report) == (old self).has_in_range(report)
 
-  match feed.health(@dish(), @now) {
+  match feed.health(@dish(), @timing.report_age()) {
     // The new route starts when the report was made. If it started now, a dish whose reports arrive
     // late would always seem to be behind.
     :live | :turns_guessed => @check_against_plan(report, min(report.time, @now))
@@ -589,7 +601,7 @@ fn Board.check_against_plan(edit self, report: Report, time: Second) {
   claim @used_report == report and @now == before.now and @feed == before.feed
   claim @controller == before.controller and @planner == before.planner
   claim @pointing?.is_held == before.pointing?.is_held
-    and @pointing?.trusted_at == before.pointing?.trusted_at
+    and @timing == before.timing
     and @is_standing() == before.is_standing()
 
   claim before.used_report == report

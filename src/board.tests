@@ -163,6 +163,22 @@ test "a clock that's set back doesn't take the dish back to its last report" {
   expect board.planned_pose() == pose(100, 10)
 }
 
+test "a clock that's set back doesn't bring back the warning of an old report" {
+  var board = busy_board()
+  for now in 0..=2 { board.report_at(now, 10.0) }
+  for now in [60, each(0, 2), 3] { board.advance_to(now) }
+  expect not board.is_off_plan()
+}
+
+test "a report that was ahead of the clock goes from that warning straight to the one for silence" {
+  var board = busy_board()
+  for now in 0..20 {
+    board.report_at(now, 10.0, delay: now - 7)
+    expect board.feed_health()
+      == if now <= 5 { :ahead_of_clock(max(7 - now, 6)) } else { :stale(now) }
+  }
+}
+
 test "a reload doesn't clear a warning" {
   var board = busy_board()
   for now in 0..=2 { board.report_at(now, 10.0) }

@@ -67,6 +67,11 @@ data Shift {
   told: Pose = pose(180, 5),
   // The last line of the file of reports, unless that's missing or garbled.
   sent: Sent? = none,
+  // The last line that the board could read, how old it really is, and whether it has been
+  // mistimed.
+  known: Sent? = none,
+  age: Int = 0,
+  was_mistimed: Bool = false,
   // The last report that the board had to act on.
   used: Sent? = none,
 }
@@ -135,7 +140,12 @@ fn Shift.send(edit self, time: Int, at: Pose) {
 
 // Has the board read the file of reports, and checks what that does to the plan.
 fn Shift.poll(edit self) {
-  sent = @sent else return
+  if @sent is some(line) and @known != line {
+    (@known, @age, @was_mistimed) = (line, @board.now - line.time, false)
+  }
+
+  if @known is some(line) and (@age > 5 or line.time - @board.now > 5) { @was_mistimed = true }
+  sent = @sent else return @board.receive("error 7\n")
   before = copy @board.route
   @board.receive(
     report_line(sent.time, F64(sent.pose.rotation) / 1000.0, F64(sent.pose.elevation) / 1000.0)
@@ -149,7 +159,7 @@ fn Shift.poll(edit self) {
 
   at = Pose { ..sent.pose, rotation: shown.rotation }
   is_possible = -91_000 <= at.rotation <= 401_000 and 4_000 <= at.elevation <= 51_000
-  is_trusted = is_possible and (@board.now - sent.time).abs() <= 5
+  is_trusted = is_possible and not @was_mistimed
   expect (@board.feed_health() is some(:live | :turns_guessed)) == is_trusted
 
   heard = Sent { ..sent, pose: at }
@@ -186,6 +196,7 @@ fn distance(value: Int, a: Int, b: Int) -> Int { (value - value.clamp(min(a, b),
 
 fn Shift.pass_time(edit self, seconds: Int) {
   @board.advance_to(@board.now + seconds)
+  @age += seconds
   to = @board.planned_pose()
   expect (to.rotation - @told.rotation).abs() <= 12_000 * seconds
   expect (to.elevation - @told.elevation).abs() <= 4_000 * seconds

@@ -184,8 +184,8 @@ pub fn Feed.on_next_winding(self, dish: Dish) -> Feed? {
 }
 
 // Returns whether the last report was readable, and is close to the clock.
-pub fn Feed.is_fresh(self, now: Second) -> Bool {
-  @trouble is none and @latest is some(report) and (now - report.time).abs() <= fresh_seconds
+pub fn Feed.is_fresh(self, age: Int?) -> Bool {
+  @trouble is none and age is some(seconds) and seconds.abs() <= fresh_seconds
 }
 
 // Returns whether the last readable report leaves the dish past a limit, or its winding in doubt.
@@ -202,12 +202,14 @@ pub spec fn Feed.allows_moving(self, dish: Dish) -> Bool {
   @winding?.is_guess() != true and not @has_jumped
 }
 
-pub fn Feed.health(self, dish: Dish, now: Second) -> Health {
+// `age` is the seconds since the latest report's time, if there's been one.
+pub fn Feed.health(self, dish: Dish, age: Int?) -> Health {
   claim (result is :live | :turns_guessed)
     == (@trouble is none
       and @latest is some(last)
       and is_possible(last, dish)
-      and (now - last.time).abs() <= 5)
+      and age is some(apart)
+      and apart.abs() <= 5)
   claim if result is :stale(_) | :ahead_of_clock(_) {
     @latest is some(last) and is_possible(last, dish)
   }
@@ -215,9 +217,9 @@ pub fn Feed.health(self, dish: Dish, now: Second) -> Health {
   claim if result is :live and @winding is some(count) { not count.is_guess() }
 
   if @trouble is some(reason) { return :unreadable(reason) }
-  report = @latest else return :silent
+  (some(report), some(seconds)) = (@latest, age) else return :silent
   if not report.is_within_limits(dish) { return :past_limits }
-  if now - report.time > fresh_seconds { return :stale(now - report.time) }
-  if report.time - now > fresh_seconds { return :ahead_of_clock(report.time - now) }
+  if seconds > fresh_seconds { return :stale(seconds) }
+  if -seconds > fresh_seconds { return :ahead_of_clock(-seconds) }
   if @winding is some(winding) and winding.is_guess() { :turns_guessed } else { :live }
 }

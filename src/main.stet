@@ -18,6 +18,7 @@ import ./predictions
 import ./rehearsal { Rehearsal }
 import ./table_file { InUse, TableFile }
 import ./terminal_link { Backlog, Link, Traffic }
+import ./timing { FineTime }
 import ./view { App, Earlier }
 
 // How long the program has to finish after a signal such as SIGTERM.
@@ -83,7 +84,7 @@ fn read_tail(path: Path) -> List<u8> {
 // Brings the board up to date with the clock and the dish.
 fn poll(edit app: App, reports: cli.File?, elapsed: Duration) {
   if edit app.rehearsal is some(rehearsal) { rehearsal.run_until(elapsed) }
-  app.board.advance_to(current_second(app.rehearsal))
+  advance(edit app.board, current_time(app.rehearsal))
 
   file = reports else return
   tail = read_tail(file.path()) catch e { return app.board.note_feed_trouble(e.unquoted()) }
@@ -97,7 +98,12 @@ fn poll(edit app: App, reports: cli.File?, elapsed: Duration) {
   app.board.receive(tail)
 }
 
-fn current_second(rehearsal: Rehearsal?) -> Second { (rehearsal?.now else Clock.now()).seconds() }
+fn current_time(rehearsal: Rehearsal?) -> Moment { rehearsal?.now else Clock.now() }
+
+fn advance(edit board: Board, now: Moment) {
+  fine = FineTime { into_second: now.ms().floor_mod(1000), uptime: Clock.monotonic_micros() / 1000 }
+  board.advance_to(now.seconds(), fine)
+}
 
 type Refusal { message: Text }
 
@@ -147,7 +153,7 @@ fn is_table_or_nothing(path: Path) -> Bool {
 fn write_table(edit board: Board, file: TableFile) {
   // Planning takes time, and a table that began in an earlier second would make the dish jump.
   for _ in 0..tries_to_keep_up {
-    board.advance_to(Clock.now().seconds())
+    advance(edit board, Clock.now())
     text = board.table_text()
     if board.reason_to_stop() is none and Clock.now().seconds() != board.now { continue }
 
@@ -268,8 +274,14 @@ pub fn main() -> u8 {
     :counts_turns
   }
 
-  board =
-    Board.new(dish, passes, from, current_second(rehearsal), controller, given.table_decimals())
+  board = Board.new(
+    dish,
+    passes,
+    from,
+    current_time(rehearsal).seconds(),
+    controller,
+    given.table_decimals(),
+  )
   var app = App { board, rehearsal }, held_table: TableFile? = none
   if given.pointing is some(named) and given.reports is some(reports) {
     held_table = begin_table(named, reports) catch e {

@@ -740,11 +740,18 @@ test "a terminal that's too slow ever to catch up still gets the new list" {
 
 const alarms: List<Text> = ["No report for", "ahead of the clock"]
 
-fn is_doubted(screen: Str) -> Bool {
+// The output is cut down to the last screen, or reading it each second would be slow.
+fn is_doubted() -> Bool {
+  var pane = tui.Pane.new(80, 24, 0)
+  _ = pane.push(Stdout.out)
+  Stdout.out = pane.snapshot(0)
+
+  screen = screen_now()
   alarms.any(alarm => screen.contains(alarm)) and not screen.contains("in contact until")
 }
 
 test "a silent dish is stopped on time and stays so, though the clock is set back" {
+  set_time_limit(120s)
   set_back = each(3s, 20s, 60s)
   begin_slow_pass()
   expect 0 == run_pointing(() => {
@@ -753,9 +760,7 @@ test "a silent dish is stopped on time and stays so, though the clock is set bac
     for silence in 1..=152 {
       _ = tasks.sleep(1s)
       if silence <= 29 { expect table_now() != header_alone }
-      if silence >= 32 {
-        expect table_now() == header_alone and is_doubted(screen_now())
-      }
+      if silence >= 32 { expect table_now() == header_alone and is_doubted() }
     }
 
     report_from_table()
@@ -772,7 +777,7 @@ test "a report that's stamped a minute ahead doesn't start the dish when its tim
     Fs.files["dish.log"].extend(report_line(start + 63, 100.6, 10.0))
     _ = tasks.sleep(100ms)
     for now in 4..120 {
-      expect is_doubted(screen_now()) and (table_now() == header_alone) == (now >= 34)
+      expect is_doubted() and (table_now() == header_alone) == (now >= 34)
       _ = tasks.sleep(1s)
     }
 

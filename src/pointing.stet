@@ -15,9 +15,6 @@ const rewrite_seconds = 5
 
 const retry_seconds = 1
 
-// The dish is stopped once its last trusted report is older than this many seconds.
-const longest_silence = 30
-
 // A dish may run this many seconds behind its tables.
 const longest_lag = 2
 
@@ -51,8 +48,6 @@ pub type Pointing {
   has_new_plan: Bool = false,
   // Whether the operator has stopped the dish.
   pub readonly is_held: Bool = false,
-  // When the last trusted report was made.
-  pub readonly trusted_at: Second? = none,
 }
   // After a write that worked, the controller has just what was written.
   claim if @last_write.failure is none {
@@ -218,17 +213,10 @@ pub fn Pointing.was_stopped_by(self, time: Second) -> Bool {
 
 pub fn Pointing.set_held(edit self, is_held: Bool) { @is_held = is_held }
 
-pub fn Pointing.note_trusted(edit self, report: Report) { @trusted_at = report.time }
-
-pub fn Pointing.has_recent_report(self, now: Second) -> Bool {
-  @trusted_at is some(time) and now - time <= longest_silence
-}
-
-// The plan starts again from where the dish has got to, and a silence isn't made to look shorter.
+// The plan starts again from where the dish has got to.
 pub fn Pointing.set_clock_back(edit self, from: Second, to: Second) {
   self = @with_dish_at(@pose_at(from), copy @past)
   if @course is :stopped(since, pose) { @course = :stopped(min(since, to), pose) }
-  @trusted_at = @trusted_at.map(time => time - (from - to))
   @has_new_plan = true
 }
 

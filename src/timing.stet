@@ -1,0 +1,101 @@
+// How old the dish's reports are. The clock can be set back, so it only dates a report when that's
+// first read. From then on, the report can only get older.
+import ./feed { fresh_seconds }
+import ./pass { Second }
+
+type Milliseconds = Int
+
+const second: Milliseconds = 1000
+
+// What the clock's whole seconds don't tell. `uptime` is from a timer that can't be set.
+pub data FineTime { into_second: IntoSecond = 0, uptime: Milliseconds = 0 }
+
+pub type IntoSecond = Milliseconds where 0 <= it < second
+
+// A time that never goes back. It takes two counts, since the clock loses time when it's set back,
+// and the timer does while the machine sleeps.
+data SteadyTime { clock_steps: Milliseconds = 0, uptime: Milliseconds = 0 }
+
+fn SteadyTime.since(self, then: SteadyTime) -> Milliseconds {
+  max(@clock_steps - then.clock_steps, @uptime - then.uptime)
+}
+
+fn SteadyTime.minus(self, span: Milliseconds) -> SteadyTime {
+  SteadyTime { clock_steps: @clock_steps - span, uptime: @uptime - span }
+}
+
+// A look at the file of reports.
+data Look { time: SteadyTime, clock: Milliseconds }
+
+data Dated {
+  stamp: Second,
+  read_at: SteadyTime,
+  // This is negative if it was stamped ahead of the clock.
+  age_when_read: Milliseconds,
+  // If it has ever been too far ahead of the clock, by how many seconds it last was.
+  lead: Int? = none,
+}
+
+fn Dated.seen_at(self, now: Second) -> Dated {
+  if @stamp - now > fresh_seconds { Dated { ..self, lead: @stamp - now } } else { self }
+}
+
+pub type Timing {
+  clock: Milliseconds,
+  time: SteadyTime = SteadyTime {},
+  last_look: Look? = none,
+  latest: Dated? = none,
+  // When the last trusted report was made.
+  trusted_at: SteadyTime? = none,
+}
+
+pub fn Timing.new(now: Second) -> Timing { Timing { clock: now * second } }
+
+pub fn Timing.advance_to(edit self, now: Second, fine: FineTime) {
+  clock = now * second + fine.into_second
+  @time = SteadyTime {
+    clock_steps: @time.clock_steps + max(clock - @clock, 0),
+    uptime: max(@time.uptime, fine.uptime),
+  }
+
+  @clock = clock
+  @latest = @latest?.seen_at(now)
+}
+
+// The file has just been read. `new_stamp` is the time of its last report, if that's a new one.
+pub fn Timing.note_look(edit self, new_stamp: Second?) {
+  if new_stamp is some(stamp) {
+    var age = @clock - stamp * second
+
+    // The clock may have been set back since the last look, and after the report was made.
+    if @last_look is some(look) {
+      age = max(age, @time.since(look.time) - max(stamp * second - look.clock, 0))
+    }
+
+    @latest = Dated { stamp, read_at: @time, age_when_read: age }.seen_at(@clock.floor_div(second))
+  }
+
+  @last_look = Look { time: @time, clock: @clock }
+}
+
+// Whatever its stamp says, a report wasn't made after it was read.
+pub fn Timing.trust_latest(edit self) {
+  if @latest is some(report) {
+    @trusted_at = report.read_at.minus(max(report.age_when_read, 0))
+  }
+}
+
+// Returns the seconds since the latest report's time, which are negative if it's ahead. One that
+// has been too far ahead stays so, until there has been no other for long enough to call it stale.
+pub fn Timing.report_age(self) -> Int? {
+  report = try @latest
+  since_read = @time.since(report.read_at)
+  lead = report.lead else return (report.age_when_read + since_read).floor_div(second)
+
+  is_still_ahead = report.stamp - @clock.floor_div(second) > fresh_seconds
+  silence = since_read.floor_div(second)
+  if is_still_ahead or silence <= fresh_seconds { -lead } else { silence }
+}
+
+// Returns the whole seconds since the last trusted report was made.
+pub fn Timing.silence(self) -> Int? { @time.since(try @trusted_at).floor_div(second) }
