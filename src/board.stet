@@ -72,6 +72,10 @@ pub type Board {
   claim every pub method { @controller == old @controller }
   claim every pub method { @decimals == old @decimals and @real_dish == old @real_dish }
 
+  // Reports are timed by the board's clock, and no key changes their ages.
+  claim @timing.now() == @now and @timing.stamp() == @feed?.latest?.time
+  claim every pub method except [advance_to, receive] { @timing == old @timing }
+
   // Every plan is slow enough to be rounded.
   claim rounding.is_slowed_from(@route.dish, @real_dish, @decimals)
 
@@ -182,8 +186,8 @@ pub fn Board.reload(edit self, take passes: List<Pass>) {
     pointing: @pointing,
   }
 
-  if selected is some(pass) { @select_same_as(pass) }
   if edit @pointing is some(pointing) { pointing.note_new_plan() }
+  if selected is some(pass) { @select_same_as(pass) }
 }
 
 // Returns the dish that's planned for. Its limits are the real ones.
@@ -240,9 +244,13 @@ pub fn Board.lists_at(self, position: Size, pass: Pass) -> Bool {
 // Once the selected pass has set, this is the next one that's listed, or else the last.
 pub fn Board.selected(self) -> Size? {
   claim if result is some(position) { position < @choices.size }
+  claim if @cursor < @choices.size and @pass(@cursor).sets() > @now { result == @cursor }
 
-  listed = @listed()
-  listed.first_where(position => position >= @cursor) else listed.last()
+  for position in @cursor..@choices.size {
+    if @pass(position).sets() > @now { return position }
+  }
+
+  @listed().last()
 }
 
 pub fn Board.select(edit self, position: Size) { @cursor = position }
@@ -256,6 +264,10 @@ pub fn Board.advance_to(edit self, now: Second, fine: FineTime = FineTime {}) {
   claim @now == now
   claim is_within_speed(@dish(), (old self).planned_pose(), @planned_pose(), max(now - old @now, 0))
   claim if now >= old @now { @pointing?.course == (old self).pointing?.course }
+
+  // Whatever the clock does, it never gets a report trusted, or a stopped dish started.
+  claim (old self).is_report_trusted() or not @is_report_trusted()
+  claim (old self).may_go() or not @may_go()
 
   // The last seven seconds of the tables are kept, and nothing that was forgotten comes back.
   claim if now >= old @now and @pointing is some(after) and (old self).pointing is some(earlier) {
@@ -520,6 +532,19 @@ pub fn Board.receive(edit self, tail: [u8]) {
           } else {
             @now
           }
+  }
+
+  // A trusted report is close to the clock, and a mistimed one gains nothing by being read again.
+  claim if @is_report_trusted() and @report() is some(latest) {
+    (@now - latest.time).abs() <= 5
+      and ((old self).timing.is_on_time() or (old self).report() != latest)
+  }
+
+  // Only a trusted report ends a silence, which is then counted from no later than its time.
+  claim if @is_report_trusted() and @report() is some(latest) {
+    @timing.silence() is some(seconds) and @now - latest.time <= seconds <= 10
+  } else {
+    @timing.silence() == (old self).timing.silence()
   }
 
   // A report isn't put down as used while it's being ignored, since it may be trusted later.

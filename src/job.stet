@@ -2,12 +2,12 @@
 import ./board { Board }
 import ./pass { Choice, Pass }
 
-// Each pass is the one that was selected when the key was typed. It may have set since, and a
-// reload may have dropped it, shifted it or split it.
+pub type Change = toggle_skip | raise | lower
+
+// The pass is the one that was selected when the key was typed. It may have set since, and a reload
+// may have dropped it, shifted it or split it.
 pub type Job =
-  | toggle_skip(Frozen<Pass>)
-  | raise(Frozen<Pass>)
-  | lower(Frozen<Pass>)
+  | choose(Change, Frozen<Pass>)
   | next_winding
   | confirm_winding
   | dismiss_jump
@@ -16,16 +16,10 @@ pub type Job =
 
 pub fn Job.plans_again(self, board: Board) -> Bool {
   match self {
-    :toggle_skip(pass) => has_choice(board, pass.value, _ => true)
-    :raise(pass) => has_choice(board, pass.value, choice => choice != Choice { priority: :urgent })
-    :lower(pass) => has_choice(board, pass.value, choice => choice.priority != :normal)
+    :choose(change, pass) => change.has_effect(board, pass.value)
     :next_winding => board.feed_on_next_winding() is not none
     :confirm_winding | :dismiss_jump | :stop | :go => false
   }
-}
-
-fn has_choice(board: Board, pass: Pass, is_such: fn(Choice) -> Bool) -> Bool {
-  any at, choice in board.choices { board.lists_at(at, pass) and is_such(choice) }
 }
 
 pub fn Job.needs_report(self) -> Bool { self is :next_winding | :confirm_winding }
@@ -35,18 +29,13 @@ pub fn Job.run(self, edit board: Board) {
   claim if not @plans_again(old board) { board.route == (old board).route }
 
   // No other pass is skipped, raised or lowered.
-  claim board.choices.size == (old board).choices.size
   claim every at, choice in (old board).choices {
-    board.choices[at] == choice
-      or (self is :toggle_skip(pass) | :raise(pass) | :lower(pass)
-        and (old board).lists_at(at, pass.value))
+    board.choices.get(at) == choice
+      or (self is :choose(_, pass) and (old board).lists_at(at, pass.value))
   }
 
   match self {
-    :toggle_skip(pass) =>
-      with_selected(edit board, pass.value, (edit chosen) => chosen.toggle_skip())
-    :raise(pass) => with_selected(edit board, pass.value, (edit chosen) => chosen.raise())
-    :lower(pass) => with_selected(edit board, pass.value, (edit chosen) => chosen.lower())
+    :choose(change, pass) => change.apply(edit board, pass.value)
     :next_winding => board.next_winding()
     :confirm_winding => board.confirm_winding()
     :dismiss_jump => board.dismiss_jump()
@@ -55,13 +44,37 @@ pub fn Job.run(self, edit board: Board) {
   }
 }
 
-// The selection may have moved on since the key.
-fn with_selected(edit board: Board, pass: Pass, change: fn(edit Board)) {
+fn Change.has_effect(self, board: Board, pass: Pass) -> Bool {
+  any position, choice in board.choices {
+    board.lists_at(position, pass) and match self {
+      :toggle_skip => true
+      :raise => choice != Choice { priority: :urgent, is_skipped: false }
+      :lower => choice.priority != :normal
+    }
+  }
+}
+
+fn Change.apply(self, edit board: Board, pass: Pass) {
+  spec before = old board
+
+  if not @has_effect(board, pass) { return }
+
+  // The selection may have moved on since the key.
   selected = board.selected() else return
   for position in 0..board.choices.size {
+    invariant board.now == before.now and board.route.passes == before.route.passes
+    invariant board.choices.size == before.choices.size
+    invariant every at, choice in before.choices {
+      board.choices[at] == choice or before.lists_at(at, pass)
+    }
+
     if not board.lists_at(position, pass) { continue }
     board.select(position)
-    change(edit board)
+    match self {
+      :toggle_skip => board.toggle_skip()
+      :raise => board.raise()
+      :lower => board.lower()
+    }
   }
 
   board.select(selected)

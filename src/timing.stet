@@ -48,10 +48,38 @@ pub type Timing {
   // When the last trusted report was made.
   trusted_at: SteadyTime? = none,
 }
+  // A report is never younger than the clock makes it, nor too far ahead without that being noted.
+  claim if @latest is some(report) {
+    report.age_when_read + @time.clock_steps - report.read_at.clock_steps
+        >= @clock - report.stamp * second
+      and if report.lead is some(lead) {
+        lead > 5
+      } else {
+        report.stamp - @now() <= 5 and report.age_when_read >= -5000
+      }
+  }
+
+pub spec fn Timing.now(self) -> Second { @clock.floor_div(second) }
+
+pub spec fn Timing.stamp(self) -> Second? { @latest?.stamp }
+
+pub spec fn Timing.is_on_time(self) -> Bool { @report_age() is some(age) and age.abs() <= 5 }
 
 pub fn Timing.new(now: Second) -> Timing { Timing { clock: now * second } }
 
 pub fn Timing.advance_to(edit self, now: Second, fine: FineTime) {
+  claim @now() == now and @stamp() == (old self).stamp()
+  claim (old self).is_on_time() or not @is_on_time()
+
+  // A silence grows by all the time that has really passed, whatever the clock says.
+  claim @trusted_at == old @trusted_at
+  claim if @trusted_at is some(made) {
+    @silence() is some(after)
+      and (old self).silence() is some(before)
+      and after >= before
+      and after >= (fine.uptime - made.uptime).floor_div(1000)
+  }
+
   clock = now * second + fine.into_second
   @time = SteadyTime {
     clock_steps: @time.clock_steps + max(clock - @clock, 0),
@@ -64,6 +92,9 @@ pub fn Timing.advance_to(edit self, now: Second, fine: FineTime) {
 
 // The file has just been read. `new_stamp` is the time of its last report, if that's a new one.
 pub fn Timing.note_look(edit self, new_stamp: Second?) {
+  claim @stamp() == (new_stamp else (old self).stamp()) and @silence() == (old self).silence()
+  claim if new_stamp is none { @report_age() == (old self).report_age() }
+
   if new_stamp is some(stamp) {
     var age = @clock - stamp * second
 

@@ -3,13 +3,12 @@ import extra/term_ui as ui
 import extra/tui { Style }
 import ./board { Board }
 import ./clock_text
-import ./job { Job }
+import ./job { Change, Job }
 import ./pass_detail
 import ./pass_table
 import ./rehearsal { Rehearsal }
 import ./sky_plot
 import ./status_panel
-import ./pass { Pass }
 
 const notice_time = 6s
 const notice_style = Style { color: :yellow, bold: true }
@@ -113,23 +112,19 @@ fn carry_out(edit app: App, job: Job) {
   job.run(edit app.board)
 }
 
-fn request_for_selected(edit app: App, job_for: fn(Frozen<Pass>) -> Job) {
+fn request_for_selected(edit app: App, change: Change) {
   position = app.on_screen().selected() else return
-  request(edit app, job_for(Frozen.of(app.on_screen().pass(position))))
+  request(edit app, :choose(change, Frozen.of(app.on_screen().pass(position))))
 }
 
 fn keys(edit app: App) {
-  if ui.is_pressed(:char('s'), help: "skip") {
-    request_for_selected(edit app, pass => :toggle_skip(pass))
-  }
+  if ui.is_pressed(:char('s'), help: "skip") { request_for_selected(edit app, :toggle_skip) }
 
   if ui.is_pressed(:char('+'), help: "raise") or ui.is_pressed(:char('=')) {
-    request_for_selected(edit app, pass => :raise(pass))
+    request_for_selected(edit app, :raise)
   }
 
-  if ui.is_pressed(:char('-'), help: "lower") {
-    request_for_selected(edit app, pass => :lower(pass))
-  }
+  if ui.is_pressed(:char('-'), help: "lower") { request_for_selected(edit app, :lower) }
 
   if edit app.rehearsal is some(rehearsal) and ui.is_pressed(:char('f'), help: "fast-forward") {
     rehearsal.change_pace()
