@@ -1,8 +1,7 @@
 # Notes
 
 ## Open questions
-- May a rounded row pass a limit by up to half its last place? Today it never does: rule 11 outranks the ticket on decimals, so such a row takes the nearest number within the limits. With `--min-elevation 5.4 --decimals 0`, a plan at 5.4° is written as 6, which is more than half a degree off.
-- May rounded rows step faster than the dish's speed, if they keep to it on average? Today they never do, by rule 11. At 2.5° a second, whole degrees would step by 3, so the plan uses 2° a second, which can cost contact. A speed below 1° a second allows no step at all, and is refused with `--decimals 0`.
+- With `--bearings`, should the time that the dish had to go round be real time? Today it goes by the reports' own times, so a clock that's set back during a silence makes that look shorter, and can hide a turn.
 
 ## Rules that must always hold
 1. The plan never turns or tilts my dish past its limits.
@@ -13,7 +12,7 @@
 6. A pass never loses contact to a pass of lower priority, and raising its priority never costs it contact.
 7. The plan starts from where the dish says it is, unless it's only trailing its tables, and I'm told when that report can't be trusted.
 8. Without `--bearings`, the board never adds or removes a turn.
-9. With it, from the first report on, true bearings and true confirmations never leave me a turn out without a warning, if the dish keeps to its limits and speed.
+9. With it, from the first report on, true bearings and true confirmations never leave me a turn out without a warning, if the dish keeps to its limits and speed, and the reports' clock isn't set back.
 10. A pass never shows `clash` unless other passes cost it contact.
 11. No table takes my dish past its limits or speed, from row to row or, reports and `w` apart, from one table to the next.
 12. While the dish should be stopped, no row is written.
@@ -22,9 +21,9 @@
 15. Any other trusted report that's off plan still warns me, and the plan starts from it.
 16. Rounding never builds up. In every table, each angle is within half of its last place of the plan's, or of its bearing. Only where that would pass a limit, against rule 11, is it further off, and then by less than one place.
 17. Rounding alone never gets a dish that follows its tables called off plan, or held back.
-18. A stop never waits for the terminal, and no second board undoes it.
+18. A stop never waits for the terminal, and no second board undoes it. README.md's limits say when one can't be noticed.
 19. A key never skips, raises or lowers a pass other than the one that was selected when I typed it.
-20. Once over 30 seconds have really passed since the last trusted report was made, the dish is stopped until a new one comes, whatever the clock does.
+20. Once over 30 seconds have really passed since the last trusted report was made, the dish is stopped until a new one comes, whatever the clock does. Like any stop, that waits for "Planning…" and for a write that works.
 21. Setting the clock back never makes a report younger, and one that has been mistimed is never trusted later.
 
 ## Other rules
@@ -62,4 +61,5 @@
 - Where `--decimals` slows the plan, the contact times and `too fast` go by the slower speeds. Counting turns and spotting a jump at north still go by `--turn-speed` as it was given.
 - The header alone is written again as often as a table is. Lines end in LF.
 - An earlier table is the header and any number of well-formed rows. The header is first written once the predictions have loaded.
+- Other refusals of the table's path come before the one for another board, and leave no lock file. A board that's suspended keeps its table.
 - If the header can't be written on the way out, the board tries for two more seconds, and then says that the dish wasn't stopped and exits with a failure.

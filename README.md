@@ -31,7 +31,7 @@ That plays six made-up passes on a pretend clock. Press `f` to speed it up.
 | `f` | In a rehearsal, runs at 1×, 10× or 60× |
 | `q` | Quits |
 
-When a key or a reload plans again, the bottom line says "Planning…", and the clock stands still until it's done.
+When a key or a reload plans again, the bottom line says "Planning…", and the clock stands still until it's done. `s`, `+` and `-` act on the pass that was selected when you typed them, and do nothing if it has since set or been dropped by a reload.
 
 On the sky plot, `●` is the dish's reported direction, `○` is where the plan has it, `*` is a satellite, `^` is where the selected pass rises, and `!` is where it's too fast to follow. In the list, **Start** is the rotation at which a pass's next contact begins. Its notes say if some of it is `too fast`, if the dish has to `unwind` for it, if the dish is elsewhere for some of it and skipping every other pass would have given it more (`clash`), if the rest of it, as one continuous turn, fits the rotation limits on no winding (`cable`), or if some is out of reach (`limit`). The strip at the bottom shows where each of the selected pass's seconds goes. If no other pass is to blame, the seconds that the dish gives up on read "can't catch up" (`<`).
 
@@ -53,7 +53,7 @@ Angles are in degrees. A *rotation* counts whole turns clockwise from north, so 
 
     echo "$(date -u +%FT%TZ) 212.5 41.0" >> dish.log
 
-If the dish is more than 1° from the plan, the board plans again from there, unless the dish only trails its table (see below). It warns if reports stop, can't be read, are mistimed or are past the limits. While it shows one of those warnings, or "Off plan", the countdown says "unconfirmed until" in place of "in contact until", with the same figures. It takes every rotation at its word. If two in a row look like bearings that jump at north, it says so until you press `c`.
+If the dish is more than 1° from the plan, the board plans again from there, unless the dish only trails its table (see below). It warns if reports stop, can't be read, are mistimed or are past the limits. Setting the clock back doesn't make a report younger, and a mistimed one isn't trusted when the clock reaches it. While it shows one of those warnings, or "Off plan", the countdown says "unconfirmed until" in place of "in contact until", with the same figures. It takes every rotation at its word. If two in a row look like bearings that jump at north, it says so until you press `c`.
 
 **If the controller gives only compass bearings,** add `--bearings`, and the board counts the turns. A number outside 0° to 360° is then a bad report. The first bearing takes the winding within the limits that's nearest `--start-rotation`, or the lower on a tie. The board warns that the winding is a guess unless only one fits, and again whenever it may have missed a turn. Check the cables, press `w` until the Dish line is right, and then press `c`, which clears the warning until the count is next in doubt. `w` goes to the next higher winding that fits, or round to the lowest, and plans again. Both keys need a readable report within 5 seconds of the clock.
 
@@ -81,12 +81,16 @@ Rounding never takes the dish past its limits or speed, which matters if those h
 
 **To stop the dish,** the board writes the header alone. It does that:
 - from `x` until `g`;
-- until the first trusted report, and whenever the last was made over 30 seconds ago;
+- until the first trusted report, and whenever the last was made over 30 seconds ago, whatever the clock has done since;
 - while the last readable report is past the limits;
 - while the winding is a guess, or the warning that reports jump at north stands;
-- on `q`, Ctrl-C or SIGTERM.
+- on `q`, Ctrl-C, SIGTERM, SIGINT, SIGHUP or SIGQUIT.
 
 It says "Stopped" once the header is written. The dish is taken to stand where it stopped or where it reports, the figures are what you'd get if it went now, and contact is "unconfirmed".
+
+**A stop doesn't wait for the terminal.** If that stops taking output, the keys and signals still work, except that Ctrl-Z is ignored. The screen is drawn afresh when it comes back. A board that has ended may wait for that before it exits.
+
+**A table has one board at a time.** A second exits with 1 and says that another board is using it, however the path is spelled. The table is free again once the first has written its last header, or been killed. The lock is on an empty file beside it, here dish.csv.lock, which stays there, and which any user may write.
 
 The board won't start if the table's path can't be written, is the file of reports, or holds anything but an earlier table. An empty file will do. If a later write fails, it warns "Can't write the table" and tries again each second. **Until one works, the dish follows the old table, even after `x`.**
 
@@ -100,6 +104,10 @@ The board won't start if the table's path can't be written, is the file of repor
 - A stray report reaches the table until the next.
 - `x` waits for "Planning…", so it's no emergency stop. So do the other stops.
 - A board that's killed, or suspended by Ctrl-Z, leaves up to ten minutes of rows.
+- Another board isn't noticed if, since it started, the lock file or its folder has been removed or replaced, or a link on its path has been pointed elsewhere. Nor is it on a disk that has no locks, or from another machine if the disk doesn't share them. Two hard links count as two tables, as they are after the first write.
+- The board only knows of a stall once the terminal's buffers are full. Until then, as on any slow link, its selection can be ahead of the one that you see.
+- A report that reaches the file only after the clock was set back is dated by the clock as it is then.
+- With `--bearings`, the time that the dish had to go round goes by the reports' own times. If the clock is set back during a silence, the count can be out with no warning.
 - Tables aren't synced to the disk, so a power cut can leave an older one, or part of one.
 - A plan starts when its report was made, so a late report can overstate contact by up to 5 seconds.
 - One stray report is planned from until the next. With `--bearings`, two that agree can put the count out.
@@ -116,17 +124,18 @@ The proofs hold whatever the planner proposes. They begin once a pass or a repor
 - **Contact.** A second is contact only if the plan has the dish on the satellite at both of its ends, having taken the short way between them, across north too. A move to unwind or catch up adds no contact, and no second goes to two passes.
 - **The figures.** A pass's contact time is the number of such seconds that are left, and "Expected contact" is their sum. The large countdown runs to the second at which the contact under way ends, or the next begins. Each second that's left of a pass is marked as contact just if it is, and a cell of the strip is contact only if all that's left of it is.
 - **Too fast.** A second is found to be too fast just if a satellite within reach outruns either axis, at the plan's speeds. Showing that is only tested.
-- **Skips.** The plan doesn't follow a skipped pass, or move for it. A skip or a change of priority applies to the selected pass alone. After a reload, a pass is skipped just if it's matched with one that was.
+- **Skips.** The plan doesn't follow a skipped pass, or move for it. A skip or a change of priority applies to no pass but the one that its key was matched with, or a newer prediction of it, and never to one that has set. After a reload, a pass is skipped just if it's matched with one that was.
 
 **The table**
 - **Rows.** They're the plan's next 601 seconds, rounded. They keep to the dish's limits, and to its speed from row to row. A row is `track` just if its second is contact, and is then for that pass.
 - **One table to the next.** Before rounding, the first row is where the last table written has the dish, or where it stopped, however long planning took or writes failed. The exceptions are a report, `w` and a clock that's set back.
 - **When a write is due.** After a write that worked, the next is due once the dish should stop or go, or its rows are from an older plan, and before those rows are 10 seconds old.
 - **Rounding.** Each angle is the nearest to the plan's with that many decimals, or the higher on a tie. If that's past a limit, it's the nearest within it, which is less than one place off. The plan has the dish's own limits, and its speeds rounded down to that many decimals.
-- **Stops.** The table has no rows in these cases, and no others: from `x` until `g`; while the board has no record of a trusted report from the last 30 seconds; while the last readable report is over 1° past a limit; while the winding is a guess; and while the warning of a jump at north stands. That the board keeps track of a silence correctly, and that a reload keeps those warnings, is only tested.
+- **Stops.** The table has no rows in these cases, and no others: from `x` until `g`; while the board has no record of a trusted report from the last 30 seconds; while the last readable report is over 1° past a limit; while the winding is a guess; and while the warning of a jump at north stands. That a reload keeps those warnings is only tested.
+- **Silence.** No change of the clock starts a stopped dish. Only a trusted report ends a silence. It's counted from no later than that report's time, never shrinks, and keeps up with a timer that can't be set. Reading that timer, dating a report that was stamped ahead or read late, and not stopping too soon are only tested.
 
 **Reports**
-- **Trust.** A report is trusted just if it's within 5 seconds of the clock, it's at most 1° past a limit, and "Bad report" doesn't stand. That an unreadable line raises that warning, and a good one clears it, is only tested.
+- **Trust.** A report is trusted only if it's within 5 seconds of the clock, it's at most 1° past a limit, and "Bad report" doesn't stand. Once the latest is mistimed, neither the clock nor reading it again gets it trusted. That a new report which is on time is trusted, that an unreadable line raises that warning, and that a good one clears it, are only tested.
 - **On plan.** A report is on plan if each axis is within 1° of the plan during the report's second, or now if that's earlier. If it was made before the plan starts, the dish only has to have had time to get there. With `--pointing`, it may agree with the last table written instead.
 - **Off plan.** Any other new trusted report sets the warning, and the plan starts from it, unless it trails. Neither the first report nor one from a stopped dish sets the warning. After the first, a report that isn't trusted never changes the plan.
 - **Time to move.** A plan from a trusted report starts when that was made, or now if that's earlier. It starts now if the report isn't trusted, or the dish is stopped or about to be.
@@ -146,6 +155,7 @@ The proofs hold whatever the planner proposes. They begin once a pass or a repor
 - That `clash` means other passes cost this one contact. What a pass would get alone is compared with that search of every movement, and each clash in generated shifts with a plan for that pass alone. The note `cable` is compared with a try of every winding.
 - That each key carries out its own action and no other, and so that only `g` ends `x`.
 - When the board says "unconfirmed until", "Stopped" or "Planning…", that keys typed ahead go to the right pass, and what shows on a small terminal.
+- That a stop doesn't wait for the terminal, in generated stalls and on a real pseudo-terminal. That a table has one board at a time, with boards that start, end and are killed in generated orders.
 - The table's text, its bearings and the actions other than `track`; that it's written when it's due and in its first second; refusing a path; and stopping on the way out. In generated shifts with slow planning, failed writes and late or bad reports, a dish obeys the text of each table, and has to keep to its limits and speed.
 - Whole runs of a dish that trails. In those same shifts, a dish that's one or two seconds behind must never be called off plan or held back, though with `--bearings` it may be called off plan while its winding is a guess. Reports on either side of each edge of the range are judged by the tables' text.
 - Whole runs with `--decimals`. In those shifts, with limits, speeds and passes that aren't whole degrees, the text has to have just that many decimals and be rounded from the plan. A dish that obeys it, on time or behind, has to pass the same checks.
@@ -155,4 +165,4 @@ The proofs hold whatever the planner proposes. They begin once a pass or a repor
 
 Indexes, overflow and the ranges of angles are checked as it runs, where the compiler hasn't proved them. So is the rule that the planner proposes its moves in order of time.
 
-A week of 50 satellites (2,100 passes) takes about a second to load, and as long after a key that changes the plan. It uses 250 MB, and up to 700 MB while it reloads. With `--pointing`, a stopped dish is planned for again each second, which takes under a tenth of a second and up to 100 MB more.
+A week of 50 satellites (2,100 passes) takes about a second to load, and as long after a key that changes the plan. It uses 250 MB, and up to 700 MB while it reloads, or 950 MB if the terminal is stalled. With `--pointing`, a stopped dish is planned for again each second, which takes under a tenth of a second and up to 100 MB more.
