@@ -14,10 +14,10 @@
 8. Without `--bearings`, the board never adds or removes a turn.
 9. With it, from the first report on, true bearings and true confirmations never leave me a turn out without a warning, if the dish keeps to its limits and speed, and the reports' clock isn't set back.
 10. A pass never shows `clash` unless other passes cost it contact.
-11. No table takes my dish past its limits or speed, from row to row or, reports and `w` apart, from one table to the next.
+11. No table takes my dish past its limits or speed, from row to row or, reports and `w` apart, from one table to the next. With `--bearings`, that takes a controller which goes the short way to each row.
 12. While the dish should be stopped, no row is written.
 13. A row says `track` just if the board counts that second as contact.
-14. A dish that follows the tables up to two seconds behind is never called off plan or held back by its reports. There are two limits, since the range that it may trail never reaches back past a stop or a stray report. It can be off plan after a stop so short that it hasn't reported where it stands. It can also be off plan after a stray report, and while writes fail, that can last until one works.
+14. A dish that follows the tables up to two seconds behind is never called off plan or held back by its reports. That takes a controller whose clock is right, and has three limits. It can be off plan if it's partway through a second's move when a new plan takes over. The range that it may trail never reaches back past a stop or a stray report, so it can be off plan after a stop so short that it hasn't reported where it stands. It can also be off plan after a stray report, and while writes fail, that can last until one works.
 15. Any other trusted report that's off plan still warns me, and the plan starts from it.
 16. Rounding never builds up. In every table, each angle is within half of its last place of the plan's, or of its bearing. Only where that would pass a limit, against rule 11, is it further off, and then by less than one place.
 17. Rounding alone never gets a dish that follows its tables called off plan, or held back.
@@ -56,7 +56,7 @@
 - A late report places the dish when it was made. From then until it was read, the new plan stands in for the tables in that range.
 - While writes fail, a report that trails the old table ends the plan from a stray one, just as a report that's on that table does. Otherwise the next table would start from the stray, against rule 2.
 - Once the header alone has been written, no report raises "Off plan", even if the dish has moved. A late one, made before the stop, leaves the dish where it stopped if it could have got there.
-- A report stops the dish as past the limits if it's over 1° past one, whatever its time. With `--pointing`, the last readable report counts even if a bad line came before the board could read it.
+- A report stops the dish as past the limits if it's over 1° past one, whatever its time. With `--pointing`, the last readable report counts even if a bad line came before the board could read it, so long as it's within the file's last 4 KB.
 - A table is written only in the second that it starts in. If planning overruns that three times running, it counts as a failed write.
 - Where `--decimals` slows the plan, the contact times and `too fast` go by the slower speeds. Counting turns and spotting a jump at north still go by `--turn-speed` as it was given.
 - The header alone is written again as often as a table is. Lines end in LF.

@@ -43,7 +43,7 @@ From 60×14 up, the countdown, the selected pass's row and the whole warning alw
 
 Angles are in degrees. A *rotation* counts whole turns clockwise from north, so 10° and 370° face the same way with the cables wound differently. By default the dish turns from -90° to 450° and tilts from 0° to 90°, each at 3° a second. `--help` lists the options.
 
-**Predictions** are one or more CSV files with these columns. Rows may be in any order, and lines of only spaces or tabs are ignored. Within a pass they can be up to 10 minutes apart, though every 30 seconds or less is more exact. A pipe can be read at the start, but not by `r`.
+**Predictions** are one or more CSV files with these columns. Rows may be in any order, and lines of only spaces or tabs are ignored. Within a pass they can be up to 10 minutes apart, though every 30 seconds or less is more exact. A pipe, such as `<(command)`, can be read at the start, but not by `r`. Standard input can't, since that's for the keys.
 
     satellite,time,azimuth,elevation
     NOAA 19,2027-01-07T21:30:00Z,350.2,12.5
@@ -82,7 +82,7 @@ Rounding never takes the dish past its limits or speed, which matters if those h
 **To stop the dish,** the board writes the header alone. It does that:
 - from `x` until `g`;
 - until the first trusted report, and whenever the last was made over 30 seconds ago, whatever the clock has done since;
-- while the last readable report is past the limits;
+- while the last report that it could read is past the limits;
 - while the winding is a guess, or the warning that reports jump at north stands;
 - on `q`, Ctrl-C, SIGTERM, SIGINT, SIGHUP or SIGQUIT.
 
@@ -95,14 +95,24 @@ It says "Stopped" once the header is written. The dish is taken to stand where i
 The board won't start if the table's path can't be written, is the file of reports, or holds anything but an earlier table. An empty file will do. If a later write fails, it warns "Can't write the table" and tries again each second. **Until one works, the dish follows the old table, even after `x`.**
 
 ## Limits
-- Reports come from a file.
+- Reports come from a file. Naming a pipe gets a warning, and can kill a controller that's waiting to write to it.
+- Only the last 4 KB of that file are read. A report that arrives with more error text than that after it is missed, even if it's past the limits, and the dish is then only stopped by 30 seconds of silence.
+- Predictions can't be piped to standard input.
+- Predictions that are cut short within their last number load with no warning, so 12.5° can be read as 1°.
+- Reloading a file that's half written loses the skips and priorities of the passes that it lacks.
+- Two editions of one pass, with rows at different times, are woven together with no warning.
+- One grazing pass with a single row above the horizon gets the whole file refused. So can rows a second apart across a leap second.
+- The controller's clock has to be right. If it's a few seconds slow, each new table begins in its future, and the dish is mostly off plan.
+- A dish that's parked over 1° outside its limits stays stopped, even after `g`.
 - Tables take over by whole seconds. A dish that's partway through a second's move can be that far from the new table, and be called off plan.
 - Rounding uses up some of the 1° that a report may be off. Whole degrees take up to half of it, or nearly all of it beside a limit that isn't a whole degree.
-- Trailing can overstate contact, since the figures are for a dish that's on time.
+- Rounding the speed down can cost a whole pass, with only `too fast` to show for it.
+- With `--bearings`, a row that rounds to 360 is written as 0, which a controller may take for the other end of its cable.
+ contact, since the figures are for a dish that's on time.
 - A dish that's more than two seconds behind is planned for again, and may crawl or stall.
 - A dish that trails can be called off plan just after a stray report, or after a stop that ends before it has reported where it stands. After a stray report while writes fail, that can last until one works.
 - A stray report reaches the table until the next.
-- `x` waits for "Planning…", so it's no emergency stop. So do the other stops.
+- `x` waits for "Planning…", so it's no emergency stop. So do the other stops. It can also wait for keys that were typed after it, and very large predictions or limits take many seconds to plan.
 - A board that's killed, or suspended by Ctrl-Z, leaves up to ten minutes of rows.
 - Another board isn't noticed if, since it started, the lock file or its folder has been removed or replaced, or a link on its path has been pointed elsewhere. Nor is it on a disk that has no locks, or from another machine if the disk doesn't share them. Two hard links count as two tables, as they are after the first write.
 - The board only knows of a stall once the terminal's buffers are full. Until then, as on any slow link, its selection can be ahead of the one that you see.
@@ -113,6 +123,7 @@ The board won't start if the table's path can't be written, is the file of repor
 - One stray report is planned from until the next. With `--bearings`, two that agree can put the count out.
 - There's no beam width, tipping over or acceleration. A near miss isn't contact, elevation ends at 90°, and each axis has one top speed.
 - 23:59:60 is the same second as the next.
+- Figures and notes can be cut short, such as "Expected contact" in a rehearsal at 60 columns, or the contact time of a two-week pass at any width.
 - At 60×14 a warning has eight rows. One that names a path of several hundred characters can push the list off the screen.
 
 ## What's proved
