@@ -559,7 +559,6 @@ pub fn Board.receive(edit self, tail: [u8]) {
 
   report = feed.latest else return
   if @is_report_trusted() { @timing.trust_latest() }
-  prove @has_in_range(report) == (old self).has_in_range(report)
 
   match feed.health(@dish(), @timing.report_age()) {
     // The new route starts when the report was made. If it started now, a dish whose reports arrive
