@@ -146,7 +146,7 @@ The proofs hold whatever the planner proposes. They begin once a pass or a repor
 - **Silence.** No change of the clock starts a stopped dish. Only a trusted report ends a silence. It's counted from no later than that report's time, never shrinks, and keeps up with a timer that can't be set. Reading that timer, dating a report that was stamped ahead or read late, and not stopping too soon are only tested.
 
 **Reports**
-- **Trust.** A report is trusted only if it's within 5 seconds of the clock, it's at most 1° past a limit, and "Bad report" doesn't stand. Once the latest is mistimed, neither the clock nor reading it again gets it trusted. That a new report which is on time is trusted, that an unreadable line raises that warning, and that a good one clears it, are only tested.
+- **Trust.** A report is trusted only if it's within 5 seconds of the clock, it's at most 1° past a limit, and "Bad report" doesn't stand. A new one is timed by the clock alone, unless that has lost time since the reports were last read. Once the latest is mistimed, neither the clock nor reading it again gets it trusted. That an unreadable line raises that warning, and a good one clears it, is only tested.
 - **On plan.** A report is on plan if each axis is within 1° of the plan during the report's second, or now if that's earlier. If it was made before the plan starts, the dish only has to have had time to get there. With `--pointing`, it may agree with the last table written instead.
 - **Off plan.** Any other new trusted report sets the warning, and the plan starts from it, unless it trails. Neither the first report nor one from a stopped dish sets the warning. After the first, a report that isn't trusted never changes the plan.
 - **Time to move.** A plan from a trusted report starts when that was made, or now if that's earlier. It starts now if the report isn't trusted, or the dish is stopped or about to be.

@@ -540,6 +540,13 @@ pub fn Board.receive(edit self, tail: [u8]) {
       and ((old self).timing.is_on_time() or (old self).report() != latest)
   }
 
+  // A new report is judged by the clock alone, unless that has just been set back.
+  claim if @report() is some(latest)
+      and (old self).report() != latest
+      and not (old self).timing.was_set_back_since_look() {
+    @timing.report_age() == @now - latest.time
+  }
+
   // Only a trusted report ends a silence, which is then counted from no later than its time.
   claim if @is_report_trusted() and @report() is some(latest) {
     @timing.silence() is some(seconds) and @now - latest.time <= seconds <= 10

@@ -65,6 +65,10 @@ pub spec fn Timing.stamp(self) -> Second? { @latest?.stamp }
 
 pub spec fn Timing.is_on_time(self) -> Bool { @report_age() is some(age) and age.abs() <= 5 }
 
+pub spec fn Timing.was_set_back_since_look(self) -> Bool {
+  @last_look is some(look) and @clock - look.clock < @time.since(look.time)
+}
+
 pub fn Timing.new(now: Second) -> Timing { Timing { clock: now * second } }
 
 pub fn Timing.advance_to(edit self, now: Second, fine: FineTime) {
