@@ -865,9 +865,7 @@ fn Watch.apply(edit self, happening: Happening) {
   @look()
 }
 
-test "whatever the clock does, only a new report is trusted, and for no more than 30 real seconds" (
-  happenings: Happenings,
-) {
+fn watch_through(happenings: [Happening]) {
   run_as_written()
   sim.set_max_delay(0ms)  // The watch has to read the clocks in the same instant as the board.
   Env.arguments.extend(["--reports", "dish.log"])
@@ -879,4 +877,14 @@ test "whatever the clock does, only a new report is trusted, and for no more tha
   for happening in [Happening.report(0)] + happenings + [Happening.wait(400)] {
     watch.apply(happening)
   }
+}
+
+test "whatever the clock does, only a new report is trusted, and for no more than 30 real seconds" (
+  happenings: Happenings,
+) {
+  watch_through(happenings)
+}
+
+test "a report loses no part of a second if the clock is set back just before it's read" {
+  watch_through([:move_clock(21), :report_then_move_clock(0, -1)])
 }

@@ -104,7 +104,9 @@ pub fn Timing.note_look(edit self, new_stamp: Second?) {
 
     // The clock may have been set back since the last look, and after the report was made.
     if @last_look is some(look) {
-      age = max(age, @time.since(look.time) - max(stamp * second - look.clock, 0))
+      was_on_time = look.clock.floor_div(second) - stamp <= fresh_seconds
+      age_at_look = if was_on_time { look.clock - stamp * second } else { 0 }
+      age = max(age, age_at_look + @time.since(look.time))
     }
 
     @latest = Dated { stamp, read_at: @time, age_when_read: age }.seen_at(@clock.floor_div(second))
