@@ -888,3 +888,21 @@ test "whatever the clock does, only a new report is trusted, and for no more tha
 test "a report loses no part of a second if the clock is set back just before it's read" {
   watch_through([:move_clock(21), :report_then_move_clock(0, -1)])
 }
+
+test "keys that are still waiting when a stall ends go by the list from before it" {
+  sim.set_max_delay(0ms)  // A real read doesn't wait if there are keys.
+  predict(rows("A", 3s - 5m) + rows("B", 20m))
+
+  // Ctrl-L finds that the terminal is back, and the paste puts the + off until the next read.
+  Stdin.after(5016ms, "\x0c\x1b[200~{"z".repeat(4083)}\x1b[201~+")
+  (screen, _) = tasks.all(
+    () => last_screen(6s),
+    () => {
+      _ = tasks.sleep(500ms)
+      Valve.set_room(0)
+      _ = tasks.sleep(4515ms)
+      Valve.set_room(none)
+    },
+  )
+  expect priority_shown(screen, "A") is none and priority_shown(screen, "B") == ""
+}

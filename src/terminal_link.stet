@@ -55,8 +55,10 @@ fn Traffic.note_sent(edit self, size: Size) { @unsent.remove_range(0, size) }
 
 fn Traffic.is_stalled(self) -> Bool { @has_dropped_frame or not @unsent.is_empty() }
 
-// Returns whether the screen has to be drawn afresh.
-fn Traffic.end_stall(edit self) -> Bool { replace(edit @has_dropped_frame, false) }
+// Returns whether the screen has to be drawn afresh. Keys that were typed at the old one go first.
+fn Traffic.end_stall(edit self) -> Bool {
+  not @has_keys() and replace(edit @has_dropped_frame, false)
+}
 
 // Frames are numbered from 1, without those that are dropped.
 fn Traffic.next_frame(self) -> Int { @frames_kept + 1 }
