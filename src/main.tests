@@ -67,6 +67,20 @@ test "the options describe the dish" {
   expect last_screen(500ms).contains("-20.0° 5:00")
 }
 
+// Returns a row for each second of a pass of A that's 10° up, and turns from 100° at this rate.
+fn turning_rows(delay: Duration, seconds: Size, rate: F64) -> Text {
+  rises = Clock.now().round_down(1s) + delay
+  List.filled_by(seconds + 1, at => "A,{rises + 1s * at},{100.0 + rate * F64(at)},10\n").join("")
+}
+
+test "a pass that turns past a limit is followed that far, and the rest is out of reach" {
+  predict(turning_rows(10m, 50, 1.0))
+  Env.arguments.extend(["--rehearse", "--min-rotation", "0", "--max-rotation", "120"])
+  screen = last_screen(500ms)
+  expect screen.contains("100.0° 0:20 cable, limit")
+  expect screen.contains("█ contact 0:20") and screen.contains("out of reach 0:30")
+}
+
 fn report(rotation: Int) -> Text { "{time.format(Clock.now())} {rotation} 12.5\n" }
 
 test "the board follows the end of a long log of reports as it grows" {
@@ -370,6 +384,99 @@ test "a report past the limits stops the dish, though a garbled line arrives wit
   })
 }
 
+// Adds a fresh report and some bad lines in one write, and waits for the board to read them.
+fn add_report(rotation: F64, elevation: F64, errors: Size = 0) {
+  line = report_line(Clock.now().seconds(), rotation, elevation)
+  Fs.files.get_or_insert("dish.log", []).extend(line + "error 7\n".repeat(errors))
+  _ = tasks.sleep(100ms)
+}
+
+fn waits_at(aim: Str) -> Bool { untimed_rows(table_now()) == List.filled(601, "{aim},wait,") }
+
+test "a dish that's over 1° below its limit stays stopped after g, until it reports from nearer" {
+  predict("")
+  Env.arguments.extend(["--min-elevation", "5"])
+  expect 0 == run_pointing(() => {
+    add_report(180.0, 3.9)
+    press("g")
+    expect screen_now().contains("past its limits") and table_now() == header_alone
+
+    add_report(180.0, 4.0)
+    screen = screen_now()
+    for warning in ["past its limits", "Stopped", "Off plan"] {
+      expect not screen.contains(warning)
+    }
+
+    expect screen.contains("Dish 180.0°, 4.0° up") and waits_at("180.000,5.000")
+    press("q")
+  })
+}
+
+test "a report past the limits is found behind up to 4 KB of errors, and else silence stops it" {
+  (errors, shown, stopped_from) = each((500, "460.0°", 2), (512, "180.0°", 31))
+  predict("")
+  expect 0 == run_pointing(() => {
+    add_report(180.0, 10.0)
+    _ = tasks.sleep(1s)
+    add_report(460.0, 10.0, errors)
+    expect screen_now().contains("Bad report") and screen_now().contains("Dish {shown}")
+
+    for second in 2..=31 {
+      _ = tasks.sleep(1s)
+      expect (table_now() == header_alone) == (second >= stopped_from)
+    }
+
+    press("q")
+  })
+}
+
+test "with a table, a report is planned from though a bad line arrives with it" {
+  predict("")
+  expect 0 == run_pointing(() => {
+    add_report(180.0, 10.0)
+    _ = tasks.sleep(1s)
+    add_report(200.0, 10.0, errors: 1)
+    expect screen_now().contains("Bad report") and screen_now().contains("Dish 200.0°")
+    expect waits_at("200.000,10.000")
+    press("q")
+  })
+}
+
+test "without a table, a report is passed over if a bad line arrives with it" {
+  predict("")
+  Env.arguments.extend(["--reports", "dish.log"])
+  (screen, _) = tasks.all(
+    () => last_screen(2s),
+    () => {
+      add_report(180.0, 10.0)
+      _ = tasks.sleep(1s)
+      add_report(200.0, 10.0, errors: 1)
+    },
+  )
+  expect screen.contains("Bad report") and screen.contains("Dish 180.0°")
+}
+
+test "w and c refuse a bearing that was stamped ahead, even once its time has come" {
+  predict("")
+  Env.arguments.push("--bearings")
+  key = each("w", "c")
+  expect 0 == run_pointing(() => {
+    Fs.files["dish.log"] = concat([report_line(Clock.now().seconds() + 10, 40.0, 10.0)])
+    _ = tasks.sleep(10s)
+    press(key)
+    expect screen_now().contains("Nothing changed: no readable report within 5 seconds")
+    expect screen_now().contains("Dish 40.0°") and table_now() == header_alone
+
+    _ = tasks.sleep(1s)
+    add_report(40.0, 10.0)
+    expect table_now() == header_alone
+
+    press("c")
+    expect waits_at("40.000,10.000")
+    press("q")
+  })
+}
+
 test "a write that fails is shown with its reason, and tried again within a second" {
   expect 0 == run_pointing(() => {
     follow_table(6)
@@ -505,6 +612,22 @@ test "--decimals rounds the table and not the Dish line, whatever table was left
   })
 }
 
+test "whole degrees can slow the dish enough to cost a whole pass" {
+  (arguments, tracked, shown) = each(
+    ("", 60, "100.0° 1:00"),
+    ("--decimals 1", 60, "100.0° 1:00"),
+    ("--decimals 0", 0, "- 0:00 too fast"),
+  )
+  for word in "--turn-speed 1.9 {arguments}".words() { Env.arguments.push(word) }
+
+  predict(turning_rows(10s, 60, 1.5))
+  Fs.files["dish.log"] = concat([report_line(Clock.now().seconds(), 100.0, 10.0)])
+  expect 0 == run_pointing(() => {
+    expect table_now().count(",track,") == tracked and screen_now().contains(shown)
+    press("q")
+  })
+}
+
 test "decimals that can't be used are refused before anything is written" {
   predict(rows("A", 2m))
   if each(false, true) { Fs.files["dish.csv"] = concat([earlier_table]) }
@@ -611,6 +734,54 @@ fn priority_shown(screen: Str, satellite: Str) -> Text? {
   row = try screen.lines()
     .first_where(line => line.starts_with("{satellite} ") and line.contains("°"))
   ["skipped", "high", "urgent"].first_where(word => row.contains(word)) else ""
+}
+
+// Returns a pass that stands at 100° and 10° up, between these times from now.
+fn standing_rows(satellite: Str, from: Duration, to: Duration) -> Text {
+  rises = Clock.now().round_down(1s) + from
+  minutes = (to - from).seconds() / 60
+  List.filled_by(minutes + 1, at => "{satellite},{rises + 1m * at},100,10\n").join("")
+}
+
+test "a reload that drops the selected pass selects the first, and forgets the skip" {
+  (a, b, c) =
+    (standing_rows("A", 10m, 11m), standing_rows("B", 20m, 21m), standing_rows("C", 30m, 31m))
+  predict(a + b + c)
+  expect 0 == run_pointing(() => {
+    press(down + "s")
+    expect priority_shown(screen_now(), "B") == "skipped"
+
+    predict(a + c)
+    press("r")
+    expect screen_now().contains("Loaded 2 passes")
+    press("+")
+    expect priority_shown(screen_now(), "A") == "high"
+
+    predict(a + b + c)
+    press("r")
+    for (satellite, priority) in [("A", "high"), ("B", ""), ("C", "")] {
+      expect priority_shown(screen_now(), satellite) == priority
+    }
+
+    press("q")
+  })
+}
+
+test "a key for a pass that a reload has joined to another acts on what the whole took over" {
+  predict(standing_rows("A", 10m, 11m) + standing_rows("A", 25m, 26m))
+  joined = standing_rows("A", 10m, 26m)
+  expect 0 == run_pointing(() => {
+    press("+s" + down)
+    Valve.set_room(0)
+    predict_after(3s, joined)
+    press("r")
+    _ = tasks.sleep(1s)
+    press("s")
+    Valve.set_room(none)
+    _ = tasks.sleep(200ms)
+    expect screen_now().contains("16:00 high") and not screen_now().contains("skipped")
+    press("q")
+  })
 }
 
 // Planning takes no time here, so a key that's typed during it is one that comes as it ends.

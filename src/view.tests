@@ -467,6 +467,15 @@ test "a key for a pass that a reload has split goes to each part, as a skip woul
   expect desk.app.board.choices.map(choice => choice.is_skipped) == [true, true, false]
 }
 
+test "a pass that a key has changed stays selected, though the clock brings back an earlier one" {
+  var desk = Desk.new(sample_board())
+  desk.app.board.advance_to(200)
+  (key, selected) = each(("+", 1), ("-", 0))
+  _ = desk.press(key)
+  desk.app.board.advance_to(0)
+  expect desk.app.board.selected() == selected
+}
+
 test "it says so when no passes are left, and the keys do nothing" {
   expect shows(screen_at(9000, "s+-"), "No passes are left")
 }
