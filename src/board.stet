@@ -5,7 +5,7 @@ import ./dish { Dish, Pose, is_within_limits, is_within_speed }
 import ./feed { Controller, Feed, Health, Report, is_on_route, is_possible }
 import ./outlook { Countdown, Leg, Stretch }
 import ./pass { Choice, Pass, Second, is_wanted }
-import ./planner { Planner }
+import ./plan { Plan }
 import ./pointing { Pointing, Stop, Write, keeps_to_speed }
 import ./pointing_table { Row }
 import ./rounding
@@ -18,20 +18,9 @@ const stray_notice_seconds = 5
 // The dish is stopped once its last trusted report is older than this many seconds.
 const longest_silence = 30
 
-// What's known about a pass before any planning.
-pub data Profile { peak: Elevation, obstacles: List<Stretch>, seconds_short_of_cable: Size }
-
-// The screen copies the board at each event, so its large parts are shared.
 pub type Board {
   pub readonly now: Second,
-  // These have an item for each of the route's passes.
-  pub readonly choices: List<Choice>,
-  pub readonly profiles: Frozen<List<Profile>>,
-  planner: Frozen<Planner>,
-  pub readonly route: Frozen<Route>,
-  legs: Frozen<List<Leg>>,
-  // For each pass, whether it's wanted and skipping the others wouldn't have given it more.
-  has_all_it_can: Frozen<List<Bool>>,
+  pub readonly plan: Plan,
   // The position of the pass that the operator last moved to, which may have set since.
   cursor: Size = 0,
   pub readonly controller: Controller = :counts_turns,
@@ -51,21 +40,8 @@ pub type Board {
   // This is none unless the plan is handed to the dish's controller.
   pub readonly pointing: Pointing? = none,
 }
-  // The planner is never out of date, and a skipped pass gets no time.
-  claim @planner.value.choices == @choices
-  claim @planner.value.dish == @route.value.dish and @planner.value.passes == @route.value.passes
-  claim every step in @route.value.steps { is_wanted(@choices, step.pass) }
-
   // The plan has begun, so only a report from the past is allowed time to get to its start.
-  claim @route.start <= @now
-
-  // The screen is drawn from these summaries, so they mustn't be out of date either.
-  claim outlook.sum_up(@legs.value, @route.value)
-  claim @has_all_it_can.value == @planner.value.have_all_they_can(@route.value)
-  claim @profiles.value.size == @route.passes.value.size
-  claim every at, profile in @profiles.value {
-    outlook.are_obstacles(profile.obstacles, @route.dish, @route.passes.value[at])
-  }
+  claim @plan.route.start <= @now
 
   // Only the command line says what kind of controller it is.
   claim if @feed is some(feed) { feed.controller == @controller }
@@ -77,15 +53,17 @@ pub type Board {
   claim every pub method except [advance_to, receive] { @timing == old @timing }
 
   // Every plan is slow enough to be rounded.
-  claim rounding.is_slowed_from(@route.dish, @real_dish, @decimals)
+  claim rounding.is_slowed_from(@plan.route.dish, @real_dish, @decimals)
 
   // Only the operator changes the choices.
-  claim every pub method except [toggle_skip, raise, lower, reload] { @choices == old @choices }
-  claim every pub method except [reload] { @route.passes == old @route.passes }
+  claim every pub method except [toggle_skip, raise, lower, reload] {
+    @plan.choices == old @plan.choices
+  }
+  claim every pub method except [reload] { @plan.route.passes == old @plan.route.passes }
 
   // Planning holds up the screen, so a key that changes no choice leaves the plan alone.
   claim every pub method except [advance_to, receive, reload, next_winding] {
-    @choices != old @choices or @route == old @route
+    @plan.choices != old @plan.choices or @plan.route == old @plan.route
   }
 
   // Each plan takes over from the last: only time, reports and a new winding move the dish.
@@ -99,9 +77,9 @@ pub type Board {
 
   // The plan always has the dish where the controller does, and no change to it goes unnoticed.
   claim if @pointing is some(pointing) {
-    pointing.suits(@route.dish)
-      and pointing.pose_at(@now) == @route.value.pose_at(@now)
-      and pointing.knows_of(@route)
+    pointing.suits(@plan.route.dish)
+      and pointing.pose_at(@now) == @plan.route.value.pose_at(@now)
+      and pointing.knows_of(@plan.route)
   }
 
   // Planning doesn't change what the dish is following, and only `g` ends the operator's stop.
@@ -127,87 +105,45 @@ pub fn Board.new(
   claim result.controller == controller and result.decimals == decimals
 
   choices = passes.map(_ => Choice {})
-  Board { ..planned(dish, decimals, passes, choices, from, now), controller }
-}
-
-fn planned(
-  real_dish: Dish,
-  decimals: Decimals,
-  take passes: List<Pass>,
-  take choices: List<Choice>,
-  from: Pose,
-  now: Second,
-) -> Board {
-  dish = rounding.slowed(real_dish, decimals)
-  profiles = passes.map(pass => Profile {
-    peak: pass.path.map(direction => direction.elevation).max() else panic("a path isn't empty"),
-    obstacles: outlook.obstacles_in(dish, pass),
-    seconds_short_of_cable: dish.seconds_short_of_cable(pass.path),
-  })
-
-  planner = Planner.new(dish, Frozen.of(passes), choices)
-  route = planner.route(from, now)
-  legs = outlook.legs_of(route)
-  has_all_it_can = planner.have_all_they_can(route)
-  Board {
-    now,
-    choices,
-    profiles: Frozen.of(profiles),
-    planner: Frozen.of(planner),
-    route: Frozen.of(route),
-    legs: Frozen.of(legs),
-    has_all_it_can: Frozen.of(has_all_it_can),
-    decimals,
-    real_dish,
-    timing: Timing.new(now),
-  }
+  plan = Plan.new(rounding.slowed(dish, decimals), passes, choices, from, now)
+  Board { now, plan, controller, decimals, real_dish: dish, timing: Timing.new(now) }
 }
 
 // Replaces the passes with newer predictions. Those shift a little, so a pass keeps the operator's
 // choices and the selection if it overlaps an old pass of the same satellite.
 pub fn Board.reload(edit self, take passes: List<Pass>) {
-  claim @route.passes.value == old passes
-  claim every at, pass in @route.passes.value {
-    @choices[at].is_skipped == any was, earlier in (old self).route.passes.value {
-      earlier.is_same_as(pass) and (old self).choices[was].is_skipped
+  claim @plan.route.passes.value == old passes
+  claim every at, pass in @plan.route.passes.value {
+    @plan.choices[at].is_skipped == any was, earlier in (old self).plan.route.passes.value {
+      earlier.is_same_as(pass) and (old self).plan.choices[was].is_skipped
     }
   }
 
-  choices = passes.map(pass => pass.inherited_choice(@route.passes.value, @choices))
+  choices = passes.map(pass => pass.inherited_choice(@plan.route.passes.value, @plan.choices))
   selected = @selected().map(position => copy @pass(position))
-  self = Board {
-    ..planned(@real_dish, @decimals, passes, choices, @planned_pose(), @now),
-    controller: @controller,
-    feed: @feed,
-    timing: @timing,
-    used_report: @used_report,
-    strayed_at: @strayed_at,
-    is_trailing: @is_trailing,
-    pointing: @pointing,
-  }
-
+  @plan = Plan.new(@dish(), passes, choices, @planned_pose(), @now)
   if edit @pointing is some(pointing) { pointing.note_new_plan() }
   if selected is some(pass) { @select_same_as(pass) }
 }
 
 // Returns the dish that's planned for. Its limits are the real ones.
-pub fn Board.dish(self) -> Dish { @route.dish }
+pub fn Board.dish(self) -> Dish { @plan.route.dish }
 
-pub fn Board.pass(self, position: Size) -> read Pass { @route.passes.value[position] }
+pub fn Board.pass(self, position: Size) -> read Pass { @plan.route.passes.value[position] }
 
 pub fn Board.planned_pose(self) -> Pose {
   claim is_within_limits(@dish(), result)
 
-  @route.value.pose_at(@now)
+  @plan.route.value.pose_at(@now)
 }
 
 // Returns what the dish is doing now, if anything, and all that it does later.
-pub fn Board.legs_ahead(self) -> [Leg] { outlook.legs_from(@legs.value, @now) }
+pub fn Board.legs_ahead(self) -> [Leg] { outlook.legs_from(@plan.legs.value, @now) }
 
 pub fn Board.countdown(self) -> Countdown? {
-  claim outlook.is_true_countdown(result, @route.value, @now)
+  claim outlook.is_true_countdown(result, @plan.route.value, @now)
 
-  outlook.countdown(@legs.value, @now)
+  outlook.countdown(@plan.legs.value, @now)
 }
 
 // Returns the legs that are still to be done for one pass.
@@ -217,22 +153,22 @@ pub fn Board.legs_for(self, position: Size) -> List<Leg> {
 }
 
 pub fn Board.timeline(self, position: Size) -> List<Stretch> {
-  claim outlook.is_true_timeline(result, @route.value, position, @now)
+  claim outlook.is_true_timeline(result, @plan.route.value, position, @now)
 
-  obstacles = @profiles.value[position].obstacles
-  has_all_it_can = @has_all_it_can.value[position]
-  outlook.timeline(@route.value, position, obstacles, @legs.value, @now, has_all_it_can)
+  obstacles = @plan.profiles.value[position].obstacles
+  has_all_it_can = @plan.has_all_it_can.value[position]
+  outlook.timeline(@plan.route.value, position, obstacles, @plan.legs.value, @now, has_all_it_can)
 }
 
 // Returns whether the rest of the pass fits the rotation limits on no winding.
 pub fn Board.is_short_of_cable(self, position: Size) -> Bool {
-  max(@now - @pass(position).rises, 0) < @profiles.value[position].seconds_short_of_cable
+  max(@now - @pass(position).rises, 0) < @plan.profiles.value[position].seconds_short_of_cable
 }
 
 // Returns the positions of the passes that haven't set.
 pub fn Board.listed(self) -> List<Size> {
   List
-    .filled_by(@choices.size, position => Size(position))
+    .filled_by(@plan.choices.size, position => Size(position))
     .filter(position => @pass(position).sets() > @now)
 }
 
@@ -243,10 +179,10 @@ pub fn Board.lists_at(self, position: Size, pass: Pass) -> Bool {
 
 // Once the selected pass has set, this is the next one that's listed, or else the last.
 pub fn Board.selected(self) -> Size? {
-  claim if result is some(position) { position < @choices.size }
-  claim if @cursor < @choices.size and @pass(@cursor).sets() > @now { result == @cursor }
+  claim if result is some(position) { position < @plan.choices.size }
+  claim if @cursor < @plan.choices.size and @pass(@cursor).sets() > @now { result == @cursor }
 
-  for position in @cursor..@choices.size {
+  for position in @cursor..@plan.choices.size {
     if @pass(position).sets() > @now { return position }
   }
 
@@ -257,7 +193,7 @@ pub fn Board.select(edit self, position: Size) { @cursor = position }
 
 // Selects our prediction of this pass, or the first pass if we have none.
 pub fn Board.select_same_as(edit self, pass: Pass) {
-  @cursor = @route.passes.value.find_where(each => each.is_same_as(pass)) else 0
+  @cursor = @plan.route.passes.value.find_where(each => each.is_same_as(pass)) else 0
 }
 
 pub fn Board.advance_to(edit self, now: Second, fine: FineTime = FineTime {}) {
@@ -276,22 +212,23 @@ pub fn Board.advance_to(edit self, now: Second, fine: FineTime = FineTime {}) {
     }
   }
 
-  proof never_too_far(@route.value, @now, max(now, @now))
+  proof never_too_far(@plan.route.value, @now, max(now, @now))
   if @pointing is some(before) {
     proof keeps_to_speed(before, @dish(), @now, max(now, @now))
   }
 
   // A clock that's set back doesn't take the dish back along its route.
-  var handed = @pointing.take()
   if now < @now {
-    @reroute(@planned_pose(), now)
-    if edit handed is some(pointing) { pointing.set_clock_back(@now, now) }
-  } else if edit handed is some(pointing) {
+    @plan.reroute(@planned_pose(), now)
+    if edit @pointing is some(pointing) { pointing.set_clock_back(@now, now) }
+  } else if edit @pointing is some(pointing) {
     pointing.advance(@now, now)
+
+    // Late reports are compared with the plan, so it has to be right about the last few seconds
+    // too.
+    take_over(edit @plan, edit pointing, max(@now, now - feed.fresh_seconds), now)
   }
 
-  // Late reports are compared with the plan, so it has to be right about the last few seconds too.
-  since = min(max(@now, now - feed.fresh_seconds), now)
   @now = now
   @timing.advance_to(now, fine)
 
@@ -299,20 +236,23 @@ pub fn Board.advance_to(edit self, now: Second, fine: FineTime = FineTime {}) {
   if @strayed_at is some(time) and not (0 <= now - time < stray_notice_seconds) {
     @strayed_at = none
   }
-
-  if handed is some(pointing) { @take_over(pointing, since) }
 }
 
 // Plans again from where the controller has the dish, unless it has kept to this plan since then.
-fn Board.take_over(edit self, take pointing: Pointing, since: Second) {
-  proved require since <= @now and pointing.suits(@route.dish) and pointing.knows_of(@route)
+fn take_over(edit plan: Plan, edit pointing: Pointing, since: Second, now: Second) {
+  proved require since <= now and pointing.suits(plan.route.dish) and pointing.knows_of(plan.route)
 
-  @pointing = none
-  if any time in since..=@now { pointing.pose_at(time) != @route.value.pose_at(time) } {
-    @reroute(pointing.pose_at(@now), @now)
+  if any time in since..=now { pointing.pose_at(time) != plan.route.value.pose_at(time) } {
+    plan.reroute(pointing.pose_at(now), now)
     pointing.note_new_plan()
   }
+}
 
+// Takes the dish to be where this has it, and brings the plan into line.
+fn Board.go_by(edit self, take pointing: Pointing) {
+  proved require pointing.suits(@plan.route.dish) and pointing.knows_of(@plan.route)
+
+  take_over(edit @plan, edit pointing, @now, @now)
   @pointing = pointing
 }
 
@@ -346,14 +286,14 @@ spec fn Board.may_go(self) -> Bool {
     and @timing.silence() is some(seconds)
     and seconds <= 30
     and @feed is some(feed)
-    and feed.allows_moving(@route.dish)
+    and feed.allows_moving(@plan.route.dish)
 }
 
 pub fn Board.is_table_due(self) -> Bool {
   // Otherwise the controller has the stop or this very plan, unless there's a failure to warn of.
   claim if not result and @pointing is some(handed) and handed.failure() is none {
     if handed.sent() is some(sent) {
-      @may_go() and sent.route == @route and 590 < sent.end - @now <= 600
+      @may_go() and sent.route == @plan.route and 590 < sent.end - @now <= 600
     } else {
       not @may_go()
     }
@@ -365,19 +305,23 @@ pub fn Board.is_table_due(self) -> Bool {
 fn Board.table_rows(self) -> List<Row> {
   claim if @pointing is some(pointing) {
     if @may_go() {
-      pointing_table.are_rows_of(result, @route.value, @now, @decimals)
+      pointing_table.are_rows_of(result, @plan.route.value, @now, @decimals)
         and rounding.is_rounded_from(result[0].pose, pointing.pose_at(@now), @dish(), @decimals)
     } else {
       result.is_empty()
     }
   }
 
-  if @reason_to_stop() is none { pointing_table.rows_of(@route.value, @now, @decimals) } else { [] }
+  if @reason_to_stop() is none {
+    pointing_table.rows_of(@plan.route.value, @now, @decimals)
+  } else {
+    []
+  }
 }
 
 // Returns what the controller's table should hold now.
 pub fn Board.table_text(self) -> Text {
-  pointing_table.to_csv(@table_rows(), @route.passes.value, @controller, @decimals)
+  pointing_table.to_csv(@table_rows(), @plan.route.passes.value, @controller, @decimals)
 }
 
 // The caller has just written `table_text`, or failed to.
@@ -387,7 +331,7 @@ pub fn Board.note_write(edit self, take failure: Text?) {
   claim if old failure is none and @pointing is some(handed) {
     every time in @now..Int.max_value() {
       handed.pose_at(time)
-        == @route.value.pose_at(if @may_go() { min(time, @now + 600) } else { @now })
+        == @plan.route.value.pose_at(if @may_go() { min(time, @now + 600) } else { @now })
     }
   }
 
@@ -401,7 +345,7 @@ pub fn Board.note_write(edit self, take failure: Text?) {
   }
 
   write = Write { time: @now, had_rows: @reason_to_stop() is none, failure }
-  if edit @pointing is some(pointing) { pointing.note_write(write, @route) }
+  if edit @pointing is some(pointing) { pointing.note_write(write, @plan.route) }
 }
 
 pub fn Board.report(self) -> Report? { (try @feed).latest }
@@ -449,14 +393,14 @@ pub fn Board.feed_on_next_winding(self) -> Feed? {
 pub fn Board.next_winding(edit self) {
   // The plan and the count change together, or not at all.
   claim if @report() == (old self).report() {
-    @feed == old @feed and @route == old @route and @used_report == old @used_report
+    @feed == old @feed and @plan.route == old @plan.route and @used_report == old @used_report
   } else {
     (old self).has_fresh_report()
       and @feed_health() != :live
       and @report() is some(latest)
       and @used_report == latest
-      and @route.origin == @dish().nearest_allowed(latest.pose())
-      and @route.start == (if @pointing is none { min(latest.time, @now) } else { @now })
+      and @plan.route.origin == @dish().nearest_allowed(latest.pose())
+      and @plan.route.start == (if @pointing is none { min(latest.time, @now) } else { @now })
       and @remembers_only_this_plan()
   }
 
@@ -477,7 +421,7 @@ pub fn Board.receive(edit self, tail: [u8]) {
   // Each new report that can be trusted agrees with the plan, or with the table that the dish has,
   // or trails it.
   claim if @is_report_trusted() and @report() is some(latest) and old @used_report != latest {
-    is_on_route(latest, @route.value, min(latest.time, @now))
+    is_on_route(latest, @plan.route.value, min(latest.time, @now))
       or (old self).follows_table(latest)
       or (@is_standing() and @planned_pose() == @dish().nearest_allowed(latest.pose()))
   }
@@ -487,7 +431,7 @@ pub fn Board.receive(edit self, tail: [u8]) {
     @is_trailing == (old self).is_trailed_by(latest)
       and if (old self).is_left_by(latest) and not @is_trailing {
         @is_off_plan()
-          and @route.origin == @dish().nearest_allowed(latest.pose())
+          and @plan.route.origin == @dish().nearest_allowed(latest.pose())
           and @remembers_only_this_plan()
       } else {
         @strayed_at == old @strayed_at
@@ -500,7 +444,7 @@ pub fn Board.receive(edit self, tail: [u8]) {
       and handed.course is :following(_)
       and @report() is some(latest)
       and handed.has_in_range(latest, @now) {
-    @route == old @route
+    @plan.route == old @plan.route
       and @strayed_at == old @strayed_at
       and @pointing?.course == handed.course
       and @pointing?.past == handed.past
@@ -509,22 +453,22 @@ pub fn Board.receive(edit self, tail: [u8]) {
   // The plan changes only for a report within the limits. After the first, that has to be a trusted
   // one. Unless it follows the table, the plan starts from it, and unless the dish is standing,
   // it's off the old plan and the operator is told.
-  claim if @route != old @route {
+  claim if @plan.route != old @plan.route {
     @report() is some(latest)
       and is_possible(latest, @dish())
       and (old @used_report is none or @is_report_trusted())
       and ((old self).follows_table(latest)
-        or (@route.origin == @dish().nearest_allowed(latest.pose())
+        or (@plan.route.origin == @dish().nearest_allowed(latest.pose())
           and (old @used_report is none
             or @is_standing()
             or (@is_off_plan()
-              and not is_on_route(latest, (old self).route.value, min(latest.time, @now))))))
+              and not is_on_route(latest, (old self).plan.route.value, min(latest.time, @now))))))
   }
 
   // The new plan credits the dish with no more time to move than has passed since the report, and
   // with none if it's stopped.
-  claim if @route != old @route and @report() is some(latest) {
-    @route.start
+  claim if @plan.route != old @plan.route and @report() is some(latest) {
+    @plan.route.start
       == if @is_report_trusted()
           and @reason_to_stop() is none
           and not (@is_standing() or (old self).follows_table(latest)) {
@@ -592,7 +536,7 @@ spec fn Board.is_on_table(self, report: Report) -> Bool {
 spec fn Board.is_left_by(self, report: Report) -> Bool {
   @used_report is not none
     and not @is_standing()
-    and not is_on_route(report, @route.value, min(report.time, @now))
+    and not is_on_route(report, @plan.route.value, min(report.time, @now))
     and not @is_on_table(report)
 }
 
@@ -613,44 +557,48 @@ spec fn Board.follows_table(self, report: Report) -> Bool {
 
 spec fn Board.remembers_only_this_plan(self) -> Bool {
   handed = @pointing else return true
-  handed.past.size == @now - @route.start
-    and every ago, pose in handed.past { pose == @route.value.pose_at(@now - 1 - ago) }
+  handed.past.size == @now - @plan.route.start
+    and every ago, pose in handed.past { pose == @plan.route.value.pose_at(@now - 1 - ago) }
 }
 
 fn Board.is_report_trusted(self) -> Bool { @feed_health() is some(:live | :turns_guessed) }
 
 fn Board.check_against_plan(edit self, report: Report, time: Second) {
-  proved require time <= @now and is_possible(report, @route.dish)
+  proved require time <= @now and is_possible(report, @plan.route.dish)
 
   spec before = old self
   spec is_on_table = before.used_report is not none
     and before.pointing?.is_borne_out_by(report, time, before.now) == true
   spec has_left = before.used_report is not none
-    and not (before.is_standing() or is_on_table or is_on_route(report, before.route.value, time))
+    and not (before.is_standing()
+      or is_on_table
+      or is_on_route(report, before.plan.route.value, time))
   spec trails = has_left and before.has_in_range(report)
   spec pose = before.dish().nearest_allowed(report.pose())
   claim @used_report == report and @now == before.now and @feed == before.feed
-  claim @controller == before.controller and @planner == before.planner
+  claim @controller == before.controller and @plan.choices == before.plan.choices
+  claim @plan.route.dish == before.plan.route.dish
+    and @plan.route.passes == before.plan.route.passes
   claim @pointing?.is_held == before.pointing?.is_held
     and @timing == before.timing
     and @is_standing() == before.is_standing()
 
   claim before.used_report == report
-    or is_on_route(report, @route.value, time)
+    or is_on_route(report, @plan.route.value, time)
     or is_on_table
     or trails
     or (@is_standing() and @planned_pose() == pose)
 
-  claim if @route != before.route {
+  claim if @plan.route != before.plan.route {
     if @is_standing() {
-      @route.origin == pose and @route.start == @now
+      @plan.route.origin == pose and @plan.route.start == @now
     } else if is_on_table or trails {
-      @route.start == @now
+      @plan.route.start == @now
     } else {
-      @route.origin == pose
-        and @route.start == (if @reason_to_stop() is none { time } else { @now })
+      @plan.route.origin == pose
+        and @plan.route.start == (if @reason_to_stop() is none { time } else { @now })
         and (before.used_report is none
-          or (@strayed_at == @now and not is_on_route(report, before.route.value, time)))
+          or (@strayed_at == @now and not is_on_route(report, before.plan.route.value, time)))
     }
   }
 
@@ -659,7 +607,7 @@ fn Board.check_against_plan(edit self, report: Report, time: Second) {
   } else if has_left and not trails {
     not @is_trailing
       and @strayed_at == @now
-      and @route.origin == pose
+      and @plan.route.origin == pose
       and @remembers_only_this_plan()
   } else {
     @is_trailing == trails and @strayed_at == before.strayed_at
@@ -669,7 +617,7 @@ fn Board.check_against_plan(edit self, report: Report, time: Second) {
       and before.pointing is some(handed)
       and handed.course is :following(_)
       and handed.has_in_range(report, @now) {
-    @route == before.route and @pointing == handed
+    @plan.route == before.plan.route and @pointing == handed
   }
 
   // A line that's read again says nothing new, even if the clock has been set back to its time.
@@ -677,21 +625,21 @@ fn Board.check_against_plan(edit self, report: Report, time: Second) {
 
   is_first = @used_report is none
   (@used_report, @is_trailing) = (report, false)
-  agrees = not is_first and report.agrees_with(@route.value, time)
+  agrees = not is_first and report.agrees_with(@plan.route.value, time)
   if @pointing is some(pointing) and pointing.is_header_alone() {
     // A late report may be from a dish that was still on its way to where it stopped.
     if agrees and not pointing.was_stopped_by(time) { return }
-    return @take_over(pointing.with_dish_at(@dish().nearest_allowed(report.pose())), @now)
+    return @go_by(pointing.with_dish_at(@dish().nearest_allowed(report.pose())))
   }
 
   if not is_first and @pointing is some(pointing) and pointing.is_borne_out_by(report, time, @now) {
-    return @take_over(pointing.back_on_table(@now), @now)
+    return @go_by(pointing.back_on_table(@now))
   }
 
   if agrees { return }
   if not is_first and @pointing?.trailed_by(report, @now) is some(pointing) {
     @is_trailing = true
-    return @take_over(pointing, @now)
+    return @go_by(pointing)
   }
 
   if not is_first { @strayed_at = @now }
@@ -703,19 +651,18 @@ fn Board.start_from(edit self, report: Report, time: Second) {
 
   // A dish that's about to be stopped won't set out on the new plan.
   start = if @reason_to_stop() is none { time } else { @now }
-  handed = @pointing.take()
-  @reroute(report.pose(), start)
+  @plan.reroute(report.pose(), start)
+  edit pointing = @pointing else return
 
   // The new plan stands in for the tables since a late report was made. Otherwise the reports that
   // are on their way would have nothing to trail, and each could put the next off plan.
-  past = List.filled_by(@now - start, ago => @route.value.pose_at(@now - 1 - ago))
-  var pointing = handed?.with_dish_at(@planned_pose(), past) else return
+  past = List.filled_by(@now - start, ago => @plan.route.value.pose_at(@now - 1 - ago))
+  pointing = pointing.with_dish_at(@plan.route.value.pose_at(@now), past)
   pointing.note_new_plan()
-  @pointing = pointing
 }
 
 pub fn Board.toggle_skip(edit self) {
-  claim @choices
+  claim @plan.choices
     == (old self).choices_after(was => Choice { ..was, is_skipped: not was.is_skipped })
 
   @change_selected(choice => Choice { ..choice, is_skipped: not choice.is_skipped })
@@ -723,13 +670,13 @@ pub fn Board.toggle_skip(edit self) {
 
 // An operator who raises a skipped pass wants it back.
 pub fn Board.raise(edit self) {
-  claim @choices == (old self).choices_after(was => Choice { priority: was.priority.raised })
+  claim @plan.choices == (old self).choices_after(was => Choice { priority: was.priority.raised })
 
   @change_selected(choice => Choice { priority: choice.priority.raised, is_skipped: false })
 }
 
 pub fn Board.lower(edit self) {
-  claim @choices
+  claim @plan.choices
     == (old self).choices_after(was => Choice { ..was, priority: was.priority.lowered })
 
   @change_selected(choice => Choice { ..choice, priority: choice.priority.lowered })
@@ -737,34 +684,15 @@ pub fn Board.lower(edit self) {
 
 // The choices, with a change to the selected pass and no other.
 spec fn Board.choices_after(self, change: fn(Choice) -> Choice) -> [Choice] {
-  position = @selected() else return @choices
-  @choices.with_item_at(position, change(@choices[position]))
+  position = @selected() else return @plan.choices
+  @plan.choices.with_item_at(position, change(@plan.choices[position]))
 }
 
 fn Board.change_selected(edit self, change: fn(Choice) -> Choice) {
   position = @selected() else return
-  var choices = copy @choices
+  var choices = copy @plan.choices
   choices[position] = change(choices[position])
-  if choices == @choices { return }
-  @plan_with(Frozen.of(Planner.new(@dish(), @route.passes, choices)), @planned_pose(), @now)
-}
-
-fn Board.reroute(edit self, from: Pose, start: Second) {
-  proved require start <= @now
-  proved require @pointing is none or (from == @planned_pose() and start == @now)
-
-  @plan_with(@planner, from, start)
-}
-
-fn Board.plan_with(edit self, take planner: Frozen<Planner>, from: Pose, start: Second) {
-  proved require planner.value.dish == @route.dish and planner.value.passes == @route.passes
-  proved require start <= @now
-  proved require @pointing is none or (from == @planned_pose() and start == @now)
-
-  @planner = planner
-  @choices = @planner.value.choices
-  @route = Frozen.of(@planner.value.route(from, start))
-  @legs = Frozen.of(outlook.legs_of(@route.value))
-  @has_all_it_can = Frozen.of(@planner.value.have_all_they_can(@route.value))
+  if choices == @plan.choices { return }
+  @plan.set_choices(choices, @planned_pose(), @now)
   if edit @pointing is some(pointing) { pointing.note_new_plan() }
 }

@@ -11,7 +11,7 @@ fn busy_board() -> Board {
 }
 
 fn Board.contacts(self) -> List<Int> {
-  @listed().map(position => @route.value.contact_with(position, @now))
+  @listed().map(position => @plan.route.value.contact_with(position, @now))
 }
 
 test "raising a pass gives it the overlap, and a later raise can take that back" {
@@ -22,10 +22,10 @@ test "raising a pass gives it the overlap, and a later raise can take that back"
 
   board.select(0)
   for _ in 0..3 { board.raise() }
-  expect board.contacts() == [100, 40, 60] and board.choices[0].priority == :urgent
+  expect board.contacts() == [100, 40, 60] and board.plan.choices[0].priority == :urgent
 
   for _ in 0..3 { board.lower() }
-  expect board.contacts() == [40, 100, 60] and board.choices[0].priority == :normal
+  expect board.contacts() == [40, 100, 60] and board.plan.choices[0].priority == :normal
 }
 
 test "a skipped pass comes back if it's skipped again, or raised" {
@@ -50,7 +50,7 @@ test "a key that changes no choice doesn't plan again" {
   var board = busy_board()
   board.advance_to(10)
   board.lower()
-  expect board.route.start == 0
+  expect board.plan.route.start == 0
 }
 
 test "a pass leaves the list when it sets, and the selection moves on" {
@@ -60,7 +60,7 @@ test "a pass leaves the list when it sets, and the selection moves on" {
 
   board.advance_to(960)
   board.raise()
-  expect board.selected() is none and board.choices.all(choice => choice == Choice {})
+  expect board.selected() is none and board.plan.choices.all(choice => choice == Choice {})
 }
 
 test "passes are planned again if the clock is set back" {
@@ -68,7 +68,7 @@ test "passes are planned again if the clock is set back" {
   board.advance_to(500)
   board.raise()
   board.advance_to(0)
-  expect board.route.value.total_contact(board.now) == 140 + 60
+  expect board.plan.route.value.total_contact(board.now) == 140 + 60
 }
 
 test "a clock that's set back leaves the dish where it has got to" {
@@ -90,7 +90,7 @@ test "newer predictions keep the operator's choices, the selection and the dish'
     steady_pass("B", 148, 100, 130, 0),
     steady_pass("A", 6000, 100, 100, 0),
   ])
-  expect board.choices
+  expect board.plan.choices
     == [Choice {}, Choice { is_skipped: true }, Choice { priority: :high }, Choice {}]
   expect board.selected() == 2 and board.planned_pose() == pose(60, 10)
 }
@@ -103,7 +103,7 @@ test "a pass that joins two older ones keeps a skip or a priority from either" {
   board.select(each(0, 1))
   board.toggle_skip()
   board.reload([steady_pass("A", 100, 110, 100, 0)])
-  expect board.choices == [Choice { priority: :high, is_skipped: true }]
+  expect board.plan.choices == [Choice { priority: :high, is_skipped: true }]
 }
 
 fn Board.report_at(edit self, now: Second, rotation: F64, delay: Int = 0) {
@@ -120,12 +120,12 @@ test "the plan starts from the first report, even an old one" {
 test "a dish that follows the plan doesn't change it, even if its reports are late or noisy" {
   var board = busy_board()
   board.report_at(0, 0.0)
-  (plan, delay, noise) = (copy board.route.value, each(0, 3), each(0.0, -0.9, 0.9))
+  (plan, delay, noise) = (copy board.plan.route.value, each(0, 3), each(0.0, -0.9, 0.9))
   for now in 3..1000 {
     board.report_at(now, F64(plan.pose_at(now - delay).rotation) / 1000.0 + noise, delay)
   }
 
-  expect board.route.steps == plan.steps and not board.is_off_plan()
+  expect board.plan.route.steps == plan.steps and not board.is_off_plan()
 }
 
 test "a dish that's stuck loses contact time for as long as it would take to catch up" {
@@ -152,7 +152,7 @@ test "a key doesn't hide a late report that puts the dish far from the plan" {
   board.advance_to(90)
   board.raise()
   board.report_at(90, 300.0, delay: 3)
-  expect board.is_off_plan() and board.route.value.pose_at(87) == pose(300, 10)
+  expect board.is_off_plan() and board.plan.route.value.pose_at(87) == pose(300, 10)
 }
 
 test "a clock that's set back doesn't take the dish back to its last report" {
@@ -212,6 +212,6 @@ test "whatever the operator does, the dish never jumps or outruns its limits" (
     }
 
     expect board.planned_pose() == last
-    expect board.legs_ahead().all(leg => not board.choices[leg.pass].is_skipped)
+    expect board.legs_ahead().all(leg => not board.plan.choices[leg.pass].is_skipped)
   }
 }

@@ -128,7 +128,7 @@ fn Shift.apply(edit self, event: Event) {
   }
 
   expect @board.planned_pose() == @told
-  expect @board.choices == @passes.map(pass => @wish_for(pass))
+  expect @board.plan.choices == @passes.map(pass => @wish_for(pass))
   expect @board.legs_ahead().all(leg => not @wish_for(@passes[leg.pass]).is_skipped)
   @poll()
 }
@@ -146,7 +146,7 @@ fn Shift.poll(edit self) {
 
   if @known is some(line) and (@age > 5 or line.time - @board.now > 5) { @was_mistimed = true }
   sent = @sent else return @board.receive("error 7\n")
-  before = copy @board.route
+  before = copy @board.plan.route
   @board.receive(
     report_line(sent.time, F64(sent.pose.rotation) / 1000.0, F64(sent.pose.elevation) / 1000.0)
   )
@@ -171,7 +171,7 @@ fn Shift.poll(edit self) {
         elevation: at.elevation.clamp(5_000, 50_000),
       }
 
-      expect @board.route.start == time and @board.route.origin == origin
+      expect @board.plan.route.start == time and @board.plan.route.origin == origin
       expect @board.is_off_plan() == (@used is not none)
       (@used, @told) = (heard, @board.planned_pose())
       return
@@ -180,7 +180,7 @@ fn Shift.poll(edit self) {
     @used = heard
   }
 
-  expect @board.route.start == before.start and @board.planned_pose() == @told
+  expect @board.plan.route.start == before.start and @board.planned_pose() == @told
 }
 
 // Returns whether a dish that was `at` this pose in that second is within 1° of the route. Before
@@ -245,7 +245,7 @@ test "a shift's plans join up, keep the operator's wishes and give the contact t
   var shift = Shift.new(predictions, each(false, true))
   for event in events { shift.apply(event) }
 
-  promised = shift.board.route.value.total_contact(shift.board.now)
+  promised = shift.board.plan.route.value.total_contact(shift.board.now)
   expect shift.finish() == promised
 }
 
@@ -256,11 +256,11 @@ test "the dish is only said to be elsewhere if skipping the other passes would h
   var shift = Shift.new(predictions, false)
   for event in events {
     shift.apply(event)
-    route = shift.board.route.value
+    route = shift.board.plan.route.value
     for position, pass in shift.passes {
       if shift.wish_for(pass).is_skipped { continue }
       if not shift.board.timeline(position).any(stretch => stretch.mark is :elsewhere) { continue }
-      alone = Board.new(quick_dish, [pass], route.origin, route.start).route.value
+      alone = Board.new(quick_dish, [pass], route.origin, route.start).plan.route.value
       expect alone.total_contact(route.start) > route.contact_with(position, route.start)
     }
   }

@@ -26,11 +26,11 @@ pub fn Job.needs_report(self) -> Bool { self is :next_winding | :confirm_winding
 
 pub fn Job.run(self, edit board: Board) {
   // Nothing plans again unless the operator has been told.
-  claim if not @plans_again(old board) { board.route == (old board).route }
+  claim if not @plans_again(old board) { board.plan.route == (old board).plan.route }
 
   // No other pass is skipped, raised or lowered.
-  claim every at, choice in (old board).choices {
-    board.choices.get(at) == choice
+  claim every at, choice in (old board).plan.choices {
+    board.plan.choices.get(at) == choice
       or (self is :choose(_, pass) and (old board).lists_at(at, pass.value))
   }
 
@@ -45,7 +45,7 @@ pub fn Job.run(self, edit board: Board) {
 }
 
 fn Change.has_effect(self, board: Board, pass: Pass) -> Bool {
-  any position, choice in board.choices {
+  any position, choice in board.plan.choices {
     board.lists_at(position, pass) and match self {
       :toggle_skip => true
       :raise => choice != Choice { priority: :urgent, is_skipped: false }
@@ -61,11 +61,11 @@ fn Change.apply(self, edit board: Board, pass: Pass) {
 
   // The selection may have moved on since the key.
   selected = board.selected() else return
-  for position in 0..board.choices.size {
-    invariant board.now == before.now and board.route.passes == before.route.passes
-    invariant board.choices.size == before.choices.size
-    invariant every at, choice in before.choices {
-      board.choices[at] == choice or before.lists_at(at, pass)
+  for position in 0..board.plan.choices.size {
+    invariant board.now == before.now and board.plan.route.passes == before.plan.route.passes
+    invariant board.plan.choices.size == before.plan.choices.size
+    invariant every at, choice in before.plan.choices {
+      board.plan.choices[at] == choice or before.lists_at(at, pass)
     }
 
     if not board.lists_at(position, pass) { continue }

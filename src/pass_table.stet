@@ -47,23 +47,23 @@ pub fn show(board: Board, width: Size) -> Size? {
 }
 
 fn row_style(board: Board, position: Size) -> Style {
-  if board.choices[position].is_skipped { return Style { dim: true } }
+  if board.plan.choices[position].is_skipped { return Style { dim: true } }
   Style { bold: board.pass(position).is_up(board.now) }
 }
 
 fn cell(board: Board, position: Size, column: Column) -> Text {
-  (pass, choice) = (board.pass(position), board.choices[position])
+  (pass, choice) = (board.pass(position), board.plan.choices[position])
   match column {
     :satellite => pass.satellite
     :rises => clock_text.time_of_day(pass.rises)
     :countdown => if pass.rises > board.now { span(pass.rises - board.now) } else { "up" }
-    :peak => angle.format(board.profiles.value[position].peak)
+    :peak => angle.format(board.plan.profiles.value[position].peak)
     :start => if first_contact(board, position) is some(leg) {
       angle.format(leg.from.rotation)
     } else {
       "-"
     }
-    :contact => span(board.route.value.contact_with(position, board.now))
+    :contact => span(board.plan.route.value.contact_with(position, board.now))
     :priority => if choice.is_skipped {
       "skipped"
     } else if choice.priority is :normal {
@@ -81,7 +81,7 @@ fn first_contact(board: Board, position: Size) -> Leg? {
 
 fn notes(board: Board, position: Size) -> List<Text> {
   var found = List<Text>()
-  if board.choices[position].is_skipped { return found }
+  if board.plan.choices[position].is_skipped { return found }
 
   timeline = board.timeline(position)
   if seconds_marked(timeline, :too_fast) > 0 { found.push("too fast") }

@@ -184,7 +184,7 @@ test "the operator's stop lasts until it's ended, and the pass gets away meanwhi
   for (now, contact) in [(73, 60), (74, 59), (90, 38)] {
     station.run_to(now)
     expect station.is_stopped(:by_operator) and station.aim == (210.0, 10.0)
-    expect station.board.route.value.contact_with(0, now) == contact
+    expect station.board.plan.route.value.contact_with(0, now) == contact
   }
 
   station.set_held(false)
@@ -304,9 +304,9 @@ test "a dish that's up to two seconds behind is left to get on with it" {
 fn Station.is_moved_by(edit self, now: Int, rotation: F64, elevation: F64 = 10.0) -> Bool {
   @jump_to(now)
   @write()
-  (route, file, had_warning) = (copy @board.route, copy @file, @board.is_off_plan())
+  (route, file, had_warning) = (copy @board.plan.route, copy @file, @board.is_off_plan())
   @hear(report_line(now, rotation, elevation))
-  if @board.route == route {
+  if @board.plan.route == route {
     expect @file == file and @board.is_off_plan() == had_warning
     return false
   }
@@ -395,7 +395,7 @@ test "one late report that's too far behind doesn't put the rest off plan" {
   for now in 14..=50 {
     (rotation, _) = station.aims.get(now - 5) else panic("no second was left out")
     station.report(now, rotation, delay: 3)
-    expect station.board.route.start == 10
+    expect station.board.plan.route.start == 10
   }
 }
 
@@ -587,7 +587,7 @@ test "a row is never rounded past a limit, and a dish that stops short for that 
   expect station.rows()[..3].all(row => row.ends_with("track,E"))
 
   station.run_to(20, behind: each(0..=2))
-  expect station.board.route.start == 0 and not station.board.is_unconfirmed()
+  expect station.board.plan.route.start == 0 and not station.board.is_unconfirmed()
 }
 
 test "the plan slows down just if rounded rows would step faster than the dish can" {

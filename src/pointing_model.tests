@@ -167,9 +167,9 @@ fn Shift.write(edit self) {
   var aim = @trail[@now()]
   expect @obey(aim, first) == aim
   for line in @lines { aim = @obey(aim, line) }
-  for position, pass in @board.route.passes.value {
+  for position, pass in @board.plan.route.passes.value {
     tracked = @lines.count(line => line.action == "track" and line.satellite == pass.satellite)
-    expect tracked == @board.route.value.contact_with(position, @now())
+    expect tracked == @board.plan.route.value.contact_with(position, @now())
   }
 }
 
@@ -186,7 +186,7 @@ fn Shift.apply(edit self, event: Event) {
       @pass_time(planning)
     }
     :reload(planning) => {
-      @board.reload(@board.route.passes.value.last_items(2))
+      @board.reload(@board.plan.route.passes.value.last_items(2))
       @pass_time(planning)
     }
     :stop | :go => {
@@ -278,13 +278,14 @@ fn Shift.try_report(self, line: Str, is_in_range: Bool) {
 
   report = board.report() else panic("the line is readable")
   second = min(report.time, @now())
-  is_on_plan = report.agrees_with(@board.route.value, second)
+  is_on_plan = report.agrees_with(@board.plan.route.value, second)
     or @board.pointing?.is_borne_out_by(report, second, @now()) == true
   if is_on_plan or is_in_range {
-    expect board.route == @board.route and not board.is_off_plan()
+    expect board.plan.route == @board.plan.route and not board.is_off_plan()
     expect is_on_plan or board.is_unconfirmed()
   } else {
-    expect board.route.origin == quick_dish.nearest_allowed(report.pose()) and board.is_off_plan()
+    expect board.plan.route.origin == quick_dish.nearest_allowed(report.pose())
+      and board.is_off_plan()
   }
 }
 
@@ -320,7 +321,7 @@ fn Shift.rounding_to(self, decimals: Decimals, odd: Fractions) -> Shift {
     tilt_speed: 1_000 + speed,
   }
 
-  passes = @board.route.passes.value.map(pass => Pass {
+  passes = @board.plan.route.passes.value.map(pass => Pass {
     ..pass,
     path: List.filled_by(pass.path.size, at => Direction {
       bearing: bearing_of(pass.path[at].bearing + drift * (at + 1)),
@@ -344,7 +345,7 @@ fn Shift.is_rounded_from(self, written: Int, planned: Int, low: Int, high: Int) 
 
 fn Shift.check_rounding(self) {
   for time in @now()..@written_at + @lines.size {
-    (aim, plan) = (@lines[time - @written_at].aim, @board.route.value.pose_at(time))
+    (aim, plan) = (@lines[time - @written_at].aim, @board.plan.route.value.pose_at(time))
     expect @is_rounded_from(aim.rotation, plan.rotation, @dish.min_rotation, @dish.max_rotation)
     expect @is_rounded_from(aim.elevation, plan.elevation, @dish.min_elevation, @dish.max_elevation)
   }
@@ -369,6 +370,6 @@ test "rounded tables keep to the plan, the limits and the speed, and their dish 
     // A plan that started again from a rounded report would hold a slow dish back.
     var heard = copy shift
     heard.report()
-    expect heard.is_guess or heard.board.route == shift.board.route
+    expect heard.is_guess or heard.board.plan.route == shift.board.plan.route
   }
 }

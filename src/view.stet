@@ -207,7 +207,7 @@ fn footer(edit app: App) {
 fn header(app: App) {
   board = app.on_screen()
   ui.row(gap: 2, padding: (margin, 0), style: Style { reverse: true }, () => {
-    contact = clock_text.span(board.route.value.total_contact(board.now))
+    contact = clock_text.span(board.plan.route.value.total_contact(board.now))
     ui.label("Expected contact {contact}", style: Style { bold: true })
     ui.spacer()
     if app.rehearsal is some(rehearsal) { ui.label("REHEARSAL at {rehearsal.pace.factor}×") }

@@ -372,7 +372,7 @@ test "a terminal that's too small says so after the warning, and the keys still 
   expect desk.screen().join(" ").contains("{stale_warning} The terminal is too small")
 
   _ = desk.press(down + "s")
-  expect desk.app.board.choices.map(choice => choice.is_skipped) == [false, true]
+  expect desk.app.board.plan.choices.map(choice => choice.is_skipped) == [false, true]
 
   _ = desk.press("q")
   expect desk.session.has_quit()
@@ -445,8 +445,8 @@ test "keys that are typed ahead wait behind Planning…, and do just what they w
   for key in pressed { _ = slow.press(key) }
 
   quick.session.send_keys(pressed.join(""))
-  expect shows(quick.screen(), "Planning…") or slow.app.board.route == board.route
-  expect quick.app.board.route == board.route
+  expect shows(quick.screen(), "Planning…") or slow.app.board.plan.route == board.plan.route
+  expect quick.app.board.plan.route == board.plan.route
   expect not shows(quick.settle(), "Planning…") and quick.app.board == slow.app.board
 }
 
@@ -464,7 +464,7 @@ test "a key for a pass that a reload has split goes to each part, as a skip woul
   _ = desk.screen()
   desk.app.board.reload([100, 160, 200].map(rises => steady_pass("Alpha", rises, 30, 220, 0)))
   _ = desk.settle()
-  expect desk.app.board.choices.map(choice => choice.is_skipped) == [true, true, false]
+  expect desk.app.board.plan.choices.map(choice => choice.is_skipped) == [true, true, false]
 }
 
 test "a pass that a key has changed stays selected, though the clock brings back an earlier one" {
@@ -521,7 +521,7 @@ fn generated_board(starts: [(Soon, u8, Rate, Rate); 3], now: Soon) -> Board {
 }
 
 fn heard(board: Board, time: Int) -> Size? {
-  board.route.steps.first_where(step => step.time == time and step.activity is :contact)?.pass
+  board.plan.route.steps.first_where(step => step.time == time and step.activity is :contact)?.pass
 }
 
 fn minutes_and_seconds(seconds: Int) -> Text { "{seconds / 60}:{(seconds % 60).zero_pad(2)}" }
@@ -575,7 +575,7 @@ fn symbol_at(board: Board, position: Size, at: Int, missed: Str) -> Str {
   if max(from, to) > 350_000 { return "x" }
   if 4000 < (to - from).abs() < 356_000 { return "!" }
 
-  step = board.route.steps.first_where(each => each.time >= time) else return missed
+  step = board.plan.route.steps.first_where(each => each.time >= time) else return missed
   if step.time == time and step.activity is :slew(:unwinding) { return "~" }
   if step.pass != position { return missed }
   if heard(board, time) == position { "█" } else { ">" }
@@ -589,8 +589,8 @@ test "the strip shows what the route has in each second" (
   var board = generated_board(starts, now)
   board.select(which)
   position = board.selected() else return
-  alone = Board.new(board.dish(), [board.pass(position)], pose(0, 10), 0).route.value
-  missed = if alone.total_contact(0) > board.route.value.contact_with(position, 0) {
+  alone = Board.new(board.dish(), [board.pass(position)], pose(0, 10), 0).plan.route.value
+  missed = if alone.total_contact(0) > board.plan.route.value.contact_with(position, 0) {
     "·"
   } else {
     "<"
