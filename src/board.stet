@@ -2,20 +2,18 @@
 // caller says what time it is.
 part board/figures, board/list, board/reports, board/tables, board/verdicts, board/warnings
 
-import ./angle { Decimals, Elevation, all_decimals }
+import ./angle { Decimals, all_decimals }
 import ./dish { Dish, Pose, is_within_limits, is_within_speed }
 import ./feed { Controller, Feed, Health, Report, is_on_route, is_possible }
+import ./findings { Findings, Verdict }
 import ./outlook { Countdown, Leg, Stretch }
-import ./pass { Choice, Pass, Second, is_wanted }
+import ./pass { Choice, Pass, Second }
 import ./plan { Plan }
 import ./pointing { Pointing, Stop, Write, keeps_to_speed }
 import ./pointing_table { Row }
 import ./rounding
 import ./route { Route, never_too_far }
 import ./timing { FineTime, Timing }
-
-// How long the board goes on saying that the dish has left the plan.
-const stray_notice_seconds = 5
 
 pub type Board {
   pub readonly now: Second,
@@ -30,12 +28,7 @@ pub type Board {
   // This is none if the operator has no reports to give us.
   feed: Feed? = none,
   timing: Timing,
-  // The last report that was compared with the plan.
-  used_report: Report? = none,
-  // When a report last made us plan again.
-  strayed_at: Second? = none,
-  // Whether `used_report` was off the plan, but only trailed the tables.
-  is_trailing: Bool = false,
+  findings: Findings = Findings.new(),
   // This is none unless the plan is handed to the dish's controller.
   pub readonly pointing: Pointing? = none,
 }
@@ -68,11 +61,16 @@ pub type Board {
   // Each plan takes over from the last: only time, reports and a new winding move the dish.
   claim every pub method { @dish() == (old self).dish() }
   claim every pub method except [advance_to] { @now == old @now }
-  claim every pub method except [receive, next_winding] { @used_report == old @used_report }
-  claim every pub method except [receive, next_winding] { @is_trailing == old @is_trailing }
   claim every pub method except [advance_to, receive, next_winding] {
     @planned_pose() == (old self).planned_pose()
   }
+
+  // Only a report or a new winding gets a verdict, and "Off plan" lasts at most five seconds.
+  claim every pub method except [receive, next_winding] { @findings.report == old @findings.report }
+  claim every pub method except [receive, next_winding] {
+    @findings.is_trailing == old @findings.is_trailing
+  }
+  claim if @findings.strayed_at is some(time) { 0 <= @now - time < 5 }
 
   // The plan always has the dish where the controller does, and no change to it goes unnoticed.
   claim if @pointing is some(pointing) {
@@ -164,23 +162,26 @@ pub fn Board.advance_to(edit self, now: Second, fine: FineTime = FineTime {}) {
   } else if edit @pointing is some(pointing) {
     pointing.advance(@now, now)
 
-    // Late reports are compared with the plan, so it has to be right about the last few seconds
-    // too.
+    // Late reports are compared with the plan, so its last few seconds have to be right too.
     take_over(edit @plan, edit pointing, max(@now, now - feed.fresh_seconds), now)
   }
 
   @now = now
   @timing.advance_to(now, fine)
-
-  // A warning that has ended doesn't come back with the clock.
-  if @strayed_at is some(time) and not (0 <= now - time < stray_notice_seconds) {
-    @strayed_at = none
-  }
+  @findings.advance_to(now)
 }
 
 // Plans again from where the controller has the dish, unless it has kept to this plan since then.
 fn take_over(edit plan: Plan, edit pointing: Pointing, since: Second, now: Second) {
   proved require since <= now and pointing.suits(plan.route.dish) and pointing.knows_of(plan.route)
+
+  // The two end up agreeing, and it's only the plan that gives way.
+  claim pointing.pose_at(now) == plan.route.value.pose_at(now) and pointing.knows_of(plan.route)
+  claim plan.has_search_of(old plan)
+  claim plan.route == old plan.route
+    or (plan.route.start == now and plan.route.origin == pointing.pose_at(now))
+  claim pointing.course == old pointing.course and pointing.past == old pointing.past
+  claim pointing.is_held == old pointing.is_held
 
   if any time in since..=now { pointing.pose_at(time) != plan.route.value.pose_at(time) } {
     plan.reroute(pointing.pose_at(now), now)

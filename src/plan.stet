@@ -1,5 +1,4 @@
-// The best route for the operator's choices, with the summaries of it that the screen is drawn
-// from.
+// The best route for the operator's choices, with the summaries that the screen is drawn from.
 import ./angle { Elevation }
 import ./dish { Dish, Pose }
 import ./outlook { Leg, Stretch }
@@ -29,10 +28,14 @@ pub type Plan {
   // The screen is drawn from these summaries, so they mustn't be out of date either.
   claim outlook.sum_up(@legs.value, @route.value)
   claim @has_all_it_can.value == @planner.value.have_all_they_can(@route.value)
-  claim @profiles.value.size == @route.passes.value.size
-  claim every at, profile in @profiles.value {
-    outlook.are_obstacles(profile.obstacles, @route.dish, @route.passes.value[at])
-  }
+  claim are_profiles_of(@profiles.value, @route.dish, @route.passes.value)
+
+spec fn are_profiles_of(profiles: [Profile], dish: Dish, passes: [Pass]) -> Bool {
+  profiles.size == passes.size
+    and every at, profile in profiles { outlook.are_obstacles(profile.obstacles, dish, passes[at]) }
+}
+
+pub spec fn Plan.has_search_of(self, other: Plan) -> Bool { @planner == other.planner }
 
 // The passes have to be in the order that they rise.
 pub fn Plan.new(
@@ -54,6 +57,9 @@ pub fn Plan.new(
 
 // This is quick, since the planner's search doesn't depend on where the dish is.
 pub fn Plan.reroute(edit self, from: Pose, start: Second) {
+  claim @has_search_of(old self)
+  claim @route.start == start and @route.origin == @route.dish.nearest_allowed(from)
+
   self = planned(@planner, @profiles, from, start)
 }
 
@@ -69,6 +75,8 @@ fn planned(
   from: Pose,
   start: Second,
 ) -> Plan {
+  proved require are_profiles_of(profiles.value, planner.value.dish, planner.value.passes.value)
+
   route = planner.value.route(from, start)
   legs = outlook.legs_of(route)
   has_all_it_can = planner.value.have_all_they_can(route)

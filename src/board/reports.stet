@@ -13,32 +13,32 @@ pub fn Board.note_feed_trouble(edit self, reason: Str) {
 pub fn Board.receive(edit self, tail: [u8]) {
   // Each new report that can be trusted agrees with the plan, or with the table that the dish has,
   // or trails it.
-  claim if @is_report_trusted() and @report() is some(latest) and old @used_report != latest {
-    is_on_route(latest, @plan.route.value, min(latest.time, @now))
+  claim if @is_report_trusted() and @report() is some(latest) and old @findings.report != latest {
+    @is_on_plan(latest)
       or (old self).follows_table(latest)
       or (@is_standing() and @planned_pose() == @dish().nearest_allowed(latest.pose()))
   }
 
   // If it's off the plan, either it trails, or the operator is told and the plan starts from it.
-  claim if @is_report_trusted() and @report() is some(latest) and old @used_report != latest {
-    @is_trailing == (old self).is_trailed_by(latest)
-      and if (old self).is_left_by(latest) and not @is_trailing {
+  claim if @is_report_trusted() and @report() is some(latest) and old @findings.report != latest {
+    @findings.is_trailing == (old self).is_trailed_by(latest)
+      and if (old self).is_left_by(latest) and not @findings.is_trailing {
         @is_off_plan()
           and @plan.route.origin == @dish().nearest_allowed(latest.pose())
           and @remembers_only_this_plan()
       } else {
-        @strayed_at == old @strayed_at
+        @findings.strayed_at == old @findings.strayed_at
       }
   }
 
   // A dish that follows its tables up to two seconds behind is never called off plan or held back.
-  claim if old @used_report is not none
+  claim if old @findings.report is not none
       and (old self).pointing is some(handed)
       and handed.course is :following(_)
       and @report() is some(latest)
       and handed.has_in_range(latest, @now) {
     @plan.route == old @plan.route
-      and @strayed_at == old @strayed_at
+      and @findings.strayed_at == old @findings.strayed_at
       and @pointing?.course == handed.course
       and @pointing?.past == handed.past
   }
@@ -49,13 +49,12 @@ pub fn Board.receive(edit self, tail: [u8]) {
   claim if @plan.route != old @plan.route {
     @report() is some(latest)
       and is_possible(latest, @dish())
-      and (old @used_report is none or @is_report_trusted())
+      and (old @findings.report is none or @is_report_trusted())
       and ((old self).follows_table(latest)
         or (@plan.route.origin == @dish().nearest_allowed(latest.pose())
-          and (old @used_report is none
+          and (old @findings.report is none
             or @is_standing()
-            or (@is_off_plan()
-              and not is_on_route(latest, (old self).plan.route.value, min(latest.time, @now))))))
+            or (@is_off_plan() and not (old self).is_on_plan(latest)))))
   }
 
   // The new plan credits the dish with no more time to move than has passed since the report, and
@@ -91,9 +90,9 @@ pub fn Board.receive(edit self, tail: [u8]) {
     @timing.silence() == (old self).timing.silence()
   }
 
-  // A report isn't put down as used while it's being ignored, since it may be trusted later.
-  claim if @used_report != old @used_report {
-    @used_report == @report() and (@is_report_trusted() or old @used_report is none)
+  // Only the first report or a trusted one gets a verdict.
+  claim if @findings.report != old @findings.report {
+    @findings.report == @report() and (@is_report_trusted() or old @findings.report is none)
   }
 
   var feed = @feed else Feed.new(@controller)
@@ -104,12 +103,17 @@ pub fn Board.receive(edit self, tail: [u8]) {
   report = feed.latest else return
   if @is_report_trusted() { @timing.trust_latest() }
 
+  // A line that's read again says nothing new, even if the clock has been set back to its time.
+  if @findings.report == report { return }
+
   match feed.health(@dish(), @timing.report_age()) {
     // The new route starts when the report was made. If it started now, a dish whose reports arrive
     // late would always seem to be behind.
     :live | :turns_guessed => @check_against_plan(report, min(report.time, @now))
     // A dish that has been parked for hours is still most likely where it last said.
-    :stale(_) | :ahead_of_clock(_) => if @used_report is none { @check_against_plan(report, @now) }
+    :stale(_) | :ahead_of_clock(_) => if @findings.report is none {
+      @check_against_plan(report, @now)
+    }
     :silent | :unreadable(_) | :past_limits => {}
   }
 }

@@ -5,15 +5,13 @@ pub fn Board.report(self) -> Report? { (try @feed).latest }
 
 pub fn Board.feed_health(self) -> Health? { (try @feed).health(@dish(), @timing.report_age()) }
 
-pub fn Board.is_off_plan(self) -> Bool {
-  @strayed_at is some(time) and 0 <= @now - time < stray_notice_seconds
-}
+pub fn Board.is_off_plan(self) -> Bool { @findings.is_off_plan() }
 
 // Returns whether it's in doubt that the dish points where the plan has it. A wrong winding matters
 // only if it stops the dish, which faces the same way on each.
 pub fn Board.is_unconfirmed(self) -> Bool {
   if @reason_to_stop() is not none or @pointing?.failure() is not none { return true }
-  @feed is not none and (@is_off_plan() or @is_trailing or not @is_report_trusted())
+  @feed is not none and (@is_off_plan() or @findings.is_trailing or not @is_report_trusted())
 }
 
 pub fn Board.have_reports_jumped(self) -> Bool { @feed is some(feed) and feed.has_jumped }
@@ -46,12 +44,14 @@ pub fn Board.feed_on_next_winding(self) -> Feed? {
 pub fn Board.next_winding(edit self) {
   // The plan and the count change together, or not at all.
   claim if @report() == (old self).report() {
-    @feed == old @feed and @plan.route == old @plan.route and @used_report == old @used_report
+    @feed == old @feed
+      and @plan.route == old @plan.route
+      and @findings.report == old @findings.report
   } else {
     (old self).has_fresh_report()
       and @feed_health() != :live
       and @report() is some(latest)
-      and @used_report == latest
+      and @findings.report == latest
       and @plan.route.origin == @dish().nearest_allowed(latest.pose())
       and @plan.route.start == (if @pointing is none { min(latest.time, @now) } else { @now })
       and @remembers_only_this_plan()
@@ -59,6 +59,7 @@ pub fn Board.next_winding(edit self) {
 
   feed = @feed_on_next_winding() else return
   report = feed.latest else panic("a count comes from a report")
-  (@feed, @used_report, @is_trailing) = (feed, report, false)
+  @feed = feed
+  @findings.note(report, :placed, @now)
   @start_from(report, min(report.time, @now))
 }
