@@ -7,7 +7,7 @@ import ./dish { Dish, Pose, is_within_limits, is_within_speed }
 import ./feed { Controller, Feed, Health, Report, is_on_route, is_possible }
 import ./findings { Findings, Verdict }
 import ./outlook { Countdown, Leg, Stretch }
-import ./pass { Choice, Pass, Second }
+import ./pass { Change, Choice, Pass, Second }
 import ./plan { Plan }
 import ./pointing { Pointing, Stop, Write, keeps_to_speed }
 import ./pointing_table { Row }
@@ -48,9 +48,7 @@ pub type Board {
   claim rounding.is_slowed_from(@plan.route.dish, @real_dish, @decimals)
 
   // Only the operator changes the choices.
-  claim every pub method except [toggle_skip, raise, lower, reload] {
-    @plan.choices == old @plan.choices
-  }
+  claim every pub method except [choose, reload] { @plan.choices == old @plan.choices }
   claim every pub method except [reload] { @plan.route.passes == old @plan.route.passes }
 
   // Planning holds up the screen, so a key that changes no choice leaves the plan alone.

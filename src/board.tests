@@ -1,4 +1,4 @@
-import ./helpers { pose, report_line, steady_pass }
+import ./helpers { change_selected, pose, report_line, steady_pass }
 
 // A and B overlap, and are ten seconds' turn apart.
 fn busy_board() -> Board {
@@ -17,39 +17,39 @@ fn Board.contacts(self) -> List<Int> {
 test "raising a pass gives it the overlap, and a later raise can take that back" {
   var board = busy_board()
   board.select(1)
-  board.raise()
+  change_selected(edit board, :raise)
   expect board.contacts() == [40, 100, 60]
 
   board.select(0)
-  for _ in 0..3 { board.raise() }
+  for _ in 0..3 { change_selected(edit board, :raise) }
   expect board.contacts() == [100, 40, 60] and board.plan.choices[0].priority == :urgent
 
-  for _ in 0..3 { board.lower() }
+  for _ in 0..3 { change_selected(edit board, :lower) }
   expect board.contacts() == [40, 100, 60] and board.plan.choices[0].priority == :normal
 }
 
 test "a skipped pass comes back if it's skipped again, or raised" {
   var board = busy_board()
-  board.raise()
-  board.toggle_skip()
+  change_selected(edit board, :raise)
+  change_selected(edit board, :toggle_skip)
   expect board.contacts() == [0, 100, 60]
 
-  if each(true, false) { board.toggle_skip() } else { board.raise() }
+  change_selected(edit board, each<Change>(:toggle_skip, :raise))
   expect board.contacts() == [100, 40, 60]
 }
 
 test "skipping a pass that's under way leaves from where the dish is" {
   var board = busy_board()
-  board.raise()
+  change_selected(edit board, :raise)
   board.advance_to(160)
-  board.toggle_skip()
+  change_selected(edit board, :toggle_skip)
   expect board.planned_pose() == pose(100, 10) and board.contacts() == [0, 80, 60]
 }
 
 test "a key that changes no choice doesn't plan again" {
   var board = busy_board()
   board.advance_to(10)
-  board.lower()
+  change_selected(edit board, :lower)
   expect board.plan.route.start == 0
 }
 
@@ -59,14 +59,14 @@ test "a pass leaves the list when it sets, and the selection moves on" {
   expect board.listed() == [1, 2] and board.selected() == 1
 
   board.advance_to(960)
-  board.raise()
+  change_selected(edit board, :raise)
   expect board.selected() is none and board.plan.choices.all(choice => choice == Choice {})
 }
 
 test "passes are planned again if the clock is set back" {
   var board = busy_board()
   board.advance_to(500)
-  board.raise()
+  change_selected(edit board, :raise)
   board.advance_to(0)
   expect board.plan.route.value.total_contact(board.now) == 140 + 60
 }
@@ -80,9 +80,9 @@ test "a clock that's set back leaves the dish where it has got to" {
 
 test "newer predictions keep the operator's choices, the selection and the dish's place" {
   var board = busy_board()
-  board.toggle_skip()
+  change_selected(edit board, :toggle_skip)
   board.select(1)
-  board.raise()
+  change_selected(edit board, :raise)
   board.advance_to(20)
   board.reload([
     steady_pass("New", 90, 100, 0, 0),
@@ -99,9 +99,9 @@ test "a pass that joins two older ones keeps a skip or a priority from either" {
   halves = [steady_pass("A", 100, 50, 100, 0), steady_pass("A", 160, 50, 100, 0)]
   var board = Board.new(Dish {}, copy halves[..], pose(0, 0), 0)
   board.select(each(0, 1))
-  board.raise()
+  change_selected(edit board, :raise)
   board.select(each(0, 1))
-  board.toggle_skip()
+  change_selected(edit board, :toggle_skip)
   board.reload([steady_pass("A", 100, 110, 100, 0)])
   expect board.plan.choices == [Choice { priority: :high, is_skipped: true }]
 }
@@ -130,7 +130,7 @@ test "a dish that follows the plan doesn't change it, even if its reports are la
 
 test "a dish that's stuck loses contact time for as long as it would take to catch up" {
   var board = busy_board()
-  board.raise()
+  change_selected(edit board, :raise)
   for now in 0..=120 { board.report_at(now, 10.0) }
   expect board.is_off_plan() and board.contacts() == [80 - 30, 40, 60]
 
@@ -150,7 +150,7 @@ test "a key doesn't hide a late report that puts the dish far from the plan" {
   var board = busy_board()
   board.report_at(0, 100.0)
   board.advance_to(90)
-  board.raise()
+  change_selected(edit board, :raise)
   board.report_at(90, 300.0, delay: 3)
   expect board.is_off_plan() and board.plan.route.value.pose_at(87) == pose(300, 10)
 }
@@ -206,9 +206,9 @@ test "whatever the operator does, the dish never jumps or outruns its limits" (
         last = at
       }
       :select(position) => board.select(position % 3)
-      :skip => board.toggle_skip()
-      :raise => board.raise()
-      :lower => board.lower()
+      :skip => change_selected(edit board, :toggle_skip)
+      :raise => change_selected(edit board, :raise)
+      :lower => change_selected(edit board, :lower)
     }
 
     expect board.planned_pose() == last

@@ -4,7 +4,7 @@
 import ./board { Board }
 import ./dish { Dish, Pose }
 import ./feed { Controller }
-import ./helpers { pose, report_line, sky }
+import ./helpers { change_selected, pose, report_line, sky }
 import ./pass { Choice, Pass }
 import ./route { Route }
 
@@ -98,14 +98,14 @@ fn Shift.apply(edit self, event: Event) {
     :set_clock_forward(seconds) => @pass_time(seconds)
     :skip(which) => {
       @choose(which, wish => Choice { ..wish, is_skipped: not wish.is_skipped })
-      @board.toggle_skip()
+      change_selected(edit @board, :toggle_skip)
     }
     :raise(which) => {
       @choose(which, wish => Choice {
         priority: if wish.priority is :normal { :high } else { :urgent },
       })
 
-      @board.raise()
+      change_selected(edit @board, :raise)
     }
     :lower(which) => {
       @choose(which, wish => Choice {
@@ -113,7 +113,7 @@ fn Shift.apply(edit self, event: Event) {
         priority: if wish.priority is :urgent { :high } else { :normal },
       })
 
-      @board.lower()
+      change_selected(edit @board, :lower)
     }
     :reload(predictions) => @reload(passes_of(predictions))
     :report(delay, turned, tilted) => {

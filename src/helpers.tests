@@ -1,8 +1,9 @@
 // Shorthand for the tests, in whole degrees.
 import time
 import ./angle { Direction, bearing_of, degree }
+import ./board { Board }
 import ./dish { Pose }
-import ./pass { Pass }
+import ./pass { Change, Pass }
 import ./predictions
 
 pub fn pose(rotation: Int, elevation: Int) -> Pose {
@@ -31,6 +32,12 @@ pub fn pass_through(satellite: Str, rises: Int, rows: [(Int, Int)]) -> Pass {
 
 pub fn level_pass(satellite: Str, rises: Int, azimuths: [Int], elevation: Int = 10) -> Pass {
   pass_through(satellite, rises, azimuths.map(azimuth => (azimuth, elevation)))
+}
+
+// Does what a key would, to the selected pass.
+pub fn change_selected(edit board: Board, change: Change) {
+  position = board.selected() else return
+  board.choose(change, board.pass(position))
 }
 
 // A line of the file of reports.

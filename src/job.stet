@@ -1,8 +1,6 @@
 // What a key asks of the board. It's kept as data, so that it can wait for the screen to be drawn.
 import ./board { Board }
-import ./pass { Choice, Pass }
-
-pub type Change = toggle_skip | raise | lower
+import ./pass { Change, Pass }
 
 // The pass is the one that was selected when the key was typed. It may have set since, and a reload
 // may have dropped it, shifted it or split it.
@@ -16,7 +14,7 @@ pub type Job =
 
 pub fn Job.plans_again(self, board: Board) -> Bool {
   match self {
-    :choose(change, pass) => change.has_effect(board, pass.value)
+    :choose(change, pass) => board.is_changed_by(change, pass.value)
     :next_winding => board.feed_on_next_winding() is not none
     :confirm_winding | :dismiss_jump | :stop | :go => false
   }
@@ -35,47 +33,11 @@ pub fn Job.run(self, edit board: Board) {
   }
 
   match self {
-    :choose(change, pass) => change.apply(edit board, pass.value)
+    :choose(change, pass) => board.choose(change, pass.value)
     :next_winding => board.next_winding()
     :confirm_winding => board.confirm_winding()
     :dismiss_jump => board.dismiss_jump()
     :stop => board.set_held(true)
     :go => board.set_held(false)
   }
-}
-
-fn Change.has_effect(self, board: Board, pass: Pass) -> Bool {
-  any position, choice in board.plan.choices {
-    board.lists_at(position, pass) and match self {
-      :toggle_skip => true
-      :raise => choice != Choice { priority: :urgent, is_skipped: false }
-      :lower => choice.priority != :normal
-    }
-  }
-}
-
-fn Change.apply(self, edit board: Board, pass: Pass) {
-  spec before = old board
-
-  if not @has_effect(board, pass) { return }
-
-  // The selection may have moved on since the key.
-  selected = board.selected() else return
-  for position in 0..board.plan.choices.size {
-    invariant board.now == before.now and board.plan.route.passes == before.plan.route.passes
-    invariant board.plan.choices.size == before.plan.choices.size
-    invariant every at, choice in before.plan.choices {
-      board.plan.choices[at] == choice or before.lists_at(at, pass)
-    }
-
-    if not board.lists_at(position, pass) { continue }
-    board.select(position)
-    match self {
-      :toggle_skip => board.toggle_skip()
-      :raise => board.raise()
-      :lower => board.lower()
-    }
-  }
-
-  board.select(selected)
 }

@@ -10,7 +10,7 @@ import unix { FakeTerminal, SignalKind }
 import extra/tui
 import ./clock_text
 import ./dish { Dish }
-import ./helpers { level_pass, pose, report_line, row_for, untimed_rows }
+import ./helpers { change_selected, level_pass, pose, report_line, row_for, untimed_rows }
 
 with Clock = FakeClock.new(),
   Env = FakeEnv { vars: Map(), arguments: ["sky.csv"] },
@@ -578,7 +578,7 @@ test "a table isn't written once the second that it starts in is over" {
   board.receive(report_line(start, 180.0, 0.0))
   file = TableFile.acquire("dish.csv")
   write_table(edit board, file)
-  board.toggle_skip()
+  change_selected(edit board, :toggle_skip)
 
   keeps_up = each(true, false)
   for late in 1..=6 {

@@ -22,6 +22,17 @@ pub fn Pass.direction_at(self, time: Second) -> Direction? { @path.get(time - @r
 // The operator's wishes for one pass. A skipped pass keeps its priority for when it's restored.
 pub data Choice { priority: Priority = :normal, is_skipped: Bool = false }
 
+pub type Change = toggle_skip | raise | lower
+
+pub fn Choice.after(self, change: Change) -> Choice {
+  match change {
+    :toggle_skip => Choice { ..self, is_skipped: not @is_skipped }
+    // An operator who raises a skipped pass wants it back.
+    :raise => Choice { priority: @priority.raised, is_skipped: false }
+    :lower => Choice { ..self, priority: @priority.lowered }
+  }
+}
+
 // Returns the choice that this pass takes over from older predictions of it. A newer prediction can
 // join two passes, and then neither a skip nor a raised priority is lost.
 pub fn Pass.inherited_choice(self, older: [Pass], choices: [Choice]) -> Choice {

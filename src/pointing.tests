@@ -3,7 +3,9 @@ import ./angle { Decimals }
 import ./board { Board }
 import ./dish { Dish }
 import ./feed { Controller }
-import ./helpers { level_pass, pose, report_line, row_for, steady_pass, untimed_rows }
+import ./helpers {
+  change_selected, level_pass, pose, report_line, row_for, steady_pass, untimed_rows,
+}
 import ./pass { Pass }
 import ./pointing_table { header }
 import ./predictions
@@ -83,14 +85,24 @@ test "with nothing pressed, the table is never 10 seconds old, and is the same p
 
 test "skipping the pass that's under way holds the dish where it is" {
   var station = running_until(150)
-  if each(true, false) { station.board.toggle_skip() } else { station.board.reload([]) }
+  if each(true, false) {
+    change_selected(edit station.board, :toggle_skip)
+  } else {
+    station.board.reload([])
+  }
+
   station.write()
   expect station.waits_at("370.000,10.000")
 }
 
 test "the dish keeps moving while the board plans, and the next table starts from there" {
   var station = running_until(10)
-  if each(true, false) { station.board.toggle_skip() } else { station.board.reload([]) }
+  if each(true, false) {
+    change_selected(edit station.board, :toggle_skip)
+  } else {
+    station.board.reload([])
+  }
+
   station.jump_to(13)
   made = each(10..=13)
   station.hear(report_line(made, F64(180 + 3 * made), 10.0))
@@ -108,7 +120,7 @@ test "a report that's off the plan starts a table from there" {
 test "a plan that can't be written takes over from the old table once it can be" {
   var station = running_until(10)
   station.can_write = false
-  station.board.toggle_skip()
+  change_selected(edit station.board, :toggle_skip)
   station.run_to(19)
 
   // The dish is partway through a second that the new plan would have it wait in.
@@ -180,7 +192,7 @@ test "the operator's stop lasts until it's ended, and the pass gets away meanwhi
 
   station.set_held(true)
   station.board.reload([level_pass("A", 120, [350, 10, 30])])
-  station.board.raise()
+  change_selected(edit station.board, :raise)
   for (now, contact) in [(73, 60), (74, 59), (90, 38)] {
     station.run_to(now)
     expect station.is_stopped(:by_operator) and station.aim == (210.0, 10.0)
@@ -339,7 +351,12 @@ test "a report may be 1° from where the table is, from two seconds before it to
 test "a dish may still be on the rows of a table that has been replaced" {
   var station = running_until(0)
   station.run_to(10, behind: 2)
-  if each(true, false) { station.board.toggle_skip() } else { station.board.reload([]) }
+  if each(true, false) {
+    change_selected(edit station.board, :toggle_skip)
+  } else {
+    station.board.reload([])
+  }
+
   station.write()
   expect station.waits_at("210.000,10.000") and not station.is_moved_by(11, 207.0)
 
@@ -460,7 +477,7 @@ test "while writes fail, the range still doesn't reach back before a stray repor
   var station = running_until(10)
   station.can_write = false
   is_skipped = each(false, true)
-  if is_skipped { station.board.toggle_skip() }
+  if is_skipped { change_selected(edit station.board, :toggle_skip) }
 
   // If the new plan goes the same way, the third report is on it, and so the fourth can trail.
   planned = if is_skipped { [100, 207, 210, 213] } else { [100, 207, 207, 219] }

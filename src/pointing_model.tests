@@ -4,7 +4,7 @@ import ./angle { Decimals, Direction, bearing_of }
 import ./board { Board }
 import ./dish { Dish }
 import ./feed { Controller }
-import ./helpers { pose, report_line, steady_pass, untimed_rows }
+import ./helpers { change_selected, pose, report_line, steady_pass, untimed_rows }
 import ./pass { Pass }
 
 const quick_dish = Dish { max_rotation: 400_000, turn_speed: 12_000, tilt_speed: 4_000 }
@@ -182,7 +182,7 @@ fn Shift.apply(edit self, event: Event) {
     }
     :skip(which, planning) | :raise(which, planning) => {
       @board.select(which)
-      if event is :skip(_, _) { @board.toggle_skip() } else { @board.raise() }
+      change_selected(edit @board, if event is :skip(_, _) { :toggle_skip } else { :raise })
       @pass_time(planning)
     }
     :reload(planning) => {

@@ -3,7 +3,8 @@ import extra/term_ui as ui
 import extra/tui { Style }
 import ./board { Board }
 import ./clock_text
-import ./job { Change, Job }
+import ./job { Job }
+import ./pass { Change }
 import ./pass_detail
 import ./pass_table
 import ./rehearsal { Rehearsal }

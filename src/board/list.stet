@@ -32,38 +32,33 @@ pub fn Board.select_same_as(edit self, pass: Pass) {
   @cursor = @plan.route.passes.value.find_where(each => each.is_same_as(pass)) else 0
 }
 
-pub fn Board.toggle_skip(edit self) {
-  claim @plan.choices
-    == (old self).choices_after(was => Choice { ..was, is_skipped: not was.is_skipped })
-
-  @change_selected(choice => Choice { ..choice, is_skipped: not choice.is_skipped })
+pub fn Board.is_changed_by(self, change: Change, pass: Pass) -> Bool {
+  any position, choice in @plan.choices {
+    @lists_at(position, pass) and choice.after(change) != choice
+  }
 }
 
-// An operator who raises a skipped pass wants it back.
-pub fn Board.raise(edit self) {
-  claim @plan.choices == (old self).choices_after(was => Choice { priority: was.priority.raised })
+// Makes the change to each listed prediction of the pass, of which there are several if a reload
+// has split it.
+pub fn Board.choose(edit self, change: Change, pass: Pass) {
+  claim every at, was in old @plan.choices {
+    @plan.choices[at] == match change {
+      _ if not @lists_at(at, pass) => was
+      :toggle_skip => Choice { ..was, is_skipped: not was.is_skipped }
+      :raise => Choice { priority: was.priority.raised }
+      :lower => Choice { ..was, priority: was.priority.lowered }
+    }
+  }
 
-  @change_selected(choice => Choice { priority: choice.priority.raised, is_skipped: false })
-}
+  if not @is_changed_by(change, pass) { return }
 
-pub fn Board.lower(edit self) {
-  claim @plan.choices
-    == (old self).choices_after(was => Choice { ..was, priority: was.priority.lowered })
+  // If the selection had only moved on from a pass that set, the operator has now made it theirs.
+  if @selected() is some(position) { @select(position) }
 
-  @change_selected(choice => Choice { ..choice, priority: choice.priority.lowered })
-}
+  choices = List.filled_by(@plan.choices.size, at => {
+    if @lists_at(at, pass) { @plan.choices[at].after(change) } else { @plan.choices[at] }
+  })
 
-// The choices, with a change to the selected pass and no other.
-spec fn Board.choices_after(self, change: fn(Choice) -> Choice) -> [Choice] {
-  position = @selected() else return @plan.choices
-  @plan.choices.with_item_at(position, change(@plan.choices[position]))
-}
-
-fn Board.change_selected(edit self, change: fn(Choice) -> Choice) {
-  position = @selected() else return
-  var choices = copy @plan.choices
-  choices[position] = change(choices[position])
-  if choices == @plan.choices { return }
   @plan.set_choices(choices, @planned_pose(), @now)
   if edit @pointing is some(pointing) { pointing.note_new_plan() }
 }
