@@ -9,6 +9,7 @@ import system
 import tasks
 import terminal
 import extra/term_ui as ui
+import ./backlog { Backlog, BacklogState }
 import ./board { Board }
 import ./feed { Controller }
 import ./options { Options }
@@ -17,8 +18,9 @@ import ./pointing_table
 import ./predictions
 import ./rehearsal { Rehearsal }
 import ./table_file { InUse, TableFile }
-import ./terminal_link { Backlog, Link, Traffic }
+import ./terminal_link { Link }
 import ./timing { FineTime }
+import ./type_ahead { TypeAhead, TypeAheadState }
 import ./view { App, Earlier }
 
 // How long the program has to finish after a signal such as SIGTERM.
@@ -183,7 +185,7 @@ fn end_table(take file: TableFile) -> Text? {
 
 // The view, with the handlers that need the clock or the files.
 fn run_view(edit app: App, given: Options, held_table: TableFile?) {
-  app.note_terminal(Backlog.frames_shown(), Backlog.is_stalled())
+  app.note_terminal()
   before = copy app.board
 
   // A table doesn't wait for the next tick, but it does need the time and the latest report.
@@ -223,19 +225,21 @@ fn run_on_screen(edit app: App, given: Options, take held_table: TableFile?) -> 
 
   var failure: Text? = none
   grace = if given.pointing is none { time_to_stop } else { time_to_stop_dish }
-  (ending, received) = terminal.full_screen(grace, screen => with Backlog = Traffic.new() {
-    ended = with ScreenIo = screen.io() {
-      with ScreenIo = Link { screen } {
-        ui.run(edit app, (edit draft, edit provider) => with ui.View = edit provider {
-          run_view(edit draft, given, held_table)
-        })
+  (ending, received) = terminal.full_screen(grace, screen => {
+    with Backlog = BacklogState.new(), TypeAhead = TypeAheadState.new() {
+      ended = with ScreenIo = screen.io() {
+        with ScreenIo = Link { screen } {
+          ui.run(edit app, (edit draft, edit provider) => with ui.View = edit provider {
+            run_view(edit draft, given, held_table)
+          })
+        }
       }
-    }
 
-    // This comes first, since putting the terminal back can wait or fail.
-    failure = tasks.uncanceled(time_to_stop, () => end_table(try held_table.take()))
-    terminal_link.finish()
-    ended
+      // This comes first, since putting the terminal back can wait or fail.
+      failure = tasks.uncanceled(time_to_stop, () => end_table(try held_table.take()))
+      terminal_link.finish()
+      ended
+    }
   })
 
   // If a signal stopped the program, it exits by that signal once main has returned.

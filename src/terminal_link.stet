@@ -5,83 +5,18 @@ import colors
 import screen_io { ScreenIo }
 import tasks
 import terminal { Screen }
+import ./backlog { Backlog }
+import ./type_ahead { TypeAhead }
 
 // This is time enough for a read or a write that doesn't have to wait for the terminal.
 const moment = 5ms
 
 const read_ahead_bytes = 4096
 
-pub shared port Backlog = Traffic {
-  add_output,
-  add_frame,
-  unsent_output,
-  note_sent,
-  is_stalled,
-  end_stall,
-  next_frame,
-  frames_shown,
-  add_keys,
-  hand_over_keys,
-  has_keys,
-}
-
-pub type Traffic {
-  // This has at most one frame, which has to be finished since it may end inside an escape.
-  unsent: List<u8> = [],
-  frames_kept: Int = 0,
-  has_dropped_frame: Bool = false,
-  unread: List<u8> = [],
-  // The widgets run their timers before the keys that they last read, and then read again.
-  are_keys_in_hand: Bool = false,
-}
-
-pub fn Traffic.new() -> Traffic { Traffic {} }
-
-fn Traffic.add_output(edit self, data: [u8]) { @unsent.extend(data) }
-
-// A frame has only what changed since the last, so once one is dropped the rest are no use.
-fn Traffic.add_frame(edit self, frame: Str) {
-  if @is_stalled() {
-    @has_dropped_frame = true
-  } else {
-    @add_output(frame)
-    @frames_kept += 1
-  }
-}
-
-fn Traffic.unsent_output(self) -> List<u8> { @unsent }
-
-fn Traffic.note_sent(edit self, size: Size) { @unsent.remove_range(0, size) }
-
-fn Traffic.is_stalled(self) -> Bool { @has_dropped_frame or not @unsent.is_empty() }
-
-// Returns whether the screen has to be drawn afresh. Keys that were typed at the old one go first.
-fn Traffic.end_stall(edit self) -> Bool {
-  not @has_keys() and replace(edit @has_dropped_frame, false)
-}
-
-// Frames are numbered from 1, without those that are dropped.
-fn Traffic.next_frame(self) -> Int { @frames_kept + 1 }
-
-fn Traffic.frames_shown(self) -> Int {
-  if @unsent.is_empty() { @frames_kept } else { @frames_kept - 1 }
-}
-
-fn Traffic.add_keys(edit self, keys: [u8]) { @unread.extend(keys) }
-
-fn Traffic.hand_over_keys(edit self, max_bytes: Size) -> List<u8> {
-  keys = copy @unread.first_items(max_bytes)
-  @unread.remove_range(0, keys.size)
-  @are_keys_in_hand = not keys.is_empty()
-  keys
-}
-
-fn Traffic.has_keys(self) -> Bool { @are_keys_in_hand or not @unread.is_empty() }
-
 // Returns whether any key has been typed that the view hasn't had. Call it from a timer's handler.
 pub fn has_keys_waiting() -> Bool {
-  if briefly(() => Stdin.read(read_ahead_bytes)) is :ok(keys) { Backlog.add_keys(keys) }
-  Backlog.has_keys()
+  if briefly(() => Stdin.read(read_ahead_bytes)) is :ok(keys) { TypeAhead.add_keys(keys) }
+  TypeAhead.has_keys()
 }
 
 // Waits for the terminal to take the backlog. Returns false if that's canceled first.
@@ -132,19 +67,21 @@ pub Link is ScreenIo {
 
   fn read(self, max_bytes: Size) -> ScreenIo.read {
     loop {
-      keys = Backlog.hand_over_keys(max_bytes)
+      keys = TypeAhead.hand_over_keys(max_bytes)
       if not keys.is_empty() { return :bytes(keys) }
 
       answer = ScreenIo.read(max_bytes)
       :bytes(typed) = answer else return answer
-      Backlog.add_keys(typed)
+      TypeAhead.add_keys(typed)
     }
   }
 
   // The widgets call this whenever they're idle, and cancel it at the next key or timer.
   fn wait_for_resize(self) -> ScreenIo.wait_for_resize {
     if not send_backlog() { return :canceled }
-    if Backlog.end_stall() { return :resized }
+
+    // Keys that were typed at the old screen go first, and then it's drawn afresh.
+    if not TypeAhead.has_keys() and Backlog.end_stall() { return :resized }
 
     // After SIGCONT, this writes to the terminal.
     with Stdout = QueuedOutput {} {

@@ -1,6 +1,7 @@
 // The screen's layout, and what each key does.
 import extra/term_ui as ui
 import extra/tui { Style }
+import ./backlog { Backlog }
 import ./board { Board }
 import ./clock_text
 import ./job { Job }
@@ -54,9 +55,9 @@ pub fn App.has_keys_ahead(self) -> Bool {
   @earlier is some(earlier) and earlier.replaced_by is none
 }
 
-pub fn App.note_terminal(edit self, frames_shown: Int, is_stalled: Bool) {
-  if @earlier?.replaced_by is some(frame) and frame <= frames_shown { @earlier = none }
-  @is_terminal_stalled = is_stalled
+pub fn App.note_terminal(edit self) {
+  if @earlier?.replaced_by is some(frame) and Backlog.has_shown(frame) { @earlier = none }
+  @is_terminal_stalled = Backlog.is_stalled()
 }
 
 fn App.is_behind(self) -> Bool { @has_keys_ahead() or @is_terminal_stalled }
