@@ -21,7 +21,7 @@ import ./table_file { InUse, TableFile }
 import ./terminal_link { Link }
 import ./timing { FineTime }
 import ./type_ahead { TypeAhead, TypeAheadState }
-import ./view { App, Earlier }
+import ./view { App }
 
 // How long the program has to finish after a signal such as SIGTERM.
 const time_to_stop = 5s
@@ -185,7 +185,7 @@ fn end_table(take file: TableFile) -> Text? {
 
 // The view, with the handlers that need the clock or the files.
 fn run_view(edit app: App, given: Options, held_table: TableFile?) {
-  app.note_terminal()
+  app.shown_list.check_terminal()
   before = copy app.board
 
   // A table doesn't wait for the next tick, but it does need the time and the latest report.
@@ -203,12 +203,10 @@ fn run_view(edit app: App, given: Options, held_table: TableFile?) {
   if is_reload_due { reload(edit app, given.files) }
 
   // This comes after all that plans, since keys may have been typed meanwhile.
-  if is_reload_due
-      or (is_poll_due and (app.has_keys_ahead() or before.listed() != app.board.listed())) {
-    app.earlier = Earlier {
-      board: app.earlier?.board else before,
-      replaced_by: if terminal_link.has_keys_waiting() { none } else { Backlog.next_frame() },
-    }
+  if is_reload_due {
+    app.shown_list.note_reload(before)
+  } else if is_poll_due {
+    app.shown_list.note_poll(before, app.board)
   }
 }
 

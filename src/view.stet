@@ -1,7 +1,6 @@
 // The screen's layout, and what each key does.
 import extra/term_ui as ui
 import extra/tui { Style }
-import ./backlog { Backlog }
 import ./board { Board }
 import ./clock_text
 import ./job { Job }
@@ -9,6 +8,7 @@ import ./pass { Change }
 import ./pass_detail
 import ./pass_table
 import ./rehearsal { Rehearsal }
+import ./shown_list { ShownList }
 import ./sky_plot
 import ./status_panel
 
@@ -39,38 +39,16 @@ pub data App {
   // Planning holds up the screen, so these wait until "Planning…" has been drawn.
   jobs: List<Job> = [],
   wants_reload: Bool = false,
-  earlier: Earlier? = none,
-  is_terminal_stalled: Bool = false,
+  shown_list: ShownList = ShownList.new(),
 }
 
-// The board from before a reload or the clock changed its list. It stays on the screen for as long
-// as keys may have been typed at it.
-pub data Earlier {
-  board: Board,
-  // The number of the first frame that has the new list, or none while such keys are still waiting.
-  replaced_by: Int?,
-}
-
-pub fn App.has_keys_ahead(self) -> Bool {
-  @earlier is some(earlier) and earlier.replaced_by is none
-}
-
-pub fn App.note_terminal(edit self) {
-  if @earlier?.replaced_by is some(frame) and Backlog.has_shown(frame) { @earlier = none }
-  @is_terminal_stalled = Backlog.is_stalled()
-}
-
-fn App.is_behind(self) -> Bool { @has_keys_ahead() or @is_terminal_stalled }
-
-fn App.on_screen(self) -> read Board {
-  if @is_behind() and @earlier is some(earlier) { earlier.board } else { @board }
-}
+fn App.on_screen(self) -> read Board { @shown_list.older_board() else @board }
 
 // The position is in the list that's on the screen.
 fn App.select(edit self, position: Size) {
-  if @is_behind() and edit @earlier is some(earlier) {
-    earlier.board.select(position)
-    @board.select_same_as(earlier.board.pass(position))
+  if edit @shown_list.older_board() is some(older) {
+    older.select(position)
+    @board.select_same_as(older.pass(position))
   } else {
     @board.select(position)
   }
@@ -197,7 +175,7 @@ fn body(edit app: App, status_rows: Int) {
 }
 
 fn footer(edit app: App) {
-  if app.wants_reload or not app.jobs.is_empty() or app.has_keys_ahead() {
+  if app.wants_reload or not app.jobs.is_empty() or app.shown_list.awaits_keys() {
     return ui.label("Planning…", style: notice_style)
   }
 
