@@ -90,13 +90,6 @@ fn poll(edit app: App, reports: cli.File?, elapsed: Duration) {
 
   file = reports else return
   tail = read_tail(file.path()) catch e { return app.board.note_feed_trouble(e.unquoted()) }
-
-  // A report may be a reason to stop, even if an error message came too soon after it.
-  if app.board.pointing is not none
-      and feed.before_bad_lines(tail, app.board.controller) is some(earlier) {
-    app.board.receive(earlier)
-  }
-
   app.board.receive(tail)
 }
 

@@ -251,6 +251,12 @@ test "a report past the limits stops the dish, and a garbled line neither stops 
   expect station.rows()[0] == "213.000,10.000,turn,A"
 }
 
+test "a report past the limits stops the dish, though a garbled line comes before it's read" {
+  var station = running_until(10)
+  station.hear(report_line(10, 460.0, 10.0) + "error 7\n")
+  expect station.is_stopped(:by_reports) and station.board.feed_health() is some(:unreadable(_))
+}
+
 test "there are no rows while the winding is a guess, even behind a bad report" {
   var station = Station.new(:gives_bearings(180_000))
   delay = each(0, 3)

@@ -11,6 +11,15 @@ pub fn Board.note_feed_trouble(edit self, reason: Str) {
 
 // Takes the end of the file of reports, and plans again if the dish isn't where it should be.
 pub fn Board.receive(edit self, tail: [u8]) {
+  // A report may be a reason to stop, so with a table it counts even if bad lines have buried it.
+  if @pointing is not none and feed.before_bad_lines(tail, @controller) is some(up_to_report) {
+    @receive_last_line(up_to_report)
+  }
+
+  @receive_last_line(tail)
+}
+
+fn Board.receive_last_line(edit self, tail: [u8]) {
   // Each new report that can be trusted agrees with the plan, or with the table that the dish has,
   // or trails it.
   claim if @is_report_trusted() and @report() is some(latest) and old @findings.report != latest {
