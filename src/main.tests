@@ -576,8 +576,11 @@ test "a table isn't written once the second that it starts in is over" {
   var board = Board.new(Dish {}, [level_pass("A", start + 120, [350, 10])], pose(180, 0), start)
   board.start_pointing()
   board.receive(report_line(start, 180.0, 0.0))
-  file = TableFile.acquire("dish.csv")
-  write_table(edit board, file)
+  Env.arguments.extend(["--reports", "dish.log", "--pointing", "dish.csv"])
+  given = cli.read<Options>("passboard")
+  (some(named), some(reports)) = (given.pointing, given.reports) else panic("both were given")
+  file = TableFile.begin(named, reports)
+  file.write(edit board)
   change_selected(edit board, :toggle_skip)
 
   keeps_up = each(true, false)
@@ -585,7 +588,7 @@ test "a table isn't written once the second that it starts in is over" {
     Clock.now.answer_next(Moment.from_seconds(start + if keeps_up { min(late, 2) } else { late }))
   }
 
-  write_table(edit board, file)
+  file.write(edit board)
   expect (board.pointing?.failure() is none) == keeps_up
   expect untimed_rows(table_now())[0]
     == if keeps_up { "186.000,6.000,wait," } else { "180.000,0.000,turn,A" }
