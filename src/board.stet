@@ -4,13 +4,14 @@ part board/figures, board/list, board/reports, board/tables, board/verdicts, boa
 
 import ./angle { Decimals, all_decimals }
 import ./dish { Dish, Pose, is_within_limits, is_within_speed }
-import ./feed { Controller, Feed, Health, Report, is_on_route, is_possible }
+import ./feed { Controller, Feed, Health }
 import ./findings { Findings, Verdict }
 import ./outlook { Countdown, Leg, Stretch }
 import ./pass { Change, Choice, Pass, Second }
 import ./plan { Plan }
 import ./pointing { Pointing, Stop, Write, keeps_to_speed }
 import ./pointing_table { Row }
+import ./report { Report, is_on_route, is_possible }
 import ./rounding
 import ./route { Route, never_too_far }
 import ./timing { FineTime, Timing }

@@ -1,7 +1,7 @@
 // What has come of comparing the dish's reports with the plan.
-import ./feed { Report }
 import ./pass { Second }
 import ./pointing { Pointing }
+import ./report { Report }
 
 // How long the board goes on saying that the dish has left the plan.
 const stray_notice_seconds = 5

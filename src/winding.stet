@@ -4,9 +4,7 @@
 import ./angle { Angle, bearing_of, degree, full_turn, short_turn }
 import ./dish { Dish, Rotation, rotation_bound }
 import ./pass { Second }
-
-// How far a reported angle may be from the true one.
-pub const tolerance = 1 * degree
+import ./report { tolerance }
 
 // A compass may show north as either 0° or 360°.
 pub type Reading = Angle where 0 <= it <= full_turn
