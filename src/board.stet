@@ -162,7 +162,7 @@ pub fn Board.advance_to(edit self, now: Second, fine: FineTime = FineTime {}) {
     pointing.advance(@now, now)
 
     // Late reports are compared with the plan, so its last few seconds have to be right too.
-    take_over(edit @plan, edit pointing, max(@now, now - feed.fresh_seconds), now)
+    take_over(edit @plan, edit pointing, max(@now, now - timing.fresh_seconds), now)
   }
 
   @now = now

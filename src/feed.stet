@@ -3,10 +3,8 @@ import time
 import ./angle { degree, full_turn }
 import ./dish { Dish, Rotation }
 import ./report { Report, Tilt, is_possible }
+import ./timing { Timeliness }
 import ./winding { Reading, Winding, reach_between }
-
-// A report that's further than this from the clock doesn't say where the dish is now.
-pub const fresh_seconds = 5
 
 // Returns whether both reports could be bearings, and are in reach of each other only across north.
 fn jumps_at_north(from: Report, to: Report, dish: Dish) -> Bool {
@@ -132,8 +130,8 @@ pub fn Feed.on_next_winding(self, dish: Dish) -> Feed? {
 }
 
 // Returns whether the last report was readable, and is close to the clock.
-pub fn Feed.is_fresh(self, age: Int?) -> Bool {
-  @trouble is none and age is some(seconds) and seconds.abs() <= fresh_seconds
+pub fn Feed.is_fresh(self, timeliness: Timeliness?) -> Bool {
+  @trouble is none and timeliness == :on_time
 }
 
 // Returns whether the last readable report leaves the dish past a limit, or its winding in doubt.
@@ -150,14 +148,13 @@ pub spec fn Feed.allows_moving(self, dish: Dish) -> Bool {
   @winding?.is_guess() != true and not @has_jumped
 }
 
-// `age` is the seconds since the latest report's time, if there's been one.
-pub fn Feed.health(self, dish: Dish, age: Int?) -> Health {
+// `timeliness` is the latest report's, if there has been one.
+pub fn Feed.health(self, dish: Dish, timeliness: Timeliness?) -> Health {
   claim (result is :live | :turns_guessed)
     == (@trouble is none
       and @latest is some(last)
       and is_possible(last, dish)
-      and age is some(apart)
-      and apart.abs() <= 5)
+      and timeliness == :on_time)
   claim if result is :stale(_) | :ahead_of_clock(_) {
     @latest is some(last) and is_possible(last, dish)
   }
@@ -165,9 +162,12 @@ pub fn Feed.health(self, dish: Dish, age: Int?) -> Health {
   claim if result is :live and @winding is some(count) { not count.is_guess() }
 
   if @trouble is some(reason) { return :unreadable(reason) }
-  (some(report), some(seconds)) = (@latest, age) else return :silent
+  (some(report), some(timed)) = (@latest, timeliness) else return :silent
   if not report.is_within_limits(dish) { return :past_limits }
-  if seconds > fresh_seconds { return :stale(seconds) }
-  if -seconds > fresh_seconds { return :ahead_of_clock(-seconds) }
-  if @winding is some(winding) and winding.is_guess() { :turns_guessed } else { :live }
+
+  match timed {
+    :stale(seconds) => :stale(seconds)
+    :ahead_of_clock(seconds) => :ahead_of_clock(seconds)
+    :on_time => if @winding?.is_guess() == true { :turns_guessed } else { :live }
+  }
 }

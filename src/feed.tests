@@ -33,28 +33,30 @@ test "the last whole line is the report" {
 }
 
 test "a file that's emptied to be written again leaves the last report standing" {
-  expect feed_after([report_line(9, 5.0, 5.0), ""]).health(Dish {}, 1) == :live
+  expect feed_after([report_line(9, 5.0, 5.0), ""]).health(Dish {}, :on_time) == :live
 }
 
 test "a bad line is flagged until a good one follows" {
   bad: Text =
     each("error 7\n", "noon 5 5\n", "1970-01-01T00:00:09Z NaN 5\n", "1970-01-01T00:00:09Z 5 500\n")
   good = report_line(9, 5.0, 5.0)
-  expect feed_after([good, bad]).health(Dish {}, 1) is :unreadable(_)
-  expect feed_after([bad, good]).health(Dish {}, 1) == :live
+  expect feed_after([good, bad]).health(Dish {}, :on_time) is :unreadable(_)
+  expect feed_after([bad, good]).health(Dish {}, :on_time) == :live
 }
 
-test "a report is trusted for five seconds on either side of the clock" {
+test "a report is trusted only if it's on time" {
   feed = feed_after([report_line(100, 5.0, 5.0)])
-  expect feed.health(Dish {}, each(-5, 5)) == :live
-  expect feed.health(Dish {}, 6) == :stale(6) and feed.health(Dish {}, -6) == :ahead_of_clock(6)
+  expect feed.health(Dish {}, :on_time) == :live
+  expect feed.health(Dish {}, :stale(6)) == :stale(6)
+  expect feed.health(Dish {}, :ahead_of_clock(6)) == :ahead_of_clock(6)
   expect Feed {}.health(Dish {}, none) == :silent
 }
 
 test "a report is past the limits only if it's over a degree out" {
-  expect feed_after([report_line(0, 450.9, 90.2)]).health(Dish {}, 0) == :live
-  expect feed_after([report_line(0, 451.1, 10.0)]).health(Dish {}, 0) == :past_limits
-  expect feed_after([report_line(0, 10.0, each(-1.1, 91.1))]).health(Dish {}, 0) == :past_limits
+  expect feed_after([report_line(0, 450.9, 90.2)]).health(Dish {}, :on_time) == :live
+  expect feed_after([report_line(0, 451.1, 10.0)]).health(Dish {}, :on_time) == :past_limits
+  expect feed_after([report_line(0, 10.0, each(-1.1, 91.1))]).health(Dish {}, :on_time)
+    == :past_limits
 }
 
 test "without --bearings, reports that jump at north are taken at their word" {
@@ -87,14 +89,14 @@ test "the first bearing takes the nearest winding that fits, and is a guess if a
     (450, 91.0, 451, :turns_guessed),
   )
   feed = feed_of([(0, bearing)], bearings_from(start))
-  expect feed.degrees() == rotation and feed.health(Dish {}, 0) == health
+  expect feed.degrees() == rotation and feed.health(Dish {}, :on_time) == health
 }
 
 test "a first bearing that the dish can't face is past its limits" {
   dish = Dish { min_rotation: 0, max_rotation: 180 * degree }
   var feed = Feed.new(bearings_from(90))
   feed.receive(report_line(0, 300.0, 10.0), dish)
-  expect feed.degrees() == -60 and feed.health(dish, 0) == :past_limits
+  expect feed.degrees() == -60 and feed.health(dish, :on_time) == :past_limits
 }
 
 test "a controller that gives bearings crosses north in a small turn" {
@@ -133,13 +135,13 @@ fn bearings_up_to_370() -> List<Text> {
 
 test "counted turns are a guess after a silence with time to unwind, until only one winding fits" {
   crossed = bearings_up_to_370()
-  expect bearings_after(crossed + [report_line(211, 10.0, 10.0)]).health(Dish {}, 0) == :live
+  expect bearings_after(crossed + [report_line(211, 10.0, 10.0)]).health(Dish {}, :on_time) == :live
 
   doubtful = crossed + [report_line(212, 10.0, 10.0), report_line(213, 10.0, 10.0)]
-  expect bearings_after(doubtful).health(Dish {}, 0) == :turns_guessed
+  expect bearings_after(doubtful).health(Dish {}, :on_time) == :turns_guessed
 
   settled = doubtful + [report_line(260, 260.0, 10.0), report_line(261, 260.0, 10.0)]
-  expect bearings_after(settled).health(Dish {}, 0) == :live
+  expect bearings_after(settled).health(Dish {}, :on_time) == :live
 }
 
 test "a stray across north that's beside a silence is flagged, since it can't be told from a turn" {
@@ -149,13 +151,13 @@ test "a stray across north that's beside a silence is flagged, since it can't be
     [(600, 0.0), (601, 358.0)],
   )
   feed = feed_of_bearings(reports)
-  expect feed.health(Dish {}, 0) == :turns_guessed
+  expect feed.health(Dish {}, :on_time) == :turns_guessed
 }
 
 test "one stray number doesn't settle a guess" {
   reports: List<(Int, F64)> = [(0, 359.0), (1, 1.0), (31, 88.0), (32, 93.0), (33, 88.0)]
   feed = feed_of_bearings(reports)
-  expect feed.health(Dish {}, 0) == :turns_guessed
+  expect feed.health(Dish {}, :on_time) == :turns_guessed
 }
 
 test "one stray number doesn't unsettle a count" {
@@ -164,40 +166,42 @@ test "one stray number doesn't unsettle a count" {
     report_line(126, 93.0, 10.0),
     report_line(127, 88.0, 10.0),
   ]
-  expect bearings_after(bearings_up_to_370() + strayed).health(Dish {}, 0) == :live
+  expect bearings_after(bearings_up_to_370() + strayed).health(Dish {}, :on_time) == :live
 }
 
 test "a guess that the limits rule out is put right" {
   // The dish began at -1°, and not at 359°.
   began_wrong = feed_of_bearings([(0, 359.0), (1, 1.0), (31, 89.0), (32, 92.0), (33, 95.0)])
-  expect began_wrong.latest?.rotation == 95 * degree and began_wrong.health(Dish {}, 0) == :live
+  expect began_wrong.latest?.rotation == 95 * degree
+    and began_wrong.health(Dish {}, :on_time) == :live
 
   // It was unwound from 370° during a silence.
   unwound = bearings_after(
     bearings_up_to_370() + [600, 601].map(second => report_line(second, 150.0, 10.0))
   )
-  expect unwound.latest?.rotation == 150 * degree and unwound.health(Dish {}, 0) == :live
+  expect unwound.latest?.rotation == 150 * degree and unwound.health(Dish {}, :on_time) == :live
 }
 
 test "a dish whose turns are certain is seen to run past its limits" {
   onward = List.filled_by(45, at => report_line(96 + at, F64(12 + at * 2), 10.0))
   feed = bearings_after(bearings_up_to_370() + onward)
-  expect feed.latest?.rotation == 460 * degree and feed.health(Dish {}, 0) == :past_limits
+  expect feed.latest?.rotation == 460 * degree and feed.health(Dish {}, :on_time) == :past_limits
 }
 
 test "an error code that's sent twice is a bad report, and leaves the count alone" {
   code = each(999.0, -1.0, 360.001, -0.001)
   outage = bearings_up_to_370() + [report_line(96, code, 10.0), report_line(97, code, 10.0)]
-  expect bearings_after(outage).health(Dish {}, 0) == :unreadable("a bearing is from 0° to 360°")
+  expect bearings_after(outage).health(Dish {}, :on_time)
+    == :unreadable("a bearing is from 0° to 360°")
 
   feed = bearings_after(outage + [report_line(98, 10.0, 10.0)])
-  expect feed.degrees() == 370 and feed.health(Dish {}, 0) == :live
+  expect feed.degrees() == 370 and feed.health(Dish {}, :on_time) == :live
 }
 
 test "a stray between two short silences doesn't put the count out without a warning" {
   // The dish goes back from 350° to 40°, but by way of the stray it seems to have gone on to 400°.
   feed = feed_of_bearings([(0, 180.0), (30, 260.0), (64, 350.0), (84, 50.0), (190, 40.0)])
-  expect feed.health(Dish {}, 0) == :turns_guessed
+  expect feed.health(Dish {}, :on_time) == :turns_guessed
 }
 
 test "a reading that left the count in doubt can't later put the dish past a limit" {
@@ -213,7 +217,7 @@ test "a reading that left the count in doubt can't later put the dish past a lim
 test "bearings that go round for ever are flagged" {
   feed =
     bearings_after(List.filled_by(1210, second => report_line(second, F64(second * 3 % 360), 10.0)))
-  expect feed.health(Dish {}, 0) == :unreadable("it has gone round too often")
+  expect feed.health(Dish {}, :on_time) == :unreadable("it has gone round too often")
 }
 
 test "a rotation that no compass shows is never taken for a bearing" {

@@ -100,7 +100,7 @@ test "a controller that counts turns is believed through any strays and silences
   var station = Station.new(site, :counts_turns)
   station.run(events, now => {
     expect_true_rotation(now)
-    expect now.feed.health(now.dish, 0) == :live
+    expect now.feed.health(now.dish, :on_time) == :live
   })
 }
 
@@ -138,7 +138,7 @@ test "a count that began where only one winding fits is never doubted while repo
   site = Site { speed, cable_behind: 20, cable_ahead: 20, from_north: each(-22, 22) }
   var station = Station.new(site, :gives_bearings)
   station.run(events.filter(event => event is not :silence(_, _)), now => {
-    expect now.feed.health(now.dish, 0) == :live
+    expect now.feed.health(now.dish, :on_time) == :live
   })
 }
 
@@ -158,7 +158,7 @@ fn Station.across_north(site: Site) -> Station {
 
 // The dish is within its limits, so its report has to be used, with a warning if it's a turn out.
 fn expect_true_or_guessed(station: Station) {
-  health = station.feed.health(station.dish, 0)
+  health = station.feed.health(station.dish, :on_time)
   expect health is :live | :turns_guessed
   if health is :live { expect_true_rotation(station) }
 }
@@ -215,7 +215,7 @@ test "w gets to the true winding, and neither it nor a true c hides a count that
         }
 
         station.feed.confirm_winding()
-        station.run([:turn(3, 2)], now => { expect now.feed.health(now.dish, 0) == :live })
+        station.run([:turn(3, 2)], now => { expect now.feed.health(now.dish, :on_time) == :live })
       }
     }
 

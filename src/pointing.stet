@@ -4,12 +4,12 @@
 // The dish goes by the last table that was written, so each new plan has to start from that.
 import ./angle { Decimals, degree }
 import ./dish { Dish, Pose, is_within_limits, is_within_speed }
-import ./feed { fresh_seconds }
 import ./pass { Second }
 import ./pointing_table { seconds_ahead }
 import ./report { Report, is_possible }
 import ./rounding { is_rounded_from }
 import ./route { Route, never_too_far }
+import ./timing { fresh_seconds }
 
 // The table may be at most 10 seconds old. This leaves room for a late tick.
 const rewrite_seconds = 5

@@ -1,7 +1,12 @@
 // How old the dish's reports are. The clock can be set back, so it only dates a report when that's
 // first read. From then on, the report can only get older.
-import ./feed { fresh_seconds }
 import ./pass { Second }
+
+// A report that's further than this from the clock doesn't say where the dish is now.
+pub const fresh_seconds = 5
+
+// Whether a report's time lets it be trusted, and if not, the figure for the warning.
+pub type Timeliness = on_time | stale(seconds: Int) | ahead_of_clock(seconds: Int)
 
 type Milliseconds = Int
 
@@ -63,7 +68,19 @@ pub spec fn Timing.now(self) -> Second { @clock.floor_div(second) }
 
 pub spec fn Timing.stamp(self) -> Second? { @latest?.stamp }
 
-pub spec fn Timing.is_on_time(self) -> Bool { @report_age() is some(age) and age.abs() <= 5 }
+// The latest report is within five seconds of the clock, and has never been further ahead.
+pub spec fn Timing.is_on_time(self) -> Bool {
+  @report_age() is some(age) and age.abs() <= 5 and @latest?.lead is none
+}
+
+// The latest report is this many seconds old, and is judged by that alone.
+pub spec fn Timing.is_timed_as(self, age: Int) -> Bool {
+  @report_age() == age and @timeliness() is some(timed) and match timed {
+    :on_time => age.abs() <= 5
+    :stale(seconds) => seconds == age and age > 5
+    :ahead_of_clock(seconds) => seconds == -age and age < -5
+  }
+}
 
 pub spec fn Timing.was_set_back_since_look(self) -> Bool {
   @last_look is some(look) and @clock - look.clock < @time.since(look.time)
@@ -97,7 +114,9 @@ pub fn Timing.advance_to(edit self, now: Second, fine: FineTime) {
 // The file has just been read. `new_stamp` is the time of its last report, if that's a new one.
 pub fn Timing.note_look(edit self, new_stamp: Second?) {
   claim @stamp() == (new_stamp else (old self).stamp()) and @silence() == (old self).silence()
-  claim if new_stamp is none { @report_age() == (old self).report_age() }
+  claim if new_stamp is none {
+    @latest == old @latest and @timeliness() == (old self).timeliness()
+  }
 
   if new_stamp is some(stamp) {
     var age = @clock - stamp * second
@@ -122,16 +141,28 @@ pub fn Timing.trust_latest(edit self) {
   }
 }
 
-// Returns the seconds since the latest report's time, which are negative if it's ahead. One that
-// has been too far ahead stays so, until there has been no other for long enough to call it stale.
+// Returns the whole seconds since the latest report's time, which are negative if it's ahead.
 pub fn Timing.report_age(self) -> Int? {
   report = try @latest
-  since_read = @time.since(report.read_at)
-  lead = report.lead else return (report.age_when_read + since_read).floor_div(second)
+  (report.age_when_read + @time.since(report.read_at)).floor_div(second)
+}
 
+// Returns none if there has been no report.
+pub fn Timing.timeliness(self) -> Timeliness? {
+  claim (result == :on_time) == @is_on_time()
+
+  (report, age) = (try @latest, try @report_age())
+  lead = report.lead else return if age > fresh_seconds { :stale(age) } else { :on_time }
+
+  // One that has been too far ahead stays so, until there has been no other for long enough to call
+  // it stale. Its stamp was wrong, so that counts from when it was read.
   is_still_ahead = report.stamp - @clock.floor_div(second) > fresh_seconds
-  silence = since_read.floor_div(second)
-  if is_still_ahead or silence <= fresh_seconds { -lead } else { silence }
+  since_read = @time.since(report.read_at).floor_div(second)
+  if is_still_ahead or since_read <= fresh_seconds {
+    :ahead_of_clock(lead)
+  } else {
+    :stale(since_read)
+  }
 }
 
 // Returns the whole seconds since the last trusted report was made.

@@ -89,7 +89,7 @@ fn Board.receive_last_line(edit self, tail: [u8]) {
   claim if @report() is some(latest)
       and (old self).report() != latest
       and not (old self).timing.was_set_back_since_look() {
-    @timing.report_age() == @now - latest.time
+    @timing.is_timed_as(@now - latest.time)
   }
 
   // Only a trusted report ends a silence, which is then counted from no later than its time.
@@ -115,7 +115,7 @@ fn Board.receive_last_line(edit self, tail: [u8]) {
   // A line that's read again says nothing new, even if the clock has been set back to its time.
   if @findings.report == report { return }
 
-  match feed.health(@dish(), @timing.report_age()) {
+  match feed.health(@dish(), @timing.timeliness()) {
     // The new route starts when the report was made. If it started now, a dish whose reports arrive
     // late would always seem to be behind.
     :live | :turns_guessed => @check_against_plan(report, min(report.time, @now))

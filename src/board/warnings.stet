@@ -3,7 +3,7 @@ part of board
 
 pub fn Board.report(self) -> Report? { (try @feed).latest }
 
-pub fn Board.feed_health(self) -> Health? { (try @feed).health(@dish(), @timing.report_age()) }
+pub fn Board.feed_health(self) -> Health? { (try @feed).health(@dish(), @timing.timeliness()) }
 
 pub fn Board.is_off_plan(self) -> Bool { @findings.is_off_plan() }
 
@@ -21,7 +21,7 @@ pub fn Board.dismiss_jump(edit self) {
 }
 
 pub fn Board.has_fresh_report(self) -> Bool {
-  @feed is some(feed) and feed.is_fresh(@timing.report_age())
+  @feed is some(feed) and feed.is_fresh(@timing.timeliness())
 }
 
 pub fn Board.confirm_winding(edit self) {
