@@ -17,60 +17,63 @@ pub data FineTime { into_second: IntoSecond = 0, uptime: Milliseconds = 0 }
 
 pub type IntoSecond = Milliseconds where 0 <= it < second
 
-// A time that never goes back. It takes two counts, since the clock loses time when it's set back,
-// and the timer does while the machine sleeps.
-data SteadyTime { clock_steps: Milliseconds = 0, uptime: Milliseconds = 0 }
+// The clock and the timer at one instant, and how far the clock had been set back in all.
+data Instant { clock: Milliseconds, set_back: Milliseconds = 0, uptime: Milliseconds = 0 }
 
-fn SteadyTime.since(self, then: SteadyTime) -> Milliseconds {
-  max(@clock_steps - then.clock_steps, @uptime - then.uptime)
+fn Instant.whole_second(self) -> Second { @clock.floor_div(second) }
+
+// Returns the time that has really passed. That takes both counts, since the clock loses time when
+// it's set back, and the timer does while the machine sleeps.
+fn Instant.since(self, then: Instant) -> Milliseconds {
+  max(@clock - then.clock + (@set_back - then.set_back), @uptime - then.uptime)
 }
 
-fn SteadyTime.minus(self, span: Milliseconds) -> SteadyTime {
-  SteadyTime { clock_steps: @clock_steps - span, uptime: @uptime - span }
+// How a report came: it was first read at `read_at`, and wasn't yet in the file at `look_before`.
+data Arrival { stamp: Second, read_at: Instant, look_before: Instant? }
+
+// This is negative if it was stamped ahead of the clock.
+fn Arrival.age_when_read(self) -> Milliseconds {
+  by_clock = @read_at.clock - @stamp * second
+  look = @look_before else return by_clock
+
+  // The clock may have been set back since that look, and after the report was made.
+  was_on_time = look.whole_second() - @stamp <= fresh_seconds
+  age_at_look = if was_on_time { look.clock - @stamp * second } else { 0 }
+  max(by_clock, age_at_look + @read_at.since(look))
 }
 
-// A look at the file of reports.
-data Look { time: SteadyTime, clock: Milliseconds }
-
-data Dated {
-  stamp: Second,
-  read_at: SteadyTime,
-  // This is negative if it was stamped ahead of the clock.
-  age_when_read: Milliseconds,
-  // If it has ever been too far ahead of the clock, by how many seconds it last was.
-  lead: Int? = none,
-}
-
-fn Dated.seen_at(self, now: Second) -> Dated {
-  if @stamp - now > fresh_seconds { Dated { ..self, lead: @stamp - now } } else { self }
+// Returns how many seconds its stamp is ahead of the clock, if that's too many.
+fn Arrival.lead_at(self, now: Second) -> Int? {
+  if @stamp - now > fresh_seconds { @stamp - now } else { none }
 }
 
 pub type Timing {
-  clock: Milliseconds,
-  time: SteadyTime = SteadyTime {},
-  last_look: Look? = none,
-  latest: Dated? = none,
-  // When the last trusted report was made.
-  trusted_at: SteadyTime? = none,
+  time: Instant,
+  // When the file of reports was last read.
+  last_look: Instant? = none,
+  latest: Arrival? = none,
+  // If the latest report has ever been too far ahead of the clock, by how many seconds it last was.
+  lead: Int? = none,
+  // The last report that was trusted.
+  trusted: Arrival? = none,
 }
   // A report is never younger than the clock makes it, nor too far ahead without that being noted.
   claim if @latest is some(report) {
-    report.age_when_read + @time.clock_steps - report.read_at.clock_steps
-        >= @clock - report.stamp * second
-      and if report.lead is some(lead) {
+    @time.set_back >= report.read_at.set_back
+      and if @lead is some(lead) {
         lead > 5
       } else {
-        report.stamp - @now() <= 5 and report.age_when_read >= -5000
+        report.stamp - @now() <= 5 and report.stamp - report.read_at.whole_second() <= 5
       }
   }
 
-pub spec fn Timing.now(self) -> Second { @clock.floor_div(second) }
+pub spec fn Timing.now(self) -> Second { @time.clock.floor_div(second) }
 
 pub spec fn Timing.stamp(self) -> Second? { @latest?.stamp }
 
 // The latest report is within five seconds of the clock, and has never been further ahead.
 pub spec fn Timing.is_on_time(self) -> Bool {
-  @report_age() is some(age) and age.abs() <= 5 and @latest?.lead is none
+  @report_age() is some(age) and age.abs() <= 5 and @lead is none
 }
 
 // The latest report is this many seconds old, and is judged by that alone.
@@ -83,32 +86,33 @@ pub spec fn Timing.is_timed_as(self, age: Int) -> Bool {
 }
 
 pub spec fn Timing.was_set_back_since_look(self) -> Bool {
-  @last_look is some(look) and @clock - look.clock < @time.since(look.time)
+  @last_look is some(look) and @time.clock - look.clock < @time.since(look)
 }
 
-pub fn Timing.new(now: Second) -> Timing { Timing { clock: now * second } }
+pub fn Timing.new(now: Second) -> Timing { Timing { time: Instant { clock: now * second } } }
 
 pub fn Timing.advance_to(edit self, now: Second, fine: FineTime) {
   claim @now() == now and @stamp() == (old self).stamp()
   claim (old self).is_on_time() or not @is_on_time()
 
   // A silence grows by all the time that has really passed, whatever the clock says.
-  claim @trusted_at == old @trusted_at
-  claim if @trusted_at is some(made) {
+  claim @trusted == old @trusted
+  claim if @trusted is some(report) {
     @silence() is some(after)
       and (old self).silence() is some(before)
       and after >= before
-      and after >= (fine.uptime - made.uptime).floor_div(1000)
+      and after
+        >= (fine.uptime - report.read_at.uptime + max(report.age_when_read(), 0)).floor_div(1000)
   }
 
   clock = now * second + fine.into_second
-  @time = SteadyTime {
-    clock_steps: @time.clock_steps + max(clock - @clock, 0),
+  @time = Instant {
+    clock,
+    set_back: @time.set_back + max(@time.clock - clock, 0),
     uptime: max(@time.uptime, fine.uptime),
   }
 
-  @clock = clock
-  @latest = @latest?.seen_at(now)
+  if @latest?.lead_at(now) is some(lead) { @lead = lead }
 }
 
 // The file has just been read. `new_stamp` is the time of its last report, if that's a new one.
@@ -119,32 +123,19 @@ pub fn Timing.note_look(edit self, new_stamp: Second?) {
   }
 
   if new_stamp is some(stamp) {
-    var age = @clock - stamp * second
-
-    // The clock may have been set back since the last look, and after the report was made.
-    if @last_look is some(look) {
-      was_on_time = look.clock.floor_div(second) - stamp <= fresh_seconds
-      age_at_look = if was_on_time { look.clock - stamp * second } else { 0 }
-      age = max(age, age_at_look + @time.since(look.time))
-    }
-
-    @latest = Dated { stamp, read_at: @time, age_when_read: age }.seen_at(@clock.floor_div(second))
+    report = Arrival { stamp, read_at: @time, look_before: @last_look }
+    (@latest, @lead) = (report, report.lead_at(@time.whole_second()))
   }
 
-  @last_look = Look { time: @time, clock: @clock }
+  @last_look = @time
 }
 
-// Whatever its stamp says, a report wasn't made after it was read.
-pub fn Timing.trust_latest(edit self) {
-  if @latest is some(report) {
-    @trusted_at = report.read_at.minus(max(report.age_when_read, 0))
-  }
-}
+pub fn Timing.trust_latest(edit self) { @trusted = @latest }
 
 // Returns the whole seconds since the latest report's time, which are negative if it's ahead.
 pub fn Timing.report_age(self) -> Int? {
   report = try @latest
-  (report.age_when_read + @time.since(report.read_at)).floor_div(second)
+  (report.age_when_read() + @time.since(report.read_at)).floor_div(second)
 }
 
 // Returns none if there has been no report.
@@ -152,11 +143,11 @@ pub fn Timing.timeliness(self) -> Timeliness? {
   claim (result == :on_time) == @is_on_time()
 
   (report, age) = (try @latest, try @report_age())
-  lead = report.lead else return if age > fresh_seconds { :stale(age) } else { :on_time }
+  lead = @lead else return if age > fresh_seconds { :stale(age) } else { :on_time }
 
   // One that has been too far ahead stays so, until there has been no other for long enough to call
   // it stale. Its stamp was wrong, so that counts from when it was read.
-  is_still_ahead = report.stamp - @clock.floor_div(second) > fresh_seconds
+  is_still_ahead = report.lead_at(@time.whole_second()) is not none
   since_read = @time.since(report.read_at).floor_div(second)
   if is_still_ahead or since_read <= fresh_seconds {
     :ahead_of_clock(lead)
@@ -166,4 +157,8 @@ pub fn Timing.timeliness(self) -> Timeliness? {
 }
 
 // Returns the whole seconds since the last trusted report was made.
-pub fn Timing.silence(self) -> Int? { @time.since(try @trusted_at).floor_div(second) }
+pub fn Timing.silence(self) -> Int? {
+  // Whatever its stamp says, a report wasn't made after it was read.
+  report = try @trusted
+  (max(report.age_when_read(), 0) + @time.since(report.read_at)).floor_div(second)
+}
