@@ -138,6 +138,9 @@ pub fn Board.advance_to(edit self, now: Second, fine: FineTime = FineTime {}) {
   claim is_within_speed(@dish(), (old self).planned_pose(), @planned_pose(), max(now - old @now, 0))
   claim if now >= old @now { @pointing?.course == (old self).pointing?.course }
 
+  // The claim that silence doesn't stop the dish too soon rests on this record of the clocks.
+  claim @timing.has_advanced(old @timing, now, fine)
+
   // Whatever the clock does, it never gets a report trusted, or a stopped dish started.
   claim (old self).is_report_trusted() or not @is_report_trusted()
   claim (old self).may_go() or not @may_go()

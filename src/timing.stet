@@ -67,28 +67,6 @@ pub type Timing {
       }
   }
 
-pub spec fn Timing.now(self) -> Second { @time.clock.floor_div(second) }
-
-pub spec fn Timing.stamp(self) -> Second? { @latest?.stamp }
-
-// The latest report is within five seconds of the clock, and has never been further ahead.
-pub spec fn Timing.is_on_time(self) -> Bool {
-  @report_age() is some(age) and age.abs() <= 5 and @lead is none
-}
-
-// The latest report is this many seconds old, and is judged by that alone.
-pub spec fn Timing.is_timed_as(self, age: Int) -> Bool {
-  @report_age() == age and @timeliness() is some(timed) and match timed {
-    :on_time => age.abs() <= 5
-    :stale(seconds) => seconds == age and age > 5
-    :ahead_of_clock(seconds) => seconds == -age and age < -5
-  }
-}
-
-pub spec fn Timing.was_set_back_since_look(self) -> Bool {
-  @last_look is some(look) and @time.clock - look.clock < @time.since(look)
-}
-
 pub fn Timing.new(now: Second) -> Timing { Timing { time: Instant { clock: now * second } } }
 
 pub fn Timing.advance_to(edit self, now: Second, fine: FineTime) {
@@ -134,6 +112,8 @@ pub fn Timing.trust_latest(edit self) { @trusted = @latest }
 
 // Returns the whole seconds since the latest report's time, which are negative if it's ahead.
 pub fn Timing.report_age(self) -> Int? {
+  claim if @stamp() is some(stamp) { result is some(age) and age >= @now() - stamp }
+
   report = try @latest
   (report.age_when_read() + @time.since(report.read_at)).floor_div(second)
 }
@@ -161,4 +141,66 @@ pub fn Timing.silence(self) -> Int? {
   // Whatever its stamp says, a report wasn't made after it was read.
   report = try @trusted
   (max(report.age_when_read(), 0) + @time.since(report.read_at)).floor_div(second)
+}
+
+// The rest are the terms that the claims use.
+
+pub spec fn Timing.now(self) -> Second { @time.clock.floor_div(second) }
+
+pub spec fn Timing.stamp(self) -> Second? { @latest?.stamp }
+
+// The latest report is within five seconds of the clock, and has never been further ahead.
+pub spec fn Timing.is_on_time(self) -> Bool {
+  @report_age() is some(age) and age.abs() <= 5 and @lead is none
+}
+
+// The latest report is this many seconds old, and is judged by that alone.
+pub spec fn Timing.is_timed_as(self, age: Int) -> Bool {
+  @report_age() == age and @timeliness() is some(timed) and match timed {
+    :on_time => age.abs() <= 5
+    :stale(seconds) => seconds == age and age > 5
+    :ahead_of_clock(seconds) => seconds == -age and age < -5
+  }
+}
+
+pub spec fn Timing.was_set_back_since_look(self) -> Bool {
+  @last_look is some(look) and @time.clock - look.clock < @time.since(look)
+}
+
+// How much time the clock has lost since then, by being set back or by falling behind the timer.
+// It's 0 for a clock that keeps step with the timer.
+spec fn Instant.lost_since(self, then: Instant) -> Int {
+  behind_timer = (@uptime - then.uptime) - (@clock - then.clock)
+  max(max(@set_back - then.set_back, behind_timer), 0)
+}
+
+// By the clock, at most 30 whole seconds have passed since the last trusted report's time, or since
+// it was read if that's earlier. Any time that the clock has lost since the look before counts too.
+pub spec fn Timing.has_recent_report(self) -> Bool {
+  report = @trusted else return false
+  from = min(report.stamp * 1000, report.read_at.clock)
+  lost = report.read_at.lost_since(report.look_before else report.read_at)
+    + @time.lost_since(report.read_at)
+  (@time.clock - from + lost).floor_div(1000) <= 30
+}
+
+// The clock and the timer have been noted as they were given, and no report's times have changed.
+pub spec fn Timing.has_advanced(self, before: Timing, now: Second, fine: FineTime) -> Bool {
+  @time.clock == now * 1000 + fine.into_second
+    and @time.uptime == max(before.time.uptime, fine.uptime)
+    and @time.set_back - before.time.set_back == max(before.time.clock - @time.clock, 0)
+    and (@last_look, @latest, @trusted) == (before.last_look, before.latest, before.trusted)
+}
+
+// The file has just been read. A new report has arrived now, and only a trusted one is kept as
+// such.
+pub spec fn Timing.has_looked(self, before: Timing, is_new: Bool, is_trusted: Bool) -> Bool {
+  @time == before.time
+    and @last_look == @time
+    and @trusted == (if is_trusted { @latest } else { before.trusted })
+    and if is_new {
+      @latest is some(report) and report.read_at == @time and report.look_before == before.last_look
+    } else {
+      @latest == before.latest
+    }
 }

@@ -99,6 +99,9 @@ fn Board.receive_last_line(edit self, tail: [u8]) {
     @timing.silence() == (old self).timing.silence()
   }
 
+  // The claim that silence doesn't stop the dish too soon rests on this record of the report.
+  claim @timing.has_looked(old @timing, @report() != (old self).report(), @is_report_trusted())
+
   // Only the first report or a trusted one gets a verdict.
   claim if @findings.report != old @findings.report {
     @findings.report == @report() and (@is_report_trusted() or old @findings.report is none)

@@ -19,6 +19,11 @@ pub fn Board.reason_to_stop(self) -> Stop? {
   claim (result == :by_operator) == (@pointing?.is_held == true)
   claim (result is none) == (@pointing is none or @may_go())
 
+  // Silence never stops the dish within 30 seconds of a trusted report.
+  claim if @timing.has_recent_report() and @feed is some(heard) and heard.allows_moving(@dish()) {
+    result != :by_reports
+  }
+
   pointing = try @pointing
   if pointing.is_held { return :by_operator }
 
