@@ -1,5 +1,6 @@
 // Shorthand for the tests, in whole degrees.
 import time
+import extra/tui
 import ./angle { Direction, bearing_of, degree }
 import ./board { Board }
 import ./dish { Pose }
@@ -55,4 +56,9 @@ pub fn row_for(text: Str, second: Int) -> (F64, F64)? {
   stamp = time.format(Moment.from_seconds(second)).replace(".000", "")
   (rotation, rest) = (try text.cut_text("\n{stamp},").1).cut(',')
   (try rotation.to_float(), try (try rest).cut(',').0.to_float())
+}
+
+// Returns the screen's lines, with single spaces between their words.
+pub fn lines_of(frame: tui.Frame) -> List<Text> {
+  frame.text().lines().map(line => line.words().list().join(" "))
 }

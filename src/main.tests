@@ -1,60 +1,20 @@
-// These tests run the real main on a fake terminal. Time is simulated, so waiting takes no time.
-import clock { FakeClock }
+// These tests run the real main, on the rig in runs/.
 import file_details
 import sim
-import sockets { FakeSignals }
-import system { FakeDisk, FakeEnv, FakeLog, FakeStdin, FakeStdout }
 import tasks
-import time
-import unix { FakeTerminal, SignalKind }
+import unix { SignalKind }
 import extra/tui
 import ./clock_text
 import ./dish { Dish }
 import ./helpers { change_selected, level_pass, pose, report_line, row_for, untimed_rows }
-
-with Clock = FakeClock.new(),
-  Env = FakeEnv { vars: Map(), arguments: ["sky.csv"] },
-  Fs, Disk, FileInfo, FileControl = FakeDisk.new(),
-  Log = FakeLog.new(),
-  Signals = FakeSignals.new(),
-  Stdin = FakeStdin { input: [], stays_open: true },
-  Stdout, Console = FakeStdout.new(),
-  Terminal = FakeTerminal.new(),
-  Valve = Flow {}
-
-// Returns a five-minute pass that rises this long from now, and crosses north.
-fn rows(satellite: Str, delay: Duration) -> Text {
-  rises = Clock.now().round_down(1s) + delay
-  "{satellite},{time.format(rises)},340,0\n{satellite},{time.format(rises + 5m)},20,0\n"
+import ./runs/rig {
+  add_report, begin_slow_pass, complains, down, follow_table, header_alone, last_screen, predict,
+  predict_after, press, priority_shown, report, report_from_table, rows, run_pointing, screen_now,
+  table_now, turning_rows, waits_at,
 }
+import ./runs/stalling_terminal { Valve }
 
-fn predict(rows_text: Str) {
-  Fs.files["sky.csv"] = concat(["satellite,time,azimuth,elevation\n", rows_text])
-}
-
-fn predict_after(wait: Duration, rows_text: Str) {
-  _ = tasks.sleep(wait)
-  predict(rows_text)
-}
-
-// Presses q after this long, and returns what the screen showed just before.
-fn last_screen(after: Duration) -> Text {
-  run_as_written()  // If the q were lost, the program would rightly keep running.
-  Stdin.after(after, "q")
-  expect run_main() == 0 and Terminal.mode is :normal
-  screen_now()
-}
-
-fn screen_now() -> Text {
-  var pane = tui.Pane.new(80, 24, 0)
-  _ = pane.push(Stdout.out.cut_bytes("\x1b[?1049l").0)
-  pane.frame(0).text().lines().map(line => line.words().list().join(" ")).join("\n")
-}
-
-fn complains(exit_code: u8, message: Str) -> Bool {
-  run_as_written()
-  main() == exit_code and Log.lines.any(line => line.contains(message))
-}
+with rig
 
 test "the countdown follows the clock, and q puts the terminal back" {
   predict(rows("NOAA 19", 10m))
@@ -67,12 +27,6 @@ test "the options describe the dish" {
   expect last_screen(500ms).contains("-20.0° 5:00")
 }
 
-// Returns a row for each second of a pass of A that's 10° up, and turns from 100° at this rate.
-fn turning_rows(delay: Duration, seconds: Size, rate: F64) -> Text {
-  rises = Clock.now().round_down(1s) + delay
-  List.filled_by(seconds + 1, at => "A,{rises + 1s * at},{100.0 + rate * F64(at)},10\n").join("")
-}
-
 test "a pass that turns past a limit is followed that far, and the rest is out of reach" {
   predict(turning_rows(10m, 50, 1.0))
   Env.arguments.extend(["--rehearse", "--min-rotation", "0", "--max-rotation", "120"])
@@ -80,8 +34,6 @@ test "a pass that turns past a limit is followed that far, and the rest is out o
   expect screen.contains("100.0° 0:20 cable, limit")
   expect screen.contains("█ contact 0:20") and screen.contains("out of reach 0:30")
 }
-
-fn report(rotation: Int) -> Text { "{time.format(Clock.now())} {rotation} 12.5\n" }
 
 test "the board follows the end of a long log of reports as it grows" {
   predict(rows("NOAA 19", 10m))
@@ -222,100 +174,7 @@ test "it says so if there's no terminal" {
   expect complains(1, "can't use the terminal")
 }
 
-const header_alone = "time,rotation,elevation,action,satellite\n"
 const earlier_table = "{header_alone}2027-01-15T08:00:00Z,350.000,10.000,track,\"B, 2\"\n"
-
-fn table_now() -> Text { Fs.files["dish.csv"].utf8_lossy() }
-
-shared port Valve = Flow { set_room, admit }
-
-// How many more bytes the terminal will take, if it's stalled.
-type Flow { room: Size? = none }
-
-fn Flow.set_room(edit self, room: Size?) { @room = room }
-
-fn Flow.admit(edit self, offered: Size) -> Size {
-  room = @room else return offered
-  @room = room - min(room, offered)
-  min(room, offered)
-}
-
-// Passes on as much output as the valve lets through.
-type StallingStdout {}
-
-StallingStdout is Stdout {
-  // On a real terminal this would block the whole program, so the dish has to be stopped by then.
-  fn write(self, data: [u8]) {
-    expect Valve.admit(data.size) == data.size or table_now() == header_alone
-    Stdout.write(data)
-  }
-
-  fn flush(self) -> Stdout.flush { Stdout.flush() }
-
-  fn write_unbuffered(self, data: [u8], more_ms: Int) -> Stdout.write_unbuffered {
-    var sent = trickle(data)
-    if 0 < sent < data.size {
-      sent += tasks.uncanceled(Duration.from_ms(more_ms), () => trickle(data[sent..]))
-    }
-
-    if sent == data.size { :done } else if sent == 0 { :canceled } else { :torn(sent) }
-  }
-}
-
-// Writes until it's done or canceled, and returns how much it wrote.
-fn trickle(data: [u8]) -> Int {
-  var sent = 0
-  while sent < data.size and not tasks.is_canceled() {
-    size = Valve.admit(data.size - sent)
-    Stdout.write(data[sent..sent + size])
-    sent += size
-    if sent < data.size { _ = tasks.sleep(20ms) }
-  }
-
-  sent
-}
-
-fn run_main() -> u8 {
-  with Stdout = StallingStdout {} { main() }
-}
-
-// Runs the board with a table while `meanwhile` runs, which has to end it.
-fn run_pointing(meanwhile: concurrent fn()) -> u8 {
-  run_as_written()
-  if not Fs.files.has("sky.csv") { predict(rows("A", 2m)) }
-  Env.arguments.extend(["--reports", "dish.log", "--pointing", "dish.csv"])
-  var exit_code = u8(0)
-  _ = tasks.all(
-    () => { exit_code = run_main() },
-    () => {
-      _ = tasks.sleep(1050ms)
-      meanwhile()
-    },
-  )
-  exit_code
-}
-
-// Returns just after the board has read the keys, which the fake doesn't deliver at once.
-fn press(keys: Str) {
-  Stdin.after(0s, keys)
-  while not Stdin.scheduled.is_empty() { _ = tasks.sleep(1ms) }
-  _ = tasks.sleep(50ms)
-}
-
-// Reports from where the table has the dish, or else from 180°, and waits for the board to read it.
-fn report_from_table() {
-  now = Clock.now().seconds()
-  (rotation, elevation) = row_for(table_now(), now) else (180.0, 0.0)
-  Fs.files["dish.log"] = concat([report_line(now, rotation, elevation)])
-  _ = tasks.sleep(100ms)
-}
-
-fn follow_table(seconds: Int) {
-  for _ in 0..seconds {
-    _ = tasks.sleep(900ms)
-    report_from_table()
-  }
-}
 
 test "the table is the header alone until the first report, and again once the board has ended" {
   if each<Str?>(none, "", header_alone, earlier_table) is some(earlier) {
@@ -383,15 +242,6 @@ test "a report past the limits stops the dish, though a garbled line arrives wit
     press("q")
   })
 }
-
-// Adds a fresh report and some bad lines in one write, and waits for the board to read them.
-fn add_report(rotation: F64, elevation: F64, errors: Size = 0) {
-  line = report_line(Clock.now().seconds(), rotation, elevation)
-  Fs.files.get_or_insert("dish.log", []).extend(line + "error 7\n".repeat(errors))
-  _ = tasks.sleep(100ms)
-}
-
-fn waits_at(aim: Str) -> Bool { untimed_rows(table_now()) == List.filled(601, "{aim},wait,") }
 
 test "a dish that's over 1° below its limit stays stopped after g, until it reports from nearer" {
   predict("")
@@ -651,13 +501,6 @@ test "decimals that can't be used are refused before anything is written" {
   expect complains(2, "--decimals") and Fs.files == before and Fs.changes_tried == 0
 }
 
-// Pass A is rising now, and turns from 100° to 220° in ten minutes. The dish is on it.
-fn begin_slow_pass() {
-  rises = Clock.now().round_down(1s)
-  predict(List.filled_by(21, at => "A,{rises + 30s * at},{100 + 6 * at},10\n").join(""))
-  Fs.files["dish.log"] = concat([report_line(rises.seconds(), 100.0, 10.0)])
-}
-
 table WayToStop | key: Str? | signal: SignalKind? {
   stop          | "x"       | none
   quit          | "q"       | none
@@ -728,15 +571,6 @@ test "wherever the terminal stalls, any stop is written within a second, and the
 
   expect Terminal.mode is :normal and Signals.exit_signal == way.signal
   expect exit_code == if way is :stop | :quit { 0 } else { 130 }
-}
-
-const down = "\x1b[B"
-
-// Returns what the list has under Priority for this satellite, or none if it isn't listed.
-fn priority_shown(screen: Str, satellite: Str) -> Text? {
-  row = try screen.lines()
-    .first_where(line => line.starts_with("{satellite} ") and line.contains("°"))
-  ["skipped", "high", "urgent"].first_where(word => row.contains(word)) else ""
 }
 
 // Returns a pass that stands at 100° and 10° up, between these times from now.

@@ -1,7 +1,7 @@
 // A Session runs the view with no terminal.
 import ./dish { Dish }
 import ./feed { Controller }
-import ./helpers { level_pass, pass_through, pose, report_line, sky, steady_pass }
+import ./helpers { level_pass, lines_of, pass_through, pose, report_line, sky, steady_pass }
 import ./pass { Pass }
 
 const down = "\x1b[B"
@@ -16,11 +16,6 @@ fn sample_board(controller: Controller = :counts_turns) -> Board {
     Pass { satellite: "Zenith", rises: 7200, path: overhead },
   ]
   Board.new(Dish {}, passes, pose(180, 0), 0, controller)
-}
-
-// Returns the screen's lines, with single spaces between their words.
-fn lines_of(frame: tui.Frame) -> List<Text> {
-  frame.text().lines().map(line => line.words().list().join(" "))
 }
 
 // A board that stays on the screen through a run of keys and reports.
