@@ -1,16 +1,15 @@
-// These tests run the real main, on the rig in runs/.
-import file_details
+// Starting the program, its options and its endings. Other whole runs are in runs/, by subject.
 import sim
 import tasks
 import unix { SignalKind }
 import extra/tui
 import ./clock_text
 import ./dish { Dish }
-import ./helpers { change_selected, level_pass, pose, report_line, row_for, untimed_rows }
+import ./helpers { pose, report_line, untimed_rows }
 import ./runs/rig {
-  add_report, begin_slow_pass, complains, down, follow_table, header_alone, last_screen, predict,
-  predict_after, press, priority_shown, report, report_from_table, rows, run_pointing, screen_now,
-  table_now, turning_rows, waits_at,
+  begin_slow_pass, complains, down, follow_table, header_alone, last_screen, predict, predict_after,
+  press, priority_shown, report, report_from_table, rows, run_pointing, screen_now, table_now,
+  turning_rows,
 }
 import ./runs/stalling_terminal { Valve }
 
@@ -33,45 +32,6 @@ test "a pass that turns past a limit is followed that far, and the rest is out o
   screen = last_screen(500ms)
   expect screen.contains("100.0° 0:20 cable, limit")
   expect screen.contains("█ contact 0:20") and screen.contains("out of reach 0:30")
-}
-
-test "the board follows the end of a long log of reports as it grows" {
-  predict(rows("NOAA 19", 10m))
-  Env.arguments.extend(["--reports", "dish.log"])
-  Fs.files["dish.log"] = concat([report(300).repeat(500)])
-  var screen = ""
-  _ = tasks.all(
-    () => { screen = last_screen(21s) },
-    () => {
-      _ = tasks.sleep(20s)
-      Fs.files["dish.log"] = concat([report(300).repeat(500), report(-70)])
-    },
-  )
-  expect screen.contains("Dish -70.0°, 12.5° up, reported at") and screen.contains("Off plan")
-  expect screen.contains("-20.0° 5:00")
-}
-
-test "the operator is told when the reports can't be trusted" {
-  predict("")
-  Env.arguments.extend(["--reports", "dish.log"])
-  (contents, alarm) = each<(Text?, Str)>(
-    (none, "Bad report: dish.log: no such file"),
-    ("", "The dish hasn't reported yet"),
-    ("hello\n", "Bad report: expected TIME ROTATION ELEVATION"),
-    (report(10), "No report for 0:30"),
-    (report(500), "past its limits"),
-    ("9999-01-01T00:00:00Z 0 0\n", "ahead of the clock"),
-  )
-  if contents is some(text) { Fs.files["dish.log"] = concat([text]) }
-  expect last_screen(30500ms).contains(alarm)
-}
-
-test "with --bearings, the first report takes the winding nearest --start-rotation, as a guess" {
-  predict(rows("NOAA 19", 10m))
-  Env.arguments.extend(["--reports", "dish.log", "--bearings", "--start-rotation", "400"])
-  Fs.files["dish.log"] = concat([report(40)])
-  screen = last_screen(500ms)
-  expect screen.contains("Dish 400.0°") and screen.contains("their winding is a guess")
 }
 
 // Skips the only pass, replaces the file's rows and presses r.
@@ -172,333 +132,6 @@ test "it says so if there's no terminal" {
   predict("")
   Terminal.attached = false
   expect complains(1, "can't use the terminal")
-}
-
-const earlier_table = "{header_alone}2027-01-15T08:00:00Z,350.000,10.000,track,\"B, 2\"\n"
-
-test "the table is the header alone until the first report, and again once the board has ended" {
-  if each<Str?>(none, "", header_alone, earlier_table) is some(earlier) {
-    Fs.files["dish.csv"] = concat([earlier])
-  }
-
-  key = each<Str?>("q", "\x03", none)
-  _ = run_pointing(() => {
-    expect table_now() == header_alone
-    expect screen_now().contains("Stopped until the reports can be trusted")
-
-    report_from_table()
-    expect untimed_rows(table_now())[0] == "180.000,0.000,turn,A"
-    expect row_for(table_now(), Clock.now().seconds() + 600) is not none
-
-    follow_table(25)
-    expect row_for(table_now(), Clock.now().seconds() + 590) is not none
-    if key is some(pressed) { press(pressed) } else { Signals.after(0s, :term) }
-  })
-
-  expect table_now() == header_alone
-}
-
-test "keys reach the table without waiting for a tick, and a reload doesn't end a stop" {
-  expect 0 == run_pointing(() => {
-    follow_table(3)
-    press("x")
-    expect table_now() == header_alone and screen_now().contains("Stopped: press g to go")
-    press("xr")
-    expect table_now() == header_alone and screen_now().contains("Loaded 1 pass")
-    press("g")
-    expect untimed_rows(table_now())[0] == "186.000,0.000,turn,A"
-    press("s")
-    expect untimed_rows(table_now()) == List.filled(601, Text("186.000,0.000,wait,"))
-    press("q")
-  })
-}
-
-test "a controller that's a second behind its table isn't held back" {
-  expect 0 == run_pointing(() => {
-    report_from_table()
-    first = table_now()
-    for _ in 0..12 {
-      _ = tasks.sleep(900ms)
-      now = Clock.now().seconds()
-      (rotation, elevation) = row_for(first, now - 1) else panic("a table lasts ten minutes")
-      Fs.files["dish.log"] = concat([report_line(now, rotation, elevation)])
-      _ = tasks.sleep(100ms)
-      expect row_for(table_now(), now) == row_for(first, now)
-      expect not screen_now().contains("Off plan")
-    }
-
-    press("q")
-  })
-}
-
-test "a report past the limits stops the dish, though a garbled line arrives with it" {
-  expect 0 == run_pointing(() => {
-    follow_table(1)
-    expect table_now() != header_alone
-
-    Fs.files["dish.log"] = concat([report(460), "error 7\n"])
-    _ = tasks.sleep(100ms)
-    expect table_now() == header_alone and screen_now().contains("Bad report")
-    press("q")
-  })
-}
-
-test "a dish that's over 1° below its limit stays stopped after g, until it reports from nearer" {
-  predict("")
-  Env.arguments.extend(["--min-elevation", "5"])
-  expect 0 == run_pointing(() => {
-    add_report(180.0, 3.9)
-    press("g")
-    expect screen_now().contains("past its limits") and table_now() == header_alone
-
-    add_report(180.0, 4.0)
-    screen = screen_now()
-    for warning in ["past its limits", "Stopped", "Off plan"] {
-      expect not screen.contains(warning)
-    }
-
-    expect screen.contains("Dish 180.0°, 4.0° up") and waits_at("180.000,5.000")
-    press("q")
-  })
-}
-
-test "a report past the limits is found behind up to 4 KB of errors, and else silence stops it" {
-  (errors, shown, stopped_from) = each((500, "460.0°", 2), (512, "180.0°", 31))
-  predict("")
-  expect 0 == run_pointing(() => {
-    add_report(180.0, 10.0)
-    _ = tasks.sleep(1s)
-    add_report(460.0, 10.0, errors)
-    expect screen_now().contains("Bad report") and screen_now().contains("Dish {shown}")
-
-    for second in 2..=31 {
-      _ = tasks.sleep(1s)
-      expect (table_now() == header_alone) == (second >= stopped_from)
-    }
-
-    press("q")
-  })
-}
-
-test "with a table, a report is planned from though a bad line arrives with it" {
-  predict("")
-  expect 0 == run_pointing(() => {
-    add_report(180.0, 10.0)
-    _ = tasks.sleep(1s)
-    add_report(200.0, 10.0, errors: 1)
-    expect screen_now().contains("Bad report") and screen_now().contains("Dish 200.0°")
-    expect waits_at("200.000,10.000")
-    press("q")
-  })
-}
-
-test "without a table, a report is passed over if a bad line arrives with it" {
-  predict("")
-  Env.arguments.extend(["--reports", "dish.log"])
-  (screen, _) = tasks.all(
-    () => last_screen(2s),
-    () => {
-      add_report(180.0, 10.0)
-      _ = tasks.sleep(1s)
-      add_report(200.0, 10.0, errors: 1)
-    },
-  )
-  expect screen.contains("Bad report") and screen.contains("Dish 180.0°")
-}
-
-test "w and c refuse a bearing that was stamped ahead, even once its time has come" {
-  predict("")
-  Env.arguments.push("--bearings")
-  key = each("w", "c")
-  expect 0 == run_pointing(() => {
-    Fs.files["dish.log"] = concat([report_line(Clock.now().seconds() + 10, 40.0, 10.0)])
-    _ = tasks.sleep(10s)
-    press(key)
-    expect screen_now().contains("Nothing changed: no readable report within 5 seconds")
-    expect screen_now().contains("Dish 40.0°") and table_now() == header_alone
-
-    _ = tasks.sleep(1s)
-    add_report(40.0, 10.0)
-    expect table_now() == header_alone
-
-    press("c")
-    expect waits_at("40.000,10.000")
-    press("q")
-  })
-}
-
-test "a write that fails is shown with its reason, and tried again within a second" {
-  expect 0 == run_pointing(() => {
-    follow_table(6)
-    Fs.denied = ["dish.csv"]
-    follow_table(5)
-    press("x")
-    follow_table(10)
-    expect screen_now().contains("Can't write the table: access is denied")
-    expect not screen_now().contains(each("Stopped", "Off plan"))
-
-    Fs.denied = []
-    follow_table(1)
-    expect table_now() == header_alone and screen_now().contains("Stopped: press g to go")
-    expect not screen_now().contains("Can't write")
-    press("q")
-  })
-}
-
-test "a board that can't stop the dish on its way out tries again, and then says so" {
-  recovers = each(false, true)
-  exit_code = run_pointing(() => {
-    follow_table(1)
-    Fs.denied = ["dish.csv"]
-    press("q")
-    if recovers { Fs.denied = [] }
-  })
-
-  expect exit_code == if recovers { 0 } else { 1 }
-  expect (table_now() == header_alone) == recovers
-  expect Log.lines.any(line => line.contains("the dish wasn't stopped: dish.csv")) != recovers
-}
-
-test "a table that can't be kept is refused, with every file as it was" {
-  predict(rows("A", 2m))
-  for (name, text) in [
-    ("dish.log", Text()),
-    ("notes.txt", Text("notes")),
-    ("mixed.csv", earlier_table + "notes\n"),
-    ("dish.csv", Text(earlier_table)),
-  ] {
-    Fs.files[name] = concat([text])
-  }
-
-  file_details.make_hard_link("dish.log", "hard.log")
-  file_details.make_symlink("new.log", "link.log")
-  (arguments, exit_code, message) = each<(Str, u8, Str)>(
-    ("--pointing dish.csv", 2, "--pointing needs --reports"),
-    ("--pointing dish.csv --rehearse", 2, "--pointing needs --reports"),
-    ("--pointing dish.csv --reports dish.log --rehearse", 2, "a rehearsal can't use"),
-    ("--pointing dish.csv --reports dish.log missing.csv", 1, "no such file"),
-    ("--pointing sky.csv --reports dish.log", 1, "other than an earlier table"),
-    ("--pointing notes.txt --reports dish.log", 1, "other than an earlier table"),
-    ("--pointing mixed.csv --reports dish.log", 1, "other than an earlier table"),
-    ("--pointing ./dish.log --reports dish.log", 1, "is the file of reports"),
-    ("--pointing ./new.log --reports new.log", 1, "is the file of reports"),
-    ("--pointing hard.log --reports dish.log", 1, "is the file of reports"),
-    ("--pointing link.log --reports new.log", 1, "is the file of reports"),
-    ("--pointing new.log --reports link.log", 1, "is the file of reports"),
-    ("--pointing . --reports dish.log", 1, "folder"),
-    ("--pointing nowhere/dish.csv --reports dish.log", 1, "no such file or folder"),
-  )
-  for word in arguments.words() { Env.arguments.push(word) }
-
-  before = copy Fs.files
-  expect complains(exit_code, message) and Fs.files == before
-}
-
-test "a board leaves nothing that would keep another user's out" {
-  expect 0 == run_pointing(() => press("q"))
-  expect file_details.metadata("dish.csv.lock", follow: true)?.mode == 0o666
-}
-
-test "a disk that has no locks or modes can still hold the table" {
-  (Fs.has_flock, Fs.fixed_mode) = (false, 0o755)
-  expect 0 == run_pointing(() => {
-    follow_table(1)
-    expect table_now() != header_alone
-    press("q")
-  })
-}
-
-test "reports in a folder that doesn't exist yet only keep the dish stopped" {
-  predict(rows("A", 2m))
-  Env.arguments.extend(["--reports", "later/dish.log", "--pointing", "dish.csv"])
-  expect last_screen(1s).contains("Stopped until") and table_now() == header_alone
-}
-
-test "without --pointing, nothing is written" {
-  predict(rows("A", 2m))
-  Env.arguments.extend(["--reports", "dish.log"])
-  Fs.files["dish.log"] = concat([report(180)])
-  expect not last_screen(40s).contains("Stopped") and Fs.changes_tried == 0
-}
-
-test "a table isn't written once the second that it starts in is over" {
-  start = Clock.now().seconds()
-  var board = Board.new(Dish {}, [level_pass("A", start + 120, [350, 10])], pose(180, 0), start)
-  board.start_pointing()
-  board.receive(report_line(start, 180.0, 0.0))
-  Env.arguments.extend(["--reports", "dish.log", "--pointing", "dish.csv"])
-  given = cli.read<Options>("passboard")
-  (some(named), some(reports)) = (given.pointing, given.reports) else panic("both were given")
-  file = TableFile.begin(named, reports)
-  file.write(edit board)
-  change_selected(edit board, :toggle_skip)
-
-  keeps_up = each(true, false)
-  for late in 1..=6 {
-    Clock.now.answer_next(Moment.from_seconds(start + if keeps_up { min(late, 2) } else { late }))
-  }
-
-  file.write(edit board)
-  expect (board.pointing?.failure() is none) == keeps_up
-  expect untimed_rows(table_now())[0]
-    == if keeps_up { "186.000,6.000,wait," } else { "180.000,0.000,turn,A" }
-}
-
-test "--decimals rounds the table and not the Dish line, whatever table was left there" {
-  zeros = each("", ".0", ".00", ".000")
-  Fs.files["dish.csv"] =
-    concat([header_alone, "2027-01-15T08:00:00Z,240{zeros},10{zeros},turn,A\n"])
-  (arguments, row) = each(
-    ("--decimals 0", "180,0,turn,A"),
-    ("--decimals 1", "180.4,0.0,turn,A"),
-    ("--decimals 2", "180.40,0.00,turn,A"),
-    ("--decimals 3", "180.400,0.000,turn,A"),
-    ("", "180.400,0.000,turn,A"),
-    ("--decimals 0 --turn-speed 1 --tilt-speed 1 --max-elevation 0", "180,0,turn,A"),
-  )
-  for word in arguments.words() { Env.arguments.push(word) }
-
-  Fs.files["dish.log"] = concat([report_line(Clock.now().seconds(), 180.4, 0.0)])
-  expect 0 == run_pointing(() => {
-    expect untimed_rows(table_now())[0] == row and screen_now().contains("Dish 180.4°, 0.0° up")
-    press("q")
-  })
-}
-
-test "whole degrees can slow the dish enough to cost a whole pass" {
-  (arguments, tracked, shown) = each(
-    ("", 60, "100.0° 1:00"),
-    ("--decimals 1", 60, "100.0° 1:00"),
-    ("--decimals 0", 0, "- 0:00 too fast"),
-  )
-  for word in "--turn-speed 1.9 {arguments}".words() { Env.arguments.push(word) }
-
-  predict(turning_rows(10s, 60, 1.5))
-  Fs.files["dish.log"] = concat([report_line(Clock.now().seconds(), 100.0, 10.0)])
-  expect 0 == run_pointing(() => {
-    expect table_now().count(",track,") == tracked and screen_now().contains(shown)
-    press("q")
-  })
-}
-
-test "decimals that can't be used are refused before anything is written" {
-  predict(rows("A", 2m))
-  if each(false, true) { Fs.files["dish.csv"] = concat([earlier_table]) }
-  arguments = each(
-    "--decimals 3",
-    "--pointing dish.csv --decimals 4",
-    "--pointing dish.csv --decimals -1",
-    "--pointing dish.csv --decimals 1.5",
-    "--pointing dish.csv --decimals two",
-    "--pointing dish.csv --decimals 0 --turn-speed 0.999",
-    "--pointing dish.csv --decimals 1 --tilt-speed 0.099",
-    "--pointing dish.csv --decimals 0 --min-rotation -0.9 --max-rotation -0.1",
-    "--pointing dish.csv --decimals 0 --min-elevation 35.5 --max-elevation 35.5",
-  )
-  for word in "--reports dish.log {arguments}".words() { Env.arguments.push(word) }
-
-  before = copy Fs.files
-  expect complains(2, "--decimals") and Fs.files == before and Fs.changes_tried == 0
 }
 
 table WayToStop | key: Str? | signal: SignalKind? {
