@@ -44,6 +44,19 @@ test "a bad line is flagged until a good one follows" {
   expect feed_after([bad, good]).health(Dish {}, :on_time) == :live
 }
 
+test "any bytes can be received" (tails: List<List<u8>>) {
+  var feed = Feed {}
+  for tail in tails { feed.receive(tail, Dish {}) }
+}
+
+test "the last readable report is found behind bad lines" {
+  (good, code) = (report_line(0, 10.0, 5.0), report_line(1, 999.0, 5.0))
+  tail = good + code + each("error 7\n", "error 7\n\nerror 8\n19")
+  expect last_whole_line(before_bad_lines(tail, :counts_turns) else []) == code.trim().bytes
+  expect last_whole_line(before_bad_lines(tail, :gives_bearings(0)) else []) == good.trim().bytes
+  expect before_bad_lines(each<Text>("", "error 7\n", good, good + "19"), :counts_turns) is none
+}
+
 test "a report is trusted only if it's on time" {
   feed = feed_after([report_line(100, 5.0, 5.0)])
   expect feed.health(Dish {}, :on_time) == :live
@@ -61,6 +74,24 @@ test "a report is past the limits only if it's over a degree out" {
 
 test "without --bearings, reports that jump at north are taken at their word" {
   expect rotation_after([(0, 358.0), (1, 1.0), (2, 3.0)]) == 3
+}
+
+test "without --bearings, a rotation outside 0° to 360° is kept as it was sent" {
+  expect rotation_after([(0, 100.0), (90, 500.0)]) == 500
+  expect rotation_after([(0, 300.0), (20, -70.0)]) == -70
+  expect rotation_after([(0, 359.0), (1, 0.0), (2, 361.0), (600, 1.0)]) == 1
+}
+
+test "a controller that counts turns is believed, even after a glitch or a long silence" {
+  expect rotation_after([(0, 359.0), (1, 361.0), (600, 1.0)]) == 1
+  expect rotation_after([(0, 300.0), (1, 0.0), (2, 300.0), (600, -60.0)]) == -60
+}
+
+test "without --bearings, one stray number across north adds no turn to the reports after it" {
+  expect rotation_after([(0, 358.0), (1, 0.0), (2, 358.0), (602, 10.0)]) == 10
+  expect rotation_after([(0, 358.0), (1, 0.0), (1, 0.0), (2, 358.0), (602, 10.0)]) == 10
+  expect rotation_after([(0, 361.0), (1, 0.0), (2, 359.0)]) == 359
+  expect rotation_after([(0, 0.0), (1, -1.0), (2, 359.0), (3, -1.0), (5, 2.0), (140, 190.0)]) == 190
 }
 
 test "reports jump at north just if they could be bearings, and that's the only way in reach" {
@@ -105,25 +136,13 @@ test "a controller that gives bearings crosses north in a small turn" {
   expect count_after([(0, 359.0), (1, 1.0), (1, 1.0), (3600, 40.0)]) == 400
 }
 
-test "a controller that counts turns is believed, even after a glitch or a long silence" {
-  expect rotation_after([(0, 359.0), (1, 361.0), (600, 1.0)]) == 1
-  expect rotation_after([(0, 300.0), (1, 0.0), (2, 300.0), (600, -60.0)]) == -60
-}
-
-test "one stray number across north doesn't make a controller one that gives bearings" {
-  expect rotation_after([(0, 358.0), (1, 0.0), (2, 358.0), (602, 10.0)]) == 10
-  expect rotation_after([(0, 358.0), (1, 0.0), (1, 0.0), (2, 358.0), (602, 10.0)]) == 10
-  expect rotation_after([(0, 361.0), (1, 0.0), (2, 359.0)]) == 359
-  expect rotation_after([(0, 0.0), (1, -1.0), (2, 359.0), (3, -1.0), (5, 2.0), (140, 190.0)]) == 190
-}
-
 test "one stray number doesn't lose the count of a controller that gives bearings" {
   stray = each(999.0, -1.0, 181.0, 183.0, 349.0, 365.0)
   expect count_after([(0, 359.0), (1, 1.0), (2, stray), (3, 7.0)]) == 367
   expect count_after([(0, 359.0), (1, stray), (2, 5.0)]) == 365
 }
 
-test "a controller that has stayed across north still gives bearings when it comes back" {
+test "bearings that cross north and come back are counted on when they cross it again" {
   expect count_after([(0, 358.0), (1, 0.0), (2, 1.0), (3, 358.0), (13, 10.0)]) == 370
   expect count_after([(0, 358.0), (1, 0.0), (2, 1.0), (3, 358.0), (603, 10.0)]) == 370
 }
@@ -218,23 +237,4 @@ test "bearings that go round for ever are flagged" {
   feed =
     bearings_after(List.filled_by(1210, second => report_line(second, F64(second * 3 % 360), 10.0)))
   expect feed.health(Dish {}, :on_time) == :unreadable("it has gone round too often")
-}
-
-test "a rotation that no compass shows is never taken for a bearing" {
-  expect rotation_after([(0, 100.0), (90, 500.0)]) == 500
-  expect rotation_after([(0, 300.0), (20, -70.0)]) == -70
-  expect rotation_after([(0, 359.0), (1, 0.0), (2, 361.0), (600, 1.0)]) == 1
-}
-
-test "any bytes can be received" (tails: List<List<u8>>) {
-  var feed = Feed {}
-  for tail in tails { feed.receive(tail, Dish {}) }
-}
-
-test "the last readable report is found behind bad lines" {
-  (good, code) = (report_line(0, 10.0, 5.0), report_line(1, 999.0, 5.0))
-  tail = good + code + each("error 7\n", "error 7\n\nerror 8\n19")
-  expect last_whole_line(before_bad_lines(tail, :counts_turns) else []) == code.trim().bytes
-  expect last_whole_line(before_bad_lines(tail, :gives_bearings(0)) else []) == good.trim().bytes
-  expect before_bad_lines(each<Text>("", "error 7\n", good, good + "19"), :counts_turns) is none
 }

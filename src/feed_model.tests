@@ -111,7 +111,7 @@ test "true reports that count turns never seem to jump at north" (site: Site, ev
 }
 
 // Generated events seldom put a stray across north just before a silence, so this tries them all.
-test "a stray across north isn't taken to mean that the controller gives bearings" {
+test "without --bearings, a stray across north before a silence adds no turn" {
   site = Site { speed: 3, cable_behind: 90, cable_ahead: 90, from_north: each(-9..9) }
   for offset in -12..=12 {
     for effort in [-3, 0, 3] {

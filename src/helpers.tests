@@ -20,11 +20,11 @@ pub fn steady_pass(satellite: Str, rises: Int, seconds: Int, bearing: Int, rate:
   Pass { satellite, rises, path: List.filled_by(seconds + 1, at => sky(bearing + rate * at, 10)) }
 }
 
-// Its rows are 30 seconds apart, and each is an azimuth and an elevation.
-pub fn pass_through(satellite: Str, rises: Int, rows: [(Int, Int)]) -> Pass {
+// Its rows are this many seconds apart, and each is an azimuth and an elevation.
+pub fn pass_through(satellite: Str, rises: Int, rows: [(F64, F64)], apart: Int = 30) -> Pass {
   var text = "satellite,time,azimuth,elevation\n"
   for at, (azimuth, elevation) in rows {
-    text.add("\"{satellite}\",{Moment.from_seconds(rises + 30 * at)},{azimuth},{elevation}\n")
+    text.add("\"{satellite}\",{Moment.from_seconds(rises + apart * at)},{azimuth},{elevation}\n")
   }
 
   passes = predictions.read([predictions.Source { name: "", text }]) catch _ { panic("bad rows") }
@@ -32,7 +32,7 @@ pub fn pass_through(satellite: Str, rises: Int, rows: [(Int, Int)]) -> Pass {
 }
 
 pub fn level_pass(satellite: Str, rises: Int, azimuths: [Int], elevation: Int = 10) -> Pass {
-  pass_through(satellite, rises, azimuths.map(azimuth => (azimuth, elevation)))
+  pass_through(satellite, rises, azimuths.map(azimuth => (F64(azimuth), F64(elevation))))
 }
 
 // Does what a key would, to the selected pass.

@@ -4,11 +4,10 @@ import ./board { Board }
 import ./dish { Dish }
 import ./feed { Controller }
 import ./helpers {
-  change_selected, level_pass, pose, report_line, row_for, steady_pass, untimed_rows,
+  change_selected, level_pass, pass_through, pose, report_line, row_for, steady_pass, untimed_rows,
 }
 import ./pass { Pass }
 import ./pointing_table { header }
-import ./predictions
 
 data Station {
   board: Board,
@@ -514,17 +513,6 @@ fn rounding_to(
 
 fn pass_a() -> Pass { level_pass("A", 70, [350, 10, 30]) }
 
-// It rises at second 0, and has an azimuth and an elevation for each second.
-fn pass_by_seconds(satellite: Str, rows: [(F64, F64)]) -> Pass {
-  var text = "satellite,time,azimuth,elevation\n"
-  for at, (azimuth, elevation) in rows {
-    text.add("{satellite},{Moment.from_seconds(at)},{azimuth},{elevation}\n")
-  }
-
-  passes = predictions.read([predictions.Source { name: "", text }]) catch _ { panic("bad rows") }
-  passes[0]
-}
-
 // Returns the angles of the first few rows, as they're written.
 fn Station.first_angles(self, count: Size) -> Text {
   @rows()[..count].map(row => row.split(',').list()[..2].join(",")).join(" ")
@@ -545,7 +533,7 @@ test "each row is rounded once, to the nearest, and still counts as contact" {
     (1, "180.0,10.0 180.4,10.0 180.5,10.1 180.5,10.5 182.0,12.0"),
     (2, "180.00,10.00 180.45,10.05 180.45,10.05 180.50,10.50 182.00,11.99"),
   )
-  station = rounding_to(decimals, pass_by_seconds("B", path), (180.0, 10.0))
+  station = rounding_to(decimals, pass_through("B", 0, path, apart: 1), (180.0, 10.0))
   expect station.first_angles(5) == angles
   expect station.rows()[..4].all(row => row.ends_with("track,B"))
 }
@@ -558,13 +546,13 @@ test "across north, a tie goes to the higher number, and a bearing of 360 is wri
     (:gives_bearings(0), 0, "1,10 0,10 0,10 0,10 359,10 358,10"),
     (:gives_bearings(0), 1, "1.0,10.0 0.4,10.0 359.6,10.0 359.5,10.0 358.5,10.0 358.4,10.0"),
   )
-  station = rounding_to(decimals, pass_by_seconds("C", path), (1.0, 10.0), controller)
+  station = rounding_to(decimals, pass_through("C", 0, path, apart: 1), (1.0, 10.0), controller)
   expect station.first_angles(6) == angles
 }
 
 test "whole degrees keep up with a slow pass, through every table" {
   path = List.filled_by(61, at => (180.0 + 0.2 * F64(at), 10.0))
-  var station = rounding_to(0, pass_by_seconds("D", path), (180.0, 10.0))
+  var station = rounding_to(0, pass_through("D", 0, path, apart: 1), (180.0, 10.0))
   behind = each(0..=2)
   for now in 0..60 {
     station.run_to(now, behind)
@@ -605,7 +593,7 @@ test "a row is never rounded past a limit, and a dish that stops short for that 
   path = [(170.001, 5.44), (172.5, 7.5), (174.999, 9.56), (174.999, 9.56)]
   (decimals, angles) =
     each<(Decimals, Str)>((0, "171,6 173,8 174,9"), (1, "170.1,5.5 172.5,7.5 174.9,9.5"))
-  var station = rounding_to(decimals, pass_by_seconds("E", path), path[0], dish: dish)
+  var station = rounding_to(decimals, pass_through("E", 0, path, apart: 1), path[0], dish: dish)
   expect station.first_angles(3) == angles
   expect station.rows()[..3].all(row => row.ends_with("track,E"))
 

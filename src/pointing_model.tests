@@ -1,5 +1,5 @@
 // Hands the tables of generated shifts to a dish that does just what they say. Planning takes time,
-// writes fail and reports go wrong. The checks read the table's text, and go by the ticket's words.
+// writes fail and reports go wrong. The checks read the table's text, and go by NOTES.md's rules.
 import ./angle { Decimals, Direction, bearing_of }
 import ./board { Board }
 import ./dish { Dish }

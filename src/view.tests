@@ -327,7 +327,9 @@ test "the note about cable goes once the rest of the pass fits, or if it's skipp
 }
 
 test "an overhead pass that sets before the dish catches up isn't a clash" {
-  var passes: List<Pass> = [pass_through("A", 90, [(90, 60), (90, 75), (0, 89), (270, 75)])]
+  var passes: List<Pass> = [
+    pass_through("A", 90, [(90.0, 60.0), (90.0, 75.0), (0.0, 89.0), (270.0, 75.0)]),
+  ]
   if each(false, true) { passes.push(level_pass("B", 3690, [100, 110])) }
 
   screen = screen_of(Board.new(Dish {}, passes, pose(180, 0), 0))
