@@ -68,7 +68,7 @@ def stop_and_go(station, stall):
     board.type("x")
     expect_stop(station, board)
     station.wait_until(lambda: board.has_shown("Stopped: press g to go"))
-    stood = float(station.aim[0])
+    stood = float(station.controller.aim[0])
     board.type("g")
     station.wait_until(lambda: len(station.rows()) == 601)
     assert float(station.rows()[0].split(",")[1]) == stood

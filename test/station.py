@@ -1,5 +1,6 @@
-"""A dish that obeys dish.csv during a ten-minute pass, and boards that drive it, for the scripts."""
+"""The scripts' rig: a folder with predictions, a dish's controller, and boards that drive it."""
 import contextlib
+import csv
 import fcntl
 import os
 import pathlib
@@ -31,11 +32,12 @@ def week_of_passes(start):
 class Board:
     """The built program, $PROGRAM, on a pseudo-terminal of its own."""
 
-    def __init__(self, folder, table):
+    def __init__(self, folder, arguments, size):
         self.keyboard, self.terminal = pty.openpty()
-        fcntl.ioctl(self.terminal, termios.TIOCSWINSZ, struct.pack("4H", 30, 120, 0, 0))
+        columns, rows = size
+        fcntl.ioctl(self.terminal, termios.TIOCSWINSZ, struct.pack("4H", rows, columns, 0, 0))
         self.output, self.is_read = b"", True
-        command = [os.environ["PROGRAM"], "sky.csv", "--reports", "dish.log", "--pointing", table]
+        command = [os.environ["PROGRAM"], *arguments]
         self.program = subprocess.Popen(
             command, cwd=folder, stdin=self.terminal, stdout=self.terminal, stderr=self.terminal,
             start_new_session=True)
@@ -51,10 +53,41 @@ class Board:
         os.write(self.keyboard, keys.encode())
 
 
+class Controller:
+    """Follows dish.csv, or stands still if that has no row, and reports to dish.log each second."""
+
+    def __init__(self, folder, aim):
+        self.folder, self.aim = folder, aim
+        self.aims, self.reported = {}, None
+
+    def read_table(self):
+        """Returns the rotation and the elevation for each time in the table."""
+        path = self.folder / "dish.csv"
+        if not path.exists():
+            return {}
+        header, *rows = csv.reader(path.read_text().splitlines())
+        assert header == ["time", "rotation", "elevation", "action", "satellite"]
+        assert len(rows) in (0, 601)
+        return {row[0]: row[1:3] for row in rows}
+
+    def step(self):
+        now = stamp(time.time())
+        self.aims = self.read_table()
+        self.aim = self.aims.get(now, self.aim)
+
+        # A table that was written since we read the clock may begin in the next second.
+        if now != self.reported and (now in self.aims or not self.aims):
+            self.reported = now
+            with open(self.folder / "dish.log", "a") as log:
+                print(now, *self.aim, file=log)
+
+
 class Station:
+    """At first, its dish is on a ten-minute pass that has just risen."""
+
     def __init__(self):
         self.folder = pathlib.Path(tempfile.mkdtemp(dir="."))
-        self.boards, self.aim, self.reported = [], ["100", "10"], None
+        self.boards, self.controller = [], Controller(self.folder, ["100", "10"])
         start = time.time()
         rows = [f"A,{stamp(start + 30 * at)},{100 + 6 * at},10\n" for at in range(21)]
         (self.folder / "sky.csv").write_text("satellite,time,azimuth,elevation\n" + "".join(rows))
@@ -64,7 +97,10 @@ class Station:
             board.program.kill()
 
     def start(self, table="dish.csv"):
-        self.boards.append(Board(self.folder, table))
+        return self.start_with("sky.csv", "--reports", "dish.log", "--pointing", table)
+
+    def start_with(self, *arguments, size=(120, 30)):
+        self.boards.append(Board(self.folder, arguments, size))
         return self.boards[-1]
 
     def rows(self, table="dish.csv"):
@@ -72,12 +108,8 @@ class Station:
         return path.read_text().splitlines()[1:] if path.exists() else []
 
     def step(self):
-        now = stamp(time.time())
-        if now != self.reported:
-            self.reported = now
-            self.aim = next((row.split(",")[1:3] for row in self.rows() if now in row), self.aim)
-            with open(self.folder / "dish.log", "a") as log:
-                print(now, *self.aim, file=log)
+        if self.controller:
+            self.controller.step()
         for board in self.boards:
             board.read()
         time.sleep(0.02)
@@ -88,6 +120,15 @@ class Station:
             assert time.monotonic() < deadline, f"it took over {seconds} s"
             self.step()
 
+    def wait_for(self, board, text, keys=""):
+        """Types the keys, and takes the board's output up to the text. Returns what came before."""
+        started = time.monotonic()
+        board.type(keys)
+        self.wait_until(lambda: text.encode() in board.output)
+        print(f"{text!r}: {time.monotonic() - started:.2f} s")
+        before, _, board.output = board.output.partition(text.encode())
+        return before.decode(errors="replace")
+
     def keep_checking(self, holds, seconds):
         deadline = time.monotonic() + seconds
         while time.monotonic() < deadline:
@@ -95,15 +136,17 @@ class Station:
             self.step()
 
 
-def run_side_by_side(cases):
-    """Each case is a function and its arguments, and gets a station of its own."""
-    def run(case):
-        with contextlib.closing(Station()) as station:
-            try:
-                case[0](station, *case[1:])
-            except AssertionError:
-                print("failed:", case)
-                raise
+def run(check, *arguments):
+    """Runs a check on a station of its own."""
+    with contextlib.closing(Station()) as station:
+        try:
+            check(station, *arguments)
+        except AssertionError:
+            print("failed:", check.__name__, *arguments)
+            raise
 
+
+def run_side_by_side(cases):
+    """Each case is a check and its arguments."""
     with ThreadPoolExecutor(len(cases)) as pool:
-        list(pool.map(run, cases))
+        list(pool.map(lambda case: run(*case), cases))

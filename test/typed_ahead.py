@@ -2,7 +2,7 @@
 """Types a key during a reload that takes real time, and drops the selected pass."""
 import time
 
-from station import run_side_by_side, stamp, week_of_passes
+from station import run, stamp, week_of_passes
 
 
 def skip_goes_to_no_other_pass(station):
@@ -21,4 +21,4 @@ def skip_goes_to_no_other_pass(station):
     assert not board.has_shown("skipped") and station.rows()[30].endswith("track,A")
 
 
-run_side_by_side([(skip_goes_to_no_other_pass,)])
+run(skip_goes_to_no_other_pass)
