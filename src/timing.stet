@@ -192,8 +192,7 @@ pub spec fn Timing.has_advanced(self, before: Timing, now: Second, fine: FineTim
     and (@last_look, @latest, @trusted) == (before.last_look, before.latest, before.trusted)
 }
 
-// The file has just been read. A new report has arrived now, and only a trusted one is kept as
-// such.
+// The file has just been read. A new report is noted as arriving now, and is kept if it's trusted.
 pub spec fn Timing.has_looked(self, before: Timing, is_new: Bool, is_trusted: Bool) -> Bool {
   @time == before.time
     and @last_look == @time

@@ -50,6 +50,9 @@ pub fn Board.choose(edit self, change: Change, pass: Pass) {
     }
   }
 
+  // A key gives the dish no time to move that has already gone.
+  claim @plan.route == old @plan.route or @plan.route.start == @now
+
   if not @is_changed_by(change, pass) { return }
 
   // If the selection had only moved on from a pass that set, the operator has now made it theirs.

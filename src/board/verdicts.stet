@@ -6,7 +6,7 @@ fn Board.verdict_on(self, report: Report) -> Verdict {
   claim (result is :stopping | :standing(_)) == @is_standing()
   claim (result is :placed) == (@findings.report is none and not @is_standing())
 
-  // Each other verdict means what README.md says.
+  // Each other verdict means what NOTES.md says.
   claim if result is :on_plan | :stopping { @is_on_plan(report) }
   claim (result is :on_table(_)) == @is_on_table(report)
   claim (result is :trailing(_)) == @is_trailed_by(report)

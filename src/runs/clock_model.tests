@@ -1,5 +1,4 @@
-// Polls a board while its clock jumps or stands still, and judges it by the time that really
-// passed.
+// Polls a board while its clock jumps or stands still, and judges it by real time.
 import cli
 import sim
 import tasks
@@ -9,7 +8,7 @@ import ../helpers { pose, report_line }
 import ../inputs { poll }
 import ../options { Options }
 import ../view { App }
-import ./rig { report }
+import ./rig
 
 with rig
 
