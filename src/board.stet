@@ -119,7 +119,7 @@ pub fn Board.reload(edit self, take passes: List<Pass>) {
   selected = @selected().map(position => copy @pass(position))
   @plan = Plan.new(@dish(), passes, choices, @planned_pose(), @now)
   if edit @pointing is some(pointing) { pointing.note_new_plan() }
-  if selected is some(pass) { @select_same_as(pass) }
+  if selected is some(pass) { @select_same_as(pass) } else { @select(0) }
 }
 
 // Returns the dish that's planned for. Its limits are the real ones.

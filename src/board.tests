@@ -95,6 +95,14 @@ test "newer predictions keep the operator's choices, the selection and the dish'
   expect board.selected() == 2 and board.planned_pose() == pose(60, 10)
 }
 
+test "a reload after the last pass has set selects the first of the new ones" {
+  var board = busy_board()
+  board.select(2)
+  board.advance_to(1000)
+  board.reload([2000, 3000, 4000].map(rises => steady_pass("D", rises, 60, 100, 0)))
+  expect board.selected() == 0
+}
+
 test "a pass that joins two older ones keeps a skip or a priority from either" {
   halves = [steady_pass("A", 100, 50, 100, 0), steady_pass("A", 160, 50, 100, 0)]
   var board = Board.new(Dish {}, copy halves[..], pose(0, 0), 0)
